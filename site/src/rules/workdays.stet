@@ -1,0 +1,79 @@
+// A calendar with its holidays worked out, which answers questions about working days.
+import ./calendar { Calendar }
+import ./night { Night, Span, Weekday }
+
+// How far a run or a holiday is moved in search of a working day.
+pub const max_shift = 31
+
+pub type Direction = earlier | later
+
+pub type Workdays { week: List<Weekday>, holidays: Map<Night, Text> }
+
+pub fn Workdays.new(source: Calendar) -> Workdays {
+  var workdays = Workdays { week: source.week, holidays: Map() }
+  var owed = List<(Night, Text)>()
+
+  // Of two holidays on one date, the one that can have a substitute gives way.
+  for holiday in source.holidays.sorted_by(holiday => holiday.has_substitute) {
+    // A forecast looks a little way past the years that can be entered, at both ends.
+    for year in night.first_year - 2..=night.last_year + 2 {
+      date = holiday.rule.night_in(year) else continue
+      if holiday.has_substitute and not workdays.is_working(date) {
+        owed.push((date, holiday.name))
+      }
+
+      if not workdays.holidays.has(date) { workdays.holidays[date] = holiday.name }
+    }
+  }
+
+  // Substitutes are placed last, so that Christmas Day's can't land on Boxing Day.
+  for (date, name) in owed.sorted() {
+    substitute = workdays.nearest(date, :later) else continue
+    workdays.holidays[substitute] = "{name} (substitute)"
+  }
+
+  workdays
+}
+
+pub fn Workdays.holiday(self, date: Night) -> Str? { try @holidays.get(date) }
+
+pub fn Workdays.is_working(self, date: Night) -> Bool {
+  @week.has(night.weekday(date)) and not @holidays.has(date)
+}
+
+// The closest working day in one direction, which is `date` itself if that's one.
+pub fn Workdays.nearest(self, date: Night, direction: Direction) -> Night? {
+  claim if result is some(found) {
+    @is_working(found) and 0 <= steps(date, found, direction) <= max_shift
+  }
+
+  // No working day is passed over.
+  spec passed = if result is some(found) { steps(date, found, direction) } else { max_shift + 1 }
+  claim every other: Night {
+    if 0 <= steps(date, other, direction) < passed { not @is_working(other) }
+  }
+
+  for distance in 0..=max_shift {
+    candidate = if direction == :later { date + distance } else { date - distance }
+    if @is_working(candidate) { return candidate }
+  }
+
+  none
+}
+
+spec fn steps(from: Int, to: Int, direction: Direction) -> Int {
+  if direction == :later { to - from } else { from - to }
+}
+
+// The working days of a span, in order.
+pub fn Workdays.within(self, span: Span) -> List<Night> {
+  claim every date: Night { result.has(date) == (span.has(date) and @is_working(date)) }
+  claim every i in 1..result.size { result[i - 1] < result[i] }
+
+  var dates = List<Night>()
+  for date in span.first..=span.last {
+    if @is_working(date) { dates.push(date) }
+  }
+
+  dates
+}
