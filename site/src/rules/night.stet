@@ -63,6 +63,14 @@ pub data Span { first: Night, last: Night }
 
 pub fn Span.has(self, night: Night) -> Bool { @first <= night <= @last }
 
+pub fn Span.nights(self) -> List<Night> {
+  List.filled_by(max(0, @last - @first + 1), offset => @first + offset)
+}
+
+pub fn Span.widened(self, nights: Int) -> Span {
+  Span { first: @first - nights, last: @last + nights }
+}
+
 pub fn Span.of_month(month: time.YearMonth) -> Span {
   Span { first: of(month.first_day()), last: of(month.last_day()) }
 }

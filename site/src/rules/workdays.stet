@@ -77,3 +77,26 @@ pub fn Workdays.within(self, span: Span) -> List<Night> {
 
   dates
 }
+
+pub fn Workdays.count(self, span: Span) -> Int {
+  claim result == @counted(span.first, span.last)
+
+  var count = 0
+  for date in span.first..=span.last {
+    invariant count == @counted(span.first, date - 1)
+
+    if @is_working(date) { count += 1 }
+  }
+
+  count
+}
+
+// What claims mean by the number of working days from `first` to `last`, including both.
+pub spec fn Workdays.counted(self, first: Int, last: Int) -> Int {
+  decreases last - first + 1
+  claim 0 <= result <= max(0, last - first + 1)
+
+  if last < first { return 0 }
+  is_counted = Int.min_value() <= last <= Int.max_value() and @is_working(last)
+  @counted(first, last - 1) + if is_counted { 1 } else { 0 }
+}

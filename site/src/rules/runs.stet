@@ -1,0 +1,45 @@
+// Expands a job's schedule into its runs.
+import ./job { Job, JobId }
+import ./night { Minute, Night, Span }
+import ./workdays { Workdays }
+
+// A run reads its inputs as it starts, and its outputs appear as it ends. No two runs of a job are
+// `due` on the same date, though they can be shifted onto the same `night`.
+pub data Run { job: JobId, due: Night, night: Night, start: Minute, end: Minute }
+
+pub fn Run.is_shifted(self) -> Bool { @due != @night }
+
+// A job's runs on the nights of a span, in order.
+pub fn expand(id: JobId, source: Job, days: Workdays, span: Span) -> List<Run> {
+  // A run that's due just outside the span may be shifted into it.
+  due_dates = source.schedule.due_dates(days, span.widened(workdays.max_shift))
+  place(id, source, days, due_dates, span)
+}
+
+fn place(id: JobId, source: Job, days: Workdays, due_dates: [Night], span: Span) -> List<Run> {
+  // Every run belongs to the night in which it starts, even if that's after midnight.
+  claim every run in result { night.at(run.start) == run.night and span.has(run.night) }
+  claim every run in result { source.shift == :stay or days.is_working(run.night) }
+  claim if source.retired_from is some(end) {
+    every run in result { run.night < night.of(end) }
+  }
+
+  // No run is dropped, or merged with another that's shifted onto its night.
+  claim every due in due_dates {
+    if source.shift.apply(days, due) is some(date)
+        and span.has(date)
+        and source.is_in_service(date) {
+      any run in result { run.due == due and run.night == date }
+    }
+  }
+
+  var runs = List<Run>()
+  for due in due_dates {
+    date = source.shift.apply(days, due) else continue
+    if not span.has(date) or not source.is_in_service(date) { continue }
+    start = night.minute_of(date, source.starts)
+    runs.push(Run { job: id, due, night: date, start, end: start + source.minutes })
+  }
+
+  runs
+}
