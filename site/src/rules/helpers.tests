@@ -1,6 +1,16 @@
-// Short ways for tests to write dates and times.
+// Short ways for tests to write dates, times and small catalogs.
 import time
+import ./calendar { Calendar, Holiday, monday_to_friday }
+import ./catalog { Catalog, DataFile }
+import ./job { AgeLimit, AgeUnit, CalendarId, FileId, Input, Job, Need }
 import ./night { Night }
+import ./phrase
+import ./schedule { Shift }
+
+pub const london = CalendarId(1)
+pub const munich = CalendarId(2)
+pub const claims = FileId(3)
+pub const ledger = FileId(4)
 
 pub fn day(text: Str) -> time.Date { time.Date.parse(text) else panic("that isn't a date") }
 
@@ -8,4 +18,46 @@ pub fn on(text: Str) -> Night { night.of(day(text)) }
 
 pub fn clock_time(text: Str) -> time.TimeOfDay {
   time.TimeOfDay.parse(text) else panic("that isn't a time")
+}
+
+pub fn day_off(text: Str) -> Holiday { Holiday { name: "Day off", rule: :once(day(text)) } }
+
+// A job on London's calendar that takes half an hour, and has no files yet.
+pub fn job_at(name: Str, due: Str, starts: Str, shift: Shift = :next) -> Job {
+  Job {
+    name,
+    calendar: london,
+    schedule: phrase.read(due) else panic("that isn't a schedule"),
+    shift,
+    starts: clock_time(starts),
+    minutes: 30,
+  }
+}
+
+pub fn writing(file: FileId, take entry: Job) -> Job {
+  entry.writes.add(file)
+  entry
+}
+
+pub fn reading(
+  file: FileId,
+  take entry: Job,
+  need: Need = :latest,
+  max_age: AgeLimit = 0,
+  unit: AgeUnit = :nights,
+) -> Job {
+  entry.reads[file] = Input { need, max_age, unit }
+  entry
+}
+
+// The two calendars have no holidays yet. The jobs' ids count up from 5.
+pub fn catalog_of(jobs: [Job]) -> Catalog {
+  var made = Catalog()
+  for name in ["London", "Munich"] {
+    made.apply(:add_calendar(Calendar { name, week: monday_to_friday }))
+  }
+
+  for name in ["claims.dat", "ledger.dat"] { made.apply(:save_file(none, DataFile { name })) }
+  for entry in jobs { made.apply(:save_job(none, entry)) }
+  made
 }

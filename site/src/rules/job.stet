@@ -24,7 +24,7 @@ pub table Need  | label: Str {
   latest        | "the latest version"
 }
 
-pub data Input { file: FileId, need: Need, max_age: AgeLimit, unit: AgeUnit }
+pub data Input { need: Need, max_age: AgeLimit, unit: AgeUnit }
 
 pub data Job {
   name: Name,
@@ -33,8 +33,8 @@ pub data Job {
   shift: Shift,
   starts: time.TimeOfDay,
   minutes: RunMinutes,
-  reads: List<Input> = [],
-  writes: List<FileId> = [],
+  reads: Map<FileId, Input> = Map(),
+  writes: Set<FileId> = Set(),
   first_night: PlannedDate? = none,
   retired_from: PlannedDate? = none,
 }
@@ -45,6 +45,4 @@ pub fn Job.is_in_service(self, date: Night) -> Bool {
   has_begun and not has_ended
 }
 
-pub fn Job.reads_file(self, file: FileId) -> Bool { @reads.any(input => input.file == file) }
-
-pub fn Job.uses(self, file: FileId) -> Bool { @writes.has(file) or @reads_file(file) }
+pub fn Job.uses(self, file: FileId) -> Bool { @writes.has(file) or @reads.has(file) }

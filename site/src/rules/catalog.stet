@@ -1,0 +1,161 @@
+// All the jobs, files and calendars, and the changes that an operator can make to them.
+import json { Json }
+import unicode
+import ./calendar { Calendar, Holiday, Name, Week }
+import ./job { CalendarId, FileId, Job, JobId }
+import ./night { PlannedDate }
+
+pub data DataFile { name: Name, note: Text = "" }
+
+// A catalog that's read from storage or imported is tested against these claims too.
+pub type Catalog {
+  pub readonly calendars: Map<CalendarId, Calendar> = Map(),
+  pub readonly files: Map<FileId, DataFile> = Map(),
+  pub readonly jobs: Map<JobId, Job> = Map(),
+  next_id: Int = 1,
+}
+  claim every _, entry in @jobs { @calendars.has(entry.calendar) }, "a job's calendar is missing"
+  claim every _, entry in @jobs {
+    (every file in entry.writes { @files.has(file) })
+      and every file, _ in entry.reads { @files.has(file) }
+  },
+    "a job's file is missing"
+  // Every warning names a file, so a job has to have one.
+  claim every _, entry in @jobs { entry.writes.size > 0 or entry.reads.size > 0 },
+    "a job has no files"
+  claim every id, _ in @calendars { Int(id) < @next_id }
+  claim every id, _ in @files { Int(id) < @next_id }
+  claim every id, _ in @jobs { Int(id) < @next_id }
+
+pub Catalog is Json
+
+// With no id, a save adds something new.
+pub type Change =
+  | save_job(id: JobId?, job: Job)
+  | retire_job(id: JobId, from: PlannedDate)
+  | reinstate_job(id: JobId)
+  | delete_job(id: JobId)
+  | save_file(id: FileId?, file: DataFile)
+  | delete_file(id: FileId)
+  | add_calendar(calendar: Calendar)
+  | edit_calendar(id: CalendarId, name: Name, week: Week)
+  | delete_calendar(id: CalendarId)
+  | add_holiday(id: CalendarId, holiday: Holiday)
+  | remove_holiday(id: CalendarId, holiday: Holiday)
+
+pub table Refusal | message: Str {
+  name_taken      | "That name is already taken."
+  gone            | "Something that this refers to has been deleted."
+  in_use          | "A job still uses it."
+  no_files        | "A job has to read or write at least one file."
+  holiday_exists  | "This calendar already has that holiday."
+}
+
+pub fn Catalog.new() -> Catalog { Catalog {} }
+
+pub fn Catalog.job(self, id: JobId) -> read Job { @jobs.get(id) else panic("no job has this id") }
+
+pub fn Catalog.file(self, id: FileId) -> read DataFile {
+  @files.get(id) else panic("no file has this id")
+}
+
+pub fn Catalog.calendar(self, id: CalendarId) -> read Calendar {
+  @calendars.get(id) else panic("no calendar has this id")
+}
+
+pub fn Catalog.apply(edit self, change: Change) {
+  claim if fails { identical(self, old self) }
+
+  match change {
+    :save_job(id, entry) => @save_job(id, entry)
+    :retire_job(id, from) => @set_retirement(id, from)
+    :reinstate_job(id) => @set_retirement(id, none)
+    :delete_job(id) => @jobs.retain((other, _) => other != id)
+    :save_file(id, file) => @save_file(id, file)
+    :delete_file(id) => @delete_file(id)
+    :add_calendar(source) => @save_calendar(none, source)
+    :edit_calendar(id, name, week) =>
+      @save_calendar(id, Calendar { ..@existing_calendar(id), name, week })
+    :delete_calendar(id) => @delete_calendar(id)
+    :add_holiday(id, holiday) => @add_holiday(id, holiday)
+    :remove_holiday(id, holiday) => @remove_holiday(id, holiday)
+  }
+}
+
+// A job keeps its retirement, which another tab may have set while its form was open.
+fn Catalog.save_job(edit self, id: JobId?, entry: Job) {
+  claim every other, kept in old @jobs { other == id or @jobs.get(other) == kept }
+
+  if id is some(known) and not @jobs.has(known) { fail Refusal.gone }
+  if @jobs.any((other, it) => other != id and is_same_name(it.name, entry.name)) {
+    fail Refusal.name_taken
+  }
+
+  if entry.writes.is_empty() and entry.reads.is_empty() { fail Refusal.no_files }
+  if not @has_all_for(entry) { fail Refusal.gone }
+
+  if id is some(known) {
+    @jobs[known] = Job { ..entry, retired_from: @job(known).retired_from }
+  } else {
+    @jobs[JobId(@next_id)] = entry
+    @next_id += 1
+  }
+}
+
+fn Catalog.has_all_for(self, entry: Job) -> Bool {
+  @calendars.has(entry.calendar)
+    and entry.writes.all(file => @files.has(file))
+    and entry.reads.all((file, _) => @files.has(file))
+}
+
+fn Catalog.set_retirement(edit self, id: JobId, from: PlannedDate?) {
+  edit entry = @jobs.get(id) else fail Refusal.gone
+  entry.retired_from = from
+}
+
+fn Catalog.save_file(edit self, id: FileId?, file: DataFile) {
+  if id is some(known) and not @files.has(known) { fail Refusal.gone }
+  if @files.any((other, it) => other != id and is_same_name(it.name, file.name)) {
+    fail Refusal.name_taken
+  }
+
+  @files[id else FileId(@next_id)] = file
+  if id is none { @next_id += 1 }
+}
+
+fn Catalog.delete_file(edit self, id: FileId) {
+  if @jobs.any((_, entry) => entry.uses(id)) { fail Refusal.in_use }
+  @files.retain((other, _) => other != id)
+}
+
+fn Catalog.existing_calendar(self, id: CalendarId) -> Calendar {
+  @calendars.get(id) else fail Refusal.gone
+}
+
+fn Catalog.save_calendar(edit self, id: CalendarId?, source: Calendar) {
+  if id is some(known) and not @calendars.has(known) { fail Refusal.gone }
+  if @calendars.any((other, it) => other != id and is_same_name(it.name, source.name)) {
+    fail Refusal.name_taken
+  }
+
+  @calendars[id else CalendarId(@next_id)] = source
+  if id is none { @next_id += 1 }
+}
+
+fn Catalog.delete_calendar(edit self, id: CalendarId) {
+  if @jobs.any((_, entry) => entry.calendar == id) { fail Refusal.in_use }
+  @calendars.retain((other, _) => other != id)
+}
+
+fn Catalog.add_holiday(edit self, id: CalendarId, holiday: Holiday) {
+  edit source = @calendars.get(id) else fail Refusal.gone
+  if source.holidays.any(other => other.rule == holiday.rule) { fail Refusal.holiday_exists }
+  source.holidays.push(holiday)
+}
+
+fn Catalog.remove_holiday(edit self, id: CalendarId, holiday: Holiday) {
+  edit source = @calendars.get(id) else fail Refusal.gone
+  source.holidays.retain(other => other != holiday)
+}
+
+fn is_same_name(a: Str, b: Str) -> Bool { unicode.name_key(a) == unicode.name_key(b) }

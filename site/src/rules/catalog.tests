@@ -1,0 +1,65 @@
+import ./helpers { catalog_of, claims, day, day_off, job_at, ledger, london, munich, writing }
+
+const intake_id = JobId(5)
+
+fn intake() -> Job {
+  writing(claims, job_at("Intake", "every working day", "20:00"))
+}
+
+test "a file or a calendar can be deleted only once no job uses it" {
+  var catalog = catalog_of([intake()])
+  expect catalog.apply(:delete_file(claims)) fails :in_use
+  expect catalog.apply(:delete_calendar(london)) fails :in_use
+
+  catalog.apply(:delete_file(ledger))
+  catalog.apply(:delete_calendar(munich))
+  expect catalog.files.keys() == [claims] and catalog.calendars.keys() == [london]
+
+  catalog.apply(:delete_job(intake_id))
+  catalog.apply(:delete_file(claims))
+  expect catalog.files.is_empty()
+}
+
+test "names are unique whatever their case, but a thing can keep its own" {
+  var catalog = catalog_of([intake()])
+  expect catalog.apply(:save_job(none, Job { ..intake(), name: "INTAKE" })) fails :name_taken
+  expect catalog.apply(:save_file(ledger, DataFile { name: "Claims.dat" })) fails :name_taken
+  expect catalog.apply(:edit_calendar(munich, "london", [:monday])) fails :name_taken
+
+  catalog.apply(:save_job(intake_id, Job { ..intake(), name: "INTAKE" }))
+  expect catalog.jobs.values().map(entry => entry.name) == ["INTAKE"]
+}
+
+test "a job needs a file, and can't refer to what's been deleted" {
+  var catalog = catalog_of([])
+  expect catalog.apply(:save_job(none, job_at("Idle", "15th", "20:00"))) fails :no_files
+  expect catalog.apply(:save_job(intake_id, intake())) fails :gone
+  catalog.apply(:delete_file(claims))
+  expect catalog.apply(:save_job(none, intake())) fails :gone
+}
+
+test "editing keeps a job's retirement and a calendar's holidays" {
+  var catalog = catalog_of([intake()])
+  catalog.apply(:retire_job(intake_id, day("2027-06-01")))
+  catalog.apply(:save_job(intake_id, intake()))
+  expect catalog.job(intake_id).retired_from == day("2027-06-01")
+
+  catalog.apply(:add_holiday(london, day_off("2027-06-01")))
+  expect catalog.apply(:add_holiday(london, day_off("2027-06-01"))) fails :holiday_exists
+  catalog.apply(:edit_calendar(london, "Leeds", [:monday]))
+  expect catalog.calendar(london).holidays == [day_off("2027-06-01")]
+}
+
+test "a catalog reads back from JSON, unless it refers to something that's missing" {
+  catalog = catalog_of([intake()])
+  text = json.encode(catalog)
+  expect json.decode<Catalog>(text) == catalog
+  for (good, bad) in [
+    (`"writes":[3]`, `"writes":[9]`),
+    (`"writes":[3]`, `"writes":[]`),
+    (`"calendar":1`, `"calendar":9`),
+    (`"next_id":6`, `"next_id":5`),
+  ] {
+    expect json.try_decode<Catalog>(text.replace(good, bad)) is none
+  }
+}
