@@ -1,0 +1,43 @@
+// Finds the nights onto which a shift has crowded several runs.
+import ./history { History }
+import ./night { Night, Span }
+import ./runs { Run }
+import ./warning { Warning }
+
+// `rivals` are runs that shouldn't share a night: all that write the file, or those of one job.
+pub fn find(rivals: [Run], history: History, span: Span) -> List<Warning> {
+  // A shifted run that shares its night is always reported, and nothing else is.
+  claim every run in rivals {
+    if run.is_shifted() and span.has(run.night) and on_night(rivals, run.night).size >= 2 {
+      any it in result { it.night == run.night }
+    }
+  }
+
+  claim every it in result { is_collision(it, rivals) and it.file == history.file }
+
+  var found = List<Warning>()
+  for run in rivals {
+    if not run.is_shifted() or not span.has(run.night) { continue }
+    together = on_night(rivals, run.night)
+    if together.size < 2 or found.any(it => it.night == run.night) { continue }
+
+    last_write = history.last_write(run.start)
+    found.push(Warning {
+      night: run.night,
+      file: history.file,
+      last_write,
+      job: run.job,
+      trouble: :collision(together),
+    })
+  }
+
+  found
+}
+
+// Whether a warning lists all of its night's runs, which are several and include a shifted one.
+spec fn is_collision(it: Warning, rivals: [Run]) -> Bool {
+  :collision(listed) = it.trouble else return false
+  listed == on_night(rivals, it.night) and listed.size >= 2 and listed.any(run => run.is_shifted())
+}
+
+fn on_night(rivals: [Run], date: Night) -> List<Run> { rivals.filter(run => run.night == date) }

@@ -1,0 +1,92 @@
+import ./helpers {
+  catalog_of, claims, day, day_off, job_at, ledger, london, munich, on, reading, writing,
+}
+
+fn intake(due: Str = "every working day", starts: Str = "22:00") -> Job {
+  writing(claims, job_at("Intake", due, starts))
+}
+
+fn posting(due: Str = "every working day", starts: Str = "01:00") -> Job {
+  job_at("Posting", due, starts)
+}
+
+fn short(date: Night) -> Text { "{night.date(date)}".replace("2027-", "") }
+
+// A line for each warning in June 2027, which begins on a Tuesday: its date, its kind, and the
+// night of the file's last write.
+fn june(catalog: Catalog) -> List<Text> {
+  Forecast(catalog, Span { first: on("2027-06-01"), last: on("2027-06-30") }).warnings.map(it => {
+    "{short(it.night)} {it.kind().name} {it.last_write.map(run => short(run.night)) else "never"}"
+  })
+}
+
+test "a run after midnight gets the file from the same night" {
+  expect june(catalog_of([intake(), reading(claims, posting(), need: :each_delivery)])) == []
+}
+
+test "a file that's written after midnight is too late for that evening's run" {
+  reader = reading(claims, posting(due: "first Wednesday", starts: "23:00"))
+  expect june(catalog_of([intake(starts: "00:30"), reader])) == ["06-02 stale 06-01"]
+}
+
+test "a file appears in the minute that its run ends, and no sooner" {
+  expect june(catalog_of([intake(), reading(claims, posting(due: "2nd", starts: "22:30"))])) == []
+  expect june(catalog_of([intake(), reading(claims, posting(due: "2nd", starts: "22:29"))]))
+    == ["06-02 stale 06-01"]
+}
+
+test "Friday's file is three nights old on Monday, but only one working day" {
+  (writer, reader) = (intake(due: "every Friday"), posting(due: "first Monday"))
+  expect june(catalog_of([writer, reading(claims, reader, max_age: 3)])) == []
+  expect june(catalog_of([writer, reading(claims, reader, max_age: 2)])) == ["06-07 stale 06-04"]
+  expect june(catalog_of([writer, reading(claims, reader, max_age: 1, unit: :working_days)])) == []
+  expect june(catalog_of([writer, reading(claims, reader, unit: :working_days)]))
+    == ["06-07 stale 06-04"]
+}
+
+test "a holiday in one region leaves a delivery missing, and in the other gets one overwritten" {
+  reader = reading(claims, Job { ..posting(), calendar: munich }, need: :each_delivery, max_age: 9)
+  var catalog = catalog_of([intake(), reader])
+  catalog.apply(:add_holiday(london, day_off("2027-06-09")))
+  catalog.apply(:add_holiday(munich, day_off("2027-06-18")))
+  expect june(catalog) == ["06-09 missing 06-08", "06-21 overwritten 06-18"]
+}
+
+test "a file that nothing writes is missing" {
+  expect june(catalog_of([reading(claims, posting(due: "15th"), max_age: 366)]))
+    == ["06-15 missing never"]
+}
+
+test "the last writer is found however long ago it ran" {
+  retired = Job { ..intake(), retired_from: day("2019-03-04") }
+  expect june(catalog_of([retired, reading(claims, posting(due: "15th"))]))
+    == ["06-15 stale 2019-03-01"]
+}
+
+test "a run that's shifted onto the job's next run collides with it" {
+  var catalog = catalog_of([intake(due: "every Monday and Tuesday")])
+  catalog.apply(:add_holiday(london, day_off("2027-06-14")))
+  expect june(catalog) == ["06-15 collision 06-08"]
+}
+
+test "a job that only reads can collide too, and is reported once" {
+  reader = reading(ledger, reading(claims, posting(due: "every Saturday and Sunday")), max_age: 9)
+  var catalog =
+    catalog_of([writing(ledger, intake()), Job { ..reader, retired_from: day("2027-06-08") }])
+  expect june(catalog) == ["06-07 collision 06-07"]
+}
+
+test "two jobs collide if a shift has them write one file on one night" {
+  monthly = job_at("Monthly", "5th", "19:00")
+  weekly = intake(due: "every Monday")
+  expect june(catalog_of([weekly, writing(claims, monthly)])) == ["06-07 collision 05-31"]
+  expect june(catalog_of([weekly, writing(ledger, monthly)])) == []
+}
+
+test "a job that's retired, or hasn't begun, isn't owed any deliveries" {
+  reader = reading(claims, posting(), need: :each_delivery)
+  brief = Job { ..reader, first_night: day("2027-06-10"), retired_from: day("2027-06-20") }
+  expect june(catalog_of([intake(), brief])) == []
+}
+
+test "an empty catalog has no warnings" { expect june(Catalog()) == [] }

@@ -1,0 +1,30 @@
+// What can go wrong on a night.
+import ./job { FileId, JobId }
+import ./night { Night }
+import ./runs { Run }
+
+pub table Kind | label: Str    | meaning: Str {
+  missing      | "Missing"     | "No delivery is waiting when the job starts"
+  stale        | "Stale"       | "The file is older than the job allows"
+  overwritten  | "Overwritten" | "A delivery is replaced before it's read"
+  collision    | "Collision"   | "Runs are shifted onto the same night"
+}
+
+pub type Trouble =
+  | missing(reader: Run)
+  | stale(reader: Run, age: Int)
+  | overwritten(by: Run)
+  | collision(runs: List<Run>)
+
+// Every warning names the date, the file and the last run that wrote it before the trouble, which
+// is none only if no run had. `job` is the one that's affected.
+pub data Warning { night: Night, file: FileId, last_write: Run?, job: JobId, trouble: Trouble }
+
+pub fn Warning.kind(self) -> Kind {
+  match @trouble {
+    :missing(_) => :missing
+    :stale(_, _) => :stale
+    :overwritten(_) => :overwritten
+    :collision(_) => :collision
+  }
+}
