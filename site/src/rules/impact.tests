@@ -1,0 +1,58 @@
+import ./helpers {
+  catalog_of, claims, clock_time, day, day_off, job_at, london, munich, on, reading, writing,
+}
+import ./job { Job }
+
+const intake_id = JobId(5)
+const posting_id = JobId(6)
+
+fn two_regions() -> Catalog {
+  catalog_of([
+    writing(claims, job_at("Intake", "every working day", "22:00")),
+    reading(claims, Job { ..job_at("Posting", "every working day", "01:00"), calendar: munich }),
+  ])
+}
+
+fn in_2027(catalog: Catalog, change: Change, date: Str) -> Impact {
+  preview(catalog, change, Span.year_from(day("2027-01-01").year_month()), on(date))
+}
+
+fn nights(warnings: [Warning]) -> List<Text> { warnings.map(it => "{night.date(it.night)}") }
+
+test "a holiday shows the problems that it adds, and not those that were there" {
+  var catalog = two_regions()
+  catalog.apply(:add_holiday(london, day_off("2027-06-08")))
+  impact = in_2027(catalog, :add_holiday(london, day_off("2027-06-09")), "2027-06-09")
+  expect nights(impact.introduced) == ["2027-06-09"] and impact.resolved == []
+
+  mended = in_2027(catalog, :add_holiday(munich, day_off("2027-06-08")), "2027-06-08")
+  expect mended.introduced == [] and nights(mended.resolved) == ["2027-06-08"]
+}
+
+test "a holiday outside the year that's shown is still checked" {
+  impact = in_2027(two_regions(), :add_holiday(london, day_off("2031-06-09")), "2031-06-09")
+  expect nights(impact.introduced) == ["2031-06-09"]
+  expect impact.checked.map(span => "{night.date(span.first)} {night.date(span.last)}")
+    == ["2027-01-01 2027-12-31", "2031-05-01 2032-06-09"]
+}
+
+test "retiring a job on the year's last night shows the problems in the next year" {
+  impact = in_2027(two_regions(), :retire_job(intake_id, day("2027-12-31")), "2027-12-31")
+  expect nights(impact.introduced[..2]) == ["2027-12-31", "2028-01-03"]
+  expect impact.introduced.size == 1 + 260
+}
+
+test "a problem whose details change isn't new" {
+  var catalog = two_regions()
+  catalog.apply(:add_holiday(london, day_off("2027-06-08")))
+  later = Job { ..catalog.job(posting_id), starts: clock_time("02:00") }
+  impact = in_2027(catalog, :save_job(posting_id, later), "2027-06-08")
+  expect impact.introduced == [] and impact.resolved == []
+}
+
+test "the first and last dates that can be entered are previewed" {
+  for date in ["2000-01-03", "2099-12-31"] {
+    expect nights(in_2027(two_regions(), :add_holiday(london, day_off(date)), date).introduced)
+      == [date]
+  }
+}
