@@ -1,0 +1,67 @@
+// The first screen: a year of nights, and what goes wrong on them.
+import ../parts/kinds { KindIcon }
+import ../parts/layout { Layout }
+import ../parts/planner { Planner }
+import ../parts/year_picker { YearPicker }
+import ../rules/night
+import ../rules/summary
+import ../rules/warning { Kind }
+import ../rules/words
+import ../store
+
+view YearScreen(edit kind: Kind? = none) at "/" in Layout {
+  <title>"Nightwatch"</title>
+  <header>
+    <Headline/>
+    <YearPicker/>
+  </header>
+  <div class="tiles" role="group" aria-label="Show one kind of warning">
+    for it in Kind.all {
+      <Tile
+        kind={it}
+        is_chosen={@kind == it}
+        on.choose={@kind = if @kind == it { none } else { it }}
+      />
+    }
+  </div>
+  <div><Planner kind={@kind}/></div>
+}
+
+view Headline() {
+  live nights = summary.count_nights(store.forecast.warnings)
+  live runs = store.forecast.all_runs().size
+  live next = store.forecast.warnings.first_where(it => it.night >= night.of(store.today))
+
+  <hgroup>
+    <h1>
+      match @nights {
+        0 => "Every run gets its input"
+        1 => "1 night needs attention"
+        else => "{@nights} nights need attention"
+      }
+    </h1>
+    <p>
+      "Checked {@runs.with_noun("run", "runs")} of {store.catalog.jobs.size.with_noun("job", "jobs")}."
+      if store.is_this_year and @next is some(it) {
+        " The next warning is for "
+        <a href="/nights/{night.date(it.night)}">{words.long_day(it.night)}</a> "."
+      }
+    </p>
+  </hgroup>
+}
+
+view Tile(kind: Kind, is_chosen: Bool, on.choose) {
+  live count = summary.of_kind(store.forecast.warnings, kind).size
+
+  <button
+    class="plain tile"
+    class.clear={@count == 0}
+    data-kind={kind.name}
+    aria-pressed={is_chosen}
+    on.click={on.choose()}
+  >
+    <span class="emblem"><KindIcon kind={kind}/></span>
+    <b>"{@count.with_commas()} " <span>{kind.label}</span></b>
+    <small>{kind.meaning}</small>
+  </button>
+}

@@ -1,0 +1,36 @@
+// A test's clock starts on 1 March 2027, so the year that's shown ends on 29 February 2028.
+import test_tabs { BrowserTab, css, open_tab }
+
+with test_tabs
+
+fn marked(tab: BrowserTab, month: Str) -> List<Text> {
+  tab.texts(css(`[aria-label="` + month + `"] .troubled`))
+}
+
+test "the first visit shows the sample's year" {
+  tab = open_tab("/")
+  expect tab.texts(css("h1")) == ["17 nights need attention"]
+  expect tab.texts(css(".tile b")) == ["2 Missing", "8 Stale", "3 Overwritten", "6 Collision"]
+  expect tab.count(css("a.day")) == 366
+  expect marked(tab, "May 2027") == ["4", "6", "17", "27"]
+  expect tab.is_visible("Monday 29 March 2027")
+  expect tab.is_visible("Mon 29 Mar 2027: Missing, Easter Monday (England and Bavaria)")
+  expect tab.is_visible("Tue 3 Aug 2027: Overwritten, Collision")
+}
+
+test "a tile narrows the planner to its kind, until it's pressed again" {
+  tab = open_tab("/")
+  tab.click(css(".tile[data-kind=stale]"))
+  expect marked(tab, "May 2027") == ["6", "17", "27"]
+  tab.click(css(".tile[data-kind=stale]"))
+  expect marked(tab, "May 2027") == ["4", "6", "17", "27"]
+}
+
+test "another year has its own holidays" {
+  tab = open_tab("/")
+  tab.click("A year later")
+  expect tab.is_visible("Mar 2028 – Feb 2029")
+  expect marked(tab, "April 2028") == ["17"]
+  tab.click("Back to now")
+  expect tab.is_visible("Mar 2027 – Feb 2028")
+}
