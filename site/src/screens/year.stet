@@ -2,6 +2,7 @@
 import ../parts/kinds { KindIcon }
 import ../parts/layout { Layout }
 import ../parts/planner { Planner }
+import ../parts/warning_table { WarningTable }
 import ../parts/year_picker { YearPicker }
 import ../rules/night
 import ../rules/summary
@@ -25,6 +26,12 @@ view YearScreen(edit kind: Kind? = none) at "/" in Layout {
     }
   </div>
   <div><Planner kind={@kind}/></div>
+  <section>
+    <h2>
+      if @kind is some(chosen) { "Warnings: {chosen.label}" } else { "Warnings" }
+    </h2>
+    <WarningTable warnings={summary.of_kind(store.forecast.warnings, @kind)}/>
+  </section>
 }
 
 view Headline() {

@@ -1,5 +1,5 @@
 // A test's clock starts on 1 March 2027, so the year that's shown ends on 29 February 2028.
-import test_tabs { BrowserTab, css, open_tab }
+import test_tabs { BrowserTab, css, open_tab, wait }
 
 with test_tabs
 
@@ -33,4 +33,31 @@ test "another year has its own holidays" {
   expect marked(tab, "April 2028") == ["17"]
   tab.click("Back to now")
   expect tab.is_visible("Mar 2027 – Feb 2028")
+}
+
+test "each listed warning names its date, its file and the last run that wrote it" {
+  tab = open_tab("/")
+  expect tab.count(css("tbody tr")) == 19
+  tab.click(css(".tile[data-kind=missing]"))
+  expect tab.texts(css("tbody tr:first-child td")) == [
+    "Mon 29 Mar 2027",
+    "Missing",
+    "claims_daily.dat",
+    "Fraud screening starts at 23:15, and has already had the last delivery.",
+    "Claims intake, night of Thu 25 Mar 2027, 20:20",
+  ]
+  expect tab.texts(css("tbody .row-link")) == ["Mon 29 Mar 2027", "Mon 30 Aug 2027"]
+}
+
+test "the download has the warnings that match the search" {
+  tab = open_tab("/")
+  tab.type(css("input[type=search]"), "bacs")
+  wait(1s)
+  tab.click("Download CSV")
+  [sheet] = tab.downloads() else panic("there should be one download")
+  expect sheet.body.starts_with("\u{feff}")
+  expect sheet.text().lines() == [
+    "Night,Warning,File,Job,What happens,Last written by",
+    `2027-12-24,Collision,bacs_payments.txt,Claim payments,"Claim payments has 2 runs on this night, which were due on Fri 24 Dec and Tue 28 Dec.","Claim payments, night of Tue 21 Dec 2027, 02:15"`,
+  ]
 }
