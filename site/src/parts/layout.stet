@@ -9,6 +9,9 @@ pub view Layout(children: view()) {
       <a class="brand" href="/"><Icon name={icons.moon_star}/>"Nightwatch"</a>
       <nav>
         <a href="/" aria-current={current("")}><Icon name={icons.calendar_range}/>"Year"</a>
+        <a href="/runs" aria-current={current("runs")}>
+          <Icon name={icons.chart_no_axes_gantt}/>"Runs"
+        </a>
       </nav>
     </header>
     <main class="flow">children()</main>

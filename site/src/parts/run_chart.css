@@ -1,0 +1,50 @@
+.run-chart { display: grid; gap: 2px; overflow-x: auto; font-size: 0.8rem }
+
+.chart-row {
+  display: grid;
+  grid-template-columns: 9.5rem repeat(var(--nights), minmax(1.6rem, 1fr));
+  gap: 2px;
+  min-width: min-content;
+}
+
+.job {
+  position: sticky;
+  z-index: 1;
+  left: 0;
+  display: grid;
+  align-content: center;
+  background: var(--chart-background, var(--background));
+  font-weight: 600;
+  line-height: 1.2;
+  overflow-wrap: anywhere;
+}
+small { color: var(--muted-foreground); font-size: 0.7rem; font-weight: 400 }
+
+.heading { display: grid; padding-block: 2px; border-radius: 4px; color: inherit; line-height: 1.2; text-align: center; text-decoration: none }
+.heading:hover { background: var(--accent) }
+.heading.focus { background: var(--foreground); color: var(--background); font-weight: 700 }
+.heading.focus small { color: inherit }
+
+.cell {
+  display: flex;
+  flex-wrap: wrap;
+  gap: 2px;
+  place-content: center;
+  align-items: center;
+  min-height: 2.1rem;
+  border-radius: 4px;
+  background-color: var(--selected);
+  font-weight: 700;
+}
+.cell.off { background-color: var(--muted) }
+.cell.holiday { background-image: var(--hatching) }
+.cell[data-kind] { --dot: var(--on-kind); background: var(--kind); color: var(--on-kind) }
+.cell.sample { width: 0.9rem; min-height: 0.9rem }
+
+.run { width: 0.6rem; height: 0.6rem; border-radius: 50%; background: var(--dot, var(--primary-text)) }
+.run.shifted { border-radius: 1px; rotate: 45deg; scale: 0.9 }
+.run.ringed { outline: 2px solid var(--dot, var(--foreground)); outline-offset: 2px }
+
+@media (max-width: 40rem) {
+  .chart-row { grid-template-columns: 5.5rem repeat(var(--nights), minmax(1.25rem, 1fr)) }
+}

@@ -1,0 +1,75 @@
+// What a job does on each night of a span, for the run chart.
+import ./catalog { Catalog }
+import ./forecast { Forecast }
+import ./job { FileId, JobId }
+import ./night { Night, Span }
+import ./runs { Run }
+import ./summary
+import ./warning { Kind, Warning }
+import ./words
+
+// What became of a run that was due on a day off.
+pub type Diversion = moved(to: Night) | skipped
+
+pub data Cell {
+  key night: Night,
+  is_working: Bool,
+  holiday: Text?,
+  runs: List<Run>,
+  diversion: Diversion?,
+  kinds: List<Kind>,
+}
+
+// `marked` are the warnings to show, on the row of the job that each affects.
+pub fn row(catalog: Catalog, outlook: Forecast, id: JobId, marked: [Warning]) -> List<Cell> {
+  entry = catalog.job(id)
+  days = outlook.workdays(entry.calendar)
+  due_dates = entry.schedule.due_dates(days, outlook.span)
+  own_runs = outlook.runs_of(id)
+  own_warnings = marked.filter(it => it.job == id)
+
+  outlook.span.nights().map(date => {
+    diversion: Diversion? = match entry.shift.apply(days, date) {
+      _ if not due_dates.has(date) => none
+      some(to) if to != date and entry.is_in_service(to) => :moved(to)
+      none if entry.is_in_service(date) => :skipped
+      else => none
+    }
+
+    Cell {
+      night: date,
+      is_working: days.is_working(date),
+      holiday: days.holiday(date).map(name => "{name}"),
+      runs: own_runs.filter(run => run.night == date),
+      diversion,
+      kinds: summary.kinds(own_warnings.filter(it => it.night == date)),
+    }
+  })
+}
+
+pub fn Cell.describe(self) -> Text {
+  var notes = @runs.map(describe_run)
+  match @diversion {
+    some(:moved(to)) => notes.push("moved to {words.day(to)}")
+    some(:skipped) => notes.push("skipped")
+    none => if @runs.is_empty() { notes.push("no run") }
+  }
+
+  if @holiday is some(name) { notes.push(name) }
+  "{words.day(@night)}: {(notes + @kinds.map(kind => "{kind.label}")).join(", ")}"
+}
+
+fn describe_run(run: Run) -> Text {
+  runs_at = "runs at {words.clock(run.start)}"
+  if run.is_shifted() { "{runs_at} for {words.day(run.due)}" } else { runs_at }
+}
+
+// The jobs in the order that they start during a night.
+pub fn by_start(catalog: Catalog) -> List<JobId> {
+  catalog.jobs.keys().sorted_by(id => night.minute_of(0, catalog.job(id).starts))
+}
+
+// The file's writers, and then the job that a warning about it affects.
+pub fn involved(catalog: Catalog, file: FileId, affected: JobId) -> List<JobId> {
+  by_start(catalog).filter(id => id != affected and catalog.job(id).writes.has(file)) + [affected]
+}
