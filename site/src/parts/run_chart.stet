@@ -4,7 +4,7 @@ import ../rules/forecast { Forecast }
 import ../rules/job { JobId }
 import ../rules/night { Night }
 import ../rules/runs { Run }
-import ../rules/warning { Warning }
+import ../rules/warning { Kind, Warning }
 import ../rules/words
 import ../store
 
@@ -78,5 +78,8 @@ pub view ChartLegend(shows_ring: Bool = false) {
     <li><b>"×"</b>"Skipped"</li>
     <li><span class="cell sample off"></span>"A day off"</li>
     <li><span class="cell sample off holiday"></span>"A holiday"</li>
+    for kind in Kind.all {
+      <li><span class="cell sample" data-kind={kind.name}></span>{kind.label}</li>
+    }
   </ul>
 }

@@ -38,7 +38,7 @@ pub fn weekday(night: Night) -> Weekday { Weekday.all[(night + 3).floor_mod(7)] 
 // The night that's under way at this minute.
 pub fn at(minute: Minute) -> Night { (minute - noon).floor_div(minutes_a_day) }
 
-pub fn beginning(night: Night) -> Minute { night * minutes_a_day + noon }
+pub fn midnight(night: Night) -> Minute { (night + 1) * minutes_a_day }
 
 pub fn clock(minute: Minute) -> time.TimeOfDay {
   time.TimeOfDay.from_ms_since_midnight(minute.floor_mod(minutes_a_day) * 60_000)

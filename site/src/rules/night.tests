@@ -3,7 +3,7 @@ import ./helpers { clock_time, day, on }
 test "a night goes from noon, through midnight, to just before the next noon" {
   friday = on("2027-04-30")
   minutes = ["12:00", "23:59", "00:00", "11:59"].map(text => minute_of(friday, clock_time(text)))
-  expect minutes.map(minute => minute - beginning(friday)) == [0, 719, 720, 1439]
+  expect minutes.map(minute => minute - midnight(friday)) == [-720, -1, 0, 719]
   expect minutes.all(minute => at(minute) == friday)
   expect clock(minutes[3]) == clock_time("11:59")
 }

@@ -28,3 +28,11 @@ pub fn Warning.kind(self) -> Kind {
     :collision(_) => :collision
   }
 }
+
+// The runs of this night that the warning is about.
+pub fn Warning.runs(self) -> List<Run> {
+  match @trouble {
+    :missing(run) | :stale(run, _) | :overwritten(run) => [run]
+    :collision(together) => together
+  }
+}

@@ -1,0 +1,79 @@
+// One night: its runs, and for each warning, the nights that led up to it.
+import icons { Icon }
+import ../parts/kinds { KindBadge }
+import ../parts/layout { Layout }
+import ../parts/run_chart { ChartLegend, RunChart }
+import ../parts/timeline { Timeline }
+import ../rules/chart
+import ../rules/explain
+import ../rules/forecast { Forecast }
+import ../rules/night { Night, PlannedDate, Span }
+import ../rules/summary
+import ../rules/warning { Warning }
+import ../rules/words
+import ../store
+
+view NightScreen(date: PlannedDate) at "/nights/{date}" in Layout {
+  live tonight = night.of(date)
+  live nearby = Forecast(store.catalog, Span { first: @tonight - 10, last: @tonight + 3 })
+  live warnings = @nearby.warnings.filter(it => it.night == @tonight)
+  live runs = @nearby.all_runs().filter(run => run.night == @tonight)
+  live totals = [
+    "{@runs.size.with_noun("run", "runs")}, {@warnings.size.with_noun("warning", "warnings")}",
+  ]
+
+  <title>"{words.day_and_year(@tonight)} · Nightwatch"</title>
+  <header>
+    <hgroup>
+      <h1>"The night of {words.long_day(@tonight)}"</h1>
+      <p>{(@totals + summary.holidays_on(store.catalog, @nearby, @tonight)).join(" · ")}</p>
+    </hgroup>
+    <Steps date={@tonight}/>
+  </header>
+  if @runs.is_empty() {
+    <p class="empty">"Nothing runs on this night."</p>
+  } else {
+    <Timeline date={@tonight} runs={@runs} warnings={@warnings}/>
+  }
+  for i, it in @warnings key i { <WarningCard warning={it} nearby={@nearby}/> }
+  if not @warnings.is_empty() { <ChartLegend shows_ring={true}/> }
+}
+
+view Steps(date: Night) {
+  <div class="row">
+    if store.year.has(date)
+        and store.forecast.warnings.first_where(it => it.night > date) is some(next) {
+      <a class="button" href="/nights/{night.date(next.night)}">"Next warning"</a>
+    }
+    if PlannedDate.of(night.date(date - 1)) is some(before) {
+      <a class="button icon" href="/nights/{before}" aria-label="The night before">
+        <Icon name={icons.chevron_left}/>
+      </a>
+    }
+    if PlannedDate.of(night.date(date + 1)) is some(after) {
+      <a class="button icon" href="/nights/{after}" aria-label="The night after">
+        <Icon name={icons.chevron_right}/>
+      </a>
+    }
+  </div>
+}
+
+view WarningCard(warning: Warning, nearby: Forecast) {
+  <article class="card warning-card" data-kind={warning.kind().name}>
+    <div class="stack">
+      <h2 class="row">
+        <KindBadge kind={warning.kind()}/>
+        <span class="file-name">{store.catalog.file(warning.file).name}</span>
+      </h2>
+      <p>{explain.trouble(store.catalog, warning)}</p>
+      <p class="muted">"Last written by: {explain.last_write(store.catalog, warning)}"</p>
+    </div>
+    <RunChart
+      outlook={nearby}
+      jobs={chart.involved(store.catalog, warning.file, warning.job)}
+      marked={[warning]}
+      focus={warning.night}
+      ringed={warning.last_write}
+    />
+  </article>
+}
