@@ -41,3 +41,6 @@ main.flow { max-width: 82rem }
   font-size: 0.8rem;
 }
 .legend li { display: flex; align-items: center; gap: 0.4rem }
+
+.two-lines { display: grid; line-height: 1.3 }
+.two-lines small { color: var(--muted-foreground); font-weight: 400 }

@@ -2,11 +2,16 @@
 import locale
 import storage
 import time
+import extra/undo
+import ./rules/catalog { Catalog, Change }
 import ./rules/forecast { Forecast }
 import ./rules/night { Span }
 import ./rules/sample
 
-live saved = storage.slot("catalog", sample.insurer())
+// Once another tab has changed the catalog, an undo here would erase its work.
+live saved = storage.slot("catalog", sample.insurer(), on.outside_change: @history.clear())
+
+var history = undo.History<Catalog>.new(max_steps: 100)
 
 pub var today = local_date()
 var first_month = local_date().year_month()
@@ -16,6 +21,30 @@ pub live year = Span.year_from(@first_month)
 pub live forecast = Forecast(@catalog, @year)
 
 pub live is_this_year = @first_month == @today.year_month()
+
+pub live can_undo = @history.can_undo()
+pub live can_redo = @history.can_redo()
+
+// Fails with a Refusal, and then nothing has changed.
+pub fn commit(change: Change) {
+  before = @saved.change(newest => {
+    unchanged = copy newest
+    newest.apply(change)
+    unchanged
+  })
+
+  if before != @catalog { @history.record(before) }
+}
+
+pub fn undo_change() {
+  var restored = copy @catalog
+  if @history.undo(edit restored) { @saved.set(restored) }
+}
+
+pub fn redo_change() {
+  var restored = copy @catalog
+  if @history.redo(edit restored) { @saved.set(restored) }
+}
 
 fn local_date() -> time.Date { locale.local_date(Clock.now()) else time.date(Clock.now()) }
 

@@ -1,22 +1,67 @@
 // The frame around every screen.
 import icons { Icon }
 import router
+import widgets/shortcuts { Command }
+import widgets/toasts
 import widgets/tooltips
+import ../store
+
+type Step = undo | redo
+
+const commands = [
+  Command { id: Step.undo, label: "Undo", keys: "mod+z" },
+  Command { id: Step.redo, label: "Redo", keys: "mod+shift+z" },
+]
 
 pub view Layout(children: view()) {
-  <div class="shell">
+  var listener = shortcuts.Listener()
+
+  <div
+    class="shell"
+    on.keydown={match @listener.press(event, commands) {
+      some(:undo) => store.undo_change()
+      some(:redo) => store.redo_change()
+      none => {}
+    }}
+  >
     <header class="dark">
       <a class="brand" href="/"><Icon name={icons.moon_star}/>"Nightwatch"</a>
-      <nav>
-        <a href="/" aria-current={current("")}><Icon name={icons.calendar_range}/>"Year"</a>
-        <a href="/runs" aria-current={current("runs")}>
-          <Icon name={icons.chart_no_axes_gantt}/>"Runs"
-        </a>
-      </nav>
+      <Navigation/>
+      <div class="row">
+        <button
+          class="ghost icon"
+          aria-label="Undo"
+          data-tip="Undo"
+          disabled={not store.can_undo}
+          on.click={store.undo_change()}
+        >
+          <Icon name={icons.undo_2}/>
+        </button>
+        <button
+          class="ghost icon"
+          aria-label="Redo"
+          data-tip="Redo"
+          disabled={not store.can_redo}
+          on.click={store.redo_change()}
+        >
+          <Icon name={icons.redo_2}/>
+        </button>
+      </div>
     </header>
     <main class="flow">children()</main>
+    <toasts.ToastList/>
     <tooltips.Tooltips/>
   </div>
+}
+
+view Navigation() {
+  <nav>
+    <a href="/" aria-current={current("")}><Icon name={icons.calendar_range}/>"Year"</a>
+    <a href="/runs" aria-current={current("runs")}>
+      <Icon name={icons.chart_no_axes_gantt}/>"Runs"
+    </a>
+    <a href="/jobs" aria-current={current("jobs")}><Icon name={icons.cog}/>"Jobs"</a>
+  </nav>
 }
 
 fn current(section: Str) -> Str? {

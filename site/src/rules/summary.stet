@@ -1,6 +1,7 @@
 // The totals that the page shows about a forecast.
 import ./catalog { Catalog }
 import ./forecast { Forecast }
+import ./job { FileId, JobId }
 import ./night { Night }
 import ./warning { Kind, Warning }
 import ./words
@@ -15,6 +16,18 @@ pub fn count_nights(warnings: [Warning]) -> Int { Set.of(warnings.map(it => it.n
 // The kinds that occur among the warnings, once each.
 pub fn kinds(warnings: [Warning]) -> List<Kind> {
   Kind.all.filter(kind => warnings.any(it => it.kind() == kind))
+}
+
+// Warnings of one kind about one job and file. There's at least one.
+pub data Group { key subject: (JobId, FileId, Kind), warnings: List<Warning> }
+
+pub fn grouped(warnings: [Warning]) -> List<Group> {
+  var groups = Map<(JobId, FileId, Kind), List<Warning>>()
+  for it in warnings {
+    groups.get_or_insert((it.job, it.file, it.kind()), []).push(it)
+  }
+
+  groups.keys().map(subject => Group { subject, warnings: groups[subject] })
 }
 
 // Names each calendar's holiday on a date, as in "Good Friday (England and Scotland)".

@@ -1,0 +1,63 @@
+// The dialog through which a change is made: its fields, beside a preview of what it would cause.
+import widgets/dialog
+import widgets/toasts
+import ../rules/catalog { Change }
+import ../rules/impact { Impact }
+import ../rules/night { Night }
+import ../store
+import ./preview { Preview }
+
+// What the fields add up to. A change that takes effect on a date has that as `from`.
+pub type Proposal = incomplete(hint: Text) | ready(change: Change, from: Night?)
+
+type Outcome = blocked(reason: Text) | foreseen(Impact)
+
+// `accept` is the button's label, and `done` is what the page says afterwards.
+pub view ChangeDialog(
+  title: Str,
+  proposal: Proposal,
+  accept: Str,
+  done: Str,
+  children: view(),
+  on.close,
+) {
+  live outcome = foresee(proposal)
+
+  fn submit() {
+    :ready(change, _) = proposal else return
+    store.commit(change) catch refusal { return toasts.show(refusal.message, kind: :error) }
+    toasts.show(done, kind: :success)
+    on.close()
+  }
+
+  <dialog.AlertDialog class="change" aria-label={title} on.close={on.close()}>
+    <form on.submit={submit()}>
+      <div class="fields">
+        <h2>{title}</h2>
+        children()
+      </div>
+      <aside aria-label="Preview">
+        <h3>"Preview"</h3>
+        match @outcome {
+          :blocked(reason) => <p class="blocked" role="status">{reason}</p>
+          :foreseen(effect) => <Preview effect={effect}/>
+        }
+      </aside>
+      <footer>
+        <button type="button" on.click={on.close()}>"Cancel"</button>
+        <button class="primary" disabled={@outcome is :blocked(_)}>{accept}</button>
+      </footer>
+    </form>
+  </dialog.AlertDialog>
+}
+
+fn foresee(proposal: Proposal) -> Outcome {
+  match proposal {
+    :incomplete(hint) => :blocked(hint)
+    :ready(change, from) => Outcome.foreseen(
+      impact.preview(store.catalog, change, store.year, from)
+    ) catch refusal {
+      :blocked(refusal.message)
+    }
+  }
+}

@@ -1,0 +1,64 @@
+// The warnings that a change would add, and those that it would clear.
+import icons { Icon }
+import ../parts/kinds { KindBadge }
+import ../rules/catalog { Catalog }
+import ../rules/explain
+import ../rules/impact { Impact }
+import ../rules/summary { Group }
+import ../rules/words
+import ../store
+
+// A longer list starts out folded.
+const most_unfolded = 4
+
+pub view Preview(effect: Impact) {
+  (added, cleared) = (effect.introduced.size, effect.resolved.size)
+
+  <div class="verdict" class.harmful={added > 0} role="status">
+    <Icon name={if added > 0 { icons.triangle_alert } else { icons.circle_check }}/>
+    <b>
+      if added > 0 { {added.with_noun("new problem", "new problems")} } else { "No new problems" }
+    </b>
+    <small>"Checked {words.list(effect.checked.map(words.span))}"</small>
+  </div>
+  <div class="groups introduced">
+    for group in summary.grouped(effect.introduced) {
+      <WarningGroup group={group} source={effect.after} starts_open={added <= most_unfolded}/>
+    }
+  </div>
+  if cleared > 0 {
+    <h4>"It clears {cleared.with_noun("problem", "problems")}"</h4>
+    <div class="groups resolved">
+      for group in summary.grouped(effect.resolved) {
+        <WarningGroup group={group} source={store.catalog} starts_open={false}/>
+      }
+    </div>
+  }
+}
+
+view WarningGroup(group: Group, source: Catalog, starts_open: Bool) {
+  (id, file, kind) = group.subject
+  nights = summary.count_nights(group.warnings)
+  first = words.day_and_year(group.warnings[0].night)
+
+  <details open={starts_open}>
+    <summary>
+      <span>
+        <KindBadge kind={kind}/> " " <span class="file-name">{source.file(file).name}</span>
+        <small>
+          "{source.job(id).name} · "
+          if nights == 1 { {first} } else { "{nights} nights, from {first}" }
+        </small>
+      </span>
+    </summary>
+    <ul>
+      for i, it in group.warnings key i row_height 72 {
+        <li>
+          <b>"{words.day_and_year(it.night)}: "</b>
+          {explain.trouble(source, it)}
+          <small>"Last written by: {explain.last_write(source, it)}"</small>
+        </li>
+      }
+    </ul>
+  </details>
+}
