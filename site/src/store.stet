@@ -26,10 +26,10 @@ pub live can_undo = @history.can_undo()
 pub live can_redo = @history.can_redo()
 
 // Fails with a Refusal, and then nothing has changed.
-pub fn commit(change: Change) {
+pub fn commit(changes: [Change]) {
   before = @saved.change(newest => {
     unchanged = copy newest
-    newest.apply(change)
+    newest.apply_all(changes)
     unchanged
   })
 

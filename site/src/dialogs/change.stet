@@ -8,7 +8,7 @@ import ../store
 import ./preview { Preview }
 
 // What the fields add up to. A change that takes effect on a date has that as `from`.
-pub type Proposal = incomplete(hint: Text) | ready(change: Change, from: Night?)
+pub type Proposal = incomplete(hint: Text) | ready(changes: List<Change>, from: Night?)
 
 type Outcome = blocked(reason: Text) | foreseen(Impact)
 
@@ -24,8 +24,8 @@ pub view ChangeDialog(
   live outcome = foresee(proposal)
 
   fn submit() {
-    :ready(change, _) = proposal else return
-    store.commit(change) catch refusal { return toasts.show(refusal.message, kind: :error) }
+    :ready(changes, _) = proposal else return
+    store.commit(changes) catch refusal { return toasts.show(refusal.message, kind: :error) }
     toasts.show(done, kind: :success)
     on.close()
   }
@@ -54,8 +54,8 @@ pub view ChangeDialog(
 fn foresee(proposal: Proposal) -> Outcome {
   match proposal {
     :incomplete(hint) => :blocked(hint)
-    :ready(change, from) => Outcome.foreseen(
-      impact.preview(store.catalog, change, store.year, from)
+    :ready(changes, from) => Outcome.foreseen(
+      impact.preview(store.catalog, changes, store.year, from)
     ) catch refusal {
       :blocked(refusal.message)
     }

@@ -2,7 +2,7 @@
 import ../rules/axis { Axis }
 import ../rules/night { Night }
 import ../rules/runs { Run }
-import ../rules/warning { Warning }
+import ../rules/warning { Kind, Warning }
 import ../rules/words
 import ../store
 import ./kinds { KindIcon }
@@ -25,20 +25,20 @@ pub view Timeline(date: Night, runs: List<Run>, warnings: List<Warning>) {
       </div>
     </div>
     for run in runs key (run.job, run.due) {
-      <Lane run={run} axis={@axis} warning={warnings.first_where(it => it.runs().has(run))}/>
+      <Lane run={run} axis={@axis} kind={warnings.first_where(it => it.runs().has(run))?.kind()}/>
     }
   </div>
 }
 
-view Lane(run: Run, axis: Axis, warning: Warning?) {
+view Lane(run: Run, axis: Axis, kind: Kind?) {
   entry = store.catalog.jobs.get(run.job) else return
   (left, right) = (axis.percent(run.start), axis.percent(run.end))
   written = entry.writes.keys().map(file => store.catalog.file(file).name)
 
-  <div class="lane run" data-kind={warning?.kind().name}>
+  <div class="lane run" data-kind={kind?.name}>
     <span class="job">
       <b>
-        {entry.name} if warning is some(it) { <KindIcon kind={it.kind()}/> }
+        {entry.name} if kind is some(it) { <KindIcon kind={it}/> }
       </b>
       <small>
         "{words.clock(run.start)}–{words.clock(run.end)}"

@@ -63,6 +63,19 @@ pub fn Catalog.calendar(self, id: CalendarId) -> read Calendar {
   @calendars.get(id) else panic("no calendar has this id")
 }
 
+pub fn Catalog.file_named(self, name: Str) -> FileId? {
+  @files.keys().first_where(id => is_same_name(@file(id).name, name))
+}
+
+// Makes all of the changes, or none of them.
+pub fn Catalog.apply_all(edit self, changes: [Change]) {
+  claim if fails { identical(self, old self) }
+
+  var changed = copy self
+  for change in changes { changed.apply(change) }
+  self = changed
+}
+
 pub fn Catalog.apply(edit self, change: Change) {
   claim if fails { identical(self, old self) }
 

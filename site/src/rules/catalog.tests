@@ -63,3 +63,9 @@ test "a catalog reads back from JSON, unless it refers to something that's missi
     expect json.try_decode<Catalog>(text.replace(good, bad)) is none
   }
 }
+
+test "several changes are made together or not at all" {
+  var catalog = catalog_of([intake()])
+  expect catalog.apply_all([:delete_file(ledger), :delete_file(claims)]) fails :in_use
+  expect catalog == catalog_of([intake()])
+}

@@ -13,11 +13,11 @@ pub data Impact {
   resolved: List<Warning>,
 }
 
-// Fails as the change itself would. It checks the year that's `shown`, and if the change takes
+// Fails as the changes themselves would. It checks the year that's `shown`, and if they take
 // effect on a `date`, the year that follows that too.
-pub fn preview(before: Catalog, change: Change, shown: Span, date: Night?) -> Impact {
+pub fn preview(before: Catalog, changes: [Change], shown: Span, date: Night?) -> Impact {
   var after = copy before
-  after.apply(change)
+  after.apply_all(changes)
 
   checked = if date is some(start) { joined(shown, reach_of(start)) } else { [shown] }
   was = checked.flat_map(span => Forecast(before, span).warnings)

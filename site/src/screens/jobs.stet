@@ -79,7 +79,7 @@ view TaskDialog(chosen: Task, on.close) {
     :retire(id, entry) => <RetireDialog id={id} entry={entry} on.close={on.close()}/>
     :reinstate(id, entry) => <ChangeDialog
       title="Reinstate {entry.name}"
-      proposal={:ready(:reinstate_job(id), entry.retired_from.map(night.of))}
+      proposal={:ready([:reinstate_job(id)], entry.retired_from.map(night.of))}
       accept="Reinstate job"
       done="Reinstated {entry.name}."
       on.close={on.close()}
@@ -88,7 +88,7 @@ view TaskDialog(chosen: Task, on.close) {
     </ChangeDialog>
     :delete(id, entry) => <ChangeDialog
       title="Delete {entry.name}"
-      proposal={:ready(:delete_job(id), none)}
+      proposal={:ready([:delete_job(id)], none)}
       accept="Delete job"
       done="Deleted {entry.name}."
       on.close={on.close()}
