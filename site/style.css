@@ -28,7 +28,7 @@
 .brand svg { color: var(--moonlight) }
 main.flow { max-width: 82rem }
 
-.file-name { font-family: var(--font-mono, ui-monospace, monospace); font-size: 0.92em; overflow-wrap: anywhere }
+.file-name { font-family: var(--font-mono, ui-monospace, monospace); font-size: 0.92em; overflow-wrap: break-word }
 
 .legend {
   display: flex;
@@ -42,5 +42,11 @@ main.flow { max-width: 82rem }
 }
 .legend li { display: flex; align-items: center; gap: 0.4rem }
 
-.two-lines { display: grid; line-height: 1.3 }
+.two-lines { display: grid; justify-items: start; line-height: 1.3 }
+.two-lines button { font-weight: 600; text-decoration: none; white-space: nowrap }
 .two-lines small { color: var(--muted-foreground); font-weight: 400 }
+
+/* A field whose label can't be wrapped around it, and several fields side by side. */
+.field { display: grid; gap: 0.35rem }
+.field > small { margin: 0; color: var(--muted-foreground) }
+.fields-row { display: grid; grid-template-columns: repeat(auto-fit, minmax(9rem, 1fr)); gap: 0.75rem; align-items: start }

@@ -5,9 +5,10 @@ form {
   grid-template: minmax(0, 1fr) auto / minmax(0, 1.15fr) minmax(0, 1fr);
   gap: 0;
   max-width: none;
-  height: min(46rem, 100dvh - 4rem);
+  height: min(32rem, 100dvh - 4rem);
   margin: 0;
 }
+form.tall { height: min(52rem, 100dvh - 4rem) }
 
 .fields, aside { display: flex; flex-direction: column; gap: 0.9rem; padding: 1.5rem; overflow-y: auto }
 .fields > :global(*), aside > :global(*) { flex: none; margin: 0 }
@@ -18,7 +19,7 @@ footer { grid-column: 1 / -1; justify-content: end; margin: 0; padding: 0.75rem 
 .blocked { padding: 1.5rem 1rem; border: 1px dashed var(--input); border-radius: var(--radius); text-align: center }
 
 @media (max-width: 50rem) {
-  form { display: block; height: auto; max-height: calc(100dvh - 4rem); overflow-y: auto }
+  form, form.tall { display: block; height: auto; max-height: calc(100dvh - 4rem); overflow-y: auto }
   .fields, aside { padding: 1rem }
   footer { position: sticky; bottom: 0; background: var(--popover) }
 }

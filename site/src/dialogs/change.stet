@@ -18,6 +18,7 @@ pub view ChangeDialog(
   proposal: Proposal,
   accept: Str,
   done: Str,
+  is_tall: Bool = false,
   children: view(),
   on.close,
 ) {
@@ -31,7 +32,7 @@ pub view ChangeDialog(
   }
 
   <dialog.AlertDialog class="change" aria-label={title} on.close={on.close()}>
-    <form on.submit={submit()}>
+    <form class.tall={is_tall} on.submit={submit()}>
       <div class="fields">
         <h2>{title}</h2>
         children()

@@ -38,7 +38,7 @@ pub view Preview(effect: Impact) {
 
 view WarningGroup(group: Group, source: Catalog, starts_open: Bool) {
   (id, file, kind) = group.subject
-  nights = summary.count_nights(group.warnings)
+  count = group.warnings.size
   first = words.day_and_year(group.warnings[0].night)
 
   <details open={starts_open}>
@@ -47,7 +47,7 @@ view WarningGroup(group: Group, source: Catalog, starts_open: Bool) {
         <KindBadge kind={kind}/> " " <span class="file-name">{source.file(file).name}</span>
         <small>
           "{source.job(id).name} · "
-          if nights == 1 { {first} } else { "{nights} nights, from {first}" }
+          if count == 1 { {first} } else { "{count} times, from {first}" }
         </small>
       </span>
     </summary>

@@ -8,5 +8,6 @@
   color: var(--kind);
   font-size: 0.8rem;
   font-weight: 600;
+  vertical-align: middle;
   white-space: nowrap;
 }

@@ -37,7 +37,7 @@ fn job_line(catalog: Catalog, id: JobId, warnings: [Warning]) -> JobLine {
     service: service(entry),
     schedule: phrase.write(entry.schedule),
     shift: if entry.schedule.pattern.can_fall_on_day_off() {
-      "Day off: {entry.shift.label.lower_ascii()}"
+      "On a day off: {entry.shift.label.lower_ascii()}"
     } else {
       ""
     },

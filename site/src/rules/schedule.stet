@@ -18,8 +18,8 @@ pub type Pattern =
 pub data Schedule { pattern: Pattern, months: List<time.Month> = [] }
 
 pub table Shift | label: Str {
-  next          | "Move to the next working day"
-  previous      | "Move to the previous working day"
+  next          | "Next working day"
+  previous      | "Previous working day"
   skip          | "Skip the run"
   stay          | "Run anyway"
 }

@@ -3,16 +3,18 @@ import icons { Icon }
 import extra/data_table { DataTable }
 import widgets/menus
 import ../dialogs/change { ChangeDialog }
+import ../dialogs/job_editor { JobEditor }
 import ../dialogs/retire { RetireDialog }
 import ../parts/layout { Layout }
 import ../rules/job { Job, JobId }
+import ../rules/job_form { JobForm }
 import ../rules/listing { JobLine }
 import ../rules/night
 import ../rules/words
 import ../store
 
 // The dialog that's open. It keeps its own copy of the job, which another tab may delete.
-type Task = retire(JobId, Job) | reinstate(JobId, Job) | delete(JobId, Job)
+type Task = write(JobId?, JobForm) | retire(JobId, Job) | reinstate(JobId, Job) | delete(JobId, Job)
 
 view JobsScreen() at "/jobs" in Layout {
   var open: Task? = none
@@ -36,6 +38,9 @@ view JobsScreen() at "/jobs" in Layout {
       <h1>"Jobs"</h1>
       <p>"Warnings are counted from {words.span(store.year)}."</p>
     </hgroup>
+    <button class="primary" on.click={@open = :write(none, JobForm.blank(store.catalog))}>
+      <Icon name={icons.plus}/>"Add a job"
+    </button>
   </header>
   <DataTable table={@table} label="Jobs" empty="There are no jobs yet.">
     view cell(line, field) {
@@ -50,7 +55,12 @@ view JobCell(line: JobLine, field: Str, on.open: Task) {
   entry = store.catalog.jobs.get(id) else return
 
   match field {
-    "name" => <span class="two-lines"><b>{line.name}</b><small>{line.service}</small></span>
+    "name" => <span class="two-lines">
+      <button class="link" on.click={on.open(:write(id, JobForm.of(entry, store.catalog)))}>
+        {line.name}
+      </button>
+      <small>{line.service}</small>
+    </span>
     "schedule" => <span class="two-lines">{line.schedule}<small>{line.shift}</small></span>
     "calendar" => "{line.calendar}"
     "minute" => "{line.hours}"
@@ -64,6 +74,14 @@ view JobCell(line: JobLine, field: Str, on.open: Task) {
 view JobMenu(id: JobId, entry: Job, on.open: Task) {
   <menus.Menu class="ghost icon" aria-label="Actions for {entry.name}">
     view label() { <Icon name={icons.ellipsis}/> }
+    <menus.MenuItem on.click={on.open(:write(id, JobForm.of(entry, store.catalog)))}>
+      "Edit…"
+    </menus.MenuItem>
+    <menus.MenuItem
+      on.click={on.open(:write(none, JobForm { ..JobForm.of(entry, store.catalog), name: "" }))}
+    >
+      "Duplicate…"
+    </menus.MenuItem>
     <menus.MenuItem on.click={on.open(:retire(id, entry))}>
       if entry.retired_from is none { "Retire…" } else { "Change retirement…" }
     </menus.MenuItem>
@@ -76,6 +94,7 @@ view JobMenu(id: JobId, entry: Job, on.open: Task) {
 
 view TaskDialog(chosen: Task, on.close) {
   match chosen {
+    :write(id, initial) => <JobEditor id={id} initial={initial} on.close={on.close()}/>
     :retire(id, entry) => <RetireDialog id={id} entry={entry} on.close={on.close()}/>
     :reinstate(id, entry) => <ChangeDialog
       title="Reinstate {entry.name}"

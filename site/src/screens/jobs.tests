@@ -8,7 +8,7 @@ test "a job's row has its schedule, its files and its warnings" {
   expect tab.count(css("tbody tr")) == 13
   expect tab.texts(css("tbody tr:nth-child(10) td"))[..7] == [
     "Claim payments",
-    "Every Tuesday and Friday Day off: move to the previous working day",
+    "Every Tuesday and Friday On a day off: previous working day",
     "England",
     "01:30–02:15",
     "claims_valued.dat, fraud_flags.csv",
@@ -26,8 +26,8 @@ test "retiring a job previews its problems, and changes nothing until it's accep
   expect verdict(tab) == "16 new problems"
   expect tab.is_visible("Checked 1 Mar 2027 to 1 Dec 2028")
   expect tab.texts(css(".introduced summary small")) == [
-    "Reinsurance return · 12 nights, from Mon 6 Dec 2027",
-    "Solvency report · 4 nights, from Mon 17 Jan 2028",
+    "Reinsurance return · 12 times, from Mon 6 Dec 2027",
+    "Solvency report · 4 times, from Mon 17 Jan 2028",
   ]
   tab.click("Cancel")
   expect totals(tab) == sample_totals

@@ -1,0 +1,36 @@
+// Adds a job or edits one.
+import ../rules/job { JobId }
+import ../rules/job_form { JobForm }
+import ../rules/night
+import ../store
+import ./change { ChangeDialog, Proposal }
+import ./job_files { FileFields }
+import ./job_timing { TimingFields }
+
+// With no `id`, the job is new.
+pub view JobEditor(id: JobId?, initial: JobForm, on.close) {
+  var draft = copy initial
+
+  live proposal = propose(id, @draft)
+
+  <ChangeDialog
+    title={if id is none { "Add a job" } else { "Edit {initial.name}" }}
+    proposal={@proposal}
+    accept="Save job"
+    done="Saved {@draft.name.trim()}."
+    is_tall={true}
+    on.close={on.close()}
+  >
+    <label>"Name" <input autofocus autocomplete="off" value={edit @draft.name}/></label>
+    <TimingFields draft={edit @draft}/>
+    <FileFields draft={edit @draft}/>
+  </ChangeDialog>
+}
+
+fn propose(id: JobId?, draft: JobForm) -> Proposal {
+  changes = draft.changes(id, store.catalog) catch unfinished {
+    return :incomplete(unfinished.hint)
+  }
+
+  :ready(changes, draft.first_night.map(night.of))
+}

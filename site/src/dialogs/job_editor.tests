@@ -1,0 +1,85 @@
+import test_tabs { css, open_tab }
+import ../screens/steps { choose, sample_totals, totals, verdict }
+
+with test_tabs
+
+test "the form says what's still needed, until a new job can be saved" {
+  tab = open_tab("/jobs")
+  tab.click("Add a job")
+  expect verdict(tab) == "Give the job a name." and tab.is_disabled("Save job")
+  tab.type("Name", "ledger close")
+  tab.type("Due", "now and then")
+  expect verdict(tab).starts_with("Say when the job is due")
+
+  tab.type("Due", "the last friday")
+  expect tab.is_visible(
+    "Next: Tue 30 Mar 2027 · Fri 30 Apr 2027 · Fri 28 May 2027 · Fri 25 Jun 2027"
+  )
+  tab.type("On a day off", "skip")
+  expect tab.is_visible(
+    "Next: Fri 30 Apr 2027 · Fri 28 May 2027 · Fri 25 Jun 2027 · Fri 30 Jul 2027"
+  )
+  expect verdict(tab) == "That name is already taken."
+
+  tab.type("Name", "Audit")
+  expect verdict(tab) == "A job has to read or write at least one file."
+  tab.type("Reads", "audit.log")
+  tab.press("enter")
+  expect verdict(tab) == "11 new problems"
+  expect tab.texts(css(".introduced summary"))
+    == ["Missing audit.log Audit · 11 times, from Fri 30 Apr 2027"]
+
+  tab.type("Minutes to run", "0")
+  expect verdict(tab) == "A run takes from 1 to 720 minutes."
+  tab.type("Minutes to run", "5")
+  tab.type("Age limit for audit.log", "")
+  expect verdict(tab) == "The age limit for audit.log has to be from 0 to 366."
+  tab.type("Age limit for audit.log", "3")
+  tab.click("Save job")
+  expect totals(tab) == "13 8 3 6"
+}
+
+test "loosening an age limit clears the warnings that it allows" {
+  tab = open_tab("/jobs")
+  tab.click("Claims valuation")
+  tab.type("Age limit for fx_rates.csv", "1")
+  expect tab.is_visible("It clears 3 problems")
+  tab.type("Age unit for fx_rates.csv", "working_days")
+  expect tab.is_visible("It clears 5 problems")
+  tab.click("Save job")
+  expect totals(tab) == "2 3 3 6"
+}
+
+test "moving a job to another calendar, and before its input is written" {
+  tab = open_tab("/jobs")
+  tab.click("Reinsurance return")
+  expect tab.is_visible("That's after midnight, so Monday's run starts at 03:00 on Tuesday.")
+  tab.type("Calendar", "England")
+  tab.type("Due", "third working day")
+  expect verdict(tab) == "No new problems"
+
+  // Ledger close ends at 02:00.
+  tab.type("Starts at", "01:59")
+  expect verdict(tab) == "12 new problems"
+}
+
+test "a form that's abandoned leaves nothing behind" {
+  tab = open_tab("/jobs")
+  tab.click("Claims intake")
+  tab.type("Name", "Renamed")
+  tab.type("Writes", "extra.dat")
+  tab.press("enter")
+  tab.click("Cancel")
+  expect tab.is_disabled("Undo")
+  tab.click("Claims intake")
+  expect tab.value("Name") == "Claims intake" and tab.count(css(".chip")) == 1
+}
+
+test "a duplicate is a second job, and a double click saves it once" {
+  tab = open_tab("/jobs")
+  choose(tab, "Solvency report", "Duplicate…")
+  tab.type("Name", "Board report")
+  tab.double_click("Save job")
+  expect tab.count(css("tbody tr")) == 14
+  expect totals(tab) == sample_totals
+}

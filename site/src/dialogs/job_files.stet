@@ -1,0 +1,78 @@
+// The fields for the files that a job reads and writes.
+import text_search
+import widgets/combobox { Option }
+import ../rules/job { AgeUnit, Need }
+import ../rules/job_form { InputForm, JobForm }
+import ../rules/words
+import ../store
+
+pub view FileFields(edit draft: JobForm) {
+  <FilePicker
+    id="reads"
+    label="Reads"
+    chosen={@draft.reads.map(input => input.file)}
+    on.change={@draft.choose_inputs(value)}
+  />
+  for i, input in @draft.reads { <InputFields input={edit @draft.reads[i]}/> }
+  if not @draft.reads.is_empty() {
+    <small class="muted">
+      "A job that needs each delivery is also warned if it would miss one, or get one twice."
+    </small>
+  }
+  <FilePicker id="writes" label="Writes" chosen={@draft.writes} on.change={@draft.writes = value}/>
+}
+
+// A name that isn't in the catalog is added to it when the job is saved.
+view FilePicker(id: HtmlName, label: Str, chosen: List<Text>, on.change: List<Text>) {
+  var search = ""
+
+  live matches = store.catalog.files.values()
+    .map(file => file.name)
+    .filter(name => text_search.contains(name, @search))
+
+  <div class="field">
+    <label for={id}>{label}</label>
+    <combobox.MultiSelect
+      id={id}
+      placeholder="Choose a file, or name a new one"
+      allows_custom={true}
+      chosen={chosen.map(as_option)}
+      options={@matches.map(as_option)}
+      on.search={@search = value}
+      on.change={on.change(Set.of(value.map(option => spelled(option.value))).keys())}
+    >
+      view chip(option) {
+        <span class="file-name">{option.label}</span>
+        if store.catalog.file_named(option.label) is none { <small>" (new)"</small> }
+      }
+    </combobox.MultiSelect>
+  </div>
+}
+
+fn as_option(name: Text) -> Option { Option { value: name, label: name } }
+
+// A known file is spelled as the catalog has it, so that it can't be chosen twice.
+fn spelled(name: Text) -> Text {
+  if store.catalog.file_named(name) is some(id) { store.catalog.file(id).name } else { name }
+}
+
+view InputFields(edit input: InputForm) {
+  <div class="limit">
+    <span class="file-name">{@input.file}</span>
+    <select aria-label="What it needs of {@input.file}" value={edit @input.need}>
+      for need in Need.all {
+        <option value={need.name}>{words.capitalized(need.label)}</option>
+      }
+    </select>
+    "at most"
+    <input
+      inputmode="numeric"
+      aria-label="Age limit for {@input.file}"
+      value={edit @input.max_age}
+    />
+    <select aria-label="Age unit for {@input.file}" value={edit @input.unit}>
+      for unit in AgeUnit.all { <option value={unit.name}>{unit.plural}</option> }
+    </select>
+    "old"
+  </div>
+}

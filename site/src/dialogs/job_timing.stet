@@ -1,0 +1,84 @@
+// The fields that say when a job runs.
+import text_search
+import widgets/combobox
+import ../rules/job { JobId }
+import ../rules/job_form { JobForm }
+import ../rules/night { Span }
+import ../rules/phrase
+import ../rules/runs
+import ../rules/schedule { Shift }
+import ../rules/words
+import ../store
+
+const dates_shown = 4
+
+pub view TimingFields(edit draft: JobForm) {
+  live can_shift = phrase.read(@draft.due)?.pattern.can_fall_on_day_off() else false
+  live suggestions = phrase.examples.filter(
+    example => example != @draft.due and text_search.contains(example, @draft.due)
+  )
+
+  <div class="field">
+    <label for="due">"Due"</label>
+    <combobox.Combobox
+      id="due"
+      aria-describedby="upcoming"
+      placeholder="Third working day, last Friday, 15th…"
+      text={@draft.due}
+      options={@suggestions}
+      on.input={@draft.due = value}
+      on.pick={@draft.due = value}
+    >
+      view row(example) { {example} }
+    </combobox.Combobox>
+    <small id="upcoming">{upcoming(@draft)}</small>
+  </div>
+  <div class="fields-row">
+    <label>
+      "Calendar"
+      <select value={edit @draft.calendar}>
+        for id, source in store.catalog.calendars {
+          <option value="{Int(id)}">{source.name}</option>
+        }
+      </select>
+    </label>
+    if @can_shift {
+      <label>
+        "On a day off"
+        <select value={edit @draft.shift}>
+          for shift in Shift.all { <option value={shift.name}>{shift.label}</option> }
+        </select>
+      </label>
+    }
+  </div>
+  <div class="field">
+    <div class="fields-row">
+      <label>"Starts at" <input type="time" value={edit @draft.starts}/></label>
+      <label>"Minutes to run" <input inputmode="numeric" value={edit @draft.minutes}/></label>
+      <label>"First night, if any" <input type="date" value={edit @draft.first_night}/></label>
+    </div>
+    if @draft.starts is some(starts) and night.is_after_midnight(starts) {
+      <small>
+        "That's after midnight, so Monday's run starts at {words.clock_time(starts)} on Tuesday."
+      </small>
+    }
+  </div>
+}
+
+// Shows how the schedule was understood, by its next few nights.
+fn upcoming(draft: JobForm) -> Text {
+  if phrase.read(draft.due) is none {
+    return "Try “every working day”, “every Monday and Thursday” or “last Friday of March and June”."
+  }
+
+  entry = draft.timing() catch _ { return "" }
+  if not store.catalog.calendars.has(entry.calendar) { return "" }
+  first = max(night.of(store.today), entry.first_night.map(night.of) else 0)
+  coming = runs.expand(JobId(0), entry, store.forecast.workdays(entry.calendar), Span {
+    first,
+    last: first + 366,
+  })
+
+  if coming.is_empty() { return "On this calendar, it wouldn't run in the next year." }
+  "Next: {coming[..min(dates_shown, coming.size)].map(run => words.day_and_year(run.night)).join(" · ")}"
+}
