@@ -50,3 +50,5 @@ main.flow { max-width: 82rem }
 .field { display: grid; gap: 0.35rem }
 .field > small { margin: 0; color: var(--muted-foreground) }
 .fields-row { display: grid; grid-template-columns: repeat(auto-fit, minmax(9rem, 1fr)); gap: 0.75rem; align-items: start }
+.choices { display: flex; flex-flow: row wrap; gap: 0.4rem 1.1rem }
+.choices > label { margin: 0 }

@@ -1,5 +1,6 @@
 // One night: its runs, and for each warning, the nights that led up to it.
 import icons { Icon }
+import ../dialogs/holiday { HolidayDialog }
 import ../parts/kinds { KindBadge }
 import ../parts/layout { Layout }
 import ../parts/run_chart { ChartLegend, RunChart }
@@ -28,7 +29,7 @@ view NightScreen(date: PlannedDate) at "/nights/{date}" in Layout {
       <h1>"The night of {words.long_day(@tonight)}"</h1>
       <p>{(@totals + summary.holidays_on(store.catalog, @nearby, @tonight)).join(" · ")}</p>
     </hgroup>
-    <Steps date={@tonight}/>
+    <Buttons date={@tonight}/>
   </header>
   if @runs.is_empty() {
     <p class="empty">"Nothing runs on this night."</p>
@@ -39,8 +40,14 @@ view NightScreen(date: PlannedDate) at "/nights/{date}" in Layout {
   if not @warnings.is_empty() { <ChartLegend shows_ring={true}/> }
 }
 
-view Steps(date: Night) {
+view Buttons(date: Night) {
+  var is_adding_holiday = false
+
+  if @is_adding_holiday {
+    <HolidayDialog first_calendar={store.catalog.calendars.keys().first()} first_date={night.date(date)} on.close={@is_adding_holiday = false}/>
+  }
   <div class="row">
+    <button on.click={@is_adding_holiday = true}><Icon name={icons.calendar_plus}/>"Make it a holiday…"</button>
     if store.year.has(date)
         and store.forecast.warnings.first_where(it => it.night > date) is some(next) {
       <a class="button" href="/nights/{night.date(next.night)}">"Next warning"</a>
