@@ -2,6 +2,7 @@
 // in rules/, the state is in store.stet, and each address has a file in screens/.
 import calls { CallError }
 import ./parts/layout { Layout }
+import ./screens/calendars
 import ./screens/jobs
 import ./screens/one_night
 import ./screens/runs

@@ -7,7 +7,11 @@ pub const max_shift = 31
 
 pub type Direction = earlier | later
 
-pub type Workdays { week: List<Weekday>, holidays: Map<Night, Text> }
+pub type Workdays {
+  week: List<Weekday>,
+  holidays: Map<Night, Text>,
+  substitutes: Map<(Night, Text), Night> = Map(),
+}
 
 pub fn Workdays.new(source: Calendar) -> Workdays {
   var workdays = Workdays { week: source.week, holidays: Map() }
@@ -30,12 +34,18 @@ pub fn Workdays.new(source: Calendar) -> Workdays {
   for (date, name) in owed.sorted() {
     substitute = workdays.nearest(date, :later) else continue
     workdays.holidays[substitute] = "{name} (substitute)"
+    workdays.substitutes[(date, name)] = substitute
   }
 
   workdays
 }
 
 pub fn Workdays.holiday(self, date: Night) -> Str? { try @holidays.get(date) }
+
+// The day that's taken off in place of the named holiday on this date, if one is.
+pub fn Workdays.substitute(self, date: Night, name: Str) -> Night? {
+  @substitutes.get((date, "{name}"))
+}
 
 pub fn Workdays.is_working(self, date: Night) -> Bool {
   @week.has(night.weekday(date)) and not @holidays.has(date)

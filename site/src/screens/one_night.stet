@@ -44,10 +44,16 @@ view Buttons(date: Night) {
   var is_adding_holiday = false
 
   if @is_adding_holiday {
-    <HolidayDialog first_calendar={store.catalog.calendars.keys().first()} first_date={night.date(date)} on.close={@is_adding_holiday = false}/>
+    <HolidayDialog
+      first_calendar={store.catalog.calendars.keys().first()}
+      first_date={night.date(date)}
+      on.close={@is_adding_holiday = false}
+    />
   }
   <div class="row">
-    <button on.click={@is_adding_holiday = true}><Icon name={icons.calendar_plus}/>"Make it a holiday…"</button>
+    <button on.click={@is_adding_holiday = true}>
+      <Icon name={icons.calendar_plus}/>"Make it a holiday…"
+    </button>
     if store.year.has(date)
         and store.forecast.warnings.first_where(it => it.night > date) is some(next) {
       <a class="button" href="/nights/{night.date(next.night)}">"Next warning"</a>
