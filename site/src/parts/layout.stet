@@ -61,6 +61,7 @@ view Navigation() {
       <Icon name={icons.chart_no_axes_gantt}/>"Runs"
     </a>
     <a href="/jobs" aria-current={current("jobs")}><Icon name={icons.cog}/>"Jobs"</a>
+    <a href="/files" aria-current={current("files")}><Icon name={icons.file_text}/>"Files"</a>
     <a href="/calendars" aria-current={current("calendars")}>
       <Icon name={icons.globe}/>"Calendars"
     </a>

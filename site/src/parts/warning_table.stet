@@ -1,6 +1,6 @@
 import browser
 import icons { Icon }
-import extra/data_table { DataTable }
+import extra/data_table { DataTable, Query }
 import ../rules/night
 import ../rules/report
 import ../rules/warning { Warning }
@@ -8,7 +8,7 @@ import ../rules/words
 import ../store
 import ./kinds { KindBadge }
 
-pub view WarningTable(warnings: List<Warning>) {
+pub view WarningTable(warnings: List<Warning>, query: Query, on.query: Query) {
   live columns = [
     data_table.column("date", "Night", cell_class: "card-top"),
     data_table.column("kind", "Warning", cell_class: "card-top"),
@@ -18,7 +18,14 @@ pub view WarningTable(warnings: List<Warning>) {
     data_table.column("last_write", "Last written by", sortable: false, cell_class: "wrap"),
   ]
   live lines = report.lines(store.catalog, warnings)
-  live table = data_table.table(@lines, line => "{line.id}", @columns, default_sort: "date")
+  live table = data_table.table(
+    @lines,
+    line => "{line.id}",
+    @columns,
+    query,
+    default_sort: "date",
+    on.query: on.query(value),
+  )
 
   fn download() {
     Files.download(File([report.as_csv(@table.matching_rows())], "nightwatch-warnings.csv"))
@@ -45,4 +52,20 @@ pub view WarningTable(warnings: List<Warning>) {
       }
     }
   </DataTable>
+}
+
+// A count of one job's or file's warnings, which links to the table with that column filtered.
+pub view WarningCount(count: Int, column: Str, name: Text) {
+  if count == 0 {
+    <span class="muted">"0"</span>
+  } else {
+    filter = Query {}.with_filter(column, name, true).filter
+    <a
+      class="badge danger"
+      href="/?filter={filter}#warnings"
+      aria-label="{count.with_noun("warning", "warnings")} for {name}"
+    >
+      "{count.with_commas()}"
+    </a>
+  }
 }

@@ -20,7 +20,7 @@ pub table AgeUnit | singular: Str | plural: Str {
 // A job that posts transactions has to get each delivery exactly once. One that looks up exchange
 // rates just wants the latest.
 pub table Need  | label: Str {
-  each_delivery | "each delivery, once"
+  each_delivery | "each delivery"
   latest        | "the latest version"
 }
 

@@ -3,6 +3,7 @@ import fields
 import time
 import ./calendar { Calendar, Holiday }
 import ./catalog { Catalog }
+import ./explain
 import ./job { FileId, Job, JobId }
 import ./night { Night, Span }
 import ./phrase
@@ -67,7 +68,7 @@ fn service(entry: Job) -> Text {
   notes.join(" · ")
 }
 
-pub fn file_names(catalog: Catalog, files: [FileId]) -> Text {
+fn file_names(catalog: Catalog, files: [FileId]) -> Text {
   files.map(file => catalog.file(file).name).join(", ")
 }
 
@@ -102,4 +103,25 @@ fn date_shown(holiday: Holiday, span: Span) -> Night? {
   if holiday.rule is :once(date) { return night.of(date) }
   years = [night.date(span.first).year, night.date(span.last).year]
   years.filter_map(year => holiday.rule.night_in(year)).first_where(date => span.has(date))
+}
+
+// `readers` has a line for each job that reads the file, with what it expects.
+pub data FileLine { id: Int, name: Text, note: Text, writers: Text, readers: Text, warnings: Int }
+pub FileLine is fields.Fields
+
+pub fn files(catalog: Catalog, warnings: [Warning]) -> List<FileLine> {
+  entries = catalog.jobs.values()
+  catalog.files.keys().map(id => FileLine {
+    id: Int(id),
+    name: catalog.file(id).name,
+    note: catalog.file(id).note,
+    writers: words.list(entries.filter(entry => entry.writes.has(id)).map(entry => entry.name)),
+    readers: entries.filter_map(entry => expectation(entry, id)).join("\n"),
+    warnings: warnings.count(it => it.file == id),
+  })
+}
+
+fn expectation(entry: Job, file: FileId) -> Text? {
+  input = try entry.reads.get(file)
+  "{entry.name}: {input.need.label}, {explain.freshness(input)}"
 }

@@ -143,7 +143,7 @@ view Holidays(id: CalendarId, on.open: Task) {
 view TaskDialog(chosen: Task, on.close) {
   match chosen {
     :add => <CalendarEditor existing={none} on.close={on.close()}/>
-    :revise(id, source) => <CalendarEditor existing={(id, source)} on.close={on.close()}/>
+    :revise(id, source) => <CalendarEditor existing={(id, copy source)} on.close={on.close()}/>
     :add_holiday(id) => <HolidayDialog
       first_calendar={id}
       first_date={store.today}

@@ -6,6 +6,7 @@ import ../dialogs/change { ChangeDialog }
 import ../dialogs/job_editor { JobEditor }
 import ../dialogs/retire { RetireDialog }
 import ../parts/layout { Layout }
+import ../parts/warning_table { WarningCount }
 import ../rules/job { Job, JobId }
 import ../rules/job_form { JobForm }
 import ../rules/listing { JobLine }
@@ -66,7 +67,7 @@ view JobCell(line: JobLine, field: Str, on.open: Task) {
     "minute" => "{line.hours}"
     "reads" => <span class="file-name">{line.reads}</span>
     "writes" => <span class="file-name">{line.writes}</span>
-    "warnings" => <span class="badge" class.danger={line.warnings > 0}>"{line.warnings}"</span>
+    "warnings" => <WarningCount count={line.warnings} column="job" name={line.name}/>
     else => <JobMenu id={id} entry={entry} on.open={on.open(value)}/>
   }
 }

@@ -1,4 +1,5 @@
 // The first screen: a year of nights, and what goes wrong on them.
+import extra/data_table { Query }
 import ../parts/kinds { KindIcon }
 import ../parts/layout { Layout }
 import ../parts/planner { Planner }
@@ -10,7 +11,23 @@ import ../rules/warning { Kind }
 import ../rules/words
 import ../store
 
-view YearScreen(edit kind: Kind? = none) at "/" in Layout {
+// The table's state is in the address, so it's still there after a visit to one of its nights.
+view YearScreen(
+  edit kind: Kind? = none,
+  edit search: Text = "",
+  edit filter: Text = "",
+  edit sort: Text = "",
+  edit page: Int = 1,
+  edit page_size: Int = 25,
+) at "/" in Layout {
+  live query = Query {
+    search: @search,
+    filter: @filter,
+    sort: @sort,
+    page: @page,
+    page_size: @page_size,
+  }
+
   <title>"Nightwatch"</title>
   <header>
     <Headline/>
@@ -26,11 +43,15 @@ view YearScreen(edit kind: Kind? = none) at "/" in Layout {
     }
   </div>
   <div><Planner kind={@kind}/></div>
-  <section>
+  <section id="warnings">
     <h2>
       if @kind is some(chosen) { "Warnings: {chosen.label}" } else { "Warnings" }
     </h2>
-    <WarningTable warnings={summary.of_kind(store.forecast.warnings, @kind)}/>
+    <WarningTable
+      warnings={summary.of_kind(store.forecast.warnings, @kind)}
+      query={@query}
+      on.query={(@search, @filter, @sort, @page, @page_size) = value.parts()}
+    />
   </section>
 }
 
