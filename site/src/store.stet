@@ -22,6 +22,8 @@ pub live forecast = Forecast(@catalog, @year)
 
 pub live is_this_year = @first_month == @today.year_month()
 
+pub live is_sample = @catalog == sample.insurer()
+pub live is_unreadable = @saved.is_unreadable
 pub live can_undo = @history.can_undo()
 pub live can_redo = @history.can_redo()
 
@@ -34,6 +36,11 @@ pub fn commit(changes: [Change]) {
   })
 
   if before != @catalog { @history.record(before) }
+}
+
+pub fn replace_catalog(take other: Catalog) {
+  @history.record(@catalog)
+  @saved.set(other)
 }
 
 pub fn undo_change() {

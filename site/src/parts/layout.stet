@@ -1,9 +1,11 @@
 // The frame around every screen.
 import icons { Icon }
 import router
+import widgets/dialog
 import widgets/shortcuts { Command }
 import widgets/toasts
 import widgets/tooltips
+import ../dialogs/transfer { TransferDialog }
 import ../store
 
 type Step = undo | redo
@@ -15,6 +17,7 @@ const commands = [
 
 pub view Layout(children: view()) {
   var listener = shortcuts.Listener()
+  var is_transferring = false
 
   <div
     class="shell"
@@ -28,30 +31,46 @@ pub view Layout(children: view()) {
       <a class="brand" href="/"><Icon name={icons.moon_star}/>"Nightwatch"</a>
       <Navigation/>
       <div class="row">
-        <button
-          class="ghost icon"
-          aria-label="Undo"
-          data-tip="Undo"
-          disabled={not store.can_undo}
-          on.click={store.undo_change()}
-        >
-          <Icon name={icons.undo_2}/>
-        </button>
-        <button
-          class="ghost icon"
-          aria-label="Redo"
-          data-tip="Redo"
-          disabled={not store.can_redo}
-          on.click={store.redo_change()}
-        >
-          <Icon name={icons.redo_2}/>
+        <UndoButtons/>
+        <button class="ghost" aria-label="Catalog" on.click={@is_transferring = true}>
+          <Icon name={icons.database}/><span class="wide-only">"Catalog"</span>
         </button>
       </div>
     </header>
-    <main class="flow">children()</main>
+    <main class="flow">
+      if store.is_unreadable {
+        <p class="alert danger" role="alert">
+          "The catalog that's saved in this browser can't be read, so this is the sample. If you change it, the old text is kept under “catalog.unread” in the browser's storage."
+        </p>
+      }
+      children()
+    </main>
+    if @is_transferring { <TransferDialog on.close={@is_transferring = false}/> }
+    <dialog.ConfirmDialog/>
     <toasts.ToastList/>
     <tooltips.Tooltips/>
   </div>
+}
+
+view UndoButtons() {
+  <button
+    class="ghost icon"
+    aria-label="Undo"
+    data-tip="Undo"
+    disabled={not store.can_undo}
+    on.click={store.undo_change()}
+  >
+    <Icon name={icons.undo_2}/>
+  </button>
+  <button
+    class="ghost icon"
+    aria-label="Redo"
+    data-tip="Redo"
+    disabled={not store.can_redo}
+    on.click={store.redo_change()}
+  >
+    <Icon name={icons.redo_2}/>
+  </button>
 }
 
 view Navigation() {

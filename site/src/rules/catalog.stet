@@ -9,10 +9,10 @@ pub data DataFile { name: Name, note: Text = "" }
 
 // A catalog that's read from storage or imported is tested against these claims too.
 pub type Catalog {
-  pub readonly calendars: Map<CalendarId, Calendar> = Map(),
-  pub readonly files: Map<FileId, DataFile> = Map(),
-  pub readonly jobs: Map<JobId, Job> = Map(),
-  next_id: Int = 1,
+  pub readonly calendars: Map<CalendarId, Calendar>,
+  pub readonly files: Map<FileId, DataFile>,
+  pub readonly jobs: Map<JobId, Job>,
+  next_id: Int,
 }
   claim every _, entry in @jobs { @calendars.has(entry.calendar) }, "a job's calendar is missing"
   claim every _, entry in @jobs {
@@ -23,9 +23,9 @@ pub type Catalog {
   // Every warning names a file, so a job has to have one.
   claim every _, entry in @jobs { entry.writes.size > 0 or entry.reads.size > 0 },
     "a job has no files"
-  claim every id, _ in @calendars { Int(id) < @next_id }
-  claim every id, _ in @files { Int(id) < @next_id }
-  claim every id, _ in @jobs { Int(id) < @next_id }
+  claim every id, _ in @calendars { Int(id) < @next_id }, "next_id is too low"
+  claim every id, _ in @files { Int(id) < @next_id }, "next_id is too low"
+  claim every id, _ in @jobs { Int(id) < @next_id }, "next_id is too low"
 
 pub Catalog is Json
 
@@ -51,7 +51,9 @@ pub table Refusal | message: Str {
   holiday_exists  | "This calendar already has that holiday."
 }
 
-pub fn Catalog.new() -> Catalog { Catalog {} }
+pub fn Catalog.new() -> Catalog {
+  Catalog { calendars: Map(), files: Map(), jobs: Map(), next_id: 1 }
+}
 
 pub fn Catalog.job(self, id: JobId) -> read Job { @jobs.get(id) else panic("no job has this id") }
 

@@ -33,6 +33,13 @@ view YearScreen(
     <Headline/>
     <YearPicker/>
   </header>
+  if store.catalog.jobs.is_empty() {
+    <p class="alert">
+      "There's nothing to check yet. "
+      <a href="/jobs">"Add your first job"</a>
+      ", and its runs will be checked here."
+    </p>
+  }
   <div class="tiles" role="group" aria-label="Show one kind of warning">
     for it in Kind.all {
       <Tile
@@ -63,6 +70,7 @@ view Headline() {
   <hgroup>
     <h1>
       match @nights {
+        0 if store.catalog.jobs.is_empty() => "An empty year"
         0 => "Every run gets its input"
         1 => "1 night needs attention"
         else => "{@nights} nights need attention"
@@ -75,6 +83,15 @@ view Headline() {
         <a href="/nights/{night.date(it.night)}">{words.long_day(it.night)}</a> "."
       }
     </p>
+    if store.is_sample {
+      <p>
+        "This is a sample insurer. Try "
+        <a href="/calendars">"adding a holiday"</a>
+        " or "
+        <a href="/jobs">"retiring a job"</a>
+        ", or start your own from Catalog."
+      </p>
+    }
   </hgroup>
 }
 

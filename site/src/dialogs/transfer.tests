@@ -1,0 +1,101 @@
+import test_tabs { BrowserTab, css, open_tab }
+import ../screens/steps { choose, sample_totals, totals, verdict }
+
+with test_tabs
+
+fn start_afresh(tab: BrowserTab) {
+  tab.click("Catalog")
+  tab.click("Start afresh…")
+  tab.click("Replace")
+}
+
+fn import_text(tab: BrowserTab, text: Str) {
+  tab.add_file("catalog.json", "application/json", text.bytes)
+  tab.type(css("input[type=file]"), "catalog.json")
+}
+
+test "an export can be imported in another browser" {
+  tab = open_tab("/jobs")
+  choose(tab, "Renewal letters", "Delete…")
+  tab.click("Delete job")
+  tab.click("Catalog")
+  tab.click("Export")
+
+  other = open_tab("/", browser: "other")
+  other.click("Catalog")
+  import_text(other, tab.downloads()[0].text())
+  expect other.is_visible("Import 12 jobs, 12 files and 3 calendars?")
+  other.click("Replace")
+  expect totals(other) == "2 8 3 1"
+  other.click("Undo")
+  expect totals(other) == sample_totals
+}
+
+test "a file that isn't a sound catalog is refused" {
+  broken = json.encode(sample.insurer()).replace(`"calendar":3`, `"calendar":99`)
+  for (text, reason) in [("", ""), (`{}`, "calendars"), (broken, "a job's calendar is missing")] {
+    tab = open_tab("/")
+    tab.click("Catalog")
+    import_text(tab, text)
+    expect tab.has_text(css(".alert"), "nothing has changed")
+      and tab.has_text(css(".alert"), reason)
+    expect tab.stored(:local, "catalog") is none
+  }
+}
+
+test "declining to replace the catalog keeps it" {
+  tab = open_tab("/")
+  tab.click("Catalog")
+  tab.click("Start afresh…")
+  tab.click("Cancel")
+  tab.click("Close")
+  expect totals(tab) == sample_totals
+}
+
+test "every screen has something to say about an empty catalog" {
+  tab = open_tab("/calendars")
+  start_afresh(tab)
+  expect tab.is_visible("This calendar has no holidays.")
+  tab.click("Delete calendar…")
+  tab.click("Delete calendar")
+
+  for (address, words_shown) in [
+    ("/", "An empty year"),
+    ("/runs", "There are no jobs yet."),
+    ("/files", "There are no files yet."),
+    ("/nights/2027-03-01", "Nothing runs on this night."),
+    ("/calendars", "There are no calendars yet, and every job needs one."),
+    ("/jobs", "There are no jobs yet."),
+  ] {
+    tab.visit(address)
+    expect tab.is_visible(words_shown)
+  }
+
+  tab.click("Add a job")
+  tab.type("Name", "First")
+  tab.type("Due", "15th")
+  expect verdict(tab) == "Choose a calendar."
+}
+
+test "a first job can be added to a fresh catalog in one go" {
+  tab = open_tab("/")
+  start_afresh(tab)
+  tab.click("Add your first job")
+  tab.click("Add a job")
+  tab.type("Name", "Backup")
+  tab.type("Due", "last working day")
+  tab.type("Writes", "backup.tar")
+  tab.press("enter")
+  tab.click("Save job")
+  tab.click("Year")
+  expect tab.texts(css("hgroup > *")) == ["Every run gets its input", "Checked 12 runs of 1 job."]
+}
+
+test "a saved catalog that can't be read is reported, and isn't lost" {
+  tab = open_tab("/jobs")
+  tab.store(:local, "catalog", "damaged")
+  tab.reload()
+  expect tab.has_text(css(".alert"), "can't be read")
+  start_afresh(tab)
+  expect tab.stored(:local, "catalog.unread") == "damaged" and tab.count(css(".alert")) == 0
+}
