@@ -42,6 +42,8 @@ main.flow { max-width: 82rem }
 }
 .legend li { display: flex; align-items: center; gap: 0.4rem }
 
+a.badge { text-decoration: none }
+
 .two-lines { display: grid; justify-items: start; line-height: 1.3 }
 .two-lines button { font-weight: 600; text-decoration: none; white-space: nowrap }
 .two-lines small { color: var(--muted-foreground); font-weight: 400 }

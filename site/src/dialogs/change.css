@@ -17,9 +17,11 @@ aside h3 { color: var(--muted-foreground); font-size: 0.75rem; letter-spacing: 0
 footer { grid-column: 1 / -1; justify-content: end; margin: 0; padding: 0.75rem 1.5rem; border-top: 1px solid var(--border) }
 
 .blocked { padding: 1.5rem 1rem; border: 1px dashed var(--input); border-radius: var(--radius); text-align: center }
+.gist { display: none }
 
 @media (max-width: 50rem) {
   form, form.tall { display: block; height: auto; max-height: calc(100dvh - 4rem); overflow-y: auto }
   .fields, aside { padding: 1rem }
-  footer { position: sticky; bottom: 0; background: var(--popover) }
+  .gist { display: block; flex: 1 0 100%; margin: 0; font-weight: 600; text-align: center }
+  footer { flex-wrap: wrap; position: sticky; bottom: 0; background: var(--popover) }
 }

@@ -45,6 +45,7 @@ pub view ChangeDialog(
         }
       </aside>
       <footer>
+        <p class="gist">{gist(@outcome)}</p>
         <button type="button" on.click={on.close()}>"Cancel"</button>
         <button class="primary" disabled={@outcome is :blocked(_)}>{accept}</button>
       </footer>
@@ -60,5 +61,13 @@ fn foresee(proposal: Proposal) -> Outcome {
     ) catch refusal {
       :blocked(refusal.message)
     }
+  }
+}
+
+// On a phone the preview may be out of sight, so its verdict is repeated beside the buttons.
+fn gist(outcome: Outcome) -> Text {
+  match outcome {
+    :blocked(reason) => reason
+    :foreseen(effect) => preview.verdict(effect)
   }
 }

@@ -11,14 +11,17 @@ import ../store
 // A longer list starts out folded.
 const most_unfolded = 4
 
+pub fn verdict(effect: Impact) -> Text {
+  if effect.introduced.is_empty() { return "No new problems" }
+  effect.introduced.size.with_noun("new problem", "new problems")
+}
+
 pub view Preview(effect: Impact) {
   (added, cleared) = (effect.introduced.size, effect.resolved.size)
 
   <div class="verdict" class.harmful={added > 0} role="status">
     <Icon name={if added > 0 { icons.triangle_alert } else { icons.circle_check }}/>
-    <b>
-      if added > 0 { {added.with_noun("new problem", "new problems")} } else { "No new problems" }
-    </b>
+    <b>{verdict(effect)}</b>
     <small>"Checked {words.list(effect.checked.map(words.span))}"</small>
   </div>
   <div class="groups introduced">

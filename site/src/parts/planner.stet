@@ -19,7 +19,10 @@ pub view Planner(kind: Kind?) {
     for month in store.year.months() key "{month}" { <Month month={month} kind={kind}/> }
   </div>
   <ul class="legend">
-    <li><span class="day sample"></span>"A clear night"</li>
+    <li>
+      <span class="day sample"></span>
+      if kind is none { "A clear night" } else { "No warning of this kind" }
+    </li>
     <li><span class="day sample holiday"></span>"A holiday in some calendar"</li>
     <li><span class="day sample today"></span>"Tonight"</li>
     <li>"Choose a night to see its runs."</li>

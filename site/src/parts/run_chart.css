@@ -46,5 +46,8 @@ small { color: var(--muted-foreground); font-size: 0.7rem; font-weight: 400 }
 .run.ringed { outline: 2px solid var(--dot, var(--foreground)); outline-offset: 2px }
 
 @media (max-width: 40rem) {
-  .chart-row { grid-template-columns: 5.5rem repeat(var(--nights), minmax(1.25rem, 1fr)) }
+  /* Each job's name moves above its row, to leave the width for the nights. */
+  .chart-row { grid-template-columns: repeat(var(--nights), minmax(1.1rem, 1fr)) }
+  .job { display: flex; grid-column: 1 / -1; gap: 0.4rem; align-items: baseline; justify-self: start; margin-block-start: 0.3rem }
+  .cell { min-height: 1.7rem }
 }

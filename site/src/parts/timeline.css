@@ -31,6 +31,6 @@ em { color: var(--moonlight); font-style: normal }
 
 @media (max-width: 40rem) {
   .timeline { padding-inline-start: 0.75rem }
-  .lane { grid-template-columns: 8rem 1fr }
+  .lane { grid-template-columns: 8.5rem 1fr; font-size: 0.8rem }
   .scale small { padding-inline-start: 1px; font-size: 0.6rem }
 }

@@ -69,7 +69,7 @@ fn service(entry: Job) -> Text {
 }
 
 fn file_names(catalog: Catalog, files: [FileId]) -> Text {
-  files.map(file => catalog.file(file).name).join(", ")
+  if files.is_empty() { "–" } else { files.map(file => catalog.file(file).name).join(", ") }
 }
 
 // `position` is the holiday's place in its calendar. It has no `date` if it has none in the span.

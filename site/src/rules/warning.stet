@@ -4,7 +4,7 @@ import ./night { Night }
 import ./runs { Run }
 
 pub table Kind | label: Str    | meaning: Str {
-  missing      | "Missing"     | "Nothing is waiting for the job"
+  missing      | "Missing"     | "The file is absent or used up"
   stale        | "Stale"       | "The file is older than the job allows"
   overwritten  | "Overwritten" | "A delivery is replaced before it's read"
   collision    | "Collision"   | "Runs are shifted onto the same night"

@@ -29,9 +29,7 @@ view FilesScreen() at "/files" in Layout {
   <header>
     <hgroup>
       <h1>"Files"</h1>
-      <p>
-        "Warnings are counted from {words.span(store.year)}. An age limit is set on the job that reads the file."
-      </p>
+      <p>"Warnings are counted from {words.span(store.year)}."</p>
     </hgroup>
     <button class="primary" on.click={@is_adding = true}>
       <Icon name={icons.plus}/>"Add a file"
