@@ -1,4 +1,4 @@
-import test_tabs { css, open_tab }
+import test_tabs { css, open_blank_tab, open_tab, wait }
 import ./screens/steps { choose }
 
 with test_tabs
@@ -19,4 +19,43 @@ test "on a phone, a preview's verdict is beside the button that accepts it" {
   tab.resize(360, 740)
   choose(tab, "Claims intake", "Retire…")
   expect tab.texts(css("footer .gist")) == ["507 new problems"]
+}
+
+test "in the small hours, tonight is still the night that began yesterday" {
+  tab = open_blank_tab()
+  tab.set_time_zone("America/Anchorage")
+
+  // There it's midnight, as 1 March begins.
+  tab.visit("/")
+  expect tab.attribute(css("a.today"), "href") == "/nights/2027-02-28"
+  wait(6h + 1m)
+  expect tab.attribute(css("a.today"), "href") == "/nights/2027-03-01"
+}
+
+test "the page says so when a change can't be saved" {
+  tab = open_tab("/jobs")
+  tab.set_storage_full(true)
+  choose(tab, "Solvency report", "Delete…")
+  tab.click("Delete job")
+  expect tab.is_visible("Your changes couldn't be saved on this device.")
+}
+
+test "a night's warnings follow what another tab deletes" {
+  (watching, editing) = (open_tab("/nights/2027-08-03"), open_tab("/jobs"))
+  choose(editing, "Renewal letters", "Delete…")
+  editing.click("Delete job")
+  expect watching.is_visible("6 runs, 1 warning")
+
+  watching.click("Make it a holiday…")
+  editing.click("Catalog")
+  editing.click("Start afresh…")
+  editing.click("Replace")
+  expect watching.is_visible("Nothing runs on this night.") and watching.browser_messages() == []
+}
+
+test "nothing breaks under random clicks and typing" {
+  set_time_limit(180s)
+  for address in ["/jobs", "/calendars", "/files", "/nights/2027-08-03"] {
+    open_tab(address).run_random_steps(40)
+  }
 }

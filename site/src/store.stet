@@ -13,8 +13,8 @@ live saved = storage.slot("catalog", sample.insurer(), on.outside_change: @histo
 
 var history = undo.History<Catalog>.new(max_steps: 100)
 
-pub var today = local_date()
-var first_month = local_date().year_month()
+pub var today = business_date()
+var first_month = business_date().year_month()
 
 pub live catalog = @saved.value
 pub live year = Span.year_from(@first_month)
@@ -53,13 +53,17 @@ pub fn redo_change() {
   if @history.redo(edit restored) { @saved.set(restored) }
 }
 
-fn local_date() -> time.Date { locale.local_date(Clock.now()) else time.date(Clock.now()) }
+// Someone who's on shift in the small hours still means the night that began yesterday.
+fn business_date() -> time.Date {
+  moment = Clock.now() - 6h
+  locale.local_date(moment) else time.date(moment)
+}
 
 // The page may be left open on a wall for weeks.
 task follow_the_date {
   loop {
     await sleep(1m)
-    @today = local_date()
+    @today = business_date()
   }
 }
 
