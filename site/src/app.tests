@@ -1,5 +1,9 @@
+import json
 import test_tabs { css, open_blank_tab, open_tab, wait }
-import ./screens/steps { choose }
+import ./rules/catalog { Catalog }
+import ./rules/job_form { JobForm }
+import ./rules/sample
+import ./screens/steps { choose, totals, verdict }
 
 with test_tabs
 
@@ -58,4 +62,35 @@ test "nothing breaks under random clicks and typing" {
   for address in ["/jobs", "/calendars", "/files", "/nights/2027-08-03"] {
     open_tab(address).run_random_steps(40)
   }
+}
+
+// The sample over and over, where each copy's jobs and files have a number after their names.
+fn many_insurers(copies: Int) -> Catalog {
+  original = sample.insurer()
+  var large = copy original
+  for number in 2..=copies {
+    for _, entry in original.jobs {
+      var form = JobForm.of(entry, original)
+      form.name += " {number}"
+      for edit input in form.reads { input.file += " {number}" }
+      for edit file in form.writes { file += " {number}" }
+      large.apply_all(form.changes(none, large))
+    }
+  }
+
+  large
+}
+
+test "a catalog of 325 jobs is checked and previewed" {
+  set_time_limit(180s)
+  tab = open_blank_tab()
+  tab.visit("/")
+  tab.store(:local, "catalog", json.encode(many_insurers(25)))
+  tab.reload()
+  expect totals(tab) == "50 200 75 150"
+
+  tab.visit("/nights/2027-06-16")
+  tab.click("Make it a holiday…")
+  tab.type("Name", "Coronation")
+  expect verdict(tab) == "25 new problems"
 }
