@@ -1,4 +1,4 @@
-import test_tabs { css, open_tab }
+import test_tabs { css, open_tab, role }
 import ../screens/steps { choose, sample_totals, totals, verdict }
 
 with test_tabs
@@ -82,4 +82,19 @@ test "a duplicate is a second job, and a double click saves it once" {
   tab.double_click("Save job")
   expect tab.count(css("tbody tr")) == 14
   expect totals(tab) == sample_totals
+}
+
+test "a known file is picked from the list, and can be taken off again" {
+  tab = open_tab("/jobs")
+  tab.click("Solvency report")
+  tab.type("Reads", "fx")
+  tab.click(role(:option, "fx_rates.csv"))
+  expect tab.texts(css(".chip .file-name"))
+    == ["general_ledger.dat", "bordereau.xml", "fx_rates.csv"]
+  expect tab.value("Age limit for bordereau.xml") == "10" and tab.count(css(".chip small")) == 0
+
+  tab.click(css(".chip:first-child .chip-remove"))
+  expect tab.texts(css(".limit .file-name")) == ["bordereau.xml", "fx_rates.csv"]
+  tab.click("Save job")
+  expect tab.is_visible("bordereau.xml, fx_rates.csv")
 }

@@ -35,6 +35,11 @@ pub view TransferDialog(on.close) {
       return
     }
 
+    if imported.ambiguous_file() is some(name) {
+      @problem = "That catalog has two files named {name}, so nothing has changed."
+      return
+    }
+
     await replace_with(imported, "Import {contents(imported)}?")
   }
 

@@ -33,7 +33,13 @@ test "an export can be imported in another browser" {
 
 test "a file that isn't a sound catalog is refused" {
   broken = json.encode(sample.insurer()).replace(`"calendar":3`, `"calendar":99`)
-  for (text, reason) in [("", ""), (`{}`, "calendars"), (broken, "a job's calendar is missing")] {
+  ambiguous = json.encode(sample.insurer()).replace("reserves.dat", "FX_rates.csv")
+  for (text, reason) in [
+    ("", ""),
+    (`{}`, "calendars"),
+    (broken, "a job's calendar is missing"),
+    (ambiguous, "two files named FX_rates.csv"),
+  ] {
     tab = open_tab("/")
     tab.click("Catalog")
     import_text(tab, text)

@@ -69,6 +69,12 @@ pub fn Catalog.file_named(self, name: Str) -> FileId? {
   @files.keys().first_where(id => is_same_name(@file(id).name, name))
 }
 
+// A change can't give two files one name, but an import that was edited by hand could.
+pub fn Catalog.ambiguous_file(self) -> Text? {
+  id = try @files.keys().first_where(it => @file_named(@file(it).name) != it)
+  @file(id).name
+}
+
 // Makes all of the changes, or none of them.
 pub fn Catalog.apply_all(edit self, changes: [Change]) {
   claim if fails { identical(self, old self) }
