@@ -14,6 +14,11 @@ pub fn find(rivals: [Run], history: History, span: Span) -> List<Warning> {
   }
 
   claim every it in result { is_collision(it, rivals) and it.file == history.file }
+  claim every it in result {
+    any run in rivals {
+      run.night == it.night and it.last_write == history.last_write(run.start)
+    }
+  }
 
   var found = List<Warning>()
   for run in rivals {

@@ -15,12 +15,14 @@ const dawn = night.Span.year_from(time.YearMonth { year: night.first_year - 1, m
 
 pub type Forecast {
   pub readonly span: Span,
-  // These are in order of night.
   pub readonly warnings: List<Warning>,
   days: Map<CalendarId, Workdays>,
   // These reach a little outside the span.
   runs: Map<JobId, List<Run>>,
 }
+  claim every later in 0..@warnings.size {
+    every earlier in 0..later { @warnings[earlier].night <= @warnings[later].night }
+  }
 
 pub fn Forecast.new(catalog: Catalog, span: Span) -> Forecast {
   var forecast = Forecast { span, warnings: [], days: Map(), runs: Map() }
@@ -29,8 +31,8 @@ pub fn Forecast.new(catalog: Catalog, span: Span) -> Forecast {
     forecast.runs[id] = runs_around(id, entry, forecast.days[entry.calendar], span)
   }
 
-  for file, _ in catalog.files { forecast.warnings += forecast.check_file(catalog, file) }
-  forecast.warnings.sort_by(it => (it.night, Int(it.kind())))
+  found = catalog.files.keys().flat_map(file => forecast.check_file(catalog, file))
+  forecast.warnings = found.sorted_by(it => (it.night, Int(it.kind())))
   forecast
 }
 
@@ -82,9 +84,10 @@ pub fn Forecast.all_runs(self) -> List<Run> {
 }
 
 pub fn Forecast.warnings_on(self, date: Night) -> [Warning] {
-  @warnings[
-    @warnings.partition_point(it => it.night < date)..@warnings.partition_point(
-      it => it.night <= date
-    )
-  ]
+  claim every it in result { it.night == date }
+  claim every it in @warnings { it.night != date or result.has(it) }
+
+  first = @warnings.partition_point(it => it.night < date)
+  end = @warnings.partition_point(it => it.night <= date)
+  @warnings[first..end]
 }

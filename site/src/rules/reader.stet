@@ -119,7 +119,14 @@ pub fn Reader.lost_deliveries(self, history: History, span: Span) -> List<Warnin
     }
   }
 
-  // Nor is there a warning about one that the job did get.
+  // A warning names the night of the loss, the file, and the run whose delivery is lost.
+  claim every it in result {
+    it.file == history.file and any i in 1..history.writes.size {
+      it.night == history.writes[i].night and it.last_write == history.writes[i - 1]
+    }
+  }
+
+  // There's no warning about a delivery that the job did get.
   claim every it in result {
     any i in 1..history.writes.size {
       it == @loss(history, i) and every run in @runs { history.finished_by(run.start) != i }

@@ -24,6 +24,10 @@ fn place(id: JobId, source: Job, days: Workdays, due_dates: [Night], span: Span)
     every run in result { run.night < night.of(end) }
   }
 
+  claim every run in result {
+    due_dates.has(run.due) and source.shift.apply(days, run.due) == run.night
+  }
+
   // No run is dropped, or merged with another that's shifted onto its night.
   claim every due in due_dates {
     if source.shift.apply(days, due) is some(date)

@@ -90,6 +90,8 @@ pub fn Shift.apply(self, days: Workdays, due: Night) -> Night? {
   claim if result is some(date) { (date - due).abs() <= workdays.max_shift }
   claim if result is some(date) and date > due { self == :next }
   claim if result is some(date) and date < due { self == :previous }
+  claim if self == :next { result == days.nearest(due, :later) }
+  claim if self == :previous { result == days.nearest(due, :earlier) }
 
   match self {
     :next => days.nearest(due, :later)
