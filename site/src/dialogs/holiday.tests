@@ -47,3 +47,10 @@ test "a way of repeating that a new date rules out isn't kept" {
   tab.type("Date", "2027-06-16")
   expect tab.value("Repeats") == "once"
 }
+
+test "a holiday on a Saturday matters only if it has a substitute" {
+  tab = holiday_on("2027-06-19")
+  expect verdict(tab) == "No new problems"
+  tab.click("If it falls on a day off, take the next working day off too")
+  expect tab.texts(css(".introduced summary small")) == ["Fraud screening · Mon 21 Jun 2027"]
+}

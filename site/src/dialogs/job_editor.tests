@@ -98,3 +98,15 @@ test "a known file is picked from the list, and can be taken off again" {
   tab.click("Save job")
   expect tab.is_visible("bordereau.xml, fx_rates.csv")
 }
+
+test "a job has no runs before its first night, which its form remembers" {
+  tab = open_tab("/jobs")
+  tab.click("Renewal letters")
+  tab.type("First night, if any", "2027-07-01")
+  expect tab.is_visible("Next: Mon 5 Jul 2027 · Tue 6 Jul 2027 · Mon 12 Jul 2027 · Tue 13 Jul 2027")
+  tab.click("Save job")
+  tab.click("Renewal letters")
+  expect tab.value("First night, if any") == "2027-07-01"
+  tab.click("Cancel")
+  expect totals(tab) == "2 8 3 4"
+}

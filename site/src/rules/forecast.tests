@@ -90,3 +90,21 @@ test "a job that's retired, or hasn't begun, isn't owed any deliveries" {
 }
 
 test "an empty catalog has no warnings" { expect june(Catalog()) == [] }
+
+// It runs from 11:00 on the morning after its night, until 13:00.
+fn late_intake(due: Str) -> Job {
+  Job { ..intake(due: due, starts: "11:00"), minutes: 120, shift: :stay }
+}
+
+test "a delivery that's read just after the span's last night isn't lost" {
+  reader = Job { ..posting(due: "every night", starts: "12:30"), shift: :stay }
+  expect june(catalog_of([
+    late_intake("every night"),
+    reading(claims, reader, need: :each_delivery, max_age: 2),
+  ])) == []
+}
+
+test "a run that's still going as the span begins doesn't hide the one before it" {
+  reader = reading(claims, posting(due: "1st", starts: "12:30"))
+  expect june(catalog_of([late_intake("31st of May"), reader])) == ["06-01 stale 2026-05-31"]
+}

@@ -56,3 +56,19 @@ test "the first and last dates that can be entered are previewed" {
       == [date]
   }
 }
+
+test "a collision that gains a run is a new problem" {
+  catalog =
+    catalog_of([writing(claims, job_at("Intake", "every Saturday, Monday and Tuesday", "22:00"))])
+  impact = in_2027(catalog, :add_holiday(london, day_off("2027-06-07")), "2027-06-07")
+  expect nights(impact.introduced) == ["2027-06-08"] and nights(impact.resolved) == ["2027-06-07"]
+
+  shifting_back = catalog_of([
+    writing(
+      claims,
+      job_at("Intake", "every Friday, Saturday and Monday", "22:00", shift: :previous),
+    ),
+  ])
+  worse = in_2027(shifting_back, :add_holiday(london, day_off("2027-06-07")), "2027-06-07")
+  expect worse.introduced.map(it => (it.night, it.runs().size)) == [(on("2027-06-04"), 3)]
+}

@@ -37,3 +37,17 @@ test "a cell says where its run went, or where it came from" {
   tab.click("Back to now")
   expect tab.is_visible("Runs in March 2027")
 }
+
+test "an arrow points the way that a run moved, and a cross marks one that's skipped" {
+  tab = open_tab("/runs")
+  good_friday = css(`.chart-row[aria-label="Claim payments"] > :nth-child(27)`)
+  expect tab.texts(good_friday) == ["←"]
+
+  tab.click("Jobs")
+  tab.click("Claim payments")
+  tab.type("On a day off", "skip")
+  tab.click("Save job")
+  tab.click("Runs")
+  expect tab.texts(good_friday) == ["×"]
+  expect days_with(tab, "Claim payments", " .run") == [2, 5, 9, 12, 16, 19, 23, 30]
+}

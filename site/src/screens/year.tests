@@ -61,3 +61,20 @@ test "the download has the warnings that match the search" {
     `2027-12-24,Collision,bacs_payments.txt,Claim payments,"Claim payments has 2 runs on this night, which were due on Fri 24 Dec and Tue 28 Dec.","Claim payments, night of Tue 21 Dec 2027, 02:15"`,
   ]
 }
+
+test "each month's days are lined up under their weekdays" {
+  tab = open_tab("/")
+  mondays =
+    ["Mon 1 Mar 2027", "Mon 5 Apr 2027", "Mon 7 Jun 2027"].map(day => tab.bounding_box(day).x)
+  expect mondays[1] == tab.bounding_box("Mon 8 Mar 2027").x and mondays[2] == mondays[1]
+  expect mondays[0] == tab.bounding_box(css(".weekdays > :nth-child(2)")).x
+}
+
+test "the next warning is never one whose night has passed" {
+  // A wait that comes before the test's first tab is counted twice on the page's clock.
+  open_tab("/").close()
+  wait(24h * 29)
+  tab = open_tab("/")
+  expect tab.attribute(css("a.today"), "href") == "/nights/2027-03-30"
+  expect tab.is_visible("Tuesday 4 May 2027")
+}
