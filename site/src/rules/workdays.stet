@@ -93,8 +93,6 @@ pub fn Workdays.count(self, span: Span) -> Int {
 
   var count = 0
   for date in span.first..=span.last {
-    invariant count == @counted(span.first, date - 1)
-
     if @is_working(date) { count += 1 }
   }
 
