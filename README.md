@@ -19,8 +19,8 @@ A first visit shows a sample insurer with offices in England, Scotland and Bavar
 - **Jobs**, **Files** and **Calendars** hold the catalog. A schedule is typed in words, such as
   "third working day", "last Friday" or "15th of March and September".
 - Adding a holiday, retiring a job, or any other change to a job or a calendar first **previews** the
-  problems that it would cause or clear. Every change can be undone, until the page is reloaded or
-  another tab makes one.
+  problems that it would cause or clear. The last 100 changes can be undone, until the page is
+  reloaded or another tab makes one.
 - The catalog is kept in the browser. **Catalog** exports it, imports one, or starts afresh.
 
 ## Open questions
@@ -59,7 +59,7 @@ The brief leaves these open, so they're decisions that its owner may want to cha
 ## What's proved, and what's only tested
 
 The rules are in site/src/rules, which has no vars or views. These are proved for every input, for
-calls that return:
+calls that return, and about the span of nights that's being checked:
 
 - A run starts within the night that it belongs to, at the time on its clock, and on the next
   calendar date if that's before noon.
@@ -80,10 +80,11 @@ calls that return:
   that's loaded or imported is checked for the first of these as it's read.
 
 The rest is only tested. That includes holiday dates, reading a schedule's words, listing a job's due
-dates month by month, when a job is in service, whether a bad input is called missing or stale, and
-which warnings a preview counts as matching. It includes gathering the right runs for each check,
-which is compared with a separate model that plays out every run of generated catalogs. And it
-includes all that the page draws and saves, which page tests read back, once with 325 jobs.
+dates month by month, when a job is in service or is owed a delivery, whether a bad input is called
+missing or stale, and which warnings a preview counts as matching. It includes gathering the right
+runs for each check, which is compared with a separate model that plays out every run of generated
+catalogs. And it includes what the page draws and saves, which page tests read back, once with 325
+jobs.
 
 ## Stet's parts
 

@@ -19,6 +19,10 @@ pub fn expand(id: JobId, source: Job, days: Workdays, span: Span) -> List<Run> {
 fn place(id: JobId, source: Job, days: Workdays, due_dates: [Night], span: Span) -> List<Run> {
   // Every run belongs to the night in which it starts, even if that's after midnight.
   claim every run in result { night.at(run.start) == run.night and span.has(run.night) }
+  claim every run in result {
+    run.start == night.minute_of(run.night, source.starts) and run.end == run.start + source.minutes
+  }
+
   claim every run in result { source.shift == :stay or days.is_working(run.night) }
   claim if source.retired_from is some(end) {
     every run in result { run.night < night.of(end) }
