@@ -54,3 +54,9 @@ a.badge { text-decoration: none }
 .fields-row { display: grid; grid-template-columns: repeat(auto-fit, minmax(9rem, 1fr)); gap: 0.75rem; align-items: start }
 .choices { display: flex; flex-flow: row wrap; gap: 0.4rem 1.1rem }
 .choices > label { margin: 0 }
+
+/* In their usual corner, toasts would cover the next dialog's buttons. */
+.toasts { --toasts-inset: auto auto 1rem 1rem }
+@media (max-width: 50rem) {
+  .toasts { --toasts-inset: 3.75rem 1rem auto 1rem }
+}

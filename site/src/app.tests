@@ -25,6 +25,20 @@ test "on a phone, a preview's verdict is beside the button that accepts it" {
   expect tab.texts(css("footer .gist")) == ["507 new problems"]
 }
 
+test "a toast doesn't cover the buttons of the next dialog" {
+  for width in [360, 1024] {
+    tab = open_tab("/jobs", browser: "{width}")
+    tab.resize(width, 740)
+    choose(tab, "FX rates load", "Retire…")
+    tab.click("Retire job")
+    tab.click("Calendars")
+    tab.press_in("Add a holiday", "enter")
+    for button in ["Cancel", "Add holiday"] {
+      expect not tab.bounding_box(css(".toast")).overlaps(tab.bounding_box(button))
+    }
+  }
+}
+
 test "in the small hours, tonight is still the night that began yesterday" {
   tab = open_blank_tab()
   tab.set_time_zone("America/Anchorage")
