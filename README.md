@@ -23,19 +23,11 @@ A first visit shows a sample insurer with offices in England, Scotland and Bavar
   reloaded or another tab makes one.
 - The catalog is kept in the browser. **Catalog** exports it, imports one, or starts afresh.
 
-## Open questions
-
-The brief leaves these open, so they're decisions that its owner may want to change.
-
-- **When does a night end?** At noon, so a job at 11:59 belongs to the date before. All jobs share
-  one clock, with no time zones or clock changes.
-- **Do unrelated jobs collide?** No. Runs collide if they're of one job, or write the same file.
-- **Is every replaced file "overwritten"?** Only for a job that says it needs *each delivery*. One
-  that wants *the latest version*, as of exchange rates, doesn't mind.
-
 ## The rules
 
-- A run after midnight belongs to the business date on which its night began.
+- A run after midnight belongs to the business date on which its night began. A night ends at noon,
+  so a job at 11:59 belongs to the date before. All jobs share one clock, with no time zones or clock
+  changes.
 - A run reads its inputs as it starts, and its outputs appear as it ends. A job with a warning still
   runs and writes its files, so a warning doesn't spread to the jobs after it.
 - A run that's due on a day off moves to the next or the previous working day, is skipped, or runs
@@ -44,10 +36,12 @@ The brief leaves these open, so they're decisions that its owner may want to cha
 - **Missing:** no run has written the file, or the job needs each delivery and has had the last one.
 - **Stale:** the file is older than the job's limit. Age is counted between business dates, in
   nights or in the reader's working days.
-- **Overwritten:** a delivery is replaced before a job that needs each one has read it. The warning
-  is dated the night that it's replaced. A job isn't owed deliveries while it's out of service.
-- **Collision:** two runs share a night, and at least one was shifted there. Both still run. There's
-  a warning for each file that they write, or for a job that writes nothing, under its first input.
+- **Overwritten:** a delivery is replaced before a job that needs each one has read it. It's never
+  reported for a job that wants the latest version, as of exchange rates. The warning is dated the
+  night that it's replaced. A job isn't owed deliveries while it's out of service.
+- **Collision:** two runs share a night, and at least one was shifted there. They collide only if
+  they're of one job, or write the same file. Both still run. There's a warning for each file that
+  they write, or for a job that writes nothing, under its first input.
 - Every warning names the date, the file and the last run that wrote it, or says that none has. So a
   job has to have a file, and a file or a calendar that's in use can't be deleted.
 - A preview checks the twelve months that are shown. For a change with a date, it also checks from
