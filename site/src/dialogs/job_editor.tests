@@ -1,4 +1,4 @@
-import test_tabs { css, open_tab, role }
+import test_tabs { BrowserTab, css, open_tab, role }
 import ../screens/steps { choose, sample_totals, totals, verdict }
 
 with test_tabs
@@ -109,4 +109,55 @@ test "a job has no runs before its first night, which its form remembers" {
   expect tab.value("First night, if any") == "2027-07-01"
   tab.click("Cancel")
   expect totals(tab) == "2 8 3 4"
+}
+
+// Edits Claims intake in a browser of its own, and leaves the cursor in Due.
+fn type_due(due: Str) -> BrowserTab {
+  tab = open_tab("/jobs", browser: due)
+  tab.click("Claims intake")
+  tab.type("Due", due)
+  tab
+}
+
+fn upcoming(tab: BrowserTab) -> Text { tab.texts(css("#upcoming")).join("") }
+
+test "a job that's due from Monday to Friday runs on five nights a week" {
+  tab = type_due(each("Mon-Fri", "Mon–Fri", "every Mon - Fri", "Monday to Friday"))
+  tab.type("On a day off", "next")
+  expect upcoming(tab) == "Next: Mon 1 Mar 2027 · Tue 2 Mar 2027 · Wed 3 Mar 2027 · Thu 4 Mar 2027"
+  expect verdict(tab) == "22 new problems"
+  tab.click("Save job")
+  expect tab.is_visible("Every Monday, Tuesday, Wednesday, Thursday and Friday")
+  expect totals(tab) == "2 8 19 12"
+}
+
+test "Monday to Friday, skipping days off, is every working day" {
+  tab = type_due("Mon-Fri")
+  tab.type("On a day off", "skip")
+  expect verdict(tab) == "No new problems"
+  tab.click("Save job")
+  expect totals(tab) == sample_totals
+}
+
+test "a range may run past Sunday or December, or stand in a list" {
+  tab = type_due("Sun-Thu")
+  tab.type("On a day off", "stay")
+  expect upcoming(tab) == "Next: Mon 1 Mar 2027 · Tue 2 Mar 2027 · Wed 3 Mar 2027 · Thu 4 Mar 2027"
+  tab.type("First night, if any", "2027-03-03")
+  expect upcoming(tab) == "Next: Wed 3 Mar 2027 · Thu 4 Mar 2027 · Sun 7 Mar 2027 · Mon 8 Mar 2027"
+
+  expect upcoming(type_due("Mon, Wed-Fri"))
+    == "Next: Mon 1 Mar 2027 · Wed 3 Mar 2027 · Thu 4 Mar 2027 · Fri 5 Mar 2027"
+  expect upcoming(type_due("Monday and Friday"))
+    == "Next: Mon 1 Mar 2027 · Fri 5 Mar 2027 · Mon 8 Mar 2027 · Fri 12 Mar 2027"
+  expect upcoming(type_due("last working day of Nov-Feb"))
+    == "Next: Tue 30 Nov 2027 · Fri 31 Dec 2027 · Mon 31 Jan 2028 · Tue 29 Feb 2028"
+}
+
+fn is_refused(tab: BrowserTab) -> Bool {
+  upcoming(tab).starts_with("Try “every working day”") and tab.is_disabled("Save job")
+}
+
+test "a broken range can't be saved" {
+  for due in ["Mon-", "Mon-Mon", "Mon-Wed-Fri"] { expect is_refused(type_due(due)) }
 }

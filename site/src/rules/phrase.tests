@@ -45,3 +45,14 @@ test "any schedule reads back from its phrase" (source: Schedule) {
   expect again.pattern == pattern
   for month in 1..=12 { expect again.months.has(month) == source.months.has(month) }
 }
+
+test "a range takes in both its ends and all between" {
+  for text in ["Mon-Fri", "Mon–Fri", "every Mon - Fri", "Monday to Friday"] {
+    expect pattern_of(text) == :weekdays([:monday, :tuesday, :wednesday, :thursday, :friday])
+  }
+
+  expect pattern_of("Sun-Thu") == :weekdays([:monday, :tuesday, :wednesday, :thursday, :sunday])
+  expect pattern_of("Mon, Wed-Fri") == :weekdays([:monday, :wednesday, :thursday, :friday])
+  expect read("every working day in April-September")
+    == Schedule { pattern: :every_working_day, months: [4, 5, 6, 7, 8, 9] }
+}
