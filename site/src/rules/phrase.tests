@@ -1,3 +1,8 @@
+import ./helpers { on }
+import ./night { Span }
+import ./regions
+import ./workdays { Workdays }
+
 fn pattern_of(text: Str) -> Pattern? { read(text)?.pattern }
 
 test "the usual phrases are understood" {
@@ -55,4 +60,82 @@ test "a range takes in both its ends and all between" {
   expect pattern_of("Mon, Wed-Fri") == :weekdays([:monday, :wednesday, :thursday, :friday])
   expect read("every working day in April-September")
     == Schedule { pattern: :every_working_day, months: [4, 5, 6, 7, 8, 9] }
+}
+
+// Lists as an operator might type them, whose meaning is known before they're read.
+table Dash  | typed: Str {
+  hyphen    | "-"
+  spaced    | " - "
+  leading   | " -"
+  trailing  | "- "
+  en_dash   | "–"
+  spaced_en | " – "
+  word      | " to "
+}
+
+table Separator | typed: Str {
+  comma         | ", "
+  tight         | ","
+  word          | " and "
+  both          | ", and "
+  space         | " "
+}
+
+type Steps = Int where 0 <= it < 12
+
+// One name, or a range that goes `steps` forward from it. Both wrap around the week or the year.
+data Item { start: Steps, steps: Steps, dash: Dash, is_short: Bool, separator: Separator }
+type Items = List<Item> where 1 <= it.size <= 3
+
+const day_names: List<Text> = [
+  "Monday", "Tuesday", "Wednesday", "Thursday", "Friday", "Saturday", "Sunday",
+]
+
+const month_names: List<Text> = [
+  "January", "February", "March", "April", "May", "June", "July", "August", "September", "October",
+  "November", "December",
+]
+
+fn Item.named(self, names: [Text]) -> List<Text> {
+  List.filled_by(@steps % names.size + 1, step => names[(@start + step) % names.size])
+}
+
+fn Item.typed(self, names: [Text]) -> Text {
+  spelled = @named(names).map(name => if @is_short { "{name[..3]}" } else { name })
+  if spelled.size == 1 { return spelled[0] }
+  "{spelled[0]}{@dash.typed}{spelled[spelled.size - 1]}"
+}
+
+fn typed_list(items: [Item], names: [Text]) -> Text {
+  items[0].typed(names) + items[1..].map(it => "{it.separator.typed}{it.typed(names)}").join("")
+}
+
+test "any lists of weekdays and months are due on just the dates that they name" (
+  days: Items,
+  months: Items,
+) {
+  text = "{typed_list(days, day_names)} in {typed_list(months, month_names)}"
+  year = Span { first: on("2027-01-01"), last: on("2027-12-31") }
+  named = year.nights().filter(date => {
+    days.any(it => it.named(day_names).has(night.weekday(date).label))
+      and months.any(it => it.named(month_names).has(month_names[night.date(date).month - 1]))
+  })
+
+  working = Workdays(regions.england())
+  expect read(text).map(it => it.due_dates(working, year)) == named
+}
+
+test "a broken range is refused, however it's joined and wherever it stands" {
+  (lead, a, b, c) = each(("every ", "Mon", "Wed", "Fri"), ("15th of ", "Jan", "Apr", "Jul"))
+  for dash in Dash.all.map(it => "{it.typed}") {
+    broken = ["{a}{dash}", "{dash}{a}", "{a}{dash}{a}", "{a}{dash}15th", "Sun{dash}Dec"]
+      + Dash.all.map(other => "{a}{dash}{b}{other.typed}{c}")
+      + Dash.all.map(other => "{a}{dash}{other.typed}{c}")
+    for range in broken {
+      for list in [range, "{b}, {range}", "{range}, {b}", "{b} and {range}", "{range} and {b}"] {
+        text = "{lead}{list}"
+        expect (text, read(text)) == (text, none)
+      }
+    }
+  }
 }
