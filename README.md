@@ -23,6 +23,13 @@ A first visit shows a sample insurer with offices in England, Scotland and Bavar
   reloaded or another tab makes one.
 - The catalog is kept in the browser. **Catalog** exports it, imports one, or starts afresh.
 
+## Schedules
+
+Two weekdays, or two months, that are joined by a hyphen, an en dash or "to" are a **range**, with or
+without spaces around the dash. It takes in both ends and all between, going forward, and may run
+past Sunday or December. It may stand in a list, as in "Mon, Wed-Fri". A range is refused if it lacks
+an end, if its ends are the same, or if it's a chain such as "Mon-Wed-Fri".
+
 ## The rules
 
 - A run after midnight belongs to the business date on which its night began. A night ends at noon,

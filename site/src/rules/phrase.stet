@@ -18,7 +18,11 @@ pub const examples: List<Text> = [
 ]
 
 // These words change nothing in a phrase.
-const fillers: List<Text> = ["and", "on", "the"]
+const fillers: List<Text> = ["on", "the"]
+
+// "Mondays" is understood as well as "Monday".
+const weekday_names: List<Text> = Weekday.all.map(weekday => "{weekday.label}s")
+const month_names: List<Text> = time.month_names.map(name => "{name}")
 
 pub fn write(source: Schedule) -> Text {
   when = words.capitalized(write_pattern(source.pattern))
@@ -48,12 +52,13 @@ fn write_pattern(pattern: Pattern) -> Text {
 
 // Returns none unless every word is understood, since a guess could move a job's runs.
 pub fn read(text: Str) -> Schedule? {
-  plain = text.lower_ascii().replace(",", " ").replace("-", " ")
+  plain = text.lower_ascii().replace(",", " , ").replace("–", " - ")
   tokens = plain
     .replace("business", "working")
     .replace("each", "every")
     .words()
     .list()
+    .flat_map(split_at_hyphens)
     .filter(word => not fillers.any(filler => filler == word))
   split = tokens.find_where(word => word == "of" or word == "in")
     else return Schedule { pattern: try read_pattern(tokens) }
@@ -64,8 +69,26 @@ pub fn read(text: Str) -> Schedule? {
   }
 }
 
+// In "second-last" and "last-Friday-of-June", a hyphen only stands for a space. One that could be
+// part of a range is kept, as "-".
+fn split_at_hyphens(word: Str) -> List<Str> {
+  parts = word.split('-').list()
+  var tokens = List<Str>()
+  for i, part in parts {
+    if i > 0 and could_be_range(parts[i - 1], part) { tokens.push("-") }
+    if not part.is_empty() { tokens.push(part) }
+  }
+
+  tokens
+}
+
+fn could_be_range(left: Str, right: Str) -> Bool {
+  is_name = find_name(left, weekday_names + month_names) is not none
+  left.is_empty() or right.is_empty() or (is_name and right is not "and" | "of" | "in")
+}
+
 fn read_pattern(tokens: [Str]) -> Pattern? {
-  match tokens {
+  match tokens.filter(word => word is not "," | "and" | "-")[..] {
     // "Every second Tuesday" may mean once a fortnight.
     ["every", nth, ..] if words.read_ordinal(nth) is not none => none
     ["every", ..] => read_pattern(tokens[1..])
@@ -91,29 +114,45 @@ fn read_position(word: Str) -> Ordinal? {
 }
 
 fn read_week(tokens: [Str]) -> Week? {
-  named = tokens.filter_map(read_weekday)
-  if named.size < tokens.size { return none }
-  Week.of(Weekday.all.filter(weekday => named.has(weekday)))
+  named = try read_list(tokens, weekday_names)
+  Week.of(Weekday.all.filter(weekday => named.has(Int(weekday))))
 }
 
-fn read_weekday(word: Str) -> Weekday? {
-  Weekday.all.first_where(weekday => abbreviates(word, "{weekday.label}s"))
-}
+fn read_weekday(word: Str) -> Weekday? { Weekday.all[try find_name(word, weekday_names)] }
 
 fn read_months(tokens: [Str]) -> List<time.Month>? {
   if tokens is ["month"] | ["every", "month"] { return [] }
-  named = tokens.filter_map(read_month)
-  if named.is_empty() or named.size < tokens.size { return none }
-  in_order(named)
+  named = try read_list(tokens, month_names)
+  in_order(named.map(position => time.Month(position + 1)))
 }
 
-fn read_month(word: Str) -> time.Month? {
-  time.Month.of(1 + try time.month_names.find_where(name => abbreviates(word, name)))
+// Reads names and ranges, as in "Mon, Wed-Fri", and returns the positions in `names` that they
+// cover.
+fn read_list(tokens: [Str], names: [Text]) -> Set<Int>? {
+  var named = Set<Int>(), rest = tokens
+  loop {
+    first = try find_name(try rest.first(), names)
+    named.add(first)
+    rest = rest[1..]
+    if rest is ["-" | "to", end, ..] {
+      last = try find_name(end, names)
+      if last == first { return none }
+      for step in 1..=(last - first).floor_mod(names.size) {
+        named.add((first + step) % names.size)
+      }
+
+      rest = rest[2..]
+    }
+
+    while rest is [",", ..] { rest = rest[1..] }
+    if rest.is_empty() { return named }
+    if rest is ["and", ..] { rest = rest[1..] }
+  }
 }
 
 // Three letters are enough to tell the months apart, and the weekdays.
-fn abbreviates(word: Str, name: Str) -> Bool {
-  word.size >= 3 and name.lower_ascii().starts_with(word)
+fn find_name(word: Str, names: [Text]) -> Int? {
+  names.find_where(name => word.size >= 3 and name.lower_ascii().starts_with(word))
 }
 
 fn in_order(months: [time.Month]) -> List<time.Month> { Set.of(months).keys().sorted() }

@@ -25,7 +25,6 @@ test "a phrase that could mean something else is refused" {
     "every other Monday",
     "32nd",
     "last Friday of",
-    "Monday to Friday",
     "first and third Monday",
     "every second Tuesday",
     "every third working day",
@@ -87,11 +86,11 @@ type Steps = Int where 0 <= it < 12
 data Item { start: Steps, steps: Steps, dash: Dash, is_short: Bool, separator: Separator }
 type Items = List<Item> where 1 <= it.size <= 3
 
-const day_names: List<Text> = [
+const week_days: List<Text> = [
   "Monday", "Tuesday", "Wednesday", "Thursday", "Friday", "Saturday", "Sunday",
 ]
 
-const month_names: List<Text> = [
+const calendar_months: List<Text> = [
   "January", "February", "March", "April", "May", "June", "July", "August", "September", "October",
   "November", "December",
 ]
@@ -114,11 +113,13 @@ test "any lists of weekdays and months are due on just the dates that they name"
   days: Items,
   months: Items,
 ) {
-  text = "{typed_list(days, day_names)} in {typed_list(months, month_names)}"
+  text = "{typed_list(days, week_days)} in {typed_list(months, calendar_months)}"
   year = Span { first: on("2027-01-01"), last: on("2027-12-31") }
   named = year.nights().filter(date => {
-    days.any(it => it.named(day_names).has(night.weekday(date).label))
-      and months.any(it => it.named(month_names).has(month_names[night.date(date).month - 1]))
+    days.any(it => it.named(week_days).has(night.weekday(date).label))
+      and months.any(
+        it => it.named(calendar_months).has(calendar_months[night.date(date).month - 1])
+      )
   })
 
   working = Workdays(regions.england())
