@@ -161,3 +161,20 @@ fn is_refused(tab: BrowserTab) -> Bool {
 test "a broken range can't be saved" {
   for due in ["Mon-", "Mon-Mon", "Mon-Wed-Fri"] { expect is_refused(type_due(due)) }
 }
+
+test "a job can't be saved as due on two dates of a month, or on a count below zero" {
+  unclear = [
+    "first and last working day",
+    "2nd and last working day",
+    "1st, last working day",
+    "-1st working day",
+  ]
+  for due in unclear { expect is_refused(type_due(due)) }
+}
+
+test "working days are counted back from the end of the month" {
+  for nth in ["Second-last", "second-to-last", "second to last"] {
+    expect upcoming(type_due("{nth} working day"))
+      == "Next: Tue 30 Mar 2027 · Thu 29 Apr 2027 · Thu 27 May 2027 · Tue 29 Jun 2027"
+  }
+}

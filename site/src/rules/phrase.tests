@@ -140,3 +140,14 @@ test "a broken range is refused, however it's joined and wherever it stands" {
     }
   }
 }
+
+test "two dates of a month, or a count below zero, aren't taken for another date" {
+  unclear = [
+    "First and last working day",
+    "2nd and last working day",
+    "1st, last working day",
+    "-1st working day",
+    "1st and 15th",
+  ]
+  for text in unclear { expect read(text) is none }
+}
