@@ -31,6 +31,8 @@ test "a phrase that could mean something else is refused" {
     "every second day",
     "15th of Ma",
     "last working day of the quarter",
+    "day of the month",
+    "working day of March",
   ]
   for text in unclear { expect read(text) is none }
 }
@@ -150,4 +152,76 @@ test "two dates of a month, or a count below zero, aren't taken for another date
     "1st and 15th",
   ]
   for text in unclear { expect read(text) is none }
+}
+
+// All that can be said with the words in the next test, apart from an opening "on" or "the".
+table meaning(position: Str, noun: Str) -> Pattern? {
+  ""     | "working day" => :every_working_day
+  ""     | "day"         => :weekdays(Weekday.all)
+  ""     | "Friday"      => :weekdays([:friday])
+  "1st"  | "working day" => :working_day(1)
+  "2nd"  | "working day" => :working_day(2)
+  "last" | "working day" => :working_day_from_end(1)
+  "2nd last" or "2nd to last" or "2nd to the last" | "working day" => :working_day_from_end(2)
+  "1st"  | "day"         => :day_of_month(1)
+  "2nd"  | "day"         => :day_of_month(2)
+  "last" | "day"         => :day_of_month(31)
+  "1st"  | "Friday"      => :weekday_of_month(:first, :friday)
+  "2nd"  | "Friday"      => :weekday_of_month(:second, :friday)
+  "last" | "Friday"      => :weekday_of_month(:last, :friday)
+  _      | _             => none
+}
+
+// Every sequence of up to `most` of the pieces.
+fn sequences(pieces: [Text], most: Int) -> List<List<Text>> {
+  var all: List<List<Text>> = [[]]
+  if most == 0 { return all }
+  for rest in sequences(pieces, most - 1) {
+    for piece in pieces { all.push([piece] + rest) }
+  }
+
+  all
+}
+
+test "no mix of numbers, marks and small words is read as a date that it doesn't name" {
+  (noun, space) = (each("working day", "day", "Friday"), each(" ", "-"))
+  for pieces in sequences(["1st", "2nd", "last", "and", ",", "-", "to", "on", "the"], 4) {
+    text = (pieces + ["{noun}"]).join(space)
+    position = "{pieces.join(" ")} ".trim_prefix("on ").trim_prefix("the ").trim()
+    expect (text, pattern_of(text)) == (text, meaning(position, noun))
+  }
+}
+
+test "any schedule is refused if a part of it seems to be missing" (source: Schedule) {
+  whole = write(source)
+  var cut_short = List<Text>()
+  for link in ["and", "to", "-", "–"] { cut_short.push("{link} {whole}") }
+  for link in ["and", "to", "-", "–", "on", "the", ", on"] {
+    cut_short.push("{whole} {link}")
+    cut_short.push("{write_pattern(source.pattern)} {link} in March")
+    cut_short.push("{write_pattern(source.pattern)} in March {link}")
+  }
+
+  for text in cut_short { expect (text, read(text)) == (text, none) }
+}
+
+test "marks and small words that leave no doubt change nothing" {
+  spellings = [
+    ("Mon Wed Fri", "Every Monday, Wednesday and Friday"),
+    ("on Mondays, and on Fridays", "Every Monday and Friday"),
+    ("Mon,Fri,", "Every Monday and Friday"),
+    ("Mon-and-Fri", "Every Monday and Friday"),
+    ("every-Monday", "Every Monday"),
+    ("on weekdays", "Every Monday, Tuesday, Wednesday, Thursday and Friday"),
+    ("each and every business day", "Every working day"),
+    ("on every working-day of the month", "Every working day"),
+    ("daily, in Jan Feb", "Every night in January and February"),
+    ("every last Friday", "Last Friday"),
+    ("last-Friday-of-the-month", "Last Friday"),
+    ("on the 15th, of March, and June", "15th of March and June"),
+    ("15th-of-March", "15th of March"),
+  ]
+  for (typed, written) in spellings {
+    expect (typed, read(typed).map(write)) == (typed, "{written}")
+  }
 }
