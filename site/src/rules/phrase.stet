@@ -17,9 +17,6 @@ pub const examples: List<Text> = [
   "Last day of March, June, September and December",
 ]
 
-// These words change nothing in a phrase.
-const fillers: List<Text> = ["on", "the"]
-
 // "Mondays" is understood as well as "Monday".
 const weekday_names: List<Text> = Weekday.all.map(weekday => "{weekday.label}s")
 const month_names: List<Text> = time.month_names.map(name => "{name}")
@@ -52,14 +49,16 @@ fn write_pattern(pattern: Pattern) -> Text {
 
 // Returns none unless every word is understood, since a guess could move a job's runs.
 pub fn read(text: Str) -> Schedule? {
-  plain = text.lower_ascii().replace(",", " , ").replace("–", " - ")
-  tokens = plain
+  plain = text.lower_ascii()
+    .replace(",", " , ")
+    .replace("–", " - ")
     .replace("business", "working")
     .replace("each", "every")
-    .words()
-    .list()
-    .flat_map(split_at_hyphens)
-    .filter(word => not fillers.any(filler => filler == word))
+  tokens = without_fillers(plain.words().list().flat_map(split_at_hyphens))
+
+  // "Day of the month" doesn't say which.
+  if tokens is ["day", "of", ..] | ["working", "day", "of", ..] { return none }
+
   split = tokens.find_where(word => word == "of" or word == "in")
     else return Schedule { pattern: try read_pattern(tokens) }
 
@@ -87,16 +86,39 @@ fn could_be_range(left: Str, right: Str) -> Bool {
   left.is_empty() or right.is_empty() or (is_name and right is not "and" | "of" | "in")
 }
 
+// A comma, "on" or "the" is dropped only where it can't change the meaning. Elsewhere it can, as in
+// "2nd, last working day" or "15th on".
+fn without_fillers(tokens: [Str]) -> List<Str> {
+  var kept = List<Str>()
+  for i, token in tokens {
+    (left, right) = (tokens.get(i - 1) else "", tokens.get(i + 1) else "")
+    ends_part = right is "" | "," | "and" | "of" | "in"
+    is_filler = match token {
+      "," => ends_part
+      "on" => not ends_part and left is "" | "," | "and"
+      "the" => not ends_part and left is "" | "," | "and" | "on" | "to" | "of" | "in"
+      else => false
+    }
+
+    if not is_filler { kept.push(token) }
+  }
+
+  kept
+}
+
 fn read_pattern(tokens: [Str]) -> Pattern? {
-  match tokens.filter(word => word is not "," | "and" | "-")[..] {
+  match tokens {
     // "Every second Tuesday" may mean once a fortnight.
     ["every", nth, ..] if words.read_ordinal(nth) is not none => none
+    ["every", "and", "every", ..] => read_pattern(tokens[2..])
     ["every", ..] => read_pattern(tokens[1..])
     ["working", "day" | "days"] => :every_working_day
     ["day" | "night" | "daily" | "nightly"] => :weekdays(Weekday.all)
     ["weekday" | "weekdays"] => :weekdays(calendar.monday_to_friday)
     ["last", "working", "day"] => :working_day_from_end(1)
     [nth, "working", "day"] => :working_day(try words.read_ordinal(nth))
+    // "First to last working day" may mean all of them.
+    ["first" | "1st", "last" | "to", ..] => none
     [nth, "last", "working", "day"] | [nth, "to", "last", "working", "day"] =>
       :working_day_from_end(try words.read_ordinal(nth))
     ["last", "day"] => :day_of_month(31)
@@ -144,9 +166,8 @@ fn read_list(tokens: [Str], names: [Text]) -> Set<Int>? {
       rest = rest[2..]
     }
 
-    while rest is [",", ..] { rest = rest[1..] }
     if rest.is_empty() { return named }
-    if rest is ["and", ..] { rest = rest[1..] }
+    if rest is ["," | "and", ..] { rest = rest[1..] }
   }
 }
 
