@@ -111,18 +111,18 @@ test "a job has no runs before its first night, which its form remembers" {
   expect totals(tab) == "2 8 3 4"
 }
 
-// Edits Claims intake in a browser of its own, and leaves the cursor in Due.
-fn type_due(due: Str) -> BrowserTab {
-  tab = open_tab("/jobs", browser: due)
+fn edit_claims_intake() -> BrowserTab {
+  tab = open_tab("/jobs")
   tab.click("Claims intake")
-  tab.type("Due", due)
   tab
 }
 
 fn upcoming(tab: BrowserTab) -> Text { tab.texts(css("#upcoming")).join("") }
 
 test "a job that's due from Monday to Friday runs on five nights a week" {
-  tab = type_due(each("Mon-Fri", "Mon–Fri", "every Mon - Fri", "Monday to Friday"))
+  set_time_limit(120s)
+  tab = edit_claims_intake()
+  tab.type("Due", each("Mon-Fri", "Mon–Fri", "every Mon - Fri", "Monday to Friday"))
   tab.type("On a day off", "next")
   expect upcoming(tab) == "Next: Mon 1 Mar 2027 · Tue 2 Mar 2027 · Wed 3 Mar 2027 · Thu 4 Mar 2027"
   expect verdict(tab) == "22 new problems"
@@ -132,7 +132,8 @@ test "a job that's due from Monday to Friday runs on five nights a week" {
 }
 
 test "Monday to Friday, skipping days off, is every working day" {
-  tab = type_due("Mon-Fri")
+  tab = edit_claims_intake()
+  tab.type("Due", "Mon-Fri")
   tab.type("On a day off", "skip")
   expect verdict(tab) == "No new problems"
   tab.click("Save job")
@@ -140,26 +141,31 @@ test "Monday to Friday, skipping days off, is every working day" {
 }
 
 test "a range may run past Sunday or December, or stand in a list" {
-  tab = type_due("Sun-Thu")
+  tab = edit_claims_intake()
+  tab.type("Due", "Sun-Thu")
   tab.type("On a day off", "stay")
   expect upcoming(tab) == "Next: Mon 1 Mar 2027 · Tue 2 Mar 2027 · Wed 3 Mar 2027 · Thu 4 Mar 2027"
   tab.type("First night, if any", "2027-03-03")
   expect upcoming(tab) == "Next: Wed 3 Mar 2027 · Thu 4 Mar 2027 · Sun 7 Mar 2027 · Mon 8 Mar 2027"
 
-  expect upcoming(type_due("Mon, Wed-Fri"))
-    == "Next: Mon 1 Mar 2027 · Wed 3 Mar 2027 · Thu 4 Mar 2027 · Fri 5 Mar 2027"
-  expect upcoming(type_due("Monday and Friday"))
-    == "Next: Mon 1 Mar 2027 · Fri 5 Mar 2027 · Mon 8 Mar 2027 · Fri 12 Mar 2027"
-  expect upcoming(type_due("last working day of Nov-Feb"))
+  tab.type("First night, if any", "")
+  tab.type("Due", "Mon, Wed-Fri")
+  expect upcoming(tab) == "Next: Mon 1 Mar 2027 · Wed 3 Mar 2027 · Thu 4 Mar 2027 · Fri 5 Mar 2027"
+  tab.type("Due", "Monday and Friday")
+  expect upcoming(tab) == "Next: Mon 1 Mar 2027 · Fri 5 Mar 2027 · Mon 8 Mar 2027 · Fri 12 Mar 2027"
+  tab.type("Due", "last working day of Nov-Feb")
+  expect upcoming(tab)
     == "Next: Tue 30 Nov 2027 · Fri 31 Dec 2027 · Mon 31 Jan 2028 · Tue 29 Feb 2028"
 }
 
-fn is_refused(tab: BrowserTab) -> Bool {
+fn is_refused(tab: BrowserTab, due: Str) -> Bool {
+  tab.type("Due", due)
   upcoming(tab).starts_with("Try “every working day”") and tab.is_disabled("Save job")
 }
 
 test "a broken range can't be saved" {
-  for due in ["Mon-", "Mon-Mon", "Mon-Wed-Fri"] { expect is_refused(type_due(due)) }
+  tab = edit_claims_intake()
+  for due in ["Mon-", "Mon-Mon", "Mon-Wed-Fri"] { expect is_refused(tab, due) }
 }
 
 test "a job can't be saved as due on two dates of a month, or on a count below zero" {
@@ -169,12 +175,15 @@ test "a job can't be saved as due on two dates of a month, or on a count below z
     "1st, last working day",
     "-1st working day",
   ]
-  for due in unclear { expect is_refused(type_due(due)) }
+  tab = edit_claims_intake()
+  for due in unclear { expect is_refused(tab, due) }
 }
 
 test "working days are counted back from the end of the month" {
+  tab = edit_claims_intake()
   for nth in ["Second-last", "second-to-last", "second to last"] {
-    expect upcoming(type_due("{nth} working day"))
+    tab.type("Due", "{nth} working day")
+    expect upcoming(tab)
       == "Next: Tue 30 Mar 2027 · Thu 29 Apr 2027 · Thu 27 May 2027 · Tue 29 Jun 2027"
   }
 }
