@@ -187,3 +187,18 @@ test "working days are counted back from the end of the month" {
       == "Next: Tue 30 Mar 2027 · Thu 29 Apr 2027 · Thu 27 May 2027 · Tue 29 Jun 2027"
   }
 }
+
+test "with nothing to suggest, the next dates or the hint can be read while typing" {
+  tab = open_tab("/jobs")
+  tab.resize(each(390, 1280), 800)
+  tab.click("Claims intake")
+  tab.type("Due", "last")
+  expect tab.is_visible(css(".floating-panel"))
+
+  for (due, start) in [("3rd Tuesday", "Next: Tue 16 Mar 2027"), ("Mon-", "Try ")] {
+    tab.type("Due", due)
+    expect tab.is_focused("Due") and upcoming(tab).starts_with(start)
+    expect not tab.has_text(css("body"), "No matches")
+    expect not tab.is_visible(css(".floating-panel"))
+  }
+}
