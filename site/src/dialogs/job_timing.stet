@@ -26,6 +26,7 @@ pub view TimingFields(edit draft: JobForm) {
       placeholder="Third working day, last Friday, 15th…"
       text={@draft.due}
       options={@suggestions}
+      no_options=""
       on.input={@draft.due = value}
       on.pick={@draft.due = value}
     >
