@@ -78,3 +78,13 @@ test "the next warning is never one whose night has passed" {
   expect tab.attribute(css("a.today"), "href") == "/nights/2027-03-30"
   expect tab.is_visible("Tuesday 4 May 2027")
 }
+
+test "on a phone, a warning's sentence takes three lines at most" {
+  tab = open_tab("/")
+  tab.resize(390, 800)
+  sentence = "Renewal letters has 2 runs on this night, which were due on Mon 3 May and Tue 4 May."
+
+  // A line is 20 pixels high, and the cell has one more for its label.
+  expect tab.bounding_box(css("td", text: sentence)).height <= 4.0 * 20.0
+  expect not tab.overflows_horizontally(css("html"))
+}
