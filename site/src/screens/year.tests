@@ -88,3 +88,14 @@ test "on a phone, a warning's sentence takes three lines at most" {
   expect tab.bounding_box(css("td", text: sentence)).height <= 4.0 * 20.0
   expect not tab.overflows_horizontally(css("html"))
 }
+
+test "on any phone, every warning's sentence has its row's whole width" {
+  tab = open_tab("/")
+  for width in [320, 390, 480] {
+    tab.resize(width, 800)
+    rows = tab.bounding_boxes(css("tbody tr"))
+    sentences = tab.bounding_boxes(css("tbody td:nth-child(4)"))
+    expect rows.size == 19 and sentences.map(box => box.width) == rows.map(box => box.width)
+    expect not tab.overflows_horizontally(css("html"))
+  }
+}
