@@ -44,6 +44,9 @@ main.flow { max-width: 82rem }
 
 a.badge { text-decoration: none }
 
+/* Where a table's rows are cards, this cell has a line of its own. */
+td.whole-row { flex-basis: 100% }
+
 .two-lines { display: grid; justify-items: start; line-height: 1.3 }
 .two-lines button { font-weight: 600; text-decoration: none; white-space: nowrap }
 .two-lines small { color: var(--muted-foreground); font-weight: 400 }

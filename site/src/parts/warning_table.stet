@@ -14,7 +14,7 @@ pub view WarningTable(warnings: List<Warning>, query: Query, on.query: Query) {
     data_table.column("kind", "Warning", cell_class: "card-top"),
     data_table.column("file", "File", filter: true),
     data_table.column("job", "Job", filter: true, hidden: true),
-    data_table.column("detail", "What happens", sortable: false, cell_class: "wrap"),
+    data_table.column("detail", "What happens", sortable: false, cell_class: "wrap whole-row"),
     data_table.column("last_write", "Last written by", sortable: false, cell_class: "wrap"),
   ]
   live lines = report.lines(store.catalog, warnings)
