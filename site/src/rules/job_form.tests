@@ -1,4 +1,10 @@
+import ./helpers { catalog_of, claims, job_at, on, writing }
+import ./night { Span }
+import ./regions
+import ./runs
 import ./sample
+import ./schedule { Schedule }
+import ./workdays { Workdays }
 
 test "a form that's saved untouched changes nothing" {
   for id, entry in sample.insurer().jobs {
@@ -33,4 +39,23 @@ test "choosing other inputs keeps the limits of those that stay" {
 
   form.choose_inputs(["b", "c"])
   expect form.reads == [InputForm { file: "b", max_age: 7 }, InputForm { file: "c" }]
+}
+
+test "any job keeps its runs when its form is saved untouched" (
+  schedule: Schedule,
+  shift: Shift,
+  starts: time.TimeOfDay,
+  minutes: RunMinutes,
+  first_night: PlannedDate?,
+  retired_from: PlannedDate?,
+) {
+  plain = writing(claims, job_at("Intake", "daily", "20:00"))
+  entry = Job { ..plain, schedule, shift, starts, minutes, first_night, retired_from }
+  var catalog = catalog_of([entry])
+  id = catalog.jobs.keys()[0]
+  catalog.apply_all(JobForm.of(entry, catalog).changes(id, catalog))
+
+  days = Workdays(regions.england())
+  year = Span { first: on("2027-03-01"), last: on("2028-02-29") }
+  expect runs.expand(id, catalog.job(id), days, year) == runs.expand(id, entry, days, year)
 }
