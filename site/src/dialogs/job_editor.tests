@@ -202,3 +202,11 @@ test "with nothing to suggest, the next dates or the hint can be read while typi
     expect not tab.is_visible(css(".floating-panel"))
   }
 }
+
+test "saving a job untouched doesn't undo what another tab has done to it" {
+  (idle, busy) = (edit_claims_intake(), edit_claims_intake())
+  busy.type("Due", "Mon-Fri")
+  busy.click("Save job")
+  idle.click("Save job")
+  expect totals(idle) == "2 8 19 12"
+}
