@@ -1,4 +1,10 @@
+import json
 import test_tabs { BrowserTab, css, open_tab, role }
+import ../rules/catalog { Catalog }
+import ../rules/helpers { clock_time, day }
+import ../rules/job { Job }
+import ../rules/sample
+import ../rules/schedule { Schedule }
 import ../screens/steps { choose, sample_totals, totals, verdict }
 
 with test_tabs
@@ -209,4 +215,30 @@ test "saving a job untouched doesn't undo what another tab has done to it" {
   busy.click("Save job")
   idle.click("Save job")
   expect totals(idle) == "2 8 19 12"
+}
+
+test "an untouched form saves nothing, whichever part of its job has changed meanwhile" {
+  set_time_limit(120s)
+  insurer = sample.insurer()
+  id = insurer.jobs.keys()[2]
+  intake = insurer.job(id)
+  versions = [
+    Job { ..intake, schedule: Schedule { pattern: :day_of_month(15) } },
+    Job { ..intake, calendar: insurer.calendars.keys()[2] },
+    Job { ..intake, shift: :skip },
+    Job { ..intake, starts: clock_time("23:00") },
+    Job { ..intake, minutes: 200 },
+    Job { ..intake, first_night: day("2027-07-01") },
+    Job { ..intake, writes: Set.of(insurer.files.keys()[..1]) },
+  ]
+
+  tab = open_tab("/jobs")
+  for version in versions {
+    var changed = copy insurer
+    changed.apply(:save_job(id, version))
+    tab.click("Claims intake")
+    tab.store(:local, "catalog", json.encode(changed))
+    tab.click("Save job")
+    expect json.decode<Catalog>(tab.stored(:local, "catalog") else "").job(id) == version
+  }
 }
