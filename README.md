@@ -17,7 +17,7 @@ A first visit shows a sample insurer with offices in England, Scotland and Bavar
   a night to see its timeline, and the runs that led up to each warning.
 - **Runs** charts a month of every job, with what was shifted or skipped.
 - **Jobs**, **Files** and **Calendars** hold the catalog. A schedule is typed in words, such as
-  "third working day", "last Friday" or "15th of March and September".
+  "third working day", "last Friday" or "Mon-Fri", and its next dates show as it's typed.
 - Adding a holiday, retiring a job, or any other change to a job or a calendar first **previews** the
   problems that it would cause or clear. The last 100 changes can be undone, until the page is
   reloaded or another tab makes one.
@@ -25,8 +25,9 @@ A first visit shows a sample insurer with offices in England, Scotland and Bavar
 
 ## Schedules
 
-A schedule is due on just the dates that its words name. These forms are understood, in capitals or
-not, and anything else is refused and can't be saved.
+A schedule is due on just the dates that its words name, except that a month that's too short for a
+date such as the 31st uses its last day. These forms are understood, in capitals or not, and anything
+else is refused and can't be saved.
 
 | Due on | As in |
 |-|-|
@@ -75,6 +76,8 @@ month"), and "every second Tuesday", which may mean once a fortnight.
   they write, or for a job that writes nothing, under its first input.
 - Every warning names the date, the file and the last run that wrote it, or says that none has. So a
   job has to have a file, and a file or a calendar that's in use can't be deleted.
+- Opening a job and saving it untouched never changes its runs, even if another tab has edited it
+  meanwhile.
 - A preview checks the twelve months that are shown. For a change with a date, it also checks from
   the month before that date until a year after it. A problem isn't new if only its details change,
   such as the file's age.
@@ -109,7 +112,8 @@ dates month by month, when a job is in service or is owed a delivery, whether a 
 missing or stale, and which warnings a preview counts as matching. It includes gathering the right
 runs for each check, which is compared with a separate model that plays out every run of generated
 catalogs. And it includes what the page draws and saves, which page tests read back, once with 325
-jobs.
+jobs. Reading a schedule is tried on generated lists and ranges, and on every short mix of a few
+numbers, marks and small words. Saving a job untouched is tried on generated jobs.
 
 ## Stet's parts
 

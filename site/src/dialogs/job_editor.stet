@@ -11,7 +11,7 @@ import ./job_timing { TimingFields }
 pub view JobEditor(id: JobId?, initial: JobForm, on.close) {
   var draft = copy initial
 
-  live proposal = propose(id, @draft)
+  live proposal = propose(id, initial, @draft)
 
   <ChangeDialog
     title={if id is none { "Add a job" } else { "Edit {initial.name}" }}
@@ -27,7 +27,12 @@ pub view JobEditor(id: JobId?, initial: JobForm, on.close) {
   </ChangeDialog>
 }
 
-fn propose(id: JobId?, draft: JobForm) -> Proposal {
+fn propose(id: JobId?, initial: JobForm, draft: JobForm) -> Proposal {
+  // Another tab may have changed the job since the form was opened.
+  if draft == initial and id is some(known) and store.catalog.jobs.has(known) {
+    return :ready([], draft.first_night.map(night.of))
+  }
+
   changes = draft.changes(id, store.catalog) catch unfinished {
     return :incomplete(unfinished.hint)
   }
