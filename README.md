@@ -26,8 +26,8 @@ A first visit shows a sample insurer with offices in England, Scotland and Bavar
 ## Schedules
 
 A schedule is due on just the dates that its words name, except that a month that's too short for a
-date such as the 31st uses its last day. These forms are understood, in capitals or not, and anything
-else is refused and can't be saved.
+date such as the 31st uses its last day. These forms are understood, in capitals or not, and
+anything else is refused and can't be saved.
 
 | Due on | As in |
 |-|-|
@@ -42,13 +42,13 @@ else is refused and can't be saved.
 Any of them may end with "of the month", or with "of" or "in" and some months, as in "15th of March
 and September" or "every working day in Nov-Feb". A list is separated by commas, "and" or spaces. A
 weekday or a month may be cut to three letters or more. Numbers are "first" to "tenth", or "1st" to
-"31st". "Business" may stand for "working", "each" for "every", and a hyphen for the space between two
-words, unless it could be a range. "On" and "the" may open a schedule or an item of a list.
+"31st". "Business" may stand for "working", "each" for "every", and a hyphen for the space between
+two words, unless it could be a range. "On" and "the" may open a schedule or an item of a list.
 
-Two weekdays, or two months, that are joined by a hyphen, an en dash or "to" are a **range**, with or
-without spaces around the dash. It takes in both ends and all between, going forward, and may run
-past Sunday or December. It may stand in a list, as in "Mon, Wed-Fri". A range is refused if it lacks
-an end, if its ends are the same, or if it's a chain such as "Mon-Wed-Fri".
+Two weekdays, or two months, that are joined by a hyphen, an en dash or "to" are a **range**, with
+or without spaces around the dash. It takes in both ends and all between, going forward, and may run
+past Sunday or December. It may stand in a list, as in "Mon, Wed-Fri". A range is refused if it
+lacks an end, if its ends are the same, or if it's a chain such as "Mon-Wed-Fri".
 
 Words that leave a doubt are refused. That covers two dates of a month ("1st and 15th", "first and
 last working day", "first to last working day"), a dash that's loose and isn't in a range ("-1st
