@@ -1,128 +1,220 @@
 // Compares the forecast with a slow model that plays out every run, and shares none of its logic.
 import time
-import ./calendar { Holiday }
+import ./calendar { Holiday, Week, monday_to_friday }
+import ./catalog { Catalog }
 import ./forecast { Forecast }
 import ./helpers { catalog_of, claims, day, ledger, london, munich }
 import ./job { AgeUnit, FileId, Input, Job, JobId, Need }
-import ./night { Span }
+import ./night { PlannedDate, Span, Weekday }
+import ./runs { Run }
 import ./schedule { Pattern, Schedule, Shift }
+import ./warning { Warning }
 
-// Jobs begin in February, and the two months that are compared begin on day 59 of the year.
-const new_year = day("2027-01-01").day_number()
-const first_compared = new_year + 59
-const last_compared = new_year + 119
+const nights_compared = 61
 
-type DayOfYear = Int where 31 <= it <= 125
+// Dates are counted from the first night that's compared.
+type NearbyDay = Int where -28 <= it <= 66
+type MonthsAgo = Int where 1 <= it <= 90
+type When = nearby(NearbyDay) | long_ago(MonthsAgo)
+
 type HalfHours = Int where 1 <= it <= 24
 type SmallAge = Int where 0 <= it <= 4
-
 type Wish { need: Need, max_age: SmallAge, unit: AgeUnit }
+type Output = claims | ledger | both | nothing
 
 // Jobs start and end on the half hour, so that many of them tie.
 type Sketch {
-  is_in_munich: Bool,
+  is_in_munich: Bool = false,
   pattern: Pattern,
-  shift: Shift,
-  hour: time.Hour,
-  length: HalfHours,
-  writes_claims: Bool,
-  reads_claims: Wish?,
-  reads_ledger: Wish?,
-  retired: DayOfYear?,
+  months: List<time.Month> = [],
+  shift: Shift = :next,
+  hour: time.Hour = 22,
+  length: HalfHours = 1,
+  output: Output,
+  reads_claims: Wish? = none,
+  reads_ledger: Wish? = none,
+  is_ledger_first: Bool = false,
+  begins: When? = none,
+  retired: When? = none,
 }
 
-type DayOff { is_in_munich: Bool, day: DayOfYear }
+type DayOff { is_in_munich: Bool, day: NearbyDay }
+type DaysOff = List<DayOff> where it.size <= 12
 
-type Play { job: Int, due: Int, night: Int, start: Int, end: Int }
+// Munich may close for longer than a run can be shifted.
+type ClosedDays = Int where 1 <= it <= 45
+type Closure { from: NearbyDay, days: ClosedDays }
+
+type World {
+  first_compared: PlannedDate,
+  sketches: [Sketch; 4],
+  days_off: DaysOff = [],
+  munich_week: Week = monday_to_friday,
+  closure: Closure? = none,
+}
 
 fn date_of(number: Int) -> time.Date { time.Date.from_day_number(number) }
 
-fn Sketch.writes(self, file: FileId) -> Bool { @writes_claims == (file == claims) }
+fn World.first(self) -> Int { @first_compared.day_number() }
+
+fn World.last(self) -> Int { @first() + nights_compared - 1 }
+
+// The closest date that an operator could enter.
+fn enterable(number: Int) -> Int {
+  number.clamp(day("2000-01-01").day_number(), day("2099-12-31").day_number())
+}
+
+fn World.date(self, when: When) -> Int {
+  match when {
+    :nearby(days) => enterable(@first() + days)
+    :long_ago(months) => enterable(@first() - 30 * months)
+  }
+}
+
+fn World.holidays(self, is_in_munich: Bool) -> Set<Int> {
+  var offsets: List<Int> = []
+  for off in @days_off {
+    if off.is_in_munich == is_in_munich { offsets.push(off.day) }
+  }
+
+  if is_in_munich and @closure is some(closed) {
+    offsets += List.filled_by(closed.days, days => closed.from + days)
+  }
+
+  Set.of(offsets.map(days => enterable(@first() + days)))
+}
+
+fn Sketch.writes(self, file: FileId) -> Bool {
+  @output == :both or @output == if file == claims { :claims } else { :ledger }
+}
 
 fn Sketch.wish(self, file: FileId) -> Wish? {
   if file == claims { @reads_claims } else { @reads_ledger }
 }
 
-fn Sketch.is_serving(self, date: Int) -> Bool {
-  new_year + 31 <= date < new_year + (@retired else 999)
+fn Sketch.inputs(self) -> List<FileId> {
+  files = if @is_ledger_first { [ledger, claims] } else { [claims, ledger] }
+  files.filter(file => @wish(file) is not none)
 }
 
-fn Sketch.works(self, date: Int, days_off: [DayOff]) -> Bool {
-  date_of(date).weekday() <= 5
-    and not days_off.any(off => off.is_in_munich == @is_in_munich and new_year + off.day == date)
+// A job with no files can't be saved, so it's left out.
+fn World.jobs(self) -> List<Sketch> {
+  @sketches.filter(sketch => sketch.output != :nothing or not sketch.inputs().is_empty())
 }
 
-fn Sketch.is_due(self, date: Int, days_off: [DayOff]) -> Bool {
-  today = date_of(date)
-  month = today.year_month().first_day().through(today.year_month().last_day())
-  worked = month.filter(other => @works(other.day_number(), days_off))
-  alike = month.filter(other => other.weekday() == today.weekday())
-  match @pattern {
-    :every_working_day => worked.has(today)
-    :weekdays(week) => week.any(weekday => Int(weekday) + 1 == today.weekday())
-    :working_day(number) => worked.get(number - 1) == today
-    :working_day_from_end(number) => worked.reversed().get(number - 1) == today
-    :weekday_of_month(ordinal, weekday) => Int(weekday) + 1 == today.weekday()
-      and alike[if ordinal == :last { alike.size - 1 } else { Int(ordinal) }] == today
-    :day_of_month(number) => today.day == min(number, month.size)
+// The model
+
+// A job, with its dates worked out.
+type Actor { index: Int, sketch: Sketch, week: Week, holidays: Set<Int>, from: Int, until: Int }
+type Play { job: Int, due: Int, night: Int, start: Int, end: Int }
+
+// `about` are the runs that miss the file or collide, or the one that replaces a delivery.
+type Finding {
+  night: Int,
+  kind: Text,
+  file: FileId,
+  job: Int,
+  last_write: Play?,
+  about: List<Play>,
+  age: Int? = none,
+}
+
+fn Actor.new(world: World, index: Int, sketch: Sketch) -> Actor {
+  Actor {
+    index,
+    sketch,
+    week: if sketch.is_in_munich { world.munich_week } else { monday_to_friday },
+    holidays: world.holidays(sketch.is_in_munich),
+    from: sketch.begins.map(when => world.date(when)) else day("1999-01-01").day_number(),
+    until: sketch.retired.map(when => world.date(when)) else world.last() + 99,
   }
 }
 
-fn plays_of(index: Int, sketch: Sketch, days_off: [DayOff]) -> List<Play> {
-  var plays = List<Play>()
-  for due in new_year..new_year + 160 {
-    if not sketch.is_due(due, days_off) { continue }
-    if sketch.shift == :skip and not sketch.works(due, days_off) { continue }
-    var date = due
-    while sketch.shift != :stay and not sketch.works(date, days_off) {
-      date += if sketch.shift == :next { 1 } else { -1 }
-    }
+fn Actor.is_serving(self, date: Int) -> Bool { @from <= date < @until }
 
-    start = (date * 24 + sketch.hour + if sketch.hour < 12 { 24 } else { 0 }) * 60
-    if sketch.is_serving(date) {
-      plays.push(Play { job: index, due, night: date, start, end: start + sketch.length * 30 })
+fn is_one_of(week: Week, date: Int) -> Bool {
+  number = date_of(date).weekday()
+  week.any(weekday => Int(weekday) + 1 == number)
+}
+
+fn Actor.works(self, date: Int) -> Bool { is_one_of(@week, date) and not @holidays.has(date) }
+
+fn Actor.due_in(self, month: time.YearMonth) -> List<Int> {
+  if not @sketch.months.is_empty() and not @sketch.months.has(month.month) { return [] }
+  dates = month.first_day().through(month.last_day()).map(date => Int(date.day_number()))
+  found = match @sketch.pattern {
+    :every_working_day => return dates.filter(date => @works(date))
+    :weekdays(week) => return dates.filter(date => is_one_of(week, date))
+    :working_day(number) => dates.filter(date => @works(date)).get(number - 1)
+    :working_day_from_end(number) => dates.filter(date => @works(date)).reversed().get(number - 1)
+    :weekday_of_month(:last, weekday) => dates.last_where(date => is_one_of([weekday], date))
+    :weekday_of_month(ordinal, weekday) =>
+      dates.filter(date => is_one_of([weekday], date)).get(Int(ordinal))
+    :day_of_month(number) => dates.get(number - 1) else dates.last()
+  }
+
+  if found is some(date) { [date] } else { [] }
+}
+
+fn Actor.night_for(self, due: Int) -> Int? {
+  if @sketch.shift == :stay or @works(due) { return due }
+  if @sketch.shift == :skip { return none }
+  step = if @sketch.shift == :next { 1 } else { -1 }
+  List.filled_by(31, days => due + step * (days + 1)).first_where(date => @works(date))
+}
+
+fn Actor.plays(self) -> List<Play> {
+  var plays = List<Play>()
+  for month in date_of(@from - 62).year_month().through(date_of(@until + 62).year_month()) {
+    for due in @due_in(month) {
+      date = @night_for(due) else continue
+      start = (date * 24 + @sketch.hour + if @sketch.hour < 12 { 24 } else { 0 }) * 60
+      if @is_serving(date) {
+        plays.push(Play { job: @index, due, night: date, start, end: start + @sketch.length * 30 })
+      }
     }
   }
 
   plays
 }
 
-fn line(date: Int, kind: Str, file: FileId, job: Int, write: Play?) -> Text {
-  "{date_of(date)} {kind} {Int(file)} job {job} after {write.map(it => "{it.job}/{it.due}") else "none"}"
+fn Actor.age(self, write: Play, date: Int, unit: AgeUnit) -> Int {
+  if unit == :nights { return date - write.night }
+  List.filled_by(date - write.night, days => date - days).count(other => @works(other))
 }
 
 // Follows one file through time, as one job sees it.
-fn follow(
-  file: FileId,
-  index: Int,
-  sketches: [Sketch],
-  plays: [Play],
-  days_off: [DayOff],
-) -> List<(Int, Text)> {
-  reader = sketches[index]
-  wish = reader.wish(file) else return []
-  writes =
-    plays.filter(play => sketches[play.job].writes(file)).map(play => (play.end, false, play))
-  reads = plays.filter(play => play.job == index).map(play => (play.start, true, play))
+fn Actor.follow(self, file: FileId, writes: [Play], reads: [Play], world: World) -> List<Finding> {
+  wish = @sketch.wish(file) else return []
+  events = writes.map(play => (play.end, false, play)) + reads.map(play => (play.start, true, play))
+  (first, last) = (world.first(), world.last())
 
-  var held: Play? = none, is_taken = false, found = List<(Int, Text)>()
-  for (_, is_read, play) in (writes + reads).sorted_by(event => (event.0, event.1)) {
-    var kind = ""
-    if held is some(write) {
-      nights = Span { first: write.night + 1, last: play.night }.nights()
-      age = nights.count(date => wish.unit == :nights or reader.works(date, days_off))
-      is_owed = reader.is_serving(write.night) and reader.is_serving(play.night)
-      if is_read and age > wish.max_age { kind = "stale" }
-      if is_read and wish.need == :each_delivery and is_taken { kind = "missing" }
-      if not is_read and wish.need == :each_delivery and not is_taken and is_owed {
-        kind = "overwritten"
+  var held: Play? = none, is_taken = false, found = List<Finding>()
+  for (_, is_read, play) in events.sorted_by(event => (event.0, event.1)) {
+    if first <= play.night <= last {
+      plain = Finding {
+        night: play.night,
+        kind: "",
+        file,
+        job: @index,
+        last_write: held,
+        about: [play],
       }
-    } else if is_read {
-      kind = "missing"
-    }
 
-    if kind != "" {
-      found.push((play.night, line(play.night, kind, file, index, held)))
+      wants_each = wish.need == :each_delivery
+      match held {
+        none => if is_read { found.push(Finding { ..plain, kind: "missing" }) }
+        some(_) if is_read and wants_each and is_taken =>
+          found.push(Finding { ..plain, kind: "missing" })
+        some(write) if is_read => {
+          age = @age(write, play.night, wish.unit)
+          if age > wish.max_age { found.push(Finding { ..plain, kind: "stale", age }) }
+        }
+        some(write) => {
+          is_owed = wants_each and @is_serving(write.night) and @is_serving(play.night)
+          if is_owed and not is_taken { found.push(Finding { ..plain, kind: "overwritten" }) }
+        }
+      }
     }
 
     is_taken = is_read
@@ -132,78 +224,213 @@ fn follow(
   found
 }
 
-fn modeled(sketches: [Sketch], days_off: [DayOff]) -> List<Text> {
-  var plays = List<Play>(), found = List<(Int, Text)>()
-  for index, sketch in sketches { plays += plays_of(index, sketch, days_off) }
+// A collision is put down to the shifted run that ends first, and names the write that it finds.
+fn crowded(file: FileId, rivals: [Play], writes: [Play], world: World) -> List<Finding> {
+  recent = rivals.filter(play => play.night >= world.first())
+  var found = List<Finding>()
+  for date in world.first()..=world.last() {
+    about = recent.filter(play => play.night == date)
+    blamed =
+      about.filter(play => play.due != date).sorted_by(play => play.end).first() else continue
+    if about.size < 2 { continue }
+    last_write = writes.filter(play => play.end <= blamed.start).sorted_by(play => play.end).last()
+    found.push(Finding { night: date, kind: "collision", file, job: blamed.job, last_write, about })
+  }
+
+  found
+}
+
+fn modeled(world: World) -> List<Finding> {
+  sketches = world.jobs()
+  actors = List.filled_by(sketches.size, index => Actor(world, index, sketches[index]))
+  plays = actors.map(actor => actor.plays())
+
+  var found = List<Finding>()
   for file in [claims, ledger] {
-    for index in 0..sketches.size { found += follow(file, index, sketches, plays, days_off) }
-    for date in first_compared..=last_compared {
-      writers = plays.filter(play => play.night == date and sketches[play.job].writes(file))
-      if writers.size > 1 and writers.any(play => play.due != date) {
-        found.push((date, "{date_of(date)} collision {Int(file)} of {writers.size}"))
+    writes = actors.filter(actor => actor.sketch.writes(file)).flat_map(actor => plays[actor.index])
+    found += crowded(file, writes, writes, world)
+    for actor in actors {
+      found += actor.follow(file, writes, plays[actor.index], world)
+      if actor.sketch.output == :nothing and actor.sketch.inputs()[0] == file {
+        found += crowded(file, plays[actor.index], writes, world)
       }
     }
   }
 
-  found.filter(it => first_compared <= it.0 <= last_compared).map(it => it.1).sorted()
+  found
 }
 
-fn job_from(index: Int, sketch: Sketch) -> Job {
+// The same world, in the program's terms
+
+// The jobs' ids count up from here.
+const first_job_id = 5
+
+fn World.job(self, index: Int, sketch: Sketch) -> Job {
   var reads = Map<FileId, Input>()
-  for file in [claims, ledger] {
-    if sketch.wish(file) is some(wish) {
-      reads[file] = Input { need: wish.need, max_age: wish.max_age, unit: wish.unit }
-    }
+  for file in sketch.inputs() {
+    wish = sketch.wish(file) else panic("an input has a wish")
+    reads[file] = Input { need: wish.need, max_age: wish.max_age, unit: wish.unit }
   }
 
   Job {
     name: "Job {index}",
     calendar: if sketch.is_in_munich { munich } else { london },
-    schedule: Schedule { pattern: sketch.pattern },
+    schedule: Schedule { pattern: sketch.pattern, months: sketch.months },
     shift: sketch.shift,
     starts: time.TimeOfDay { hour: sketch.hour, minute: 0, second: 0, ms: 0 },
     minutes: sketch.length * 30,
     reads,
     writes: Set.of([claims, ledger].filter(file => sketch.writes(file))),
-    first_night: day("2027-02-01"),
-    retired_from: sketch.retired.map(number => date_of(new_year + number)),
+    first_night: sketch.begins.map(when => date_of(@date(when))),
+    retired_from: sketch.retired.map(when => date_of(@date(when))),
   }
 }
 
-fn forecasted(sketches: [Sketch], days_off: [DayOff]) -> List<Text> {
-  var catalog = catalog_of(List.filled_by(sketches.size, index => job_from(index, sketches[index])))
-  for off in days_off {
-    holiday = Holiday { name: "Off", rule: :once(date_of(new_year + off.day)) }
-    catalog.apply(
-      :add_holiday(if off.is_in_munich { munich } else { london }, holiday)
-    ) catch :holiday_exists {}
+fn World.catalog(self) -> Catalog {
+  sketches = @jobs()
+  var made = catalog_of(List.filled_by(sketches.size, index => @job(index, sketches[index])))
+  made.apply(:edit_calendar(munich, "Munich", @munich_week))
+  for id in [london, munich] {
+    for date in @holidays(id == munich) {
+      made.apply(:add_holiday(id, Holiday { name: "Off", rule: :once(date_of(date)) }))
+    }
   }
 
-  index_of = Map.of(catalog.jobs.keys(), id => (id, Int(id) - 5))
-  Forecast(catalog, Span { first: first_compared, last: last_compared }).warnings
-    .map(it => {
-      write = it.last_write.map(run => Play {
-        job: index_of[run.job],
-        due: run.due,
-        night: run.night,
-        start: run.start,
-        end: run.end,
-      })
+  made
+}
 
-      match it.trouble {
-        :collision(runs) => "{date_of(it.night)} collision {Int(it.file)} of {runs.size}"
-        else => line(it.night, it.kind().name, it.file, index_of[it.job], write)
-      }
+fn World.span(self) -> Span { Span { first: @first(), last: @last() } }
+
+fn play_of(run: Run) -> Play {
+  Play {
+    job: Int(run.job) - first_job_id,
+    due: run.due,
+    night: run.night,
+    start: run.start,
+    end: run.end,
+  }
+}
+
+fn finding_of(it: Warning) -> Finding {
+  Finding {
+    night: it.night,
+    kind: it.kind().name,
+    file: it.file,
+    job: Int(it.job) - first_job_id,
+    last_write: it.last_write.map(play_of),
+    about: it.runs().map(play_of),
+    age: if it.trouble is :stale(_, age) { age } else { none },
+  }
+}
+
+fn Play.line(self) -> Text {
+  "job {@job} due {date_of(@due)} on {date_of(@night)} from {@start} to {@end}"
+}
+
+fn lines(found: [Finding]) -> List<Text> {
+  found
+    .map(it => {
+      about = it.about.map(play => play.line()).sorted().join(", ")
+      write = it.last_write.map(play => play.line()) else "none"
+      age = it.age.map(count => " aged {count}") else ""
+      "{date_of(it.night)} {it.kind} {Int(it.file)}{age} for {it.job}: {about}, after {write}"
     })
     .sorted()
 }
 
-type DaysOff = List<DayOff> where it.size <= 12
+fn forecasted(world: World) -> List<Finding> {
+  Forecast(world.catalog(), world.span()).warnings.map(finding_of)
+}
 
-test "the forecast agrees with a model that plays out every run" (
-  sketches: [Sketch; 4],
-  days_off: DaysOff,
+// A job with no first night has to be played out from 1999, so here each of them is given one.
+fn World.with_short_past(take self) -> World {
+  for edit sketch in @sketches { sketch.begins = sketch.begins else :nearby(-28) }
+  self
+}
+
+test "the forecast agrees with a model that plays out every run" (generated: World) {
+  set_time_limit(120s)
+  world = generated.with_short_past()
+  expect lines(forecasted(world)) == lines(modeled(world))
+}
+
+type EarlyDate = PlannedDate where it.year <= 2007
+
+test "it agrees about jobs that have been running since 1999" (
+  generated: World,
+  first_compared: EarlyDate,
 ) {
   set_time_limit(120s)
-  expect forecasted(sketches, days_off) == modeled(sketches, days_off)
+  world = World { ..generated, first_compared }
+  expect lines(forecasted(world)) == lines(modeled(world))
+}
+
+// Generated jobs are often idle. These all run, and a job with no output reads both files.
+fn World.busy(take self) -> World {
+  for edit sketch in @sketches {
+    (sketch.months, sketch.begins, sketch.retired) = ([], :long_ago(3), none)
+    if sketch.output == :nothing {
+      wish = Wish { need: :each_delivery, max_age: 1, unit: :nights }
+      sketch.reads_claims = sketch.reads_claims else wish
+      sketch.reads_ledger = sketch.reads_ledger else wish
+    }
+  }
+
+  self
+}
+
+// Then every night is at both edges of a span.
+fn night_by_night(world: World) -> List<Finding> {
+  catalog = world.catalog()
+  world.span()
+    .nights()
+    .flat_map(date => Forecast(catalog, Span { first: date, last: date }).warnings)
+    .map(finding_of)
+}
+
+test "it agrees about busy jobs, when each night is checked by itself" (generated: World) {
+  set_time_limit(120s)
+  world = generated.busy()
+  expect lines(night_by_night(world)) == lines(modeled(world))
+}
+
+test "it agrees about runs that go on past noon, into the next night" {
+  wish = Wish { need: :each_delivery, max_age: 1, unit: :nights }
+  writer = Sketch {
+    pattern: each(Pattern.day_of_month(15), Pattern.every_working_day),
+    hour: 11,
+    length: each(2, 3, 24),
+    output: :claims,
+  }
+
+  reader = Sketch { pattern: :every_working_day, hour: each(11, 12, 22), output: :nothing }
+  world = World {
+    first_compared: day("2027-03-01"),
+    sketches: [writer, Sketch { ..reader, reads_claims: wish }, reader, reader],
+  }.with_short_past()
+
+  expect lines(night_by_night(world)) == lines(modeled(world))
+}
+
+test "it agrees about a job that writes nothing, and is shifted out of a long closure" {
+  wish = Wish { need: :latest, max_age: 0, unit: :nights }
+  idle = Sketch { pattern: :every_working_day, output: :nothing }
+  reader = Sketch {
+    is_in_munich: true,
+    pattern: :weekdays(Weekday.all),
+    shift: each(Shift.next, Shift.previous),
+    output: :nothing,
+    reads_claims: wish,
+    reads_ledger: wish,
+    is_ledger_first: each(false, true),
+  }
+
+  world = World {
+    first_compared: day("2027-03-01"),
+    sketches: [reader, Sketch { ..idle, output: :both }, idle, idle],
+    closure: Closure { from: 8, days: 45 },
+  }.with_short_past()
+
+  expect modeled(world).any(it => it.kind == "collision" and it.about.size == 1 + 31)
+  expect lines(night_by_night(world)) == lines(modeled(world))
 }
