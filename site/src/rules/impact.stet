@@ -44,7 +44,8 @@ fn joined(a: Span, b: Span) -> List<Span> {
 }
 
 // A problem is still the same one if only its details change, such as a file's age or a run's time.
-data Problem { night: Night, file: FileId, job: JobId, kind: Kind, runs: List<(JobId, Night)> }
+// A collision has no `job`, since the one that its warning names depends on the runs' times.
+data Problem { night: Night, file: FileId, job: JobId?, kind: Kind, runs: List<(JobId, Night)> }
 
 fn problem_in(it: Warning) -> Problem {
   runs = match it.trouble {
@@ -53,7 +54,8 @@ fn problem_in(it: Warning) -> Problem {
     :collision(together) => together.map(run => (run.job, run.due)).sorted()
   }
 
-  Problem { night: it.night, file: it.file, job: it.job, kind: it.kind(), runs }
+  job: JobId? = if it.trouble is :collision(_) { none } else { it.job }
+  Problem { night: it.night, file: it.file, job, kind: it.kind(), runs }
 }
 
 fn only_in(these: [Warning], those: [Warning]) -> List<Warning> {

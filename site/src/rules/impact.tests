@@ -72,3 +72,15 @@ test "a collision that gains a run is a new problem" {
   worse = in_2027(shifting_back, :add_holiday(london, day_off("2027-06-07")), "2027-06-07")
   expect worse.introduced.map(it => (it.night, it.runs().size)) == [(on("2027-06-04"), 3)]
 }
+
+test "a collision isn't new if its runs only end in another order" {
+  catalog = catalog_of([
+    writing(claims, job_at("Intake", "5th of June", "20:00")),
+    writing(claims, job_at("Posting", "6th of June", "21:00")),
+  ])
+
+  later = Job { ..catalog.job(intake_id), starts: clock_time("22:00") }
+  impact = in_2027(catalog, :save_job(intake_id, later), "2027-06-07")
+  expect nights(Forecast(catalog, impact.checked[0]).warnings) == ["2027-06-07"]
+  expect impact.introduced == [] and impact.resolved == []
+}

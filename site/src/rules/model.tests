@@ -1,9 +1,10 @@
 // Compares the forecast with a slow model that plays out every run, and shares none of its logic.
 import time
 import ./calendar { Holiday, Week, monday_to_friday }
-import ./catalog { Catalog }
+import ./catalog { Catalog, Change }
 import ./forecast { Forecast }
 import ./helpers { catalog_of, claims, day, ledger, london, munich }
+import ./impact
 import ./job { AgeUnit, FileId, Input, Job, JobId, Need }
 import ./night { PlannedDate, Span, Weekday }
 import ./runs { Run }
@@ -433,4 +434,69 @@ test "it agrees about a job that writes nothing, and is shifted out of a long cl
 
   expect modeled(world).any(it => it.kind == "collision" and it.about.size == 1 + 31)
   expect lines(night_by_night(world)) == lines(modeled(world))
+}
+
+// Previews
+
+type JobIndex = Int where 0 <= it <= 3
+
+type Step =
+  | holiday(DayOff)
+  | retire(JobIndex, from: When)
+  | retime(JobIndex, hour: time.Hour, length: HalfHours)
+  | rewrite(JobIndex, Sketch)
+
+// The world after a step, and the change that an operator would make to take it.
+fn World.after(self, step: Step) -> (World, List<Change>) {
+  var next = copy self
+  match step {
+    :holiday(off) => {
+      date = enterable(@first() + off.day)
+      if @holidays(off.is_in_munich).has(date) or @days_off.size == 12 { return (next, []) }
+      next.days_off = @days_off + [off]
+      holiday = Holiday { name: "New", rule: :once(date_of(date)) }
+      (next, [:add_holiday(if off.is_in_munich { munich } else { london }, holiday)])
+    }
+    :retire(index, from) => {
+      next.sketches[index].retired = from
+      (next, [:retire_job(JobId(first_job_id + index), date_of(@date(from)))])
+    }
+    :retime(index, hour, length) =>
+      @after(:rewrite(index, Sketch { ..@sketches[index], hour, length }))
+    :rewrite(index, sketch) => {
+      next.sketches[index] = sketch
+      next = next.busy()
+      (next, [:save_job(JobId(first_job_id + index), @job(index, next.sketches[index]))])
+    }
+  }
+}
+
+// Times and ages don't count, and nor does which of a collision's jobs it's put down to.
+fn Finding.is_same_problem(self, other: Finding) -> Bool {
+  if (@night, @kind, @file) != (other.night, other.kind, other.file) { return false }
+  match @kind {
+    "overwritten" => @job == other.job
+      and @last_write.map(play => (play.job, play.due))
+        == other.last_write.map(play => (play.job, play.due))
+    else => Set.of(@about.map(play => (play.job, play.due)))
+      == Set.of(other.about.map(play => (play.job, play.due)))
+  }
+}
+
+fn unmatched(these: [Finding], those: [Finding]) -> List<Finding> {
+  these.filter(it => not those.any(other => it.is_same_problem(other)))
+}
+
+test "a preview has the problems that the model finds only after a change, or only before it" (
+  generated: World,
+  step: Step,
+) {
+  set_time_limit(120s)
+  world = generated.busy()
+  (next, changes) = world.after(step)
+  (was, will_be) = (modeled(world), modeled(next))
+
+  effect = impact.preview(world.catalog(), changes, world.span(), none)
+  expect lines(effect.introduced.map(finding_of)) == lines(unmatched(will_be, was))
+  expect lines(effect.resolved.map(finding_of)) == lines(unmatched(was, will_be))
 }
