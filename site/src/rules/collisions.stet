@@ -14,10 +14,20 @@ pub fn find(rivals: [Run], history: History, span: Span) -> List<Warning> {
   }
 
   claim every it in result { is_collision(it, rivals) and it.file == history.file }
+
+  // It's put down to one of the shifted runs, and names the write that this run finds.
   claim every it in result {
-    any run in rivals {
-      run.night == it.night and it.last_write == history.last_write(run.start)
+    span.has(it.night) and any run in rivals {
+      run.night == it.night
+        and run.is_shifted()
+        and it.job == run.job
+        and it.last_write == history.last_write(run.start)
     }
+  }
+
+  // No night is reported twice.
+  claim every later in 0..result.size {
+    every earlier in 0..later { result[earlier].night != result[later].night }
   }
 
   var found = List<Warning>()

@@ -40,6 +40,13 @@ pub data Job {
 }
 
 pub fn Job.is_in_service(self, date: Night) -> Bool {
+  // The first night is served, and the night that it's retired from isn't.
+  claim if @first_night is some(first) and date < night.of(first) { not result }
+  claim if @retired_from is some(end) and night.of(end) <= date { not result }
+  claim result
+    or (@first_night is some(first) and date < night.of(first))
+    or (@retired_from is some(end) and night.of(end) <= date)
+
   has_begun = if @first_night is some(first) { date >= night.of(first) } else { true }
   has_ended = if @retired_from is some(end) { date >= night.of(end) } else { false }
   has_begun and not has_ended

@@ -6,7 +6,13 @@ import ./runs { Run }
 import ./warning { Trouble, Warning }
 import ./workdays { Workdays }
 
-pub type Reader { id: JobId, job: read Job, input: Input, days: read Workdays, runs: List<Run> }
+pub type Reader {
+  pub readonly id: JobId,
+  pub readonly job: read Job,
+  pub readonly input: Input,
+  pub readonly days: read Workdays,
+  pub readonly runs: List<Run>,
+}
   claim every later in 0..@runs.size {
     every earlier in 0..later { @runs[earlier].start <= @runs[later].start }
   }
@@ -18,7 +24,8 @@ pub fn Reader.new(
   days: read Workdays,
   runs: [Run],
 ) -> Reader {
-  claim is_permutation(result.runs, runs)
+  claim result.id == id and identical(result.job, job) and result.input == input
+  claim identical(result.days, days) and is_permutation(result.runs, runs)
 
   Reader { id, job, input, days, runs: runs.sorted_by(run => run.start) }
 }
@@ -39,6 +46,9 @@ fn Reader.check_run(self, history: History, position: Int) -> Warning? {
   require 0 <= position < @runs.size
   spec this = @runs[position]
   spec found = history.last_write(this.start)
+  spec is_used_up = @input.need == :each_delivery
+    and found is some(write)
+    and any earlier in 0..position { @runs[earlier].start >= write.end }
 
   // A run passes exactly when the file is there, is fresh, and hasn't been used up.
   claim (result is none)
@@ -48,6 +58,15 @@ fn Reader.check_run(self, history: History, position: Int) -> Warning? {
         or every earlier in 0..position { @runs[earlier].start < write.end }))
   claim if result is some(it) {
     it.night == this.night and it.file == history.file and it.last_write == found and it.job == @id
+  }
+
+  // It's missing if it's absent or used up, even if it's old too. Otherwise it's stale.
+  claim if result is some(it) {
+    it.trouble == match found {
+      none => Trouble.missing(this)
+      some(_) if is_used_up => Trouble.missing(this)
+      some(write) => Trouble.stale(this, @age(write.night, this.night))
+    }
   }
 
   run = @runs[position]
@@ -105,6 +124,11 @@ fn Reader.starts_between(self, from: Minute, until: Minute) -> Bool {
 
 // Whether the job is owed the delivery that `write` made, until `next` replaces it.
 fn Reader.is_owed(self, write: Run, next: Run) -> Bool {
+  claim if @input.need == :latest { not result }
+  claim if @input.need == :each_delivery {
+    result == (@job.is_in_service(write.night) and @job.is_in_service(next.night))
+  }
+
   @input.need == :each_delivery
     and @job.is_in_service(write.night)
     and @job.is_in_service(next.night)
@@ -119,12 +143,22 @@ pub fn Reader.lost_deliveries(self, history: History, span: Span) -> List<Warnin
     }
   }
 
-  // A warning names the night of the loss, the file, and the run whose delivery is lost.
+  // A warning names the night of the loss, the file, the job that was owed the delivery, the run
+  // that made it and the run that replaced it.
   claim every it in result {
-    it.file == history.file and any i in 1..history.writes.size {
-      it.night == history.writes[i].night and it.last_write == history.writes[i - 1]
-    }
+    span.has(it.night)
+      and it.file == history.file
+      and it.job == @id
+      and any i in 1..history.writes.size {
+        it.night == history.writes[i].night
+          and it.last_write == history.writes[i - 1]
+          and it.trouble == :overwritten(history.writes[i])
+          and @is_owed(history.writes[i - 1], history.writes[i])
+      }
   }
+
+  // A job that wants the latest version is never told of one that it missed.
+  claim if @input.need == :latest { result.is_empty() }
 
   // There's no warning about a delivery that the job did get.
   claim every it in result {
