@@ -32,6 +32,9 @@ pub fn of(date: time.Date) -> Night { date.day_number() }
 
 pub fn date(night: Night) -> time.Date { time.Date.from_day_number(night) }
 
+// Only the nights of the years 0 to 9999 have a date.
+pub spec fn has_date(night: Int) -> Bool { -719_528 <= night <= 2_932_896 }
+
 // Day 0 was a Thursday.
 pub fn weekday(night: Night) -> Weekday { Weekday.all[(night + 3).floor_mod(7)] }
 
@@ -58,13 +61,25 @@ pub fn minute_of(night: Night, clock_time: time.TimeOfDay) -> Minute {
   day * minutes_a_day + clock_time.hour * 60 + clock_time.minute
 }
 
+// Whether the nights are in order, with none there twice.
+pub spec fn is_ascending(nights: [Night]) -> Bool {
+  every later in 0..nights.size {
+    every earlier in 0..later { nights[earlier] < nights[later] }
+  }
+}
+
 // The nights from `first` to `last`, including both.
 pub data Span { first: Night, last: Night }
 
 pub fn Span.has(self, night: Night) -> Bool { @first <= night <= @last }
 
 pub fn Span.nights(self) -> List<Night> {
-  List.filled_by(max(0, @last - @first + 1), offset => @first + offset)
+  claim every date: Night { result.has(date) == @has(date) }
+  claim is_ascending(result)
+
+  dates = List.filled_by(max(0, @last - @first + 1), offset => @first + offset)
+  prove every day in @first..=@last { dates[day - @first] == day }
+  dates
 }
 
 pub fn Span.widened(self, nights: Int) -> Span {
@@ -72,12 +87,64 @@ pub fn Span.widened(self, nights: Int) -> Span {
 }
 
 pub fn Span.of_month(month: time.YearMonth) -> Span {
+  claim 27 <= result.last - result.first <= 30
+  claim every day: time.DayNumber { result.has(day) == (date(day).year_month() == month) }
+
   Span { first: of(month.first_day()), last: of(month.last_day()) }
 }
 
 // The months that the span reaches into.
 pub fn Span.months(self) -> List<time.YearMonth> {
-  date(@first).year_month().through(date(@last).year_month())
+  claim every day: time.DayNumber {
+    if @has(day) { result.has(date(day).year_month()) }
+  }
+
+  claim every later in 0..result.size {
+    every earlier in 0..later {
+      Span.of_month(result[earlier]).last < Span.of_month(result[later]).first
+    }
+  }
+
+  (from, to) = (date(@first).year_month(), date(@last).year_month())
+  months = from.through(to)
+  prove months.size == max(0, month_number(to) - month_number(from) + 1)
+  prove every i in 0..months.size { month_number(months[i]) == month_number(from) + i }
+  prove every day: time.DayNumber {
+    if @has(day) { months.has(date(day).year_month()) }
+  } by {
+    months_go_forward(@first, day)
+    months_go_forward(day, @last)
+    prove months[month_number(date(day).year_month()) - month_number(from)]
+      == date(day).year_month()
+  }
+
+  prove every later in 0..months.size {
+    every earlier in 0..later {
+      Span.of_month(months[earlier]).last < Span.of_month(months[later]).first
+    }
+  } by {
+    months_are_apart(months[earlier], months[later])
+  }
+
+  months
+}
+
+spec fn month_number(month: time.YearMonth) -> Int { month.year * 12 + month.month }
+
+proof fn months_go_forward(earlier: Night, later: Night) {
+  require has_date(earlier) and has_date(later) and earlier <= later
+  claim month_number(date(earlier).year_month()) <= month_number(date(later).year_month())
+
+  time.date_round_trip_from_day(earlier)
+  time.date_round_trip_from_day(later)
+  time.epoch_day_is_monotonic(date(later), date(earlier))
+}
+
+proof fn months_are_apart(earlier: time.YearMonth, later: time.YearMonth) {
+  require month_number(earlier) < month_number(later)
+  claim Span.of_month(earlier).last < Span.of_month(later).first
+
+  time.epoch_day_is_monotonic(earlier.last_day(), later.first_day())
 }
 
 // The twelve months that begin with this one.

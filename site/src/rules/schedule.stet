@@ -29,13 +29,71 @@ pub fn Pattern.can_fall_on_day_off(self) -> Bool {
   self is :weekdays(_) | :weekday_of_month(_, _) | :day_of_month(_)
 }
 
+// What it means for a job to be due on a date.
+pub spec fn Schedule.is_due(self, days: Workdays, date: Int) -> Bool {
+  if not night.has_date(date) { return false }
+  month = night.date(date).year_month()
+  (@months.is_empty() or @months.has(month.month))
+    and @pattern.falls_on(days, Span.of_month(month), date)
+}
+
+spec fn Pattern.falls_on(self, days: Workdays, month: Span, date: Night) -> Bool {
+  worked = days.counted(month.first, date)
+  match self {
+    :every_working_day => days.is_working(date)
+    :weekdays(week) => week.has(night.weekday(date))
+    :working_day(number) => days.is_working(date) and worked == number
+    :working_day_from_end(number) =>
+      days.is_working(date) and days.counted(month.first, month.last) - worked == number - 1
+    :weekday_of_month(:last, weekday) => night.weekday(date) == weekday and date + 7 > month.last
+    :weekday_of_month(ordinal, weekday) =>
+      night.weekday(date) == weekday and (date - month.first) / 7 == Int(ordinal)
+    :day_of_month(day) =>
+      date - month.first + 1 == day or (date == month.last and date - month.first + 1 < day)
+  }
+}
+
 // The dates on which a job is due, in each month that the span reaches into.
 pub fn Schedule.due_dates(self, days: Workdays, span: Span) -> List<Night> {
-  months = span.months().filter(month => @months.is_empty() or @months.has(month.month))
-  months.flat_map(month => @pattern.due_in(days, Span.of_month(month)))
+  claim every date in result { @is_due(days, date) }
+  claim every date: Night {
+    if span.has(date) and @is_due(days, date) { result.has(date) }
+  }
+
+  claim night.is_ascending(result)
+
+  reached = span.months()
+  var dates = List<Night>()
+  for at, month in reached {
+    invariant night.is_ascending(dates)
+    invariant every date in dates { @is_due(days, date) }
+    invariant every date in dates {
+      every later in at..reached.size { date < Span.of_month(reached[later]).first }
+    }
+
+    invariant every date: Night {
+      if @is_due(days, date) and reached[..at].has(night.date(date).year_month()) {
+        dates.has(date)
+      }
+    }
+
+    if @months.is_empty() or @months.has(month.month) {
+      dates += @pattern.due_in(days, Span.of_month(month))
+    }
+  }
+
+  dates
 }
 
 fn Pattern.due_in(self, days: Workdays, month: Span) -> List<Night> {
+  require month.last - month.first >= 27
+  claim every date in result { month.has(date) and @falls_on(days, month, date) }
+  claim every date in month.first..=month.last {
+    if @falls_on(days, month, date) { result.has(date) }
+  }
+
+  claim night.is_ascending(result)
+
   match self {
     :every_working_day => days.within(month)
     :weekdays(week) => month.nights().filter(date => week.has(night.weekday(date)))
