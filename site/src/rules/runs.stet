@@ -9,14 +9,44 @@ pub data Run { job: JobId, due: Night, night: Night, start: Minute, end: Minute 
 
 pub fn Run.is_shifted(self) -> Bool { @due != @night }
 
+// Whether this is one of a job's runs, on any night.
+pub spec fn Run.is_of(self, id: JobId, source: Job, days: Workdays) -> Bool {
+  @job == id
+    and source.schedule.is_due(days, @due)
+    and source.shift.apply(days, @due) == @night
+    and source.is_in_service(@night)
+    and @start == night.minute_of(@night, source.starts)
+    and @end == @start + source.minutes
+}
+
+// Whether the runs are in the order that they're due, with no two for one date.
+pub spec fn are_in_order(runs: [Run]) -> Bool {
+  every later in 0..runs.size {
+    every earlier in 0..later { runs[earlier].due < runs[later].due }
+  }
+}
+
 // A job's runs on the nights of a span, in order.
 pub fn expand(id: JobId, source: Job, days: Workdays, span: Span) -> List<Run> {
+  claim every run in result { run.is_of(id, source, days) and span.has(run.night) }
+  claim every run: Run {
+    if span.has(run.night) and run.is_of(id, source, days) { result.has(run) }
+  }
+
+  claim are_in_order(result)
+
   // A run that's due just outside the span may be shifted into it.
   due_dates = source.schedule.due_dates(days, span.widened(workdays.max_shift))
   place(id, source, days, due_dates, span)
 }
 
 fn place(id: JobId, source: Job, days: Workdays, due_dates: [Night], span: Span) -> List<Run> {
+  proved require night.is_ascending(due_dates)
+
+  // No due date gets two runs.
+  claim are_in_order(result)
+  claim every run in result { run.job == id and source.is_in_service(run.night) }
+
   // Every run belongs to the night in which it starts, even if that's after midnight.
   claim every run in result { night.at(run.start) == run.night and span.has(run.night) }
   claim every run in result {
@@ -24,6 +54,10 @@ fn place(id: JobId, source: Job, days: Workdays, due_dates: [Night], span: Span)
   }
 
   claim every run in result { source.shift == :stay or days.is_working(run.night) }
+  claim if source.first_night is some(first) {
+    every run in result { run.night >= night.of(first) }
+  }
+
   claim if source.retired_from is some(end) {
     every run in result { run.night < night.of(end) }
   }
