@@ -41,6 +41,14 @@ pub fn weekday(night: Night) -> Weekday { Weekday.all[(night + 3).floor_mod(7)] 
 // The night that's under way at this minute.
 pub fn at(minute: Minute) -> Night { (minute - noon).floor_div(minutes_a_day) }
 
+// The minute at which a night begins.
+pub spec fn opening(night: Int) -> Int { night * minutes_a_day + noon }
+
+// How long after its opening a night's clock shows this time.
+pub spec fn minutes_until(clock_time: time.TimeOfDay) -> Int {
+  (clock_time.hour * 60 + clock_time.minute + noon) % minutes_a_day
+}
+
 pub fn midnight(night: Night) -> Minute { (night + 1) * minutes_a_day }
 
 pub fn clock(minute: Minute) -> time.TimeOfDay {

@@ -15,7 +15,7 @@ pub spec fn Run.is_of(self, id: JobId, source: Job, days: Workdays) -> Bool {
     and source.schedule.is_due(days, @due)
     and source.shift.apply(days, @due) == @night
     and source.is_in_service(@night)
-    and @start == night.minute_of(@night, source.starts)
+    and @start == night.opening(@night) + night.minutes_until(source.starts)
     and @end == @start + source.minutes
 }
 

@@ -71,23 +71,29 @@ fn runs_around(id: JobId, entry: Job, days: Workdays, span: Span) -> List<Run> {
   }
 }
 
+// Whether a history has just the runs of the jobs that write its file. A run that was there twice
+// would collide with itself.
+pub spec fn Timetable.is_history(self, history: History, catalog: Catalog) -> Bool {
+  require every id, _ in catalog.jobs { @runs.has(id) }
+
+  (every run in history.writes {
+    catalog.jobs.get(run.job) is some(entry)
+      and entry.writes.has(history.file)
+      and @runs[run.job].has(run)
+  })
+    and (every id, entry in catalog.jobs {
+      if entry.writes.has(history.file) {
+        every run in @runs[id] { history.writes.has(run) }
+      }
+    })
+    and every later in 0..history.writes.size {
+      every earlier in 0..later { history.writes[earlier] != history.writes[later] }
+    }
+}
+
 pub fn Timetable.history(self, catalog: Catalog, file: FileId) -> History {
   proved require every id, _ in catalog.jobs { @runs.has(id) }
-  claim result.file == file
-  claim every run in result.writes {
-    catalog.jobs.get(run.job) is some(entry) and entry.writes.has(file) and @runs[run.job].has(run)
-  }
-
-  claim every id, entry in catalog.jobs {
-    if entry.writes.has(file) {
-      every run in @runs[id] { result.writes.has(run) }
-    }
-  }
-
-  // A run that was there twice would collide with itself.
-  claim every later in 0..result.writes.size {
-    every earlier in 0..later { result.writes[earlier] != result.writes[later] }
-  }
+  claim result.file == file and @is_history(result, catalog)
 
   var writes = List<Run>()
   for id, entry in catalog.jobs {
@@ -112,4 +118,65 @@ pub fn Timetable.history(self, catalog: Catalog, file: FileId) -> History {
   }
 
   History(file, writes)
+}
+
+// Whether the catalog has this run, on any night since 1999.
+pub spec fn is_run(run: Run, catalog: Catalog) -> Bool {
+  entry = catalog.jobs.get(run.job) else return false
+  dawn <= run.night and run.is_of(run.job, entry, Workdays(catalog.calendars[entry.calendar]))
+}
+
+pub spec fn is_write(run: Run, file: FileId, catalog: Catalog) -> Bool {
+  is_run(run, catalog) and catalog.jobs[run.job].writes.has(file)
+}
+
+// Whether `named` is the last of all the catalog's runs to have written the file by this minute, or
+// is none and no run has.
+pub spec fn is_last_write(named: Run?, file: FileId, minute: Minute, catalog: Catalog) -> Bool {
+  (if named is some(last) { is_write(last, file, catalog) and last.end <= minute })
+    and every other: Run {
+      if other.end <= minute and is_write(other, file, catalog) {
+        named is some(last) and other.end <= last.end
+      }
+    }
+}
+
+// The timetable has every run from the night before its span to the night after, and none that
+// the catalog lacks.
+pub proof fn has_the_runs(plan: Timetable, catalog: Catalog, run: Run) {
+  require plan.fits(catalog) and catalog.jobs.has(run.job)
+  claim if plan.runs[run.job].has(run) { is_run(run, catalog) }
+  claim if is_run(run, catalog) and plan.span.first - 1 <= run.night <= plan.span.last + 1 {
+    plan.runs[run.job].has(run)
+  }
+}
+
+// A run that's left out as too old is followed by one of its job's that's over before the span.
+pub proof fn looks_back_far_enough(plan: Timetable, catalog: Catalog, run: Run) {
+  require plan.fits(catalog) and is_run(run, catalog) and run.night <= plan.span.last + 1
+  claim plan.runs[run.job].has(run) or any later in plan.runs[run.job] {
+    run.end < later.start < later.end and later.end < night.opening(plan.span.first)
+  }
+}
+
+// So during the span, a file's history knows its last write, however long ago that was.
+pub proof fn knows_the_last_write(
+  plan: Timetable,
+  catalog: Catalog,
+  history: History,
+  minute: Minute,
+) {
+  require plan.fits(catalog) and plan.is_history(history, catalog)
+  require night.opening(plan.span.first) <= minute < night.opening(plan.span.last + 2)
+  claim is_last_write(history.last_write(minute), history.file, minute, catalog)
+
+  named = history.last_write(minute)
+  if named is some(last) { has_the_runs(plan, catalog, last) }
+  prove every other: Run {
+    if other.end <= minute and is_write(other, history.file, catalog) {
+      named is some(last) and other.end <= last.end
+    }
+  } by {
+    looks_back_far_enough(plan, catalog, other)
+  }
 }
