@@ -4,12 +4,25 @@ import ./night { Night, Span }
 import ./runs { Run }
 import ./warning { Warning }
 
+// Whether two runs are on one night of the span, and the first was shifted there.
+pub spec fn share_a_night(run: Run, other: Run, span: Span) -> Bool {
+  run != other and run.night == other.night and run.due != run.night and span.has(run.night)
+}
+
 // `rivals` are runs that shouldn't share a night: all that write the file, or those of one job.
 pub fn find(rivals: [Run], history: History, span: Span) -> List<Warning> {
   // A shifted run that shares its night is always reported, and nothing else is.
   claim every run in rivals {
     if run.is_shifted() and span.has(run.night) and on_night(rivals, run.night).size >= 2 {
       any it in result { it.night == run.night }
+    }
+  }
+
+  claim every run in rivals {
+    every other in rivals {
+      if share_a_night(run, other, span) {
+        any it in result { it.is_collision_of(run, other, history.file) }
+      }
     }
   }
 
@@ -50,9 +63,11 @@ pub fn find(rivals: [Run], history: History, span: Span) -> List<Warning> {
 }
 
 // Whether a warning lists all of its night's runs, which are several and include a shifted one.
-spec fn is_collision(it: Warning, rivals: [Run]) -> Bool {
+pub spec fn is_collision(it: Warning, rivals: [Run]) -> Bool {
   :collision(listed) = it.trouble else return false
-  listed == on_night(rivals, it.night) and listed.size >= 2 and listed.any(run => run.is_shifted())
+  listed == rivals.filter(run => run.night == it.night)
+    and listed.size >= 2
+    and listed.any(run => run.due != run.night)
 }
 
 fn on_night(rivals: [Run], date: Night) -> List<Run> { rivals.filter(run => run.night == date) }

@@ -1,8 +1,10 @@
 // Expands the whole catalog over a span of nights, and collects the warnings.
 import ./catalog { Catalog }
 import ./collisions
+import ./history { History }
 import ./job { CalendarId, FileId, Job, JobId }
 import ./night { Night, Span }
+import ./promises
 import ./reader { Reader }
 import ./runs { Run }
 import ./timetable { Timetable }
@@ -18,19 +20,22 @@ pub fn Forecast.new(catalog: Catalog, span: Span) -> Forecast {
   claim result.span == span and result.plan.span == span and result.plan.fits(catalog)
 
   // It has every warning that the checks give, and no other.
-  claim every it in result.warnings {
-    catalog.files.has(it.file) and is_called_for(it, result.plan, catalog)
+  claim every it: Warning {
+    result.warnings.has(it)
+      == (catalog.files.has(it.file) and is_called_for(it, result.plan, catalog))
   }
 
-  claim every it: Warning {
-    if catalog.files.has(it.file) and is_called_for(it, result.plan, catalog) {
-      result.warnings.has(it)
-    }
-  }
+  // It raises no false alarm, and is never silent about an absent or old file or a collision.
+  claim every it in result.warnings { span.has(it.night) and promises.is_true(it, catalog) }
+  claim every file, _ in catalog.files { promises.cover(result.warnings, file, catalog, span) }
 
   plan = Timetable(catalog, span)
   found = check_files(plan, catalog)
-  Forecast { span, warnings: found.sorted_by(it => (it.night, Int(it.kind()))), plan }
+  spec unsorted = found
+  warnings = found.sorted_by(it => (it.night, Int(it.kind())))
+  prove every it: Warning { warnings.has(it) == unsorted.has(it) }
+  proof promises.more_still_cover(unsorted, warnings, catalog, span)
+  Forecast { span, warnings, plan }
 }
 
 // Whether the check of a file's writers, or that of one of its readers, gives this warning. Only
@@ -57,6 +62,9 @@ fn check_files(plan: Timetable, catalog: Catalog) -> List<Warning> {
     result.has(it) == (catalog.files.has(it.file) and is_called_for(it, plan, catalog))
   }
 
+  claim every it in result { plan.span.has(it.night) and promises.is_true(it, catalog) }
+  claim every file, _ in catalog.files { promises.cover(result, file, catalog, plan.span) }
+
   var found = List<Warning>()
   for file, _ in catalog.files {
     invariant every it: Warning {
@@ -66,7 +74,14 @@ fn check_files(plan: Timetable, catalog: Catalog) -> List<Warning> {
           and is_called_for(it, plan, catalog))
     }
 
-    found += check_file(plan, catalog, file)
+    invariant every it in found { plan.span.has(it.night) and promises.is_true(it, catalog) }
+    invariant every done, _ in catalog.files {
+      _rest.has(done) or promises.cover(found, done, catalog, plan.span)
+    }
+
+    more = check_file(plan, catalog, file)
+    proof promises.joined_still_cover(found, more, catalog, plan.span)
+    found += more
   }
 
   found
@@ -78,8 +93,12 @@ fn check_file(plan: Timetable, catalog: Catalog, file: FileId) -> List<Warning> 
     result.has(it) == (it.file == file and is_called_for(it, plan, catalog))
   }
 
+  claim every it in result { plan.span.has(it.night) and promises.is_true(it, catalog) }
+  claim promises.cover(result, file, catalog, plan.span)
+
   history = plan.history(catalog, file)
   var found = collisions.find(history.writes, history, plan.span)
+  proof promises.judges_collisions(history.writes, history, plan, catalog)
   spec crowded = found
   for id, entry in catalog.jobs {
     invariant every it in found { it.file == file and is_called_for(it, plan, catalog) }
@@ -90,16 +109,51 @@ fn check_file(plan: Timetable, catalog: Catalog, file: FileId) -> List<Warning> 
       }
     }
 
-    input = entry.reads.get(file) else continue
-    reader = Reader(id, entry, input, plan.days[entry.calendar], plan.runs[id])
-    found += reader.bad_inputs(history, plan.span) + reader.lost_deliveries(history, plan.span)
-
-    // A job that writes nothing has its collisions reported under its first input.
-    if entry.writes.is_empty() and entry.reads.keys().first() == file {
-      found += collisions.find(plan.runs[id], history, plan.span)
+    invariant every it in found { plan.span.has(it.night) and promises.is_true(it, catalog) }
+    invariant promises.cover_writers(found, file, catalog, plan.span)
+    invariant every done, _ in catalog.jobs {
+      _rest.has(done) or promises.cover_reader(found, done, file, catalog, plan.span)
     }
+
+    if not entry.reads.has(file) { continue }
+    more = check_reader(plan, catalog, history, id)
+    prove every it in more { is_called_for(it, plan, catalog) }
+    proof promises.joined_still_cover(found, more, catalog, plan.span)
+    found += more
   }
 
+  found
+}
+
+fn check_reader(plan: Timetable, catalog: Catalog, history: History, id: JobId) -> List<Warning> {
+  proved require plan.fits(catalog) and plan.is_history(history, catalog)
+  proved require catalog.jobs.has(id) and catalog.jobs[id].reads.has(history.file)
+  claim every it in result {
+    it.job == id
+      and it.file == history.file
+      and plan.span.has(it.night)
+      and promises.is_true(it, catalog)
+  }
+
+  claim promises.cover_reader(result, id, history.file, catalog, plan.span)
+
+  entry = catalog.job(id)
+  reader = Reader(id, entry, entry.reads[history.file], plan.days[entry.calendar], plan.runs[id])
+  var found = reader.bad_inputs(history, plan.span)
+  spec bad = found
+  found += reader.lost_deliveries(history, plan.span)
+  proof promises.judges_inputs(reader, history, plan, catalog)
+  proof promises.judges_deliveries(reader, history, plan, catalog)
+
+  // A job that writes nothing has its collisions reported under its first input.
+  if entry.writes.is_empty() and entry.reads.keys().first() == history.file {
+    crowded = collisions.find(plan.runs[id], history, plan.span)
+    found.extend(crowded)
+    proof promises.judges_collisions(plan.runs[id], history, plan, catalog)
+    proof promises.more_still_cover(crowded, found, catalog, plan.span)
+  }
+
+  proof promises.more_still_cover(bad, found, catalog, plan.span)
   found
 }
 

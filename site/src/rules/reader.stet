@@ -31,9 +31,12 @@ pub fn Reader.new(
 }
 
 // Age is counted in business dates, so a file from before midnight is no older after it.
+pub spec fn Reader.exact_age(self, written: Night, used: Night) -> Int {
+  if @input.unit == :nights { used - written } else { @days.counted(written + 1, used) }
+}
+
 fn Reader.age(self, written: Night, used: Night) -> Int {
-  claim result
-    == if @input.unit == :nights { used - written } else { @days.counted(written + 1, used) }
+  claim result == @exact_age(written, used)
 
   match @input.unit {
     :nights => used - written
@@ -42,7 +45,7 @@ fn Reader.age(self, written: Night, used: Night) -> Int {
 }
 
 // What's wrong with the input of the run at this position, if anything.
-fn Reader.check_run(self, history: History, position: Int) -> Warning? {
+pub fn Reader.check_run(self, history: History, position: Int) -> Warning? {
   require 0 <= position < @runs.size
   spec this = @runs[position]
   spec found = history.last_write(this.start)
@@ -97,6 +100,15 @@ pub fn Reader.bad_inputs(self, history: History, span: Span) -> List<Warning> {
     span.has(it.night) and any position in 0..@runs.size { @check_run(history, position) == it }
   }
 
+  // Any run that isn't warned about finds a fresh file.
+  claim every run in @runs {
+    if span.has(run.night) {
+      (history.last_write(run.start) is some(write)
+          and @exact_age(write.night, run.night) <= @input.max_age)
+        or any it in result { it.is_about_input(run, history.file) }
+    }
+  }
+
   var found = List<Warning>()
   for position in 0..@runs.size {
     if span.has(@runs[position].night) and @check_run(history, position) is some(it) {
@@ -134,6 +146,19 @@ fn Reader.is_owed(self, write: Run, next: Run) -> Bool {
     and @job.is_in_service(next.night)
 }
 
+// Whether a warning names the night of a loss, the file, the job that was owed the delivery and
+// never read it, the run that made it, and the write at this position that replaced it.
+pub spec fn Reader.is_loss(self, it: Warning, history: History, position: Int) -> Bool {
+  require 1 <= position < history.writes.size
+
+  (write, next) = (history.writes[position - 1], history.writes[position])
+  (it.night, it.file, it.job) == (next.night, history.file, @id)
+    and it.last_write == write
+    and it.trouble == :overwritten(next)
+    and @is_owed(write, next)
+    and every run in @runs { not write.end <= run.start < next.end }
+}
+
 // The deliveries that are replaced during a span, before the job has read them.
 pub fn Reader.lost_deliveries(self, history: History, span: Span) -> List<Warning> {
   // No delivery vanishes without a warning: either some run gets it, or it's named here.
@@ -143,18 +168,8 @@ pub fn Reader.lost_deliveries(self, history: History, span: Span) -> List<Warnin
     }
   }
 
-  // A warning names the night of the loss, the file, the job that was owed the delivery, the run
-  // that made it and the run that replaced it.
   claim every it in result {
-    span.has(it.night)
-      and it.file == history.file
-      and it.job == @id
-      and any i in 1..history.writes.size {
-        it.night == history.writes[i].night
-          and it.last_write == history.writes[i - 1]
-          and it.trouble == :overwritten(history.writes[i])
-          and @is_owed(history.writes[i - 1], history.writes[i])
-      }
+    span.has(it.night) and any i in 1..history.writes.size { @is_loss(it, history, i) }
   }
 
   // A job that wants the latest version is never told of one that it missed.

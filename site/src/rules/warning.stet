@@ -36,3 +36,17 @@ pub fn Warning.runs(self) -> List<Run> {
     :collision(together) => together
   }
 }
+
+// Whether this warns that the file is missing or stale for the run.
+pub spec fn Warning.is_about_input(self, run: Run, file: FileId) -> Bool {
+  match @trouble {
+    :missing(reader) | :stale(reader, _) => reader == run and @night == run.night and @file == file
+    else => false
+  }
+}
+
+// Whether this warns, under the file, that these two runs collide.
+pub spec fn Warning.is_collision_of(self, run: Run, other: Run, file: FileId) -> Bool {
+  :collision(together) = @trouble else return false
+  together.has(run) and together.has(other) and @night == run.night and @file == file
+}
