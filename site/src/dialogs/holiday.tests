@@ -54,3 +54,9 @@ test "a holiday on a Saturday matters only if it has a substitute" {
   tab.click("If it falls on a day off, take the next working day off too")
   expect tab.texts(css(".introduced summary small")) == ["Fraud screening · Mon 21 Jun 2027"]
 }
+
+test "a holiday in a later year is previewed in that year too" {
+  tab = holiday_on("2031-06-18")
+  expect verdict(tab) == "1 new problem"
+  expect tab.is_visible("Checked 1 Mar 2027 to 29 Feb 2028 and 1 May 2031 to 18 Jun 2032")
+}

@@ -75,13 +75,18 @@ pub fn Catalog.ambiguous_file(self) -> Text? {
   @file(id).name
 }
 
-// Makes all of the changes, or none of them.
-pub fn Catalog.apply_all(edit self, changes: [Change]) {
-  claim if fails { identical(self, old self) }
-
+// The catalog as the changes would leave it. Fails as they would.
+pub fn Catalog.after(self, changes: [Change]) -> Catalog {
   var changed = copy self
   for change in changes { changed.apply(change) }
-  self = changed
+  changed
+}
+
+// Makes all of the changes, or none of them.
+pub fn Catalog.apply_all(edit self, changes: [Change]) {
+  claim if fails { identical(self, old self) } else { identical(self, (old self).after(changes)) }
+
+  self = @after(changes)
 }
 
 pub fn Catalog.apply(edit self, change: Change) {

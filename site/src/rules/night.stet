@@ -79,6 +79,12 @@ pub spec fn is_ascending(nights: [Night]) -> Bool {
 // The nights from `first` to `last`, including both.
 pub data Span { first: Night, last: Night }
 
+// The nights of the dates that an operator may enter.
+pub const plannable = Span {
+  first: of(time.Date { year: first_year, month: 1, day: 1 }),
+  last: of(time.Date { year: last_year, month: 12, day: 31 }),
+}
+
 pub fn Span.has(self, night: Night) -> Bool { @first <= night <= @last }
 
 pub fn Span.nights(self) -> List<Night> {
@@ -137,9 +143,9 @@ pub fn Span.months(self) -> List<time.YearMonth> {
   months
 }
 
-spec fn month_number(month: time.YearMonth) -> Int { month.year * 12 + month.month }
+pub spec fn month_number(month: time.YearMonth) -> Int { month.year * 12 + month.month }
 
-proof fn months_go_forward(earlier: Night, later: Night) {
+pub proof fn months_go_forward(earlier: Night, later: Night) {
   require has_date(earlier) and has_date(later) and earlier <= later
   claim month_number(date(earlier).year_month()) <= month_number(date(later).year_month())
 
@@ -148,7 +154,7 @@ proof fn months_go_forward(earlier: Night, later: Night) {
   time.epoch_day_is_monotonic(date(later), date(earlier))
 }
 
-proof fn months_are_apart(earlier: time.YearMonth, later: time.YearMonth) {
+pub proof fn months_are_apart(earlier: time.YearMonth, later: time.YearMonth) {
   require month_number(earlier) < month_number(later)
   claim Span.of_month(earlier).last < Span.of_month(later).first
 

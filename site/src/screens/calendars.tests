@@ -72,3 +72,13 @@ test "a shorter working week is previewed" {
   expect tab.texts(css(".introduced summary small"))[0]
     == "Claims valuation · 51 times, from Fri 5 Mar 2027"
 }
+
+test "removing a holiday of a later year is previewed in that year too" {
+  tab = open_tab("/calendars")
+  tab.click("Add a holiday")
+  tab.type("Date", "2031-06-18")
+  tab.type("Name", "Jubilee")
+  tab.click("Add holiday")
+  tab.click("Remove Jubilee")
+  expect verdict(tab) == "No new problems" and tab.is_visible("It clears 1 problem")
+}
