@@ -8,6 +8,7 @@ import widgets/toasts
 import ../rules/calendar { Calendar }
 import ../rules/catalog { Catalog }
 import ../rules/sample
+import ../rules/stored { Stored }
 import ../rules/words
 import ../store
 
@@ -26,20 +27,22 @@ pub view TransferDialog(on.close) {
     await on.close()
   }
 
+  fn refuse(reason: Str) {
+    @problem = "That isn't a Nightwatch catalog, so nothing has changed. ({reason})"
+  }
+
   action import_file(file: File) {
     skip if running
 
     text = await Files.read_text(file) else ""
-    imported = json.decode_strict<Catalog>(text) catch error {
-      @problem = "That isn't a Nightwatch catalog, so nothing has changed. ({error})"
+    found = json.decode_strict<Stored>(text) catch error { return refuse("{error}") }
+    if found.flaw() is some(flaw) { return refuse(flaw) }
+    if found.repeated_name() is some(repeat) {
+      @problem = "That catalog has {repeat}, so nothing has changed."
       return
     }
 
-    if imported.ambiguous_file() is some(name) {
-      @problem = "That catalog has two files named {name}, so nothing has changed."
-      return
-    }
-
+    imported = Catalog.of(found) else panic("it has just been checked")
     await replace_with(imported, "Import {contents(imported)}?")
   }
 

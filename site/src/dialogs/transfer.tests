@@ -34,11 +34,15 @@ test "an export can be imported in another browser" {
 test "a file that isn't a sound catalog is refused" {
   broken = json.encode(sample.insurer()).replace(`"calendar":3`, `"calendar":99`)
   ambiguous = json.encode(sample.insurer()).replace("reserves.dat", "FX_rates.csv")
+  twin_jobs = json.encode(sample.insurer()).replace("Solvency report", "ledger close")
+  twin_calendars = json.encode(sample.insurer()).replace("Bavaria", "England")
   for (text, reason) in [
     ("", ""),
     (`{}`, "calendars"),
     (broken, "a job's calendar is missing"),
     (ambiguous, "two files named FX_rates.csv"),
+    (twin_jobs, "two jobs named ledger close"),
+    (twin_calendars, "two calendars named England"),
   ] {
     tab = open_tab("/")
     tab.click("Catalog")
@@ -104,4 +108,20 @@ test "a saved catalog that can't be read is reported, and isn't lost" {
   expect tab.has_text(css(".alert"), "can't be read")
   start_afresh(tab)
   expect tab.stored(:local, "catalog.unread") == "damaged" and tab.count(css(".alert")) == 0
+}
+
+test "a saved catalog with two jobs of one name still opens, and both can be edited" {
+  tab = open_tab("/jobs")
+  twin_jobs = json.encode(sample.insurer()).replace("Solvency report", "Ledger close")
+  tab.store(:local, "catalog", twin_jobs)
+  tab.reload()
+  for name in ["Ledger close", "Ledger close (2)"] {
+    tab.click(name)
+    tab.type("First night, if any", "2020-01-01")
+    tab.click("Save job")
+  }
+
+  expect tab.texts(css("td")).filter(text => text.starts_with("Ledger close"))
+    == ["Ledger close First night Wed 1 Jan 2020", "Ledger close (2) First night Wed 1 Jan 2020"]
+  expect totals(tab) == sample_totals and tab.count(css(".alert")) == 0
 }

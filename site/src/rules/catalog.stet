@@ -1,33 +1,58 @@
 // All the jobs, files and calendars, and the changes that an operator can make to them.
 import json { Json }
-import unicode
 import ./calendar { Calendar, Holiday, Name, Week }
 import ./job { CalendarId, FileId, Job, JobId }
+import ./names
 import ./night { PlannedDate }
+import ./stored { Stored }
 
 pub data DataFile { name: Name, note: Text = "" }
 
-// A catalog that's read from storage or imported is tested against these claims too.
 pub type Catalog {
   pub readonly calendars: Map<CalendarId, Calendar>,
   pub readonly files: Map<FileId, DataFile>,
   pub readonly jobs: Map<JobId, Job>,
   next_id: Int,
 }
-  claim every _, entry in @jobs { @calendars.has(entry.calendar) }, "a job's calendar is missing"
+  claim every _, entry in @jobs { @calendars.has(entry.calendar) }
   claim every _, entry in @jobs {
     (every file in entry.writes { @files.has(file) })
       and every file, _ in entry.reads { @files.has(file) }
-  },
-    "a job's file is missing"
+  }
   // Every warning names a file, so a job has to have one.
-  claim every _, entry in @jobs { entry.writes.size > 0 or entry.reads.size > 0 },
-    "a job has no files"
-  claim every id, _ in @calendars { Int(id) < @next_id }, "next_id is too low"
-  claim every id, _ in @files { Int(id) < @next_id }, "next_id is too low"
-  claim every id, _ in @jobs { Int(id) < @next_id }, "next_id is too low"
+  claim every _, entry in @jobs { entry.writes.size > 0 or entry.reads.size > 0 }
+  claim every id, _ in @calendars { Int(id) < @next_id }
+  claim every id, _ in @files { Int(id) < @next_id }
+  claim every id, _ in @jobs { Int(id) < @next_id }
+  // A job's form finds its files by name, and people have only names to go by in a warning.
+  claim every id, one in @calendars {
+    every other, it in @calendars { id == other or not names.is_same(one.name, it.name) }
+  }
+  claim every id, one in @files {
+    every other, it in @files { id == other or not names.is_same(one.name, it.name) }
+  }
+  claim every id, one in @jobs {
+    every other, it in @jobs { id == other or not names.is_same(one.name, it.name) }
+  }
 
 pub Catalog is Json
+
+// Testing the claims on names as they're written would take most of a second for 300 jobs.
+pub Catalog is StandIn {
+  fn stand_in(self) -> Stored {
+    // Whatever is saved passes the checks that it meets when it's read.
+    claim result.flaw() is none and result.repeated_name() is none
+
+    Stored { calendars: @calendars, files: @files, jobs: @jobs, next_id: @next_id }
+  }
+
+  // An import used to accept repeated names, and a catalog that was saved with some mustn't be
+  // lost.
+  fn from_stand_in(take contents: Stored) -> Catalog? {
+    if contents.repeated_name() is not none { contents.number_repeats() }
+    Catalog.of(contents)
+  }
+}
 
 // With no id, a save adds something new.
 pub type Change =
@@ -55,6 +80,15 @@ pub fn Catalog.new() -> Catalog {
   Catalog { calendars: Map(), files: Map(), jobs: Map(), next_id: 1 }
 }
 
+// This is none if they have a flaw, or a name that's there twice.
+pub fn Catalog.of(take contents: Stored) -> Catalog? {
+  claim if result is some(made) { identical(made.stand_in(), old contents) }
+
+  if contents.flaw() is not none or contents.repeated_name() is not none { return none }
+  Stored { calendars, files, jobs, next_id } = take contents
+  Catalog { calendars, files, jobs, next_id }
+}
+
 pub fn Catalog.job(self, id: JobId) -> read Job { @jobs.get(id) else panic("no job has this id") }
 
 pub fn Catalog.file(self, id: FileId) -> read DataFile {
@@ -66,13 +100,7 @@ pub fn Catalog.calendar(self, id: CalendarId) -> read Calendar {
 }
 
 pub fn Catalog.file_named(self, name: Str) -> FileId? {
-  @files.keys().first_where(id => is_same_name(@file(id).name, name))
-}
-
-// A change can't give two files one name, but an import that was edited by hand could.
-pub fn Catalog.ambiguous_file(self) -> Text? {
-  id = try @files.keys().first_where(it => @file_named(@file(it).name) != it)
-  @file(id).name
+  @files.keys().first_where(id => names.is_same(@file(id).name, name))
 }
 
 // The catalog as the changes would leave it. Fails as they would.
@@ -113,7 +141,7 @@ fn Catalog.save_job(edit self, id: JobId?, entry: Job) {
   claim every other, kept in old @jobs { other == id or @jobs.get(other) == kept }
 
   if id is some(known) and not @jobs.has(known) { fail Refusal.gone }
-  if @jobs.any((other, it) => other != id and is_same_name(it.name, entry.name)) {
+  if @jobs.any((other, it) => other != id and names.is_same(it.name, entry.name)) {
     fail Refusal.name_taken
   }
 
@@ -141,7 +169,7 @@ fn Catalog.set_retirement(edit self, id: JobId, from: PlannedDate?) {
 
 fn Catalog.save_file(edit self, id: FileId?, file: DataFile) {
   if id is some(known) and not @files.has(known) { fail Refusal.gone }
-  if @files.any((other, it) => other != id and is_same_name(it.name, file.name)) {
+  if @files.any((other, it) => other != id and names.is_same(it.name, file.name)) {
     fail Refusal.name_taken
   }
 
@@ -160,7 +188,7 @@ fn Catalog.existing_calendar(self, id: CalendarId) -> Calendar {
 
 fn Catalog.save_calendar(edit self, id: CalendarId?, source: Calendar) {
   if id is some(known) and not @calendars.has(known) { fail Refusal.gone }
-  if @calendars.any((other, it) => other != id and is_same_name(it.name, source.name)) {
+  if @calendars.any((other, it) => other != id and names.is_same(it.name, source.name)) {
     fail Refusal.name_taken
   }
 
@@ -183,5 +211,3 @@ fn Catalog.remove_holiday(edit self, id: CalendarId, holiday: Holiday) {
   edit source = @calendars.get(id) else fail Refusal.gone
   source.holidays.retain(other => other != holiday)
 }
-
-fn is_same_name(a: Str, b: Str) -> Bool { unicode.name_key(a) == unicode.name_key(b) }

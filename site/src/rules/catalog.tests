@@ -57,6 +57,7 @@ test "a catalog reads back from JSON, unless it refers to something that's missi
   for (good, bad) in [
     (`"writes":[3]`, `"writes":[9]`),
     (`"writes":[3]`, `"writes":[]`),
+    (`"reads":[]`, `"reads":[[9,{"need":"latest","max_age":0,"unit":"nights"}]]`),
     (`"calendar":1`, `"calendar":9`),
     (`"next_id":6`, `"next_id":5`),
   ] {
@@ -68,4 +69,22 @@ test "several changes are made together or not at all" {
   var catalog = catalog_of([intake()])
   expect catalog.apply_all([:delete_file(ledger), :delete_file(claims)]) fails :in_use
   expect catalog == catalog_of([intake()])
+}
+
+// This was written before names were a claim of the catalog.
+const saved_earlier = `{"calendars":[[1,{"name":"London","week":["monday","tuesday","wednesday","thursday","friday"],"holidays":[]}],[2,{"name":"Munich","week":["monday","tuesday","wednesday","thursday","friday"],"holidays":[]}]],"files":[[3,{"name":"claims.dat","note":""}],[4,{"name":"ledger.dat","note":""}]],"jobs":[[5,{"name":"Intake","calendar":1,"schedule":{"pattern":"every_working_day","months":[]},"shift":"next","starts":"20:00:00","minutes":30,"reads":[],"writes":[3]}],[6,{"name":"Posting","calendar":1,"schedule":{"pattern":"every_working_day","months":[]},"shift":"next","starts":"20:00:00","minutes":30,"reads":[],"writes":[3]}]],"next_id":7}`
+
+test "a catalog is read and written as it always was" {
+  catalog = catalog_of([intake(), Job { ..intake(), name: "Posting" }])
+  expect json.decode<Catalog>(saved_earlier) == catalog
+  expect json.encode(catalog) == saved_earlier
+}
+
+test "a saved catalog whose names repeat is still read, with the later ones numbered" {
+  for (name, repeat) in [
+    ("Munich", "LONDON"), ("ledger.dat", "Claims.dat"), ("Posting", "Intake"),
+  ] {
+    expect json.encode(json.decode<Catalog>(saved_earlier.replace(name, repeat)))
+      == saved_earlier.replace(name, "{repeat} (2)")
+  }
 }
