@@ -6,6 +6,8 @@ import ./names
 import ./night { PlannedDate }
 import ./stored { Stored }
 
+part effects
+
 pub data DataFile { name: Name, note: Text = "" }
 
 pub type Catalog {
@@ -118,7 +120,21 @@ pub fn Catalog.apply_all(edit self, changes: [Change]) {
 }
 
 pub fn Catalog.apply(edit self, change: Change) {
+  claim fails == (old self).refuses(change)
   claim if fails { identical(self, old self) }
+
+  // A change does what it says, and leaves everything else alone.
+  claim if succeeds {
+    every id: JobId { @jobs.get(id) == (old self).job_after(change, id) }
+  }
+
+  claim if succeeds {
+    every id: FileId { @files.get(id) == (old self).file_after(change, id) }
+  }
+
+  claim if succeeds {
+    every id: CalendarId { (old self).is_calendar_after(change, id, @calendars.get(id)) }
+  }
 
   match change {
     :save_job(id, entry) => @save_job(id, entry)

@@ -1,0 +1,71 @@
+// What each change has to do to a catalog, and when it's refused. Only claims use these.
+part of catalog
+
+spec fn Catalog.refuses(self, change: Change) -> Bool {
+  match change {
+    :save_job(id, entry) => (id is some(known) and not @jobs.has(known))
+      or (any other, it in @jobs { other != id and names.is_same(it.name, entry.name) })
+      or entry.writes.size + entry.reads.size == 0
+      or not @calendars.has(entry.calendar)
+      or (any file in entry.writes { not @files.has(file) })
+      or any file, _ in entry.reads { not @files.has(file) }
+    :retire_job(id, _) | :reinstate_job(id) => not @jobs.has(id)
+    :delete_job(_) => false
+    :save_file(id, file) => (id is some(known) and not @files.has(known))
+      or any other, it in @files { other != id and names.is_same(it.name, file.name) }
+    :delete_file(id) => any _, entry in @jobs { entry.writes.has(id) or entry.reads.has(id) }
+    :add_calendar(source) => any _, it in @calendars { names.is_same(it.name, source.name) }
+    :edit_calendar(id, name, _) => not @calendars.has(id)
+      or any other, it in @calendars { other != id and names.is_same(it.name, name) }
+    :delete_calendar(id) => any _, entry in @jobs { entry.calendar == id }
+    :add_holiday(id, holiday) => not @calendars.has(id)
+      or any other in @calendars[id].holidays { other.rule == holiday.rule }
+    :remove_holiday(id, _) => not @calendars.has(id)
+  }
+}
+
+// The job that has this id once the change is made. Something new gets the next id.
+spec fn Catalog.job_after(self, change: Change, id: JobId) -> Job? {
+  match change {
+    :save_job(none, entry) if Int(id) == @next_id => entry
+    :save_job(some(saved), entry) if saved == id => Job {
+      ..entry,
+      retired_from: (try @jobs.get(id)).retired_from,
+    }
+    :retire_job(retired, from) if retired == id => Job { ..try @jobs.get(id), retired_from: from }
+    :reinstate_job(back) if back == id => Job { ..try @jobs.get(id), retired_from: none }
+    :delete_job(deleted) if deleted == id => none
+    else => try @jobs.get(id)
+  }
+}
+
+spec fn Catalog.file_after(self, change: Change, id: FileId) -> DataFile? {
+  match change {
+    :save_file(saved, file) if id == (saved else FileId(@next_id)) => file
+    :delete_file(deleted) if deleted == id => none
+    else => try @files.get(id)
+  }
+}
+
+// Whether `found` is the calendar that has this id once the change is made.
+spec fn Catalog.is_calendar_after(self, change: Change, id: CalendarId, found: Calendar?) -> Bool {
+  was = @calendars.get(id)
+  match change {
+    :add_calendar(source) if Int(id) == @next_id => found == source
+    :edit_calendar(edited, name, week) if edited == id => was is some(before)
+      and found == Calendar { ..before, name, week }
+    :delete_calendar(deleted) if deleted == id => found is none
+    :add_holiday(edited, holiday) if edited == id =>
+      was is some(before) and has_holidays(found, before, before.holidays + [holiday])
+    :remove_holiday(edited, holiday) if edited == id => was is some(before)
+      and has_holidays(found, before, before.holidays.filter(other => other != holiday))
+    else => found == was
+  }
+}
+
+spec fn has_holidays(found: Calendar?, before: Calendar, holidays: [Holiday]) -> Bool {
+  found is some(it)
+    and it.name == before.name
+    and it.week == before.week
+    and it.holidays == holidays
+}
