@@ -1,9 +1,13 @@
 // A calendar with its holidays worked out, which answers questions about working days.
-import ./calendar { Calendar }
+import ./calendar { Calendar, Holiday }
 import ./night { Night, Span, Weekday }
 
 // How far a run or a holiday is moved in search of a working day.
 pub const max_shift = 31
+
+// A forecast looks a little way past the years that can be entered, at both ends.
+const from_year = night.first_year - 2
+const until_year = night.last_year + 3
 
 pub type Direction = earlier | later
 
@@ -14,13 +18,27 @@ pub type Workdays {
 }
 
 pub fn Workdays.new(source: Calendar) -> Workdays {
+  claim result.week == source.week
+
+  // No holiday is worked, in any year that a forecast can reach.
+  claim every holiday in source.holidays {
+    every year in 1998..=2101 {
+      if holiday.rule.night_in(year) is some(date) { not result.is_working(date) }
+    }
+  }
+
   var workdays = Workdays { week: source.week, holidays: Map() }
   var owed = List<(Night, Text)>()
 
   // Of two holidays on one date, the one that can have a substitute gives way.
-  for holiday in source.holidays.sorted_by(holiday => holiday.has_substitute) {
-    // A forecast looks a little way past the years that can be entered, at both ends.
-    for year in night.first_year - 2..=night.last_year + 2 {
+  in_order = source.holidays.sorted_by(holiday => holiday.has_substitute)
+  for at, holiday in in_order {
+    invariant every done in in_order[..at] { closes(workdays.holidays, done, until_year) }
+
+    for year in from_year..until_year {
+      invariant every done in in_order[..at] { closes(workdays.holidays, done, until_year) }
+      invariant closes(workdays.holidays, holiday, year)
+
       date = holiday.rule.night_in(year) else continue
       if holiday.has_substitute and not workdays.is_working(date) {
         owed.push((date, holiday.name))
@@ -32,12 +50,21 @@ pub fn Workdays.new(source: Calendar) -> Workdays {
 
   // Substitutes are placed last, so that Christmas Day's can't land on Boxing Day.
   for (date, name) in owed.sorted() {
+    invariant every done in in_order { closes(workdays.holidays, done, until_year) }
+
     substitute = workdays.nearest(date, :later) else continue
     workdays.holidays[substitute] = "{name} (substitute)"
     workdays.substitutes[(date, name)] = substitute
   }
 
   workdays
+}
+
+// Whether the holiday's date is closed in each year before `until`.
+spec fn closes(closed: Map<Night, Text>, holiday: Holiday, until: Int) -> Bool {
+  every year in from_year..min(until, until_year) {
+    if holiday.rule.night_in(year) is some(date) { closed.has(date) }
+  }
 }
 
 pub fn Workdays.holiday(self, date: Night) -> Str? { try @holidays.get(date) }

@@ -1,5 +1,7 @@
-import ./calendar { Holiday, monday_to_friday }
+import time
+import ./calendar { HolidayRule, Week, monday_to_friday }
 import ./helpers { day, on }
+import ./night { PlannedDate }
 
 fn with_holidays(holidays: List<Holiday>) -> Workdays {
   Workdays(Calendar { name: "Test", week: monday_to_friday, holidays })
@@ -64,4 +66,61 @@ test "the nearest working day is found across a weekend and its substitutes" {
   expect christmas().nearest(on("2027-12-26"), :later) == on("2027-12-29")
   expect christmas().nearest(on("2027-12-28"), :earlier) == on("2027-12-24")
   expect christmas().nearest(on("2027-12-24"), :later) == on("2027-12-24")
+}
+
+// The Gregorian rule as Meeus gives it, which shares no step with the program's formula.
+fn easter_by_meeus(year: time.Year) -> time.Date? {
+  (golden, century, in_century) = (year % 19, year / 100, year % 100)
+  moon_correction = (century - (century + 8) / 25 + 1) / 3
+  epact = (19 * golden + century - century / 4 - moon_correction + 15) % 30
+  to_sunday = (32 + 2 * (century % 4) + 2 * (in_century / 4) - epact - in_century % 4) % 7
+  days = epact + to_sunday - 7 * ((golden + 11 * epact + 22 * to_sunday) / 451) + 114
+  time.Date.of(year, days / 31, days % 31 + 1)
+}
+
+test "Easter agrees with another formula, in every year that has holidays" {
+  for year in 1998..=2101 {
+    expect night.date(calendar.easter(year)) == easter_by_meeus(year)
+  }
+}
+
+fn falls_on(rule: HolidayRule, date: time.Date) -> Bool {
+  match rule {
+    :once(only) => date == only
+    :yearly(month, number) => (date.month, date.day) == (month, number)
+    :weekday_of_month(ordinal, weekday, month) => (date.month, Int(date.weekday()))
+        == (month, Int(weekday) + 1)
+      and if ordinal == :last {
+        date.plus_days(7)?.month != month
+      } else {
+        (date.day - 1) / 7 == Int(ordinal)
+      }
+    :from_easter(days) =>
+      easter_by_meeus(date.year).map(sunday => sunday.day_number() + days) == date.day_number()
+  }
+}
+
+type FewHolidays = List<Holiday> where it.size <= 4
+
+// The model walks through the days, and takes off a free one whenever a substitute is owed. Four
+// holidays are always made up for within 31 days, even if the week has only one working day.
+test "just the holidays and their substitutes are taken off" (
+  week: Week,
+  holidays: FewHolidays,
+  first: PlannedDate,
+) {
+  workdays = Workdays(Calendar { name: "Test", week, holidays })
+  var owed = 0
+  for date in night.of(first) - 70..night.of(first) + 400 {
+    today = holidays.filter(holiday => falls_on(holiday.rule, night.date(date)))
+    is_in_week = week.any(weekday => Int(weekday) + 1 == night.date(date).weekday())
+    is_free = is_in_week and today.is_empty()
+    if date >= night.of(first) { expect workdays.is_working(date) == (is_free and owed == 0) }
+
+    if is_free { owed = max(0, owed - 1) }
+    owed += today.count(holiday => holiday.has_substitute)
+
+    // One of them has the day itself, if that's a working day that no fixed holiday has taken.
+    if is_in_week and not is_free and today.all(holiday => holiday.has_substitute) { owed -= 1 }
+  }
 }
