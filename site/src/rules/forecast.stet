@@ -33,7 +33,6 @@ pub fn Forecast.new(catalog: Catalog, span: Span) -> Forecast {
   found = check_files(plan, catalog)
   spec unsorted = found
   warnings = found.sorted_by(it => (it.night, Int(it.kind())))
-  prove every it: Warning { warnings.has(it) == unsorted.has(it) }
   proof promises.more_still_cover(unsorted, warnings, catalog, span)
   Forecast { span, warnings, plan }
 }

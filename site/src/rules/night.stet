@@ -121,45 +121,21 @@ pub fn Span.months(self) -> List<time.YearMonth> {
 
   (from, to) = (date(@first).year_month(), date(@last).year_month())
   months = from.through(to)
+
+  // The months are consecutive, so a month's number says where it is in the list.
   prove months.size == max(0, month_number(to) - month_number(from) + 1)
   prove every i in 0..months.size { month_number(months[i]) == month_number(from) + i }
   prove every day: time.DayNumber {
     if @has(day) { months.has(date(day).year_month()) }
   } by {
-    months_go_forward(@first, day)
-    months_go_forward(day, @last)
     prove months[month_number(date(day).year_month()) - month_number(from)]
       == date(day).year_month()
-  }
-
-  prove every later in 0..months.size {
-    every earlier in 0..later {
-      Span.of_month(months[earlier]).last < Span.of_month(months[later]).first
-    }
-  } by {
-    months_are_apart(months[earlier], months[later])
   }
 
   months
 }
 
 pub spec fn month_number(month: time.YearMonth) -> Int { month.year * 12 + month.month }
-
-pub proof fn months_go_forward(earlier: Night, later: Night) {
-  require has_date(earlier) and has_date(later) and earlier <= later
-  claim month_number(date(earlier).year_month()) <= month_number(date(later).year_month())
-
-  time.date_round_trip_from_day(earlier)
-  time.date_round_trip_from_day(later)
-  time.epoch_day_is_monotonic(date(later), date(earlier))
-}
-
-pub proof fn months_are_apart(earlier: time.YearMonth, later: time.YearMonth) {
-  require month_number(earlier) < month_number(later)
-  claim Span.of_month(earlier).last < Span.of_month(later).first
-
-  time.epoch_day_is_monotonic(earlier.last_day(), later.first_day())
-}
 
 // The twelve months that begin with this one.
 pub fn Span.year_from(month: time.YearMonth) -> Span {

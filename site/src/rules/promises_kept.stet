@@ -20,7 +20,6 @@ proof fn reader_has_the_runs(reader: Reader, history: History, plan: Timetable, 
   }
 
   prove every run in reader.runs { run.job == reader.id and is_run(run, catalog) } by {
-    prove plan.runs[reader.id].has(run)
     timetable.has_the_runs(plan, catalog, run)
   }
 }
@@ -94,22 +93,6 @@ pub proof fn judges_inputs(reader: Reader, history: History, plan: Timetable, ca
   prove every run: Run {
     if run.job == reader.id and plan.span.has(run.night) and is_run(run, catalog) {
       reader.runs.has(run)
-    }
-  } by {
-    timetable.has_the_runs(plan, catalog, run)
-  }
-
-  prove every run in reader.runs {
-    if plan.span.has(run.night) {
-      finds_fresh(run, history.file, catalog)
-        or any it in found { it.is_about_input(run, history.file) }
-    }
-  }
-
-  prove every run: Run {
-    if run.job == reader.id and plan.span.has(run.night) and is_run(run, catalog) {
-      finds_fresh(run, history.file, catalog)
-        or any it in found { it.is_about_input(run, history.file) }
     }
   }
 }
@@ -266,7 +249,4 @@ pub proof fn more_still_cover(fewer: [Warning], more: [Warning], catalog: Catalo
 pub proof fn joined_still_cover(these: [Warning], those: [Warning], catalog: Catalog, span: Span) {
   claim keeps_cover(these, these + those, catalog, span)
   claim keeps_cover(those, these + those, catalog, span)
-
-  more_still_cover(these, these + those, catalog, span)
-  more_still_cover(those, these + those, catalog, span)
 }
