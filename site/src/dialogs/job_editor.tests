@@ -110,6 +110,7 @@ test "a job has no runs before its first night, which its form remembers" {
   tab.click("Renewal letters")
   tab.type("First night, if any", "2027-07-01")
   expect tab.is_visible("Next: Mon 5 Jul 2027 · Tue 6 Jul 2027 · Mon 12 Jul 2027 · Tue 13 Jul 2027")
+  expect tab.is_visible("Checked 1 Mar 2027 to 1 Jul 2028")
   tab.click("Save job")
   tab.click("Renewal letters")
   expect tab.value("First night, if any") == "2027-07-01"

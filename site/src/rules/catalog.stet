@@ -84,6 +84,8 @@ pub fn Catalog.new() -> Catalog {
 
 // This is none if they have a flaw, or a name that's there twice.
 pub fn Catalog.of(take contents: Stored) -> Catalog? {
+  claim (result is none)
+    == ((old contents).flaw() is not none or (old contents).repeated_name() is not none)
   claim if result is some(made) { identical(made.stand_in(), old contents) }
 
   if contents.flaw() is not none or contents.repeated_name() is not none { return none }
@@ -114,6 +116,7 @@ pub fn Catalog.after(self, changes: [Change]) -> Catalog {
 
 // Makes all of the changes, or none of them.
 pub fn Catalog.apply_all(edit self, changes: [Change]) {
+  claim succeeds == ((old self).after(changes) succeeds)
   claim if fails { identical(self, old self) } else { identical(self, (old self).after(changes)) }
 
   self = @after(changes)
