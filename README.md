@@ -73,47 +73,55 @@ month"), and "every second Tuesday", which may mean once a fortnight.
   night that it's replaced. A job isn't owed deliveries while it's out of service.
 - **Collision:** two runs share a night, and at least one was shifted there. They collide only if
   they're of one job, or write the same file. Both still run. There's a warning for each file that
-  they write, or for a job that writes nothing, under its first input.
+  they write, or for a job that writes nothing, under its first input. It's put down to the shifted
+  run that ends first, and names the last write before that run starts.
 - Every warning names the date, the file and the last run that wrote it, or says that none has. So a
   job has to have a file, and a file or a calendar that's in use can't be deleted.
+- No two jobs have the same name, whatever its case, and nor do two files or two calendars. An
+  import that repeats one is refused. If the browser already holds such a catalog, the later names
+  get a number, as in "Intake (2)".
 - Opening a job and saving it untouched never changes its runs, even if another tab has edited it
   meanwhile.
 - A preview checks the twelve months that are shown. For a change with a date, it also checks from
-  the month before that date until a year after it. A problem isn't new if only its details change,
-  such as the file's age.
+  the month before that date until a year (366 days) after it. A problem isn't new if only its
+  details change, such as the file's age or a run's time.
 - Dates are from 2000 to 2099, and a job with no first night counts as running since 1999. A run
   takes up to 12 hours, and an age limit is up to 366. Until 06:00, "tonight" is yesterday's date.
 
 ## What's proved, and what's only tested
 
-The rules are in site/src/rules, which has no vars or views. These are proved for every input, for
-calls that return, and about the span of nights that's being checked:
+The rules are in site/src/rules, which has no vars or views. The proofs hold for every input, for
+calls that return, and for the span of nights that's being checked.
 
-- A run starts within the night that it belongs to, at the time on its clock, and on the next
-  calendar date if that's before noon.
-- "Third working day", "last working day" and "last Friday" find just that date in a month, given
-  which days are worked.
-- A shift goes to the nearest working day in its direction. No run is on a day off unless its job
-  runs anyway, or on or after its job's retirement. Given the dates that a job is due, each that
-  lands in the span while the job is in service gets a run, and no run is made up.
-- Given the runs that write a file and those of a job that reads it, a run is warned about exactly
-  when the file is absent, too old or used up. The warning has that night, that file, and the last
-  write to have finished. A delivery that the job is owed is never lost or read twice without a
-  warning, and one that it got is never reported as lost.
-- Given the runs that mustn't share a night, each night on which a shifted one does is reported with
-  all of its runs, and no other night is.
-- Given the warnings before and after a change, the preview has just those that don't match an
-  earlier one.
-- No job ever lacks its calendar or its files, and a change that's refused changes nothing. A catalog
-  that's loaded or imported is checked for the first of these as it's read.
+| Proved | Where the proof stops |
+|-|-|
+| A holiday's date is never worked, from 1998 to 2101. | Working out that date, the day of the week, substitutes, and that no other day is taken off are only tested. |
+| A schedule is due on just the dates that it names, such as the third working day or the last Friday, and only in its months. | It takes the working days as given. Reading a schedule's words is only tested. |
+| A job gets exactly one run for each due date that lands on a night while it's in service, and no other. A shift goes to the nearest working day in its direction, and no run is on a day off unless its job runs anyway. | The limit of 31 days on a shift, and the start in 1999, are the code's own constants, so those numbers are only tested. |
+| A run starts within the night that it belongs to, at the time on its clock, and on the next calendar date if that's before noon. | |
+| **No false alarms.** Each warning is about real runs of the catalog, and its night, file, job, kind and age are right. A missing or stale file and a collision name the last run to have written the file, however long ago, or none if no run has. An overwritten delivery was owed to the job, and none of its runs started in time to read it. | Which of two writes that end in the same minute counts as the last, and that no warning is listed twice, are only tested. |
+| **No silence.** Each run whose input is absent or too old gets a warning, and so does each collision. | |
+| A delivery that a job is owed is never lost or read twice without a warning. | This is proved of the runs that the forecast gathers. Those are proved to be all from the night before the span to the night after, and each job's last that's over before it. That they're enough for this rule is only tested. |
+| A preview checks the nights that the rules above give it, each once. It lists just the warnings that the forecast has after the change and didn't before, and the reverse. It's refused just when saving would be, and shows the catalog that saving would give. | Which warnings count as the same problem is only tested, except that they're proved to share a night, a file and a kind. So is which date each dialog passes on. |
+| No job ever lacks its calendar or its files, and no name is there twice. A change does what it says and nothing else, is refused only for a cause that's listed in effects.stet, and then changes nothing. | That several changes are each made in turn, which reason a refusal gives, and which names count as the same are only tested. |
 
-The rest is only tested. That includes holiday dates, reading a schedule's words, listing a job's due
-dates month by month, when a job is in service or is owed a delivery, whether a bad input is called
-missing or stale, and which warnings a preview counts as matching. It includes gathering the right
-runs for each check, which is compared with a separate model that plays out every run of generated
-catalogs. And it includes what the page draws and saves, which page tests read back, once with 325
-jobs. Reading a schedule is tried on generated lists and ranges, and on every short mix of a few
-numbers, marks and small words. Saving a job untouched is tried on generated jobs.
+A catalog that's loaded or imported is **checked at run time**, as it's read. That check is proved
+to let in only a catalog that keeps the last row's rules on calendars, files and names, and to pass
+whatever the page saves. Its JSON, and the numbering of repeated names, are only tested.
+
+The promises about warnings are spelled out in promises.stet, and claimed by `Forecast.new`.
+
+The rest is **only tested**, in these ways:
+
+- A separate model plays out every run of generated catalogs. Each field of each warning is compared
+  with it, and so are the previews of generated changes. Its jobs may have run since 1999, be limited
+  to some months or write nothing, and its calendars may close for 45 days.
+- Generated holidays are compared with a model that walks through the days, and Easter with another
+  formula.
+- Reading a schedule is tried on generated lists and ranges, and on every short mix of a few numbers,
+  marks and small words. Saving a job untouched is tried on generated jobs.
+- No proof covers the page's sentences, totals and charts, undo, or what it draws and saves. Page
+  tests read those back, once with 325 jobs, and some with two tabs.
 
 ## Stet's parts
 
