@@ -88,7 +88,7 @@ fn many_insurers(copies: Int) -> Catalog {
       form.name += " {number}"
       for edit input in form.reads { input.file += " {number}" }
       for edit file in form.writes { file += " {number}" }
-      large.apply_all(form.changes(none, large))
+      large.apply_all(form.changes(none, large), large)
     }
   }
 

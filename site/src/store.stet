@@ -27,11 +27,11 @@ pub live is_unreadable = @saved.is_unreadable
 pub live can_undo = @history.can_undo()
 pub live can_redo = @history.can_redo()
 
-// Fails with a Refusal, and then nothing has changed.
-pub fn commit(changes: [Change]) {
+// Fails with a Refusal, and then nothing has changed. `seen` is the catalog that the person saw.
+pub fn commit(changes: [Change], seen: Catalog) {
   before = @saved.change(newest => {
     unchanged = copy newest
-    newest.apply_all(changes)
+    newest.apply_all(changes, seen)
     unchanged
   })
 

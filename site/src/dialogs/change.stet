@@ -1,7 +1,7 @@
 // The dialog through which a change is made: its fields, beside a preview of what it would cause.
 import widgets/dialog
 import widgets/toasts
-import ../rules/catalog { Change }
+import ../rules/catalog { Catalog, Change }
 import ../rules/impact { Impact }
 import ../rules/night { Night }
 import ../store
@@ -22,11 +22,13 @@ pub view ChangeDialog(
   children: view(),
   on.close,
 ) {
-  live outcome = foresee(proposal)
+  var seen = copy store.catalog
+
+  live outcome = foresee(proposal, @seen)
 
   fn submit() {
     :ready(changes, _) = proposal else return
-    store.commit(changes) catch refusal { return toasts.show(refusal.message, kind: :error) }
+    store.commit(changes, @seen) catch refusal { return toasts.show(refusal.message, kind: :error) }
     toasts.show(done, kind: :success)
     on.close()
   }
@@ -53,11 +55,11 @@ pub view ChangeDialog(
   </dialog.AlertDialog>
 }
 
-fn foresee(proposal: Proposal) -> Outcome {
+fn foresee(proposal: Proposal, seen: Catalog) -> Outcome {
   match proposal {
     :incomplete(hint) => :blocked(hint)
     :ready(changes, from) => Outcome.foreseen(
-      impact.preview(store.catalog, changes, store.year, from)
+      impact.preview(store.catalog, changes, seen, store.year, from)
     ) catch refusal {
       :blocked(refusal.message)
     }

@@ -12,6 +12,7 @@ pub view FileEditor(existing: (FileId, DataFile)?, on.close) {
   var name = if existing is some((_, file)) { "{file.name}" } else { "" }
   var note = existing?.1.note else ""
   var problem: Text? = none
+  var seen = copy store.catalog
 
   fn submit() {
     given = Name.of(unicode.trim(@name)) else {
@@ -19,9 +20,8 @@ pub view FileEditor(existing: (FileId, DataFile)?, on.close) {
       return
     }
 
-    store.commit([
-      :save_file(existing?.0, DataFile { name: given, note: unicode.trim(@note) }),
-    ]) catch refusal {
+    file = DataFile { name: given, note: unicode.trim(@note) }
+    store.commit([:save_file(existing?.0, file)], @seen) catch refusal {
       @problem = refusal.message
       return
     }

@@ -7,6 +7,7 @@ import ./night { PlannedDate }
 import ./stored { Stored }
 
 part effects
+part unseen
 
 pub data DataFile { name: Name, note: Text = "" }
 
@@ -107,19 +108,31 @@ pub fn Catalog.file_named(self, name: Str) -> FileId? {
   @files.keys().first_where(id => names.is_same(@file(id).name, name))
 }
 
-// The catalog as the changes would leave it. Fails as they would.
-pub fn Catalog.after(self, changes: [Change]) -> Catalog {
+// The catalog as the changes would leave it. Fails as they would. Their author had `seen` the
+// catalog as it was when a dialog opened, and another tab may have saved since.
+pub fn Catalog.after(self, changes: [Change], seen: Catalog) -> Catalog {
+  claim if succeeds { result.keeps_unseen_work(self, seen) }
+
   var changed = copy self
-  for change in changes { changed.apply(change) }
+  for change in changes {
+    invariant changed.keeps_unseen_work(self, seen)
+
+    changed.apply(change)
+  }
+
   changed
 }
 
 // Makes all of the changes, or none of them.
-pub fn Catalog.apply_all(edit self, changes: [Change]) {
-  claim succeeds == ((old self).after(changes) succeeds)
-  claim if fails { identical(self, old self) } else { identical(self, (old self).after(changes)) }
+pub fn Catalog.apply_all(edit self, changes: [Change], seen: Catalog) {
+  claim succeeds == ((old self).after(changes, seen) succeeds)
+  claim if fails {
+    identical(self, old self)
+  } else {
+    identical(self, (old self).after(changes, seen))
+  }
 
-  self = @after(changes)
+  self = @after(changes, seen)
 }
 
 pub fn Catalog.apply(edit self, change: Change) {

@@ -67,7 +67,7 @@ test "a catalog reads back from JSON, unless it refers to something that's missi
 
 test "several changes are made together or not at all" {
   var catalog = catalog_of([intake()])
-  expect catalog.apply_all([:delete_file(ledger), :delete_file(claims)]) fails :in_use
+  expect catalog.apply_all([:delete_file(ledger), :delete_file(claims)], catalog) fails :in_use
   expect catalog == catalog_of([intake()])
 }
 

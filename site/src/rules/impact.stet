@@ -15,10 +15,16 @@ pub data Impact {
 
 // Fails as the changes themselves would. It checks the year that's `shown`, and if they take
 // effect on a `date`, the year that follows that too.
-pub fn preview(before: Catalog, changes: [Change], shown: Span, date: Night?) -> Impact {
+pub fn preview(
+  before: Catalog,
+  changes: [Change],
+  seen: Catalog,
+  shown: Span,
+  date: Night?,
+) -> Impact {
   require shown.first <= shown.last
-  claim succeeds == (before.after(changes) succeeds)
-  claim if succeeds { identical(result.after, before.after(changes)) }
+  claim succeeds == (before.after(changes, seen) succeeds)
+  claim if succeeds { identical(result.after, before.after(changes, seen)) }
 
   // It checks each of those nights once, and no other.
   claim if succeeds {
@@ -59,7 +65,7 @@ pub fn preview(before: Catalog, changes: [Change], shown: Span, date: Night?) ->
     }
   }
 
-  after = before.after(changes)
+  after = before.after(changes, seen)
   checked = if date is some(start) { joined(shown, reach_of(start)) } else { [shown] }
   (was, will_be) = (warnings_in(before, checked), warnings_in(after, checked))
   Impact { after, checked, introduced: only_in(will_be, was), resolved: only_in(was, will_be) }

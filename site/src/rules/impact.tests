@@ -14,7 +14,7 @@ fn two_regions() -> Catalog {
 }
 
 fn in_2027(catalog: Catalog, change: Change, date: Str) -> Impact {
-  preview(catalog, [change], Span.year_from(day("2027-01-01").year_month()), on(date))
+  preview(catalog, [change], catalog, Span.year_from(day("2027-01-01").year_month()), on(date))
 }
 
 fn nights(warnings: [Warning]) -> List<Text> { warnings.map(it => "{night.date(it.night)}") }

@@ -9,7 +9,7 @@ import ./workdays { Workdays }
 test "a form that's saved untouched changes nothing" {
   for id, entry in sample.insurer().jobs {
     var catalog = sample.insurer()
-    catalog.apply_all(JobForm.of(entry, catalog).changes(id, catalog))
+    catalog.apply_all(JobForm.of(entry, catalog).changes(id, catalog), catalog)
     expect catalog == sample.insurer()
   }
 }
@@ -24,7 +24,7 @@ test "a new file is added once, and a known one is found whatever its case" {
   }
 
   form.choose_inputs(["Audit.log", "FX_RATES.csv"])
-  catalog.apply_all(form.changes(none, catalog))
+  catalog.apply_all(form.changes(none, catalog), catalog)
 
   added = catalog.jobs.values()[13]
   expect added.name == "Audit" and catalog.files.size == 13
@@ -53,7 +53,7 @@ test "any job keeps its runs when its form is saved untouched" (
   entry = Job { ..plain, schedule, shift, starts, minutes, first_night, retired_from }
   var catalog = catalog_of([entry])
   id = catalog.jobs.keys()[0]
-  catalog.apply_all(JobForm.of(entry, catalog).changes(id, catalog))
+  catalog.apply_all(JobForm.of(entry, catalog).changes(id, catalog), catalog)
 
   days = Workdays(regions.england())
   year = Span { first: on("2027-03-01"), last: on("2028-02-29") }

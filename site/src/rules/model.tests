@@ -496,7 +496,7 @@ test "a preview has the problems that the model finds only after a change, or on
   (next, changes) = world.after(step)
   (was, will_be) = (modeled(world), modeled(next))
 
-  effect = impact.preview(world.catalog(), changes, world.span(), none)
+  effect = impact.preview(world.catalog(), changes, world.catalog(), world.span(), none)
   expect lines(effect.introduced.map(finding_of)) == lines(unmatched(will_be, was))
   expect lines(effect.resolved.map(finding_of)) == lines(unmatched(was, will_be))
 }

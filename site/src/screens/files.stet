@@ -71,7 +71,7 @@ view FileCell(line: FileLine, field: Str, on.open: FileId) {
 }
 
 fn delete(line: FileLine) {
-  store.commit([:delete_file(FileId(line.id))]) catch refusal {
+  store.commit([:delete_file(FileId(line.id))], store.catalog) catch refusal {
     return toasts.show(refusal.message, kind: :error)
   }
 
