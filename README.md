@@ -82,6 +82,9 @@ month"), and "every second Tuesday", which may mean once a fortnight.
   get a number, as in "Intake (2)".
 - Opening a job and saving it untouched never changes its runs, even if another tab has edited it
   meanwhile.
+- A dialog never undoes what another tab has saved since it opened. It says that its subject has
+  changed, and has to be opened again. A job's form can still be saved after a retirement, and a
+  calendar's after a new holiday, since it keeps those.
 - A preview checks the twelve months that are shown. For a change with a date, it also checks from
   the month before that date until a year (366 days) after it. A problem isn't new if only its
   details change, such as the file's age or a run's time.

@@ -74,6 +74,7 @@ pub type Change =
 pub table Refusal | message: Str {
   name_taken      | "That name is already taken."
   gone            | "Something that this refers to has been deleted."
+  outdated        | "Another tab has changed this. Cancel, and open it again to see how."
   in_use          | "A job still uses it."
   no_files        | "A job has to read or write at least one file."
   holiday_exists  | "This calendar already has that holiday."
@@ -117,6 +118,7 @@ pub fn Catalog.after(self, changes: [Change], seen: Catalog) -> Catalog {
   for change in changes {
     invariant changed.keeps_unseen_work(self, seen)
 
+    if @is_outdated(change, seen) { fail Refusal.outdated }
     changed.apply(change)
   }
 

@@ -1,6 +1,38 @@
 // Keeps a dialog that was left open from undoing what another tab has saved meanwhile.
 part of catalog
 
+// Whether what the change would replace or remove has changed since it was `seen`. Something that
+// has been deleted since isn't outdated, but gone.
+fn Catalog.is_outdated(self, change: Change, seen: Catalog) -> Bool {
+  claim if identical(seen, self) { not result }
+
+  match change {
+    :save_job(some(id), _) =>
+      @jobs.get(id) is some(entry) and not @has_form_as_seen(id, entry, seen)
+    :retire_job(id, _) | :reinstate_job(id) | :delete_job(id) =>
+      @jobs.has(id) and @jobs.get(id) != seen.jobs.get(id)
+    :save_file(some(id), _) | :delete_file(id) =>
+      @files.has(id) and @files.get(id) != seen.files.get(id)
+    :edit_calendar(id, _, _) => @calendars.get(id) is some(source)
+      and not (seen.calendars.get(id) is some(was)
+        and (was.name, was.week) == (source.name, source.week))
+    :delete_calendar(id) => @calendars.has(id) and @calendars.get(id) != seen.calendars.get(id)
+    :remove_holiday(id, holiday) => @has_holiday(id, holiday) and not seen.has_holiday(id, holiday)
+    :save_job(none, _) | :save_file(none, _) | :add_calendar(_) | :add_holiday(_, _) => false
+  }
+}
+
+// A job's form knows its files by name, so it would make a new file of one that has been renamed.
+fn Catalog.has_form_as_seen(self, id: JobId, entry: Job, seen: Catalog) -> Bool {
+  was = seen.jobs.get(id) else return false
+  Job { ..was, retired_from: entry.retired_from } == entry
+    and @files.all((file, it) => not entry.uses(file) or seen.files.get(file)?.name == it.name)
+}
+
+fn Catalog.has_holiday(self, id: CalendarId, holiday: Holiday) -> Bool {
+  @calendars.get(id) is some(source) and source.holidays.has(holiday)
+}
+
 // Whether this catalog still has all that `current` has and `seen` lacked. A job's retirement and a
 // calendar's holidays count by themselves, since they aren't on the form with the rest.
 spec fn Catalog.keeps_unseen_work(self, current: Catalog, seen: Catalog) -> Bool {
