@@ -1,7 +1,11 @@
+import ./calendar { Week }
 import ./helpers {
-  catalog_of, claims, clock_time, day, day_off, job_at, london, munich, on, reading, writing,
+  catalog_of, claims, clock_time, day, day_off, job_at, ledger, london, munich, on, reading,
+  writing,
 }
-import ./job { Job }
+import ./job { Input, Job }
+import ./night { PlannedDate }
+import ./schedule { Schedule, Shift }
 
 const intake_id = JobId(5)
 const posting_id = JobId(6)
@@ -83,4 +87,121 @@ test "a collision isn't new if its runs only end in another order" {
   impact = in_2027(catalog, :save_job(intake_id, later), "2027-06-07")
   expect nights(Forecast(catalog, impact.checked[0]).warnings) == ["2027-06-07"]
   expect impact.introduced == [] and impact.resolved == []
+}
+
+// Dates up to six years after the year that's shown begins.
+type DaysAhead = Int where 0 <= it <= 2200
+
+fn ahead(days: DaysAhead) -> PlannedDate { night.date(on("2027-01-01") + days) }
+
+// A job reads the file that Intake writes every night, so it has no problems yet.
+type Pair {
+  schedule: Schedule,
+  shift: Shift,
+  input: Input,
+  week: Week,
+  writer_begins: DaysAhead?,
+  reader_begins: DaysAhead?,
+}
+
+fn Pair.catalog(self) -> Catalog {
+  writer = Job {
+    ..writing(claims, job_at("Intake", "every night", "20:00", shift: :stay)),
+    first_night: @writer_begins.map(ahead),
+  }
+
+  var reader = Job {
+    ..job_at("Posting", "every night", "22:00", shift: @shift),
+    calendar: munich,
+    schedule: @schedule,
+    first_night: [@writer_begins, @reader_begins].filter_map(days => days).max().map(ahead),
+  }
+
+  reader.reads[claims] = @input
+  var made = catalog_of([writer, reader])
+  made.apply(:edit_calendar(munich, "Munich", @week))
+  made
+}
+
+type Stop = retire(DaysAhead) | delete | put_off(DaysAhead) | write_another_file
+
+fn Stop.change(self, writer: Job) -> Change {
+  match self {
+    :retire(days) => :retire_job(intake_id, ahead(days))
+    :delete => :delete_job(intake_id)
+    :put_off(days) => :save_job(intake_id, Job { ..writer, first_night: ahead(days) })
+    :write_another_file => :save_job(intake_id, Job { ..writer, writes: Set.of([ledger]) })
+  }
+}
+
+// The date that a dialog passes on.
+fn date_in(catalog: Catalog, change: Change) -> Night? {
+  match change {
+    :retire_job(_, from) => night.of(from)
+    :save_job(_, entry) => entry.first_night.map(night.of)
+    :reinstate_job(id) => catalog.job(id).retired_from.map(night.of)
+    else => none
+  }
+}
+
+fn previewed(catalog: Catalog, change: Change) -> Impact {
+  year = Span.year_from(day("2027-01-01").year_month())
+  preview(catalog, [change], catalog, year, date_in(catalog, change))
+}
+
+// The first night of the next twenty years on which a run newly lacks its input.
+fn first_harm(before: Catalog, after: Catalog) -> Night? {
+  for year in 2027..2047 {
+    span = Span.year_from(day("{year}-01-01").year_month())
+    known = Set.of(Forecast(before, span).warnings.map(it => (it.night, it.trouble)))
+    harm = Forecast(after, span).warnings
+      .first_where(it => it.kind() is :missing | :stale and not known.has((it.night, it.trouble)))
+
+    if harm is some(it) { return it.night }
+  }
+
+  none
+}
+
+test "however a file's writer is stopped, the preview has the first run to go without" (
+  pair: Pair,
+  stop: Stop,
+) {
+  set_time_limit(120s)
+  catalog = pair.catalog()
+  impact = previewed(catalog, stop.change(catalog.job(intake_id)))
+  if first_harm(catalog, impact.after) is some(date) {
+    expect impact.introduced.any(it => it.night == date)
+  }
+}
+
+type Service { begins: DaysAhead?, ends: DaysAhead? }
+
+test "a preview checks the first night on which a job is put into service, or out of it" (
+  was: Service,
+  next: DaysAhead?,
+  way: u8,
+) {
+  var catalog = two_regions()
+  catalog.apply(:save_job(posting_id, Job {
+    ..catalog.job(posting_id),
+    first_night: was.begins.map(ahead),
+  }))
+
+  if was.ends is some(days) { catalog.apply(:retire_job(posting_id, ahead(days))) }
+
+  entry = catalog.job(posting_id)
+  impact = previewed(catalog, match (way % 3, next) {
+    (0, _) => :save_job(posting_id, Job { ..entry, first_night: next.map(ahead) })
+    (1, some(days)) => :retire_job(posting_id, ahead(days))
+    (1, none) => :reinstate_job(posting_id)
+    else => :delete_job(posting_id)
+  })
+
+  nights_ahead = Span { first: night.of(ahead(0)), last: night.of(ahead(2200)) }.nights()
+  altered = nights_ahead.first_where(
+    date => entry.is_in_service(date)
+      != (impact.after.jobs.get(posting_id) is some(it) and it.is_in_service(date))
+  )
+  if altered is some(date) { expect impact.checked.any(span => span.has(date)) }
 }
