@@ -85,9 +85,11 @@ month"), and "every second Tuesday", which may mean once a fortnight.
 - A dialog never undoes what another tab has saved since it opened. It says that its subject has
   changed, and has to be opened again. A job's form can still be saved after a retirement, and a
   calendar's after a new holiday, since it keeps those.
-- A preview checks the twelve months that are shown. For a change with a date, it also checks from
-  the month before that date until a year (366 days) after it. A problem isn't new if only its
-  details change, such as the file's age or a run's time.
+- A preview checks the twelve months that begin with this one, and those that are shown. For a
+  change with a date, it also checks from the month before that date until a year (366 days) after
+  it, and for a date that's moved, around the old one too. If a job is retired, deleted or edited,
+  it checks on until each reader of its files has run with one that would be too old.
+- A problem isn't new if only its details change, such as the file's age or a run's time.
 - Dates are from 2000 to 2099, and a job with no first night counts as running since 1999. A run
   takes up to 12 hours, and an age limit is up to 366. Until 06:00, "tonight" is yesterday's date.
 

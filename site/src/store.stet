@@ -18,6 +18,7 @@ var first_month = business_date().year_month()
 
 pub live catalog = @saved.value
 pub live year = Span.year_from(@first_month)
+pub live coming_year = Span.year_from(@today.year_month())
 pub live forecast = Forecast(@catalog, @year)
 
 pub live is_this_year = @first_month == @today.year_month()

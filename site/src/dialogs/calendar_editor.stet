@@ -57,8 +57,8 @@ pub view CalendarEditor(existing: (CalendarId, Calendar)?, on.close) {
 fn propose(id: CalendarId?, typed: Str, ticked: List<Weekday>, template: Str) -> Proposal {
   name = Name.of(unicode.trim(typed)) else return :incomplete("Give the calendar a name.")
   week = Week.of(ticked) else return :incomplete("Choose at least one working day.")
-  if id is some(known) { return :ready([:edit_calendar(known, name, week)], none) }
+  if id is some(known) { return :ready([:edit_calendar(known, name, week)]) }
 
   holidays = templates.filter(region => region.name == template).flat_map(region => region.holidays)
-  :ready([:add_calendar(Calendar { name, week, holidays })], none)
+  :ready([:add_calendar(Calendar { name, week, holidays })])
 }

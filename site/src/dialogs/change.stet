@@ -3,31 +3,34 @@ import widgets/dialog
 import widgets/toasts
 import ../rules/catalog { Catalog, Change }
 import ../rules/impact { Impact }
-import ../rules/night { Night }
+import ../rules/night { PlannedDate }
+import ../rules/reach { Focus }
 import ../store
 import ./preview { Preview }
 
-// What the fields add up to. A change that takes effect on a date has that as `from`.
-pub type Proposal = incomplete(hint: Text) | ready(changes: List<Change>, from: Night?)
+// What the fields add up to.
+pub type Proposal = incomplete(hint: Text) | ready(changes: List<Change>)
 
 type Outcome = blocked(reason: Text) | foreseen(Impact)
 
-// `accept` is the button's label, and `done` is what the page says afterwards.
+// `accept` is the button's label, and `done` is what the page says afterwards. The preview
+// finds the dates in the changes by itself, so `chosen` is only for one that they don't hold.
 pub view ChangeDialog(
   title: Str,
   proposal: Proposal,
   accept: Str,
   done: Str,
+  chosen: PlannedDate? = none,
   is_tall: Bool = false,
   children: view(),
   on.close,
 ) {
   var seen = copy store.catalog
 
-  live outcome = foresee(proposal, @seen)
+  live outcome = foresee(proposal, @seen, chosen)
 
   fn submit() {
-    :ready(changes, _) = proposal else return
+    :ready(changes) = proposal else return
     store.commit(changes, @seen) catch refusal { return toasts.show(refusal.message, kind: :error) }
     toasts.show(done, kind: :success)
     on.close()
@@ -55,11 +58,12 @@ pub view ChangeDialog(
   </dialog.AlertDialog>
 }
 
-fn foresee(proposal: Proposal, seen: Catalog) -> Outcome {
+fn foresee(proposal: Proposal, seen: Catalog, chosen: PlannedDate?) -> Outcome {
+  focus = Focus { coming: store.coming_year, shown: store.year, chosen }
   match proposal {
     :incomplete(hint) => :blocked(hint)
-    :ready(changes, from) => Outcome.foreseen(
-      impact.preview(store.catalog, changes, seen, store.year, from)
+    :ready(changes) => Outcome.foreseen(
+      impact.preview(store.catalog, changes, seen, focus)
     ) catch refusal {
       :blocked(refusal.message)
     }

@@ -37,6 +37,7 @@ pub view HolidayDialog(first_calendar: CalendarId?, first_date: time.Date, on.cl
     proposal={@proposal}
     accept="Add holiday"
     done="Added {@title}."
+    chosen={@date}
     on.close={on.close()}
   >
     <div class="fields-row">
@@ -77,8 +78,5 @@ fn propose(
   day = date else return :incomplete("Choose a date from 2000 to 2099.")
   if calendars.is_empty() { return :incomplete("Choose at least one calendar.") }
   rule = way.rule_for(day) else panic("only the ways that fit the date are offered")
-  :ready(
-    calendars.map(id => Change.add_holiday(id, Holiday { name, rule, has_substitute })),
-    night.of(day),
-  )
+  :ready(calendars.map(id => Change.add_holiday(id, Holiday { name, rule, has_substitute })))
 }

@@ -60,3 +60,9 @@ test "a holiday in a later year is previewed in that year too" {
   expect verdict(tab) == "1 new problem"
   expect tab.is_visible("Checked 1 Mar 2027 to 29 Feb 2028 and 1 May 2031 to 18 Jun 2032")
 }
+
+test "so is one that recurs" {
+  tab = holiday_on("2031-06-18")
+  tab.type("Repeats", "Every 18 June")
+  expect tab.is_visible("Checked 1 Mar 2027 to 29 Feb 2028 and 1 May 2031 to 18 Jun 2032")
+}

@@ -1,7 +1,6 @@
 // Adds a job or edits one.
 import ../rules/job { JobId }
 import ../rules/job_form { JobForm }
-import ../rules/night
 import ../store
 import ./change { ChangeDialog, Proposal }
 import ./job_files { FileFields }
@@ -29,13 +28,11 @@ pub view JobEditor(id: JobId?, initial: JobForm, on.close) {
 
 fn propose(id: JobId?, initial: JobForm, draft: JobForm) -> Proposal {
   // Another tab may have changed the job since the form was opened.
-  if draft == initial and id is some(known) and store.catalog.jobs.has(known) {
-    return :ready([], draft.first_night.map(night.of))
-  }
+  if draft == initial and id is some(known) and store.catalog.jobs.has(known) { return :ready([]) }
 
   changes = draft.changes(id, store.catalog) catch unfinished {
     return :incomplete(unfinished.hint)
   }
 
-  :ready(changes, draft.first_night.map(night.of))
+  :ready(changes)
 }

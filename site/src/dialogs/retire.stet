@@ -7,7 +7,7 @@ pub view RetireDialog(id: JobId, entry: Job, on.close) {
   var from: PlannedDate? = entry.retired_from else PlannedDate.of(store.today)
 
   live proposal: Proposal = match @from {
-    some(date) => :ready([:retire_job(id, date)], night.of(date))
+    some(date) => :ready([:retire_job(id, date)])
     none => :incomplete("Choose a date from 2000 to 2099.")
   }
 

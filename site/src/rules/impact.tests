@@ -4,7 +4,7 @@ import ./helpers {
   writing,
 }
 import ./job { Input, Job }
-import ./night { PlannedDate }
+import ./night { PlannedDate, Span }
 import ./schedule { Schedule, Shift }
 
 const intake_id = JobId(5)
@@ -17,8 +17,9 @@ fn two_regions() -> Catalog {
   ])
 }
 
-fn in_2027(catalog: Catalog, change: Change, date: Str) -> Impact {
-  preview(catalog, [change], catalog, Span.year_from(day("2027-01-01").year_month()), on(date))
+fn in_2027(catalog: Catalog, change: Change) -> Impact {
+  year = Span.year_from(day("2027-01-01").year_month())
+  preview(catalog, [change], catalog, Focus { coming: year, shown: year })
 }
 
 fn nights(warnings: [Warning]) -> List<Text> { warnings.map(it => "{night.date(it.night)}") }
@@ -26,22 +27,22 @@ fn nights(warnings: [Warning]) -> List<Text> { warnings.map(it => "{night.date(i
 test "a holiday shows the problems that it adds, and not those that were there" {
   var catalog = two_regions()
   catalog.apply(:add_holiday(london, day_off("2027-06-08")))
-  impact = in_2027(catalog, :add_holiday(london, day_off("2027-06-09")), "2027-06-09")
+  impact = in_2027(catalog, :add_holiday(london, day_off("2027-06-09")))
   expect nights(impact.introduced) == ["2027-06-09"] and impact.resolved == []
 
-  mended = in_2027(catalog, :add_holiday(munich, day_off("2027-06-08")), "2027-06-08")
+  mended = in_2027(catalog, :add_holiday(munich, day_off("2027-06-08")))
   expect mended.introduced == [] and nights(mended.resolved) == ["2027-06-08"]
 }
 
 test "a holiday outside the year that's shown is still checked" {
-  impact = in_2027(two_regions(), :add_holiday(london, day_off("2031-06-09")), "2031-06-09")
+  impact = in_2027(two_regions(), :add_holiday(london, day_off("2031-06-09")))
   expect nights(impact.introduced) == ["2031-06-09"]
   expect impact.checked.map(span => "{night.date(span.first)} {night.date(span.last)}")
     == ["2027-01-01 2027-12-31", "2031-05-01 2032-06-09"]
 }
 
 test "retiring a job on the year's last night shows the problems in the next year" {
-  impact = in_2027(two_regions(), :retire_job(intake_id, day("2027-12-31")), "2027-12-31")
+  impact = in_2027(two_regions(), :retire_job(intake_id, day("2027-12-31")))
   expect nights(impact.introduced[..2]) == ["2027-12-31", "2028-01-03"]
   expect impact.introduced.size == 1 + 260
 }
@@ -50,21 +51,20 @@ test "a problem whose details change isn't new" {
   var catalog = two_regions()
   catalog.apply(:add_holiday(london, day_off("2027-06-08")))
   later = Job { ..catalog.job(posting_id), starts: clock_time("02:00") }
-  impact = in_2027(catalog, :save_job(posting_id, later), "2027-06-08")
+  impact = in_2027(catalog, :save_job(posting_id, later))
   expect impact.introduced == [] and impact.resolved == []
 }
 
 test "the first and last dates that can be entered are previewed" {
   for date in ["2000-01-03", "2099-12-31"] {
-    expect nights(in_2027(two_regions(), :add_holiday(london, day_off(date)), date).introduced)
-      == [date]
+    expect nights(in_2027(two_regions(), :add_holiday(london, day_off(date))).introduced) == [date]
   }
 }
 
 test "a collision that gains a run is a new problem" {
   catalog =
     catalog_of([writing(claims, job_at("Intake", "every Saturday, Monday and Tuesday", "22:00"))])
-  impact = in_2027(catalog, :add_holiday(london, day_off("2027-06-07")), "2027-06-07")
+  impact = in_2027(catalog, :add_holiday(london, day_off("2027-06-07")))
   expect nights(impact.introduced) == ["2027-06-08"] and nights(impact.resolved) == ["2027-06-07"]
 
   shifting_back = catalog_of([
@@ -73,7 +73,7 @@ test "a collision that gains a run is a new problem" {
       job_at("Intake", "every Friday, Saturday and Monday", "22:00", shift: :previous),
     ),
   ])
-  worse = in_2027(shifting_back, :add_holiday(london, day_off("2027-06-07")), "2027-06-07")
+  worse = in_2027(shifting_back, :add_holiday(london, day_off("2027-06-07")))
   expect worse.introduced.map(it => (it.night, it.runs().size)) == [(on("2027-06-04"), 3)]
 }
 
@@ -84,9 +84,21 @@ test "a collision isn't new if its runs only end in another order" {
   ])
 
   later = Job { ..catalog.job(intake_id), starts: clock_time("22:00") }
-  impact = in_2027(catalog, :save_job(intake_id, later), "2027-06-07")
+  impact = in_2027(catalog, :save_job(intake_id, later))
   expect nights(Forecast(catalog, impact.checked[0]).warnings) == ["2027-06-07"]
   expect impact.introduced == [] and impact.resolved == []
+}
+
+test "reinstating a job that was retired before it began is checked from its first night" {
+  var catalog = two_regions()
+  catalog.apply(:add_holiday(london, day_off("2031-06-09")))
+  catalog.apply(:save_job(posting_id, Job {
+    ..catalog.job(posting_id),
+    first_night: day("2031-01-01"),
+  }))
+
+  catalog.apply(:retire_job(posting_id, day("2027-01-01")))
+  expect nights(in_2027(catalog, :reinstate_job(posting_id)).introduced) == ["2031-06-09"]
 }
 
 // Dates up to six years after the year that's shown begins.
@@ -134,21 +146,6 @@ fn Stop.change(self, writer: Job) -> Change {
   }
 }
 
-// The date that a dialog passes on.
-fn date_in(catalog: Catalog, change: Change) -> Night? {
-  match change {
-    :retire_job(_, from) => night.of(from)
-    :save_job(_, entry) => entry.first_night.map(night.of)
-    :reinstate_job(id) => catalog.job(id).retired_from.map(night.of)
-    else => none
-  }
-}
-
-fn previewed(catalog: Catalog, change: Change) -> Impact {
-  year = Span.year_from(day("2027-01-01").year_month())
-  preview(catalog, [change], catalog, year, date_in(catalog, change))
-}
-
 // The first night of the next twenty years on which a run newly lacks its input.
 fn first_harm(before: Catalog, after: Catalog) -> Night? {
   for year in 2027..2047 {
@@ -169,7 +166,7 @@ test "however a file's writer is stopped, the preview has the first run to go wi
 ) {
   set_time_limit(120s)
   catalog = pair.catalog()
-  impact = previewed(catalog, stop.change(catalog.job(intake_id)))
+  impact = in_2027(catalog, stop.change(catalog.job(intake_id)))
   if first_harm(catalog, impact.after) is some(date) {
     expect impact.introduced.any(it => it.night == date)
   }
@@ -191,7 +188,7 @@ test "a preview checks the first night on which a job is put into service, or ou
   if was.ends is some(days) { catalog.apply(:retire_job(posting_id, ahead(days))) }
 
   entry = catalog.job(posting_id)
-  impact = previewed(catalog, match (way % 3, next) {
+  impact = in_2027(catalog, match (way % 3, next) {
     (0, _) => :save_job(posting_id, Job { ..entry, first_night: next.map(ahead) })
     (1, some(days)) => :retire_job(posting_id, ahead(days))
     (1, none) => :reinstate_job(posting_id)

@@ -7,6 +7,7 @@ import ./helpers { catalog_of, claims, day, ledger, london, munich }
 import ./impact
 import ./job { AgeUnit, FileId, Input, Job, JobId, Need }
 import ./night { PlannedDate, Span, Weekday }
+import ./reach { Focus }
 import ./runs { Run }
 import ./schedule { Pattern, Schedule, Shift }
 import ./warning { Warning }
@@ -483,6 +484,11 @@ fn Finding.is_same_problem(self, other: Finding) -> Bool {
   }
 }
 
+// A preview also checks nights that the model doesn't play out.
+fn World.compared(self, warnings: [Warning]) -> List<Finding> {
+  warnings.filter(it => @span().has(it.night)).map(finding_of)
+}
+
 fn unmatched(these: [Finding], those: [Finding]) -> List<Finding> {
   these.filter(it => not those.any(other => it.is_same_problem(other)))
 }
@@ -496,7 +502,8 @@ test "a preview has the problems that the model finds only after a change, or on
   (next, changes) = world.after(step)
   (was, will_be) = (modeled(world), modeled(next))
 
-  effect = impact.preview(world.catalog(), changes, world.catalog(), world.span(), none)
-  expect lines(effect.introduced.map(finding_of)) == lines(unmatched(will_be, was))
-  expect lines(effect.resolved.map(finding_of)) == lines(unmatched(was, will_be))
+  focus = Focus { coming: world.span(), shown: world.span() }
+  effect = impact.preview(world.catalog(), changes, world.catalog(), focus)
+  expect lines(world.compared(effect.introduced)) == lines(unmatched(will_be, was))
+  expect lines(world.compared(effect.resolved)) == lines(unmatched(was, will_be))
 }

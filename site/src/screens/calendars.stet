@@ -151,7 +151,7 @@ view TaskDialog(chosen: Task, on.close) {
     />
     :delete(id, name) => <ChangeDialog
       title="Delete {name}"
-      proposal={:ready([:delete_calendar(id)], none)}
+      proposal={:ready([:delete_calendar(id)])}
       accept="Delete calendar"
       done="Deleted {name}."
       on.close={on.close()}
@@ -160,10 +160,7 @@ view TaskDialog(chosen: Task, on.close) {
     </ChangeDialog>
     :remove_holiday(id, holiday) => <ChangeDialog
       title="Remove {holiday.name}"
-      proposal={:ready(
-        [:remove_holiday(id, holiday)],
-        if holiday.rule is :once(date) { night.of(date) } else { none },
-      )}
+      proposal={:ready([:remove_holiday(id, holiday)])}
       accept="Remove holiday"
       done="Removed {holiday.name}."
       on.close={on.close()}

@@ -10,7 +10,6 @@ import ../parts/warning_table { WarningCount }
 import ../rules/job { Job, JobId }
 import ../rules/job_form { JobForm }
 import ../rules/listing { JobLine }
-import ../rules/night
 import ../rules/words
 import ../store
 
@@ -99,7 +98,7 @@ view TaskDialog(chosen: Task, on.close) {
     :retire(id, entry) => <RetireDialog id={id} entry={entry} on.close={on.close()}/>
     :reinstate(id, entry) => <ChangeDialog
       title="Reinstate {entry.name}"
-      proposal={:ready([:reinstate_job(id)], entry.retired_from.map(night.of))}
+      proposal={:ready([:reinstate_job(id)])}
       accept="Reinstate job"
       done="Reinstated {entry.name}."
       on.close={on.close()}
@@ -108,7 +107,7 @@ view TaskDialog(chosen: Task, on.close) {
     </ChangeDialog>
     :delete(id, entry) => <ChangeDialog
       title="Delete {entry.name}"
-      proposal={:ready([:delete_job(id)], none)}
+      proposal={:ready([:delete_job(id)])}
       accept="Delete job"
       done="Deleted {entry.name}."
       on.close={on.close()}

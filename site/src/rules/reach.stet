@@ -1,0 +1,171 @@
+// Which nights a preview has to check, to find the problems that a change would cause.
+import ./catalog { Catalog, Change }
+import ./job { Input, Job, JobId }
+import ./night { Night, PlannedDate, Span }
+import ./runs
+import ./workdays { Workdays }
+
+pub type Nights = Span where it.first <= it.last
+
+// `coming` is the twelve months that begin with this one, and `shown` may be another twelve. A
+// holiday that recurs doesn't hold the date that was `chosen` for it.
+pub data Focus { coming: Nights, shown: Nights, chosen: PlannedDate? = none }
+
+// The spans are in order, and don't overlap.
+pub fn of(changes: [Change], before: Catalog, focus: Focus) -> List<Nights> {
+  claim are_apart(result)
+  claim every other: Night {
+    if focus.coming.has(other)
+        or focus.shown.has(other)
+        or (focus.chosen is some(date) and is_around(other, date))
+        or any change in changes {
+          any date in dates_of(change, before) { is_around(other, date) }
+        } {
+      covers(result, other)
+    }
+  }
+
+  var wanted: List<Nights> = [focus.coming, focus.shown]
+  if focus.chosen is some(date) { wanted.push(around(date)) }
+  for change in changes {
+    wanted += dates_of(change, before).map(around)
+    wanted += until_missed(change, before, focus.coming.first)
+  }
+
+  joined(wanted)
+}
+
+pub spec fn covers(spans: [Nights], date: Night) -> Bool {
+  any span in spans { span.has(date) }
+}
+
+pub spec fn are_apart(spans: [Nights]) -> Bool {
+  every later in 0..spans.size {
+    every earlier in 0..later { spans[earlier].last < spans[later].first }
+  }
+}
+
+// The dates from which a change takes effect. One that moves a date has both the old and the new.
+fn dates_of(change: Change, before: Catalog) -> List<PlannedDate> {
+  dates: List<PlannedDate?> = match change {
+    :save_job(none, entry) => [entry.first_night]
+    :save_job(some(id), entry) => [entry.first_night, before.jobs.get(id)?.first_night]
+    :retire_job(id, from) if before.jobs.get(id) is some(entry) =>
+      [first_night_off(entry, from), entry.retired_from.map(date => first_night_off(entry, date))]
+    :reinstate_job(id) if before.jobs.get(id) is some(entry) =>
+      [entry.retired_from.map(date => first_night_off(entry, date))]
+    :delete_job(id) => [before.jobs.get(id)?.first_night]
+    :add_holiday(_, holiday) | :remove_holiday(_, holiday) if holiday.rule is :once(date) => [date]
+    else => []
+  }
+
+  dates.filter_map(date => date)
+}
+
+// A job may be retired before it has begun.
+fn first_night_off(entry: Job, retired_from: PlannedDate) -> PlannedDate {
+  if entry.first_night is some(first) and retired_from < first { first } else { retired_from }
+}
+
+spec fn month_of(date: Night) -> Int { night.month_number(night.date(date).year_month()) }
+
+// Whether a night is between the start of the month before a date and a year after it.
+pub spec fn is_around(other: Night, date: PlannedDate) -> Bool {
+  night.has_date(other)
+    and month_of(other) >= month_of(night.of(date)) - 1
+    and other <= night.of(date) + 366
+}
+
+// A holiday renumbers its whole month's working days, and can shift a run into the month before.
+fn around(date: PlannedDate) -> Nights {
+  claim every other: Night { result.has(other) == is_around(other, date) }
+
+  month_start = Span.of_month(date.year_month()).first
+  Span {
+    first: Span.of_month(night.date(month_start - 1).year_month()).first,
+    last: night.of(date) + 366,
+  }
+}
+
+// A job's files may not be missed for more than a year after it stops writing them, if a reader
+// runs seldom, takes old files or hasn't begun.
+fn until_missed(change: Change, before: Catalog, soonest: Night) -> List<Nights> {
+  match change {
+    :retire_job(id, from) if before.jobs.get(id) is some(writer) =>
+      for_readers(writer, before, night.of(from))
+    :save_job(some(id), _) | :delete_job(id) if before.jobs.get(id) is some(writer) =>
+      for_readers(writer, before, not_before_first_night(writer, soonest))
+    else => []
+  }
+}
+
+// A span for each reader of each of the writer's files, up to its first run with a file too old.
+fn for_readers(writer: Job, before: Catalog, stop: Night) -> List<Nights> {
+  days = Map.of(before.calendars.keys(), id => (id, Workdays(before.calendar(id))))
+  var spans = List<Nights>()
+  for id, reader in before.jobs {
+    for file, input in reader.reads {
+      if not writer.writes.has(file) { continue }
+      too_old = not_before_first_night(reader, expiry(input, days[reader.calendar], stop))
+      spans.push(Span {
+        first: not_before_first_night(reader, stop),
+        last: next_run(id, reader, days[reader.calendar], too_old) else too_old,
+      })
+    }
+  }
+
+  spans
+}
+
+fn not_before_first_night(entry: Job, date: Night) -> Night {
+  if entry.first_night is some(first) { max(date, night.of(first)) } else { date }
+}
+
+// The night from which any file that was written before `stop` is too old.
+fn expiry(input: Input, days: Workdays, stop: Night) -> Night {
+  claim result >= stop
+
+  var age = 0
+  for date in stop..=night.plannable.last {
+    if input.unit == :nights or days.is_working(date) { age += 1 }
+    if age > input.max_age { return date }
+  }
+
+  max(stop, night.plannable.last)
+}
+
+fn next_run(id: JobId, entry: Job, days: Workdays, from: Night) -> Night? {
+  claim if result is some(date) { date >= from }
+
+  until = entry.retired_from.map(night.of) else night.plannable.last + 1
+  for first in from..until by 366 {
+    if runs.expand(id, entry, days, Span { first, last: first + 365 }).first() is some(run) {
+      return run.night
+    }
+  }
+
+  none
+}
+
+fn joined(spans: [Nights]) -> List<Nights> {
+  claim are_apart(result)
+  claim every date: Night { covers(result, date) == covers(spans, date) }
+
+  in_order = spans.sorted_by(span => span.first)
+  var merged = List<Nights>()
+  for at, span in in_order {
+    invariant are_apart(merged)
+    invariant every date: Night { covers(merged, date) == covers(in_order[..at], date) }
+    invariant if merged.last() is some(latest) {
+      every later in at..in_order.size { latest.first <= in_order[later].first }
+    }
+
+    if merged.last() is some(latest) and span.first <= latest.last + 1 {
+      merged[merged.size - 1] = Span { first: latest.first, last: max(latest.last, span.last) }
+    } else {
+      merged.push(span)
+    }
+  }
+
+  merged
+}
