@@ -77,6 +77,31 @@ test "a collision that gains a run is a new problem" {
   expect worse.introduced.map(it => (it.night, it.runs().size)) == [(on("2027-06-04"), 3)]
 }
 
+fn three_collide() -> Catalog {
+  catalog_of(
+    ["5th", "6th", "7th"].map(due => writing(claims, job_at(due, "{due} of June", "20:00")))
+  )
+}
+
+test "retiring one of three colliding jobs causes no problem, and clears none" {
+  impact = in_2027(three_collide(), :retire_job(intake_id, day("2027-01-01")))
+  expect nights(Forecast(impact.after, impact.checked[0]).warnings) == ["2027-06-07"]
+  expect impact.introduced == [] and impact.resolved == []
+}
+
+test "a collision that gets worse isn't cleared" {
+  fourth = writing(claims, job_at("Intake", "first Monday of June", "21:00"))
+  impact = in_2027(three_collide(), :save_job(none, fourth))
+  expect nights(impact.introduced) == ["2027-06-07"] and impact.resolved == []
+}
+
+test "a stale file isn't cleared by going missing" {
+  var catalog = two_regions()
+  catalog.apply(:add_holiday(london, day_off("2027-06-08")))
+  impact = in_2027(catalog, :delete_job(intake_id))
+  expect nights(impact.introduced).has("2027-06-08") and impact.resolved == []
+}
+
 test "a collision isn't new if its runs only end in another order" {
   catalog = catalog_of([
     writing(claims, job_at("Intake", "5th of June", "20:00")),
