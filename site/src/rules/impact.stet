@@ -4,6 +4,7 @@ import ./forecast { Forecast }
 import ./job { FileId, JobId }
 import ./night { Night }
 import ./reach { Focus, Nights }
+import ./runs { Run }
 import ./warning { Kind, Warning }
 
 // `introduced` is about the catalog `after` the change, and `resolved` about the one before it.
@@ -48,10 +49,44 @@ pub fn preview(before: Catalog, changes: [Change], seen: Catalog, focus: Focus) 
     }
   }
 
+  // Nothing is called cleared while one of its runs is still in that trouble.
+  claim if succeeds {
+    every it in result.resolved {
+      every other in warnings_in(result.after, result.checked) { not goes_on_as(it, other) }
+    }
+  }
+
+  // A change isn't blamed for a collision among runs that collided already.
+  claim if succeeds {
+    every it in result.introduced {
+      every other in warnings_in(before, result.checked) { not is_collision_within(it, other) }
+    }
+  }
+
   after = before.after(changes, seen)
   checked = reach.of(changes, before, focus)
   (was, will_be) = (warnings_in(before, checked), warnings_in(after, checked))
   Impact { after, checked, introduced: only_in(will_be, was), resolved: only_in(was, will_be) }
+}
+
+// A run is still the same one if only its times change.
+spec fn is_among(run: Run, runs: [Run]) -> Bool {
+  any other in runs { other.job == run.job and other.due == run.due }
+}
+
+// Whether a run that lacked a good file still does, or one that collided still does.
+spec fn goes_on_as(it: Warning, later: Warning) -> Bool {
+  if it.night != later.night or it.file != later.file { return false }
+  match (it.trouble, later.trouble) {
+    (:missing(run) | :stale(run, _), :missing(other) | :stale(other, _)) => is_among(run, [other])
+    (:collision(these), :collision(those)) => any run in these { is_among(run, those) }
+    else => false
+  }
+}
+
+spec fn is_collision_within(it: Warning, other: Warning) -> Bool {
+  (:collision(these), :collision(those)) = (it.trouble, other.trouble) else return false
+  it.night == other.night and it.file == other.file and every run in these { is_among(run, those) }
 }
 
 fn warnings_in(catalog: Catalog, spans: [Nights]) -> List<Warning> {

@@ -50,10 +50,13 @@ fn dates_of(change: Change, before: Catalog) -> List<PlannedDate> {
   dates: List<PlannedDate?> = match change {
     :save_job(none, entry) => [entry.first_night]
     :save_job(some(id), entry) => [entry.first_night, before.jobs.get(id)?.first_night]
-    :retire_job(id, from) if before.jobs.get(id) is some(entry) =>
-      [first_night_off(entry, from), entry.retired_from.map(date => first_night_off(entry, date))]
-    :reinstate_job(id) if before.jobs.get(id) is some(entry) =>
-      [entry.retired_from.map(date => first_night_off(entry, date))]
+    :retire_job(id, from) if before.jobs.get(id) is some(entry) => [
+      first_night_off(entry, from),
+      entry.retired_from.map(date => first_night_off(entry, date)),
+    ]
+    :reinstate_job(id) if before.jobs.get(id) is some(entry) => [
+      entry.retired_from.map(date => first_night_off(entry, date)),
+    ]
     :delete_job(id) => [before.jobs.get(id)?.first_night]
     :add_holiday(_, holiday) | :remove_holiday(_, holiday) if holiday.rule is :once(date) => [date]
     else => []
