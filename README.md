@@ -89,7 +89,10 @@ month"), and "every second Tuesday", which may mean once a fortnight.
   change with a date, it also checks from the month before that date until a year (366 days) after
   it, and for a date that's moved, around the old one too. If a job is retired, deleted or edited,
   it checks on until each reader of its files has run with one that would be too old.
-- A problem isn't new if only its details change, such as the file's age or a run's time.
+- A problem isn't new if only its details change, such as the file's age or a run's time. A
+  collision is new only if one of its runs didn't collide over that file before, and is cleared only
+  if none of them still does. A stale file that goes missing is a new problem and doesn't clear the
+  old one, and likewise the reverse.
 - Dates are from 2000 to 2099, and a job with no first night counts as running since 1999. A run
   takes up to 12 hours, and an age limit is up to 366. Until 06:00, "tonight" is yesterday's date.
 

@@ -22,17 +22,17 @@ pub fn preview(before: Catalog, changes: [Change], seen: Catalog, focus: Focus) 
 
   claim if succeeds { result.checked == reach.of(changes, before, focus) }
 
-  // It lists just the warnings that one forecast has and the other lacks.
+  // It lists just the warnings that have a new fault, and those whose faults have all gone.
   claim if succeeds {
-    is_difference(
+    are_introduced(
       result.introduced,
-      warnings_in(result.after, result.checked),
       warnings_in(before, result.checked),
+      warnings_in(result.after, result.checked),
     )
   }
 
   claim if succeeds {
-    is_difference(
+    are_resolved(
       result.resolved,
       warnings_in(before, result.checked),
       warnings_in(result.after, result.checked),
@@ -66,7 +66,14 @@ pub fn preview(before: Catalog, changes: [Change], seen: Catalog, focus: Focus) 
   after = before.after(changes, seen)
   checked = reach.of(changes, before, focus)
   (was, will_be) = (warnings_in(before, checked), warnings_in(after, checked))
-  Impact { after, checked, introduced: only_in(will_be, was), resolved: only_in(was, will_be) }
+  prove every it: Warning {
+    every other: Warning { is_told_by_faults(it, other) }
+  } by {
+    faults_tell(it, other)
+  }
+
+  prove every it in will_be { faults_in(it).has(faults_in(it)[0]) }
+  Impact { after, checked, introduced: introduced(was, will_be), resolved: resolved(was, will_be) }
 }
 
 // A run is still the same one if only its times change.
@@ -98,43 +105,91 @@ fn warnings_in(catalog: Catalog, spans: [Nights]) -> List<Warning> {
     any span in spans { Forecast(catalog, span).warnings.has(it) }
   }
 
+  claim every it in result { not it.runs().is_empty() }
+
   spans.flat_map(span => Forecast(catalog, span).warnings)
 }
 
-// A problem is still the same one if only its details change, such as a file's age or a run's time.
-// A collision has no `job`, since the one that its warning names depends on the runs' times.
-data Problem { night: Night, file: FileId, job: JobId?, kind: Kind, runs: List<(JobId, Night)> }
+// One run's part in a warning, without details such as a file's age or the run's time. A `run` is
+// its job and its due date. For a lost delivery it's the one that made it, which was `owed` to a
+// job.
+data Fault { night: Night, file: FileId, kind: Kind, run: (JobId, Night)?, owed: JobId? = none }
 
-fn problem_in(it: Warning) -> Problem {
-  runs = match it.trouble {
-    :missing(run) | :stale(run, _) => [(run.job, run.due)]
-    :overwritten(_) => if it.last_write is some(lost) { [(lost.job, lost.due)] } else { [] }
-    :collision(together) => together.map(run => (run.job, run.due)).sorted()
+fn faults_in(it: Warning) -> List<Fault> {
+  claim every fault in result {
+    (fault.night, fault.file, fault.kind) == (it.night, it.file, it.kind())
   }
 
-  job: JobId? = if it.trouble is :collision(_) { none } else { it.job }
-  Problem { night: it.night, file: it.file, job, kind: it.kind(), runs }
+  fault = Fault { night: it.night, file: it.file, kind: it.kind(), run: none }
+  match it.trouble {
+    :missing(run) | :stale(run, _) => [Fault { ..fault, run: (run.job, run.due) }]
+    :overwritten(_) => [
+      Fault { ..fault, run: it.last_write.map(lost => (lost.job, lost.due)), owed: it.job },
+    ]
+    :collision(together) => together.map(run => Fault { ..fault, run: (run.job, run.due) })
+  }
 }
 
-// Whether `listed` has just those of `these` that aren't the same problem as one of `those`.
-spec fn is_difference(listed: [Warning], these: [Warning], those: [Warning]) -> Bool {
-  (every it in these {
-    listed.has(it) or any other in those { problem_in(other) == problem_in(it) }
+// A run lacks its input whether the file is stale or missing.
+fn loose_faults_in(it: Warning) -> List<Fault> {
+  faults_in(
+    if it.trouble is :stale(run, _) { Warning { ..it, trouble: :missing(run) } } else { it }
+  )
+}
+
+// Comparing faults is enough to notice that a problem goes on, or that a collision has shrunk.
+spec fn is_told_by_faults(it: Warning, other: Warning) -> Bool {
+  (if goes_on_as(it, other) {
+    any fault in loose_faults_in(it) { loose_faults_in(other).has(fault) }
   })
-    and every it in listed {
-      these.has(it) and every other in those { problem_in(other) != problem_in(it) }
+    and if is_collision_within(it, other) {
+      every fault in faults_in(it) { faults_in(other).has(fault) }
     }
 }
 
-fn only_in(these: [Warning], those: [Warning]) -> List<Warning> {
-  claim every it in these {
-    result.has(it) or any other in those { problem_in(other) == problem_in(it) }
-  }
+proof fn faults_tell(it: Warning, other: Warning) {
+  claim is_told_by_faults(it, other)
 
-  claim every it in result {
-    these.has(it) and every other in those { problem_in(other) != problem_in(it) }
+  if (it.trouble, other.trouble) is (:collision(these), :collision(those)) {
+    prove loose_faults_in(it) == faults_in(it) and loose_faults_in(other) == faults_in(other)
+    prove every i, run in these {
+      if it.night == other.night and it.file == other.file and is_among(run, those) {
+        faults_in(other).has(faults_in(it)[i])
+      }
+    }
+  } else if goes_on_as(it, other) {
+    prove loose_faults_in(it)[0] == loose_faults_in(other)[0]
   }
+}
 
-  known = Set.of(those.map(problem_in))
-  these.filter(it => not known.has(problem_in(it)))
+spec fn are_introduced(listed: [Warning], was: [Warning], will_be: [Warning]) -> Bool {
+  every it: Warning {
+    listed.has(it)
+      == (will_be.has(it) and any fault in faults_in(it) {
+        every other in was { not faults_in(other).has(fault) }
+      })
+  }
+}
+
+fn introduced(was: [Warning], will_be: [Warning]) -> List<Warning> {
+  claim are_introduced(result, was, will_be)
+
+  known = Set.of(was.flat_map(faults_in))
+  will_be.filter(it => faults_in(it).any(fault => not known.has(fault)))
+}
+
+spec fn are_resolved(listed: [Warning], was: [Warning], will_be: [Warning]) -> Bool {
+  every it: Warning {
+    listed.has(it)
+      == (was.has(it) and every fault in loose_faults_in(it) {
+        every other in will_be { not loose_faults_in(other).has(fault) }
+      })
+  }
+}
+
+fn resolved(was: [Warning], will_be: [Warning]) -> List<Warning> {
+  claim are_resolved(result, was, will_be)
+
+  left = Set.of(will_be.flat_map(loose_faults_in))
+  was.filter(it => not loose_faults_in(it).any(fault => left.has(fault)))
 }

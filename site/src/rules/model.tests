@@ -472,25 +472,34 @@ fn World.after(self, step: Step) -> (World, List<Change>) {
   }
 }
 
-// Times and ages don't count, and nor does which of a collision's jobs it's put down to.
-fn Finding.is_same_problem(self, other: Finding) -> Bool {
-  if (@night, @kind, @file) != (other.night, other.kind, other.file) { return false }
-  match @kind {
-    "overwritten" => @job == other.job
-      and @last_write.map(play => (play.job, play.due))
-        == other.last_write.map(play => (play.job, play.due))
-    else => Set.of(@about.map(play => (play.job, play.due)))
-      == Set.of(other.about.map(play => (play.job, play.due)))
+// Whether both are about this run, or this delivery, on one night. Times and ages don't count.
+fn Finding.shares(self, play: Play, other: Finding) -> Bool {
+  if (@night, @file) != (other.night, other.file) { return false }
+  if @kind == "overwritten" {
+    return @job == other.job
+      and @last_write.map(lost => (lost.job, lost.due))
+        == other.last_write.map(lost => (lost.job, lost.due))
   }
+
+  other.about.any(it => (it.job, it.due) == (play.job, play.due))
+}
+
+fn Finding.is_new(self, was: [Finding]) -> Bool {
+  @about.any(play => not was.any(other => other.kind == @kind and @shares(play, other)))
+}
+
+fn Finding.is_cleared(self, will_be: [Finding]) -> Bool {
+  bad_input = ["missing", "stale"]
+  alike = will_be.filter(
+    other => other.kind == @kind or (bad_input.has(other.kind) and bad_input.has(@kind))
+  )
+
+  not @about.any(play => alike.any(other => @shares(play, other)))
 }
 
 // A preview also checks nights that the model doesn't play out.
 fn World.compared(self, warnings: [Warning]) -> List<Finding> {
   warnings.filter(it => @span().has(it.night)).map(finding_of)
-}
-
-fn unmatched(these: [Finding], those: [Finding]) -> List<Finding> {
-  these.filter(it => not those.any(other => it.is_same_problem(other)))
 }
 
 test "a preview has the problems that the model finds only after a change, or only before it" (
@@ -504,6 +513,6 @@ test "a preview has the problems that the model finds only after a change, or on
 
   focus = Focus { coming: world.span(), shown: world.span() }
   effect = impact.preview(world.catalog(), changes, world.catalog(), focus)
-  expect lines(world.compared(effect.introduced)) == lines(unmatched(will_be, was))
-  expect lines(world.compared(effect.resolved)) == lines(unmatched(was, will_be))
+  expect lines(world.compared(effect.introduced)) == lines(will_be.filter(it => it.is_new(was)))
+  expect lines(world.compared(effect.resolved)) == lines(was.filter(it => it.is_cleared(will_be)))
 }
