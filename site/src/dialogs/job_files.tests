@@ -26,3 +26,26 @@ test "Enter takes the name that was typed, and the arrows pick a longer one" {
   tab.press("enter")
   expect inputs(tab) == ["rates.csv", "fx_rates.csv"]
 }
+
+test "a new file can't be chosen twice, with two limits of which one would be dropped" {
+  tab = edit_claims_intake()
+  enter(tab, "Reads", "Feed.dat")
+  tab.type("Age limit for Feed.dat", "5")
+  enter(tab, "Reads", "feed.dat")
+  expect inputs(tab) == ["Feed.dat"] and tab.value("Age limit for Feed.dat") == "5"
+}
+
+test "whatever names are entered, the job reads just those files, once each" (picks: [u8; 4]) {
+  set_time_limit(120s)
+  typed = [
+    "rates.csv", "RATES.csv", "fx_rates.csv", "FX_Rates.csv", "claims", "claims_daily.dat", "s",
+  ]
+  tab = edit_claims_intake()
+  var wanted = Set<Text>()
+  for pick in picks {
+    name = typed[Int(pick) % typed.size]
+    enter(tab, "Reads", name)
+    wanted.add(name.lower_ascii())
+    expect inputs(tab).map(file => file.lower_ascii()) == wanted.keys()
+  }
+}
