@@ -17,7 +17,8 @@ A first visit shows a sample insurer with offices in England, Scotland and Bavar
   a night to see its timeline, and the runs that led up to each warning.
 - **Runs** charts a month of every job, with what was shifted or skipped.
 - **Jobs**, **Files** and **Calendars** hold the catalog. A schedule is typed in words, such as
-  "third working day", "last Friday" or "Mon-Fri", and its next dates show as it's typed.
+  "third working day", "last Friday" or "Mon-Fri", and its next dates show as it's typed. Under
+  Reads and Writes, Enter takes a file's name as it's typed, and the arrows pick a longer one.
 - Adding a holiday, retiring a job, or any other change to a job or a calendar first **previews** the
   problems that it would cause or clear. The last 100 changes can be undone, until the page is
   reloaded or another tab makes one.

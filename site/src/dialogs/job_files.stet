@@ -1,8 +1,10 @@
 // The fields for the files that a job reads and writes.
 import text_search
+import unicode
 import widgets/combobox { Option }
 import ../rules/job { AgeUnit, Need }
 import ../rules/job_form { InputForm, JobForm }
+import ../rules/names
 import ../rules/words
 import ../store
 
@@ -26,9 +28,7 @@ pub view FileFields(edit draft: JobForm) {
 view FilePicker(id: HtmlName, label: Str, chosen: List<Text>, on.change: List<Text>) {
   var search = ""
 
-  live matches = store.catalog.files.values()
-    .map(file => file.name)
-    .filter(name => text_search.contains(name, @search))
+  live matches = offered(@search, chosen)
 
   <div class="field">
     <label for={id}>{label}</label>
@@ -39,19 +39,37 @@ view FilePicker(id: HtmlName, label: Str, chosen: List<Text>, on.change: List<Te
       chosen={chosen.map(as_option)}
       options={@matches.map(as_option)}
       on.search={@search = value}
-      on.change={on.change(Set.of(value.map(option => spelled(option.value))).keys())}
+      on.change={on.change(once_each(value.map(option => spelled(option.value))))}
     >
-      view chip(option) {
-        <span class="file-name">{option.label}</span>
-        if store.catalog.file_named(option.label) is none { <small>" (new)"</small> }
-      }
+      view row(option) { <FileName name={option.label}/> }
+      view chip(option) { <FileName name={option.label}/> }
     </combobox.MultiSelect>
   </div>
 }
 
+view FileName(name: Str) {
+  <span class="file-name">{name}</span>
+  if store.catalog.file_named(name) is none { <small>" (new)"</small> }
+}
+
+// Enter picks the first of these, so that has to be the name that was typed, and not a longer one.
+// The list leaves out what's chosen already, so then it has to be empty.
+fn offered(search: Str, chosen: [Text]) -> List<Text> {
+  known = store.catalog.files.values().map(file => "{file.name}")
+  typed = unicode.trim(search)
+  if typed.is_empty() { return known }
+  if chosen.any(name => names.is_same(name, typed)) { return [] }
+  once_each([spelled(typed)] + known.filter(name => text_search.contains(name, typed)))
+}
+
+fn once_each(files: [Text]) -> List<Text> {
+  var seen = Set<Text>()
+  files.filter(name => seen.add(unicode.name_key(name)))
+}
+
 fn as_option(name: Text) -> Option { Option { value: name, label: name } }
 
-// A known file is spelled as the catalog has it, so that it can't be chosen twice.
+// A known file is spelled as the catalog has it.
 fn spelled(name: Text) -> Text {
   if store.catalog.file_named(name) is some(id) { store.catalog.file(id).name } else { name }
 }

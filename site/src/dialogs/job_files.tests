@@ -35,17 +35,19 @@ test "a new file can't be chosen twice, with two limits of which one would be dr
   expect inputs(tab) == ["Feed.dat"] and tab.value("Age limit for Feed.dat") == "5"
 }
 
-test "whatever names are entered, the job reads just those files, once each" (picks: [u8; 4]) {
+test "whichever two names are entered, the job reads just those files, once each" {
   set_time_limit(120s)
   typed = [
     "rates.csv", "RATES.csv", "fx_rates.csv", "FX_Rates.csv", "claims", "claims_daily.dat", "s",
   ]
-  tab = edit_claims_intake()
-  var wanted = Set<Text>()
-  for pick in picks {
-    name = typed[Int(pick) % typed.size]
-    enter(tab, "Reads", name)
-    wanted.add(name.lower_ascii())
-    expect inputs(tab).map(file => file.lower_ascii()) == wanted.keys()
+  tab = open_tab("/jobs")
+  for first in typed {
+    for second in typed {
+      tab.click("Add a job")
+      for name in [first, second] { enter(tab, "Reads", name) }
+      expect inputs(tab).map(file => file.lower_ascii())
+        == Set.of([first, second].map(name => name.lower_ascii())).keys()
+      tab.click("Cancel")
+    }
   }
 }
