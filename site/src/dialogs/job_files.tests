@@ -63,3 +63,15 @@ test "a name that's still being typed isn't saved without a preview" {
     expect verdict(tab) == problems and not tab.is_disabled("Save job")
   }
 }
+
+test "a click on the disabled button adds that file and shows its preview, but doesn't save" {
+  tab = edit_claims_intake()
+  tab.type("Reads", "feed.dat")
+
+  // A test can't aim at a control that's disabled.
+  (button, footer) = (tab.bounding_box("Save job"), tab.bounding_box(css("dialog footer")))
+  tab.point_at(css("dialog footer"), button.x - footer.x + 10.0, button.y - footer.y + 10.0)
+  tab.pointer_down()
+  tab.pointer_up()
+  expect verdict(tab) == "254 new problems" and tab.stored(:local, "catalog") is none
+}
