@@ -19,6 +19,7 @@ A first visit shows a sample insurer with offices in England, Scotland and Bavar
 - **Jobs**, **Files** and **Calendars** hold the catalog. A schedule is typed in words, such as
   "third working day", "last Friday" or "Mon-Fri", and its next dates show as it's typed. Under
   Reads and Writes, Enter takes a file's name as it's typed, and the arrows pick a longer one.
+  The job can't be saved while a name is half entered, since the preview wouldn't have it.
 - Adding a holiday, retiring a job, or any other change to a job or a calendar first **previews** the
   problems that it would cause or clear. The last 100 changes can be undone, until the page is
   reloaded or another tab makes one.

@@ -25,3 +25,6 @@ footer { grid-column: 1 / -1; justify-content: end; margin: 0; padding: 0.75rem 
   .gist { display: block; flex: 1 0 100%; margin: 0; font-weight: 600; text-align: center }
   footer { flex-wrap: wrap; position: sticky; bottom: 0; background: var(--popover) }
 }
+
+/* A press here leaves a field, which may enable the button, and then the release would click it. */
+button:disabled { pointer-events: none }

@@ -9,8 +9,10 @@ import ./job_timing { TimingFields }
 // With no `id`, the job is new.
 pub view JobEditor(id: JobId?, initial: JobForm, on.close) {
   var draft = copy initial
+  var typed_file = ""
 
-  live proposal = propose(id, initial, @draft)
+  // Leaving its field would add this file, too late for the preview if that's by a click on Save.
+  live proposal = if @typed_file.is_blank() { propose(id, initial, @draft) } else { :incomplete("Press Enter to add {@typed_file.trim()}.") }
 
   <ChangeDialog
     title={if id is none { "Add a job" } else { "Edit {initial.name}" }}
@@ -22,7 +24,7 @@ pub view JobEditor(id: JobId?, initial: JobForm, on.close) {
   >
     <label>"Name" <input autofocus autocomplete="off" value={edit @draft.name}/></label>
     <TimingFields draft={edit @draft}/>
-    <FileFields draft={edit @draft}/>
+    <FileFields draft={edit @draft} typed={edit @typed_file}/>
   </ChangeDialog>
 }
 

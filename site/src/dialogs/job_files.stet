@@ -8,10 +8,12 @@ import ../rules/names
 import ../rules/words
 import ../store
 
-pub view FileFields(edit draft: JobForm) {
+// `typed` is what's in the field that has the focus, and hasn't been entered yet.
+pub view FileFields(edit draft: JobForm, edit typed: Text) {
   <FilePicker
     id="reads"
     label="Reads"
+    search={edit @typed}
     chosen={@draft.reads.map(input => input.file)}
     on.change={@draft.choose_inputs(value)}
   />
@@ -21,13 +23,23 @@ pub view FileFields(edit draft: JobForm) {
       "A job that needs each delivery is also warned if it would miss one, or get one twice."
     </small>
   }
-  <FilePicker id="writes" label="Writes" chosen={@draft.writes} on.change={@draft.writes = value}/>
+  <FilePicker
+    id="writes"
+    label="Writes"
+    search={edit @typed}
+    chosen={@draft.writes}
+    on.change={@draft.writes = value}
+  />
 }
 
 // A name that isn't in the catalog is added to it when the job is saved.
-view FilePicker(id: HtmlName, label: Str, chosen: List<Text>, on.change: List<Text>) {
-  var search = ""
-
+view FilePicker(
+  id: HtmlName,
+  label: Str,
+  edit search: Text,
+  chosen: List<Text>,
+  on.change: List<Text>,
+) {
   live matches = offered(@search, chosen)
 
   <div class="field">

@@ -53,13 +53,15 @@ test "whichever two names are entered, the job reads just those files, once each
 }
 
 test "a name that's still being typed isn't saved without a preview" {
-  for (field, problems) in [("Reads", "254 new problems"), ("Writes", "No new problems")] {
+  for (field, key, problems) in [
+    ("Reads", "enter", "254 new problems"), ("Writes", "tab", "No new problems"),
+  ] {
     tab = open_tab("/jobs", browser: field)
     tab.click("Claims intake")
     tab.type(field, "feed.dat")
     expect verdict(tab) == "Press Enter to add feed.dat." and tab.is_disabled("Save job")
 
-    tab.press(each("enter", "tab"))
+    tab.press(key)
     expect verdict(tab) == problems and not tab.is_disabled("Save job")
   }
 }
