@@ -12,7 +12,11 @@ pub view JobEditor(id: JobId?, initial: JobForm, on.close) {
   var typed_file = ""
 
   // Leaving its field would add this file, too late for the preview if that's by a click on Save.
-  live proposal = if @typed_file.is_blank() { propose(id, initial, @draft) } else { :incomplete("Press Enter to add {@typed_file.trim()}.") }
+  live proposal = if @typed_file.is_blank() {
+    propose(id, initial, @draft)
+  } else {
+    :incomplete("Press Enter to add {@typed_file.trim()}.")
+  }
 
   <ChangeDialog
     title={if id is none { "Add a job" } else { "Edit {initial.name}" }}

@@ -243,3 +243,11 @@ test "an untouched form saves nothing, whichever part of its job has changed mea
     expect json.decode<Catalog>(tab.stored(:local, "catalog") else "").job(id) == version
   }
 }
+
+test "a retired job's form doesn't list runs that it won't have" {
+  tab = open_tab("/jobs")
+  choose(tab, "Claims intake", "Retire…")
+  tab.click("Retire job")
+  tab.click("Claims intake")
+  expect upcoming(tab) == "It has no more runs before it's retired, from Mon 1 Mar 2027."
+}
