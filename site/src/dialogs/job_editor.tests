@@ -1,10 +1,13 @@
 import json
 import test_tabs { BrowserTab, css, open_tab, role }
 import ../rules/catalog { Catalog }
-import ../rules/helpers { clock_time, day }
+import ../rules/forecast { Forecast }
+import ../rules/helpers { clock_time, day, on }
 import ../rules/job { Job }
+import ../rules/night { Span }
 import ../rules/sample
 import ../rules/schedule { Schedule }
+import ../rules/words
 import ../screens/steps { choose, sample_totals, totals, verdict }
 
 with test_tabs
@@ -250,4 +253,23 @@ test "a retired job's form doesn't list runs that it won't have" {
   tab.click("Retire job")
   tab.click("Claims intake")
   expect upcoming(tab) == "It has no more runs before it's retired, from Mon 1 Mar 2027."
+}
+
+test "the next dates of any job are the nights that the forecast gives it" {
+  set_time_limit(120s)
+  tab = open_tab("/jobs")
+  for from in ["2027-03-03", "2027-05-01"] {
+    var insurer = sample.insurer()
+    for id in insurer.jobs.keys() { insurer.apply(:retire_job(id, day(from))) }
+    tab.store(:local, "catalog", json.encode(insurer))
+
+    outlook = Forecast(insurer, Span { first: on("2027-03-01"), last: on(from) + 31 })
+    for id, entry in insurer.jobs {
+      dates = outlook.runs_of(id).map(run => words.day_and_year(run.night))
+      tab.click(entry.name)
+      shown = upcoming(tab).strip_prefix("Next: ").map(text => "{text}") else ""
+      expect shown == dates[..min(4, dates.size)].join(" · ")
+      tab.click("Cancel")
+    }
+  }
 }
