@@ -11,6 +11,12 @@ pub view JobEditor(id: JobId?, initial: JobForm, on.close) {
   var draft = copy initial
   var typed_file = ""
 
+  live retired_from = if id is some(known) {
+    store.catalog.jobs.get(known)?.retired_from
+  } else {
+    none
+  }
+
   // Leaving its field would add this file, too late for the preview if that's by a click on Save.
   live proposal = if @typed_file.is_blank() {
     propose(id, initial, @draft)
@@ -27,7 +33,7 @@ pub view JobEditor(id: JobId?, initial: JobForm, on.close) {
     on.close={on.close()}
   >
     <label>"Name" <input autofocus autocomplete="off" value={edit @draft.name}/></label>
-    <TimingFields draft={edit @draft}/>
+    <TimingFields draft={edit @draft} retired_from={@retired_from}/>
     <FileFields draft={edit @draft} typed={edit @typed_file}/>
   </ChangeDialog>
 }

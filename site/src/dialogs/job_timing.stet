@@ -1,9 +1,9 @@
 // The fields that say when a job runs.
 import text_search
 import widgets/combobox
-import ../rules/job { JobId }
+import ../rules/job { Job, JobId }
 import ../rules/job_form { JobForm }
-import ../rules/night { Span }
+import ../rules/night { PlannedDate, Span }
 import ../rules/phrase
 import ../rules/runs
 import ../rules/schedule { Shift }
@@ -12,7 +12,7 @@ import ../store
 
 const dates_shown = 4
 
-pub view TimingFields(edit draft: JobForm) {
+pub view TimingFields(edit draft: JobForm, retired_from: PlannedDate?) {
   live can_shift = phrase.read(@draft.due)?.pattern.can_fall_on_day_off() else false
   live suggestions = phrase.examples.filter(
     example => example != @draft.due and text_search.contains(example, @draft.due)
@@ -32,7 +32,7 @@ pub view TimingFields(edit draft: JobForm) {
     >
       view row(example) { {example} }
     </combobox.Combobox>
-    <small id="upcoming">{upcoming(@draft)}</small>
+    <small id="upcoming">{upcoming(@draft, retired_from)}</small>
   </div>
   <div class="fields-row">
     <label>
@@ -67,18 +67,23 @@ pub view TimingFields(edit draft: JobForm) {
 }
 
 // Shows how the schedule was understood, by its next few nights.
-fn upcoming(draft: JobForm) -> Text {
+fn upcoming(draft: JobForm, retired_from: PlannedDate?) -> Text {
   if phrase.read(draft.due) is none {
     return "Try “every working day”, “every Monday and Thursday” or “last Friday of March and June”."
   }
 
-  entry = draft.timing() catch _ { return "" }
+  timing = draft.timing() catch _ { return "" }
+  entry = Job { ..timing, retired_from }
   if not store.catalog.calendars.has(entry.calendar) { return "" }
   first = max(night.of(store.today), entry.first_night.map(night.of) else 0)
   coming = runs.expand(JobId(0), entry, store.forecast.workdays(entry.calendar), Span {
     first,
     last: first + 366,
   })
+
+  if coming.is_empty() and retired_from is some(end) and night.of(end) <= first + 366 {
+    return "It has no more runs before it's retired, from {words.day_and_year(night.of(end))}."
+  }
 
   if coming.is_empty() { return "On this calendar, it wouldn't run in the next year." }
   "Next: {coming[..min(dates_shown, coming.size)].map(run => words.day_and_year(run.night)).join(" · ")}"
