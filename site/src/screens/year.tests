@@ -99,3 +99,17 @@ test "on any phone, every warning's sentence has its row's whole width" {
     expect not tab.overflows_horizontally(css("html"))
   }
 }
+
+// It's open from 21:00 on 31 March until a day later.
+fn left_open(address: Str) -> BrowserTab {
+  open_tab("/").close()
+  wait(24h * 30 + 12h)
+  tab = open_tab(address)
+  wait(24h)
+  tab
+}
+
+test "a page that's left open moves on with the month, and still names the next warning" {
+  tab = left_open("/")
+  expect tab.is_visible("Apr 2027 – Mar 2028") and tab.is_visible("Tuesday 4 May 2027")
+}
