@@ -113,3 +113,10 @@ test "a page that's left open moves on with the month, and still names the next 
   tab = left_open("/")
   expect tab.is_visible("Apr 2027 – Mar 2028") and tab.is_visible("Tuesday 4 May 2027")
 }
+
+test "every screen that's left open shows what it would if it were opened afresh" {
+  set_time_limit(120s)
+  address = each("/", "/runs", "/jobs", "/files", "/calendars", "/nights/2028-03-01")
+  tab = left_open(address)
+  expect tab.screen() == open_tab(address).screen()
+}
