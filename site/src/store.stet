@@ -14,14 +14,14 @@ live saved = storage.slot("catalog", sample.insurer(), on.outside_change: @histo
 var history = undo.History<Catalog>.new(max_steps: 100)
 
 pub var today = business_date()
-var first_month = business_date().year_month()
+var years_moved = 0
 
 pub live catalog = @saved.value
-pub live year = Span.year_from(@first_month)
+pub live year = Span.year_from(first_month(@today, @years_moved))
 pub live coming_year = Span.year_from(@today.year_month())
 pub live forecast = Forecast(@catalog, @year)
 
-pub live is_this_year = @first_month == @today.year_month()
+pub live is_this_year = @years_moved == 0
 
 pub live is_sample = @catalog == sample.insurer()
 pub live is_unreadable = @saved.is_unreadable
@@ -68,10 +68,14 @@ task follow_the_date {
   }
 }
 
-// Moves the year that's shown, unless that would leave the years that have holidays.
-pub fn move_year(years: Int) {
-  moved = @first_month.plus_months(12 * years) else return
-  if night.first_year <= moved.year < night.last_year { @first_month = moved }
+fn first_month(date: time.Date, years_later: Int) -> time.YearMonth {
+  date.year_month().plus_months(12 * years_later) else panic("the page stays far below the year 9999")
 }
 
-pub fn show_this_year() { @first_month = @today.year_month() }
+// Moves the year that's shown, unless that would leave the years that have holidays.
+pub fn move_year(years: Int) {
+  moved = first_month(@today, @years_moved + years)
+  if night.first_year <= moved.year < night.last_year { @years_moved += years }
+}
+
+pub fn show_this_year() { @years_moved = 0 }
