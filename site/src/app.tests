@@ -50,6 +50,19 @@ test "in the small hours, tonight is still the night that began yesterday" {
   expect tab.attribute(css("a.today"), "href") == "/nights/2027-03-01"
 }
 
+test "tonight changes at 06:00 on the morning that the clocks go forward too" {
+  open_tab("/").close()
+  wait(24h * 26 + 19h + 30m)
+  tab = open_blank_tab()
+  tab.set_time_zone("Europe/London")
+
+  // There it's 05:30 on 28 March, in summer time.
+  tab.visit("/")
+  expect tab.attribute(css("a.today"), "href") == "/nights/2027-03-27"
+  wait(31m)
+  expect tab.attribute(css("a.today"), "href") == "/nights/2027-03-28"
+}
+
 test "the page says so when a change can't be saved" {
   tab = open_tab("/jobs")
   tab.set_storage_full(true)
