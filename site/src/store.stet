@@ -56,8 +56,8 @@ pub fn redo_change() {
 
 // Someone who's on shift in the small hours still means the night that began yesterday.
 fn business_date() -> time.Date {
-  moment = Clock.now() - 6h
-  locale.local_date(moment) else time.date(moment)
+  now = Clock.now()
+  time.date(now + (locale.utc_offset(now) else 0s) - 6h)
 }
 
 // The page may be left open on a wall for weeks.
