@@ -36,10 +36,13 @@ test "a file that isn't a sound catalog is refused" {
   ambiguous = json.encode(sample.insurer()).replace("reserves.dat", "FX_rates.csv")
   twin_jobs = json.encode(sample.insurer()).replace("Solvency report", "ledger close")
   twin_calendars = json.encode(sample.insurer()).replace("Bavaria", "England")
+  no_ids_left =
+    json.encode(sample.insurer()).replace(`"next_id":29`, `"next_id":9223372036854775807`)
   for (text, reason) in [
     ("", ""),
     (`{}`, "calendars"),
     (broken, "a job's calendar is missing"),
+    (no_ids_left, "next_id is too high"),
     (ambiguous, "two files named FX_rates.csv"),
     (twin_jobs, "two jobs named ledger close"),
     (twin_calendars, "two calendars named England"),
