@@ -128,3 +128,28 @@ test "a saved catalog with two jobs of one name still opens, and both can be edi
     == ["Ledger close First night Wed 1 Jan 2020", "Ledger close (2) First night Wed 1 Jan 2020"]
   expect totals(tab) == sample_totals and tab.count(css(".alert")) == 0
 }
+
+test "a catalog that's imported can be added to, however high its ids go" {
+  set_time_limit(120s)
+  tab = open_tab("/files")
+  for next_id in [29, 1 << 31, 1 << 53, Int.max_value() - 1, Int.max_value()] {
+    tab.click("Catalog")
+    import_text(
+      tab,
+      json.encode(sample.insurer()).replace(`"next_id":29`, `"next_id":` + "{next_id}"),
+    )
+    if next_id > 1 << 53 and tab.count(css(".alert")) == 1 {
+      tab.click("Close")
+      continue
+    }
+
+    tab.click("Replace")
+    for name in ["first.dat", "second.dat"] {
+      tab.click("Add a file")
+      tab.type("Name", name)
+      tab.click("Save file")
+    }
+
+    expect tab.count(css("tbody tr")) == 14
+  }
+}
