@@ -12,6 +12,9 @@ import ../rules/stored { Stored }
 import ../rules/words
 import ../store
 
+// A higher one can only have been written by hand, and may leave no ids for what's added later.
+const highest_next_id = 1 << 53
+
 pub view TransferDialog(on.close) {
   var problem: Text? = none
 
@@ -37,6 +40,7 @@ pub view TransferDialog(on.close) {
     text = await Files.read_text(file) else ""
     found = json.decode_strict<Stored>(text) catch error { return refuse("{error}") }
     if found.flaw() is some(flaw) { return refuse(flaw) }
+    if found.next_id > highest_next_id { return refuse("next_id is too high") }
     if found.repeated_name() is some(repeat) {
       @problem = "That catalog has {repeat}, so nothing has changed."
       return
