@@ -108,3 +108,11 @@ test "a run that's still going as the span begins doesn't hide the one before it
   reader = reading(claims, posting(due: "1st", starts: "12:30"))
   expect june(catalog_of([late_intake("31st of May"), reader])) == ["06-01 stale 2026-05-31"]
 }
+
+test "1,000 nightly jobs that share a log, and are shifted off every weekend, are checked in time" {
+  catalog = catalog_of(
+    List.filled_by(1000, n => writing(ledger, job_at("Job {n}", "every night", "22:00")))
+  )
+  year = Span { first: on("2027-01-01"), last: on("2027-12-31") }
+  expect Forecast(catalog, year).warnings.map(it => it.runs().size) == List.filled(52, 3000)
+}
