@@ -46,8 +46,11 @@ pub fn find(rivals: [Run], history: History, span: Span) -> List<Warning> {
   var found = List<Warning>()
   for run in rivals {
     if not run.is_shifted() or not span.has(run.night) { continue }
+
+    // This comes first, so that the rivals are gone through only once for each night.
+    if found.any(it => it.night == run.night) { continue }
     together = on_night(rivals, run.night)
-    if together.size < 2 or found.any(it => it.night == run.night) { continue }
+    if together.size < 2 { continue }
 
     last_write = history.last_write(run.start)
     found.push(Warning {
