@@ -9,6 +9,22 @@ Stet, whose pages are experimental.
     stet prove          # proves the claims
     stet release        # writes site/dist, whose host has to serve index.html for every path
 
+## Open questions
+
+The spec is silent on these, so they're for its owner to decide.
+
+- **Should a delivery that's left unread at a retirement be a warning?** It isn't. Retire the sample's
+  Broker commission from 20 June 2027, and nothing says that June's premiums are never read. It could
+  be reported as overwritten, at the cost of a warning for most retirements.
+- **How far ahead should a preview look?** It may miss what a new job, a new working week or a yearly
+  holiday causes more than a year on, as when the holiday first falls on a weekday. It always says
+  which nights it checked. Each further year would take as long again, at every key that's typed.
+- **Should "tonight" change at noon, as the night does?** It changes at 06:00, so from then on "the
+  next warning" passes over a run that's still to start that morning.
+- **Is "Friday of the month" a schedule that's cut short?** It's read as every Friday, though "day of
+  the month" is refused. It could be refused too, unless it says "every".
+- **Should Escape ask before it drops a half-filled form?** It doesn't, like Cancel.
+
 ## Using it
 
 A first visit shows a sample insurer with offices in England, Scotland and Bavaria.
@@ -67,12 +83,15 @@ month"), and "every second Tuesday", which may mean once a fortnight.
 - A run that's due on a day off moves to the next or the previous working day, is skipped, or runs
   anyway, as its job says. It's skipped if there's no working day within 31 days. A month with no
   23rd working day has no such run, and one with no 31st uses its last day.
+- A holiday may have a substitute, which is the next working day. It gets one whenever its date is
+  off already, even for another holiday. A holiday that recurs does so in earlier years too.
 - **Missing:** no run has written the file, or the job needs each delivery and has had the last one.
 - **Stale:** the file is older than the job's limit. Age is counted between business dates, in
   nights or in the reader's working days.
 - **Overwritten:** a delivery is replaced before a job that needs each one has read it. It's never
   reported for a job that wants the latest version, as of exchange rates. The warning is dated the
-  night that it's replaced. A job isn't owed deliveries while it's out of service.
+  night that it's replaced. A job is owed a delivery only if it's in service both on the night that
+  it's written and on the night that it's replaced.
 - **Collision:** two runs share a night, and at least one was shifted there. They collide only if
   they're of one job, or write the same file. Both still run. There's a warning for each file that
   they write, or for a job that writes nothing, under its first input. It's put down to the shifted
@@ -96,7 +115,8 @@ month"), and "every second Tuesday", which may mean once a fortnight.
   if none of them still does. A stale file that goes missing is a new problem and doesn't clear the
   old one, and likewise the reverse.
 - Dates are from 2000 to 2099, and a job with no first night counts as running since 1999. A run
-  takes up to 12 hours, and an age limit is up to 366. Until 06:00, "tonight" is yesterday's date.
+  takes up to 12 hours, and an age limit is up to 366. Until 06:00, "tonight" is yesterday's date. A
+  page that's left open follows the date, and its twelve months move on with it.
 
 ## What's proved, and what's only tested
 
@@ -109,11 +129,13 @@ calls that return, and for the span of nights that's being checked.
 | A schedule is due on just the dates that it names, such as the third working day or the last Friday, and only in its months. | It takes the working days as given. Reading a schedule's words is only tested. |
 | A job gets exactly one run for each due date that lands on a night while it's in service, and no other. A shift goes to the nearest working day in its direction, and no run is on a day off unless its job runs anyway. | The limit of 31 days on a shift, and the start in 1999, are the code's own constants, so those numbers are only tested. |
 | A run starts within the night that it belongs to, at the time on its clock, and on the next calendar date if that's before noon. | |
-| **No false alarms.** Each warning is about real runs of the catalog, and its night, file, job, kind and age are right. A missing or stale file and a collision name the last run to have written the file, however long ago, or none if no run has. An overwritten delivery was owed to the job, and none of its runs started in time to read it. | Which of two writes that end in the same minute counts as the last, and that no warning is listed twice, are only tested. |
+| **No false alarms.** Each warning is about real runs of the catalog, and its night, file, job, kind and age are right. A missing or stale file and a collision name the last run to have written the file, however long ago, or none if no run has. An overwritten delivery was owed to the job, and none of its runs started in time to read it. | Which of two writes that end in the same minute counts as the last, and that no warning is listed twice, are only tested. That an overwritten delivery is the last write before its replacement is proved only of the runs that the forecast gathers. |
 | **No silence.** Each run whose input is absent or too old gets a warning, and so does each collision. | |
 | A delivery that a job is owed is never lost or read twice without a warning. | This is proved of the runs that the forecast gathers. Those are proved to be all from the night before the span to the night after, and each job's last that's over before it. That they're enough for this rule is only tested. |
-| A preview checks the nights that the rules above give it, each once. It lists just the warnings that the forecast has after the change and didn't before, and the reverse. It's refused just when saving would be, and shows the catalog that saving would give. | Which warnings count as the same problem is only tested, except that they're proved to share a night, a file and a kind. So is which date each dialog passes on. |
-| No job ever lacks its calendar or its files, and no name is there twice. A change does what it says and nothing else, is refused only for a cause that's listed in effects.stet, and then changes nothing. | That several changes are each made in turn, which reason a refusal gives, and which names count as the same are only tested. |
+| A preview checks the coming year, the one that's shown, and the nights around each date that's found in its change, each once. It's refused just when saving would be, and shows the catalog that saving would give. | Finding those dates, and going on until each reader has missed its file, are only tested. So is which years the page passes on. |
+| On those nights, a warning is listed as new if its night had none of its kind about its file. Nothing is called cleared while one of its runs still lacks that file or still collides over it, and a collision that only loses runs isn't called new. | The finer rule for which warnings are the same problem, as for two readers of one file or two lost deliveries, is only tested. |
+| No job ever lacks its calendar or its files, and no name is there twice. A change does what it says and nothing else, is refused only for a cause that's listed in effects.stet or for being outdated, and then changes nothing. | That a save makes each of its changes, in turn, is only tested. So are which reason a refusal gives, and which names count as the same. |
+| A dialog never alters or removes a job, a retirement, a file, a calendar or a holiday that was saved after it opened. A change isn't outdated if nothing has been saved since. | That each dialog remembers the catalog that it opened on, that a job's form notices a renamed file, and that other work doesn't block it are only tested. Importing, starting afresh and undo replace the whole catalog. |
 
 A catalog that's loaded or imported is **checked at run time**, as it's read. That check is proved
 to let in only a catalog that keeps the last row's rules on calendars, files and names, and to pass
@@ -126,6 +148,7 @@ The rest is **only tested**, in these ways:
 - A separate model plays out every run of generated catalogs. Each field of each warning is compared
   with it, and so are the previews of generated changes. Its jobs may have run since 1999, be limited
   to some months or write nothing, and its calendars may close for 45 days.
+- Previews of stopping a file's writer are compared with twenty years of forecasts.
 - Generated holidays are compared with a model that walks through the days, and Easter with another
   formula.
 - Reading a schedule is tried on generated lists and ranges, and on every short mix of a few numbers,
