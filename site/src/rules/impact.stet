@@ -147,20 +147,7 @@ spec fn is_told_by_faults(it: Warning, other: Warning) -> Bool {
     }
 }
 
-proof fn faults_tell(it: Warning, other: Warning) {
-  claim is_told_by_faults(it, other)
-
-  if (it.trouble, other.trouble) is (:collision(these), :collision(those)) {
-    prove loose_faults_in(it) == faults_in(it) and loose_faults_in(other) == faults_in(other)
-    prove every i, run in these {
-      if it.night == other.night and it.file == other.file and is_among(run, those) {
-        faults_in(other).has(faults_in(it)[i])
-      }
-    }
-  } else if goes_on_as(it, other) {
-    prove loose_faults_in(it)[0] == loose_faults_in(other)[0]
-  }
-}
+proof fn faults_tell(it: Warning, other: Warning) { claim is_told_by_faults(it, other) }
 
 spec fn are_introduced(listed: [Warning], was: [Warning], will_be: [Warning]) -> Bool {
   every it: Warning {

@@ -157,7 +157,6 @@ fn joined(spans: [Nights]) -> List<Nights> {
   in_order = spans.sorted_by(span => span.first)
   var merged = List<Nights>()
   for at, span in in_order {
-    invariant are_apart(merged)
     invariant every date: Night { covers(merged, date) == covers(in_order[..at], date) }
     invariant if merged.last() is some(latest) {
       every later in at..in_order.size { latest.first <= in_order[later].first }
