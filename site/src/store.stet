@@ -69,7 +69,8 @@ task follow_the_date {
 }
 
 fn first_month(date: time.Date, years_later: Int) -> time.YearMonth {
-  date.year_month().plus_months(12 * years_later) else panic("the page stays far below the year 9999")
+  date.year_month().plus_months(12 * years_later)
+    else panic("the page stays far below the year 9999")
 }
 
 // Moves the year that's shown, unless that would leave the years that have holidays.
