@@ -16,9 +16,6 @@ The spec is silent on these, so they're for its owner to decide.
 - **Should a delivery that's left unread at a retirement be a warning?** It isn't. Retire the sample's
   Broker commission from 20 June 2027, and nothing says that June's premiums are never read. It could
   be reported as overwritten, at the cost of a warning for most retirements.
-- **How far ahead should a preview look?** It may miss what a new job, a new working week or a yearly
-  holiday causes more than a year on, as when the holiday first falls on a weekday. It always says
-  which nights it checked. Each further year would take as long again, at every key that's typed.
 - **Should "tonight" change at noon, as the night does?** It changes at 06:00, so from then on "the
   next warning" passes over a run that's still to start that morning.
 - **Is "Friday of the month" a schedule that's cut short?** It's read as every Friday, though "day of
@@ -44,8 +41,8 @@ A first visit shows a sample insurer with offices in England, Scotland and Bavar
 ## Schedules
 
 A schedule is due on just the dates that its words name, except that a month that's too short for a
-date such as the 31st uses its last day. These forms are understood, in capitals or not, and
-anything else is refused and can't be saved.
+date, as in "31st" or "30th of February", uses its last day. These forms are understood, in capitals
+or not, and anything else is refused and can't be saved.
 
 | Due on | As in |
 |-|-|
@@ -110,6 +107,8 @@ month"), and "every second Tuesday", which may mean once a fortnight.
   change with a date, it also checks from the month before that date until a year (366 days) after
   it, and for a date that's moved, around the old one too. If a job is retired, deleted or edited,
   it checks on until each reader of its files has run with one that would be too old.
+- A preview looks no further, and always says which nights it checked. So it may miss what a new job,
+  a new working week or a yearly holiday causes more than a year on.
 - A problem isn't new if only its details change, such as the file's age or a run's time. A
   collision is new only if one of its runs didn't collide over that file before, and is cleared only
   if none of them still does. A stale file that goes missing is a new problem and doesn't clear the
