@@ -1,0 +1,89 @@
+import test_tabs { BrowserTab, css, open_tab }
+import ../screens/steps { choose, totals, verdict }
+
+with test_tabs
+
+fn propose(tab: BrowserTab, name: Str, from: Str) {
+  choose(tab, name, "Retire…")
+  tab.type("First night without it", from)
+}
+
+// The headings of the preview's new warnings of lost deliveries.
+fn losses(tab: BrowserTab) -> List<Text> {
+  tab.texts(css(".introduced summary")).filter(text => text.starts_with("Overwritten"))
+}
+
+const june_premiums = "Overwritten premiums_collected.dat Broker commission · Thu 15 Jul 2027"
+
+test "retiring a job warns of the delivery that it leaves unread" {
+  tab = open_tab("/jobs")
+  propose(tab, "Broker commission", "2027-06-20")
+  expect verdict(tab) == "13 new problems" and losses(tab) == [june_premiums]
+
+  tab.click("Retire job")
+  expect totals(tab) == "10 7 4 6"
+  tab.click(css(".tile[data-kind=overwritten]"))
+  expect tab.texts(css("tbody tr:first-child td")) == [
+    "Thu 15 Jul 2027",
+    "Overwritten",
+    "premiums_collected.dat",
+    "Premium collection replaces it at 00:00, before Broker commission has read it. Broker commission is retired from Sun 20 Jun 2027.",
+    "Premium collection, night of Tue 15 Jun 2027, 00:00",
+  ]
+}
+
+// The premiums are written on 15 June, and read on the 25th.
+test "a delivery is left unread only by a retirement between its writing and its reading" {
+  tab = open_tab("/jobs")
+  for (from, problems, is_lost) in [
+    (15, 12, false), (16, 13, true), (25, 13, true), (26, 11, false),
+  ] {
+    propose(tab, "Broker commission", "2027-06-{from}")
+    expect verdict(tab) == "{problems} new problems"
+    expect losses(tab).join("") == if is_lost { june_premiums } else { "" }
+    tab.click("Cancel")
+  }
+}
+
+test "each of a retired job's inputs can be left unread" {
+  tab = open_tab("/jobs")
+  propose(tab, "Ledger close", "2027-06-04")
+  expect verdict(tab) == "15 new problems" and losses(tab) == []
+
+  tab.type("First night without it", "2027-06-02")
+  expect verdict(tab) == "18 new problems"
+  expect losses(tab) == [
+    "Overwritten broker_commission.csv Ledger close · Fri 25 Jun 2027",
+    "Overwritten reserves.dat Ledger close · Wed 30 Jun 2027",
+  ]
+
+  tab.click("Retire job")
+  tab.visit("/?kind=overwritten")
+  expect tab.texts(css("tbody td:last-child"))[..2] == [
+    "Broker commission, night of Fri 28 May 2027, 01:50",
+    "Month-end reserves, night of Fri 28 May 2027, 05:30",
+  ]
+}
+
+test "a lost delivery isn't cleared by retiring the job that was owed it" {
+  tab = open_tab("/jobs")
+  propose(tab, "Fraud screening", "2027-08-03")
+  expect verdict(tab) == "103 new problems" and tab.is_visible("It clears 4 problems")
+
+  tab.click("Retire job")
+  tab.visit("/nights/2027-08-03")
+  expect tab.texts(css(".warning-card[data-kind=overwritten] h2 .file-name"))
+    == ["claims_daily.dat"]
+}
+
+test "an unread delivery that's never replaced gets no warning" {
+  tab = open_tab("/jobs")
+  for (name, warnings) in [("Broker commission", 1), ("Premium collection", 0)] {
+    tab.click("Jobs")
+    propose(tab, name, "2027-06-20")
+    expect tab.is_visible("Checked 1 Mar 2027 to 20 Jun 2028")
+    tab.click("Retire job")
+    tab.click("Year")
+    expect tab.count(css("tbody .file-name", text: "premiums_collected.dat")) == warnings
+  }
+}
