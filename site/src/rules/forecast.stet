@@ -25,7 +25,7 @@ pub fn Forecast.new(catalog: Catalog, span: Span) -> Forecast {
       == (catalog.files.has(it.file) and is_called_for(it, result.plan, catalog))
   }
 
-  // It raises no false alarm, and is never silent about an absent or old file or a collision.
+  // It raises no false alarm, and is never silent about an absent, old or lost file or a collision.
   claim every it in result.warnings { span.has(it.night) and promises.is_true(it, catalog) }
   claim every file, _ in catalog.files { promises.cover(result.warnings, file, catalog, span) }
 

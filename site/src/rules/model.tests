@@ -213,7 +213,7 @@ fn Actor.follow(self, file: FileId, writes: [Play], reads: [Play], world: World)
           if age > wish.max_age { found.push(Finding { ..plain, kind: "stale", age }) }
         }
         some(write) => {
-          is_owed = wants_each and @is_serving(write.night) and @is_serving(play.night)
+          is_owed = wants_each and @is_serving(write.night)
           if is_owed and not is_taken { found.push(Finding { ..plain, kind: "overwritten" }) }
         }
       }

@@ -36,8 +36,8 @@ spec fn finds_fresh(run: Run, file: FileId, catalog: Catalog) -> Bool {
   }
 }
 
-// Whether the warnings miss no run that lacks the file or finds it too old, and no collision that
-// belongs under it.
+// Whether the warnings miss no run that lacks the file or finds it too old, no delivery of it
+// that's lost, and no collision that belongs under it.
 pub spec fn cover(warnings: [Warning], file: FileId, catalog: Catalog, span: Span) -> Bool {
   cover_writers(warnings, file, catalog, span)
     and every id, _ in catalog.jobs { cover_reader(warnings, id, file, catalog, span) }
@@ -65,7 +65,10 @@ pub spec fn cover_reader(
   span: Span,
 ) -> Bool {
   entry = catalog.jobs.get(id) else return true
-  (if entry.reads.has(file) { cover_inputs(warnings, id, file, catalog, span) })
+  (if entry.reads.has(file) {
+    cover_inputs(warnings, id, file, catalog, span)
+      and cover_deliveries(warnings, id, file, catalog, span)
+  })
     and if entry.writes.is_empty() and entry.reads.keys().first() == file {
       cover_own_runs(warnings, id, file, catalog, span)
     }
@@ -82,6 +85,46 @@ pub spec fn cover_inputs(
   every run: Run {
     if run.job == id and span.has(run.night) and is_run(run, catalog) {
       finds_fresh(run, file, catalog) or any it in warnings { it.is_about_input(run, file) }
+    }
+  }
+}
+
+pub spec fn cover_deliveries(
+  warnings: [Warning],
+  id: JobId,
+  file: FileId,
+  catalog: Catalog,
+  span: Span,
+) -> Bool {
+  opaque
+  every lost: Run {
+    every by: Run {
+      if is_left_unread(lost, by, id, file, catalog)
+          and is_replaced_during(lost, by, file, catalog, span) {
+        any it in warnings { it.is_loss_of(lost, id, file) }
+      }
+    }
+  }
+}
+
+// The job needs each delivery, and was in service when this one was written, whenever it retires.
+// None of its runs starts between then and the end of `by`.
+spec fn is_left_unread(lost: Run, by: Run, id: JobId, file: FileId, catalog: Catalog) -> Bool {
+  entry = catalog.jobs.get(id) else return false
+  input = entry.reads.get(file) else return false
+  input.need == :each_delivery
+    and is_write(lost, file, catalog)
+    and entry.is_in_service(lost.night)
+    and every run: Run {
+      if run.job == id and is_run(run, catalog) { not lost.end <= run.start < by.end }
+    }
+}
+
+// The delivery has gone once `by` ends, and whichever write replaced it was on a night of the span.
+spec fn is_replaced_during(lost: Run, by: Run, file: FileId, catalog: Catalog, span: Span) -> Bool {
+  is_write(by, file, catalog) and lost.end < by.end and every other: Run {
+    if other != lost and lost.end <= other.end <= by.end and is_write(other, file, catalog) {
+      span.has(other.night)
     }
   }
 }

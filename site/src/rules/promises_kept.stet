@@ -108,6 +108,18 @@ pub proof fn judges_deliveries(
 
   spec found = reader.lost_deliveries(history, plan.span)
   claim every it in found { is_true(it, catalog) }
+  claim cover_deliveries(found, reader.id, history.file, catalog, plan.span)
+
+  prove every lost: Run {
+    every by: Run {
+      if is_left_unread(lost, by, reader.id, history.file, catalog)
+          and is_replaced_during(lost, by, history.file, catalog, plan.span) {
+        any it in found { it.is_loss_of(lost, reader.id, history.file) }
+      }
+    }
+  } by {
+    finds_a_loss(reader, history, plan, catalog, lost, by)
+  }
 
   prove every it in found { is_true(it, catalog) } by {
     prove every i in 1..history.writes.size {
@@ -115,6 +127,42 @@ pub proof fn judges_deliveries(
     } by {
       judges_a_loss(reader, history, plan, catalog, it, i)
     }
+  }
+}
+
+proof fn finds_a_loss(
+  reader: Reader,
+  history: History,
+  plan: Timetable,
+  catalog: Catalog,
+  lost: Run,
+  by: Run,
+) {
+  require is_reader(reader, history, plan, catalog)
+  require reader.lost_deliveries(history, plan.span) returns _
+  require is_left_unread(lost, by, reader.id, history.file, catalog)
+  require is_replaced_during(lost, by, history.file, catalog, plan.span)
+  claim any it in reader.lost_deliveries(history, plan.span) {
+    it.is_loss_of(lost, reader.id, history.file)
+  }
+
+  // However old the delivery is, the history has it, since no later write is over before the span.
+  prove plan.span.has(by.night)
+
+  timetable.has_the_runs(plan, catalog, by)
+  timetable.looks_back_far_enough(plan, catalog, lost)
+  prove every run in history.writes { is_write(run, history.file, catalog) } by {
+    timetable.has_the_runs(plan, catalog, run)
+  }
+
+  prove history.writes.has(lost) and history.writes.has(by)
+  reader_has_the_runs(reader, history, plan, catalog)
+  if history.writes.find(lost) is some(position) {
+    prove position + 1 < history.writes.size
+    next = history.writes[position + 1]
+    prove next != lost and lost.end <= next.end <= by.end
+    prove plan.span.has(next.night)
+    prove every run in reader.runs { history.finished_by(run.start) != position + 1 }
   }
 }
 
@@ -233,6 +281,9 @@ pub spec fn keeps_cover(fewer: [Warning], more: [Warning], catalog: Catalog, spa
         (if cover_inputs(fewer, id, file, catalog, span) {
           cover_inputs(more, id, file, catalog, span)
         })
+          and (if cover_deliveries(fewer, id, file, catalog, span) {
+            cover_deliveries(more, id, file, catalog, span)
+          })
           and if cover_own_runs(fewer, id, file, catalog, span) {
             cover_own_runs(more, id, file, catalog, span)
           }

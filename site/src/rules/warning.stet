@@ -45,6 +45,11 @@ pub spec fn Warning.is_about_input(self, run: Run, file: FileId) -> Bool {
   }
 }
 
+// Whether this warns that the job never gets the delivery of the file that the run wrote.
+pub spec fn Warning.is_loss_of(self, lost: Run, id: JobId, file: FileId) -> Bool {
+  @trouble is :overwritten(_) and @last_write == lost and @job == id and @file == file
+}
+
 // Whether this warns, under the file, that these two runs collide.
 pub spec fn Warning.is_collision_of(self, run: Run, other: Run, file: FileId) -> Bool {
   :collision(together) = @trouble else return false
