@@ -13,9 +13,6 @@ Stet, whose pages are experimental.
 
 The spec is silent on these, so they're for its owner to decide.
 
-- **Should a delivery that's left unread at a retirement be a warning?** It isn't. Retire the sample's
-  Broker commission from 20 June 2027, and nothing says that June's premiums are never read. It could
-  be reported as overwritten, at the cost of a warning for most retirements.
 - **Should "tonight" change at noon, as the night does?** It changes at 06:00, so from then on "the
   next warning" passes over a run that's still to start that morning.
 - **Is "Friday of the month" a schedule that's cut short?** It's read as every Friday, though "day of
@@ -87,8 +84,11 @@ month"), and "every second Tuesday", which may mean once a fortnight.
   nights or in the reader's working days.
 - **Overwritten:** a delivery is replaced before a job that needs each one has read it. It's never
   reported for a job that wants the latest version, as of exchange rates. The warning is dated the
-  night that it's replaced. A job is owed a delivery only if it's in service both on the night that
-  it's written and on the night that it's replaced.
+  night that it's replaced, so **a delivery that's never replaced gets no warning**, even if it's
+  never read.
+- Such a job is owed every delivery that's written on a night when it's in service, and none from
+  before its first night or from its retirement on. If it has retired by the time that one is
+  replaced, the warning says from what date.
 - **Collision:** two runs share a night, and at least one was shifted there. They collide only if
   they're of one job, or write the same file. Both still run. There's a warning for each file that
   they write, or for a job that writes nothing, under its first input. It's put down to the shifted

@@ -1,6 +1,7 @@
 // Puts warnings, and the catalog's entries, into sentences.
 import ./catalog { Catalog }
 import ./job { AgeUnit, Input, Job }
+import ./night { Minute }
 import ./runs { Run }
 import ./warning { Warning }
 import ./words
@@ -16,9 +17,16 @@ pub fn trouble(catalog: Catalog, it: Warning) -> Text {
       input = affected.reads[it.file]
       "{affected.name} starts at {words.clock(run.start)}, when the file is {amount(age, input.unit)} old. It has to be {freshness(input)}."
     }
-    :overwritten(by) => "{catalog.job(by.job).name} replaces it at {words.clock(by.end)}, before {affected.name} has read it."
+    :overwritten(by) => "{catalog.job(by.job).name} replaces it at {words.clock(by.end)}, before {affected.name} has read it.{retirement(affected, by.end)}"
     :collision(together) => collision(catalog, together)
   }
+}
+
+// A retirement that comes after a delivery is replaced has no part in its loss.
+fn retirement(entry: Job, replaced: Minute) -> Text {
+  from = entry.retired_from.map(night.of) else return ""
+  if from > night.at(replaced) { return "" }
+  " {entry.name} is retired from {words.day_and_year(from)}."
 }
 
 fn collision(catalog: Catalog, together: [Run]) -> Text {

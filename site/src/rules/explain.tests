@@ -1,5 +1,5 @@
 import ./forecast { Forecast }
-import ./helpers { catalog_of, claims, job_at, on, reading, writing }
+import ./helpers { catalog_of, claims, day, job_at, on, reading, writing }
 import ./night { Span }
 
 fn told(jobs: [Job], date: Str) -> List<(Text, Text)> {
@@ -42,6 +42,22 @@ test "an overwritten delivery names the run that's lost and the one that replace
       "Intake, night of Fri 4 Jun 2027, 00:15",
     ),
   ]
+}
+
+test "an overwritten delivery gives its reader's retirement, if that has come by then" {
+  reader = reading(claims, job_at("Posting", "15th", "02:00"), need: :each_delivery)
+  (plain, late) =
+    (intake("every Friday"), writing(claims, job_at("Intake", "every Friday", "11:45")))
+  for (writer, from, ending) in [
+    (plain, "2027-06-05", " Posting is retired from Sat 5 Jun 2027."),
+    (plain, "2027-06-11", " Posting is retired from Fri 11 Jun 2027."),
+    (plain, "2027-06-12", ""),
+    // This run ends after noon, when the next night has begun.
+    (late, "2027-06-12", " Posting is retired from Sat 12 Jun 2027."),
+  ] {
+    sentence = told([writer, Job { ..reader, retired_from: day(from) }], "2027-06-11")[0].0
+    expect sentence.ends_with("before Posting has read it.{ending}")
+  }
 }
 
 test "a collision says when each run was due" {

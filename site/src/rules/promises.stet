@@ -196,19 +196,11 @@ spec fn is_too_old(it: Warning, run: Run, age: Int, catalog: Catalog) -> Bool {
 spec fn is_lost(it: Warning, by: Run, catalog: Catalog) -> Bool {
   opaque
   lost = it.last_write else return false
-  entry = catalog.jobs.get(it.job) else return false
-  input = entry.reads.get(it.file) else return false
-  input.need == :each_delivery
-    and is_write(lost, it.file, catalog)
+  is_left_unread(lost, by, it.job, it.file, catalog)
     and is_write(by, it.file, catalog)
     and lost != by
     and lost.end <= by.end
     and by.night == it.night
-    and entry.is_in_service(lost.night)
-    and entry.is_in_service(by.night)
-    and every run: Run {
-      if run.job == it.job and is_run(run, catalog) { not lost.end <= run.start < by.end }
-    }
 }
 
 // Several real runs share the night, and all write the file or are of one job.

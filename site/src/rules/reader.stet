@@ -134,16 +134,12 @@ fn Reader.starts_between(self, from: Minute, until: Minute) -> Bool {
   next < @runs.size and @runs[next].start < until
 }
 
-// Whether the job is owed the delivery that `write` made, until `next` replaces it.
-fn Reader.is_owed(self, write: Run, next: Run) -> Bool {
+// Whether the job is owed the delivery that `write` made. Retiring afterwards doesn't change that.
+fn Reader.is_owed(self, write: Run) -> Bool {
   claim if @input.need == :latest { not result }
-  claim if @input.need == :each_delivery {
-    result == (@job.is_in_service(write.night) and @job.is_in_service(next.night))
-  }
+  claim if @input.need == :each_delivery { result == @job.is_in_service(write.night) }
 
-  @input.need == :each_delivery
-    and @job.is_in_service(write.night)
-    and @job.is_in_service(next.night)
+  @input.need == :each_delivery and @job.is_in_service(write.night)
 }
 
 // Whether a warning names the night of a loss, the file, the job that was owed the delivery and
@@ -155,7 +151,7 @@ pub spec fn Reader.is_loss(self, it: Warning, history: History, position: Int) -
   (it.night, it.file, it.job) == (next.night, history.file, @id)
     and it.last_write == write
     and it.trouble == :overwritten(next)
-    and @is_owed(write, next)
+    and @is_owed(write)
     and every run in @runs { not write.end <= run.start < next.end }
 }
 
@@ -163,7 +159,7 @@ pub spec fn Reader.is_loss(self, it: Warning, history: History, position: Int) -
 pub fn Reader.lost_deliveries(self, history: History, span: Span) -> List<Warning> {
   // No delivery vanishes without a warning: either some run gets it, or it's named here.
   claim every i in 1..history.writes.size {
-    if span.has(history.writes[i].night) and @is_owed(history.writes[i - 1], history.writes[i]) {
+    if span.has(history.writes[i].night) and @is_owed(history.writes[i - 1]) {
       (any run in @runs { history.finished_by(run.start) == i }) or result.has(@loss(history, i))
     }
   }
@@ -185,7 +181,7 @@ pub fn Reader.lost_deliveries(self, history: History, span: Span) -> List<Warnin
   var found = List<Warning>()
   for i in 1..history.writes.size {
     (write, next) = (history.writes[i - 1], history.writes[i])
-    if span.has(next.night) and @is_owed(write, next) and not @starts_between(write.end, next.end) {
+    if span.has(next.night) and @is_owed(write) and not @starts_between(write.end, next.end) {
       found.push(@loss(history, i))
     }
   }
