@@ -107,6 +107,8 @@ month"), and "every second Tuesday", which may mean once a fortnight.
   change with a date, it also checks from the month before that date until a year (366 days) after
   it, and for a date that's moved, around the old one too. If a job is retired, deleted or edited,
   it checks on until each reader of its files has run with one that would be too old.
+- A retirement's preview also checks on to the night when a delivery that the job leaves unread is
+  replaced. So does that of a job that would have replaced what a retired one has left unread.
 - A preview looks no further, and always says which nights it checked. So it may miss what a new job,
   a new working week or a yearly holiday causes more than a year on.
 - A problem isn't new if only its details change, such as the file's age or a run's time. A

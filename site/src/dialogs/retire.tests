@@ -87,3 +87,17 @@ test "an unread delivery that's never replaced gets no warning" {
     expect tab.count(css("tbody .file-name", text: "premiums_collected.dat")) == warnings
   }
 }
+
+test "a preview goes on to the night that an unread delivery is replaced, and only then" {
+  tab = open_tab("/jobs")
+  tab.click("Premium collection")
+  tab.type("Due", "third Tuesday of June")
+  tab.click("Save job")
+
+  propose(tab, "Broker commission", "2027-06-16")
+  expect losses(tab) == ["Overwritten premiums_collected.dat Broker commission · Tue 20 Jun 2028"]
+  expect tab.is_visible("Checked 1 Mar 2027 to 20 Jun 2028")
+
+  tab.type("First night without it", "2027-06-15")
+  expect losses(tab) == [] and tab.is_visible("Checked 1 Mar 2027 to 15 Jun 2028")
+}

@@ -20,7 +20,9 @@ pub fn preview(before: Catalog, changes: [Change], seen: Catalog, focus: Focus) 
   claim succeeds == (before.after(changes, seen) succeeds)
   claim if succeeds { identical(result.after, before.after(changes, seen)) }
 
-  claim if succeeds { result.checked == reach.of(changes, before, focus) }
+  claim if succeeds {
+    result.checked == reach.of(changes, before, result.after, focus)
+  }
 
   // It lists just the warnings that have a new fault, and those whose faults have all gone.
   claim if succeeds {
@@ -64,7 +66,7 @@ pub fn preview(before: Catalog, changes: [Change], seen: Catalog, focus: Focus) 
   }
 
   after = before.after(changes, seen)
-  checked = reach.of(changes, before, focus)
+  checked = reach.of(changes, before, after, focus)
   (was, will_be) = (warnings_in(before, checked), warnings_in(after, checked))
   prove every it: Warning {
     every other: Warning { is_told_by_faults(it, other) }

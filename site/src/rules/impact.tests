@@ -3,7 +3,7 @@ import ./helpers {
   catalog_of, claims, clock_time, day, day_off, job_at, ledger, london, munich, on, reading,
   writing,
 }
-import ./job { Input, Job }
+import ./job { Input, Job, Need }
 import ./night { PlannedDate, Span }
 import ./schedule { Schedule, Shift }
 
@@ -195,6 +195,58 @@ test "however a file's writer is stopped, the preview has the first run to go wi
   if first_harm(catalog, impact.after) is some(date) {
     expect impact.introduced.any(it => it.night == date)
   }
+}
+
+type DayOfJune = Int where 1 <= it <= 30
+
+fn in_june(number: DayOfJune) -> PlannedDate { night.date(on("2027-05-31") + number) }
+
+// Intake writes on the 15th until Successor begins, which may be years after Intake has retired.
+fn handed_over(need: Need, successor_begins: DaysAhead) -> Catalog {
+  successor = writing(claims, job_at("Successor", "15th", "20:00"))
+  catalog_of([
+    writing(claims, job_at("Intake", "15th", "20:00")),
+    reading(claims, job_at("Posting", "25th", "22:00"), need: need, max_age: 15),
+    Job { ..successor, first_night: ahead(successor_begins) },
+  ])
+}
+
+test "a retirement is checked as far as any unread delivery's replacement, and no further" (
+  need: Need,
+  successor_begins: DaysAhead,
+  writer_ends: DayOfJune,
+  reader_ends: DayOfJune,
+  is_reader_first: Bool,
+) {
+  writer = (intake_id, in_june(writer_ends))
+  reader = (posting_id, in_june(reader_ends))
+  (earlier, (id, from)) = if is_reader_first { (reader, writer) } else { (writer, reader) }
+  var catalog = handed_over(need, successor_begins)
+  catalog.apply(:retire_job(earlier.0, earlier.1))
+  impact = in_2027(catalog, :retire_job(id, from))
+
+  years = Span { first: on("2027-01-01"), last: on("2033-12-31") }
+  losses = Forecast(impact.after, years).warnings.filter(it => it.kind() == :overwritten)
+  last = (losses.map(it => it.night) + [night.of(from) + 366]).max()
+  expect impact.checked.size == 1 and impact.checked[0].last == last
+}
+
+test "a delivery that's replaced years later is previewed, whichever job is retired second" {
+  (first, second) = each((intake_id, posting_id), (posting_id, intake_id))
+  var catalog = handed_over(:each_delivery, on("2030-01-01") - on("2027-01-01"))
+  catalog.apply(:retire_job(first, in_june(20)))
+  expect nights(in_2027(catalog, :retire_job(second, in_june(20))).introduced) == ["2030-01-15"]
+}
+
+test "a write that ends before the unread delivery does isn't taken for its replacement" {
+  slow = job_at("Intake", "third Tuesday of June", "11:00")
+  catalog = catalog_of([
+    writing(claims, Job { ..slow, minutes: 120 }),
+    reading(claims, job_at("Posting", "25th of June", "22:00"), need: :each_delivery),
+    writing(claims, job_at("Top-up", "third Wednesday of June", "12:00")),
+  ])
+
+  expect nights(in_2027(catalog, :retire_job(posting_id, in_june(16))).introduced) == ["2028-06-21"]
 }
 
 type Service { begins: DaysAhead?, ends: DaysAhead? }

@@ -1,8 +1,9 @@
 // Which nights a preview has to check, to find the problems that a change would cause.
 import ./catalog { Catalog, Change }
-import ./job { Input, Job, JobId }
+import ./forecast { Forecast }
+import ./job { CalendarId, FileId, Input, Job, JobId }
 import ./night { Night, PlannedDate, Span }
-import ./runs
+import ./runs { Run }
 import ./workdays { Workdays }
 
 pub type Nights = Span where it.first <= it.last
@@ -12,7 +13,7 @@ pub type Nights = Span where it.first <= it.last
 pub data Focus { coming: Nights, shown: Nights, chosen: PlannedDate? = none }
 
 // The spans are in order, and don't overlap.
-pub fn of(changes: [Change], before: Catalog, focus: Focus) -> List<Nights> {
+pub fn of(changes: [Change], before: Catalog, after: Catalog, focus: Focus) -> List<Nights> {
   claim are_apart(result)
   claim every other: Night {
     if focus.coming.has(other)
@@ -30,6 +31,7 @@ pub fn of(changes: [Change], before: Catalog, focus: Focus) -> List<Nights> {
   for change in changes {
     wanted += dates_of(change, before).map(around)
     wanted += until_missed(change, before, focus.coming.first)
+    wanted += until_replaced(change, after)
   }
 
   joined(wanted)
@@ -104,7 +106,7 @@ fn until_missed(change: Change, before: Catalog, soonest: Night) -> List<Nights>
 
 // A span for each reader of each of the writer's files, up to its first run with a file too old.
 fn for_readers(writer: Job, before: Catalog, stop: Night) -> List<Nights> {
-  days = Map.of(before.calendars.keys(), id => (id, Workdays(before.calendar(id))))
+  days = workdays_of(before)
   var spans = List<Nights>()
   for id, reader in before.jobs {
     for file, input in reader.reads {
@@ -112,12 +114,60 @@ fn for_readers(writer: Job, before: Catalog, stop: Night) -> List<Nights> {
       too_old = not_before_first_night(reader, expiry(input, days[reader.calendar], stop))
       spans.push(Span {
         first: not_before_first_night(reader, stop),
-        last: next_run(id, reader, days[reader.calendar], too_old) else too_old,
+        last: next_run(id, reader, days[reader.calendar], too_old)?.night else too_old,
       })
     }
   }
 
   spans
+}
+
+// A delivery that a retired job has left unread may not be replaced for more than a year. Retiring
+// the job that would have replaced it puts that night off too.
+fn until_replaced(change: Change, after: Catalog) -> List<Nights> {
+  :retire_job(id, from) = change else return []
+  entry = after.jobs.get(id) else return []
+  date = first_night_off(entry, from)
+
+  var readers = Map<FileId, List<JobId>>()
+  for other, reader in after.jobs {
+    for file, input in reader.reads {
+      if reader.retired_from is none or input.need == :latest { continue }
+      if other == id or entry.writes.has(file) { readers.get_or_insert(file, []).push(other) }
+    }
+  }
+
+  checked = around(date)
+  var spans = List<Nights>()
+  for file, owed in readers {
+    // A write on the first night off may end sooner than one of the night before.
+    by = next_write(file, after, night.of(date) + 1) else continue
+    if by.night <= checked.last { continue }
+
+    warnings = Forecast(after, Span { first: by.night, last: by.night }).warnings
+    if warnings.any(it => it.file == file and owed.has(it.job) and it.kind() == :overwritten) {
+      spans.push(Span { first: checked.last, last: by.night })
+    }
+  }
+
+  spans
+}
+
+// Of the runs that write the file from this night on, the first to end.
+fn next_write(file: FileId, source: Catalog, from: Night) -> Run? {
+  days = workdays_of(source)
+  var firsts = List<Run>()
+  for id, writer in source.jobs {
+    if not writer.writes.has(file) { continue }
+    soonest = not_before_first_night(writer, from)
+    if next_run(id, writer, days[writer.calendar], soonest) is some(run) { firsts.push(run) }
+  }
+
+  firsts.min_by(run => run.end)
+}
+
+fn workdays_of(source: Catalog) -> Map<CalendarId, Workdays> {
+  Map.of(source.calendars.keys(), id => (id, Workdays(source.calendar(id))))
 }
 
 fn not_before_first_night(entry: Job, date: Night) -> Night {
@@ -137,13 +187,13 @@ fn expiry(input: Input, days: Workdays, stop: Night) -> Night {
   max(stop, night.plannable.last)
 }
 
-fn next_run(id: JobId, entry: Job, days: Workdays, from: Night) -> Night? {
-  claim if result is some(date) { date >= from }
+fn next_run(id: JobId, entry: Job, days: Workdays, from: Night) -> Run? {
+  claim if result is some(run) { run.night >= from }
 
   until = entry.retired_from.map(night.of) else night.plannable.last + 1
   for first in from..until by 366 {
     if runs.expand(id, entry, days, Span { first, last: first + 365 }).first() is some(run) {
-      return run.night
+      return run
     }
   }
 
