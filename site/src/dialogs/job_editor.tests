@@ -189,6 +189,18 @@ test "a job can't be saved as due on two dates of a month, or on a count below z
   for due in unclear { expect is_refused(tab, due) }
 }
 
+test "a job can't be saved as due on a Friday of the month, without saying which" {
+  unclear = [
+    "Friday of the month",
+    "the Friday of each month",
+    "Fri of March",
+    "weekday of the month",
+    "night of the month",
+  ]
+  tab = edit_claims_intake()
+  for due in unclear { expect is_refused(tab, due) }
+}
+
 test "working days are counted back from the end of the month" {
   tab = edit_claims_intake()
   for nth in ["Second-last", "second-to-last", "second to last"] {

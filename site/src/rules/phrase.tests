@@ -220,6 +220,15 @@ test "marks and small words that leave no doubt change nothing" {
     ("last-Friday-of-the-month", "Last Friday"),
     ("on the 15th, of March, and June", "15th of March and June"),
     ("15th-of-March", "15th of March"),
+    ("Friday", "Every Friday"),
+    ("every Friday of the month", "Every Friday"),
+    ("Fridays of the month", "Every Friday"),
+    ("Friday in March", "Every Friday in March"),
+    ("each Friday of March", "Every Friday in March"),
+    ("Last Friday of the month", "Last Friday"),
+    ("Mon-Fri of the month", "Every Monday, Tuesday, Wednesday, Thursday and Friday"),
+    ("weekdays of the month", "Every Monday, Tuesday, Wednesday, Thursday and Friday"),
+    ("Monday and Friday of the month", "Every Monday and Friday"),
   ]
   for (typed, written) in spellings {
     expect (typed, read(typed).map(write)) == (typed, "{written}")
