@@ -205,6 +205,39 @@ test "any schedule is refused if a part of it seems to be missing" (source: Sche
   for text in cut_short { expect (text, read(text)) == (text, none) }
 }
 
+// Each way to name one day, with what it means when it's all such days.
+fn singulars() -> List<(Text, Pattern)> {
+  var nouns: List<(Text, Pattern)> = [
+    ("day", :weekdays(Weekday.all)),
+    ("night", :weekdays(Weekday.all)),
+    ("weekday", :weekdays(Weekday.all[..5])),
+    ("working day", :every_working_day),
+    ("business day", :every_working_day),
+  ]
+  for i, name in week_days {
+    for letters in 3..=name.size {
+      nouns.push(("{name[..letters]}", :weekdays([Weekday.all[i]])))
+    }
+  }
+
+  nouns
+}
+
+test "one day of a month is refused unless it says which, however it's spelled" {
+  (opening, space) = (each("", "the ", "on ", "On the "), each(" ", "-"))
+  for (noun, pattern) in singulars() {
+    for months in ["the month", "each month", "every month", "March", "Jan and Jul", "Nov-Feb"] {
+      for text in ["{opening}{noun} of {months}".replace(" ", space), "{noun}, of {months}"] {
+        expect (text, read(text)) == (text, none)
+      }
+
+      for text in ["every {noun} of {months}", "each {noun} of {months}", "{noun} in {months}"] {
+        expect (text, pattern_of("{opening}{text}".replace(" ", space))) == (text, pattern)
+      }
+    }
+  }
+}
+
 test "marks and small words that leave no doubt change nothing" {
   spellings = [
     ("Mon Wed Fri", "Every Monday, Wednesday and Friday"),
