@@ -15,8 +15,6 @@ The spec is silent on these, so they're for its owner to decide.
 
 - **Should "tonight" change at noon, as the night does?** It changes at 06:00, so from then on "the
   next warning" passes over a run that's still to start that morning.
-- **Is "Friday of the month" a schedule that's cut short?** It's read as every Friday, though "day of
-  the month" is refused. It could be refused too, unless it says "every".
 - **Should Escape ask before it drops a half-filled form?** It doesn't, like Cancel.
 
 ## Using it
@@ -64,8 +62,13 @@ lacks an end, if its ends are the same, or if it's a chain such as "Mon-Wed-Fri"
 
 Words that leave a doubt are refused. That covers two dates of a month ("1st and 15th", "first and
 last working day", "first to last working day"), a dash that's loose and isn't in a range ("-1st
-working day", "2nd - last working day"), a schedule that's cut short ("Monday and", "day of the
-month"), and "every second Tuesday", which may mean once a fortnight.
+working day", "2nd - last working day"), a schedule that's cut short ("Monday and"), and "every
+second Tuesday", which may mean once a fortnight.
+
+"Friday of the month" is refused, since it doesn't say which. So is any single weekday, or "day",
+"working day", "weekday" or "night", that's in the singular, is followed by "of", and has no number,
+"last", "every" or "each" before it. "Fridays of the month", "Mon-Fri of the month" and "Friday in
+March" mean all such days.
 
 ## The rules
 

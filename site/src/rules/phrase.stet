@@ -56,15 +56,23 @@ pub fn read(text: Str) -> Schedule? {
     .replace("each", "every")
   tokens = without_fillers(plain.words().list().flat_map(split_at_hyphens))
 
-  // "Day of the month" doesn't say which.
-  if tokens is ["day", "of", ..] | ["working", "day", "of", ..] { return none }
-
   split = tokens.find_where(word => word == "of" or word == "in")
     else return Schedule { pattern: try read_pattern(tokens) }
+
+  // "Friday of the month" doesn't say which.
+  if tokens[split] == "of" and is_one_day(tokens[..split]) { return none }
 
   Schedule {
     pattern: try read_pattern(tokens[..split]),
     months: try read_months(tokens[split + 1..]),
+  }
+}
+
+fn is_one_day(tokens: [Str]) -> Bool {
+  match tokens {
+    ["day" | "night" | "weekday"] | ["working", "day"] => true
+    [name] => read_weekday(name) is not none and not name.ends_with("days")
+    else => false
   }
 }
 
