@@ -1,5 +1,6 @@
 // A test's clock starts on 1 March 2027, so the year that's shown ends on 29 February 2028.
 import test_tabs { BrowserTab, css, open_tab, wait }
+import time
 
 with test_tabs
 
@@ -119,4 +120,42 @@ test "every screen that's left open shows what it would if it were opened afresh
   address = each("/", "/runs", "/jobs", "/files", "/calendars", "/nights/2028-03-01")
   tab = left_open(address)
   expect tab.screen() == open_tab(address).screen()
+}
+
+// Claim payments has a stale input on the nights of 30 November and 4 January.
+fn open_with_payments_at(starts: Str, now: Str) -> BrowserTab {
+  editor = open_tab("/jobs")
+  editor.click("Claim payments")
+  editor.type("Starts at", starts)
+  editor.click("Save job")
+  editor.close()
+  wait((time.parse(now) else panic("that isn't a time")) - Clock.now())
+  open_tab("/")
+}
+
+fn next_warning(tab: BrowserTab) -> Text? {
+  tab.attribute(css(`hgroup a[href^="/nights"]`), "href")
+}
+
+test "the next warning is last night's, until its run starts" {
+  tab = open_with_payments_at("08:00", "2028-01-05T06:30:00Z")
+  expect tab.is_visible("Tuesday 4 January 2028") and next_warning(tab) == "/nights/2028-01-04"
+  expect tab.attribute(css("a.today"), "href") == "/nights/2028-01-05"
+
+  wait(89m + 50s)
+  expect next_warning(tab) == "/nights/2028-01-04"
+  wait(70s)
+  expect tab.is_visible("Wednesday 5 January 2028") and next_warning(tab) == "/nights/2028-01-05"
+}
+
+test "the next warning may be for a night that has just left the twelve months" {
+  tab = open_with_payments_at("08:00", "2027-12-01T06:30:00Z")
+  expect tab.is_visible("Dec 2027 – Nov 2028") and next_warning(tab) == "/nights/2027-11-30"
+  tab.click("Tuesday 30 November 2027")
+  expect tab.texts(css(".warning-card h2 .file-name")) == ["fraud_flags.csv"]
+}
+
+test "the next warning isn't last night's if its run was in the small hours" {
+  tab = open_with_payments_at("01:30", "2028-01-05T06:30:00Z")
+  expect tab.is_visible("Wednesday 5 January 2028") and next_warning(tab) == "/nights/2028-01-05"
 }
