@@ -5,7 +5,7 @@ import time
 import extra/undo
 import ./rules/catalog { Catalog, Change }
 import ./rules/forecast { Forecast }
-import ./rules/night { Span }
+import ./rules/night { Minute, Span }
 import ./rules/sample
 
 // Once another tab has changed the catalog, an undo here would erase its work.
@@ -13,9 +13,10 @@ live saved = storage.slot("catalog", sample.insurer(), on.outside_change: @histo
 
 var history = undo.History<Catalog>.new(max_steps: 100)
 
-pub var today = business_date()
+pub var now = local_minute()
 var years_moved = 0
 
+pub live today = night.date(night.tonight(@now))
 pub live catalog = @saved.value
 pub live year = Span.year_from(first_month(@today, @years_moved))
 pub live coming_year = Span.year_from(@today.year_month())
@@ -54,17 +55,16 @@ pub fn redo_change() {
   if @history.redo(edit restored) { @saved.set(restored) }
 }
 
-// Someone who's on shift in the small hours still means the night that began yesterday.
-fn business_date() -> time.Date {
-  now = Clock.now()
-  time.date(now + (locale.utc_offset(now) else 0s) - 6h)
+fn local_minute() -> Minute {
+  moment = Clock.now()
+  (moment + (locale.utc_offset(moment) else 0s)).ms().floor_div(60_000)
 }
 
 // The page may be left open on a wall for weeks.
-task follow_the_date {
+task follow_the_clock {
   loop {
     await sleep(1m)
-    @today = business_date()
+    @now = local_minute()
   }
 }
 

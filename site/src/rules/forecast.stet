@@ -3,7 +3,7 @@ import ./catalog { Catalog }
 import ./collisions
 import ./history { History }
 import ./job { CalendarId, FileId, Job, JobId }
-import ./night { Night, Span }
+import ./night { Minute, Night, Span }
 import ./promises
 import ./reader { Reader }
 import ./runs { Run }
@@ -174,4 +174,28 @@ pub fn Forecast.warnings_on(self, date: Night) -> [Warning] {
   first = @warnings.partition_point(it => it.night < date)
   end = @warnings.partition_point(it => it.night <= date)
   @warnings[first..end]
+}
+
+// The first night with a warning that's still ahead.
+pub fn Forecast.next_warning(self, now: Minute) -> Night? {
+  // It never passes over a run that hasn't started, nor any warning from tonight on.
+  claim every it in @warnings {
+    every run in it.runs() {
+      if run.start > now { result is some(date) and date <= it.night }
+    }
+  }
+
+  claim every it in @warnings {
+    if it.night >= night.tonight(now) { result is some(date) and date <= it.night }
+  }
+
+  // It names an earlier night only for the sake of such a run.
+  claim if result is some(date) {
+    any it in @warnings {
+      it.night == date and (date >= night.tonight(now) or any run in it.runs() { run.start > now })
+    }
+  }
+
+  tonight = night.tonight(now)
+  @warnings.first_where(it => it.night >= tonight)?.night
 }

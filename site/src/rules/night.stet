@@ -41,6 +41,9 @@ pub fn weekday(night: Night) -> Weekday { Weekday.all[(night + 3).floor_mod(7)] 
 // The night that's under way at this minute.
 pub fn at(minute: Minute) -> Night { (minute - noon).floor_div(minutes_a_day) }
 
+// Someone who's on shift before 06:00 still means the night that began yesterday.
+pub fn tonight(now: Minute) -> Night { (now - 6 * 60).floor_div(minutes_a_day) }
+
 // The minute at which a night begins.
 pub spec fn opening(night: Int) -> Int { night * minutes_a_day + noon }
 

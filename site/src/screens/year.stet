@@ -65,7 +65,7 @@ view YearScreen(
 view Headline() {
   live nights = summary.count_nights(store.forecast.warnings)
   live runs = store.forecast.all_runs().size
-  live next = store.forecast.warnings.first_where(it => it.night >= night.of(store.today))
+  live next = store.forecast.next_warning(store.now)
 
   <hgroup>
     <h1>
@@ -78,9 +78,9 @@ view Headline() {
     </h1>
     <p>
       "Checked {@runs.with_noun("run", "runs")} of {store.catalog.jobs.size.with_noun("job", "jobs")}."
-      if store.is_this_year and @next is some(it) {
+      if store.is_this_year and @next is some(date) {
         " The next warning is for "
-        <a href="/nights/{night.date(it.night)}">{words.long_day(it.night)}</a> "."
+        <a href="/nights/{night.date(date)}">{words.long_day(date)}</a> "."
       }
     </p>
     if store.is_sample {
