@@ -13,8 +13,6 @@ Stet, whose pages are experimental.
 
 The spec is silent on these, so they're for its owner to decide.
 
-- **Should "tonight" change at noon, as the night does?** It changes at 06:00, so from then on "the
-  next warning" passes over a run that's still to start that morning.
 - **Should Escape ask before it drops a half-filled form?** It doesn't, like Cancel.
 
 ## Using it
@@ -121,6 +119,10 @@ March" mean all such days.
 - Dates are from 2000 to 2099, and a job with no first night counts as running since 1999. A run
   takes up to 12 hours, and an age limit is up to 366. Until 06:00, "tonight" is yesterday's date. A
   page that's left open follows the date, and its twelve months move on with it.
+- "The next warning" is the first from tonight on. But from 06:00 until noon, it's for the night that
+  began yesterday if one of that night's warnings is about a run that hasn't started, even on the
+  first of a month. That run is the reader of a missing or stale file, the one that replaces an
+  overwritten file, or any in a collision. An open page moves on within a minute of its start.
 
 ## What's proved, and what's only tested
 

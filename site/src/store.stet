@@ -13,7 +13,7 @@ live saved = storage.slot("catalog", sample.insurer(), on.outside_change: @histo
 
 var history = undo.History<Catalog>.new(max_steps: 100)
 
-pub var now = local_minute()
+var now = local_minute()
 var years_moved = 0
 
 pub live today = night.date(night.tonight(@now))
@@ -21,6 +21,15 @@ pub live catalog = @saved.value
 pub live year = Span.year_from(first_month(@today, @years_moved))
 pub live coming_year = Span.year_from(@today.year_month())
 pub live forecast = Forecast(@catalog, @year)
+
+// On the first of a month, last night has left the twelve months, but may have runs still to start.
+live last_night: Forecast? = if @today.day == 1 {
+  Forecast(@catalog, Span { first: night.of(@today) - 1, last: night.of(@today) - 1 })
+} else {
+  none
+}
+
+pub live next_warning = @last_night?.next_warning(@now) else @forecast.next_warning(@now)
 
 pub live is_this_year = @years_moved == 0
 

@@ -197,5 +197,5 @@ pub fn Forecast.next_warning(self, now: Minute) -> Night? {
   }
 
   tonight = night.tonight(now)
-  @warnings.first_where(it => it.night >= tonight)?.night
+  @warnings.first_where(it => it.night >= tonight or it.runs().any(run => run.start > now))?.night
 }

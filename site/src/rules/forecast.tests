@@ -1,6 +1,8 @@
 import ./helpers {
-  catalog_of, claims, day, day_off, job_at, ledger, london, munich, on, reading, writing,
+  catalog_of, claims, clock_time, day, day_off, job_at, ledger, london, munich, on, reading,
+  writing,
 }
+import ./warning { Kind }
 
 fn intake(due: Str = "every working day", starts: Str = "22:00") -> Job {
   writing(claims, job_at("Intake", due, starts))
@@ -107,6 +109,28 @@ test "a delivery that's read just after the span's last night isn't lost" {
 test "a run that's still going as the span begins doesn't hide the one before it" {
   reader = reading(claims, posting(due: "1st", starts: "12:30"))
   expect june(catalog_of([late_intake("31st of May"), reader])) == ["06-01 stale 2026-05-31"]
+}
+
+test "a night has the next warning until the last run that's warned of has started" {
+  (early, late) = (intake(due: "every Monday"), intake(due: "every Monday", starts: "11:59"))
+  reader = reading(claims, posting(due: "every Monday", starts: "11:59"))
+  monthly = reading(claims, posting(due: "20th"), need: :each_delivery, max_age: 9)
+  shifted = writing(claims, job_at("Weekend", "every Saturday", "19:00"))
+  monday = on("2027-06-07")
+
+  cases: List<(Kind, List<Job>, Text)> = [
+    (:missing, [reader], "11:59"),
+    (:stale, [intake(due: "every Friday"), reader], "11:59"),
+    (:overwritten, [late, monthly], "11:59"),
+    (:collision, [shifted, late], "11:59"),
+    (:collision, [shifted, early], "06:00"),
+  ]
+  for (kind, jobs, moves_on) in cases {
+    outlook = Forecast(catalog_of(jobs), Span { first: monday - 7, last: monday + 7 })
+    minute = night.minute_of(monday, clock_time(moves_on))
+    expect outlook.warnings_on(monday).map(it => it.kind()) == [kind]
+    expect outlook.next_warning(minute - 1) == monday and outlook.next_warning(minute) == monday + 7
+  }
 }
 
 test "1,000 nightly jobs that share a log, and are shifted off every weekend, are checked in time" {

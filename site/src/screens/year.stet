@@ -65,7 +65,6 @@ view YearScreen(
 view Headline() {
   live nights = summary.count_nights(store.forecast.warnings)
   live runs = store.forecast.all_runs().size
-  live next = store.forecast.next_warning(store.now)
 
   <hgroup>
     <h1>
@@ -78,7 +77,7 @@ view Headline() {
     </h1>
     <p>
       "Checked {@runs.with_noun("run", "runs")} of {store.catalog.jobs.size.with_noun("job", "jobs")}."
-      if store.is_this_year and @next is some(date) {
+      if store.is_this_year and store.next_warning is some(date) {
         " The next warning is for "
         <a href="/nights/{night.date(date)}">{words.long_day(date)}</a> "."
       }
