@@ -9,12 +9,6 @@ Stet, whose pages are experimental.
     stet prove          # proves the claims
     stet release        # writes site/dist, whose host has to serve index.html for every path
 
-## Open questions
-
-The spec is silent on these, so they're for its owner to decide.
-
-- **Should Escape ask before it drops a half-filled form?** It doesn't, like Cancel.
-
 ## Using it
 
 A first visit shows a sample insurer with offices in England, Scotland and Bavaria.
@@ -26,6 +20,9 @@ A first visit shows a sample insurer with offices in England, Scotland and Bavar
   "third working day", "last Friday" or "Mon-Fri", and its next dates show as it's typed. Under
   Reads and Writes, Enter takes a file's name as it's typed, and the arrows pick a longer one.
   The job can't be saved while a name is half entered, since the preview wouldn't have it.
+- If a job's form differs from how it opened, **Escape** asks whether to discard the changes or keep
+  editing. Keeping is the default, is what another Escape does, and leaves every field as it was. An
+  untouched form, Cancel and the other dialogs close at once.
 - Adding a holiday, retiring a job, or any other change to a job or a calendar first **previews** the
   problems that it would cause or clear. The last 100 changes can be undone, until the page is
   reloaded or another tab makes one.
@@ -170,3 +167,6 @@ data_table, since they're charts whose columns are dates, with nothing to sort o
 here is put in order by hand, nested, zoomed or compared as text, so it doesn't use sortable,
 tree_view, zoomable, code_view or diff_view. It doesn't use panes, because a dialog's form and its
 preview have no need of resizing, and stack on a phone.
+
+The question that Escape asks is an AlertDialog and not `dialog.confirm`, which in Chromium came
+straight back when Escape was pressed several times running.

@@ -22,8 +22,10 @@ pub view ChangeDialog(
   done: Str,
   chosen: PlannedDate? = none,
   is_tall: Bool = false,
+  closes_on_escape: Bool = true,
   children: view(),
   on.close,
+  on.escape,
 ) {
   var seen = copy store.catalog
 
@@ -36,7 +38,11 @@ pub view ChangeDialog(
     on.close()
   }
 
-  <dialog.AlertDialog class="change" aria-label={title} on.close={on.close()}>
+  <dialog.AlertDialog
+    class="change"
+    aria-label={title}
+    on.close={if closes_on_escape { on.close() } else { on.escape() }}
+  >
     <form class.tall={is_tall} on.submit={submit()}>
       <div class="fields">
         <h2>{title}</h2>

@@ -1,4 +1,5 @@
 // Adds a job or edits one.
+import widgets/dialog
 import ../rules/job { JobId }
 import ../rules/job_form { JobForm }
 import ../store
@@ -10,6 +11,7 @@ import ./job_timing { TimingFields }
 pub view JobEditor(id: JobId?, initial: JobForm, on.close) {
   var draft = copy initial
   var typed_file = ""
+  var is_asking = false
 
   live retired_from = if id is some(known) {
     store.catalog.jobs.get(known)?.retired_from
@@ -24,18 +26,59 @@ pub view JobEditor(id: JobId?, initial: JobForm, on.close) {
     :incomplete("Press Enter to add {@typed_file.trim()}.")
   }
 
+  // The draft has no trace of a half-typed file or date. The browser marks such a date as invalid.
+  fn has_edits() -> Bool {
+    @draft != initial
+      or not @typed_file.is_empty()
+      or not Window.find("dialog input:invalid", "").is_empty()
+  }
+
+  // The question has to go first, or the focus can't return to what opened the form.
+  action discard() {
+    skip if running
+
+    @is_asking = false
+    await next_draw()
+    await on.close()
+  }
+
   <ChangeDialog
     title={if id is none { "Add a job" } else { "Edit {initial.name}" }}
     proposal={@proposal}
     accept="Save job"
     done="Saved {@draft.name.trim()}."
     is_tall={true}
+    closes_on_escape={false}
+    on.escape={if has_edits() { @is_asking = true } else { on.close() }}
     on.close={on.close()}
   >
     <label>"Name" <input autofocus autocomplete="off" value={edit @draft.name}/></label>
     <TimingFields draft={edit @draft} retired_from={@retired_from}/>
-    <FileFields draft={edit @draft} typed={edit @typed_file}/>
+    <FileFields draft={edit @draft} typed={edit @typed_file} keeps_typed={@is_asking}/>
   </ChangeDialog>
+  if @is_asking {
+    <DiscardQuestion on.keep={@is_asking = false} on.discard={discard()}/>
+  }
+}
+
+// This takes Escape for itself, which `dialog.confirm` doesn't. When that key is pressed several
+// times running, Chromium would send it to the form's dialog too, which would ask again.
+view DiscardQuestion(on.keep, on.discard) {
+  <dialog.AlertDialog
+    class="confirm"
+    aria-label="Discard your changes?"
+    on.close={on.keep()}
+    on.keydown.escape.prevent={on.keep()}
+  >
+    <h2>"Discard your changes?"</h2>
+    // Keeping is a submit, since an `on.click` would clear a number that's mistyped in the job.
+    <form on.submit={on.keep()}>
+      <div class="confirm-buttons">
+        <button autofocus>"Keep editing"</button>
+        <button type="button" class="danger" on.click={on.discard()}>"Discard changes"</button>
+      </div>
+    </form>
+  </dialog.AlertDialog>
 }
 
 fn propose(id: JobId?, initial: JobForm, draft: JobForm) -> Proposal {

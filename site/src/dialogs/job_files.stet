@@ -8,12 +8,14 @@ import ../rules/names
 import ../rules/words
 import ../store
 
-// `typed` is what's in the field that has the focus, and hasn't been entered yet.
-pub view FileFields(edit draft: JobForm, edit typed: Text) {
+// `typed` is what's in the field that has the focus, and hasn't been entered yet. Leaving the field
+// enters it, except while `keeps_typed` is true.
+pub view FileFields(edit draft: JobForm, edit typed: Text, keeps_typed: Bool) {
   <FilePicker
     id="reads"
     label="Reads"
     search={edit @typed}
+    keeps_typed={keeps_typed}
     chosen={@draft.reads.map(input => input.file)}
     on.change={@draft.choose_inputs(value)}
   />
@@ -27,6 +29,7 @@ pub view FileFields(edit draft: JobForm, edit typed: Text) {
     id="writes"
     label="Writes"
     search={edit @typed}
+    keeps_typed={keeps_typed}
     chosen={@draft.writes}
     on.change={@draft.writes = value}
   />
@@ -37,6 +40,7 @@ view FilePicker(
   id: HtmlName,
   label: Str,
   edit search: Text,
+  keeps_typed: Bool,
   chosen: List<Text>,
   on.change: List<Text>,
 ) {
@@ -47,7 +51,7 @@ view FilePicker(
     <combobox.MultiSelect
       id={id}
       placeholder="Choose a file, or name a new one"
-      allows_custom={true}
+      allows_custom={not keeps_typed}
       chosen={chosen.map(as_option)}
       options={@matches.map(as_option)}
       on.search={@search = value}
