@@ -132,10 +132,12 @@ calls that return, and for the span of nights that's being checked.
 | A schedule is due on just the dates that it names, such as the third working day or the last Friday, and only in its months. | It takes the working days as given. Reading a schedule's words is only tested. |
 | A job gets exactly one run for each due date that lands on a night while it's in service, and no other. A shift goes to the nearest working day in its direction, and no run is on a day off unless its job runs anyway. | The limit of 31 days on a shift, and the start in 1999, are the code's own constants, so those numbers are only tested. |
 | A run starts within the night that it belongs to, at the time on its clock, and on the next calendar date if that's before noon. | |
-| **No false alarms.** Each warning is about real runs of the catalog, and its night, file, job, kind and age are right. A missing or stale file and a collision name the last run to have written the file, however long ago, or none if no run has. An overwritten delivery was owed to the job, and none of its runs started in time to read it. | Which of two writes that end in the same minute counts as the last, and that no warning is listed twice, are only tested. That an overwritten delivery is the last write before its replacement is proved only of the runs that the forecast gathers. |
+| **No false alarms.** Each warning is about real runs of the catalog, and its night, file, job, kind and age are right. A missing or stale file and a collision name the last run to have written the file, however long ago, or none if no run has. An overwritten delivery was written on a night when the job, which needs each one, was in service, and none of its runs started in time to read it. | Which of two writes that end in the same minute counts as the last, and that no warning is listed twice, are only tested. That an overwritten delivery is the last write before its replacement is proved only of the runs that the forecast gathers. |
 | **No silence.** Each run whose input is absent or too old gets a warning, and so does each collision. | |
-| A delivery that a job is owed is never lost or read twice without a warning. | This is proved of the runs that the forecast gathers. Those are proved to be all from the night before the span to the night after, and each job's last that's over before it. That they're enough for this rule is only tested. |
-| A preview checks the coming year, the one that's shown, and the nights around each date that's found in its change, each once. It's refused just when saving would be, and shows the catalog that saving would give. | Finding those dates, and going on until each reader has missed its file, are only tested. So is which years the page passes on. |
+| A delivery that's written while a job that needs each one is in service is never replaced unread without a warning, whenever that job retires and however long ago it was written. | If another write ends in the same minute as the delivery or its replacement, this may be proved only of the runs that the forecast gathers, as in the next row. |
+| Such a job never reads a delivery twice without a warning. | This is proved of the runs that the forecast gathers. Those are proved to be all from the night before the span to the night after, and each job's last that's over before it. That they're enough for this rule is only tested. |
+| "The next warning" passes over no warning from tonight on, nor any about a run that hasn't started. It names a night that has one of those. | That "tonight" changes at 06:00, which runs a warning is about, reading the clock, and adding last night on the first of a month are only tested. |
+| A preview checks the coming year, the one that's shown, and the nights around each date that's found in its change, each once. It's refused just when saving would be, and shows the catalog that saving would give. | Finding those dates, and going on until each reader has missed its file or an unread delivery is replaced, are only tested. So is which years the page passes on. |
 | On those nights, a warning is listed as new if its night had none of its kind about its file. Nothing is called cleared while one of its runs still lacks that file or still collides over it, and a collision that only loses runs isn't called new. | The finer rule for which warnings are the same problem, as for two readers of one file or two lost deliveries, is only tested. |
 | No job ever lacks its calendar or its files, and no name is there twice. A change does what it says and nothing else, is refused only for a cause that's listed in effects.stet or for being outdated, and then changes nothing. | That a save makes each of its changes, in turn, is only tested. So are which reason a refusal gives, and which names count as the same. |
 | A dialog never alters or removes a job, a retirement, a file, a calendar or a holiday that was saved after it opened. A change isn't outdated if nothing has been saved since. | That each dialog remembers the catalog that it opened on, that a job's form notices a renamed file, and that other work doesn't block it are only tested. Importing, starting afresh, loading the sample and undo replace the whole catalog. |
@@ -151,13 +153,14 @@ The rest is **only tested**, in these ways:
 - A separate model plays out every run of generated catalogs. Each field of each warning is compared
   with it, and so are the previews of generated changes. Its jobs may have run since 1999, be limited
   to some months or write nothing, and its calendars may close for 45 days.
-- Previews of stopping a file's writer are compared with twenty years of forecasts.
+- Previews of stopping a file's writer are compared with twenty years of forecasts, and those of
+  leaving a delivery unread with seven.
 - Generated holidays are compared with a model that walks through the days, and Easter with another
   formula.
 - Reading a schedule is tried on generated lists and ranges, and on every short mix of a few numbers,
   marks and small words. Saving a job untouched is tried on generated jobs.
-- No proof covers the page's sentences, totals and charts, undo, or what it draws and saves. Page
-  tests read those back, once with 325 jobs, and some with two tabs.
+- No proof covers the page's sentences, totals and charts, undo, Escape, or what it draws and saves.
+  Page tests read those back, once with 325 jobs, and some with two tabs.
 
 ## Stet's parts
 
