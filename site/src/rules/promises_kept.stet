@@ -158,10 +158,8 @@ proof fn finds_a_loss(
   prove history.writes.has(lost) and history.writes.has(by)
   reader_has_the_runs(reader, history, plan, catalog)
   if history.writes.find(lost) is some(position) {
-    prove position + 1 < history.writes.size
     next = history.writes[position + 1]
     prove next != lost and lost.end <= next.end <= by.end
-    prove plan.span.has(next.night)
     prove every run in reader.runs { history.finished_by(run.start) != position + 1 }
   }
 }
