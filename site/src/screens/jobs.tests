@@ -23,10 +23,13 @@ test "retiring a job previews its problems, and changes nothing until it's accep
   tab.type("First night without it", "2027-12-01")
 
   // From December to the next November, Reinsurance return runs 12 times and Solvency report 4.
-  expect verdict(tab) == "16 new problems"
+  // Ledger close also leaves November's commission and reserves unread.
+  expect verdict(tab) == "18 new problems"
   expect tab.is_visible("Checked 1 Mar 2027 to 1 Dec 2028")
   expect tab.texts(css(".introduced summary small")) == [
     "Reinsurance return · 12 times, from Mon 6 Dec 2027",
+    "Ledger close · Fri 31 Dec 2027",
+    "Ledger close · Fri 31 Dec 2027",
     "Solvency report · 4 times, from Mon 17 Jan 2028",
   ]
   tab.click("Cancel")
@@ -38,11 +41,11 @@ test "retiring a job previews its problems, and changes nothing until it's accep
   tab.click("Retire job")
   expect tab.is_visible("Retired from Wed 1 Dec 2027")
   tab.reload()
-  expect totals(tab) == "2 12 3 6"
+  expect totals(tab) == "2 12 5 6"
 
   tab.click("Jobs")
   choose(tab, "Ledger close", "Reinstate…")
-  expect verdict(tab) == "No new problems" and tab.is_visible("It clears 16 problems")
+  expect verdict(tab) == "No new problems" and tab.is_visible("It clears 18 problems")
   tab.click("Reinstate job")
   expect totals(tab) == sample_totals
 }
