@@ -121,6 +121,43 @@ March" mean all such days.
   first of a month. That run is the reader of a missing or stale file, the one that replaces an
   overwritten file, or any in a collision. An open page moves on within a minute of its start.
 
+## Exceptions
+
+An exception is for one job, and needs a reason. It **skips** the run that's due on a date, **moves**
+that run to another night or start time, at most 31 days from its due date, or adds an **extra run**.
+
+- A job has at most one skip or move for each due date, and one extra run for each night. Saving
+  another replaces it, and the dialog says so first.
+- A moved or extra run happens on its chosen night, even a day off, and is never shifted. It starts
+  when its job does, unless it has a time of its own. It reads and writes like any run, and ages
+  count from its night. A job that skips a run is still owed each delivery.
+- For collisions, an extra run counts as shifted, and so does a moved one that's not on its due date.
+  A warning calls the first an "extra run", and gives the second's due date.
+- Runs of one job that start in the same minute take a delivery in the order that they were due, and
+  an extra run comes last.
+- An exception changes only its own run. No due date ever runs twice, and removing an exception gives
+  exactly the runs that there'd be without it.
+- A skip **lapses** when there'd be no run to skip, and a move when its job is no longer due on that
+  date. A move or an extra run also lapses when its chosen night is out of service, and then there's
+  no run on either night. A lapsed exception stays listed, says why, and takes effect again if the
+  cause goes. One that would be lapsed as soon as it's saved is refused.
+- Every preview names each exception that its change would lapse or revive, whatever its date.
+- An exception is previewed around its due date, its chosen night and the night that its run would
+  have had, and likewise for one that it replaces. It shows on the pages of those nights. The list is
+  in order of due date, which for an extra run is its night.
+- Editing a job keeps its exceptions, duplicating it doesn't copy them, and deleting it removes them.
+  An import with a blank reason, a repeated exception or a move past 31 days is refused.
+
+"Make an exception…" on a warning opens with a first choice. Where that would skip an extra run, it
+offers to remove it.
+
+| Warning | First choice |
+|-|-|
+| Missing | Skip the reader's run |
+| Stale | An extra run of the last writer, that night |
+| Overwritten | An extra run of the reader, on the night that the lost delivery was written |
+| Collision | Skip the run that it's put down to |
+
 ## What's proved, and what's only tested
 
 The rules are in site/src/rules, which has no vars or views. The proofs hold for every input, for
