@@ -101,9 +101,13 @@ fn fresh_start() -> Catalog {
 }
 
 fn contents(source: Catalog) -> Text {
-  words.list([
+  var counts: List<Text> = [
     source.jobs.size.with_noun("job", "jobs"),
     source.files.size.with_noun("file", "files"),
     source.calendars.size.with_noun("calendar", "calendars"),
-  ])
+  ]
+
+  exceptions = source.jobs.values().sum(entry => entry.exceptions.by_slot.size)
+  if exceptions > 0 { counts.push(exceptions.with_noun("exception", "exceptions")) }
+  words.list(counts)
 }

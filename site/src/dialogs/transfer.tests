@@ -153,3 +153,39 @@ test "a catalog that's imported can be added to, however high its ids go" {
     expect tab.count(css("tbody tr")) == 14
   }
 }
+
+// The sample, where each job has these exceptions.
+fn sample_with(exceptions: [Str]) -> Text {
+  json.encode(sample.insurer()).replace(`"exceptions":[`, `"exceptions":[` + exceptions.join(","))
+}
+
+test "an import with a blank reason, a repeated exception or a move past 31 days is refused" {
+  skip = `{"kind":"skip","due":"2027-08-02","reason":"Agreed"}`
+  move = `{"kind":"move","due":"2027-08-02","night":"2027-09-02","reason":"Agreed"}`
+  extra = `{"kind":"extra","night":"2027-08-02","reason":"Agreed"}`
+  tab = open_tab("/")
+  tab.click("Catalog")
+  for (text, reason) in [
+    (sample_with([skip.replace("Agreed", " ")]), "can't be blank"),
+    (sample_with([skip, move]), "two exceptions for one run"),
+    (sample_with([move.replace("09-02", "09-03")]), "more than 31 days"),
+    (sample_with([extra, extra]), "two exceptions for one run"),
+    (sample_with([move.replace("09-02", "07-01")]), "more than 31 days"),
+  ] {
+    import_text(tab, text)
+    expect tab.has_text(css(".alert"), reason) and tab.stored(:local, "catalog") is none
+  }
+
+  // Most of these have lapsed, which is no reason to refuse them.
+  import_text(tab, sample_with([move, extra]))
+  expect tab.is_visible("Import 13 jobs, 12 files, 3 calendars and 26 exceptions?")
+}
+
+test "a catalog that was exported before there were exceptions is imported" {
+  tab = open_tab("/")
+  start_afresh(tab)
+  tab.click("Catalog")
+  import_text(tab, sample_with([]).replace(`,"exceptions":[]`, ""))
+  tab.click("Replace")
+  expect totals(tab) == sample_totals
+}

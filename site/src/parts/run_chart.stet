@@ -58,7 +58,7 @@ view ChartCell(cell: Cell, is_focus: Bool, ringed: Run?) {
     aria-label={cell.describe()}
     data-tip={cell.describe()}
   >
-    for run in cell.runs key run.due {
+    for run in cell.runs key run.slot() {
       <i class="run" class.shifted={run.is_shifted()} class.ringed={run == ringed}></i>
     }
     match cell.diversion {

@@ -24,7 +24,7 @@ pub view Timeline(date: Night, runs: List<Run>, warnings: List<Warning>) {
         }
       </div>
     </div>
-    for run in runs key (run.job, run.due) {
+    for run in runs key (run.job, run.slot()) {
       <Lane run={run} axis={@axis} kind={warnings.first_where(it => it.runs().has(run))?.kind()}/>
     }
   </div>

@@ -1,4 +1,7 @@
-import ./helpers { catalog_of, claims, day, day_off, job_at, ledger, london, munich, writing }
+import ./helpers {
+  catalog_of, claims, day, day_off, excepting, extra, job_at, ledger, london, move, munich, skip,
+  writing,
+}
 
 const intake_id = JobId(5)
 
@@ -74,10 +77,14 @@ test "several changes are made together or not at all" {
 // This was written before names were a claim of the catalog.
 const saved_earlier = `{"calendars":[[1,{"name":"London","week":["monday","tuesday","wednesday","thursday","friday"],"holidays":[]}],[2,{"name":"Munich","week":["monday","tuesday","wednesday","thursday","friday"],"holidays":[]}]],"files":[[3,{"name":"claims.dat","note":""}],[4,{"name":"ledger.dat","note":""}]],"jobs":[[5,{"name":"Intake","calendar":1,"schedule":{"pattern":"every_working_day","months":[]},"shift":"next","starts":"20:00:00","minutes":30,"reads":[],"writes":[3]}],[6,{"name":"Posting","calendar":1,"schedule":{"pattern":"every_working_day","months":[]},"shift":"next","starts":"20:00:00","minutes":30,"reads":[],"writes":[3]}]],"next_id":7}`
 
-test "a catalog is read and written as it always was" {
+fn with_no_exceptions(saved: Str) -> Text {
+  saved.replace(`"writes":[3]`, `"writes":[3],"exceptions":[]`)
+}
+
+test "an older catalog is read, and is written as it was but for its jobs' exceptions" {
   catalog = catalog_of([intake(), Job { ..intake(), name: "Posting" }])
   expect json.decode<Catalog>(saved_earlier) == catalog
-  expect json.encode(catalog) == saved_earlier
+  expect json.encode(catalog) == with_no_exceptions(saved_earlier)
 }
 
 test "a saved catalog whose names repeat is still read, with the later ones numbered" {
@@ -85,6 +92,18 @@ test "a saved catalog whose names repeat is still read, with the later ones numb
     ("Munich", "LONDON"), ("ledger.dat", "Claims.dat"), ("Posting", "Intake"),
   ] {
     expect json.encode(json.decode<Catalog>(saved_earlier.replace(name, repeat)))
-      == saved_earlier.replace(name, "{repeat} (2)")
+      == with_no_exceptions(saved_earlier.replace(name, "{repeat} (2)"))
   }
+}
+
+test "each kind of exception is written out in words, and read back" {
+  exceptions = [
+    skip("2027-06-07"),
+    move("2027-06-08", "2027-07-09", at: "11:00"),
+    extra("2027-06-07"),
+  ]
+  catalog = catalog_of([excepting(exceptions, intake())])
+  expect json.decode<Catalog>(json.encode(catalog)) == catalog
+  expect json.encode(catalog.job(intake_id).exceptions)
+    == `[{"kind":"skip","due":"2027-06-07","reason":"Agreed"},{"kind":"move","due":"2027-06-08","night":"2027-07-09","starts":"11:00:00","reason":"Agreed"},{"kind":"extra","night":"2027-06-07","reason":"Agreed"}]`
 }

@@ -4,9 +4,12 @@ import ./night { Night, Span }
 import ./runs { Run }
 import ./warning { Warning }
 
+// A run that's moved only to another time of its due date doesn't count.
+pub spec fn counts_as_shifted(run: Run) -> Bool { run.origin == :extra or run.due != run.night }
+
 // Whether two runs are on one night of the span, and the first was shifted there.
 pub spec fn share_a_night(run: Run, other: Run, span: Span) -> Bool {
-  run != other and run.night == other.night and run.due != run.night and span.has(run.night)
+  run != other and run.night == other.night and counts_as_shifted(run) and span.has(run.night)
 }
 
 // `rivals` are runs that shouldn't share a night: all that write the file, or those of one job.
@@ -70,7 +73,7 @@ pub spec fn is_collision(it: Warning, rivals: [Run]) -> Bool {
   :collision(listed) = it.trouble else return false
   listed == rivals.filter(run => run.night == it.night)
     and listed.size >= 2
-    and listed.any(run => run.due != run.night)
+    and any run in listed { counts_as_shifted(run) }
 }
 
 fn on_night(rivals: [Run], date: Night) -> List<Run> { rivals.filter(run => run.night == date) }

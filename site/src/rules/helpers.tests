@@ -2,6 +2,7 @@
 import time
 import ./calendar { Calendar, Holiday, monday_to_friday }
 import ./catalog { Catalog, DataFile }
+import ./exception { Exception, Extra, Move, Skip }
 import ./job { AgeLimit, AgeUnit, CalendarId, FileId, Input, Job, Need }
 import ./night { Night }
 import ./phrase
@@ -47,6 +48,21 @@ pub fn reading(
   unit: AgeUnit = :nights,
 ) -> Job {
   entry.reads[file] = Input { need, max_age, unit }
+  entry
+}
+
+pub fn skip(due: Str) -> Exception { :skip(Skip { due: day(due), reason: "Agreed" }) }
+
+pub fn move(due: Str, to: Str, at: Str? = none) -> Exception {
+  :move(Move { due: day(due), night: day(to), starts: at.map(clock_time), reason: "Agreed" })
+}
+
+pub fn extra(date: Str, at: Str? = none) -> Exception {
+  :extra(Extra { night: day(date), starts: at.map(clock_time), reason: "Agreed" })
+}
+
+pub fn excepting(exceptions: [Exception], take entry: Job) -> Job {
+  for it in exceptions { entry.exceptions.save(it) }
   entry
 }
 

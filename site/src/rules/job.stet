@@ -1,6 +1,7 @@
 // A nightly job, and the files that it reads and writes.
 import time
 import ./calendar { Name }
+import ./exception { Exceptions }
 import ./night { Night, PlannedDate }
 import ./schedule { Schedule, Shift }
 
@@ -37,6 +38,7 @@ pub data Job {
   writes: Set<FileId> = Set(),
   first_night: PlannedDate? = none,
   retired_from: PlannedDate? = none,
+  exceptions: Exceptions = Exceptions(),
 }
 
 pub fn Job.is_in_service(self, date: Night) -> Bool {

@@ -1,7 +1,7 @@
 // What an operator relies on a forecast for. It's said of all the runs that a catalog has, with no
 // word of how they're gathered or checked. Nothing here is built into the page.
 import ./catalog { Catalog }
-import ./collisions { share_a_night }
+import ./collisions { counts_as_shifted, share_a_night }
 import ./history { History }
 import ./job { FileId, Input, JobId }
 import ./night { Span }
@@ -216,7 +216,7 @@ spec fn is_crowded(it: Warning, together: [Run], catalog: Catalog) -> Bool {
 
 spec fn is_put_down_to(it: Warning, run: Run, catalog: Catalog) -> Bool {
   opaque
-  run.due != run.night
+  counts_as_shifted(run)
     and run.job == it.job
     and is_last_write(it.last_write, it.file, run.start, catalog)
 }

@@ -236,7 +236,7 @@ pub proof fn judges_collisions(rivals: [Run], history: History, plan: Timetable,
 
 proof fn judges_a_collision(it: Warning, blamed: Run, rivals: [Run], catalog: Catalog) {
   require collisions.is_collision(it, rivals) and rivals.has(blamed) and blamed.night == it.night
-  require blamed.due != blamed.night and blamed.job == it.job
+  require counts_as_shifted(blamed) and blamed.job == it.job
   require is_last_write(it.last_write, it.file, blamed.start, catalog)
   require every run in rivals { is_run(run, catalog) }
   require every later in 0..rivals.size {

@@ -1,87 +1,133 @@
-// Expands a job's schedule into its runs.
+// Expands a job's schedule and its exceptions into its runs.
+import time
+import ./exception { Slot }
 import ./job { Job, JobId }
 import ./night { Minute, Night, Span }
 import ./workdays { Workdays }
 
-// A run reads its inputs as it starts, and its outputs appear as it ends. No two runs of a job are
-// `due` on the same date, though they can be shifted onto the same `night`.
-pub data Run { job: JobId, due: Night, night: Night, start: Minute, end: Minute }
+// A run that only its calendar has shifted is still `scheduled`. The others come from exceptions.
+pub type Origin = scheduled | moved | extra
 
-pub fn Run.is_shifted(self) -> Bool { @due != @night }
+// A run reads its inputs as it starts, and its outputs appear as it ends. An extra run is `due` on
+// its own night. No two runs of a job have the same slot, though they can have the same `night`.
+pub data Run {
+  job: JobId,
+  due: Night,
+  night: Night,
+  start: Minute,
+  end: Minute,
+  origin: Origin = :scheduled,
+}
+
+pub fn Run.slot(self) -> Slot { Slot { date: @due, is_extra: @origin == :extra } }
+
+// Whether it counts as shifted, for collisions.
+pub fn Run.is_shifted(self) -> Bool { @due != @night or @origin == :extra }
 
 // Whether this is one of a job's runs, on any night.
 pub spec fn Run.is_of(self, id: JobId, source: Job, days: Workdays) -> Bool {
   @job == id
-    and source.schedule.is_due(days, @due)
-    and source.shift.apply(days, @due) == @night
     and source.is_in_service(@night)
-    and @start == night.opening(@night) + night.minutes_until(source.starts)
+    and @is_placed(source, days)
     and @end == @start + source.minutes
 }
 
-// Whether the runs are in the order that they're due, with no two for one date.
-pub spec fn are_in_order(runs: [Run]) -> Bool {
-  every later in 0..runs.size {
-    every earlier in 0..later { runs[earlier].due < runs[later].due }
+// Whether it has the night and the start that its exception gives it, or else its schedule.
+spec fn Run.is_placed(self, source: Job, days: Workdays) -> Bool {
+  opaque
+
+  claim if result { night.opening(@night) <= @start < night.opening(@night + 1) }
+
+  match source.exceptions.get(@slot()) {
+    none => @origin == :scheduled
+      and source.schedule.is_due(days, @due)
+      and source.shift.apply(days, @due) == @night
+      and @starts_at(source.starts)
+    some(:skip(_)) => false
+    some(:move(it)) => @origin == :moved
+      and source.schedule.is_due(days, @due)
+      and @night == night.of(it.night)
+      and @starts_at(it.starts else source.starts)
+    some(:extra(it)) => @night == night.of(it.night) and @starts_at(it.starts else source.starts)
   }
 }
 
-// A job's runs on the nights of a span, in order.
+spec fn Run.starts_at(self, clock_time: time.TimeOfDay) -> Bool {
+  @start == night.opening(@night) + night.minutes_until(clock_time)
+}
+
+// Whether no due date has two of the runs, and no night has two extra ones.
+pub spec fn are_distinct(runs: [Run]) -> Bool {
+  every later in 0..runs.size {
+    every earlier in 0..later { runs[earlier].slot() != runs[later].slot() }
+  }
+}
+
+// A job's runs on the nights of a span, in the order that they start. Those that start together
+// are in the order that they're due, with an extra one last.
 pub fn expand(id: JobId, source: Job, days: Workdays, span: Span) -> List<Run> {
   claim every run in result { run.is_of(id, source, days) and span.has(run.night) }
   claim every run: Run {
     if span.has(run.night) and run.is_of(id, source, days) { result.has(run) }
   }
 
-  claim are_in_order(result)
+  claim are_distinct(result)
+  claim every later in 0..result.size {
+    every earlier in 0..later { result[earlier].start <= result[later].start }
+  }
 
-  // A run that's due just outside the span may be shifted into it.
-  due_dates = source.schedule.due_dates(days, span.widened(workdays.max_shift))
-  place(id, source, days, due_dates, span)
+  place(id, source, days, slots_around(source, days, span), span).sorted_by(run => run.start)
 }
 
-fn place(id: JobId, source: Job, days: Workdays, due_dates: [Night], span: Span) -> List<Run> {
-  proved require night.is_ascending(due_dates)
+fn slots_around(source: Job, days: Workdays, span: Span) -> List<Slot> {
+  // A run that's due just outside the span may be shifted or moved into it.
+  reached = span.widened(max(workdays.max_shift, exception.max_move))
+  source.schedule.due_dates(days, reached).map(date => Slot { date })
+    + source.exceptions.by_slot.keys().filter(slot => slot.is_extra)
+}
 
-  // No due date gets two runs.
-  claim are_in_order(result)
-  claim every run in result { run.job == id and source.is_in_service(run.night) }
-
-  // Every run belongs to the night in which it starts, even if that's after midnight.
-  claim every run in result { night.at(run.start) == run.night and span.has(run.night) }
-  claim every run in result {
-    run.start == night.minute_of(run.night, source.starts) and run.end == run.start + source.minutes
-  }
-
-  claim every run in result { source.shift == :stay or days.is_working(run.night) }
-  claim if source.first_night is some(first) {
-    every run in result { run.night >= night.of(first) }
-  }
-
-  claim if source.retired_from is some(end) {
-    every run in result { run.night < night.of(end) }
-  }
-
-  claim every run in result {
-    due_dates.has(run.due) and source.shift.apply(days, run.due) == run.night
-  }
-
-  // No run is dropped, or merged with another that's shifted onto its night.
-  claim every due in due_dates {
-    if source.shift.apply(days, due) is some(date)
-        and span.has(date)
-        and source.is_in_service(date) {
-      any run in result { run.due == due and run.night == date }
-    }
-  }
-
+fn place(id: JobId, source: Job, days: Workdays, slots: [Slot], span: Span) -> List<Run> {
   var runs = List<Run>()
-  for due in due_dates {
-    date = source.shift.apply(days, due) else continue
-    if not span.has(date) or not source.is_in_service(date) { continue }
-    start = night.minute_of(date, source.starts)
-    runs.push(Run { job: id, due, night: date, start, end: start + source.minutes })
+  for slot in slots {
+    if run_in(slot, id, source, days) is some(run) and span.has(run.night) { runs.push(run) }
   }
 
   runs
+}
+
+// The slot is a date on which the job is due, or the night of one of its extra runs.
+fn run_in(slot: Slot, id: JobId, source: Job, days: Workdays) -> Run? {
+  proved require if slot.is_extra {
+    source.exceptions.by_slot.has(slot)
+  } else {
+    source.schedule.is_due(days, slot.date)
+  }
+
+  // No run is dropped, or merged with another that's shifted onto its night.
+  claim every run: Run {
+    (result == run) == (run.slot() == slot and run.is_of(id, source, days))
+  }
+
+  // Every run belongs to the night in which it starts, even if that's after midnight.
+  claim if result is some(run) { night.at(run.start) == run.night }
+  claim if result is some(run) and run.origin == :scheduled {
+    source.shift == :stay or days.is_working(run.night)
+  }
+
+  claim if result is some(run) and source.first_night is some(first) {
+    run.night >= night.of(first)
+  }
+
+  claim if result is some(run) and source.retired_from is some(end) { run.night < night.of(end) }
+
+  (origin, date, starts) = match source.exceptions.get(slot) {
+    none => (Origin.scheduled, try source.shift.apply(days, slot.date), source.starts)
+    some(:skip(_)) => return none
+    some(:move(it)) => (Origin.moved, night.of(it.night), it.starts else source.starts)
+    some(:extra(it)) => (Origin.extra, night.of(it.night), it.starts else source.starts)
+  }
+
+  if not source.is_in_service(date) { return none }
+  start = night.minute_of(date, starts)
+  Run { job: id, due: slot.date, night: date, start, end: start + source.minutes, origin }
 }

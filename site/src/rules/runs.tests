@@ -1,7 +1,8 @@
 import ./calendar { Calendar, Holiday, monday_to_friday }
-import ./helpers { clock_time, day, on }
+import ./helpers { clock_time, day, excepting, extra, move, on, skip }
 import ./job { CalendarId }
 import ./schedule { Pattern, Schedule, Shift }
+import ./words
 
 // In 2027, Good Friday is 26 March, Easter Monday is 29 March, and May Day is Monday 3 May.
 fn england() -> Workdays {
@@ -84,4 +85,52 @@ test "a job runs only in its months, from its first night, and until it's retire
     == "03-03 05-06"
   expect dates(Job { ..monthly, first_night: day("2027-03-03"), retired_from: day("2027-05-06") })
     == "03-03 04-05"
+}
+
+test "a skip or a move goes by a run's due date, and not the night that it's shifted to" {
+  last_friday = job_due(:weekday_of_month(:last, :friday))
+  expect dates(excepting([skip("2027-03-26")], last_friday)) == "02-26 04-30 05-28"
+  expect dates(excepting([skip("2027-03-30")], last_friday)) == "02-26 03-30 04-30 05-28"
+  expect dates(excepting([move("2027-03-30", "2027-04-01")], last_friday))
+    == "02-26 03-30 04-30 05-28"
+}
+
+test "a moved or an extra run stays on a day off, whatever its job's shift" {
+  last_friday = job_due(:weekday_of_month(:last, :friday), shift: each(Shift.all))
+  expect dates(excepting([move("2027-03-26", "2027-03-29"), extra("2027-05-02")], last_friday))
+    == "02-26 03-29 04-30 05-02 05-28"
+}
+
+test "a run is moved into a span from 31 days outside it, past its job's other runs" {
+  moves = [move("2027-01-31", "2027-03-03"), move("2027-03-31", "2027-02-28")]
+  monthly = excepting(moves, job_due(:day_of_month(31), shift: :stay))
+  for (date, due) in [("2027-03-03", "01-31"), ("2027-02-28", "03-31")] {
+    expect runs_of(monthly, date, date).last()?.due == on("2027-{due}")
+  }
+
+  expect dates(monthly, first: "2027-01-01") == "02-28 02-28 03-03 04-30 05-31"
+}
+
+test "a night's runs are in the order that they start, and follow their job's time by default" {
+  exceptions = [
+    extra("2027-06-08"),
+    move("2027-06-07", "2027-06-08", at: "11:59"),
+    move("2027-06-09", "2027-06-08", at: "12:00"),
+    move("2027-06-10", "2027-06-08"),
+  ]
+
+  runs = runs_of(excepting(exceptions, job_due(:every_working_day)), "2027-06-08", "2027-06-08")
+  expect runs.map(run => "{run.origin.name} {words.day(run.due)} {words.clock(run.start)}") == [
+    "moved Wed 9 Jun 12:00",
+    "scheduled Tue 8 Jun 01:30",
+    "moved Thu 10 Jun 01:30",
+    "extra Tue 8 Jun 01:30",
+    "moved Mon 7 Jun 11:59",
+  ]
+}
+
+test "a run that's moved out of service is on neither night" {
+  retired = Job { ..job_due(:day_of_month(15)), retired_from: day("2027-04-20") }
+  expect dates(excepting([move("2027-04-15", "2027-04-20"), extra("2027-04-20")], retired))
+    == "02-15 03-15"
 }

@@ -17,7 +17,7 @@ pub type Timetable {
   pub readonly runs: Map<JobId, List<Run>>,
 }
   claim every id, kept in @runs {
-    runs.are_in_order(kept) and every run in kept { run.job == id }
+    runs.are_distinct(kept) and every run in kept { run.job == id }
   }
 
 // Whether this is the catalog's timetable.
@@ -59,7 +59,7 @@ pub fn Timetable.new(catalog: Catalog, span: Span) -> Timetable {
 // that starts on the last morning may still be going.
 fn runs_around(id: JobId, entry: Job, days: Workdays, span: Span) -> List<Run> {
   claim are_enough(result, id, entry, days, span)
-  claim runs.are_in_order(result) and every run in result { run.job == id }
+  claim runs.are_distinct(result) and every run in result { run.job == id }
 
   earliest = entry.first_night.map(night.of) else dawn
   var look_back = 35
@@ -155,7 +155,7 @@ pub proof fn has_the_runs(plan: Timetable, catalog: Catalog, run: Run) {
 pub proof fn looks_back_far_enough(plan: Timetable, catalog: Catalog, run: Run) {
   require plan.fits(catalog) and is_run(run, catalog) and run.night <= plan.span.last + 1
   claim plan.runs[run.job].has(run) or any later in plan.runs[run.job] {
-    run.end < later.start < later.end and later.end < night.opening(plan.span.first)
+    run.start < later.start < later.end and run.end < later.end < night.opening(plan.span.first)
   }
 }
 
