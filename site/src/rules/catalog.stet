@@ -1,10 +1,13 @@
 // All the jobs, files and calendars, and the changes that an operator can make to them.
 import json { Json }
 import ./calendar { Calendar, Holiday, Name, Week }
+import ./exception { Exception, Slot }
 import ./job { CalendarId, FileId, Job, JobId }
+import ./lapse
 import ./names
 import ./night { PlannedDate }
 import ./stored { Stored }
+import ./workdays { Workdays }
 
 part effects
 part unseen
@@ -63,6 +66,8 @@ pub type Change =
   | retire_job(id: JobId, from: PlannedDate)
   | reinstate_job(id: JobId)
   | delete_job(id: JobId)
+  | save_exception(id: JobId, exception: Exception)
+  | remove_exception(id: JobId, slot: Slot)
   | save_file(id: FileId?, file: DataFile)
   | delete_file(id: FileId)
   | add_calendar(calendar: Calendar)
@@ -78,6 +83,9 @@ pub table Refusal | message: Str {
   in_use          | "A job still uses it."
   no_files        | "A job has to read or write at least one file."
   holiday_exists  | "This calendar already has that holiday."
+  not_due         | "The job isn't due on that date, so there's no run to skip or move."
+  already_skipped | "That's a day off, so the job's calendar already skips that run."
+  out_of_service  | "The job isn't in service on that night. It has retired by then, or hasn't begun."
 }
 
 pub fn Catalog.new() -> Catalog {
@@ -103,6 +111,10 @@ pub fn Catalog.file(self, id: FileId) -> read DataFile {
 
 pub fn Catalog.calendar(self, id: CalendarId) -> read Calendar {
   @calendars.get(id) else panic("no calendar has this id")
+}
+
+pub fn Catalog.exception(self, id: JobId, slot: Slot) -> read Exception? {
+  (try @jobs.get(id)).exceptions.get(slot)
 }
 
 pub fn Catalog.file_named(self, name: Str) -> FileId? {
@@ -143,7 +155,7 @@ pub fn Catalog.apply(edit self, change: Change) {
 
   // A change does what it says, and leaves everything else alone.
   claim if succeeds {
-    every id: JobId { @jobs.get(id) == (old self).job_after(change, id) }
+    every id: JobId { (old self).is_job_after(change, id, @jobs.get(id)) }
   }
 
   claim if succeeds {
@@ -159,6 +171,8 @@ pub fn Catalog.apply(edit self, change: Change) {
     :retire_job(id, from) => @set_retirement(id, from)
     :reinstate_job(id) => @set_retirement(id, none)
     :delete_job(id) => @jobs.retain((other, _) => other != id)
+    :save_exception(id, it) => @save_exception(id, it)
+    :remove_exception(id, slot) => @remove_exception(id, slot)
     :save_file(id, file) => @save_file(id, file)
     :delete_file(id) => @delete_file(id)
     :add_calendar(source) => @save_calendar(none, source)
@@ -170,7 +184,7 @@ pub fn Catalog.apply(edit self, change: Change) {
   }
 }
 
-// A job keeps its retirement, which another tab may have set while its form was open.
+// A job keeps its retirement and its exceptions, which aren't on its form.
 fn Catalog.save_job(edit self, id: JobId?, entry: Job) {
   claim every other, kept in old @jobs { other == id or @jobs.get(other) == kept }
 
@@ -183,7 +197,8 @@ fn Catalog.save_job(edit self, id: JobId?, entry: Job) {
   if not @has_all_for(entry) { fail Refusal.gone }
 
   if id is some(known) {
-    @jobs[known] = Job { ..entry, retired_from: @job(known).retired_from }
+    was = @job(known)
+    @jobs[known] = Job { ..entry, retired_from: was.retired_from, exceptions: was.exceptions }
   } else {
     @jobs[JobId(@next_id)] = entry
     @next_id += 1
@@ -199,6 +214,21 @@ fn Catalog.has_all_for(self, entry: Job) -> Bool {
 fn Catalog.set_retirement(edit self, id: JobId, from: PlannedDate?) {
   edit entry = @jobs.get(id) else fail Refusal.gone
   entry.retired_from = from
+}
+
+fn Catalog.save_exception(edit self, id: JobId, it: Exception) {
+  edit entry = @jobs.get(id) else fail Refusal.gone
+  match lapse.of(it, entry, Workdays(@calendars[entry.calendar])) {
+    some(:not_due) => fail Refusal.not_due
+    some(:skipped_by_calendar) => fail Refusal.already_skipped
+    some(:out_of_service) => fail Refusal.out_of_service
+    none => entry.exceptions.save(it)
+  }
+}
+
+fn Catalog.remove_exception(edit self, id: JobId, slot: Slot) {
+  if @exception(id, slot) is none { fail Refusal.gone }
+  @jobs[id].exceptions.remove(slot)
 }
 
 fn Catalog.save_file(edit self, id: FileId?, file: DataFile) {

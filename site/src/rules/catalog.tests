@@ -107,3 +107,65 @@ test "each kind of exception is written out in words, and read back" {
   expect json.encode(catalog.job(intake_id).exceptions)
     == `[{"kind":"skip","due":"2027-06-07","reason":"Agreed"},{"kind":"move","due":"2027-06-08","night":"2027-07-09","starts":"11:00:00","reason":"Agreed"},{"kind":"extra","night":"2027-06-07","reason":"Agreed"}]`
 }
+
+fn Catalog.intake_exceptions(self) -> List<Exception> {
+  @job(intake_id).exceptions.by_slot.values()
+}
+
+test "a skip or a move replaces another for its due date, and an extra run one for its night" {
+  var catalog = catalog_of([intake()])
+  kept = [move("2027-06-07", "2027-06-08"), extra("2027-06-07", at: "13:00")]
+  for it in [skip("2027-06-07"), extra("2027-06-07"), kept[0], kept[1]] {
+    catalog.apply(:save_exception(intake_id, it))
+  }
+
+  catalog.apply(:save_job(intake_id, intake()))
+  expect catalog.intake_exceptions() == kept
+
+  for it in kept { catalog.apply(:remove_exception(intake_id, it.slot())) }
+  expect catalog == catalog_of([intake()])
+  expect catalog.apply(:remove_exception(intake_id, kept[0].slot())) fails :gone
+}
+
+test "an exception that would have lapsed already is refused" {
+  weekly = writing(claims, job_at("Intake", "every Friday and Saturday", "20:00", shift: :skip))
+  var catalog =
+    catalog_of([Job { ..weekly, first_night: day("2027-06-02"), retired_from: day("2027-06-18") }])
+  for (it, refusal) in [
+    (skip("2027-06-07"), Refusal.not_due),
+    (move("2027-06-07", "2027-06-08"), Refusal.not_due),
+    (skip("2027-06-05"), Refusal.already_skipped),
+    (skip("2027-06-18"), Refusal.out_of_service),
+    (move("2027-06-11", "2027-06-18"), Refusal.out_of_service),
+    (extra("2027-06-01"), Refusal.out_of_service),
+  ] {
+    catalog.apply(:save_exception(intake_id, it)) catch given { expect given == refusal }
+    expect catalog.intake_exceptions() == []
+  }
+
+  // A run that wouldn't take place is still due, so it can be moved.
+  for due in ["2027-06-05", "2027-06-18"] {
+    catalog.apply(:save_exception(intake_id, move(due, "2027-06-17")))
+  }
+}
+
+test "an exception that another tab has saved stops only the changes that would undo it" {
+  seen = catalog_of([excepting([skip("2027-06-07")], intake())])
+  unseen = each(move("2027-06-07", "2027-06-08"), extra("2027-06-07"))
+  catalog = seen.after([:save_exception(intake_id, unseen)], seen)
+  for change in [
+    Change.save_exception(intake_id, unseen),
+    Change.remove_exception(intake_id, unseen.slot()),
+    Change.delete_job(intake_id),
+  ] {
+    expect catalog.after([change], seen) fails :outdated
+  }
+
+  for change in [
+    Change.save_job(intake_id, intake()),
+    Change.retire_job(intake_id, day("2027-06-01")),
+    Change.save_exception(intake_id, skip("2027-06-08")),
+  ] {
+    expect catalog.after([change], seen).intake_exceptions().has(unseen)
+  }
+}

@@ -11,6 +11,9 @@ spec fn Catalog.refuses(self, change: Change) -> Bool {
       or any file, _ in entry.reads { not @files.has(file) }
     :retire_job(id, _) | :reinstate_job(id) => not @jobs.has(id)
     :delete_job(_) => false
+    :save_exception(id, it) => not (@jobs.get(id) is some(entry)
+      and lapse.is_in_effect(it, entry, Workdays(@calendars[entry.calendar])))
+    :remove_exception(id, slot) => @exception(id, slot) is none
     :save_file(id, file) => (id is some(known) and not @files.has(known))
       or any other, it in @files { other != id and names.is_same(it.name, file.name) }
     :delete_file(id) => any _, entry in @jobs { entry.writes.has(id) or entry.reads.has(id) }
@@ -24,19 +27,36 @@ spec fn Catalog.refuses(self, change: Change) -> Bool {
   }
 }
 
-// The job that has this id once the change is made. Something new gets the next id.
-spec fn Catalog.job_after(self, change: Change, id: JobId) -> Job? {
+// Whether `found` is the job that has this id once the change is made. Something new gets the next
+// id.
+spec fn Catalog.is_job_after(self, change: Change, id: JobId, found: Job?) -> Bool {
+  was = @jobs.get(id)
   match change {
-    :save_job(none, entry) if Int(id) == @next_id => entry
-    :save_job(some(saved), entry) if saved == id => Job {
-      ..entry,
-      retired_from: (try @jobs.get(id)).retired_from,
-    }
-    :retire_job(retired, from) if retired == id => Job { ..try @jobs.get(id), retired_from: from }
-    :reinstate_job(back) if back == id => Job { ..try @jobs.get(id), retired_from: none }
-    :delete_job(deleted) if deleted == id => none
-    else => try @jobs.get(id)
+    :save_job(none, entry) if Int(id) == @next_id => found == entry
+    :save_job(some(saved), entry) if saved == id => was is some(before)
+      and found == Job { ..entry, retired_from: before.retired_from, exceptions: before.exceptions }
+    :retire_job(retired, from) if retired == id => was is some(before)
+      and found == Job { ..before, retired_from: from }
+    :reinstate_job(back) if back == id => was is some(before)
+      and found == Job { ..before, retired_from: none }
+    :delete_job(deleted) if deleted == id => found is none
+    :save_exception(edited, it) if edited == id =>
+      was is some(before) and has_in_slot(found, before, it.slot(), it)
+    :remove_exception(edited, slot) if edited == id =>
+      was is some(before) and has_in_slot(found, before, slot, none)
+    else => found == was
   }
+}
+
+// Whether the job is as it was before, except that it has this in the slot.
+spec fn has_in_slot(found: Job?, before: Job, slot: Slot, held: Exception?) -> Bool {
+  found is some(it)
+    and has_same_form(it, before)
+    and it.retired_from == before.retired_from
+    and it.exceptions.get(slot) == held
+    and every other: Slot {
+      other == slot or it.exceptions.get(other) == before.exceptions.get(other)
+    }
 }
 
 spec fn Catalog.file_after(self, change: Change, id: FileId) -> DataFile? {

@@ -36,6 +36,14 @@ pub fn Exception.slot(self) -> Slot {
   }
 }
 
+pub fn Exception.chosen_night(self) -> Night? {
+  match self {
+    :skip(_) => none
+    :move(it) => night.of(it.night)
+    :extra(it) => night.of(it.night)
+  }
+}
+
 // A job has at most one exception for each slot.
 pub type Exceptions { pub readonly by_slot: Map<Slot, Exception> }
   claim every slot, it in @by_slot { it.slot() == slot }
@@ -64,3 +72,5 @@ pub fn Exceptions.get(self, slot: Slot) -> read Exception? { @by_slot.get(slot) 
 
 // This replaces any other in its slot.
 pub fn Exceptions.save(edit self, it: Exception) { @by_slot[it.slot()] = it }
+
+pub fn Exceptions.remove(edit self, slot: Slot) { @by_slot.retain((other, _) => other != slot) }

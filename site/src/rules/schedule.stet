@@ -85,6 +85,12 @@ pub fn Schedule.due_dates(self, days: Workdays, span: Span) -> List<Night> {
   dates
 }
 
+pub fn Schedule.has(self, days: Workdays, date: Night) -> Bool {
+  claim result == @is_due(days, date)
+
+  @due_dates(days, Span { first: date, last: date }).has(date)
+}
+
 fn Pattern.due_in(self, days: Workdays, month: Span) -> List<Night> {
   require month.last - month.first >= 27
   claim every date in result { month.has(date) and @falls_on(days, month, date) }

@@ -9,8 +9,13 @@ fn Catalog.is_outdated(self, change: Change, seen: Catalog) -> Bool {
   match change {
     :save_job(some(id), _) =>
       @jobs.get(id) is some(entry) and not @has_form_as_seen(id, entry, seen)
-    :retire_job(id, _) | :reinstate_job(id) | :delete_job(id) =>
-      @jobs.has(id) and @jobs.get(id) != seen.jobs.get(id)
+    :retire_job(id, _) | :reinstate_job(id) => @jobs.get(id) is some(entry)
+      and not (seen.jobs.get(id) is some(was)
+        and has_same_form(was, entry)
+        and was.retired_from == entry.retired_from)
+    :delete_job(id) => @jobs.has(id) and @jobs.get(id) != seen.jobs.get(id)
+    :save_exception(id, it) => @has_unseen_exception(id, it.slot(), seen)
+    :remove_exception(id, slot) => @has_unseen_exception(id, slot, seen)
     :save_file(some(id), _) | :delete_file(id) =>
       @files.has(id) and @files.get(id) != seen.files.get(id)
     :edit_calendar(id, _, _) => @calendars.get(id) is some(source)
@@ -25,16 +30,24 @@ fn Catalog.is_outdated(self, change: Change, seen: Catalog) -> Bool {
 // A job's form knows its files by name, so it would make a new file of one that has been renamed.
 fn Catalog.has_form_as_seen(self, id: JobId, entry: Job, seen: Catalog) -> Bool {
   was = seen.jobs.get(id) else return false
-  Job { ..was, retired_from: entry.retired_from } == entry
+  has_same_form(was, entry)
     and @files.all((file, it) => not entry.uses(file) or seen.files.get(file)?.name == it.name)
+}
+
+fn has_same_form(one: Job, other: Job) -> Bool {
+  Job { ..one, retired_from: other.retired_from, exceptions: other.exceptions } == other
+}
+
+fn Catalog.has_unseen_exception(self, id: JobId, slot: Slot, seen: Catalog) -> Bool {
+  @exception(id, slot) is some(it) and seen.exception(id, slot) != it
 }
 
 fn Catalog.has_holiday(self, id: CalendarId, holiday: Holiday) -> Bool {
   @calendars.get(id) is some(source) and source.holidays.has(holiday)
 }
 
-// Whether this catalog still has all that `current` has and `seen` lacked. A job's retirement and a
-// calendar's holidays count by themselves, since they aren't on the form with the rest.
+// Whether this catalog still has all that `current` has and `seen` lacked. A job's retirement, its
+// exceptions and a calendar's holidays count by themselves, since they aren't on the form.
 spec fn Catalog.keeps_unseen_work(self, current: Catalog, seen: Catalog) -> Bool {
   (every id, entry in current.jobs { keeps_job(@jobs.get(id), entry, seen.jobs.get(id)) })
     and (every id, file in current.files { seen.files.get(id) == file or @files.get(id) == file })
@@ -44,13 +57,15 @@ spec fn Catalog.keeps_unseen_work(self, current: Catalog, seen: Catalog) -> Bool
 }
 
 spec fn keeps_job(kept: Job?, current: Job, seen: Job?) -> Bool {
-  spec is_form_unchanged =
-    seen is some(it) and Job { ..it, retired_from: current.retired_from } == current
-  spec is_form_kept =
-    kept is some(it) and Job { ..it, retired_from: current.retired_from } == current
+  spec is_form_unchanged = seen is some(it) and has_same_form(it, current)
+  spec is_form_kept = kept is some(it) and has_same_form(it, current)
   (is_form_unchanged or is_form_kept)
     and ((seen is some(it) and it.retired_from == current.retired_from)
       or (kept is some(it) and it.retired_from == current.retired_from))
+    and every slot, held in current.exceptions.by_slot {
+      (seen is some(it) and it.exceptions.get(slot) == held)
+        or (kept is some(it) and it.exceptions.get(slot) == held)
+    }
 }
 
 spec fn keeps_calendar(kept: Calendar?, current: Calendar, seen: Calendar?) -> Bool {
