@@ -10,15 +10,28 @@ pub fn trouble(catalog: Catalog, it: Warning) -> Text {
   affected = catalog.job(it.job)
   match it.trouble {
     :missing(run) if it.last_write is none =>
-      "{affected.name} starts at {words.clock(run.start)}, and the file isn't there."
-    :missing(run) =>
-      "{affected.name} starts at {words.clock(run.start)}, and has already had the last delivery."
+      "{named(catalog, run)} starts at {words.clock(run.start)}, and the file isn't there."
+    :missing(run) => "{named(catalog, run)} starts at {words.clock(run.start)}, and has already had the last delivery."
     :stale(run, age) => {
       input = affected.reads[it.file]
-      "{affected.name} starts at {words.clock(run.start)}, when the file is {amount(age, input.unit)} old. It has to be {freshness(input)}."
+      "{named(catalog, run)} starts at {words.clock(run.start)}, when the file is {amount(age, input.unit)} old. It has to be {freshness(input)}."
     }
-    :overwritten(by) => "{catalog.job(by.job).name} replaces it at {words.clock(by.end)}, before {affected.name} has read it.{retirement(affected, by.end)}"
+    :overwritten(by) => "{named(catalog, by)} replaces it at {words.clock(by.end)}, before {affected.name} has read it.{retirement(affected, by.end)}"
     :collision(together) => collision(catalog, together)
+  }
+}
+
+// A run's job, and what an exception has made of it.
+fn named(catalog: Catalog, run: Run) -> Text {
+  name = catalog.job(run.job).name
+  if run.origin == :scheduled { name } else { "{name} ({origin(run)})" }
+}
+
+pub fn origin(run: Run) -> Text {
+  match run.origin {
+    :scheduled => "due {words.day(run.due)}"
+    :moved => "moved run, due {words.day(run.due)}"
+    :extra => "extra run"
   }
 }
 
@@ -31,17 +44,20 @@ fn retirement(entry: Job, replaced: Minute) -> Text {
 
 fn collision(catalog: Catalog, together: [Run]) -> Text {
   if together.all(run => run.job == together[0].job) {
-    dates = words.list(together.map(run => words.day(run.due)))
-    return "{catalog.job(together[0].job).name} has {together.size} runs on this night, which were due on {dates}."
+    due = together.filter(run => run.origin != :extra)
+    dates = words.list(due.map(run => words.day(run.due)))
+    crowd = "{catalog.job(together[0].job).name} has {together.size} runs on this night"
+    if due.size == together.size { return "{crowd}, which were due on {dates}." }
+    return "{crowd}: an extra run, and {if due.size == 1 { "the one" } else { "those" }} due on {dates}."
   }
 
-  named = together.map(run => "{catalog.job(run.job).name} (due {words.day(run.due)})")
-  "{words.list(named)} write it on the same night."
+  writers = together.map(run => "{catalog.job(run.job).name} ({origin(run)})")
+  "{words.list(writers)} write it on the same night."
 }
 
 pub fn last_write(catalog: Catalog, it: Warning) -> Text {
   run = it.last_write else return "No run has written it"
-  "{catalog.job(run.job).name}, night of {words.day_and_year(run.night)}, {words.clock(run.end)}"
+  "{named(catalog, run)}, night of {words.day_and_year(run.night)}, {words.clock(run.end)}"
 }
 
 fn amount(count: Int, unit: AgeUnit) -> Text { count.with_noun(unit.singular, unit.plural) }

@@ -1,5 +1,5 @@
 import ./forecast { Forecast }
-import ./helpers { catalog_of, claims, day, job_at, on, reading, writing }
+import ./helpers { catalog_of, claims, day, excepting, extra, job_at, move, on, reading, writing }
 import ./night { Span }
 
 fn told(jobs: [Job], date: Str) -> List<(Text, Text)> {
@@ -67,4 +67,37 @@ test "a collision says when each run was due" {
     [intake("every Monday"), writing(claims, job_at("Monthly", "5th", "19:00"))],
     "2027-06-07",
   )[0].0 == "Monthly (due Sat 5 Jun) and Intake (due Mon 7 Jun) write it on the same night."
+}
+
+test "a warning says that a run is extra, and gives a moved one's due date" {
+  reader = reading(claims, job_at("Posting", "every Tuesday", "02:00"))
+  for (it, writer) in [
+    (extra("2027-06-06"), "Intake (extra run)"),
+    (move("2027-06-04", "2027-06-06"), "Intake (moved run, due Fri 4 Jun)"),
+  ] {
+    expect told([excepting([it], intake("every Friday")), reader], "2027-06-08")[0].1
+      == "{writer}, night of Sun 6 Jun 2027, 00:15"
+  }
+}
+
+test "an extra run collides, and so does a moved one that isn't on its due date" {
+  (weekly, monthly) = (intake("every Monday"), writing(claims, job_at("Monthly", "7th", "19:00")))
+  for (exceptions, date, sentence) in [
+    ([move("2027-06-07", "2027-06-07", at: "20:00")], "2027-06-07", ""),
+    (
+      [move("2027-06-07", "2027-06-14")],
+      "2027-06-14",
+      "Monthly (moved run, due Mon 7 Jun) and Intake (due Mon 14 Jun) write it on the same night.",
+    ),
+    (
+      [extra("2027-06-14")],
+      "2027-06-14",
+      "Monthly (extra run) and Intake (due Mon 14 Jun) write it on the same night.",
+    ),
+  ] {
+    expect told([weekly, excepting(exceptions, monthly)], date).map(it => it.0).join("") == sentence
+  }
+
+  expect told([excepting([extra("2027-06-07")], weekly)], "2027-06-07")[0].0
+    == "Intake has 2 runs on this night: an extra run, and the one due on Mon 7 Jun."
 }

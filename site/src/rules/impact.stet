@@ -1,5 +1,6 @@
 // What a change would do to the forecast, worked out before it's made.
 import ./catalog { Catalog, Change }
+import ./exception { Slot }
 import ./forecast { Forecast }
 import ./job { FileId, JobId }
 import ./night { Night }
@@ -80,7 +81,7 @@ pub fn preview(before: Catalog, changes: [Change], seen: Catalog, focus: Focus) 
 
 // A run is still the same one if only its times change.
 spec fn is_among(run: Run, runs: [Run]) -> Bool {
-  any other in runs { other.job == run.job and other.due == run.due }
+  any other in runs { other.job == run.job and other.slot() == run.slot() }
 }
 
 // Whether a run that lacked a good file still does, or one that collided still does.
@@ -113,9 +114,8 @@ fn warnings_in(catalog: Catalog, spans: [Nights]) -> List<Warning> {
 }
 
 // One run's part in a warning, without details such as a file's age or the run's time. A `run` is
-// its job and its due date. For a lost delivery it's the one that made it, which was `owed` to a
-// job.
-data Fault { night: Night, file: FileId, kind: Kind, run: (JobId, Night)?, owed: JobId? = none }
+// its job and its slot. For a lost delivery it's the one that made it, which was `owed` to a job.
+data Fault { night: Night, file: FileId, kind: Kind, run: (JobId, Slot)?, owed: JobId? = none }
 
 fn faults_in(it: Warning) -> List<Fault> {
   claim every fault in result {
@@ -124,11 +124,11 @@ fn faults_in(it: Warning) -> List<Fault> {
 
   fault = Fault { night: it.night, file: it.file, kind: it.kind(), run: none }
   match it.trouble {
-    :missing(run) | :stale(run, _) => [Fault { ..fault, run: (run.job, run.due) }]
+    :missing(run) | :stale(run, _) => [Fault { ..fault, run: (run.job, run.slot()) }]
     :overwritten(_) => [
-      Fault { ..fault, run: it.last_write.map(lost => (lost.job, lost.due)), owed: it.job },
+      Fault { ..fault, run: it.last_write.map(lost => (lost.job, lost.slot())), owed: it.job },
     ]
-    :collision(together) => together.map(run => Fault { ..fault, run: (run.job, run.due) })
+    :collision(together) => together.map(run => Fault { ..fault, run: (run.job, run.slot()) })
   }
 }
 

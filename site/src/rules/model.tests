@@ -2,6 +2,7 @@
 import time
 import ./calendar { Holiday, Week, monday_to_friday }
 import ./catalog { Catalog, Change }
+import ./exception { Exception, Exceptions, Extra, Move, Skip }
 import ./forecast { Forecast }
 import ./helpers { catalog_of, claims, day, ledger, london, munich }
 import ./impact
@@ -24,6 +25,12 @@ type SmallAge = Int where 0 <= it <= 4
 type Wish { need: Need, max_age: SmallAge, unit: AgeUnit }
 type Output = claims | ledger | both | nothing
 
+// An exception. Many are for dates when their job isn't due or in service, and so have lapsed.
+type MovedBy = Int where -31 <= it <= 31
+type Remedy = skip | retime(time.Hour) | move(MovedBy, hour: time.Hour?) | extra(hour: time.Hour?)
+type Cure { day: NearbyDay, remedy: Remedy }
+type Cures = List<Cure> where it.size <= 16
+
 // Jobs start and end on the half hour, so that many of them tie.
 type Sketch {
   is_in_munich: Bool = false,
@@ -38,6 +45,7 @@ type Sketch {
   is_ledger_first: Bool = false,
   begins: When? = none,
   retired: When? = none,
+  cures: Cures = [],
 }
 
 type DayOff { is_in_munich: Bool, day: NearbyDay }
@@ -107,8 +115,26 @@ fn World.jobs(self) -> List<Sketch> {
 // The model
 
 // A job, with its dates worked out.
-type Actor { index: Int, sketch: Sketch, week: Week, holidays: Set<Int>, from: Int, until: Int }
-type Play { job: Int, due: Int, night: Int, start: Int, end: Int }
+type Actor {
+  index: Int,
+  sketch: Sketch,
+  week: Week,
+  holidays: Set<Int>,
+  from: Int,
+  until: Int,
+  altered: Map<Int, Remedy>,
+  added: Map<Int, time.Hour>,
+}
+
+type Play {
+  job: Int,
+  due: Int,
+  night: Int,
+  start: Int,
+  end: Int,
+  is_moved: Bool = false,
+  is_extra: Bool = false,
+}
 
 // `about` are the runs that miss the file or collide, or the one that replaces a delivery.
 type Finding {
@@ -122,6 +148,16 @@ type Finding {
 }
 
 fn Actor.new(world: World, index: Int, sketch: Sketch) -> Actor {
+  var altered = Map<Int, Remedy>(), added = Map<Int, time.Hour>()
+  for cure in sketch.cures {
+    date = world.date(:nearby(cure.day))
+    if cure.remedy is :extra(hour) {
+      added[date] = hour else sketch.hour
+    } else {
+      altered[date] = cure.remedy
+    }
+  }
+
   Actor {
     index,
     sketch,
@@ -129,6 +165,8 @@ fn Actor.new(world: World, index: Int, sketch: Sketch) -> Actor {
     holidays: world.holidays(sketch.is_in_munich),
     from: sketch.begins.map(when => world.date(when)) else day("1999-01-01").day_number(),
     until: sketch.retired.map(when => world.date(when)) else world.last() + 99,
+    altered,
+    added,
   }
 }
 
@@ -165,19 +203,32 @@ fn Actor.night_for(self, due: Int) -> Int? {
   List.filled_by(31, days => due + step * (days + 1)).first_where(date => @works(date))
 }
 
+fn Actor.play(self, due: Int, date: Int, hour: Int) -> Play {
+  start = (date * 24 + hour + if hour < 12 { 24 } else { 0 }) * 60
+  Play { job: @index, due, night: date, start, end: start + @sketch.length * 30 }
+}
+
 fn Actor.plays(self) -> List<Play> {
   var plays = List<Play>()
   for month in date_of(@from - 62).year_month().through(date_of(@until + 62).year_month()) {
     for due in @due_in(month) {
-      date = @night_for(due) else continue
-      start = (date * 24 + @sketch.hour + if @sketch.hour < 12 { 24 } else { 0 }) * 60
-      if @is_serving(date) {
-        plays.push(Play { job: @index, due, night: date, start, end: start + @sketch.length * 30 })
+      match @altered.get(due) {
+        none => if @night_for(due) is some(date) { plays.push(@play(due, date, @sketch.hour)) }
+        some(:retime(hour)) => plays.push(Play { ..@play(due, due, hour), is_moved: true })
+        some(:move(days, hour)) => plays.push(Play {
+          ..@play(due, enterable(due + days), hour else @sketch.hour),
+          is_moved: true,
+        })
+        else => {}
       }
     }
   }
 
-  plays
+  for date, hour in @added {
+    plays.push(Play { ..@play(date, date, hour), is_extra: true })
+  }
+
+  plays.filter(play => @is_serving(play.night))
 }
 
 fn Actor.age(self, write: Play, date: Int, unit: AgeUnit) -> Int {
@@ -232,8 +283,11 @@ fn crowded(file: FileId, rivals: [Play], writes: [Play], world: World) -> List<F
   var found = List<Finding>()
   for date in world.first()..=world.last() {
     about = recent.filter(play => play.night == date)
-    blamed =
-      about.filter(play => play.due != date).sorted_by(play => play.end).first() else continue
+    blamed = about
+        .filter(play => play.is_extra or play.due != date)
+        .sorted_by(play => play.end)
+        .first()
+      else continue
     if about.size < 2 { continue }
     last_write = writes.filter(play => play.end <= blamed.start).sorted_by(play => play.end).last()
     found.push(Finding { night: date, kind: "collision", file, job: blamed.job, last_write, about })
@@ -267,6 +321,26 @@ fn modeled(world: World) -> List<Finding> {
 // The jobs' ids count up from here.
 const first_job_id = 5
 
+fn World.exception(self, cure: Cure) -> Exception {
+  number = @date(:nearby(cure.day))
+  (due, reason) = (date_of(number), "Agreed")
+  match cure.remedy {
+    :skip => :skip(Skip { due, reason })
+    :retime(hour) => :move(Move { due, night: due, starts: on_the(hour), reason })
+    :move(days, hour) => :move(Move {
+      due,
+      night: date_of(enterable(number + days)),
+      starts: hour.map(on_the),
+      reason,
+    })
+    :extra(hour) => :extra(Extra { night: due, starts: hour.map(on_the), reason })
+  }
+}
+
+fn on_the(hour: time.Hour) -> time.TimeOfDay {
+  time.TimeOfDay { hour, minute: 0, second: 0, ms: 0 }
+}
+
 fn World.job(self, index: Int, sketch: Sketch) -> Job {
   var reads = Map<FileId, Input>()
   for file in sketch.inputs() {
@@ -274,17 +348,21 @@ fn World.job(self, index: Int, sketch: Sketch) -> Job {
     reads[file] = Input { need: wish.need, max_age: wish.max_age, unit: wish.unit }
   }
 
+  var exceptions = Exceptions()
+  for cure in sketch.cures { exceptions.save(@exception(cure)) }
+
   Job {
     name: "Job {index}",
     calendar: if sketch.is_in_munich { munich } else { london },
     schedule: Schedule { pattern: sketch.pattern, months: sketch.months },
     shift: sketch.shift,
-    starts: time.TimeOfDay { hour: sketch.hour, minute: 0, second: 0, ms: 0 },
+    starts: on_the(sketch.hour),
     minutes: sketch.length * 30,
     reads,
     writes: Set.of([claims, ledger].filter(file => sketch.writes(file))),
     first_night: sketch.begins.map(when => date_of(@date(when))),
     retired_from: sketch.retired.map(when => date_of(@date(when))),
+    exceptions,
   }
 }
 
@@ -310,6 +388,8 @@ fn play_of(run: Run) -> Play {
     night: run.night,
     start: run.start,
     end: run.end,
+    is_moved: run.origin == :moved,
+    is_extra: run.origin == :extra,
   }
 }
 
@@ -326,7 +406,7 @@ fn finding_of(it: Warning) -> Finding {
 }
 
 fn Play.line(self) -> Text {
-  "job {@job} due {date_of(@due)} on {date_of(@night)} from {@start} to {@end}"
+  "job {@job} due {date_of(@due)} on {date_of(@night)} from {@start} to {@end}, moved {@is_moved}, extra {@is_extra}"
 }
 
 fn lines(found: [Finding]) -> List<Text> {
@@ -437,6 +517,28 @@ test "it agrees about a job that writes nothing, and is shifted out of a long cl
   expect lines(night_by_night(world)) == lines(modeled(world))
 }
 
+test "it agrees about exceptions that crowd one night, and about runs of one job that overlap" {
+  set_time_limit(120s)
+  wish = Wish { need: :each_delivery, max_age: 1, unit: :nights }
+  idle = Sketch { pattern: :every_working_day, output: :nothing }
+  cures: Cures = [
+    Cure { day: 7, remedy: :retime(11) },
+    Cure { day: 8, remedy: :extra(each(some(12), none)) },
+    Cure { day: 9, remedy: :move(-1, each(some(13), none)) },
+    Cure { day: 10, remedy: :skip },
+    Cure { day: 39, remedy: :move(-31, none) },
+  ]
+
+  writer = Sketch { ..idle, hour: 20, length: each(1, 24), output: :claims, cures }
+  world = World {
+    first_compared: day("2027-03-01"),
+    sketches: [writer, Sketch { ..idle, reads_claims: wish, cures }, idle, idle],
+  }.with_short_past()
+
+  expect modeled(world).count(it => it.kind == "collision" and it.about.size == 4) == 2
+  expect lines(night_by_night(world)) == lines(modeled(world))
+}
+
 // Previews
 
 type JobIndex = Int where 0 <= it <= 3
@@ -465,23 +567,24 @@ fn World.after(self, step: Step) -> (World, List<Change>) {
     :retime(index, hour, length) =>
       @after(:rewrite(index, Sketch { ..@sketches[index], hour, length }))
     :rewrite(index, sketch) => {
-      next.sketches[index] = sketch
+      next.sketches[index] = Sketch { ..sketch, cures: @sketches[index].cures }
       next = next.busy()
       (next, [:save_job(JobId(first_job_id + index), @job(index, next.sketches[index]))])
     }
   }
 }
 
+fn Play.identity(self) -> (Int, Int, Bool) { (@job, @due, @is_extra) }
+
 // Whether both are about this run, or this delivery, on one night. Times and ages don't count.
 fn Finding.shares(self, play: Play, other: Finding) -> Bool {
   if (@night, @file) != (other.night, other.file) { return false }
   if @kind == "overwritten" {
     return @job == other.job
-      and @last_write.map(lost => (lost.job, lost.due))
-        == other.last_write.map(lost => (lost.job, lost.due))
+      and @last_write.map(lost => lost.identity()) == other.last_write.map(lost => lost.identity())
   }
 
-  other.about.any(it => (it.job, it.due) == (play.job, play.due))
+  other.about.any(it => it.identity() == play.identity())
 }
 
 fn Finding.is_new(self, was: [Finding]) -> Bool {
