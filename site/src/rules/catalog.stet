@@ -113,6 +113,14 @@ pub fn Catalog.calendar(self, id: CalendarId) -> read Calendar {
   @calendars.get(id) else panic("no calendar has this id")
 }
 
+pub fn Catalog.workdays(self) -> Map<CalendarId, Workdays> {
+  claim every id, source in @calendars { result.has(id) and identical(result[id], Workdays(source)) }
+
+  var days = Map<CalendarId, Workdays>()
+  for id, source in @calendars { days[id] = Workdays(source) }
+  days
+}
+
 pub fn Catalog.exception(self, id: JobId, slot: Slot) -> read Exception? {
   (try @jobs.get(id)).exceptions.get(slot)
 }

@@ -3,6 +3,7 @@ import ./catalog { Catalog, Change }
 import ./exception { Slot }
 import ./forecast { Forecast }
 import ./job { FileId, JobId }
+import ./lapse { Lapsed }
 import ./night { Night }
 import ./reach { Focus, Nights }
 import ./runs { Run }
@@ -14,6 +15,8 @@ pub data Impact {
   checked: List<Nights>,
   introduced: List<Warning>,
   resolved: List<Warning>,
+  lapsed: List<Lapsed>,
+  revived: List<Lapsed>,
 }
 
 // Fails as the changes themselves would.
@@ -66,6 +69,12 @@ pub fn preview(before: Catalog, changes: [Change], seen: Catalog, focus: Focus) 
     }
   }
 
+  // No exception lapses or takes effect again without being named, whatever nights are checked.
+  claim if succeeds {
+    lapse.are_named(result.lapsed, before, result.after)
+      and lapse.are_named(result.revived, result.after, before)
+  }
+
   after = before.after(changes, seen)
   checked = reach.of(changes, before, after, focus)
   (was, will_be) = (warnings_in(before, checked), warnings_in(after, checked))
@@ -76,7 +85,15 @@ pub fn preview(before: Catalog, changes: [Change], seen: Catalog, focus: Focus) 
   }
 
   prove every it in will_be { faults_in(it).has(faults_in(it)[0]) }
-  Impact { after, checked, introduced: introduced(was, will_be), resolved: resolved(was, will_be) }
+  (lapsed, revived) = (lapse.between(before, after), lapse.between(after, before))
+  Impact {
+    after,
+    checked,
+    introduced: introduced(was, will_be),
+    resolved: resolved(was, will_be),
+    lapsed,
+    revived,
+  }
 }
 
 // A run is still the same one if only its times change.

@@ -1,11 +1,13 @@
 import ./calendar { Week }
+import ./exception { Exception }
 import ./helpers {
-  catalog_of, claims, clock_time, day, day_off, job_at, ledger, london, munich, on, reading,
-  writing,
+  catalog_of, claims, clock_time, day, day_off, extra, job_at, ledger, london, move, munich, on,
+  reading, skip, writing,
 }
 import ./job { Input, Job, Need }
 import ./night { PlannedDate, Span }
 import ./schedule { Schedule, Shift }
+import ./words
 
 const intake_id = JobId(5)
 const posting_id = JobId(6)
@@ -278,4 +280,60 @@ test "a preview checks the first night on which a job is put into service, or ou
       != (impact.after.jobs.get(posting_id) is some(it) and it.is_in_service(date))
   )
   if altered is some(date) { expect impact.checked.any(span => span.has(date)) }
+}
+
+test "an exception is previewed around all of its dates, and those of the one that it replaces" {
+  var catalog = two_regions()
+  late = move("2031-06-09", "2031-07-10")
+  added = in_2027(catalog, :save_exception(intake_id, late))
+  expect words.span(added.checked[1]) == "1 May 2031 to 10 Jul 2032"
+  expect nights(added.introduced) == ["2031-06-09", "2031-07-10"]
+
+  catalog.apply(:save_exception(intake_id, late))
+  removed = in_2027(catalog, :remove_exception(intake_id, late.slot()))
+  expect removed.checked == added.checked and removed.resolved == added.introduced
+
+  replaced = in_2027(catalog, :save_exception(intake_id, move("2031-06-09", "2031-05-09")))
+  expect words.span(replaced.checked[1]) == "1 Apr 2031 to 10 Jul 2032"
+}
+
+test "an extra run's problem is new, though the night's own run has the same one" {
+  var catalog = two_regions()
+  catalog.apply(:add_holiday(london, day_off("2027-06-08")))
+  impact = in_2027(catalog, :save_exception(posting_id, extra("2027-06-08")))
+  expect nights(impact.introduced) == ["2027-06-08", "2027-06-08"]
+  expect impact.introduced.map(it => it.kind()) == [:stale, :collision]
+}
+
+test "a preview names the exceptions that lapse or are revived, beyond the nights that it checks" {
+  (skipped, moved, added) =
+    (skip("2041-06-03"), move("2041-06-04", "2041-06-08"), extra("2041-06-09"))
+  var catalog = two_regions()
+  for it in [skipped, moved, added] { catalog.apply(:save_exception(intake_id, it)) }
+
+  intake = catalog.job(intake_id)
+  cases: List<(Change, List<Exception>)> = [
+    (Change.edit_calendar(london, "London", [:tuesday]), [skipped]),
+    (Change.add_holiday(london, day_off("2041-06-04")), [moved]),
+    (Change.add_holiday(munich, day_off("2041-06-04")), []),
+    (
+      Change.save_job(intake_id, writing(claims, job_at("Intake", "15th", "22:00"))),
+      [skipped, moved],
+    ),
+    (Change.save_job(intake_id, Job { ..intake, first_night: day("2041-06-08") }), [skipped]),
+    (Change.retire_job(intake_id, day("2041-06-08")), [moved, added]),
+    (Change.retire_job(intake_id, day("2027-06-01")), [skipped, moved, added]),
+    (Change.delete_job(intake_id), []),
+  ]
+
+  for (change, lapsing) in cases {
+    impact = in_2027(catalog, change)
+    expect impact.lapsed.map(it => it.exception) == lapsing and impact.revived == []
+  }
+
+  // The skip has two causes to lapse, and only one of them goes.
+  catalog.apply(:retire_job(intake_id, day("2027-06-01")))
+  catalog.apply(:add_holiday(london, day_off("2041-06-03")))
+  back = in_2027(catalog, :reinstate_job(intake_id))
+  expect back.revived.map(it => it.exception) == [moved, added] and back.lapsed == []
 }

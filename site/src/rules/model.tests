@@ -7,6 +7,7 @@ import ./forecast { Forecast }
 import ./helpers { catalog_of, claims, day, ledger, london, munich }
 import ./impact
 import ./job { AgeUnit, FileId, Input, Job, JobId, Need }
+import ./lapse { Lapsed }
 import ./night { PlannedDate, Span, Weekday }
 import ./reach { Focus }
 import ./runs { Run }
@@ -229,6 +230,16 @@ fn Actor.plays(self) -> List<Play> {
   }
 
   plays.filter(play => @is_serving(play.night))
+}
+
+fn Actor.has_lapsed(self, date: Int, remedy: Remedy) -> Bool {
+  is_due = @due_in(date_of(date).year_month()).has(date)
+  match remedy {
+    :skip => not (is_due and @night_for(date) is some(usual) and @is_serving(usual))
+    :retime(_) => not is_due or not @is_serving(date)
+    :move(days, _) => not is_due or not @is_serving(enterable(date + days))
+    :extra(_) => not @is_serving(date)
+  }
 }
 
 fn Actor.age(self, write: Play, date: Int, unit: AgeUnit) -> Int {
@@ -548,6 +559,8 @@ type Step =
   | retire(JobIndex, from: When)
   | retime(JobIndex, hour: time.Hour, length: HalfHours)
   | rewrite(JobIndex, Sketch)
+  | cure(JobIndex, Cure)
+  | remove_cures(JobIndex)
 
 // The world after a step, and the change that an operator would make to take it.
 fn World.after(self, step: Step) -> (World, List<Change>) {
@@ -570,6 +583,18 @@ fn World.after(self, step: Step) -> (World, List<Change>) {
       next.sketches[index] = Sketch { ..sketch, cures: @sketches[index].cures }
       next = next.busy()
       (next, [:save_job(JobId(first_job_id + index), @job(index, next.sketches[index]))])
+    }
+    :cure(index, cure) => {
+      sketch = @sketches[index]
+      is_idle = Actor(self, index, sketch).has_lapsed(@date(:nearby(cure.day)), cure.remedy)
+      if is_idle or sketch.cures.size == 16 { return (next, []) }
+      next.sketches[index].cures = sketch.cures + [cure]
+      (next, [:save_exception(JobId(first_job_id + index), @exception(cure))])
+    }
+    :remove_cures(index) => {
+      next.sketches[index].cures = []
+      slots = Set.of(@sketches[index].cures.map(cure => @exception(cure).slot())).keys()
+      (next, slots.map(slot => Change.remove_exception(JobId(first_job_id + index), slot)))
     }
   }
 }
@@ -600,6 +625,29 @@ fn Finding.is_cleared(self, will_be: [Finding]) -> Bool {
   not @about.any(play => alike.any(other => @shares(play, other)))
 }
 
+// Each lapsed exception's job and date, and whether it's an extra run.
+fn World.lapsed(self) -> List<(Int, Int, Bool)> {
+  var found = List<(Int, Int, Bool)>()
+  for index, sketch in @jobs() {
+    actor = Actor(self, index, sketch)
+    for date, remedy in actor.altered {
+      if actor.has_lapsed(date, remedy) { found.push((index, date, false)) }
+    }
+
+    for date, hour in actor.added {
+      if actor.has_lapsed(date, :extra(hour)) { found.push((index, date, true)) }
+    }
+  }
+
+  found.sorted()
+}
+
+fn identities(named: [Lapsed]) -> List<(Int, Int, Bool)> {
+  named
+    .map(it => (Int(it.job) - first_job_id, it.exception.slot().date, it.exception.slot().is_extra))
+    .sorted()
+}
+
 // A preview also checks nights that the model doesn't play out.
 fn World.compared(self, warnings: [Warning]) -> List<Finding> {
   warnings.filter(it => @span().has(it.night)).map(finding_of)
@@ -618,4 +666,14 @@ test "a preview has the problems that the model finds only after a change, or on
   effect = impact.preview(world.catalog(), changes, world.catalog(), focus)
   expect lines(world.compared(effect.introduced)) == lines(will_be.filter(it => it.is_new(was)))
   expect lines(world.compared(effect.resolved)) == lines(was.filter(it => it.is_cleared(will_be)))
+
+  // A lapsed exception that's replaced or removed isn't revived.
+  (lapsed, lapsing) = if step is :cure(_, _) | :remove_cures(_) {
+    ([], [])
+  } else {
+    (world.lapsed(), next.lapsed())
+  }
+
+  expect identities(effect.lapsed) == lapsing.filter(it => not lapsed.has(it))
+  expect identities(effect.revived) == lapsed.filter(it => not lapsing.has(it))
 }

@@ -1,7 +1,8 @@
 // Which nights a preview has to check, to find the problems that a change would cause.
 import ./catalog { Catalog, Change }
+import ./exception { Exception }
 import ./forecast { Forecast }
-import ./job { CalendarId, FileId, Input, Job, JobId }
+import ./job { FileId, Input, Job, JobId }
 import ./night { Night, PlannedDate, Span }
 import ./runs { Run }
 import ./workdays { Workdays }
@@ -60,11 +61,21 @@ fn dates_of(change: Change, before: Catalog) -> List<PlannedDate> {
       entry.retired_from.map(date => first_night_off(entry, date)),
     ]
     :delete_job(id) => [before.jobs.get(id)?.first_night]
+    :save_exception(id, it) =>
+      return dates_touched(it, id, before) + dates_touched(before.exception(id, it.slot()), id, before)
+    :remove_exception(id, slot) => return dates_touched(before.exception(id, slot), id, before)
     :add_holiday(_, holiday) | :remove_holiday(_, holiday) if holiday.rule is :once(date) => [date]
     else => []
   }
 
   dates.filter_map(date => date)
+}
+
+fn dates_touched(exception: Exception?, id: JobId, source: Catalog) -> List<PlannedDate> {
+  it = exception else return []
+  entry = source.jobs.get(id) else return []
+  nights = runs.nights_touched(it, id, entry, Workdays(source.calendar(entry.calendar)))
+  nights.filter_map(date => PlannedDate.of(night.date(date)))
 }
 
 // A job may be retired before it has begun.
@@ -106,7 +117,7 @@ fn until_missed(change: Change, before: Catalog, soonest: Night) -> List<Nights>
 
 // A span for each reader of each of the writer's files, up to its first run with a file too old.
 fn for_readers(writer: Job, before: Catalog, stop: Night) -> List<Nights> {
-  days = workdays_of(before)
+  days = before.workdays()
   var spans = List<Nights>()
   for id, reader in before.jobs {
     for file, input in reader.reads {
@@ -155,7 +166,7 @@ fn until_replaced(change: Change, after: Catalog) -> List<Nights> {
 
 // Of the runs that write the file from this night on, the first to end.
 fn next_write(file: FileId, source: Catalog, from: Night) -> Run? {
-  days = workdays_of(source)
+  days = source.workdays()
   var firsts = List<Run>()
   for id, writer in source.jobs {
     if not writer.writes.has(file) { continue }
@@ -164,10 +175,6 @@ fn next_write(file: FileId, source: Catalog, from: Night) -> Run? {
   }
 
   firsts.min_by(run => run.end)
-}
-
-fn workdays_of(source: Catalog) -> Map<CalendarId, Workdays> {
-  Map.of(source.calendars.keys(), id => (id, Workdays(source.calendar(id))))
 }
 
 fn not_before_first_night(entry: Job, date: Night) -> Night {

@@ -1,6 +1,6 @@
 // Expands a job's schedule and its exceptions into its runs.
 import time
-import ./exception { Slot }
+import ./exception { Exception, Exceptions, Slot }
 import ./job { Job, JobId }
 import ./night { Minute, Night, Span }
 import ./workdays { Workdays }
@@ -130,4 +130,16 @@ fn run_in(slot: Slot, id: JobId, source: Job, days: Workdays) -> Run? {
   if not source.is_in_service(date) { return none }
   start = night.minute_of(date, starts)
   Run { job: id, due: slot.date, night: date, start, end: start + source.minutes, origin }
+}
+
+// The run that there'd be without the exception, which it skips or moves.
+pub fn displaced(it: Exception, id: JobId, source: Job, days: Workdays) -> Run? {
+  slot = it.slot()
+  if slot.is_extra or not source.schedule.has(days, slot.date) { return none }
+  run_in(slot, id, Job { ..source, exceptions: Exceptions() }, days)
+}
+
+// An exception's due date, its chosen night, and the night that its run would have had.
+pub fn nights_touched(it: Exception, id: JobId, source: Job, days: Workdays) -> List<Night> {
+  [it.slot().date, it.chosen_night(), displaced(it, id, source, days)?.night].filter_map(date => date)
 }

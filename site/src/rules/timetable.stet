@@ -45,8 +45,8 @@ pub spec fn are_enough(kept: [Run], id: JobId, entry: Job, days: Workdays, span:
 pub fn Timetable.new(catalog: Catalog, span: Span) -> Timetable {
   claim result.span == span and result.fits(catalog)
 
-  var days = Map<CalendarId, Workdays>(), found = Map<JobId, List<Run>>()
-  for id, source in catalog.calendars { days[id] = Workdays(source) }
+  days = catalog.workdays()
+  var found = Map<JobId, List<Run>>()
   for id, entry in catalog.jobs {
     found[id] = runs_around(id, entry, days[entry.calendar], span)
   }
