@@ -3,6 +3,7 @@
 import calls { CallError }
 import ./parts/layout { Layout }
 import ./screens/calendars
+import ./screens/exceptions
 import ./screens/files
 import ./screens/jobs
 import ./screens/one_night

@@ -80,6 +80,6 @@ fn foresee(proposal: Proposal, seen: Catalog, chosen: PlannedDate?) -> Outcome {
 fn gist(outcome: Outcome) -> Text {
   match outcome {
     :blocked(reason) => reason
-    :foreseen(effect) => preview.verdict(effect)
+    :foreseen(effect) => preview.gist(effect)
   }
 }

@@ -13,3 +13,8 @@ summary { padding-block: 0.6rem }
 summary small { margin-block-start: 0.2rem }
 ul { max-height: 16rem; margin: 0; padding: 0; overflow-y: auto; list-style: none; font-size: 0.85rem }
 li:has(b) { margin: 0; padding-block: 0.5rem; border-top: 1px solid var(--border) }
+
+.exceptions { display: grid; gap: 0.5rem; padding: 0.75rem; border: 1px dashed var(--input); border-radius: var(--radius); background: var(--card) }
+.exceptions > * { margin: 0 }
+.exceptions p { font-size: 0.85rem; overflow-wrap: anywhere }
+.lapsing h4 { color: var(--stale) }

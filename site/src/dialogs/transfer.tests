@@ -76,6 +76,7 @@ test "every screen has something to say about an empty catalog" {
     ("/", "An empty year"),
     ("/runs", "There are no jobs yet."),
     ("/files", "There are no files yet."),
+    ("/exceptions", "There are no exceptions, so every job keeps to its schedule."),
     ("/nights/2027-03-01", "Nothing runs on this night."),
     ("/calendars", "There are no calendars yet, and every job needs one."),
     ("/jobs", "There are no jobs yet."),

@@ -84,6 +84,9 @@ view Navigation() {
     <a href="/calendars" aria-current={current("calendars")}>
       <Icon name={icons.globe}/>"Calendars"
     </a>
+    <a href="/exceptions" aria-current={current("exceptions")}>
+      <Icon name={icons.calendar_cog}/>"Exceptions"
+    </a>
   </nav>
 }
 

@@ -114,7 +114,9 @@ pub fn Catalog.calendar(self, id: CalendarId) -> read Calendar {
 }
 
 pub fn Catalog.workdays(self) -> Map<CalendarId, Workdays> {
-  claim every id, source in @calendars { result.has(id) and identical(result[id], Workdays(source)) }
+  claim every id, source in @calendars {
+    result.has(id) and identical(result[id], Workdays(source))
+  }
 
   var days = Map<CalendarId, Workdays>()
   for id, source in @calendars { days[id] = Workdays(source) }

@@ -44,6 +44,22 @@ pub fn Exception.chosen_night(self) -> Night? {
   }
 }
 
+pub fn Exception.own_start(self) -> time.TimeOfDay? {
+  match self {
+    :skip(_) => none
+    :move(it) => it.starts
+    :extra(it) => it.starts
+  }
+}
+
+pub fn Exception.reason(self) -> Str {
+  match self {
+    :skip(it) => it.reason
+    :move(it) => it.reason
+    :extra(it) => it.reason
+  }
+}
+
 // A job has at most one exception for each slot.
 pub type Exceptions { pub readonly by_slot: Map<Slot, Exception> }
   claim every slot, it in @by_slot { it.slot() == slot }

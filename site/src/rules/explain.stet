@@ -1,6 +1,8 @@
 // Puts warnings, and the catalog's entries, into sentences.
 import ./catalog { Catalog }
+import ./exception { Exception }
 import ./job { AgeUnit, Input, Job }
+import ./lapse { Lapse }
 import ./night { Minute }
 import ./runs { Run }
 import ./warning { Warning }
@@ -68,4 +70,20 @@ pub fn freshness(input: Input) -> Text {
   } else {
     "at most {amount(input.max_age, input.unit)} old"
   }
+}
+
+pub fn exception(it: Exception) -> Text {
+  date = words.day_and_year(it.slot().date)
+  at = it.own_start().map(starts => " at {words.clock_time(starts)}") else ""
+  match it {
+    :skip(_) => "the skip of the run due on {date}"
+    :move(move) => "the move of the run due on {date} to the night of {words.day_and_year(night.of(move.night))}{at}"
+    :extra(_) => "the extra run on the night of {date}{at}"
+  }
+}
+
+pub table lapse(cause: Lapse) -> Str {
+  :not_due             => "The job is no longer due on that date."
+  :skipped_by_calendar => "The job's calendar already skips that run."
+  :out_of_service      => "The job is out of service on that night, so there's no run."
 }

@@ -23,8 +23,8 @@ pub spec fn is_in_effect(it: Exception, source: Job, days: Workdays) -> Bool {
     :skip(skip) => source.schedule.is_due(days, night.of(skip.due))
       and source.shift.apply(days, night.of(skip.due)) is some(date)
       and source.is_in_service(date)
-    :move(move) =>
-      source.schedule.is_due(days, night.of(move.due)) and source.is_in_service(night.of(move.night))
+    :move(move) => source.schedule.is_due(days, night.of(move.due))
+      and source.is_in_service(night.of(move.night))
     :extra(extra) => source.is_in_service(night.of(extra.night))
   }
 }
@@ -45,7 +45,9 @@ pub spec fn lapses(it: Exception, id: JobId, before: Catalog, after: Catalog) ->
 pub spec fn are_named(named: [Lapsed], before: Catalog, after: Catalog) -> Bool {
   (every one in named { lapses(one.exception, one.job, before, after) }) and every id: JobId {
     every it: Exception {
-      if lapses(it, id, before, after) { any one in named { one.job == id and one.exception == it } }
+      if lapses(it, id, before, after) {
+        any one in named { one.job == id and one.exception == it }
+      }
     }
   }
 }

@@ -3,8 +3,11 @@ import fields
 import time
 import ./calendar { Calendar, Holiday }
 import ./catalog { Catalog }
+import ./exception { Exception }
 import ./explain
+import ./forecast { Forecast }
 import ./job { FileId, Job, JobId }
+import ./lapse
 import ./night { Night, Span }
 import ./phrase
 import ./recurrence
@@ -124,4 +127,60 @@ pub fn files(catalog: Catalog, warnings: [Warning]) -> List<FileLine> {
 fn expectation(entry: Job, file: FileId) -> Text? {
   input = try entry.reads.get(file)
   "{entry.name}: {input.need.label}, {explain.freshness(input)}"
+}
+
+// `date` is the due date, or an extra run's night. `lapse` says why it has lapsed, if it has.
+pub data ExceptionLine {
+  job_id: Int,
+  date: time.Date,
+  is_extra: Bool,
+  job: Text,
+  kind: Text,
+  night: time.Date?,
+  starts: Text,
+  starts_note: Text,
+  reason: Text,
+  status: Text,
+  lapse: Text,
+}
+
+pub ExceptionLine is fields.Fields
+
+// The forecast is only for its working days, so it may be of any span.
+pub fn exceptions(catalog: Catalog, outlook: Forecast) -> List<ExceptionLine> {
+  var lines = List<ExceptionLine>()
+  for id, entry in catalog.jobs {
+    days = outlook.workdays(entry.calendar)
+    for _, it in entry.exceptions.by_slot { lines.push(exception_line(it, id, entry, days)) }
+  }
+
+  lines.sorted_by(line => (line.date, line.job[..], line.is_extra))
+}
+
+fn exception_line(it: Exception, id: JobId, entry: Job, days: Workdays) -> ExceptionLine {
+  cause = lapse.of(it, entry, days)
+  starts = it.own_start() else entry.starts
+  var notes = List<Text>()
+  if it.chosen_night() is some(date) {
+    if night.is_after_midnight(starts) { notes.push("on {words.day(date + 1)}") }
+    if it.own_start() is none { notes.push("as usual") }
+  }
+
+  ExceptionLine {
+    job_id: Int(id),
+    date: night.date(it.slot().date),
+    is_extra: it.slot().is_extra,
+    job: entry.name,
+    kind: match it {
+      :skip(_) => "Skip"
+      :move(_) => "Move"
+      :extra(_) => "Extra run"
+    },
+    night: it.chosen_night().map(night.date),
+    starts: if it is :skip(_) { "–" } else { words.clock_time(starts) },
+    starts_note: notes.join(", "),
+    reason: it.reason(),
+    status: if cause is none { "In effect" } else { "Lapsed" },
+    lapse: cause.map(why => "{explain.lapse(why)}") else "",
+  }
 }

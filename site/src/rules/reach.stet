@@ -61,8 +61,8 @@ fn dates_of(change: Change, before: Catalog) -> List<PlannedDate> {
       entry.retired_from.map(date => first_night_off(entry, date)),
     ]
     :delete_job(id) => [before.jobs.get(id)?.first_night]
-    :save_exception(id, it) =>
-      return dates_touched(it, id, before) + dates_touched(before.exception(id, it.slot()), id, before)
+    :save_exception(id, it) => return dates_touched(it, id, before)
+      + dates_touched(before.exception(id, it.slot()), id, before)
     :remove_exception(id, slot) => return dates_touched(before.exception(id, slot), id, before)
     :add_holiday(_, holiday) | :remove_holiday(_, holiday) if holiday.rule is :once(date) => [date]
     else => []

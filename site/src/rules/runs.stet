@@ -141,5 +141,7 @@ pub fn displaced(it: Exception, id: JobId, source: Job, days: Workdays) -> Run? 
 
 // An exception's due date, its chosen night, and the night that its run would have had.
 pub fn nights_touched(it: Exception, id: JobId, source: Job, days: Workdays) -> List<Night> {
-  [it.slot().date, it.chosen_night(), displaced(it, id, source, days)?.night].filter_map(date => date)
+  [it.slot().date, it.chosen_night(), displaced(it, id, source, days)?.night].filter_map(
+    date => date
+  )
 }

@@ -115,6 +115,11 @@ view TaskDialog(chosen: Task, on.close) {
       <p class="muted">
         "The catalog will forget that this job ever ran. To stop it from a date, retire it instead."
       </p>
+      if not entry.exceptions.by_slot.is_empty() {
+        <p>
+          "That also removes its {entry.exceptions.by_slot.size.with_noun("exception", "exceptions")}."
+        </p>
+      }
     </ChangeDialog>
   }
 }

@@ -1,5 +1,8 @@
 // Steps that the page tests share.
-import test_tabs { BrowserTab, css }
+import json
+import test_tabs { BrowserTab, css, open_tab }
+import ../rules/exception { Exception }
+import ../rules/sample
 
 // The year's counts of missing, stale and overwritten files, and of collisions.
 pub fn totals(tab: BrowserTab) -> Text {
@@ -15,3 +18,24 @@ pub fn choose(tab: BrowserTab, name: Str, action: Str) {
 }
 
 pub fn verdict(tab: BrowserTab) -> Text { tab.texts(css(".verdict b, .blocked")).join("") }
+
+// A tab on the sample, where the named jobs have these exceptions.
+pub fn open_with(address: Str, exceptions: [(Str, Exception)]) -> BrowserTab {
+  var catalog = sample.insurer()
+  for (name, it) in exceptions {
+    id = catalog.jobs.keys().first_where(other => catalog.job(other).name == name)
+      else panic("no job has that name")
+    catalog.apply(:save_exception(id, it))
+  }
+
+  tab = open_tab(address)
+  tab.store(:local, "catalog", json.encode(catalog))
+  tab
+}
+
+// The preview's verdict, and then its headings.
+pub fn outcome(tab: BrowserTab) -> Text { tab.texts(css(".verdict b, aside h4")).join("; ") }
+
+pub fn cells(tab: BrowserTab, row: Int = 1) -> Text {
+  tab.texts(css("tbody tr:nth-child({row}) td")).filter(text => not text.is_empty()).join(" | ")
+}
