@@ -18,11 +18,13 @@ footer { grid-column: 1 / -1; justify-content: end; margin: 0; padding: 0.75rem 
 
 .blocked { padding: 1.5rem 1rem; border: 1px dashed var(--input); border-radius: var(--radius); text-align: center }
 .gist { display: none }
+.wanting { align-self: center; margin: 0; color: var(--muted-foreground) }
 
 @media (max-width: 50rem) {
   form, form.tall { display: block; height: auto; max-height: calc(100dvh - 4rem); overflow-y: auto }
   .fields, aside { padding: 1rem }
   .gist { display: block; flex: 1 0 100%; margin: 0; font-weight: 600; text-align: center }
+  .wanting { flex: 1 0 100%; text-align: center }
   footer { flex-wrap: wrap; position: sticky; bottom: 0; background: var(--popover) }
 }
 

@@ -8,8 +8,11 @@ import ../rules/reach { Focus }
 import ../store
 import ./preview { Preview }
 
-// What the fields add up to.
-pub type Proposal = incomplete(hint: Text) | ready(changes: List<Change>)
+// What the fields add up to. `tentative` changes are previewed, but can't be saved yet.
+pub type Proposal =
+  | incomplete(hint: Text)
+  | tentative(changes: List<Change>, hint: Text)
+  | ready(changes: List<Change>)
 
 type Outcome = blocked(reason: Text) | foreseen(Impact)
 
@@ -57,8 +60,13 @@ pub view ChangeDialog(
       </aside>
       <footer>
         <p class="gist">{gist(@outcome)}</p>
+        if proposal is :tentative(_, hint) and @outcome is :foreseen(_) {
+          <p class="wanting">{hint}</p>
+        }
         <button type="button" on.click={on.close()}>"Cancel"</button>
-        <button class="primary" disabled={@outcome is :blocked(_)}>{accept}</button>
+        <button class="primary" disabled={@outcome is :blocked(_) or proposal is :tentative(_, _)}>
+          {accept}
+        </button>
       </footer>
     </form>
   </dialog.AlertDialog>
@@ -68,7 +76,7 @@ fn foresee(proposal: Proposal, seen: Catalog, chosen: PlannedDate?) -> Outcome {
   focus = Focus { coming: store.coming_year, shown: store.year, chosen }
   match proposal {
     :incomplete(hint) => :blocked(hint)
-    :ready(changes) => Outcome.foreseen(
+    :ready(changes) | :tentative(changes, _) => Outcome.foreseen(
       impact.preview(store.catalog, changes, seen, focus)
     ) catch refusal {
       :blocked(refusal.message)

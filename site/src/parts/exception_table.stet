@@ -1,10 +1,16 @@
+import icons { Icon }
 import time
 import extra/data_table { DataTable }
+import ../dialogs/exception_editor { ExceptionTask }
+import ../rules/exception { Slot }
+import ../rules/explain
+import ../rules/job { JobId }
 import ../rules/listing { ExceptionLine }
 import ../rules/night
 import ../rules/words
+import ../store
 
-pub view ExceptionTable(lines: List<ExceptionLine>) {
+pub view ExceptionTable(lines: List<ExceptionLine>, on.open: ExceptionTask) {
   live columns = [
     data_table.column("date", "Date", cell_class: "card-top"),
     data_table.column("job", "Job", filter: true, cell_class: "card-top"),
@@ -13,6 +19,7 @@ pub view ExceptionTable(lines: List<ExceptionLine>) {
     data_table.column("starts", "Starts", sortable: false, also_shows: ["starts_note"]),
     data_table.column("reason", "Reason", sortable: false, cell_class: "wrap whole-row"),
     data_table.column("status", "Status", filter: true, cell_class: "wrap", also_shows: ["lapse"]),
+    data_table.actions_column("Actions"),
   ]
   live table = data_table.table(
     lines,
@@ -26,11 +33,13 @@ pub view ExceptionTable(lines: List<ExceptionLine>) {
     label="Exceptions"
     empty="There are no exceptions, so every job keeps to its schedule."
   >
-    view cell(line, field) { <ExceptionCell line={line} field={field}/> }
+    view cell(line, field) {
+      <ExceptionCell line={line} field={field} on.open={on.open(value)}/>
+    }
   </DataTable>
 }
 
-view ExceptionCell(line: ExceptionLine, field: Str) {
+view ExceptionCell(line: ExceptionLine, field: Str, on.open: ExceptionTask) {
   match field {
     "date" => <NightLink date={line.date}/>
     "job" => "{line.job}"
@@ -38,11 +47,36 @@ view ExceptionCell(line: ExceptionLine, field: Str) {
     "night" => if line.night is some(date) { <NightLink date={date}/> } else { "–" }
     "starts" => <span class="two-lines">{line.starts}<small>{line.starts_note}</small></span>
     "reason" => "{line.reason}"
-    else => <span class="two-lines">
+    "status" => <span class="two-lines">
       <span class="badge" class.warning={not line.lapse.is_empty()}>{line.status}</span>
       <small>{line.lapse}</small>
     </span>
+    else => <ExceptionButtons line={line} on.open={on.open(value)}/>
   }
+}
+
+view ExceptionButtons(line: ExceptionLine, on.open: ExceptionTask) {
+  id = JobId(line.job_id)
+  slot = Slot { date: night.of(line.date), is_extra: line.is_extra }
+  it = store.catalog.exception(id, slot) else return
+  subject = "{explain.exception(it)}, for {line.job}"
+
+  <button
+    class="ghost icon"
+    aria-label="Change {subject}"
+    data-tip="Change…"
+    on.click={on.open(:change(id, it))}
+  >
+    <Icon name={icons.pencil}/>
+  </button>
+  <button
+    class="ghost icon"
+    aria-label="Remove {subject}"
+    data-tip="Remove…"
+    on.click={on.open(:remove(id, it))}
+  >
+    <Icon name={icons.trash_2}/>
+  </button>
 }
 
 view NightLink(date: time.Date) {

@@ -4,6 +4,7 @@ import time
 import ./calendar { Calendar, Holiday }
 import ./catalog { Catalog }
 import ./exception { Exception }
+import ./exception_form
 import ./explain
 import ./forecast { Forecast }
 import ./job { FileId, Job, JobId }
@@ -171,11 +172,7 @@ fn exception_line(it: Exception, id: JobId, entry: Job, days: Workdays) -> Excep
     date: night.date(it.slot().date),
     is_extra: it.slot().is_extra,
     job: entry.name,
-    kind: match it {
-      :skip(_) => "Skip"
-      :move(_) => "Move"
-      :extra(_) => "Extra run"
-    },
+    kind: exception_form.remedy_of(it).label,
     night: it.chosen_night().map(night.date),
     starts: if it is :skip(_) { "–" } else { words.clock_time(starts) },
     starts_note: notes.join(", "),

@@ -1,10 +1,16 @@
 // Every job's exceptions, in one list.
+import icons { Icon }
+import ../dialogs/exception_editor { ExceptionDialog, ExceptionTask }
 import ../parts/exception_table { ExceptionTable }
 import ../parts/layout { Layout }
+import ../rules/exception_form { ExceptionForm }
 import ../rules/listing
+import ../rules/night
 import ../store
 
 view ExceptionsScreen() at "/exceptions" in Layout {
+  var open: ExceptionTask? = none
+
   live lines = listing.exceptions(store.catalog, store.forecast)
 
   <title>"Exceptions · Nightwatch"</title>
@@ -13,6 +19,15 @@ view ExceptionsScreen() at "/exceptions" in Layout {
       <h1>"Exceptions"</h1>
       <p>"Each one skips or moves the run that's due on a date, or adds a run."</p>
     </hgroup>
+    <button
+      class="primary"
+      on.click={@open = :add(ExceptionForm(:skip, none, night.of(store.today)))}
+    >
+      <Icon name={icons.plus}/>"Add an exception"
+    </button>
   </header>
-  <ExceptionTable lines={@lines}/>
+  <ExceptionTable lines={@lines} on.open={@open = value}/>
+  if @open is some(chosen) {
+    <ExceptionDialog chosen={chosen} on.close={@open = none}/>
+  }
 }

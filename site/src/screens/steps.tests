@@ -39,3 +39,13 @@ pub fn outcome(tab: BrowserTab) -> Text { tab.texts(css(".verdict b, aside h4"))
 pub fn cells(tab: BrowserTab, row: Int = 1) -> Text {
   tab.texts(css("tbody tr:nth-child({row}) td")).filter(text => not text.is_empty()).join(" | ")
 }
+
+pub fn save_exception(tab: BrowserTab, reason: Str = "Agreed") {
+  tab.type("Reason", reason)
+  tab.click("Save exception")
+}
+
+// Presses Change or Remove, in a table that has one exception.
+pub fn press_in_row(tab: BrowserTab, action: Str) {
+  tab.click(css("tbody button[aria-label^={action}]"))
+}

@@ -1,0 +1,1 @@
+.notice { overflow-wrap: anywhere }

@@ -1,0 +1,83 @@
+// An exception as its form holds it, which may be half filled in.
+import time
+import unicode
+import ./exception { Exception, Extra, Move, Reason, Skip, Slot }
+import ./job { JobId }
+import ./job_form { Incomplete }
+import ./night { Night, PlannedDate }
+
+pub table Remedy | label: Str {
+  skip           | "Skip"
+  move           | "Move"
+  extra          | "Extra run"
+}
+
+// It keeps both dates whatever the remedy, so that either is there if that's changed.
+pub data ExceptionForm {
+  job: Int?,
+  remedy: Remedy,
+  due: time.Date?,
+  night: time.Date?,
+  starts: time.TimeOfDay? = none,
+  reason: Text = "",
+}
+
+pub fn ExceptionForm.new(remedy: Remedy, id: JobId?, date: Night) -> ExceptionForm {
+  ExceptionForm {
+    job: id.map(it => Int(it)),
+    remedy,
+    due: night.date(date),
+    night: night.date(date),
+  }
+}
+
+pub fn ExceptionForm.of(id: JobId, it: Exception) -> ExceptionForm {
+  ExceptionForm {
+    job: Int(id),
+    remedy: remedy_of(it),
+    due: night.date(it.slot().date),
+    night: night.date(it.chosen_night() else it.slot().date),
+    starts: it.own_start(),
+    reason: it.reason(),
+  }
+}
+
+pub fn remedy_of(it: Exception) -> Remedy {
+  match it {
+    :skip(_) => :skip
+    :move(_) => :move
+    :extra(_) => :extra
+  }
+}
+
+// The run that it's about, once that has been said.
+pub fn ExceptionForm.subject(self) -> (JobId, Slot)? {
+  is_extra = @remedy == :extra
+  date = try if is_extra { @night } else { @due }
+  (JobId(try @job), Slot { date: night.of(date), is_extra })
+}
+
+pub fn ExceptionForm.given_reason(self) -> Reason? { Reason.of(unicode.trim(@reason)) }
+
+pub fn ExceptionForm.exception(self, reason: Reason) -> Exception {
+  if @remedy == :extra {
+    return :extra(Extra { night: planned(@night, "night"), starts: @starts, reason })
+  }
+
+  due = planned(@due, "due date")
+  if @remedy == :skip { return :skip(Skip { due, reason }) }
+
+  chosen = planned(@night, "night")
+  if not exception.is_within_reach(due, chosen) {
+    fail Incomplete {
+      hint: "A run can be moved at most {exception.max_move} days from its due date.",
+    }
+  }
+
+  :move(Move { due, night: chosen, starts: @starts, reason })
+}
+
+fn planned(date: time.Date?, field: Str) -> PlannedDate {
+  if date is some(typed) and PlannedDate.of(typed) is some(valid) { return valid }
+  fail Incomplete { hint: "Choose a {field} from 2000 to 2099." }
+}
