@@ -64,6 +64,8 @@ view ChartCell(cell: Cell, is_focus: Bool, ringed: Run?) {
     match cell.diversion {
       some(:moved(to)) => if to > cell.night { "→" } else { "←" }
       some(:skipped) => "×"
+      some(:moved_by_exception(to)) => if to > cell.night { "⇒" } else { "⇐" }
+      some(:skipped_by_exception | :move_lapsed) => "⊘"
       none => {}
     }
   </span>

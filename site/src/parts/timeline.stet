@@ -1,5 +1,9 @@
 // One night's runs, as bars on a clock that goes through midnight.
+import ../dialogs/exception_editor { ExceptionTask }
 import ../rules/axis { Axis }
+import ../rules/chart { Diversion }
+import ../rules/exception_form { ExceptionForm, Remedy }
+import ../rules/explain
 import ../rules/night { Night }
 import ../rules/runs { Run }
 import ../rules/warning { Kind, Warning }
@@ -7,8 +11,15 @@ import ../rules/words
 import ../store
 import ./kinds { KindIcon }
 
-pub view Timeline(date: Night, runs: List<Run>, warnings: List<Warning>) {
-  live axis = Axis(date, runs)
+// `taken` are the runs that exceptions have taken from the night.
+pub view Timeline(
+  date: Night,
+  runs: List<Run>,
+  taken: List<(Run, Diversion)>,
+  warnings: List<Warning>,
+  on.open: ExceptionTask,
+) {
+  live axis = Axis(date, runs + taken.map(it => it.0))
 
   <div class="timeline dark" style.--midnight="{@axis.percent(night.midnight(date))}%">
     <div class="lane scale">
@@ -25,12 +36,18 @@ pub view Timeline(date: Night, runs: List<Run>, warnings: List<Warning>) {
       </div>
     </div>
     for run in runs key (run.job, run.slot()) {
-      <Lane run={run} axis={@axis} kind={warnings.first_where(it => it.runs().has(run))?.kind()}/>
+      <Lane
+        run={run}
+        axis={@axis}
+        kind={warnings.first_where(it => it.runs().has(run))?.kind()}
+        on.open={on.open(value)}
+      />
     }
+    for (run, way) in taken key (run.job, run.due) { <EmptyLane run={run} way={way} axis={@axis}/> }
   </div>
 }
 
-view Lane(run: Run, axis: Axis, kind: Kind?) {
+view Lane(run: Run, axis: Axis, kind: Kind?, on.open: ExceptionTask) {
   entry = store.catalog.jobs.get(run.job) else return
   (left, right) = (axis.percent(run.start), axis.percent(run.end))
   written = entry.writes.keys().map(file => store.catalog.file(file).name)
@@ -42,11 +59,17 @@ view Lane(run: Run, axis: Axis, kind: Kind?) {
       </b>
       <small>
         "{words.clock(run.start)}–{words.clock(run.end)}"
-        if run.is_shifted() { <em>" · due {words.day(run.due)}"</em> }
+        if run.is_shifted() or run.origin == :moved { <em>" · {explain.origin(run)}"</em> }
       </small>
     </span>
+    <RunButtons run={run} name={entry.name} on.open={on.open(value)}/>
     <div class="track">
-      <i class="bar" style.left="{left}%" style.width="{right - left}%"></i>
+      <i
+        class="bar"
+        class.excepted={run.origin != :scheduled}
+        style.left="{left}%"
+        style.width="{right - left}%"
+      ></i>
       if not written.is_empty() {
         <span
           class="output file-name wide-only"
@@ -58,5 +81,50 @@ view Lane(run: Run, axis: Axis, kind: Kind?) {
         </span>
       }
     </div>
+  </div>
+}
+
+view RunButtons(run: Run, name: Str, on.open: ExceptionTask) {
+  subject = "{name} ({explain.origin(run)})"
+  existing = store.catalog.exception(run.job, run.slot())
+
+  <span class="buttons">
+    if run.origin == :extra and existing is some(it) {
+      <button
+        class="ghost small"
+        aria-label="Remove {subject}"
+        on.click={on.open(:remove(run.job, it))}
+      >
+        "Remove…"
+      </button>
+    } else {
+      for remedy in [Remedy.skip, Remedy.move] {
+        <button
+          class="ghost small"
+          aria-label="{remedy.label} {subject}"
+          on.click={on.open(:add(form_for(remedy, run)))}
+        >
+          "{remedy.label}…"
+        </button>
+      }
+    }
+  </span>
+}
+
+// A run that's moved again keeps any time that it was given.
+fn form_for(remedy: Remedy, run: Run) -> ExceptionForm {
+  starts = store.catalog.exception(run.job, run.slot())?.own_start()
+  ExceptionForm { ..ExceptionForm.for_run(remedy, run), starts }
+}
+
+view EmptyLane(run: Run, way: Diversion, axis: Axis) {
+  entry = store.catalog.jobs.get(run.job) else return
+  (left, right) = (axis.percent(run.start), axis.percent(run.end))
+
+  <div class="lane taken">
+    <span class="job">
+      <s>{entry.name}</s> <small><em>{words.capitalized(way.describe())}</em></small>
+    </span>
+    <div class="track"><i class="bar" style.left="{left}%" style.width="{right - left}%"></i></div>
   </div>
 }

@@ -1,15 +1,31 @@
 // What a job does on each night of a span, for the run chart.
 import ./catalog { Catalog }
+import ./exception { Exception }
 import ./forecast { Forecast }
-import ./job { FileId, JobId }
+import ./job { FileId, Job, JobId }
 import ./night { Night, Span }
 import ./runs { Run }
 import ./summary
 import ./warning { Kind, Warning }
 import ./words
 
-// What became of a run that was due on a day off.
-pub type Diversion = moved(to: Night) | skipped
+// What became of a run that was due on a day off, or that has an exception.
+pub type Diversion =
+  | moved(to: Night)
+  | skipped
+  | moved_by_exception(to: Night)
+  | skipped_by_exception
+  | move_lapsed
+
+pub fn Diversion.describe(self) -> Text {
+  match self {
+    :moved(to) => "moved to {words.day(to)}"
+    :skipped => "skipped"
+    :moved_by_exception(to) => "moved by exception to {words.day(to)}"
+    :skipped_by_exception => "skipped by exception"
+    :move_lapsed => "no run, as its move has lapsed"
+  }
+}
 
 pub data Cell {
   key night: Night,
@@ -50,8 +66,7 @@ pub fn row(catalog: Catalog, outlook: Forecast, id: JobId, marked: [Warning]) ->
 pub fn Cell.describe(self) -> Text {
   var notes = @runs.map(describe_run)
   match @diversion {
-    some(:moved(to)) => notes.push("moved to {words.day(to)}")
-    some(:skipped) => notes.push("skipped")
+    some(way) => notes.push(way.describe())
     none => if @runs.is_empty() { notes.push("no run") }
   }
 
@@ -62,6 +77,26 @@ pub fn Cell.describe(self) -> Text {
 fn describe_run(run: Run) -> Text {
   runs_at = "runs at {words.clock(run.start)}"
   if run.is_shifted() { "{runs_at} for {words.day(run.due)}" } else { runs_at }
+}
+
+// The runs that exceptions have skipped or moved away from this night.
+pub fn taken_from(date: Night, catalog: Catalog, outlook: Forecast) -> List<(Run, Diversion)> {
+  var taken = List<(Run, Diversion)>()
+  for id, entry in catalog.jobs {
+    for _, it in entry.exceptions.by_slot {
+      run = runs.displaced(it, id, entry, outlook.workdays(entry.calendar)) else continue
+      if run.night == date and diversion_by(it, entry, date) is some(way) { taken.push((run, way)) }
+    }
+  }
+
+  taken.sorted_by(((run, _)) => run.start)
+}
+
+// This is none for a run that the exception leaves on this date.
+fn diversion_by(it: Exception, entry: Job, date: Night) -> Diversion? {
+  to = it.chosen_night() else return :skipped_by_exception
+  if not entry.is_in_service(to) { return :move_lapsed }
+  if to == date { none } else { :moved_by_exception(to) }
 }
 
 // The jobs in the order that they start during a night.

@@ -5,6 +5,7 @@ import ./exception { Exception, Extra, Move, Reason, Skip, Slot }
 import ./job { JobId }
 import ./job_form { Incomplete }
 import ./night { Night, PlannedDate }
+import ./runs { Run }
 
 pub table Remedy | label: Str {
   skip           | "Skip"
@@ -29,6 +30,10 @@ pub fn ExceptionForm.new(remedy: Remedy, id: JobId?, date: Night) -> ExceptionFo
     due: night.date(date),
     night: night.date(date),
   }
+}
+
+pub fn ExceptionForm.for_run(remedy: Remedy, run: Run) -> ExceptionForm {
+  ExceptionForm { ..ExceptionForm(remedy, run.job, run.night), due: night.date(run.due) }
 }
 
 pub fn ExceptionForm.of(id: JobId, it: Exception) -> ExceptionForm {

@@ -12,6 +12,7 @@ import ./lapse
 import ./night { Night, Span }
 import ./phrase
 import ./recurrence
+import ./runs
 import ./warning { Warning }
 import ./words
 import ./workdays { Workdays }
@@ -148,11 +149,21 @@ pub data ExceptionLine {
 pub ExceptionLine is fields.Fields
 
 // The forecast is only for its working days, so it may be of any span.
-pub fn exceptions(catalog: Catalog, outlook: Forecast) -> List<ExceptionLine> {
+pub fn exceptions(
+  catalog: Catalog,
+  outlook: Forecast,
+  touching: Night? = none,
+) -> List<ExceptionLine> {
   var lines = List<ExceptionLine>()
   for id, entry in catalog.jobs {
     days = outlook.workdays(entry.calendar)
-    for _, it in entry.exceptions.by_slot { lines.push(exception_line(it, id, entry, days)) }
+    for _, it in entry.exceptions.by_slot {
+      if touching is some(date) and not runs.nights_touched(it, id, entry, days).has(date) {
+        continue
+      }
+
+      lines.push(exception_line(it, id, entry, days))
+    }
   }
 
   lines.sorted_by(line => (line.date, line.job[..], line.is_extra))

@@ -1,13 +1,17 @@
 // One night: its runs, and for each warning, the nights that led up to it.
 import icons { Icon }
+import ../dialogs/exception_editor { ExceptionDialog, ExceptionTask }
 import ../dialogs/holiday { HolidayDialog }
+import ../parts/exception_table { ExceptionTable }
 import ../parts/kinds { KindBadge }
 import ../parts/layout { Layout }
 import ../parts/run_chart { ChartLegend, RunChart }
 import ../parts/timeline { Timeline }
 import ../rules/chart
+import ../rules/exception_form { ExceptionForm }
 import ../rules/explain
 import ../rules/forecast { Forecast }
+import ../rules/listing
 import ../rules/night { Night, PlannedDate, Span }
 import ../rules/summary
 import ../rules/warning { Warning }
@@ -15,10 +19,14 @@ import ../rules/words
 import ../store
 
 view NightScreen(date: PlannedDate) at "/nights/{date}" in Layout {
+  var open: ExceptionTask? = none
+
   live tonight = night.of(date)
   live nearby = Forecast(store.catalog, Span { first: @tonight - 10, last: @tonight + 3 })
   live warnings = @nearby.warnings.filter(it => it.night == @tonight)
   live runs = @nearby.all_runs().filter(run => run.night == @tonight)
+  live taken = chart.taken_from(@tonight, store.catalog, @nearby)
+  live exceptions = listing.exceptions(store.catalog, @nearby, touching: @tonight)
   live totals = [
     "{@runs.size.with_noun("run", "runs")}, {@warnings.size.with_noun("warning", "warnings")}",
   ]
@@ -29,18 +37,32 @@ view NightScreen(date: PlannedDate) at "/nights/{date}" in Layout {
       <h1>"The night of {words.long_day(@tonight)}"</h1>
       <p>{(@totals + summary.holidays_on(store.catalog, @nearby, @tonight)).join(" · ")}</p>
     </hgroup>
-    <Buttons date={@tonight}/>
+    <Buttons date={@tonight} on.add_run={@open = :add(ExceptionForm(:extra, none, @tonight))}/>
   </header>
-  if @runs.is_empty() {
-    <p class="empty">"Nothing runs on this night."</p>
-  } else {
-    <Timeline date={@tonight} runs={@runs} warnings={@warnings}/>
+  if @runs.is_empty() { <p class="empty">"Nothing runs on this night."</p> }
+  if not @runs.is_empty() or not @taken.is_empty() {
+    <Timeline
+      date={@tonight}
+      runs={@runs}
+      taken={@taken}
+      warnings={@warnings}
+      on.open={@open = value}
+    />
   }
   for i, it in @warnings key i { <WarningCard warning={it} nearby={@nearby}/> }
   if not @warnings.is_empty() { <ChartLegend shows_ring={true}/> }
+  if not @exceptions.is_empty() {
+    <section>
+      <h2>"Exceptions that touch this night"</h2>
+      <ExceptionTable key={@tonight} lines={@exceptions} on.open={@open = value}/>
+    </section>
+  }
+  if @open is some(chosen) {
+    <ExceptionDialog chosen={chosen} on.close={@open = none}/>
+  }
 }
 
-view Buttons(date: Night) {
+view Buttons(date: Night, on.add_run) {
   var is_adding_holiday = false
 
   if @is_adding_holiday {
@@ -51,6 +73,7 @@ view Buttons(date: Night) {
     />
   }
   <div class="row">
+    <button on.click={on.add_run()}><Icon name={icons.plus}/>"Add a run…"</button>
     <button on.click={@is_adding_holiday = true}>
       <Icon name={icons.calendar_plus}/>"Make it a holiday…"
     </button>

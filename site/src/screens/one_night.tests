@@ -1,4 +1,6 @@
 import test_tabs { css, open_tab, role }
+import ../rules/helpers { move }
+import ./steps { cells, open_with, save_exception, verdict }
 
 with test_tabs
 
@@ -49,4 +51,60 @@ test "the earliest and latest nights open, and those beyond them don't" {
   ] {
     expect open_tab("/nights/{date}").is_visible("Policy extract") == is_found
   }
+}
+
+test "a shifted run is moved from its night's page, and shows on each night that it touches" {
+  tab = open_tab("/nights/2027-08-03")
+  tab.click("Move Renewal letters (due Mon 2 Aug)")
+  tab.type("Night to run", "2027-08-05")
+  save_exception(tab)
+  expect tab.is_visible("7 runs, 1 warning")
+  expect tab.texts(css(".lane.taken")) == ["Renewal letters Moved by exception to Thu 5 Aug"]
+
+  for (date, is_touched) in [(1, false), (2, true), (3, true), (4, false), (5, true)] {
+    tab.visit("/nights/2027-08-0{date}")
+    expect cells(tab).starts_with("Mon 2 Aug 2027 | Renewal letters | Move | Thu 5 Aug 2027")
+      == is_touched
+  }
+
+  expect tab.is_visible("20:00–22:30 · moved run, due Mon 2 Aug")
+  tab.click("Skip Renewal letters (moved run, due Mon 2 Aug)")
+  expect tab.has_text(css(".notice"), "this replaces the move of the run due on Mon 2 Aug 2027")
+  save_exception(tab)
+  tab.visit("/nights/2027-08-03")
+  expect tab.texts(css(".lane.taken")) == ["Renewal letters Skipped by exception"]
+}
+
+test "a run that's moved only in time stays in its lane, and keeps that time if it's moved again" {
+  tab = open_with("/nights/2027-03-10", [
+    ("Claims intake", move("2027-03-10", "2027-03-10", at: "21:00")),
+  ])
+  expect tab.is_visible("21:00–21:50 · moved run, due Wed 10 Mar") and tab.count(css(".taken")) == 0
+  tab.click("Move Claims intake (moved run, due Wed 10 Mar)")
+  expect tab.is_visible("It starts at 21:00 on Wednesday 10 March 2027.")
+}
+
+test "an extra run before noon is on the next morning, and its file's age counts from its night" {
+  tab = open_tab("/nights/2027-05-17")
+  expect tab.has_text(css(".warning-card"), "when the file is 3 nights old")
+
+  tab.click("The night before")
+  tab.click("Add a run…")
+  expect verdict(tab) == "Choose a job."
+  tab.type(css("dialog select"), "FX rates load")
+  tab.type("Start time, if any", "11:00")
+  expect tab.is_visible("It starts at 11:00 the next morning, on Monday 17 May 2027.")
+  save_exception(tab)
+  expect tab.is_visible("11:00–11:20 · extra run") and tab.count(css(".bar.excepted")) == 1
+
+  tab.click("The night after")
+  expect tab.texts(css(".warning-card p")) == [
+    "Claims valuation starts at 21:00, when the file is 1 night old. It has to be from the same night.",
+    "Last written by: FX rates load (extra run), night of Sun 16 May 2027, 11:20",
+  ]
+
+  tab.click("The night before")
+  tab.click("Remove FX rates load (extra run)")
+  tab.click("Remove exception")
+  expect tab.texts(css(".timeline .job b")) == ["Policy extract"]
 }
