@@ -5,16 +5,31 @@ import ../rules/exception_form { ExceptionForm, Remedy }
 import ../rules/explain
 import ../rules/job { JobId }
 import ../rules/night { PlannedDate }
+import ../rules/runs { Run }
+import ../rules/warning { Warning }
 import ../rules/words
 import ../store
 import ./change { ChangeDialog, Proposal }
 
 // The dialog that's open. It keeps its own copy of the exception, which another tab may remove.
-pub type ExceptionTask = add(ExceptionForm) | change(JobId, Exception) | remove(JobId, Exception)
+pub type ExceptionTask =
+  | add(ExceptionForm)
+  | cure(Warning)
+  | change(JobId, Exception)
+  | remove(JobId, Exception)
 
 pub view ExceptionDialog(chosen: ExceptionTask, on.close) {
   match chosen {
     :add(initial) => <ExceptionEditor initial={initial} changed={none} on.close={on.close()}/>
+    :cure(warning) => {
+      (initial, removable) = exception_form.first_choice(warning)
+      <ExceptionEditor
+        initial={initial}
+        changed={none}
+        removable={removable}
+        on.close={on.close()}
+      />
+    }
     :change(id, it) => <ExceptionEditor
       initial={ExceptionForm.of(id, it)}
       changed={(id, it.slot())}
@@ -32,46 +47,71 @@ pub view ExceptionDialog(chosen: ExceptionTask, on.close) {
   }
 }
 
-// With nothing `changed`, the exception is new.
-view ExceptionEditor(initial: ExceptionForm, changed: (JobId, Slot)?, on.close) {
+// With nothing `changed`, the exception is new. If an extra run is `removable`, that's one more
+// choice, and the first.
+view ExceptionEditor(
+  initial: ExceptionForm,
+  changed: (JobId, Slot)?,
+  removable: Run? = none,
+  on.close,
+) {
   var draft = copy initial
+  var removed = removable
+
+  live proposal: Proposal = match @removed {
+    some(run) => :ready([:remove_exception(run.job, run.slot())])
+    none => propose(@draft, changed)
+  }
 
   <ChangeDialog
     title={if changed is none { "Make an exception" } else { "Change an exception" }}
-    proposal={propose(@draft, changed)}
-    accept="Save exception"
-    done="Saved the exception."
+    proposal={@proposal}
+    accept={if @removed is none { "Save exception" } else { "Remove exception" }}
+    done={if @removed is none { "Saved the exception." } else { "Removed the exception." }}
     is_tall={true}
     on.close={on.close()}
   >
     <fieldset class="choices">
       <legend>"Kind"</legend>
+      if removable is not none {
+        <Choice
+          label="Remove the extra run"
+          is_chosen={@removed is not none}
+          on.choose={@removed = removable}
+        />
+      }
       for remedy in Remedy.all {
-        <label>
-          <input
-            type="radio"
-            name="remedy"
-            checked={@draft.remedy == remedy}
-            on.change={@draft.remedy = remedy}
-          />
-          {remedy.label}
-        </label>
+        <Choice
+          label={remedy.label}
+          is_chosen={@removed is none and @draft.remedy == remedy}
+          on.choose={(@removed, @draft.remedy) = (none, remedy)}
+        />
       }
     </fieldset>
-    <ExceptionFields draft={edit @draft}/>
-    if @draft.subject() is some((id, slot)) and changed != (id, slot) {
-      <Notice verb="replaces" id={id} slot={slot}/>
+    if @removed is some(run) {
+      <Notice verb="removes" id={run.job} slot={run.slot()}/>
+    } else {
+      <ExceptionFields draft={edit @draft}/>
+      if @draft.subject() is some((id, slot)) and changed != (id, slot) {
+        <Notice verb="replaces" id={id} slot={slot}/>
+      }
+      <label>
+        "Reason"
+        <input
+          autofocus={initial.job is not none}
+          autocomplete="off"
+          aria-required="true"
+          value={edit @draft.reason}
+        />
+      </label>
     }
-    <label>
-      "Reason"
-      <input
-        autofocus={initial.job is not none}
-        autocomplete="off"
-        aria-required="true"
-        value={edit @draft.reason}
-      />
-    </label>
   </ChangeDialog>
+}
+
+view Choice(label: Str, is_chosen: Bool, on.choose) {
+  <label>
+    <input type="radio" name="remedy" checked={is_chosen} on.change={on.choose()}/>{label}
+  </label>
 }
 
 view ExceptionFields(edit draft: ExceptionForm) {

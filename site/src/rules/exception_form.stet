@@ -6,6 +6,7 @@ import ./job { JobId }
 import ./job_form { Incomplete }
 import ./night { Night, PlannedDate }
 import ./runs { Run }
+import ./warning { Warning }
 
 pub table Remedy | label: Str {
   skip           | "Skip"
@@ -34,6 +35,29 @@ pub fn ExceptionForm.new(remedy: Remedy, id: JobId?, date: Night) -> ExceptionFo
 
 pub fn ExceptionForm.for_run(remedy: Remedy, run: Run) -> ExceptionForm {
   ExceptionForm { ..ExceptionForm(remedy, run.job, run.night), due: night.date(run.due) }
+}
+
+// What a warning offers first. An extra run can't be skipped, so it's given too, to be removed.
+pub fn first_choice(it: Warning) -> (ExceptionForm, Run?) {
+  match it.trouble {
+    :missing(reader) => dropping(reader)
+    :stale(reader, _) => {
+      write = it.last_write else panic("a stale file has been written")
+      (ExceptionForm { ..ExceptionForm.for_run(:extra, reader), job: Int(write.job) }, none)
+    }
+    :overwritten(_) => {
+      lost = it.last_write else panic("a lost delivery has been written")
+      (ExceptionForm(:extra, it.job, lost.night), none)
+    }
+    :collision(together) => {
+      shifted = together.filter(run => run.job == it.job and run.is_shifted())
+      dropping(shifted.min_by(run => run.end) else panic("it's put down to a shifted run"))
+    }
+  }
+}
+
+fn dropping(run: Run) -> (ExceptionForm, Run?) {
+  (ExceptionForm.for_run(:skip, run), if run.origin == :extra { run } else { none })
 }
 
 pub fn ExceptionForm.of(id: JobId, it: Exception) -> ExceptionForm {

@@ -49,7 +49,9 @@ view NightScreen(date: PlannedDate) at "/nights/{date}" in Layout {
       on.open={@open = value}
     />
   }
-  for i, it in @warnings key i { <WarningCard warning={it} nearby={@nearby}/> }
+  for i, it in @warnings key i {
+    <WarningCard warning={it} nearby={@nearby} on.cure={@open = :cure(it)}/>
+  }
   if not @warnings.is_empty() { <ChartLegend shows_ring={true}/> }
   if not @exceptions.is_empty() {
     <section>
@@ -94,7 +96,7 @@ view Buttons(date: Night, on.add_run) {
   </div>
 }
 
-view WarningCard(warning: Warning, nearby: Forecast) {
+view WarningCard(warning: Warning, nearby: Forecast, on.cure) {
   <article class="card warning-card" data-kind={warning.kind().name}>
     <div class="stack">
       <h2 class="row">
@@ -103,6 +105,7 @@ view WarningCard(warning: Warning, nearby: Forecast) {
       </h2>
       <p>{explain.trouble(store.catalog, warning)}</p>
       <p class="muted">"Last written by: {explain.last_write(store.catalog, warning)}"</p>
+      <div><button on.click={on.cure()}>"Make an exception…"</button></div>
     </div>
     <RunChart
       outlook={nearby}
