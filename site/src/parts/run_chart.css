@@ -43,6 +43,13 @@ small { color: var(--muted-foreground); font-size: 0.7rem; font-weight: 400 }
 
 .run { width: 0.6rem; height: 0.6rem; border-radius: 50%; background: var(--dot, var(--primary-text)) }
 .run.shifted { border-radius: 1px; rotate: 45deg; scale: 0.9 }
+.run.moved { width: 0.7rem; height: 0.7rem; border: 2px solid var(--dot, var(--primary-text)); border-radius: 0; background: none }
+.run.extra {
+  --stroke: linear-gradient(var(--dot, var(--primary-text)) 0 0) no-repeat center;
+  width: 0.7rem;
+  height: 0.7rem;
+  background: var(--stroke) / 100% 3px, var(--stroke) / 3px 100%;
+}
 .run.ringed { outline: 2px solid var(--dot, var(--foreground)); outline-offset: 2px }
 
 @media (max-width: 40rem) {

@@ -59,7 +59,13 @@ view ChartCell(cell: Cell, is_focus: Bool, ringed: Run?) {
     data-tip={cell.describe()}
   >
     for run in cell.runs key run.slot() {
-      <i class="run" class.shifted={run.is_shifted()} class.ringed={run == ringed}></i>
+      <i
+        class="run"
+        class.shifted={run.origin == :scheduled and run.is_shifted()}
+        class.moved={run.origin == :moved}
+        class.extra={run.origin == :extra}
+        class.ringed={run == ringed}
+      ></i>
     }
     match cell.diversion {
       some(:moved(to)) => if to > cell.night { "→" } else { "←" }
@@ -78,6 +84,10 @@ pub view ChartLegend(shows_ring: Bool = false) {
     <li><i class="run shifted"></i>"A shifted run"</li>
     <li><b>"→"</b>"Due, but moved"</li>
     <li><b>"×"</b>"Skipped"</li>
+    <li><i class="run extra"></i>"An extra run"</li>
+    <li><i class="run moved"></i>"Moved here by exception"</li>
+    <li><b>"⇒"</b>"Moved away by exception"</li>
+    <li><b>"⊘"</b>"No run, by exception"</li>
     <li><span class="cell sample off"></span>"A day off"</li>
     <li><span class="cell sample off holiday"></span>"A holiday"</li>
     for kind in Kind.all {

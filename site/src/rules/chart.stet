@@ -1,13 +1,15 @@
 // What a job does on each night of a span, for the run chart.
 import ./catalog { Catalog }
-import ./exception { Exception }
+import ./exception { Exception, Slot }
 import ./forecast { Forecast }
 import ./job { FileId, Job, JobId }
+import ./lapse
 import ./night { Night, Span }
 import ./runs { Run }
 import ./summary
 import ./warning { Kind, Warning }
 import ./words
+import ./workdays { Workdays }
 
 // What became of a run that was due on a day off, or that has an exception.
 pub type Diversion =
@@ -47,6 +49,8 @@ pub fn row(catalog: Catalog, outlook: Forecast, id: JobId, marked: [Warning]) ->
   outlook.span.nights().map(date => {
     diversion: Diversion? = match entry.shift.apply(days, date) {
       _ if not due_dates.has(date) => none
+      _ if entry.exceptions.get(Slot { date }) is some(it) and is_charted(it, entry, days) =>
+        diversion_by(it, entry, date)
       some(to) if to != date and entry.is_in_service(to) => :moved(to)
       none if entry.is_in_service(date) => :skipped
       else => none
@@ -63,6 +67,11 @@ pub fn row(catalog: Catalog, outlook: Forecast, id: JobId, marked: [Warning]) ->
   })
 }
 
+// A lapsed skip changes nothing, but a move that's out of service still takes its run away.
+fn is_charted(it: Exception, entry: Job, days: Workdays) -> Bool {
+  it is :move(_) or lapse.of(it, entry, days) is none
+}
+
 pub fn Cell.describe(self) -> Text {
   var notes = @runs.map(describe_run)
   match @diversion {
@@ -76,7 +85,12 @@ pub fn Cell.describe(self) -> Text {
 
 fn describe_run(run: Run) -> Text {
   runs_at = "runs at {words.clock(run.start)}"
-  if run.is_shifted() { "{runs_at} for {words.day(run.due)}" } else { runs_at }
+  match run.origin {
+    :extra => "extra run at {words.clock(run.start)}"
+    :moved => "{runs_at} by exception for {words.day(run.due)}"
+    :scheduled if run.is_shifted() => "{runs_at} for {words.day(run.due)}"
+    :scheduled => runs_at
+  }
 }
 
 // The runs that exceptions have skipped or moved away from this night.

@@ -1,4 +1,6 @@
 import test_tabs { BrowserTab, css, open_tab, role }
+import ../rules/helpers { extra, move, skip }
+import ./steps { choose, open_with }
 
 with test_tabs
 
@@ -50,4 +52,36 @@ test "an arrow points the way that a run moved, and a cross marks one that's ski
   tab.click("Runs")
   expect tab.texts(good_friday) == ["×"]
   expect days_with(tab, "Claim payments", " .run") == [2, 5, 9, 12, 16, 19, 23, 30]
+}
+
+test "exceptions have marks and words of their own, unlike the calendar's shifts" {
+  tab = open_with("/runs", [
+    ("Claim payments", skip("2027-03-02")),
+    ("Claim payments", move("2027-03-05", "2027-03-06")),
+    ("Claim payments", move("2027-03-09", "2027-03-09", at: "02:00")),
+    ("Claim payments", extra("2027-03-10")),
+    ("Claim payments", move("2027-03-12", "2027-03-11")),
+  ])
+
+  expect days_with(tab, "Claim payments", " .moved") == [6, 9, 11]
+  expect days_with(tab, "Claim payments", " .extra") == [10]
+  expect days_with(tab, "Claim payments", " .shifted") == [25]
+  signs = css(`.chart-row[aria-label="Claim payments"] .cell`)
+  expect tab.texts(signs).join("") == "⊘⇒⇐←"
+  for label in [
+    "Tue 2 Mar: skipped by exception",
+    "Fri 5 Mar: moved by exception to Sat 6 Mar",
+    "Wed 10 Mar: extra run at 01:30",
+    "Thu 11 Mar: runs at 01:30 by exception for Fri 12 Mar",
+  ] {
+    expect tab.is_visible(role(:img, label))
+  }
+
+  tab.click("Jobs")
+  choose(tab, "Claim payments", "Retire…")
+  tab.type("First night without it", "2027-03-06")
+  tab.click("Retire job")
+  tab.click("Runs")
+  expect days_with(tab, "Claim payments", " .run") == []
+  expect tab.is_visible(role(:img, "Fri 5 Mar: no run, as its move has lapsed"))
 }
