@@ -1,6 +1,6 @@
 // Adds a job or edits one.
 import widgets/dialog
-import ../rules/job { JobId }
+import ../rules/job { Job, JobId }
 import ../rules/job_form { JobForm }
 import ../store
 import ./change { ChangeDialog, Proposal }
@@ -13,11 +13,7 @@ pub view JobEditor(id: JobId?, initial: JobForm, on.close) {
   var typed_file = ""
   var is_asking = false
 
-  live retired_from = if id is some(known) {
-    store.catalog.jobs.get(known)?.retired_from
-  } else {
-    none
-  }
+  live saved: Job? = if id is some(known) { store.catalog.jobs.get(known) } else { none }
 
   // Leaving its field would add this file, too late for the preview if that's by a click on Save.
   live proposal = if @typed_file.is_blank() {
@@ -53,7 +49,7 @@ pub view JobEditor(id: JobId?, initial: JobForm, on.close) {
     on.close={on.close()}
   >
     <label>"Name" <input autofocus autocomplete="off" value={edit @draft.name}/></label>
-    <TimingFields draft={edit @draft} retired_from={@retired_from}/>
+    <TimingFields draft={edit @draft} saved={@saved}/>
     <FileFields draft={edit @draft} typed={edit @typed_file} keeps_typed={@is_asking}/>
   </ChangeDialog>
   if @is_asking {

@@ -1,18 +1,21 @@
 // The fields that say when a job runs.
 import text_search
 import widgets/combobox
+import ../rules/exception { Exceptions }
+import ../rules/explain
 import ../rules/job { Job, JobId }
 import ../rules/job_form { JobForm }
-import ../rules/night { PlannedDate, Span }
+import ../rules/night { Span }
 import ../rules/phrase
-import ../rules/runs
+import ../rules/runs { Run }
 import ../rules/schedule { Shift }
 import ../rules/words
 import ../store
 
 const dates_shown = 4
 
-pub view TimingFields(edit draft: JobForm, retired_from: PlannedDate?) {
+// A job that's `saved` already will keep its retirement and its exceptions.
+pub view TimingFields(edit draft: JobForm, saved: Job?) {
   live can_shift = phrase.read(@draft.due)?.pattern.can_fall_on_day_off() else false
   live suggestions = phrase.examples.filter(
     example => example != @draft.due and text_search.contains(example, @draft.due)
@@ -32,7 +35,7 @@ pub view TimingFields(edit draft: JobForm, retired_from: PlannedDate?) {
     >
       view row(example) { {example} }
     </combobox.Combobox>
-    <small id="upcoming">{upcoming(@draft, retired_from)}</small>
+    <small id="upcoming">{upcoming(@draft, saved)}</small>
   </div>
   <div class="fields-row">
     <label>
@@ -67,13 +70,14 @@ pub view TimingFields(edit draft: JobForm, retired_from: PlannedDate?) {
 }
 
 // Shows how the schedule was understood, by its next few nights.
-fn upcoming(draft: JobForm, retired_from: PlannedDate?) -> Text {
+fn upcoming(draft: JobForm, saved: Job?) -> Text {
   if phrase.read(draft.due) is none {
     return "Try “every working day”, “every Monday and Thursday” or “last Friday of March and June”."
   }
 
   timing = draft.timing() catch _ { return "" }
-  entry = Job { ..timing, retired_from }
+  retired_from = saved?.retired_from
+  entry = Job { ..timing, retired_from, exceptions: saved?.exceptions else Exceptions() }
   if not store.catalog.calendars.has(entry.calendar) { return "" }
   first = max(night.of(store.today), entry.first_night.map(night.of) else 0)
   coming = runs.expand(JobId(0), entry, store.forecast.workdays(entry.calendar), Span {
@@ -86,5 +90,10 @@ fn upcoming(draft: JobForm, retired_from: PlannedDate?) -> Text {
   }
 
   if coming.is_empty() { return "On this calendar, it wouldn't run in the next year." }
-  "Next: {coming[..min(dates_shown, coming.size)].map(run => words.day_and_year(run.night)).join(" · ")}"
+  "Next: {coming[..min(dates_shown, coming.size)].map(night_of).join(" · ")}"
+}
+
+fn night_of(run: Run) -> Text {
+  date = words.day_and_year(run.night)
+  if run.origin == :scheduled { date } else { "{date} ({explain.origin(run)})" }
 }

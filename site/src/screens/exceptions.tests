@@ -92,3 +92,12 @@ test "editing a job keeps its exceptions, a duplicate has none, and deleting it 
   tab.click("Exceptions")
   expect tab.is_visible("There are no exceptions, so every job keeps to its schedule.")
 }
+
+test "a job's form gives its next nights with its exceptions" {
+  tab = open_with("/jobs", [
+    ("Ledger close", skip("2027-03-03")), ("Ledger close", extra("2027-04-10")),
+  ])
+  tab.click("Ledger close")
+  expect tab.texts(css("#upcoming"))
+    == ["Next: Mon 5 Apr 2027 · Sat 10 Apr 2027 (extra run) · Thu 6 May 2027 · Thu 3 Jun 2027"]
+}
