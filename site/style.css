@@ -26,6 +26,12 @@
   background: var(--night-sky);
 }
 .brand svg { color: var(--moonlight) }
+
+/* On a tablet, the bar has no room for its links' icons. */
+@media (48rem < width <= 58rem) {
+  .shell > header nav svg { display: none }
+}
+
 main.flow { max-width: 82rem }
 
 .file-name { font-family: var(--font-mono, ui-monospace, monospace); font-size: 0.92em; overflow-wrap: break-word }

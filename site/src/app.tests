@@ -10,7 +10,9 @@ with test_tabs
 test "every screen fits a phone" {
   tab = open_tab("/")
   tab.resize(360, 740)
-  for address in ["/", "/runs", "/jobs", "/files", "/calendars", "/nights/2027-08-03"] {
+  for address in [
+    "/", "/runs", "/jobs", "/files", "/calendars", "/exceptions", "/nights/2027-08-03",
+  ] {
     tab.visit(address)
     expect not tab.overflows_horizontally(css("html"))
   }
@@ -120,4 +122,12 @@ test "a catalog of 325 jobs is checked and previewed" {
   tab.click("Make it a holiday…")
   tab.type("Name", "Coronation")
   expect verdict(tab) == "25 new problems"
+}
+
+test "the bar's links fit at every width between a phone's and a laptop's" {
+  tab = open_tab("/exceptions")
+  for width in [320, 640, 700, 740, 767, 768, 769, 800, 928, 929] {
+    tab.resize(width, 740)
+    expect not tab.overflows_horizontally(css("html"))
+  }
 }

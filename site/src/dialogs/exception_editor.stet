@@ -68,7 +68,6 @@ view ExceptionEditor(
     proposal={@proposal}
     accept={if @removed is none { "Save exception" } else { "Remove exception" }}
     done={if @removed is none { "Saved the exception." } else { "Removed the exception." }}
-    is_tall={true}
     on.close={on.close()}
   >
     <fieldset class="choices">

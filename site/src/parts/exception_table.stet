@@ -1,6 +1,7 @@
 import icons { Icon }
 import time
 import extra/data_table { DataTable }
+import widgets/menus
 import ../dialogs/exception_editor { ExceptionTask }
 import ../rules/exception { Slot }
 import ../rules/explain
@@ -51,32 +52,20 @@ view ExceptionCell(line: ExceptionLine, field: Str, on.open: ExceptionTask) {
       <span class="badge" class.warning={not line.lapse.is_empty()}>{line.status}</span>
       <small>{line.lapse}</small>
     </span>
-    else => <ExceptionButtons line={line} on.open={on.open(value)}/>
+    else => <ExceptionMenu line={line} on.open={on.open(value)}/>
   }
 }
 
-view ExceptionButtons(line: ExceptionLine, on.open: ExceptionTask) {
+view ExceptionMenu(line: ExceptionLine, on.open: ExceptionTask) {
   id = JobId(line.job_id)
   slot = Slot { date: night.of(line.date), is_extra: line.is_extra }
   it = store.catalog.exception(id, slot) else return
-  subject = "{explain.exception(it)}, for {line.job}"
 
-  <button
-    class="ghost icon"
-    aria-label="Change {subject}"
-    data-tip="Change…"
-    on.click={on.open(:change(id, it))}
-  >
-    <Icon name={icons.pencil}/>
-  </button>
-  <button
-    class="ghost icon"
-    aria-label="Remove {subject}"
-    data-tip="Remove…"
-    on.click={on.open(:remove(id, it))}
-  >
-    <Icon name={icons.trash_2}/>
-  </button>
+  <menus.Menu class="ghost icon" aria-label="Actions for {line.job}: {explain.exception(it)}">
+    view label() { <Icon name={icons.ellipsis}/> }
+    <menus.MenuItem on.click={on.open(:change(id, it))}>"Change…"</menus.MenuItem>
+    <menus.MenuItem on.click={on.open(:remove(id, it))}>"Remove…"</menus.MenuItem>
+  </menus.Menu>
 }
 
 view NightLink(date: time.Date) {

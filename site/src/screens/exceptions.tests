@@ -1,6 +1,6 @@
 import test_tabs { css }
 import ../rules/helpers { extra, move, skip }
-import ./steps { cells, choose, open_with, outcome, totals }
+import ./steps { cells, choose, open_with, outcome, press_in_row, save_exception, totals }
 
 with test_tabs
 
@@ -100,4 +100,33 @@ test "a job's form gives its next nights with its exceptions" {
   tab.click("Ledger close")
   expect tab.texts(css("#upcoming"))
     == ["Next: Mon 5 Apr 2027 · Sat 10 Apr 2027 (extra run) · Thu 6 May 2027 · Thu 3 Jun 2027"]
+}
+
+test "an exception is made, listed and removed on a phone or a tablet" {
+  set_time_limit(120s)
+  tab = open_with("/nights/2027-08-03", [])
+  tab.resize(each(360, 820), 740)
+  tab.click("Move Renewal letters (due Mon 2 Aug)")
+  expect not tab.overflows_horizontally(css("dialog form"))
+
+  save_exception(tab, reason: "CHG0012345/".repeat(20))
+  for address in ["/nights/2027-08-03", "/exceptions"] {
+    tab.visit(address)
+    expect tab.count(css("tbody tr")) == 1 and not tab.overflows_horizontally(css("html"))
+  }
+
+  press_in_row(tab, "Remove")
+  expect not tab.overflows_horizontally(css("dialog .fields"))
+  tab.click("Remove exception")
+}
+
+test "nothing breaks under random clicks and typing among exceptions" {
+  set_time_limit(180s)
+  tab = open_with(each("/exceptions", "/nights/2027-08-03"), [
+    ("Claim payments", skip("2027-08-03")),
+    ("Renewal letters", move("2027-08-02", "2027-08-05")),
+    ("Fraud screening", extra("2027-08-03")),
+  ])
+
+  tab.run_random_steps(40)
 }

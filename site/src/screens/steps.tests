@@ -47,5 +47,6 @@ pub fn save_exception(tab: BrowserTab, reason: Str = "Agreed") {
 
 // Presses Change or Remove, in a table that has one exception.
 pub fn press_in_row(tab: BrowserTab, action: Str) {
-  tab.click(css("tbody button[aria-label^={action}]"))
+  tab.click(css("tbody button[aria-label^=Actions]"))
+  tab.click("{action}…")
 }
