@@ -19,6 +19,7 @@ pub fn of(it: Exception, source: Job, days: Workdays) -> Lapse? {
 }
 
 pub spec fn is_in_effect(it: Exception, source: Job, days: Workdays) -> Bool {
+  opaque
   match it {
     :skip(skip) => source.schedule.is_due(days, night.of(skip.due))
       and source.shift.apply(days, night.of(skip.due)) is some(date)
@@ -34,6 +35,11 @@ pub data Lapsed { job: JobId, exception: Exception, cause: Lapse }
 // Whether both catalogs have the exception, and it's in effect only in the first.
 pub spec fn lapses(it: Exception, id: JobId, before: Catalog, after: Catalog) -> Bool {
   opaque
+
+  claim if result {
+    before.jobs.has(id) and after.jobs.has(id) and after.jobs[id].exceptions.by_slot.has(it.slot())
+  }
+
   (some(was), some(entry)) = (before.jobs.get(id), after.jobs.get(id)) else return false
   was.exceptions.get(it.slot()) == it
     and entry.exceptions.get(it.slot()) == it
@@ -61,16 +67,50 @@ pub fn between(before: Catalog, after: Catalog) -> List<Lapsed> {
   (old_days, days) = (before.workdays(), after.workdays())
   var found = List<Lapsed>()
   for id, entry in after.jobs {
+    invariant every one in found { lapses(one.exception, one.job, before, after) }
+    invariant every done: JobId {
+      every it: Exception {
+        if not _rest.has(done) and lapses(it, done, before, after) {
+          any one in found { one.job == done and one.exception == it }
+        }
+      }
+    }
+
     was = before.jobs.get(id) else continue
-    found += of_job(id, was, old_days[was.calendar], entry, days[entry.calendar])
+    found += of_job(id, before, old_days[was.calendar], after, days[entry.calendar])
   }
 
   found
 }
 
-fn of_job(id: JobId, was: Job, old_days: Workdays, entry: Job, days: Workdays) -> List<Lapsed> {
+fn of_job(
+  id: JobId,
+  before: Catalog,
+  old_days: Workdays,
+  after: Catalog,
+  days: Workdays,
+) -> List<Lapsed> {
+  proved require before.jobs.has(id) and after.jobs.has(id)
+  proved require identical(old_days, Workdays(before.calendars[before.jobs[id].calendar]))
+  proved require identical(days, Workdays(after.calendars[after.jobs[id].calendar]))
+  claim every one in result { one.job == id and lapses(one.exception, id, before, after) }
+  claim every it: Exception {
+    if lapses(it, id, before, after) {
+      any one in result { one.exception == it }
+    }
+  }
+
+  was = before.job(id)
+  entry = after.job(id)
   var found = List<Lapsed>()
   for slot, it in entry.exceptions.by_slot {
+    invariant every one in found { one.job == id and lapses(one.exception, id, before, after) }
+    invariant every done: Exception {
+      if not _rest.has(done.slot()) and lapses(done, id, before, after) {
+        any one in found { one.exception == done }
+      }
+    }
+
     cause = of(it, entry, days) else continue
     if was.exceptions.get(slot) == it and of(it, was, old_days) is none {
       found.push(Lapsed { job: id, exception: it, cause })

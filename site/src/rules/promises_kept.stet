@@ -45,7 +45,14 @@ proof fn judges_a_run(
   prove is_run(run, catalog) and run.job == reader.id
   timetable.knows_the_last_write(plan, catalog, history, run.start)
   prove input_of(run, history.file, catalog) == reader.input
+  if history.last_write(run.start) is some(write) {
+    prove is_last_write(write, history.file, run.start, catalog)
+    prove age_for(run, write, reader.input, catalog) == reader.exact_age(write.night, run.night)
+    unfold finds_fresh(run, history.file, catalog)
+  }
+
   if reader.check_run(history, position) returns some(it) {
+    unfold is_reading(it, run, catalog)
     prove is_reading(it, run, catalog)
     match it.trouble {
       :missing(starved) => {
@@ -59,6 +66,7 @@ proof fn judges_a_run(
             and is_run(before, catalog)
         }
 
+        unfold is_used_up(it, run, catalog)
         prove is_used_up(it, run, catalog)
         prove is_true(it, catalog)
       }
@@ -217,9 +225,14 @@ pub proof fn judges_collisions(rivals: [Run], history: History, plan: Timetable,
     every earlier in 0..later { rivals[earlier] != rivals[later] }
   }
 
-  prove (every run in rivals { is_write(run, history.file, catalog) })
-    or every run in rivals { run.job == rivals[0].job }
+  if rivals == history.writes {
+    prove every run in rivals { is_write(run, history.file, catalog) }
+  } else {
+    prove every run in rivals { run.job == rivals[0].job }
+  }
+
   prove every it in found { is_true(it, catalog) } by {
+    prove plan.span.has(it.night) and it.file == history.file
     prove every run in rivals {
       if run.night == it.night
           and run.is_shifted()
@@ -228,6 +241,7 @@ pub proof fn judges_collisions(rivals: [Run], history: History, plan: Timetable,
         is_true(it, catalog)
       }
     } by {
+      prove is_run(run, catalog)
       names_the_last_write(it, run, history, plan, catalog)
       judges_a_collision(it, run, rivals, catalog)
     }

@@ -76,10 +76,56 @@ pub fn expand(id: JobId, source: Job, days: Workdays, span: Span) -> List<Run> {
     every earlier in 0..later { result[earlier].start <= result[later].start }
   }
 
-  place(id, source, days, slots_around(source, days, span), span).sorted_by(run => run.start)
+  slots = slots_around(source, days, span)
+  prove every run: Run {
+    if span.has(run.night) and run.is_placed(source, days) { slots.has(run.slot()) }
+  } by {
+    stays_near(run, source, days)
+  }
+
+  by_start(place(id, source, days, slots, span))
+}
+
+fn by_start(runs: [Run]) -> List<Run> {
+  proved require are_distinct(runs)
+  claim are_distinct(result) and every run: Run { result.has(run) == runs.has(run) }
+
+  runs.sorted_by(run => run.start)
+}
+
+// Whether the slot is a date on which the job is due, or the night of one of its extra runs.
+spec fn has_slot(source: Job, days: Workdays, slot: Slot) -> Bool {
+  if slot.is_extra {
+    source.exceptions.by_slot.has(slot)
+  } else {
+    source.schedule.is_due(days, slot.date)
+  }
+}
+
+// No run is shifted or moved more than 31 days.
+proof fn stays_near(run: Run, source: Job, days: Workdays) {
+  require run.is_placed(source, days)
+  claim has_slot(source, days, run.slot()) and -31 <= run.night - run.due <= 31
+
+  unfold run.is_placed(source, days)
+}
+
+spec fn has_no_repeats(slots: [Slot]) -> Bool {
+  every later in 0..slots.size {
+    every earlier in 0..later { slots[earlier] != slots[later] }
+  }
 }
 
 fn slots_around(source: Job, days: Workdays, span: Span) -> List<Slot> {
+  claim every slot in result { has_slot(source, days, slot) }
+  claim every slot: Slot {
+    if span.first - 31 <= slot.date <= span.last + 31 and has_slot(source, days, slot) {
+      result.has(slot)
+    }
+  }
+
+  claim has_no_repeats(result)
+
   // A run that's due just outside the span may be shifted or moved into it.
   reached = span.widened(max(workdays.max_shift, exception.max_move))
   source.schedule.due_dates(days, reached).map(date => Slot { date })
@@ -87,21 +133,36 @@ fn slots_around(source: Job, days: Workdays, span: Span) -> List<Slot> {
 }
 
 fn place(id: JobId, source: Job, days: Workdays, slots: [Slot], span: Span) -> List<Run> {
+  proved require has_no_repeats(slots) and every slot in slots { has_slot(source, days, slot) }
+  claim are_distinct(result)
+  claim every run in result { run.is_of(id, source, days) and span.has(run.night) }
+  claim every run: Run {
+    if slots.has(run.slot()) and span.has(run.night) and run.is_of(id, source, days) {
+      result.has(run)
+    }
+  }
+
   var runs = List<Run>()
-  for slot in slots {
+  for at, slot in slots {
+    invariant are_distinct(runs)
+    invariant every run in runs {
+      slots[..at].has(run.slot()) and run.is_of(id, source, days) and span.has(run.night)
+    }
+
+    invariant every run: Run {
+      if slots[..at].has(run.slot()) and span.has(run.night) and run.is_of(id, source, days) {
+        runs.has(run)
+      }
+    }
+
     if run_in(slot, id, source, days) is some(run) and span.has(run.night) { runs.push(run) }
   }
 
   runs
 }
 
-// The slot is a date on which the job is due, or the night of one of its extra runs.
 fn run_in(slot: Slot, id: JobId, source: Job, days: Workdays) -> Run? {
-  proved require if slot.is_extra {
-    source.exceptions.by_slot.has(slot)
-  } else {
-    source.schedule.is_due(days, slot.date)
-  }
+  proved require has_slot(source, days, slot)
 
   // No run is dropped, or merged with another that's shifted onto its night.
   claim every run: Run {

@@ -122,6 +122,14 @@ pub fn Timetable.history(self, catalog: Catalog, file: FileId) -> History {
 
 // Whether the catalog has this run, on any night since 1999.
 pub spec fn is_run(run: Run, catalog: Catalog) -> Bool {
+  opaque
+
+  claim if result {
+    catalog.jobs.has(run.job)
+      and night.opening(run.night) <= run.start < night.opening(run.night + 1)
+      and run.end == run.start + catalog.jobs[run.job].minutes
+  }
+
   entry = catalog.jobs.get(run.job) else return false
   dawn <= run.night and run.is_of(run.job, entry, Workdays(catalog.calendars[entry.calendar]))
 }
@@ -133,6 +141,7 @@ pub spec fn is_write(run: Run, file: FileId, catalog: Catalog) -> Bool {
 // Whether `named` is the last of all the catalog's runs to have written the file by this minute, or
 // is none and no run has.
 pub spec fn is_last_write(named: Run?, file: FileId, minute: Minute, catalog: Catalog) -> Bool {
+  opaque
   (if named is some(last) { is_write(last, file, catalog) and last.end <= minute })
     and every other: Run {
       if other.end <= minute and is_write(other, file, catalog) {
