@@ -9,6 +9,15 @@ Stet, whose pages are experimental.
     stet prove          # proves the claims
     stet release        # writes site/dist, whose host has to serve index.html for every path
 
+## Open questions
+
+1. Is a job still "due" on a date when it's out of service? Here it is, as it already was for shifts.
+   So a run that's moved from 25 to 23 June still takes place if its job retires from the 24th.
+2. Should a skip be refused if the job's calendar skips that run already? Here it is, since it would
+   have lapsed at once. Such a run can still be moved.
+3. Should a lapsed exception's reason be editable by itself? Here the dialog refuses it, as it would a
+   new one, until its dates are put right. It can always be removed.
+
 ## Using it
 
 A first visit shows a sample insurer with offices in England, Scotland and Bavaria.
@@ -16,6 +25,8 @@ A first visit shows a sample insurer with offices in England, Scotland and Bavar
 - **Year** marks the troubled nights of twelve months, and lists their warnings, also as CSV. Choose
   a night to see its timeline, and the runs that led up to each warning.
 - **Runs** charts a month of every job, with what was shifted or skipped.
+- **Exceptions** lists the runs that have been skipped, moved or added by hand. They can be made there,
+  on a night's page, or from one of its warnings.
 - **Jobs**, **Files** and **Calendars** hold the catalog. A schedule is typed in words, such as
   "third working day", "last Friday" or "Mon-Fri", and its next dates show as it's typed. Under
   Reads and Writes, Enter takes a file's name as it's typed, and the arrows pick a longer one.
@@ -100,7 +111,7 @@ March" mean all such days.
   meanwhile.
 - Unless it replaces the whole catalog, a dialog never undoes what another tab has saved since it
   opened. It says that its subject has changed, and has to be opened again. A job's form can still be
-  saved after a retirement, and a calendar's after a new holiday, since it keeps those.
+  saved after a retirement or an exception, and a calendar's after a new holiday, since it keeps those.
 - A preview checks the twelve months that begin with this one, and those that are shown. For a
   change with a date, it also checks from the month before that date until a year (366 days) after
   it, and for a date that's moved, around the old one too. If a job is retired, deleted or edited,
@@ -145,6 +156,8 @@ that run to another night or start time, at most 31 days from its due date, or a
 - An exception is previewed around its due date, its chosen night and the night that its run would
   have had, and likewise for one that it replaces. It shows on the pages of those nights. The list is
   in order of due date, which for an extra run is its night.
+- The dialog previews an exception before it has a reason, but can't save it. The next nights on a
+  job's form take its exceptions into account.
 - Editing a job keeps its exceptions, duplicating it doesn't copy them, and deleting it removes them.
   An import with a blank reason, a repeated exception or a move past 31 days is refused.
 
@@ -167,7 +180,9 @@ calls that return, and for the span of nights that's being checked.
 |-|-|
 | A holiday's date is never worked, from 1998 to 2101. | Working out that date, the day of the week, substitutes, and that no other day is taken off are only tested. |
 | A schedule is due on just the dates that it names, such as the third working day or the last Friday, and only in its months. | It takes the working days as given. Reading a schedule's words is only tested. |
-| A job gets exactly one run for each due date that lands on a night while it's in service, and no other. A shift goes to the nearest working day in its direction, and no run is on a day off unless its job runs anyway. | The limit of 31 days on a shift, and the start in 1999, are the code's own constants, so those numbers are only tested. |
+| A job gets exactly one run for each due date that isn't skipped and each extra run, if it lands on a night while the job is in service, and no other. A shift goes to the nearest working day in its direction. A moved or extra run has its chosen night and time, and no other run is on a day off unless its job runs anyway. | The limit of 31 days on a shift, and the start in 1999, are the code's own constants, so those numbers are only tested. |
+| No due date ever runs twice. An exception changes only its own run, and saving or removing one changes no other, so removing it gives the runs that there'd be without it. One that has lapsed gives no run, and can't be saved. | Which cause is given for a lapse, a warning's first choice, and turning the form into an exception are only tested. |
+| A preview names just the exceptions that its change would lapse or revive, on any date. | One that the change itself alters or removes isn't counted. That the dialog draws them is only tested. |
 | A run starts within the night that it belongs to, at the time on its clock, and on the next calendar date if that's before noon. | |
 | **No false alarms.** Each warning is about real runs of the catalog, and its night, file, job, kind and age are right. A missing or stale file and a collision name the last run to have written the file, however long ago, or none if no run has. An overwritten delivery was written on a night when the job, which needs each one, was in service, and none of its runs started in time to read it. | Which of two writes that end in the same minute counts as the last, and that no warning is listed twice, are only tested. That an overwritten delivery is the last write before its replacement is proved only of the runs that the forecast gathers. |
 | **No silence.** Each run whose input is absent or too old gets a warning, and so does each collision. | |
@@ -177,19 +192,23 @@ calls that return, and for the span of nights that's being checked.
 | A preview checks the coming year, the one that's shown, and the nights around each date that's found in its change, each once. It's refused just when saving would be, and shows the catalog that saving would give. | Finding those dates, and going on until each reader has missed its file or an unread delivery is replaced, are only tested. So is which years the page passes on. |
 | On those nights, a warning is listed as new if its night had none of its kind about its file. Nothing is called cleared while one of its runs still lacks that file or still collides over it, and a collision that only loses runs isn't called new. | The finer rule for which warnings are the same problem, as for two readers of one file or two lost deliveries, is only tested. |
 | No job ever lacks its calendar or its files, and no name is there twice. A change does what it says and nothing else, is refused only for a cause that's listed in effects.stet or for being outdated, and then changes nothing. | That a save makes each of its changes, in turn, is only tested. So are which reason a refusal gives, and which names count as the same. |
-| A dialog never alters or removes a job, a retirement, a file, a calendar or a holiday that was saved after it opened. A change isn't outdated if nothing has been saved since. | That each dialog remembers the catalog that it opened on, that a job's form notices a renamed file, and that other work doesn't block it are only tested. Importing, starting afresh, loading the sample and undo replace the whole catalog. |
+| A dialog never alters or removes a job, a retirement, an exception, a file, a calendar or a holiday that was saved after it opened. A change isn't outdated if nothing has been saved since. | That each dialog remembers the catalog that it opened on, that a job's form notices a renamed file, and that other work doesn't block it are only tested. Importing, starting afresh, loading the sample and undo replace the whole catalog. |
 
 A catalog that's loaded or imported is **checked at run time**, as it's read. That check is proved
 to let in only a catalog that keeps the last row's rules on calendars, files and names, and to pass
-whatever the page saves. Its JSON, and the numbering of repeated names, are only tested.
+whatever the page saves. Its JSON, the numbering of repeated names, and refusing a bad exception in
+an import are only tested.
 
-The promises about warnings are spelled out in promises.stet, and claimed by `Forecast.new`.
+The promises about warnings are spelled out in promises.stet, and claimed by `Forecast.new`. The runs
+that they speak of include moved and extra ones. Those about exceptions are in
+exception_promises.stet.
 
 The rest is **only tested**, in these ways:
 
 - A separate model plays out every run of generated catalogs. Each field of each warning is compared
   with it, and so are the previews of generated changes. Its jobs may have run since 1999, be limited
-  to some months or write nothing, and its calendars may close for 45 days.
+  to some months or write nothing, and its calendars may close for 45 days. They have exceptions of
+  every kind, lapsed or not.
 - Previews of stopping a file's writer are compared with twenty years of forecasts, and those of
   leaving a delivery unread with seven.
 - Generated holidays are compared with a model that walks through the days, and Easter with another
