@@ -18,10 +18,6 @@ proof fn reader_has_the_runs(reader: Reader, history: History, plan: Timetable, 
   claim every later in 0..reader.runs.size {
     every earlier in 0..later { reader.runs[earlier] != reader.runs[later] }
   }
-
-  prove every run in reader.runs { run.job == reader.id and is_run(run, catalog) } by {
-    timetable.has_the_runs(plan, catalog, run)
-  }
 }
 
 proof fn judges_a_run(
@@ -48,33 +44,13 @@ proof fn judges_a_run(
   if history.last_write(run.start) is some(write) {
     prove is_last_write(write, history.file, run.start, catalog)
     prove age_for(run, write, reader.input, catalog) == reader.exact_age(write.night, run.night)
-    unfold finds_fresh(run, history.file, catalog)
   }
 
   if reader.check_run(history, position) returns some(it) {
-    unfold is_reading(it, run, catalog)
-    prove is_reading(it, run, catalog)
     match it.trouble {
-      :missing(starved) => {
-        prove starved == run
-        if it.last_write is some(write) {
-          prove position > 0 and reader.runs[position - 1].start >= write.end
-          before = reader.runs[position - 1]
-          prove before != run
-            and before.job == run.job
-            and write.end <= before.start <= run.start
-            and is_run(before, catalog)
-        }
-
-        unfold is_used_up(it, run, catalog)
-        prove is_used_up(it, run, catalog)
-        prove is_true(it, catalog)
-      }
-      :stale(starved, age) => {
-        prove starved == run
-        prove is_too_old(it, run, age, catalog)
-        prove is_true(it, catalog)
-      }
+      // Either the file is absent or an earlier run has had it, or else it's too old.
+      :missing(_) => prove is_used_up(it, run, catalog)
+      :stale(_, age) => prove is_too_old(it, run, age, catalog)
       else => prove false
     }
   }
@@ -187,16 +163,11 @@ proof fn judges_a_loss(
   (lost, by) = (history.writes[position - 1], history.writes[position])
   timetable.has_the_runs(plan, catalog, lost)
   timetable.has_the_runs(plan, catalog, by)
-  prove is_write(lost, it.file, catalog) and is_write(by, it.file, catalog)
-  prove night.opening(plan.span.first) < by.end < night.opening(plan.span.last + 2)
-  prove every run in plan.runs[reader.id] { not lost.end <= run.start < by.end }
   prove every run: Run {
     if run.job == it.job and is_run(run, catalog) and lost.end <= run.start { by.end <= run.start }
   } by {
     if run.night <= plan.span.last + 1 { timetable.looks_back_far_enough(plan, catalog, run) }
   }
-
-  prove is_lost(it, by, catalog)
 }
 
 pub proof fn judges_collisions(rivals: [Run], history: History, plan: Timetable, catalog: Catalog) {
@@ -213,26 +184,19 @@ pub proof fn judges_collisions(rivals: [Run], history: History, plan: Timetable,
 
   prove every run: Run {
     if plan.span.has(run.night) and is_run(run, catalog) { plan.runs[run.job].has(run) }
-  } by {
-    timetable.has_the_runs(plan, catalog, run)
   }
 
-  prove every run in rivals { is_run(run, catalog) } by {
-    timetable.has_the_runs(plan, catalog, run)
-  }
+  prove every run in rivals { is_run(run, catalog) }
 
   prove every later in 0..rivals.size {
     every earlier in 0..later { rivals[earlier] != rivals[later] }
   }
 
-  if rivals == history.writes {
-    prove every run in rivals { is_write(run, history.file, catalog) }
-  } else {
+  if rivals != history.writes {
     prove every run in rivals { run.job == rivals[0].job }
   }
 
   prove every it in found { is_true(it, catalog) } by {
-    prove plan.span.has(it.night) and it.file == history.file
     prove every run in rivals {
       if run.night == it.night
           and run.is_shifted()
@@ -241,7 +205,6 @@ pub proof fn judges_collisions(rivals: [Run], history: History, plan: Timetable,
         is_true(it, catalog)
       }
     } by {
-      prove is_run(run, catalog)
       names_the_last_write(it, run, history, plan, catalog)
       judges_a_collision(it, run, rivals, catalog)
     }
@@ -261,12 +224,7 @@ proof fn judges_a_collision(it: Warning, blamed: Run, rivals: [Run], catalog: Ca
     or every run in rivals { run.job == it.job }
   claim is_true(it, catalog)
 
-  if it.trouble is :collision(together) {
-    prove together.size >= 2 and together[0] != together[1]
-    prove every run in together { rivals.has(run) and run.night == it.night }
-    prove together.has(blamed) and is_put_down_to(it, blamed, catalog)
-    prove is_crowded(it, together, catalog)
-  }
+  if it.trouble is :collision(together) { prove is_crowded(it, together, catalog) }
 }
 
 proof fn names_the_last_write(

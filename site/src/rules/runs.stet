@@ -76,14 +76,7 @@ pub fn expand(id: JobId, source: Job, days: Workdays, span: Span) -> List<Run> {
     every earlier in 0..later { result[earlier].start <= result[later].start }
   }
 
-  slots = slots_around(source, days, span)
-  prove every run: Run {
-    if span.has(run.night) and run.is_placed(source, days) { slots.has(run.slot()) }
-  } by {
-    stays_near(run, source, days)
-  }
-
-  by_start(place(id, source, days, slots, span))
+  by_start(place(id, source, days, slots_around(source, days, span), span))
 }
 
 fn by_start(runs: [Run]) -> List<Run> {
@@ -100,14 +93,6 @@ spec fn has_slot(source: Job, days: Workdays, slot: Slot) -> Bool {
   } else {
     source.schedule.is_due(days, slot.date)
   }
-}
-
-// No run is shifted or moved more than 31 days.
-proof fn stays_near(run: Run, source: Job, days: Workdays) {
-  require run.is_placed(source, days)
-  claim has_slot(source, days, run.slot()) and -31 <= run.night - run.due <= 31
-
-  unfold run.is_placed(source, days)
 }
 
 spec fn has_no_repeats(slots: [Slot]) -> Bool {
@@ -144,15 +129,8 @@ fn place(id: JobId, source: Job, days: Workdays, slots: [Slot], span: Span) -> L
 
   var runs = List<Run>()
   for at, slot in slots {
-    invariant are_distinct(runs)
     invariant every run in runs {
       slots[..at].has(run.slot()) and run.is_of(id, source, days) and span.has(run.night)
-    }
-
-    invariant every run: Run {
-      if slots[..at].has(run.slot()) and span.has(run.night) and run.is_of(id, source, days) {
-        runs.has(run)
-      }
     }
 
     if run_in(slot, id, source, days) is some(run) and span.has(run.night) { runs.push(run) }
