@@ -11,12 +11,8 @@ Stet, whose pages are experimental.
 
 ## Open questions
 
-1. Is a job still "due" on a date when it's out of service? Here it is, as it already was for shifts.
-   So a run that's moved from 25 to 23 June still takes place if its job retires from the 24th.
-2. Should a skip be refused if the job's calendar skips that run already? Here it is, since it would
-   have lapsed at once. Such a run can still be moved.
-3. Should a lapsed exception's reason be editable by itself? Here the dialog refuses it, as it would a
-   new one, until its dates are put right. It can always be removed.
+1. Should a delay be allowed to take a run to noon or later, when its night is over? Here it is, and
+   the run then belongs to the next night, so its files' ages and its collisions count from there.
 
 ## Using it
 
@@ -26,7 +22,7 @@ A first visit shows a sample insurer with offices in England, Scotland and Bavar
   a night to see its timeline, and the runs that led up to each warning.
 - **Runs** charts a month of every job, with what was shifted or skipped.
 - **Exceptions** lists the runs that have been skipped, moved or added by hand. They can be made there,
-  on a night's page, or from one of its warnings.
+  on a night's page, or from one of its warnings. A night's page can also **delay** its runs in one go.
 - **Jobs**, **Files** and **Calendars** hold the catalog. A schedule is typed in words, such as
   "third working day", "last Friday" or "Mon-Fri", and its next dates show as it's typed. Under
   Reads and Writes, Enter takes a file's name as it's typed, and the arrows pick a longer one.
@@ -112,6 +108,7 @@ March" mean all such days.
 - Unless it replaces the whole catalog, a dialog never undoes what another tab has saved since it
   opened. It says that its subject has changed, and has to be opened again. A job's form can still be
   saved after a retirement or an exception, and a calendar's after a new holiday, since it keeps those.
+  A change to any of the fields on a job's form stops it.
 - A preview checks the twelve months that begin with this one, and those that are shown. For a
   change with a date, it also checks from the month before that date until a year (366 days) after
   it, and for a date that's moved, around the old one too. If a job is retired, deleted or edited,
@@ -152,6 +149,11 @@ that run to another night or start time, at most 31 days from its due date, or a
   date. A move or an extra run also lapses when its chosen night is out of service, and then there's
   no run on either night. A lapsed exception stays listed, says why, and takes effect again if the
   cause goes. One that would be lapsed as soon as it's saved is refused.
+- A job can be due on a date when it's out of service. So a run that's moved from 25 to 23 June still
+  takes place if its job retires from the 24th.
+- A skip is refused if the job's calendar skips that run already. Such a run can still be moved.
+- A lapsed exception's reason can't be edited by itself. The dialog refuses it until its dates are put
+  right. It can always be removed.
 - Every preview names each exception that its change would lapse or revive, whatever its date.
 - An exception is previewed around its due date, its chosen night and the night that its run would
   have had, and likewise for one that it replaces. It shows on the pages of those nights. The list is
@@ -170,6 +172,25 @@ offers to remove it.
 | Stale | An extra run of the last writer, that night |
 | Overwritten | An extra run of the reader, on the night that the lost delivery was written |
 | Collision | Skip the run that it's put down to |
+
+## Delays
+
+A night's page has "Delay runs…", unless nothing runs that night. It asks for the first run to delay,
+which begins as the night's earliest, a whole number of minutes from 1 to 720, and a reason.
+
+- That run, and each of the night's runs that starts in the same minute or later, starts exactly that
+  many minutes later than it does now. No other run changes, nor one that was skipped or moved away.
+- The dialog lists them with their old and new times, beside one preview of the whole delay. It
+  previews a delay before it has a reason, but can't save it.
+- A delay is saved, and undone, as one change. It's recorded as ordinary exceptions, which can then be
+  changed or removed singly. A scheduled run gets a move, even one that its calendar shifted there. A
+  moved or extra run keeps its kind, and the new reason follows its old one after "; ".
+- A run that's delayed to noon or later belongs to the next night, and the list says so.
+- If any run can't be recorded at its new time, the whole delay is refused, and the dialog names that
+  run. That's when it would be on a night that its job is out of service, more than 31 days from its
+  due date, or a second extra run on its night, or when it would need a date outside 2000 to 2099.
+- An open dialog follows what other tabs do to the night's runs. It has to be opened again if one of
+  them saves an exception for a run that it would delay.
 
 ## What's proved, and what's only tested
 
