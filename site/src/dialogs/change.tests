@@ -28,6 +28,14 @@ test "a job's form can't be saved over another tab's edit, until it's opened aga
   expect slow.is_visible("19:30–20:25") and totals(slow) == "2 8 19 12"
 }
 
+test "a job's form can't be saved over a first night that another tab has given it" {
+  (slow, quick) = both("/jobs", "Claims intake")
+  slow.type("Name", "Claims inbox")
+  quick.type("First night, if any", "2027-01-01")
+  quick.click("Save job")
+  expect verdict(slow) == outdated and slow.is_disabled("Save job")
+}
+
 test "a job's form doesn't bring back the old name of a file, as a second file" {
   (slow, quick) = (open_tab("/jobs"), open_tab("/files"))
   slow.click("Claims intake")

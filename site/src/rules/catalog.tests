@@ -1,6 +1,6 @@
 import ./helpers {
-  catalog_of, claims, day, day_off, excepting, extra, job_at, ledger, london, move, munich, skip,
-  writing,
+  catalog_of, claims, clock_time, day, day_off, excepting, extra, job_at, ledger, london, move,
+  munich, reading, skip, writing,
 }
 
 const intake_id = JobId(5)
@@ -167,5 +167,30 @@ test "an exception that another tab has saved stops only the changes that would 
     Change.save_exception(intake_id, skip("2027-06-08")),
   ] {
     expect catalog.after([change], seen).intake_exceptions().has(unseen)
+  }
+}
+
+test "a form is outdated by another tab's change to any one of its job's fields" {
+  opened = reading(ledger, intake())
+  theirs = each(
+    Job { ..opened, name: "INTAKE" },
+    Job { ..opened, calendar: munich },
+    Job { ..opened, schedule: job_at("Intake", "15th", "20:00").schedule },
+    Job { ..opened, schedule: job_at("Intake", "every working day in May", "20:00").schedule },
+    Job { ..opened, shift: :skip },
+    Job { ..opened, starts: clock_time("20:01") },
+    Job { ..opened, minutes: 31 },
+    Job { ..opened, first_night: day("2027-01-01") },
+    intake(),
+    reading(ledger, opened, need: :each_delivery),
+    reading(ledger, opened, max_age: 1),
+    reading(ledger, opened, unit: :working_days),
+    writing(ledger, opened),
+  )
+
+  for (before, after) in [(opened, theirs), (theirs, opened)] {
+    seen = catalog_of([before])
+    catalog = seen.after([:save_job(intake_id, after)], seen)
+    expect catalog.after([:save_job(intake_id, before)], seen) fails :outdated
   }
 }

@@ -51,7 +51,7 @@ spec fn Catalog.is_job_after(self, change: Change, id: JobId, found: Job?) -> Bo
 // Whether the job is as it was before, except that it has this in the slot.
 spec fn has_in_slot(found: Job?, before: Job, slot: Slot, held: Exception?) -> Bool {
   found is some(it)
-    and has_same_form(it, before)
+    and agree_on_form(it, before)
     and it.retired_from == before.retired_from
     and it.exceptions.get(slot) == held
     and every other: Slot {

@@ -35,6 +35,8 @@ fn Catalog.has_form_as_seen(self, id: JobId, entry: Job, seen: Catalog) -> Bool 
 }
 
 fn has_same_form(one: Job, other: Job) -> Bool {
+  claim result == agree_on_form(one, other)
+
   Job { ..one, retired_from: other.retired_from, exceptions: other.exceptions } == other
 }
 
@@ -57,8 +59,8 @@ spec fn Catalog.keeps_unseen_work(self, current: Catalog, seen: Catalog) -> Bool
 }
 
 spec fn keeps_job(kept: Job?, current: Job, seen: Job?) -> Bool {
-  spec is_form_unchanged = seen is some(it) and has_same_form(it, current)
-  spec is_form_kept = kept is some(it) and has_same_form(it, current)
+  spec is_form_unchanged = seen is some(it) and agree_on_form(it, current)
+  spec is_form_kept = kept is some(it) and agree_on_form(it, current)
   (is_form_unchanged or is_form_kept)
     and ((seen is some(it) and it.retired_from == current.retired_from)
       or (kept is some(it) and it.retired_from == current.retired_from))
@@ -66,6 +68,19 @@ spec fn keeps_job(kept: Job?, current: Job, seen: Job?) -> Bool {
       (seen is some(it) and it.exceptions.get(slot) == held)
         or (kept is some(it) and it.exceptions.get(slot) == held)
     }
+}
+
+// Claims use this and never `has_same_form`, or a field that it overlooked would pass them too.
+spec fn agree_on_form(one: Job, other: Job) -> Bool {
+  one.name == other.name
+    and one.calendar == other.calendar
+    and one.schedule == other.schedule
+    and one.shift == other.shift
+    and one.starts == other.starts
+    and one.minutes == other.minutes
+    and one.reads == other.reads
+    and one.writes == other.writes
+    and one.first_night == other.first_night
 }
 
 spec fn keeps_calendar(kept: Calendar?, current: Calendar, seen: Calendar?) -> Bool {
