@@ -108,7 +108,7 @@ March" mean all such days.
 - Unless it replaces the whole catalog, a dialog never undoes what another tab has saved since it
   opened. It says that its subject has changed, and has to be opened again. A job's form can still be
   saved after a retirement or an exception, and a calendar's after a new holiday, since it keeps those.
-  A change to any of the fields on a job's form stops it.
+  A change to any of the fields on a job's form stops it, even to the order of its files.
 - A preview checks the twelve months that begin with this one, and those that are shown. For a
   change with a date, it also checks from the month before that date until a year (366 days) after
   it, and for a date that's moved, around the old one too. If a job is retired, deleted or edited,
@@ -213,7 +213,7 @@ calls that return, and for the span of nights that's being checked.
 | A preview checks the coming year, the one that's shown, and the nights around each date that's found in its change, each once. It's refused just when saving would be, and shows the catalog that saving would give. | Finding those dates, and going on until each reader has missed its file or an unread delivery is replaced, are only tested. So is which years the page passes on. |
 | On those nights, a warning is listed as new if its night had none of its kind about its file. Nothing is called cleared while one of its runs still lacks that file or still collides over it, and a collision that only loses runs isn't called new. | The finer rule for which warnings are the same problem, as for two readers of one file or two lost deliveries, is only tested. |
 | No job ever lacks its calendar or its files, and no name is there twice. A change does what it says and nothing else, is refused only for a cause that's listed in effects.stet or for being outdated, and then changes nothing. | That a save makes each of its changes, in turn, is only tested. So are which reason a refusal gives, and which names count as the same. |
-| A dialog never alters or removes a job, a retirement, an exception, a file, a calendar or a holiday that was saved after it opened. For a job, that covers each field on its form: its name, calendar, schedule, shift, start, minutes, first night, inputs with their limits, and outputs. A change isn't outdated if nothing has been saved since. | That each dialog remembers the catalog that it opened on, that a job's form notices a renamed file, and that other work doesn't block it are only tested. Importing, starting afresh, loading the sample and undo replace the whole catalog. |
+| A dialog never alters or removes a job, a retirement, an exception, a file, a calendar or a holiday that was saved after it opened. For a job, that covers each field on its form: its name, calendar, schedule, shift, start, minutes, first night, inputs with their limits, and outputs. A change isn't outdated if nothing has been saved since. | That each dialog remembers the catalog that it opened on, that a job's form notices a renamed file or a new order of its files, and that other work doesn't block it are only tested. Importing, starting afresh, loading the sample and undo replace the whole catalog. |
 
 A catalog that's loaded or imported is **checked at run time**, as it's read. That check is proved
 to let in only a catalog that keeps the last row's rules on calendars, files and names, and to pass

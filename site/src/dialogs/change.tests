@@ -36,6 +36,19 @@ test "a job's form can't be saved over a first night that another tab has given 
   expect verdict(slow) == outdated and slow.is_disabled("Save job")
 }
 
+test "a job's form doesn't put back the order of inputs that another tab has changed" {
+  (slow, quick) = both("/jobs", "Solvency report")
+  slow.type("Name", "Board report")
+  quick.click(css(".field:has(#reads) .chip:first-child .chip-remove"))
+  quick.type("Reads", "general_ledger.dat")
+  quick.press("enter")
+  quick.type("Age limit for general_ledger.dat", "10")
+  quick.type("Age unit for general_ledger.dat", "working days")
+  quick.click("Save job")
+  expect quick.is_visible("bordereau.xml, general_ledger.dat")
+  expect verdict(slow) == outdated
+}
+
 test "a job's form doesn't bring back the old name of a file, as a second file" {
   (slow, quick) = (open_tab("/jobs"), open_tab("/files"))
   slow.click("Claims intake")

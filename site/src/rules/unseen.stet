@@ -28,9 +28,12 @@ fn Catalog.is_outdated(self, change: Change, seen: Catalog) -> Bool {
 }
 
 // A job's form knows its files by name, so it would make a new file of one that has been renamed.
+// It also saves their order, which `==` ignores.
 fn Catalog.has_form_as_seen(self, id: JobId, entry: Job, seen: Catalog) -> Bool {
   was = seen.jobs.get(id) else return false
   has_same_form(was, entry)
+    and was.reads.keys() == entry.reads.keys()
+    and was.writes.keys() == entry.writes.keys()
     and @files.all((file, it) => not entry.uses(file) or seen.files.get(file)?.name == it.name)
 }
 
