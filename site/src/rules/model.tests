@@ -2,6 +2,7 @@
 import time
 import ./calendar { Holiday, Week, monday_to_friday }
 import ./catalog { Catalog, Change }
+import ./delay { Delay, DelayMinutes }
 import ./exception { Exception, Exceptions, Extra, Move, Skip }
 import ./forecast { Forecast }
 import ./helpers { catalog_of, claims, day, ledger, london, munich }
@@ -307,11 +308,17 @@ fn crowded(file: FileId, rivals: [Play], writes: [Play], world: World) -> List<F
   found
 }
 
-fn modeled(world: World) -> List<Finding> {
-  sketches = world.jobs()
-  actors = List.filled_by(sketches.size, index => Actor(world, index, sketches[index]))
-  plays = actors.map(actor => actor.plays())
+fn World.actors(self) -> List<Actor> {
+  sketches = @jobs()
+  List.filled_by(sketches.size, index => Actor(self, index, sketches[index]))
+}
 
+fn modeled(world: World) -> List<Finding> {
+  actors = world.actors()
+  played_out(world, actors, actors.map(actor => actor.plays()))
+}
+
+fn played_out(world: World, actors: [Actor], plays: [List<Play>]) -> List<Finding> {
   var found = List<Finding>()
   for file in [claims, ledger] {
     writes = actors.filter(actor => actor.sketch.writes(file)).flat_map(actor => plays[actor.index])
@@ -676,4 +683,98 @@ test "a preview has the problems that the model finds only after a change, or on
 
   expect identities(effect.lapsed) == lapsing.filter(it => not lapsed.has(it))
   expect identities(effect.revived) == lapsed.filter(it => not lapsing.has(it))
+}
+
+// Delays
+
+fn Play.after_delay(self, first: Play, minutes: Int) -> Play {
+  if @night != first.night or @start < first.start { return self }
+  next_noon = ((@night + 1) * 24 + 12) * 60
+  Play {
+    ..self,
+    night: if @start + minutes < next_noon { @night } else { @night + 1 },
+    start: @start + minutes,
+    end: @end + minutes,
+    is_moved: not @is_extra,
+    due: if @is_extra and @start + minutes >= next_noon { @due + 1 } else { @due },
+  }
+}
+
+// Whether exceptions could give a job these runs.
+fn Actor.can_record(self, plays: [Play]) -> Bool {
+  chosen = plays.filter(play => play.is_moved or play.is_extra)
+  chosen.all(
+    play => @is_serving(play.night)
+      and (play.night - play.due).abs() <= 31
+      and [play.night, play.due].all(date => enterable(date) == date)
+      and chosen.count(other => other.identity() == play.identity()) == 1
+  )
+}
+
+// The span's runs and warnings after a delay, or none if it's refused.
+fn modeled_delay(world: World, first: Play, minutes: Int) -> List<Text>? {
+  actors = world.actors()
+  plays = actors.map(actor => actor.plays().map(play => play.after_delay(first, minutes)))
+  if not actors.all(actor => actor.can_record(plays[actor.index])) { return none }
+
+  shown = plays.flat_map(own => own).filter(play => world.span().has(play.night))
+  shown.map(play => play.line()).sorted() + lines(played_out(world, actors, plays))
+}
+
+fn forecasted_delay(world: World, first: Play, minutes: DelayMinutes) -> List<Text>? {
+  catalog = world.catalog()
+  held = Delay { night: date_of(first.night), from: first.start, minutes, reason: "Late" }
+  changes = held.changes(catalog) catch _ { return none }
+  outlook = Forecast(catalog.after(changes, catalog), world.span())
+  outlook.all_runs().map(run => play_of(run).line()).sorted()
+    + lines(outlook.warnings.map(finding_of))
+}
+
+// The runs that an operator could delay from.
+fn World.firsts(self) -> List<Play> {
+  @actors()
+    .flat_map(actor => actor.plays())
+    .filter(play => @span().has(play.night) and enterable(play.night) == play.night)
+}
+
+test "a delay gives the runs and the warnings that the model does" (
+  generated: World,
+  pick: u16,
+  minutes: DelayMinutes,
+) {
+  set_time_limit(120s)
+  world = generated.busy()
+  firsts = world.firsts()
+  if firsts.is_empty() { return }
+
+  first = firsts[Int(pick) % firsts.size]
+  expect forecasted_delay(world, first, minutes) == modeled_delay(world, first, minutes)
+}
+
+test "it agrees about delays that reach noon, and about which of them are refused" {
+  set_time_limit(120s)
+  wish = Wish { need: :each_delivery, max_age: 0, unit: :nights }
+  idle = Sketch { pattern: :every_working_day, output: :nothing }
+  cures: Cures = [
+    Cure { day: 0, remedy: :move(31, none) },
+    Cure { day: 2, remedy: :move(30, none) },
+    Cure { day: 7, remedy: :extra(none) },
+    Cure { day: 8, remedy: :extra(some(10)) },
+    Cure { day: 9, remedy: :skip },
+  ]
+
+  writer = Sketch { ..idle, hour: 11, output: :claims, cures, retired: :nearby(40) }
+  world = World {
+    first_compared: day("2027-03-01"),
+    sketches: [writer, Sketch { ..idle, reads_claims: wish }, idle, idle],
+  }.with_short_past()
+
+  var refused = Set<Int>()
+  for first in world.firsts() {
+    expected = modeled_delay(world, first, 120)
+    expect forecasted_delay(world, first, 120) == expected
+    if expected is none { refused.add(first.night - world.first()) }
+  }
+
+  expect refused.keys().sorted() == [7, 31, 39]
 }
