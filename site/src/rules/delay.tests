@@ -1,4 +1,3 @@
-import ./exception { Exception }
 import ./helpers {
   catalog_of, claims, clock_time, day, excepting, extra, job_at, london, move, on, skip, writing,
 }

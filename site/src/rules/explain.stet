@@ -1,5 +1,6 @@
 // Puts warnings, and the catalog's entries, into sentences.
 import ./catalog { Catalog }
+import ./delay { Stuck }
 import ./exception { Exception }
 import ./job { AgeUnit, Input, Job }
 import ./lapse { Lapse }
@@ -27,6 +28,11 @@ pub fn trouble(catalog: Catalog, it: Warning) -> Text {
 fn named(catalog: Catalog, run: Run) -> Text {
   name = catalog.job(run.job).name
   if run.origin == :scheduled { name } else { "{name} ({origin(run)})" }
+}
+
+// A name that no other run of its night has.
+pub fn told_apart(catalog: Catalog, run: Run) -> Text {
+  if run.is_shifted() { "{catalog.job(run.job).name} ({origin(run)})" } else { named(catalog, run) }
 }
 
 pub fn origin(run: Run) -> Text {
@@ -86,4 +92,17 @@ pub table lapse(cause: Lapse) -> Str {
   :not_due             => "The job is no longer due on that date."
   :skipped_by_calendar => "The job's calendar already skips that run."
   :out_of_service      => "The job is out of service on that night, so there's no run."
+}
+
+pub fn stuck(catalog: Catalog, it: Stuck) -> Text {
+  name = told_apart(catalog, it.run)
+  leaves =
+    "{name} would start at noon or later, on the night of {words.day_and_year(it.run.night + 1)}"
+  match it.obstacle {
+    :out_of_service => "{leaves}, when its job has retired."
+    :out_of_reach => "{leaves}, which is more than {exception.max_move} days from its due date."
+    :second_extra => "{leaves}, when its job already has an extra run."
+    :out_of_years =>
+      "{name} can't be delayed like this, since an exception's dates have to be from 2000 to 2099."
+  }
 }

@@ -3,6 +3,7 @@ import fields
 import time
 import ./calendar { Calendar, Holiday }
 import ./catalog { Catalog }
+import ./delay { DelayMinutes }
 import ./exception { Exception }
 import ./exception_form
 import ./explain
@@ -12,7 +13,7 @@ import ./lapse
 import ./night { Night, Span }
 import ./phrase
 import ./recurrence
-import ./runs
+import ./runs { Run }
 import ./warning { Warning }
 import ./words
 import ./workdays { Workdays }
@@ -191,4 +192,25 @@ fn exception_line(it: Exception, id: JobId, entry: Job, days: Workdays) -> Excep
     status: if cause is none { "In effect" } else { "Lapsed" },
     lapse: cause.map(why => "{explain.lapse(why)}") else "",
   }
+}
+
+// `new_night` is blank unless the run would leave its night.
+pub data DelayLine { id: Text, run: Text, old_time: Text, new_time: Text, new_night: Text }
+pub DelayLine is fields.Fields
+
+// It stays the same if the run's time changes.
+pub fn run_id(run: Run) -> Text { "{Int(run.job)} {run.due} {run.origin == :extra}" }
+
+pub fn delayed(catalog: Catalog, held: [Run], minutes: DelayMinutes?) -> List<DelayLine> {
+  held.map(run => {
+    start = minutes.map(later => run.start + later)
+    date = start.map(night.at) else run.night
+    DelayLine {
+      id: run_id(run),
+      run: explain.told_apart(catalog, run),
+      old_time: words.clock(run.start),
+      new_time: start.map(words.clock) else "–",
+      new_night: if date == run.night { "" } else { "night of {words.day(date)}" },
+    }
+  })
 }

@@ -1,5 +1,6 @@
 // One night: its runs, and for each warning, the nights that led up to it.
 import icons { Icon }
+import ../dialogs/delay_runs { DelayDialog }
 import ../dialogs/exception_editor { ExceptionDialog, ExceptionTask }
 import ../dialogs/holiday { HolidayDialog }
 import ../parts/exception_table { ExceptionTable }
@@ -20,6 +21,7 @@ import ../store
 
 view NightScreen(date: PlannedDate) at "/nights/{date}" in Layout {
   var open: ExceptionTask? = none
+  var delayed: PlannedDate? = none
 
   live tonight = night.of(date)
   live nearby = Forecast(store.catalog, Span { first: @tonight - 10, last: @tonight + 3 })
@@ -37,7 +39,12 @@ view NightScreen(date: PlannedDate) at "/nights/{date}" in Layout {
       <h1>"The night of {words.long_day(@tonight)}"</h1>
       <p>{(@totals + summary.holidays_on(store.catalog, @nearby, @tonight)).join(" · ")}</p>
     </hgroup>
-    <Buttons date={@tonight} on.add_run={@open = :add(ExceptionForm(:extra, none, @tonight))}/>
+    <Buttons
+      date={@tonight}
+      has_runs={not @runs.is_empty()}
+      on.add_run={@open = :add(ExceptionForm(:extra, none, @tonight))}
+      on.delay={@delayed = date}
+    />
   </header>
   if @runs.is_empty() { <p class="empty">"Nothing runs on this night."</p> }
   if not @runs.is_empty() or not @taken.is_empty() {
@@ -62,9 +69,10 @@ view NightScreen(date: PlannedDate) at "/nights/{date}" in Layout {
   if @open is some(chosen) {
     <ExceptionDialog chosen={chosen} on.close={@open = none}/>
   }
+  if @delayed is some(chosen) { <DelayDialog date={chosen} on.close={@delayed = none}/> }
 }
 
-view Buttons(date: Night, on.add_run) {
+view Buttons(date: Night, has_runs: Bool, on.add_run, on.delay) {
   var is_adding_holiday = false
 
   if @is_adding_holiday {
@@ -76,23 +84,28 @@ view Buttons(date: Night, on.add_run) {
   }
   <div class="row">
     <button on.click={on.add_run()}><Icon name={icons.plus}/>"Add a run…"</button>
+    if has_runs {
+      <button on.click={on.delay()}><Icon name={icons.clock}/>"Delay runs…"</button>
+    }
     <button on.click={@is_adding_holiday = true}>
       <Icon name={icons.calendar_plus}/>"Make it a holiday…"
     </button>
-    if store.year.has(date)
-        and store.forecast.warnings.first_where(it => it.night > date) is some(next) {
-      <a class="button" href="/nights/{night.date(next.night)}">"Next warning"</a>
-    }
-    if PlannedDate.of(night.date(date - 1)) is some(before) {
-      <a class="button icon" href="/nights/{before}" aria-label="The night before">
-        <Icon name={icons.chevron_left}/>
-      </a>
-    }
-    if PlannedDate.of(night.date(date + 1)) is some(after) {
-      <a class="button icon" href="/nights/{after}" aria-label="The night after">
-        <Icon name={icons.chevron_right}/>
-      </a>
-    }
+    <div class="row">
+      if store.year.has(date)
+          and store.forecast.warnings.first_where(it => it.night > date) is some(next) {
+        <a class="button" href="/nights/{night.date(next.night)}">"Next warning"</a>
+      }
+      if PlannedDate.of(night.date(date - 1)) is some(before) {
+        <a class="button icon" href="/nights/{before}" aria-label="The night before">
+          <Icon name={icons.chevron_left}/>
+        </a>
+      }
+      if PlannedDate.of(night.date(date + 1)) is some(after) {
+        <a class="button icon" href="/nights/{after}" aria-label="The night after">
+          <Icon name={icons.chevron_right}/>
+        </a>
+      }
+    </div>
   </div>
 }
 
