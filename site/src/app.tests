@@ -131,3 +131,21 @@ test "the bar's links fit at every width between a phone's and a laptop's" {
     expect not tab.overflows_horizontally(css("html"))
   }
 }
+
+test "a night of 175 runs is delayed in one go" {
+  set_time_limit(180s)
+  tab = open_blank_tab()
+  tab.visit("/nights/2027-03-09")
+  tab.store(:local, "catalog", json.encode(many_insurers(25)))
+  tab.reload()
+  tab.click("Delay runs…")
+  tab.type("Minutes", "720")
+  expect verdict(tab) == "50 new problems"
+
+  tab.scroll_by(css("dialog .delayed"), 0, 99_999)
+  expect tab.texts(css("dialog tbody td")).last() == "13:30 night of Wed 10 Mar"
+
+  tab.type("Reason", "Late")
+  tab.click("Delay runs")
+  expect tab.is_visible("Delayed 175 runs.") and tab.is_visible("150 runs, 0 warnings")
+}
