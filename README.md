@@ -203,6 +203,8 @@ calls that return, and for the span of nights that's being checked.
 | A schedule is due on just the dates that it names, such as the third working day or the last Friday, and only in its months. | It takes the working days as given. Reading a schedule's words is only tested. |
 | A job gets exactly one run for each due date that isn't skipped and each extra run, if it lands on a night while the job is in service, and no other. A shift goes to the nearest working day in its direction. A moved or extra run has its chosen night and time, and no other run is on a day off unless its job runs anyway. | The limit of 31 days on a shift, and the start in 1999, are the code's own constants, so those numbers are only tested. |
 | No due date ever runs twice. An exception changes only its own run, and saving or removing one changes no other, so removing it gives the runs that there'd be without it. One that has lapsed gives no run, and can't be saved. | Which cause is given for a lapse, a warning's first choice, and turning the form into an exception are only tested. |
+| Once a delay is saved, each of its night's runs from the first one's minute on starts exactly that many minutes later. An extra run is still one, and any other keeps its due date. Every other run, on any night, is as it was, and none is added or lost. Its exceptions can always be worked out, unless a run would reach noon or was due outside 2000 to 2099. | It's about the catalog that the dialog shows. That the catalog accepts those exceptions, which delays past noon are refused, the reasons, the dialog's list, and passing on the run and minutes that were chosen are only tested. |
+| A save, such as a delay, is made whole or not at all. | That the dialog makes a delay one save, and that one undo takes it back, are only tested. |
 | A preview names just the exceptions that its change would lapse or revive, on any date. | One that the change itself alters or removes isn't counted. That the dialog draws them is only tested. |
 | A run starts within the night that it belongs to, at the time on its clock, and on the next calendar date if that's before noon. | |
 | **No false alarms.** Each warning is about real runs of the catalog, and its night, file, job, kind and age are right. A missing or stale file and a collision name the last run to have written the file, however long ago, or none if no run has. An overwritten delivery was written on a night when the job, which needs each one, was in service, and none of its runs started in time to read it. | Which of two writes that end in the same minute counts as the last, and that no warning is listed twice, are only tested. That an overwritten delivery is the last write before its replacement is proved only of the runs that the forecast gathers. |
@@ -212,7 +214,7 @@ calls that return, and for the span of nights that's being checked.
 | "The next warning" passes over no warning from tonight on, nor any about a run that hasn't started. It names a night that has one of those. | That "tonight" changes at 06:00, which runs a warning is about, reading the clock, and adding last night on the first of a month are only tested. |
 | A preview checks the coming year, the one that's shown, and the nights around each date that's found in its change, each once. It's refused just when saving would be, and shows the catalog that saving would give. | Finding those dates, and going on until each reader has missed its file or an unread delivery is replaced, are only tested. So is which years the page passes on. |
 | On those nights, a warning is listed as new if its night had none of its kind about its file. Nothing is called cleared while one of its runs still lacks that file or still collides over it, and a collision that only loses runs isn't called new. | The finer rule for which warnings are the same problem, as for two readers of one file or two lost deliveries, is only tested. |
-| No job ever lacks its calendar or its files, and no name is there twice. A change does what it says and nothing else, is refused only for a cause that's listed in effects.stet or for being outdated, and then changes nothing. | That a save makes each of its changes, in turn, is only tested. So are which reason a refusal gives, and which names count as the same. |
+| No job ever lacks its calendar or its files, and no name is there twice. A change does what it says and nothing else, is refused only for a cause that's listed in effects.stet or for being outdated, and then changes nothing. | Apart from a delay, that a save makes each of its changes, in turn, is only tested. So are which reason a refusal gives, and which names count as the same. |
 | A dialog never alters or removes a job, a retirement, an exception, a file, a calendar or a holiday that was saved after it opened. For a job, that covers each field on its form: its name, calendar, schedule, shift, start, minutes, first night, inputs with their limits, and outputs. A change isn't outdated if nothing has been saved since. | That each dialog remembers the catalog that it opened on, that a job's form notices a renamed file or a new order of its files, and that other work doesn't block it are only tested. Importing, starting afresh, loading the sample and undo replace the whole catalog. |
 
 A catalog that's loaded or imported is **checked at run time**, as it's read. That check is proved
@@ -222,12 +224,13 @@ an import are only tested.
 
 The promises about warnings are spelled out in promises.stet, and claimed by `Forecast.new`. The runs
 that they speak of include moved and extra ones. Those about exceptions are in
-exception_promises.stet.
+exception_promises.stet, and those about delays in delay_promises.stet.
 
 The rest is **only tested**, in these ways:
 
 - A separate model plays out every run of generated catalogs. Each field of each warning is compared
-  with it, and so are the previews of generated changes. Its jobs may have run since 1999, be limited
+  with it, and so are the previews of generated changes, and the runs and warnings after generated
+  delays. Its jobs may have run since 1999, be limited
   to some months or write nothing, and its calendars may close for 45 days. They have exceptions of
   every kind, lapsed or not.
 - Previews of stopping a file's writer are compared with twenty years of forecasts, and those of
@@ -237,7 +240,7 @@ The rest is **only tested**, in these ways:
 - Reading a schedule is tried on generated lists and ranges, and on every short mix of a few numbers,
   marks and small words. Saving a job untouched is tried on generated jobs.
 - No proof covers the page's sentences, totals and charts, undo, Escape, or what it draws and saves.
-  Page tests read those back, once with 325 jobs, and some with two tabs.
+  Page tests read those back, twice with 325 jobs, and some with two tabs.
 
 ## Stet's parts
 

@@ -135,13 +135,18 @@ pub fn Catalog.file_named(self, name: Str) -> FileId? {
 // catalog as it was when a dialog opened, and another tab may have saved since.
 pub fn Catalog.after(self, changes: [Change], seen: Catalog) -> Catalog {
   claim if succeeds { result.keeps_unseen_work(self, seen) }
+  claim if succeeds { result.has_exceptions_of(changes, self) }
 
   var changed = copy self
-  for change in changes {
+  for at, change in changes {
     invariant changed.keeps_unseen_work(self, seen)
+    invariant changed.has_exceptions_of(changes[..at], self)
 
     if @is_outdated(change, seen) { fail Refusal.outdated }
+    spec previous = changed
     changed.apply(change)
+    proof still_keeps_unseen_work(change, self, seen, previous, changed)
+    proof one_more_exception(changes, at, self, previous, changed)
   }
 
   changed

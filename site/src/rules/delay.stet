@@ -1,8 +1,13 @@
 // Holds back a night's runs from one of them on, by giving each an exception.
 import ./catalog { Catalog, Change }
-import ./exception { Exception, Extra, Move, Reason }
+import ./exception { Exception, Extra, Move, Reason, Slot }
+import ./job { CalendarId, Job, JobId }
 import ./night { Minute, Night, PlannedDate, Span }
 import ./runs { Run }
+import ./timetable { is_run }
+import ./workdays { Workdays }
+
+part delay_promises
 
 pub type DelayMinutes = Int where 1 <= it <= 720
 
@@ -16,21 +21,55 @@ pub data Stuck { run: Run, obstacle: Obstacle }
 
 // Every job's runs on the night, in the order that they start.
 pub fn runs_on(source: Catalog, date: PlannedDate) -> List<Run> {
+  claim every run: Run {
+    result.has(run) == (run.night == night.of(date) and is_run(run, source))
+  }
+
+  claim every later in 0..result.size {
+    every earlier in 0..later { result[earlier].start <= result[later].start }
+  }
+
   days = source.workdays()
   span = Span { first: night.of(date), last: night.of(date) }
   var found = List<Run>()
-  for id, entry in source.jobs { found += runs.expand(id, entry, days[entry.calendar], span) }
+  for id, entry in source.jobs {
+    invariant every run: Run {
+      found.has(run)
+        == (not _rest.has(run.job) and run.night == night.of(date) and is_run(run, source))
+    }
+
+    found += runs.expand(id, entry, days[entry.calendar], span)
+  }
+
   found.sorted_by(run => run.start)
 }
 
 pub fn runs_from(source: Catalog, date: PlannedDate, from: Minute) -> List<Run> {
+  claim every run: Run {
+    result.has(run) == (run.night == night.of(date) and run.start >= from and is_run(run, source))
+  }
+
   runs_on(source, date).filter(run => run.start >= from)
 }
 
 // Fails with the first run that's Stuck, since a delay is made whole or not at all.
 pub fn Delay.changes(self, source: Catalog) -> List<Change> {
+  claim if succeeds { @is_recorded_by(result, source) }
+
+  // It's never refused unless a run would leave its night, or was due in 1999 or 2100.
+  claim if fails {
+    any run: Run { @holds_back(run, source) and not @is_plain(run) }
+  }
+
   var changes = List<Change>()
-  for run in runs_from(source, @night, @from) {
+  held = runs_from(source, @night, @from)
+  for at, run in held {
+    invariant every change in changes {
+      any done in held[..at] { @is_for(change, done, source) }
+    }
+
+    invariant every done in held[..at] { @is_covered(done, changes) }
+
     it = @exception_for(run, source)
 
     // An extra run's slot is its night, which it may be leaving.
@@ -42,6 +81,10 @@ pub fn Delay.changes(self, source: Catalog) -> List<Change> {
 }
 
 fn Delay.exception_for(self, run: Run, source: Catalog) -> Exception {
+  proved require @holds_back(run, source)
+  claim if succeeds { @records(result, run, source) }
+  claim if @is_plain(run) { succeeds }
+
   entry = source.job(run.job)
   reason = match entry.exceptions.get(run.slot()) {
     some(it) => "{it.reason()}; {@reason}"

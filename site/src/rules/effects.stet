@@ -89,3 +89,84 @@ spec fn has_holidays(found: Calendar?, before: Calendar, holidays: [Holiday]) ->
     and it.week == before.week
     and it.holidays == holidays
 }
+
+pub spec fn Change.is_about(self, id: JobId, slot: Slot) -> Bool {
+  match self {
+    :save_exception(edited, it) => edited == id and it.slot() == slot
+    :remove_exception(edited, emptied) => edited == id and emptied == slot
+    else => false
+  }
+}
+
+// If the changes are all to exceptions, whether this catalog has them and is otherwise as before.
+pub spec fn Catalog.has_exceptions_of(self, changes: [Change], before: Catalog) -> Bool {
+  opaque
+  if every change in changes { change is :save_exception(_, _) | :remove_exception(_, _) } {
+    (every id: CalendarId { @calendars.get(id) == before.calendars.get(id) })
+      and (every id: JobId {
+        differ_only_in_exceptions(@jobs.get(id), before.jobs.get(id))
+      })
+      and every id: JobId {
+        every slot: Slot { @has_slot_from(changes, before, id, slot) }
+      }
+  }
+}
+
+pub spec fn differ_only_in_exceptions(one: Job?, other: Job?) -> Bool {
+  (some(it), some(was)) = (one, other) else return one is none and other is none
+  agree_on_form(it, was) and it.retired_from == was.retired_from
+}
+
+// A slot has what one of the changes left there, and is untouched if none was about it.
+pub spec fn Catalog.has_slot_from(
+  self,
+  changes: [Change],
+  before: Catalog,
+  id: JobId,
+  slot: Slot,
+) -> Bool {
+  held = @exception(id, slot)
+  if every change in changes { not change.is_about(id, slot) } {
+    held == before.exception(id, slot)
+  } else if held is some(it) {
+    changes.has(:save_exception(id, it))
+  } else {
+    changes.has(:remove_exception(id, slot))
+  }
+}
+
+proof fn one_more_exception(
+  changes: [Change],
+  at: Int,
+  first: Catalog,
+  previous: Catalog,
+  next: Catalog,
+) {
+  require 0 <= at < changes.size and previous.has_exceptions_of(changes[..at], first)
+  require every id: JobId { previous.is_job_after(changes[at], id, next.jobs.get(id)) }
+  require every id: CalendarId {
+    previous.is_calendar_after(changes[at], id, next.calendars.get(id))
+  }
+
+  claim next.has_exceptions_of(changes[..at + 1], first)
+
+  if every change in changes[..at + 1] {
+    change is :save_exception(_, _) | :remove_exception(_, _)
+  } {
+    prove every change in changes[..at] {
+      change is :save_exception(_, _) | :remove_exception(_, _)
+    }
+
+    prove changes[at] is :save_exception(_, _) | :remove_exception(_, _)
+    prove every id: JobId {
+      differ_only_in_exceptions(next.jobs.get(id), first.jobs.get(id))
+    }
+
+    prove every id: JobId {
+      every slot: Slot { next.has_slot_from(changes[..at + 1], first, id, slot) }
+    } by {
+      prove previous.has_slot_from(changes[..at], first, id, slot)
+      prove changes[..at + 1] == changes[..at] + [changes[at]]
+    }
+  }
+}

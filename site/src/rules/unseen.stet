@@ -54,6 +54,7 @@ fn Catalog.has_holiday(self, id: CalendarId, holiday: Holiday) -> Bool {
 // Whether this catalog still has all that `current` has and `seen` lacked. A job's retirement, its
 // exceptions and a calendar's holidays count by themselves, since they aren't on the form.
 spec fn Catalog.keeps_unseen_work(self, current: Catalog, seen: Catalog) -> Bool {
+  opaque
   (every id, entry in current.jobs { keeps_job(@jobs.get(id), entry, seen.jobs.get(id)) })
     and (every id, file in current.files { seen.files.get(id) == file or @files.get(id) == file })
     and every id, source in current.calendars {
@@ -93,4 +94,62 @@ spec fn keeps_calendar(kept: Calendar?, current: Calendar, seen: Calendar?) -> B
       (seen is some(it) and it.holidays.has(holiday))
         or (kept is some(it) and it.holidays.has(holiday))
     }
+}
+
+// A change that isn't outdated loses none of that work.
+proof fn still_keeps_unseen_work(
+  change: Change,
+  current: Catalog,
+  seen: Catalog,
+  previous: Catalog,
+  next: Catalog,
+) {
+  require previous.keeps_unseen_work(current, seen) and not current.is_outdated(change, seen)
+  require every id: JobId { previous.is_job_after(change, id, next.jobs.get(id)) }
+  require every id: FileId { next.files.get(id) == previous.file_after(change, id) }
+  require every id: CalendarId {
+    previous.is_calendar_after(change, id, next.calendars.get(id))
+  }
+
+  claim next.keeps_unseen_work(current, seen)
+
+  prove every id, entry in current.jobs {
+    keeps_job(next.jobs.get(id), entry, seen.jobs.get(id))
+  } by {
+    still_keeps_job(change, id, current, seen, previous, next.jobs.get(id))
+  }
+
+  prove every id, source in current.calendars {
+    keeps_calendar(next.calendars.get(id), source, seen.calendars.get(id))
+  } by {
+    still_keeps_calendar(change, id, current, seen, previous, next.calendars.get(id))
+  }
+}
+
+proof fn still_keeps_job(
+  change: Change,
+  id: JobId,
+  current: Catalog,
+  seen: Catalog,
+  previous: Catalog,
+  found: Job?,
+) {
+  require current.jobs.has(id) and not current.is_outdated(change, seen)
+  require keeps_job(previous.jobs.get(id), current.jobs[id], seen.jobs.get(id))
+  require previous.is_job_after(change, id, found)
+  claim keeps_job(found, current.jobs[id], seen.jobs.get(id)) by { cases change }
+}
+
+proof fn still_keeps_calendar(
+  change: Change,
+  id: CalendarId,
+  current: Catalog,
+  seen: Catalog,
+  previous: Catalog,
+  found: Calendar?,
+) {
+  require current.calendars.has(id) and not current.is_outdated(change, seen)
+  require keeps_calendar(previous.calendars.get(id), current.calendars[id], seen.calendars.get(id))
+  require previous.is_calendar_after(change, id, found)
+  claim keeps_calendar(found, current.calendars[id], seen.calendars.get(id)) by { cases change }
 }
