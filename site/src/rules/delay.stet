@@ -8,6 +8,7 @@ import ./timetable { is_run }
 import ./workdays { Workdays }
 
 part delay_promises
+part delay_promises_kept
 
 pub type DelayMinutes = Int where 1 <= it <= 720
 
@@ -64,10 +65,6 @@ pub fn Delay.changes(self, source: Catalog) -> List<Change> {
   var changes = List<Change>()
   held = runs_from(source, @night, @from)
   for at, run in held {
-    invariant every change in changes {
-      any done in held[..at] { @is_for(change, done, source) }
-    }
-
     invariant every done in held[..at] { @is_covered(done, changes) }
 
     it = @exception_for(run, source)

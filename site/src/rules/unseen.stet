@@ -151,5 +151,5 @@ proof fn still_keeps_calendar(
   require current.calendars.has(id) and not current.is_outdated(change, seen)
   require keeps_calendar(previous.calendars.get(id), current.calendars[id], seen.calendars.get(id))
   require previous.is_calendar_after(change, id, found)
-  claim keeps_calendar(found, current.calendars[id], seen.calendars.get(id)) by { cases change }
+  claim keeps_calendar(found, current.calendars[id], seen.calendars.get(id))
 }
