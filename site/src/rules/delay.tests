@@ -3,6 +3,7 @@ import ./helpers {
 }
 import ./job { Job, JobId }
 import ./calendar { Holiday }
+import ./explain
 
 const first_job = JobId(5)
 
@@ -90,4 +91,17 @@ test "a run that was due in 1999 can't be delayed, since no exception can name t
   var source = catalog_of([writing(claims, job_at("A", "last day", "20:00"))])
   source.apply(:add_holiday(london, Holiday { name: "Eve", rule: :yearly(12, 31) }))
   expect late("2000-01-03", "20:00", 1).changes(source) fails Stuck { obstacle: :out_of_years, .. }
+}
+
+test "each reason for refusing a delay names the run" {
+  source = catalog_of([excepting([move("2027-02-06", "2027-03-09")], nightly("A", "11:00"))])
+  run = runs_on(source, day("2027-03-09"))[0]
+  leaves =
+    "A (moved run, due Sat 6 Feb) would start at noon or later, on the night of Wed 10 Mar 2027"
+  expect Obstacle.all.map(obstacle => explain.stuck(source, Stuck { run, obstacle })) == [
+    "{leaves}, when its job has retired.",
+    "{leaves}, which is more than 31 days from its due date.",
+    "{leaves}, when its job already has an extra run.",
+    "A (moved run, due Sat 6 Feb) can't be delayed like this, since an exception's dates have to be from 2000 to 2099.",
+  ]
 }
