@@ -190,7 +190,7 @@ which begins as the night's earliest, a whole number of minutes from 1 to 720, a
   run. That's when it would be on a night that its job is out of service, more than 31 days from its
   due date, or a second extra run on its night, or when it would need a date outside 2000 to 2099.
 - An open dialog follows what other tabs do to the night's runs. It has to be opened again if one of
-  them saves an exception for a run that it would delay.
+  them saves a move or an extra run that it would delay.
 
 ## What's proved, and what's only tested
 
@@ -230,9 +230,8 @@ The rest is **only tested**, in these ways:
 
 - A separate model plays out every run of generated catalogs. Each field of each warning is compared
   with it, and so are the previews of generated changes, and the runs and warnings after generated
-  delays. Its jobs may have run since 1999, be limited
-  to some months or write nothing, and its calendars may close for 45 days. They have exceptions of
-  every kind, lapsed or not.
+  delays. Its jobs may have run since 1999, be limited to some months or write nothing, and its
+  calendars may close for 45 days. They have exceptions of every kind, lapsed or not.
 - Previews of stopping a file's writer are compared with twenty years of forecasts, and those of
   leaving a delivery unread with seven.
 - Generated holidays are compared with a model that walks through the days, and Easter with another
