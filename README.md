@@ -116,7 +116,8 @@ March" mean all such days.
 - A retirement's preview also checks on to the night when a delivery that the job leaves unread is
   replaced. So does that of a job that would have replaced what a retired one has left unread.
 - A preview looks no further, and always says which nights it checked. So it may miss what a new job,
-  a new working week or a yearly holiday causes more than a year on.
+  a new working week or a yearly holiday causes more than a year on. It may also miss what a retirement
+  causes if another job goes on writing the file for over a year, and then retires too.
 - A problem isn't new if only its details change, such as the file's age or a run's time. A
   collision is new only if one of its runs didn't collide over that file before, and is cleared only
   if none of them still does. A stale file that goes missing is a new problem and doesn't clear the
@@ -194,39 +195,66 @@ which begins as the night's earliest, a whole number of minutes from 1 to 720, a
 
 ## What's proved, and what's only tested
 
-The rules are in site/src/rules, which has no vars or views. The proofs hold for every input, for
-calls that return, and for the span of nights that's being checked.
+The proofs are about the rules in site/src/rules. They hold for every catalog, though those about
+warnings cover just the nights that are being checked. None shows that the work finishes, or how soon.
 
-| Proved | Where the proof stops |
+They all rest on these, which are **only tested**:
+
+- **Working days:** a date's weekday, a holiday's date, its substitute, and that no other day is off.
+- **What goes in:** reading the clock, a schedule's words and each form, and handing the rules the
+  right catalog, nights and change.
+- **What comes out:** the page's sentences, lists, totals and charts, undo, and the browser's storage.
+
+| Runs: what's proved | What's only tested |
 |-|-|
-| A holiday's date is never worked, from 1998 to 2101. | Working out that date, the day of the week, substitutes, and that no other day is taken off are only tested. |
-| A schedule is due on just the dates that it names, such as the third working day or the last Friday, and only in its months. | It takes the working days as given. Reading a schedule's words is only tested. |
-| A job gets exactly one run for each due date that isn't skipped and each extra run, if it lands on a night while the job is in service, and no other. A shift goes to the nearest working day in its direction. A moved or extra run has its chosen night and time, and no other run is on a day off unless its job runs anyway. | The limit of 31 days on a shift, and the start in 1999, are the code's own constants, so those numbers are only tested. |
-| No due date ever runs twice. An exception changes only its own run, and saving or removing one changes no other, so removing it gives the runs that there'd be without it. One that has lapsed gives no run, and can't be saved. | Which cause is given for a lapse, a warning's first choice, and turning the form into an exception are only tested. |
-| Once a delay is saved, each of its night's runs from the first one's minute on starts exactly that many minutes later. An extra run is still one, and any other keeps its due date. Every other run, on any night, is as it was, and none is added or lost. Its exceptions can always be worked out, unless a run would reach noon or was due outside 2000 to 2099. | It's about the catalog that the dialog shows. That the catalog accepts those exceptions, which delays past noon are refused, the reasons, the dialog's list, and passing on the run and minutes that were chosen are only tested. |
-| A save, such as a delay, is made whole or not at all. | That the dialog makes a delay one save, and that one undo takes it back, are only tested. |
-| A preview names just the exceptions that its change would lapse or revive, on any date. | One that the change itself alters or removes isn't counted. That the dialog draws them is only tested. |
-| A run starts within the night that it belongs to, at the time on its clock, and on the next calendar date if that's before noon. | |
-| **No false alarms.** Each warning is about real runs of the catalog, and its night, file, job, kind and age are right. A missing or stale file and a collision name the last run to have written the file, however long ago, or none if no run has. An overwritten delivery was written on a night when the job, which needs each one, was in service, and none of its runs started in time to read it. | Which of two writes that end in the same minute counts as the last, and that no warning is listed twice, are only tested. That an overwritten delivery is the last write before its replacement is proved only of the runs that the forecast gathers. |
-| **No silence.** Each run whose input is absent or too old gets a warning, and so does each collision. | |
-| A delivery that's written while a job that needs each one is in service is never replaced unread without a warning, whenever that job retires and however long ago it was written. | If another write ends in the same minute as the delivery or its replacement, this may be proved only of the runs that the forecast gathers, as in the next row. |
-| Such a job never reads a delivery twice without a warning. | This is proved of the runs that the forecast gathers. Those are proved to be all from the night before the span to the night after, and each job's last that's over before it. That they're enough for this rule is only tested. |
-| "The next warning" passes over no warning from tonight on, nor any about a run that hasn't started. It names a night that has one of those. | That "tonight" changes at 06:00, which runs a warning is about, reading the clock, and adding last night on the first of a month are only tested. |
-| A preview checks the coming year, the one that's shown, and the nights around each date that's found in its change, each once. It's refused just when saving would be, and shows the catalog that saving would give. | Finding those dates, and going on until each reader has missed its file or an unread delivery is replaced, are only tested. So is which years the page passes on. |
-| On those nights, a warning is listed as new if its night had none of its kind about its file. Nothing is called cleared while one of its runs still lacks that file or still collides over it, and a collision that only loses runs isn't called new. | The finer rule for which warnings are the same problem, as for two readers of one file or two lost deliveries, is only tested. |
-| No job ever lacks its calendar or its files, and no name is there twice. A change does what it says and nothing else, is refused only for a cause that's listed in effects.stet or for being outdated, and then changes nothing. | Apart from a delay, that a save makes each of its changes, in turn, is only tested. So are which reason a refusal gives, and which names count as the same. |
-| A dialog never alters or removes a job, a retirement, an exception, a file, a calendar or a holiday that was saved after it opened. For a job, that covers each field on its form: its name, calendar, schedule, shift, start, minutes, first night, inputs with their limits, and outputs. A change isn't outdated if nothing has been saved since. | That each dialog remembers the catalog that it opened on, that a job's form notices a renamed file or a new order of its files, and that other work doesn't block it are only tested. Importing, starting afresh, loading the sample and undo replace the whole catalog. |
+| A holiday is never a working day, from 1998 to 2101. | |
+| A schedule is due on just the dates that it names, and only in its months. | |
+| Each due date that isn't skipped, and each extra run, gives one run if it lands on a night when its job is in service. There are no other runs, and no due date runs twice. | That a job with no first night began in 1999. |
+| A shift goes to the nearest working day in its direction. A moved or extra run has its chosen night and time. No other run is on a day off, unless its job runs anyway. | That a shift's limit is 31 days. |
+| A run starts within its own night, at the time that it's given. Before noon, that's on the next calendar date. | |
+| An exception changes only its own run, so removing it gives the runs that there'd be without it. One that has lapsed gives no run, and can't be saved. | Which cause is given for a lapse, and a warning's first choice. |
+| Once a delay is saved, each of its night's runs from the first one's minute on starts exactly that many minutes later. An extra run is still one, and any other keeps its due date. No other run changes, and none is added or lost. | That a delay is refused just when the rules above say so, and the reasons that it records. |
 
-A catalog that's loaded or imported is **checked at run time**, as it's read. That check is proved
-to let in only a catalog that keeps the last row's rules on calendars, files and names, and to pass
-whatever the page saves. Its JSON, the numbering of repeated names, and refusing a bad exception in
-an import are only tested.
+| Warnings: what's proved | What's only tested |
+|-|-|
+| **No false alarms.** Each warning is about real runs, and its night, file, kind and age are right. So is its job, which for a collision is that of a shifted run. | That a collision is put down to the shifted run that ends first, and that no warning is listed twice. |
+| A missing or stale file, or a collision, names the last run to have written the file, however long ago, or none if no run has. | Which of two writes that end in the same minute is the last. |
+| An overwritten delivery was owed to its job, and none of that job's runs started in time to read it. | That it's the last write before its replacement.\* |
+| **No silence.** Each run whose input is absent or too old gets a warning, and so does each collision. | That a job that needs each delivery is warned when it would read one twice.\* |
+| A delivery that a job is owed is never replaced unread without a warning, whenever that job retires. | The same, where two of the file's writes end in one minute.\* |
+| "The next warning" passes over no warning from tonight on, nor any about a run that hasn't started. It names a night that has one of those. | That "tonight" changes at 06:00, which runs a warning is about, and that last night counts on the first of a month. |
 
-The promises about warnings are spelled out in promises.stet, and claimed by `Forecast.new`. The runs
-that they speak of include moved and extra ones. Those about exceptions are in
-exception_promises.stet, and those about delays in delay_promises.stet.
+\* This is proved among the runs that a forecast looks at. Those are every run from the night before
+the checked nights to the night after, and each job's last one before that. That older runs would
+make no difference is only tested.
 
-The rest is **only tested**, in these ways:
+| Previews: what's proved | What's only tested |
+|-|-|
+| A preview is refused just when its save would be, and is about the catalog that the save would give. | |
+| It checks the coming year, the year that's shown, and the nights around each date that it finds in the change. | Finding those dates, and going on until a reader misses its file or an unread delivery is replaced. |
+| A warning is called new if its night had none of its kind about its file. A collision that only loses runs isn't called new. Nothing is called cleared while one of its runs still lacks that file or still collides over it. | The rest of what counts as new or cleared, as for a second reader of one file, or for a lost delivery. |
+| It names just the exceptions that its change would lapse or revive, on any date, apart from those that the change itself alters or removes. | |
+
+| Saving: what's proved | What's only tested |
+|-|-|
+| No job ever lacks its calendar or its files, and no name is there twice. | Which names count as the same. |
+| A single change does what it says, and nothing else. | That a save makes each of its changes in turn, unless it's a delay. |
+| A save, such as a delay, is made whole or not at all. | That a save isn't refused without cause, and which cause is given. |
+| A dialog never alters or removes a job, a retirement, an exception, a file, a calendar or a holiday that another tab has added or edited since it opened. That covers each field on a job's form. | That a dialog remembers the catalog that it opened on, and that a job's form notices a new name or order of the job's files. |
+
+That last proof leaves out importing, starting afresh, loading the sample and undo, which replace the
+whole catalog. It also leaves out what another tab has deleted, and a job's form can in fact bring
+back a deleted file, or a file's old name (see REVIEWS.md).
+
+A catalog that's loaded or imported is **checked each time that it's read**. That check is proved to
+let in no job that lacks its calendar or its files and no repeated name, and to pass whatever the page
+saves. Its JSON, the numbering of repeated names, and refusing a bad exception are only tested.
+
+The promises about warnings are in promises.stet, and `Forecast.new` claims them. Those about
+exceptions are in exception_promises.stet, those about delays in delay_promises.stet, and those about
+changes in effects.stet and unseen.stet.
+
+The **tests** work in these ways:
 
 - A separate model plays out every run of generated catalogs. Each field of each warning is compared
   with it, and so are the previews of generated changes, and the runs and warnings after generated
@@ -238,8 +266,8 @@ The rest is **only tested**, in these ways:
   formula.
 - Reading a schedule is tried on generated lists and ranges, and on every short mix of a few numbers,
   marks and small words. Saving a job untouched is tried on generated jobs.
-- No proof covers the page's sentences, totals and charts, undo, Escape, or what it draws and saves.
-  Page tests read those back, twice with 325 jobs, and some with two tabs.
+- Page tests read back what the page draws and saves, and try undo and Escape. Two have 325 jobs, and
+  some have two tabs.
 
 ## Stet's parts
 
