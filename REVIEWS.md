@@ -53,3 +53,48 @@ These follow rules that you've settled, but could hurt.
   holiday, since it's now a moved run. The preview names only the two moves that lapse.
 - **A yearly holiday is previewed for about a year.** "Every 11 September" in England previews 1 new
   problem, having checked to 11 September 2028. It isn't said that 11 September 2029 has one too.
+
+## 9 January 2027, a second review, of 37e2b30
+
+This one looked where the first didn't, in the built page in Chromium. The first one's bugs are still
+open, and aren't repeated. Unless it says otherwise, each case starts from the sample on 1 March 2027.
+
+**Tried, with nothing wrong.** Full storage, and saving once there's room again. Going Back to the
+page after another tab's change. Undo and redo after 105 changes. Double clicks on a file's Delete and
+on "Delay runs". Enter and Tab while Due suggests another schedule. A five-digit year, odd addresses,
+and the nights at both ends of the century. Emptying and restoring the catalog under 13 open dialogs.
+Speed with 1,300 jobs, 18,750 exceptions, 150 more holidays in each calendar, and 300 readers of one
+file. The slowest step took 6 s, to preview retiring that file's writer from 2007.
+
+### Bug
+
+1. **Searching for a date as it's shown hides that night's warnings.** On Year, type "Thu 6 May 2027"
+   in the search box, just as the Night column has it.
+   - Right: the stale fx_rates.csv of that night is listed. Those words are in its row, and someone
+     who's checking a night would take an empty list to mean that it's clear.
+   - Seen: "No results". "Tue 3 Aug 2027" lists the collision, but not the overwritten
+     claims_daily.dat, so the list looks complete and isn't. Searching for each of the year's 17
+     troubled nights in this way missed 14 of the 19 warnings. "6 May 2027" does find its warning.
+   - Likewise on Exceptions: delay 9 March by 90 minutes, and search for "Tue 9 Mar". None of the 7
+     moves is found, though each shows that date twice.
+
+### For the owner to decide
+
+- **A write that ends after noon reads as a day earlier than it is.** Move the run of Claims intake
+  that's due on 10 March to 11:30 that night, so that it ends at 12:20 on Thursday the 11th. Warnings
+  give that write as "night of Wed 10 Mar 2027, 12:20". But that night's 12:20 is on Wednesday, before
+  the two runs that are warned of missing the file. Now skip Fraud screening on 9 and 10 March too. Its
+  lost delivery is dated the 10th, though README.md has "dated the night that it's replaced", and that
+  night ended at noon. A delay of 720 on 9 March gives such a time too. Should these name the day?
+- **Removing a holiday can preview as harmless, because it isn't in the twelve months.** In April 2027,
+  remove Easter Monday from England. The preview says "No new problems", having checked to 31 March
+  2028. But the next one is 17 April 2028, and fx_rates.csv is then stale. Should a preview always
+  reach the holiday's next date?
+- **A holiday that comes twice in twelve months is listed once.** For April 2028 to March 2029,
+  Calendars gives Good Friday as 14 April, and leaves out 30 March. Year marks both.
+- **"Skip…" on a run that will take place can say that it's already skipped.** Have Premium collection
+  skip days off, and move its run of Saturday 15 May to the 17th. "Skip…" on that run is refused, as
+  "the job's calendar already skips that run". That follows a settled rule, but the run goes ahead
+  until its move is removed, and the dialog doesn't say so.
+- **Long file names don't wrap.** With paths of about 70 characters, a night with warnings is 667
+  pixels wide on a 360-pixel phone, and a job's form scrolls sideways even on a laptop.
