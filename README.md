@@ -9,11 +9,6 @@ Stet, whose pages are experimental.
     stet prove          # proves the claims
     stet release        # writes site/dist, whose host has to serve index.html for every path
 
-## Open questions
-
-1. Should a delay be allowed to take a run to noon or later, when its night is over? Here it is, and
-   the run then belongs to the next night, so its files' ages and its collisions count from there.
-
 ## Using it
 
 A first visit shows a sample insurer with offices in England, Scotland and Bavaria.
@@ -88,9 +83,9 @@ March" mean all such days.
 - **Stale:** the file is older than the job's limit. Age is counted between business dates, in
   nights or in the reader's working days.
 - **Overwritten:** a delivery is replaced before a job that needs each one has read it. It's never
-  reported for a job that wants the latest version, as of exchange rates. The warning is dated the
-  night that it's replaced, so **a delivery that's never replaced gets no warning**, even if it's
-  never read.
+  reported for a job that wants the latest version, as of exchange rates. The warning is dated by the
+  night of the run that replaces it, even if that run ends after noon. So **a delivery that's never
+  replaced gets no warning**, even if it's never read.
 - Such a job is owed every delivery that's written on a night when it's in service, and none from
   before its first night or from its retirement on. If it has retired by the time that one is
   replaced, the warning says from what date.
@@ -186,12 +181,27 @@ which begins as the night's earliest, a whole number of minutes from 1 to 720, a
 - A delay is saved, and undone, as one change. It's recorded as ordinary exceptions, which can then be
   changed or removed singly. A scheduled run gets a move, even one that its calendar shifted there. A
   moved or extra run keeps its kind, and the new reason follows its old one after "; ".
-- A run that's delayed to noon or later belongs to the next night, and the list says so.
+- A run that's delayed to noon or later joins the next night, and the list says so. Its files' ages
+  and its collisions count from that night.
 - If any run can't be recorded at its new time, the whole delay is refused, and the dialog names that
   run. That's when it would be on a night that its job is out of service, more than 31 days from its
   due date, or a second extra run on its night, or when it would need a date outside 2000 to 2099.
 - An open dialog follows what other tabs do to the night's runs. It has to be opened again if one of
   them saves a move or an extra run that it would delay.
+
+## Known limits
+
+- A preview calls an overwritten delivery cleared if nothing would replace it any more, though it's
+  still never read.
+- A yearly holiday is previewed for only about a year. Removing one can preview as harmless, if its
+  next date is outside the nights that are checked.
+- A delayed run is a moved run, so it still takes place if its night is later made a holiday.
+- A write is given by its run's night and the time that it ends. So for a run that ends after noon,
+  "night of Wed 10 Mar 2027, 12:20" means 12:20 on the Thursday.
+- Calendars lists a holiday once, even if it comes twice in the twelve months. Year marks both.
+- If a run that its calendar would skip has been moved, "Skip…" is refused as already skipped. The run
+  goes ahead until its move is removed.
+- Long file names don't wrap, so a night's page or a job's form may scroll sideways.
 
 ## What's proved, and what's only tested
 
