@@ -101,3 +101,42 @@ test "a preview goes on to the night that an unread delivery is replaced, and on
   tab.type("First night without it", "2027-06-15")
   expect losses(tab) == [] and tab.is_visible("Checked 1 Mar 2027 to 15 Jun 2028")
 }
+
+// FX rates v2 is a duplicate of FX rates load.
+fn with_two_writers(original_retires: Str?) -> BrowserTab {
+  tab = open_tab("/jobs")
+  choose(tab, "FX rates load", "Duplicate…")
+  tab.type("Name", "FX rates v2")
+  tab.click("Save job")
+  if original_retires is some(from) {
+    propose(tab, "FX rates load", from)
+    tab.click("Retire job")
+  }
+
+  tab
+}
+
+test "stopping one of a file's two writers is previewed from the other's retirement" {
+  set_time_limit(120s)
+  (year, monday, month_end) =
+    each((2028, "Mon 3 Jul", "Mon 31 Jul"), (2035, "Mon 2 Jul", "Tue 31 Jul"))
+  tab = with_two_writers("{year}-07-01")
+  stale = [
+    "Stale fx_rates.csv Claims valuation · {if year == 2028 { 21 } else { 22 }} times, from {monday} {year}",
+    "Stale fx_rates.csv Month-end reserves · {month_end} {year}",
+  ]
+
+  propose(tab, "FX rates v2", "2027-04-01")
+  expect tab.texts(css("aside summary")) == stale and tab.count(css(".resolved")) == 0
+  expect tab.is_visible("Checked 1 Mar 2027 to 1 Apr 2028 and 1 Jul {year} to 31 Jul {year}")
+
+  tab.click("Cancel")
+  choose(tab, "FX rates v2", "Delete…")
+  expect tab.texts(css("aside summary")) == stale and tab.count(css(".resolved")) == 0
+}
+
+test "retiring one of a file's two writers is harmless if the other goes on" {
+  tab = with_two_writers(none)
+  propose(tab, "FX rates v2", "2027-04-01")
+  expect verdict(tab) == "No new problems" and tab.is_visible("Checked 1 Mar 2027 to 1 Apr 2028")
+}
