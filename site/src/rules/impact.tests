@@ -1,4 +1,5 @@
-import ./calendar { Week }
+import time
+import ./calendar { Calendar, Week }
 import ./exception { Exception }
 import ./helpers {
   catalog_of, claims, clock_time, day, day_off, extra, job_at, ledger, london, move, munich, on,
@@ -6,6 +7,7 @@ import ./helpers {
 }
 import ./job { Input, Job, Need }
 import ./night { PlannedDate, Span }
+import ./regions
 import ./schedule { Schedule, Shift }
 import ./words
 
@@ -197,6 +199,118 @@ test "however a file's writer is stopped, the preview has the first run to go wi
   if first_harm(catalog, impact.after) is some(date) {
     expect impact.introduced.any(it => it.night == date)
   }
+}
+
+// Each run that lacks its input, as its job, its night and its due date.
+fn lacking(warnings: [Warning]) -> List<(JobId, Night, Slot)> {
+  warnings
+    .filter(it => it.kind() is :missing | :stale)
+    .map(it => (it.job, it.night, it.runs()[0].slot()))
+}
+
+type Timing { schedule: Schedule, shift: Shift, hour: time.Hour, is_in_munich: Bool }
+
+fn Timing.job(self, name: Str) -> Job {
+  Job {
+    ..job_at(name, "every night", "{@hour.zero_pad(2)}:00", shift: @shift),
+    schedule: @schedule,
+    calendar: if @is_in_munich { munich } else { london },
+  }
+}
+
+type Rival { timing: Timing, retires: DaysAhead }
+type Rivals = List<Rival> where 1 <= it.size <= 3
+
+// Intake shares its file with writers that all retire. With no `timing`, it writes every night.
+type SharedFile { timing: Timing?, rivals: Rivals, readers: [(Timing, Input); 2] }
+
+fn SharedFile.catalog(self) -> Catalog {
+  intake = @timing?.job("Intake") else job_at("Intake", "every night", "13:00", shift: :stay)
+  var jobs: List<Job> = [writing(claims, intake)]
+  for (timing, input) in @readers {
+    var reader = timing.job("Reader {jobs.size}")
+    reader.reads[claims] = input
+    jobs.push(reader)
+  }
+
+  for rival in @rivals {
+    writer = writing(claims, rival.timing.job("Rival {jobs.size}"))
+    jobs.push(Job { ..writer, retired_from: ahead(rival.retires) })
+  }
+
+  var made = catalog_of(jobs)
+  for (id, region) in [(london, regions.england()), (munich, regions.bavaria())] {
+    for holiday in region.holidays { made.apply(:add_holiday(id, holiday)) }
+  }
+
+  made
+}
+
+type Alteration = stop(Stop) | retime(Timing)
+
+test "once a file's other writers have retired, the preview has each reader's first new lack" (
+  shared: SharedFile,
+  alteration: Alteration,
+) {
+  set_time_limit(120s)
+  catalog = shared.catalog()
+  impact = in_2027(catalog, match alteration {
+    :stop(way) => way.change(catalog.job(intake_id))
+    :retime(timing) => :save_job(intake_id, writing(claims, timing.job("Intake")))
+  })
+
+  alone = night.of(ahead(shared.rivals.map(rival => rival.retires).max() else 0))
+  rest = Span { first: alone, last: on("2099-12-31") }
+  known = Set.of(lacking(Forecast(catalog, rest).warnings))
+  harms = lacking(Forecast(impact.after, rest).warnings).filter(it => not known.has(it))
+  for id, _ in catalog.jobs {
+    first = harms.first_where(it => it.0 == id) else continue
+    expect lacking(impact.introduced).has(first)
+  }
+}
+
+// Intake and Rival both write each working day. Posting reads the file that same night.
+fn with_rival(retires: Str, posting_due: Str = "every working day") -> Catalog {
+  rival = writing(claims, job_at("Rival", "every working day", "20:00"))
+  catalog_of([
+    writing(claims, job_at("Intake", "every working day", "21:00")),
+    reading(claims, Job { ..job_at("Posting", posting_due, "01:00"), calendar: munich }),
+    Job { ..rival, retired_from: day(retires) },
+  ])
+}
+
+test "a preview goes on past a run whose file would have been too old anyway" {
+  var catalog = with_rival("2031-06-09")
+  catalog.apply(:add_holiday(london, day_off("2031-06-09")))
+  change = each(Change.retire_job(intake_id, day("2027-04-01")), Change.delete_job(intake_id))
+  expect nights(in_2027(catalog, change).introduced) == ["2031-06-10"]
+}
+
+test "an edit is previewed on the night that it does harm, decades after the other writer retires" {
+  var catalog = with_rival("2031-06-09")
+  catalog.apply(:edit_calendar(munich, "Munich", [:monday]))
+  catalog.apply(:add_calendar(Calendar {
+    name: "Leeds",
+    week: [:monday],
+    holidays: [day_off("2090-06-05")],
+  }))
+
+  moved = Job { ..catalog.job(intake_id), calendar: catalog.calendars.keys()[2] }
+  expect nights(in_2027(catalog, :save_job(intake_id, moved)).introduced) == ["2090-06-05"]
+}
+
+test "a preview checks from each later retirement, though a third writer goes on" {
+  var catalog = with_rival("2031-06-09", posting_due: "second Monday")
+  seasonal = job_at("Seasonal", "every working day in Jan-Nov", "19:00")
+  catalog.apply(:save_job(none, writing(claims, seasonal)))
+  for change in [Change.retire_job(intake_id, day("2030-01-01")), Change.delete_job(intake_id)] {
+    expect nights(in_2027(catalog, change).introduced) == ["2031-12-08"]
+  }
+}
+
+test "a preview follows another writer that retires on the last date that can be entered" {
+  catalog = with_rival("2099-12-31", posting_due: "second Monday")
+  expect nights(in_2027(catalog, :delete_job(intake_id)).introduced) == ["2100-01-11"]
 }
 
 type DayOfJune = Int where 1 <= it <= 30
