@@ -106,13 +106,18 @@ March" mean all such days.
   A change to any of the fields on a job's form stops it, even to the order of its files.
 - A preview checks the twelve months that begin with this one, and those that are shown. For a
   change with a date, it also checks from the month before that date until a year (366 days) after
-  it, and for a date that's moved, around the old one too. If a job is retired, deleted or edited,
-  it checks on until each reader of its files has run with one that would be too old.
+  it, and for a date that's moved, around the old one too.
+- If a job is retired, deleted or edited, its preview checks on until each reader of its files has run
+  with one that would be too old. It does the same from each later retirement of their other writers.
+- **If such a change would newly leave a reader with a stale or missing file once the file's other
+  writers have retired, the preview says so, however far off that is.** It searches for each reader's
+  first such run until the end of 2099, and for a year after each of those later retirements. It then
+  checks up to a year of nights that ends with that run.
 - A retirement's preview also checks on to the night when a delivery that the job leaves unread is
   replaced. So does that of a job that would have replaced what a retired one has left unread.
 - A preview looks no further, and always says which nights it checked. So it may miss what a new job,
-  a new working week or a yearly holiday causes more than a year on. It may also miss what a retirement
-  causes if another job goes on writing the file for over a year, and then retires too.
+  a new working week or a yearly holiday causes more than a year on. So it may for a change to a job
+  that's a file's only writer, or that shares the file with a writer that never retires.
 - A problem isn't new if only its details change, such as the file's age or a run's time. A
   collision is new only if one of its runs didn't collide over that file before, and is cleared only
   if none of them still does. A stale file that goes missing is a new problem and doesn't clear the
@@ -241,7 +246,7 @@ make no difference is only tested.
 | Previews: what's proved | What's only tested |
 |-|-|
 | A preview is refused just when its save would be, and is about the catalog that the save would give. | |
-| It checks the coming year, the year that's shown, and the nights around each date that it finds in the change. | Finding those dates, and going on until a reader misses its file or an unread delivery is replaced. |
+| It checks the coming year, the year that's shown, and the nights around each date that it finds in the change. | Finding those dates, and going on until a reader misses its file, even after its other writers retire, or until an unread delivery is replaced. |
 | A warning is called new if its night had none of its kind about its file. A collision that only loses runs isn't called new. Nothing is called cleared while one of its runs still lacks that file or still collides over it. | The rest of what counts as new or cleared, as for a second reader of one file, or for a lost delivery. |
 | It names just the exceptions that its change would lapse or revive, on any date, apart from those that the change itself alters or removes. | |
 
@@ -271,7 +276,8 @@ The **tests** work in these ways:
   delays. Its jobs may have run since 1999, be limited to some months or write nothing, and its
   calendars may close for 45 days. They have exceptions of every kind, lapsed or not.
 - Previews of stopping a file's writer are compared with twenty years of forecasts, and those of
-  leaving a delivery unread with seven.
+  leaving a delivery unread with seven. Those of stopping or editing a writer whose file's other
+  writers retire are compared with forecasts to the end of 2099.
 - Generated holidays are compared with a model that walks through the days, and Easter with another
   formula.
 - Reading a schedule is tried on generated lists and ranges, and on every short mix of a few numbers,

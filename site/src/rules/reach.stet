@@ -2,7 +2,8 @@
 import ./catalog { Catalog, Change }
 import ./exception { Exception }
 import ./forecast { Forecast }
-import ./job { FileId, Input, Job, JobId }
+import ./harm
+import ./job { CalendarId, FileId, Input, Job, JobId }
 import ./night { Night, PlannedDate, Span }
 import ./runs { Run }
 import ./workdays { Workdays }
@@ -31,7 +32,7 @@ pub fn of(changes: [Change], before: Catalog, after: Catalog, focus: Focus) -> L
   if focus.chosen is some(date) { wanted.push(around(date)) }
   for change in changes {
     wanted += dates_of(change, before).map(around)
-    wanted += until_missed(change, before, focus.coming.first)
+    wanted += until_missed(change, before, after, focus.coming.first)
     wanted += until_replaced(change, after)
   }
 
@@ -104,30 +105,50 @@ fn around(date: PlannedDate) -> Nights {
 }
 
 // A job's files may not be missed for more than a year after it stops writing them, if a reader
-// runs seldom, takes old files or hasn't begun.
-fn until_missed(change: Change, before: Catalog, soonest: Night) -> List<Nights> {
-  match change {
-    :retire_job(id, from) if before.jobs.get(id) is some(writer) =>
-      for_readers(writer, before, night.of(from))
+// runs seldom, takes old files or hasn't begun, or if another job writes them until it retires.
+fn until_missed(change: Change, before: Catalog, after: Catalog, soonest: Night) -> List<Nights> {
+  (id, stop) = match change {
+    :retire_job(id, from) if before.jobs.has(id) => (id, night.of(from))
     :save_job(some(id), _) | :delete_job(id) if before.jobs.get(id) is some(writer) =>
-      for_readers(writer, before, not_before_first_night(writer, soonest))
-    else => []
+      (id, not_before_first_night(writer, soonest))
+    else => return []
   }
-}
 
-// A span for each reader of each of the writer's files, up to its first run with a file too old.
-fn for_readers(writer: Job, before: Catalog, stop: Night) -> List<Nights> {
   days = before.workdays()
   var spans = List<Nights>()
-  for id, reader in before.jobs {
-    for file, input in reader.reads {
-      if not writer.writes.has(file) { continue }
-      too_old = not_before_first_night(reader, expiry(input, days[reader.calendar], stop))
-      spans.push(Span {
-        first: not_before_first_night(reader, stop),
-        last: next_run(id, reader, days[reader.calendar], too_old)?.night else too_old,
-      })
+  for file in before.job(id).writes {
+    others = before.jobs.keys().filter(other => other != id and before.job(other).writes.has(file))
+    ends = others.filter_map(other => before.job(other).retired_from.map(night.of))
+    later = Set.of(ends.filter(end => end > stop)).keys()
+    for from in [stop] + later { spans += for_readers(file, before, days, from) }
+
+    // Those runs may have lacked the file anyway, and an edit may do harm only in some years.
+    var searched: List<Nights> = later.map(from => Span { first: from, last: from + 366 })
+    if ends.size == others.size and ends.max() is some(end) {
+      searched.push(Span { first: max(stop, end), last: max(stop, night.plannable.last) })
     }
+
+    spans += harm.firsts(file, before, after, joined(searched))
+  }
+
+  spans
+}
+
+// A span for each of the file's readers, up to its first run with a file too old.
+fn for_readers(
+  file: FileId,
+  before: Catalog,
+  days: Map<CalendarId, Workdays>,
+  stop: Night,
+) -> List<Nights> {
+  var spans = List<Nights>()
+  for id, reader in before.jobs {
+    input = reader.reads.get(file) else continue
+    too_old = not_before_first_night(reader, expiry(input, days[reader.calendar], stop))
+    spans.push(Span {
+      first: not_before_first_night(reader, stop),
+      last: next_run(id, reader, days[reader.calendar], too_old)?.night else too_old,
+    })
   }
 
   spans

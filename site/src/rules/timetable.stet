@@ -57,15 +57,18 @@ pub fn Timetable.new(catalog: Catalog, span: Span) -> Timetable {
 // What the files hold as a span begins depends on earlier runs, so this looks back until it finds
 // one that's sure to have finished by then. It also takes in the night after the span, since a run
 // that starts on the last morning may still be going.
-fn runs_around(id: JobId, entry: Job, days: Workdays, span: Span) -> List<Run> {
+pub fn runs_around(id: JobId, entry: Job, days: Workdays, span: Span) -> List<Run> {
   claim are_enough(result, id, entry, days, span)
   claim runs.are_distinct(result) and every run in result { run.job == id }
 
   earliest = entry.first_night.map(night.of) else dawn
+
+  // A job may have retired many years ago, and has no runs to find since then.
+  last = min(span.last + 1, entry.retired_from.map(night.of) else span.last + 1)
   var look_back = 35
   loop {
-    first = max(span.first - look_back, earliest)
-    found = runs.expand(id, entry, days, Span { first, last: span.last + 1 })
+    first = max(min(span.first, last) - look_back, earliest)
+    found = runs.expand(id, entry, days, Span { first, last })
     if first == earliest or found.any(run => run.night < span.first - 1) { return found }
     look_back *= 4
   }
