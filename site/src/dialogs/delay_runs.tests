@@ -4,7 +4,9 @@ import ../rules/catalog { Catalog }
 import ../rules/exception { Extra }
 import ../rules/exception_form
 import ../rules/helpers { day, extra, move, skip }
-import ../screens/steps { open_with, outcome, sample_totals, save_exception, totals, verdict }
+import ../screens/steps {
+  open_with, outcome, sample_totals, save_exception, search, totals, verdict,
+}
 
 with test_tabs
 
@@ -215,4 +217,12 @@ test "on a phone, the list shows both times without scrolling sideways" {
   expect tab.texts(css("footer .gist")) == ["2 new problems"]
   save(tab, "Late")
   expect tab.is_visible("Delayed 8 runs.")
+}
+
+test "a delay's moves are found on Exceptions by their date as it's shown" {
+  tab = open_tab("/nights/2027-03-09")
+  begin(tab, "90")
+  save(tab, "Late")
+  tab.click("Exceptions")
+  expect search(tab, "Tue 9 Mar").count(row => row.starts_with("Tue 9 Mar 2027")) == 7
 }

@@ -1,6 +1,6 @@
 // Steps that the page tests share.
 import json
-import test_tabs { BrowserTab, css, open_tab }
+import test_tabs { BrowserTab, css, open_tab, wait }
 import ../rules/exception { Exception }
 import ../rules/sample
 
@@ -49,4 +49,11 @@ pub fn save_exception(tab: BrowserTab, reason: Str = "Agreed") {
 pub fn press_in_row(tab: BrowserTab, action: Str) {
   tab.click(css("tbody button[aria-label^=Actions]"))
   tab.click("{action}…")
+}
+
+// The rows that a search lists.
+pub fn search(tab: BrowserTab, words: Str) -> List<Text> {
+  tab.type(css("input[type=search]"), words)
+  wait(1s)
+  tab.texts(css("tbody tr"))
 }

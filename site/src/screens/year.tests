@@ -1,6 +1,7 @@
 // A test's clock starts on 1 March 2027, so the year that's shown ends on 29 February 2028.
 import test_tabs { BrowserTab, css, open_tab, wait }
 import time
+import ./steps { search }
 
 with test_tabs
 
@@ -48,6 +49,17 @@ test "each listed warning names its date, its file and the last run that wrote i
     "Claims intake, night of Thu 25 Mar 2027, 20:20",
   ]
   expect tab.texts(css("tbody .row-link")) == ["Mon 29 Mar 2027", "Mon 30 Aug 2027"]
+}
+
+test "a night's warnings are found by its date, as it's shown or as the download has it" {
+  tab = open_tab("/")
+  rows = tab.texts(css("tbody tr"))
+  for date in ["Thu 6 May 2027", "2027-05-06"] {
+    expect search(tab, date).any(row => row.starts_with("Thu 6 May 2027 Stale fx_rates.csv"))
+  }
+
+  both = rows.filter(row => row.starts_with("Tue 3 Aug 2027"))
+  expect both.size == 2 and search(tab, "Tue 3 Aug 2027").filter(row => both.has(row)) == both
 }
 
 test "the download has the warnings that match the search" {
