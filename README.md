@@ -28,6 +28,8 @@ A first visit shows a sample insurer with offices in England, Scotland and Bavar
 - Adding a holiday, retiring a job, or any other change to a job or a calendar first **previews** the
   problems that it would cause or clear. The last 100 changes can be undone, until the page is
   reloaded or another tab makes one.
+- A list's **search** never hides a row that shows the words searched for, such as "Thu 6 May 2027".
+  The words needn't be together, so other rows may be listed too. "2027-05-06" also finds that date.
 - The catalog is kept in the browser. **Catalog** exports it, imports one, or starts afresh.
 
 ## Schedules
@@ -283,7 +285,7 @@ The **tests** work in these ways:
 - Reading a schedule is tried on generated lists and ranges, and on every short mix of a few numbers,
   marks and small words. Saving a job untouched is tried on generated jobs.
 - Page tests read back what the page draws and saves, and try undo and Escape. Two have 325 jobs, and
-  some have two tabs.
+  some have two tabs. Each list is searched for all that each of its rows shows.
 
 ## Stet's parts
 

@@ -1,5 +1,4 @@
 import icons { Icon }
-import time
 import extra/data_table { DataTable }
 import widgets/menus
 import ../dialogs/exception_editor { ExceptionTask }
@@ -8,15 +7,14 @@ import ../rules/explain
 import ../rules/job { JobId }
 import ../rules/listing { ExceptionLine }
 import ../rules/night
-import ../rules/words
 import ../store
 
 pub view ExceptionTable(lines: List<ExceptionLine>, on.open: ExceptionTask) {
   live columns = [
-    data_table.column("date", "Date", cell_class: "card-top"),
+    data_table.column("date", "Date", cell_class: "card-top", also_shows: ["date_text"]),
     data_table.column("job", "Job", filter: true, cell_class: "card-top"),
     data_table.column("kind", "Kind"),
-    data_table.column("night", "Chosen night"),
+    data_table.column("night", "Chosen night", also_shows: ["night_text"]),
     data_table.column("starts", "Starts", sortable: false, also_shows: ["starts_note"]),
     data_table.column("reason", "Reason", sortable: false, cell_class: "wrap whole-row"),
     data_table.column("status", "Status", filter: true, cell_class: "wrap", also_shows: ["lapse"]),
@@ -42,10 +40,14 @@ pub view ExceptionTable(lines: List<ExceptionLine>, on.open: ExceptionTask) {
 
 view ExceptionCell(line: ExceptionLine, field: Str, on.open: ExceptionTask) {
   match field {
-    "date" => <NightLink date={line.date}/>
+    "date" => <a href="/nights/{line.date}">{line.date_text}</a>
     "job" => "{line.job}"
     "kind" => "{line.kind}"
-    "night" => if line.night is some(date) { <NightLink date={date}/> } else { "–" }
+    "night" => if line.night is some(date) {
+      <a href="/nights/{date}">{line.night_text}</a>
+    } else {
+      {line.night_text}
+    }
     "starts" => <span class="two-lines">{line.starts}<small>{line.starts_note}</small></span>
     "reason" => "{line.reason}"
     "status" => <span class="two-lines">
@@ -66,8 +68,4 @@ view ExceptionMenu(line: ExceptionLine, on.open: ExceptionTask) {
     <menus.MenuItem on.click={on.open(:change(id, it))}>"Change…"</menus.MenuItem>
     <menus.MenuItem on.click={on.open(:remove(id, it))}>"Remove…"</menus.MenuItem>
   </menus.Menu>
-}
-
-view NightLink(date: time.Date) {
-  <a href="/nights/{date}">{words.day_and_year(night.of(date))}</a>
 }

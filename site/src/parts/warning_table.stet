@@ -1,16 +1,14 @@
 import browser
 import icons { Icon }
 import extra/data_table { DataTable, Query }
-import ../rules/night
 import ../rules/report
 import ../rules/warning { Warning }
-import ../rules/words
 import ../store
 import ./kinds { KindBadge }
 
 pub view WarningTable(warnings: List<Warning>, query: Query, on.query: Query) {
   live columns = [
-    data_table.column("date", "Night", cell_class: "card-top"),
+    data_table.column("date", "Night", cell_class: "card-top", also_shows: ["date_text"]),
     data_table.column("kind", "Warning", cell_class: "card-top"),
     data_table.column("file", "File", filter: true),
     data_table.column("job", "Job", filter: true, hidden: true),
@@ -43,9 +41,7 @@ pub view WarningTable(warnings: List<Warning>, query: Query, on.query: Query) {
     }
     view cell(line, field) {
       match field {
-        "date" => <a class="row-link" href="/nights/{line.date}">
-          {words.day_and_year(night.of(line.date))}
-        </a>
+        "date" => <a class="row-link" href="/nights/{line.date}">{line.date_text}</a>
         "kind" => <KindBadge kind={line.kind}/>
         "file" => <span class="file-name">{line.file}</span>
         else => "{@table.cell_text(line, field)}"

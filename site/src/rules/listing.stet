@@ -1,4 +1,5 @@
-// The rows of the catalog's tables.
+// The rows of the catalog's tables. A search reads only a row's fields, so each text that a cell
+// draws has to be in one, which its column names.
 import fields
 import time
 import ./calendar { Calendar, Holiday }
@@ -31,6 +32,7 @@ pub data JobLine {
   reads: Text,
   writes: Text,
   warnings: Int,
+  warnings_text: Text,
 }
 
 pub JobLine is fields.Fields
@@ -42,6 +44,7 @@ pub fn jobs(catalog: Catalog, warnings: [Warning]) -> List<JobLine> {
 fn job_line(catalog: Catalog, id: JobId, warnings: [Warning]) -> JobLine {
   entry = catalog.job(id)
   start = night.minute_of(0, entry.starts)
+  count = warnings.count(it => it.job == id)
   JobLine {
     id: Int(id),
     name: entry.name,
@@ -57,7 +60,8 @@ fn job_line(catalog: Catalog, id: JobId, warnings: [Warning]) -> JobLine {
     hours: "{words.clock(start)}–{words.clock(start + entry.minutes)}",
     reads: file_names(catalog, entry.reads.keys()),
     writes: file_names(catalog, entry.writes.keys()),
-    warnings: warnings.count(it => it.job == id),
+    warnings: count,
+    warnings_text: count.with_commas(),
   }
 }
 
@@ -112,18 +116,37 @@ fn date_shown(holiday: Holiday, span: Span) -> Night? {
 }
 
 // `readers` has a line for each job that reads the file, with what it expects.
-pub data FileLine { id: Int, name: Text, note: Text, writers: Text, readers: Text, warnings: Int }
+pub data FileLine {
+  id: Int,
+  name: Text,
+  note: Text,
+  writers: Text,
+  writers_note: Text,
+  readers: Text,
+  readers_note: Text,
+  warnings: Int,
+  warnings_text: Text,
+}
+
 pub FileLine is fields.Fields
 
 pub fn files(catalog: Catalog, warnings: [Warning]) -> List<FileLine> {
   entries = catalog.jobs.values()
-  catalog.files.keys().map(id => FileLine {
-    id: Int(id),
-    name: catalog.file(id).name,
-    note: catalog.file(id).note,
-    writers: words.list(entries.filter(entry => entry.writes.has(id)).map(entry => entry.name)),
-    readers: entries.filter_map(entry => expectation(entry, id)).join("\n"),
-    warnings: warnings.count(it => it.file == id),
+  catalog.files.keys().map(id => {
+    writers = entries.filter(entry => entry.writes.has(id)).map(entry => entry.name)
+    readers = entries.filter_map(entry => expectation(entry, id))
+    count = warnings.count(it => it.file == id)
+    FileLine {
+      id: Int(id),
+      name: catalog.file(id).name,
+      note: catalog.file(id).note,
+      writers: words.list(writers),
+      writers_note: if writers.is_empty() { "No job" } else { "" },
+      readers: readers.join("\n"),
+      readers_note: if readers.is_empty() { "No job" } else { "" },
+      warnings: count,
+      warnings_text: count.with_commas(),
+    }
   })
 }
 
@@ -136,10 +159,12 @@ fn expectation(entry: Job, file: FileId) -> Text? {
 pub data ExceptionLine {
   job_id: Int,
   date: time.Date,
+  date_text: Text,
   is_extra: Bool,
   job: Text,
   kind: Text,
   night: time.Date?,
+  night_text: Text,
   starts: Text,
   starts_note: Text,
   reason: Text,
@@ -182,10 +207,12 @@ fn exception_line(it: Exception, id: JobId, entry: Job, days: Workdays) -> Excep
   ExceptionLine {
     job_id: Int(id),
     date: night.date(it.slot().date),
+    date_text: words.day_and_year(it.slot().date),
     is_extra: it.slot().is_extra,
     job: entry.name,
     kind: exception_form.remedy_of(it).label,
     night: it.chosen_night().map(night.date),
+    night_text: it.chosen_night().map(words.day_and_year) else "–",
     starts: if it is :skip(_) { "–" } else { words.clock_time(starts) },
     starts_note: notes.join(", "),
     reason: it.reason(),

@@ -6,10 +6,13 @@ import ./catalog { Catalog }
 import ./explain
 import ./night
 import ./warning { Kind, Warning }
+import ./words
 
+// The list is sorted by `date`, and shows `date_text`.
 pub data Line {
   key id: Int,
   date: time.Date,
+  date_text: Text,
   kind: Kind,
   file: Text,
   job: Text,
@@ -27,6 +30,7 @@ fn line(catalog: Catalog, id: Int, it: Warning) -> Line {
   Line {
     id,
     date: night.date(it.night),
+    date_text: words.day_and_year(it.night),
     kind: it.kind(),
     file: catalog.file(it.file).name,
     job: catalog.job(it.job).name,

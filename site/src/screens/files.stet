@@ -17,9 +17,11 @@ view FilesScreen() at "/files" in Layout {
 
   live columns = [
     data_table.column("name", "File", cell_class: "card-top", also_shows: ["note"]),
-    data_table.column("writers", "Written by", cell_class: "wrap"),
-    data_table.column("readers", "Read by", sortable: false, cell_class: "wrap"),
-    data_table.column("warnings", "Warnings", searchable: false),
+    data_table.column("writers", "Written by", cell_class: "wrap", also_shows: ["writers_note"]),
+    data_table.column("readers", "Read by", sortable: false, cell_class: "wrap", also_shows: [
+      "readers_note",
+    ]),
+    data_table.column("warnings", "Warnings", also_shows: ["warnings_text"]),
     data_table.actions_column("Actions"),
   ]
   live lines = listing.files(store.catalog, store.forecast.warnings)
@@ -52,12 +54,12 @@ view FileCell(line: FileLine, field: Str, on.open: FileId) {
       <small>{line.note}</small>
     </span>
     "writers" => if line.writers.is_empty() {
-      <span class="muted">"No job"</span>
+      <span class="muted">{line.writers_note}</span>
     } else {
       {line.writers}
     }
     "readers" => if line.readers.is_empty() {
-      <span class="muted">"No job"</span>
+      <span class="muted">{line.readers_note}</span>
     } else {
       <span class="readers">{line.readers}</span>
     }

@@ -23,10 +23,10 @@ view JobsScreen() at "/jobs" in Layout {
     data_table.column("name", "Job", cell_class: "card-top", also_shows: ["service"]),
     data_table.column("schedule", "Schedule", cell_class: "wrap", also_shows: ["shift"]),
     data_table.column("calendar", "Calendar", filter: true),
-    data_table.column("minute", "Hours", searchable: false),
+    data_table.column("minute", "Hours", searchable: false, also_shows: ["hours"]),
     data_table.column("reads", "Reads", sortable: false, cell_class: "wrap"),
     data_table.column("writes", "Writes", sortable: false, cell_class: "wrap"),
-    data_table.column("warnings", "Warnings", searchable: false),
+    data_table.column("warnings", "Warnings", also_shows: ["warnings_text"]),
     data_table.actions_column("Actions"),
   ]
   live lines = listing.jobs(store.catalog, store.forecast.warnings)

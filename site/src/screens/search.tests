@@ -46,11 +46,13 @@ fn varied() -> Catalog {
 
 test "in every list, and in any language, each row is found by all that it shows" {
   set_time_limit(120s)
-  address = each("/", "/?kind=collision", "/jobs", "/files", "/exceptions", "/nights/2027-03-02")
+  address = each("/", "/jobs", "/files", "/exceptions", "/nights/2027-03-02")
   tab = open_blank_tab()
   tab.set_language(each("en", "fr"))
   tab.visit(address)
-  tab.store(:local, "catalog", json.encode(varied()))
+
+  // The sample already has every kind of warning.
+  if address != "/" { tab.store(:local, "catalog", json.encode(varied())) }
 
   rows = tab.texts(css("tbody tr"))
   expect not rows.is_empty() and search(tab, "nowhere").is_empty()
