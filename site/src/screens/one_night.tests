@@ -1,5 +1,9 @@
-import test_tabs { css, open_tab, role }
-import ../rules/helpers { move }
+import json
+import test_tabs { BrowserTab, css, open_tab, role }
+import ../rules/catalog { Catalog }
+import ../rules/helpers { catalog_of, claims, job_at, move, reading, writing }
+import ../rules/job { Job }
+import ../rules/words
 import ./steps { cells, open_with, save_exception, verdict }
 
 with test_tabs
@@ -107,4 +111,42 @@ test "an extra run before noon is on the next morning, and its file's age counts
   tab.click("Remove FX rates load (extra run)")
   tab.click("Remove exception")
   expect tab.texts(css(".timeline .job b")) == ["Policy extract"]
+}
+
+// The writers start a minute apart from 18:00, and each reader needs every delivery at 02:00.
+fn crowded(writers: Int, readers: Int) -> Catalog {
+  var jobs = List<Job>()
+  for i in 0..writers {
+    writer = job_at("Writer {i + 1}", "every working day", words.clock(18 * 60 + i))
+    jobs.push(writing(claims, Job { ..writer, minutes: 10 }))
+  }
+
+  for i in 0..readers {
+    reader = job_at("Reader {i + 1}", "every working day", "02:00")
+    jobs.push(reading(claims, reader, need: :each_delivery))
+  }
+
+  catalog_of(jobs)
+}
+
+fn open_night(catalog: Catalog) -> BrowserTab {
+  tab = open_tab("/nights/2027-03-09")
+  tab.store(:local, "catalog", json.encode(catalog))
+  tab
+}
+
+test "a night on which 300 jobs write one file opens, and its last warning can be cured" {
+  set_time_limit(60s)
+  tab = open_night(crowded(300, 1))
+  expect tab.texts(css("hgroup p")) == ["301 runs, 299 warnings"]
+  expect tab.count(css(".warning-card")) == 299
+  expect tab.texts(css(".warning-card:last-of-type p")) == [
+    "Writer 300 replaces it at 23:09, before Reader 1 has read it.",
+    "Last written by: Writer 299, night of Tue 9 Mar 2027, 23:08",
+  ]
+
+  tab.click(css(".warning-card:last-of-type button", text: "Make an exception…"))
+  tab.type("Start time, if any", "23:08")
+  save_exception(tab)
+  expect tab.is_visible("23:08–23:38 · extra run")
 }
