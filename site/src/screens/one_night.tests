@@ -150,3 +150,19 @@ test "a night on which 300 jobs write one file opens, and its last warning can b
   save_exception(tab)
   expect tab.is_visible("23:08–23:38 · extra run")
 }
+
+type Writers = Int where 1 <= it <= 60
+type Readers = Int where 1 <= it <= 4
+
+// A browser draws some 15,000 elements in well under a second.
+test "a night's page has every warning, and grows only in step with its runs and warnings" (
+  writers: Writers,
+  readers: Readers,
+) {
+  set_time_limit(60s)
+  tab = open_night(crowded(writers, readers))
+  warnings = (writers - 1) * readers
+  expect tab.count(css(".warning-card p")) == 2 * warnings
+  expect tab.count(css(".warning-card button", text: "Make an exception…")) == warnings
+  expect tab.count(css("main *")) <= 15_000 + 25 * (writers + readers + warnings)
+}
