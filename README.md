@@ -14,7 +14,8 @@ Stet, whose pages are experimental.
 A first visit shows a sample insurer with offices in England, Scotland and Bavaria.
 
 - **Year** marks the troubled nights of twelve months, and lists their warnings, also as CSV. Choose
-  a night to see its timeline, and the runs that led up to each warning.
+  a night to see its timeline, and the runs that led up to each warning. Where so many jobs write a
+  file that the night's charts would have over 300 extra rows, each waits for **Show chart**.
 - **Runs** charts a month of every job, with what was shifted or skipped.
 - **Exceptions** lists the runs that have been skipped, moved or added by hand. They can be made there,
   on a night's page, or from one of its warnings. A night's page can also **delay** its runs in one go.
@@ -285,7 +286,8 @@ The **tests** work in these ways:
 - Reading a schedule is tried on generated lists and ranges, and on every short mix of a few numbers,
   marks and small words. Saving a job untouched is tried on generated jobs.
 - Page tests read back what the page draws and saves, and try undo and Escape. Two have 325 jobs, and
-  some have two tabs. Each list is searched for all that each of its rows shows.
+  some have two tabs. Each list is searched for all that each of its rows shows. A night is opened
+  with 300 writers of one file, and its page's size is bounded for generated numbers of them.
 
 ## Stet's parts
 

@@ -122,3 +122,16 @@ pub fn by_start(catalog: Catalog) -> List<JobId> {
 pub fn involved(catalog: Catalog, file: FileId, affected: JobId) -> List<JobId> {
   by_start(catalog).filter(id => id != affected and catalog.job(id).writes.has(file)) + [affected]
 }
+
+// How many rows a night's charts may have between them, beyond one writer and one reader each.
+const most_extra_rows = 300
+
+// Each writer of a file adds a row to all of its charts, and may add a warning with a chart too.
+pub fn are_too_many(catalog: Catalog, warnings: [Warning]) -> Bool {
+  var writers = Map<FileId, Int>()
+  for _, entry in catalog.jobs {
+    for file in entry.writes { writers.get_or_insert(file, 0) += 1 }
+  }
+
+  warnings.sum(it => (writers.get(it.file) else 1) - 1) > most_extra_rows
+}

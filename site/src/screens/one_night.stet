@@ -26,6 +26,7 @@ view NightScreen(date: PlannedDate) at "/nights/{date}" in Layout {
   live tonight = night.of(date)
   live nearby = Forecast(store.catalog, Span { first: @tonight - 10, last: @tonight + 3 })
   live warnings = @nearby.warnings.filter(it => it.night == @tonight)
+  live is_crowded = chart.are_too_many(store.catalog, @warnings)
   live runs = @nearby.all_runs().filter(run => run.night == @tonight)
   live taken = chart.taken_from(@tonight, store.catalog, @nearby)
   live exceptions = listing.exceptions(store.catalog, @nearby, touching: @tonight)
@@ -56,8 +57,13 @@ view NightScreen(date: PlannedDate) at "/nights/{date}" in Layout {
       on.open={@open = value}
     />
   }
-  for i, it in @warnings key i {
-    <WarningCard warning={it} nearby={@nearby} on.cure={@open = :cure(it)}/>
+  for i, it in @warnings key (@tonight, i) {
+    <WarningCard
+      warning={it}
+      nearby={@nearby}
+      is_crowded={@is_crowded}
+      on.cure={@open = :cure(it)}
+    />
   }
   if not @warnings.is_empty() { <ChartLegend shows_ring={true}/> }
   if not @exceptions.is_empty() {
@@ -109,8 +115,11 @@ view Buttons(date: Night, has_runs: Bool, on.add_run, on.delay) {
   </div>
 }
 
-view WarningCard(warning: Warning, nearby: Forecast, on.cure) {
-  <article class="card warning-card" data-kind={warning.kind().name}>
+// On a night that `is_crowded`, the chart waits until it's asked for.
+view WarningCard(warning: Warning, nearby: Forecast, is_crowded: Bool, on.cure) {
+  var is_asked_for = false
+
+  <article class="card warning-card" class.crowded={is_crowded} data-kind={warning.kind().name}>
     <div class="stack">
       <h2 class="row">
         <KindBadge kind={warning.kind()}/>
@@ -118,14 +127,23 @@ view WarningCard(warning: Warning, nearby: Forecast, on.cure) {
       </h2>
       <p>{explain.trouble(store.catalog, warning)}</p>
       <p class="muted">"Last written by: {explain.last_write(store.catalog, warning)}"</p>
-      <div><button on.click={on.cure()}>"Make an exception…"</button></div>
+      <div class="row">
+        <button on.click={on.cure()}>"Make an exception…"</button>
+        if is_crowded {
+          <button class="ghost" on.click={@is_asked_for = not @is_asked_for}>
+            if @is_asked_for { "Hide chart" } else { "Show chart" }
+          </button>
+        }
+      </div>
     </div>
-    <RunChart
-      outlook={nearby}
-      jobs={chart.involved(store.catalog, warning.file, warning.job)}
-      marked={[warning]}
-      focus={warning.night}
-      ringed={warning.last_write}
-    />
+    if @is_asked_for or not is_crowded {
+      <RunChart
+        outlook={nearby}
+        jobs={chart.involved(store.catalog, warning.file, warning.job)}
+        marked={[warning]}
+        focus={warning.night}
+        ringed={warning.last_write}
+      />
+    }
   </article>
 }

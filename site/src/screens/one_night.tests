@@ -166,3 +166,20 @@ test "a night's page has every warning, and grows only in step with its runs and
   expect tab.count(css(".warning-card button", text: "Make an exception…")) == warnings
   expect tab.count(css("main *")) <= 15_000 + 25 * (writers + readers + warnings)
 }
+
+test "on a crowded night, a warning's chart waits until it's asked for" {
+  tab = open_night(crowded(17, 1))
+  expect tab.count(css(".run-chart")) == 16 and not tab.is_visible("Show chart")
+
+  tab.store(:local, "catalog", json.encode(crowded(19, 1)))
+  expect tab.count(css(".run-chart")) == 0
+  tab.click(css(".warning-card:last-of-type button", text: "Show chart"))
+  expect tab.count(css(".run-chart")) == 1 and tab.count(css(".chart-row[role=group]")) == 20
+  expect tab.attribute(css(".chart-row:has(.ringed)"), "aria-label") == "Writer 18"
+  tab.click("Hide chart")
+  expect tab.count(css(".run-chart")) == 0
+
+  tab.click(css(".warning-card:last-of-type button", text: "Show chart"))
+  tab.click("The night after")
+  expect tab.count(css(".warning-card")) == 18 and tab.count(css(".run-chart")) == 0
+}
