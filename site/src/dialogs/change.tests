@@ -59,6 +59,41 @@ test "a job's form doesn't bring back the old name of a file, as a second file" 
   expect verdict(slow) == outdated
 }
 
+test "a job's form doesn't bring back a file that another tab has deleted" {
+  (slow, quick) = (open_tab("/jobs"), open_tab("/files"))
+  quick.click("Add a file")
+  quick.type("Name", "audit.log")
+  quick.click("Save file")
+  slow.click("Claims intake")
+  slow.type("Writes", "audit.log")
+  slow.press("enter")
+  quick.click("Delete audit.log")
+  expect verdict(slow) == outdated and slow.is_disabled("Save job")
+
+  slow.click(css(".field:has(#writes) .chip:has(small) .chip-remove"))
+  slow.type("Minutes to run", "55")
+  slow.click("Save job")
+  expect slow.is_visible("19:30–20:25") and quick.count(css("tbody tr")) == 12
+}
+
+test "a duplicate doesn't bring back the old name of a file that another tab has renamed" {
+  (slow, quick) = (open_tab("/jobs"), open_tab("/files"))
+  choose(slow, "FX rates load", "Duplicate…")
+  slow.type("Name", "FX rates v2")
+  quick.click("fx_rates.csv")
+  quick.type("Name", "fx_close.csv")
+  quick.click("Save file")
+  expect verdict(slow) == outdated and slow.is_disabled("Save job")
+
+  slow.click("Cancel")
+  choose(slow, "FX rates load", "Duplicate…")
+  slow.type("Name", "FX rates v2")
+  slow.click("Save job")
+  expect quick.texts(css("tbody tr:nth-child(7) td"))[..2]
+    == ["fx_close.csv Closing exchange rates, from group treasury", "FX rates load and FX rates v2"]
+  expect quick.count(css("tbody tr")) == 12
+}
+
 test "a file's form can't be saved over another tab's edit" {
   (slow, quick) = both("/files", "fx_rates.csv")
   quick.type("What it holds", "Rates at noon")
