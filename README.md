@@ -107,6 +107,8 @@ March" mean all such days.
   opened. It says that its subject has changed, and has to be opened again. A job's form can still be
   saved after a retirement or an exception, and a calendar's after a new holiday, since it keeps those.
   A change to any of the fields on a job's form stops it, even to the order of its files.
+- A job's form, even for a new job or a duplicate, is also stopped while it lists a file that another
+  tab has deleted or renamed since it opened. That includes one that the other tab added meanwhile.
 - A preview checks the twelve months that begin with this one, and those that are shown. For a
   change with a date, it also checks from the month before that date until a year (366 days) after
   it, and for a date that's moved, around the old one too.
@@ -259,10 +261,10 @@ make no difference is only tested.
 | A single change does what it says, and nothing else. | That a save makes each of its changes in turn, unless it's a delay. |
 | A save, such as a delay, is made whole or not at all. | That a save isn't refused without cause, and which cause is given. |
 | A dialog never alters or removes a job, a retirement, an exception, a file, a calendar or a holiday that another tab has added or edited since it opened. That covers each field on a job's form. | That a dialog remembers the catalog that it opened on, and that a job's form notices a new name or order of the job's files. |
+| The check on a job's form passes only if none of its files' names has been deleted, changed or given to another file. | That the form remembers each file that it has seen, and makes that check before it saves. |
 
-That last proof leaves out importing, starting afresh, loading the sample and undo, which replace the
-whole catalog. It also leaves out what another tab has deleted, and a job's form can in fact bring
-back a deleted file, or a file's old name (see REVIEWS.md).
+The proof about dialogs leaves out importing, starting afresh, loading the sample and undo, which
+replace the whole catalog.
 
 A catalog that's loaded or imported is **checked each time that it's read**. That check is proved to
 let in no job that lacks its calendar or its files and no repeated name, and to pass whatever the page
@@ -288,6 +290,7 @@ The **tests** work in these ways:
 - Page tests read back what the page draws and saves, and try undo and Escape. Two have 325 jobs, and
   some have two tabs. Each list is searched for all that each of its rows shows. A night is opened
   with 300 writers of one file, and its page's size is bounded for generated numbers of them.
+  A job's form is tried against generated changes that another tab makes to the files.
 
 ## Stet's parts
 

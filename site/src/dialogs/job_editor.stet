@@ -1,7 +1,8 @@
 // Adds a job or edits one.
 import widgets/dialog
+import ../rules/catalog { Refusal }
 import ../rules/job { Job, JobId }
-import ../rules/job_form { JobForm }
+import ../rules/job_form { JobForm, KnownFiles }
 import ../store
 import ./change { ChangeDialog, Proposal }
 import ./job_files { FileFields }
@@ -12,14 +13,22 @@ pub view JobEditor(id: JobId?, initial: JobForm, on.close) {
   var draft = copy initial
   var typed_file = ""
   var is_asking = false
+  var known_files: KnownFiles = Set()
 
   live saved: Job? = if id is some(known) { store.catalog.jobs.get(known) } else { none }
 
   // Leaving its field would add this file, too late for the preview if that's by a click on Save.
   live proposal = if @typed_file.is_blank() {
-    propose(id, initial, @draft)
+    propose(id, initial, @draft, @known_files)
   } else {
     :incomplete("Press Enter to add {@typed_file.trim()}.")
+  }
+
+  // Another tab may add a file and then delete it, all while the form is open.
+  task remember_files {
+    restart on store.catalog.files
+
+    for file, it in store.catalog.files { @known_files.add((file, it.name)) }
   }
 
   // The draft has no trace of a half-typed file or date. The browser marks such a date as invalid.
@@ -77,7 +86,9 @@ view DiscardQuestion(on.keep, on.discard) {
   </dialog.AlertDialog>
 }
 
-fn propose(id: JobId?, initial: JobForm, draft: JobForm) -> Proposal {
+fn propose(id: JobId?, initial: JobForm, draft: JobForm, files: KnownFiles) -> Proposal {
+  if draft.lists_changed_file(files, store.catalog) { return :incomplete(Refusal.outdated.message) }
+
   // Another tab may have changed the job since the form was opened.
   if draft == initial and id is some(known) and store.catalog.jobs.has(known) { return :ready([]) }
 

@@ -128,6 +128,8 @@ pub fn Catalog.exception(self, id: JobId, slot: Slot) -> read Exception? {
 }
 
 pub fn Catalog.file_named(self, name: Str) -> FileId? {
+  claim every id, it in @files { (result == id) == names.is_same(it.name, name) }
+
   @files.keys().first_where(id => names.is_same(@file(id).name, name))
 }
 
