@@ -84,3 +84,27 @@ test "two tabs share the catalog, and neither undoes the other's work" {
   first.click("Cancel")
   expect first.count(css("tbody tr")) == 11 and first.is_disabled("Undo")
 }
+
+test "a save that only reorders a job's files is a step of its own" {
+  tab = open_tab("/jobs")
+  deletes_first = each(true, false)
+  if deletes_first {
+    choose(tab, "Renewal letters", "Delete…")
+    tab.click("Delete job")
+  }
+
+  tab.click("Solvency report")
+  tab.click(css(".field:has(#reads) .chip:first-child .chip-remove"))
+  tab.type("Reads", "general_ledger.dat")
+  tab.press("enter")
+  tab.type("Age limit for general_ledger.dat", "10")
+  tab.type("Age unit for general_ledger.dat", "working days")
+  tab.click("Save job")
+  expect tab.is_visible("bordereau.xml, general_ledger.dat") and not tab.is_disabled("Undo")
+
+  tab.click("Undo")
+  expect tab.is_visible("general_ledger.dat, bordereau.xml")
+  expect tab.is_visible("Renewal letters") == not deletes_first
+  tab.click("Redo")
+  expect tab.is_visible("bordereau.xml, general_ledger.dat")
+}
