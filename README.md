@@ -28,7 +28,8 @@ A first visit shows a sample insurer with offices in England, Scotland and Bavar
   untouched form, Cancel and the other dialogs close at once.
 - Adding a holiday, retiring a job, or any other change to a job or a calendar first **previews** the
   problems that it would cause or clear. The last 100 changes can be undone, until the page is
-  reloaded or another tab makes one.
+  reloaded or another tab makes one. A new order of a job's files is a change, and saving a job
+  untouched isn't.
 - A list's **search** never hides a row that shows the words searched for, such as "Thu 6 May 2027".
   The words needn't be together, so other rows may be listed too. "2027-05-06" also finds that date.
 - The catalog is kept in the browser. **Catalog** exports it, imports one, or starts afresh.
@@ -290,7 +291,8 @@ The **tests** work in these ways:
 - Page tests read back what the page draws and saves, and try undo and Escape. Two have 325 jobs, and
   some have two tabs. Each list is searched for all that each of its rows shows. A night is opened
   with 300 writers of one file, and its page's size is bounded for generated numbers of them.
-  A job's form is tried against generated changes that another tab makes to the files.
+  A job's form is tried against generated changes that another tab makes to the files, and undo
+  against generated runs of saves.
 
 ## Stet's parts
 

@@ -33,7 +33,7 @@ pub live next_warning = @last_night?.next_warning(@now) else @forecast.next_warn
 
 pub live is_this_year = @years_moved == 0
 
-pub live is_sample = @catalog == sample.insurer()
+pub live is_sample = @catalog.is_same_as(sample.insurer())
 pub live is_unreadable = @saved.is_unreadable
 pub live can_undo = @history.can_undo()
 pub live can_redo = @history.can_redo()
@@ -46,7 +46,7 @@ pub fn commit(changes: [Change], seen: Catalog) {
     unchanged
   })
 
-  if before != @catalog { @history.record(before) }
+  if not before.is_same_as(@catalog) { @history.record(before) }
 }
 
 pub fn replace_catalog(take other: Catalog) {

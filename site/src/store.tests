@@ -1,5 +1,5 @@
 import json
-import test_tabs { BrowserTab, css, open_tab }
+import test_tabs { BrowserTab, css, open_tab, wait }
 import ./rules/helpers { catalog_of, claims, job_at, ledger, reading, writing }
 
 with test_tabs
@@ -51,6 +51,9 @@ test "each save that alters what's kept is one step for Undo and Redo, and no ot
   for save in saves {
     make(tab, save)
     if kept(tab) != versions.last() { versions.push(kept(tab)) }
+
+    // Otherwise the toasts pile up over the next form.
+    wait(10s)
   }
 
   for version in reverse versions[..versions.size - 1] {

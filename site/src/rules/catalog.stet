@@ -133,6 +133,11 @@ pub fn Catalog.file_named(self, name: Str) -> FileId? {
   @files.keys().first_where(id => names.is_same(@file(id).name, name))
 }
 
+// Unlike `==`, this notices a new order of a job's files.
+pub fn Catalog.is_same_as(self, other: Catalog) -> Bool {
+  self == other and @jobs.all((id, entry) => entry.has_file_order_of(other.job(id)))
+}
+
 // The catalog as the changes would leave it. Fails as they would. Their author had `seen` the
 // catalog as it was when a dialog opened, and another tab may have saved since.
 pub fn Catalog.after(self, changes: [Change], seen: Catalog) -> Catalog {

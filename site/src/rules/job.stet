@@ -55,3 +55,8 @@ pub fn Job.is_in_service(self, date: Night) -> Bool {
 }
 
 pub fn Job.uses(self, file: FileId) -> Bool { @writes.has(file) or @reads.has(file) }
+
+// The order of a job's files is shown and saved, but `==` ignores it.
+pub fn Job.has_file_order_of(self, other: Job) -> Bool {
+  @reads.keys() == other.reads.keys() and @writes.keys() == other.writes.keys()
+}

@@ -13,7 +13,8 @@ fn Catalog.is_outdated(self, change: Change, seen: Catalog) -> Bool {
       and not (seen.jobs.get(id) is some(was)
         and has_same_form(was, entry)
         and was.retired_from == entry.retired_from)
-    :delete_job(id) => @jobs.has(id) and @jobs.get(id) != seen.jobs.get(id)
+    :delete_job(id) => @jobs.get(id) is some(entry)
+      and not (seen.jobs.get(id) is some(was) and was == entry and was.has_file_order_of(entry))
     :save_exception(id, it) => @has_unseen_exception(id, it.slot(), seen)
     :remove_exception(id, slot) => @has_unseen_exception(id, slot, seen)
     :save_file(some(id), _) | :delete_file(id) =>
@@ -28,12 +29,11 @@ fn Catalog.is_outdated(self, change: Change, seen: Catalog) -> Bool {
 }
 
 // A job's form knows its files by name, so it would make a new file of one that has been renamed.
-// It also saves their order, which `==` ignores.
+// It also saves their order.
 fn Catalog.has_form_as_seen(self, id: JobId, entry: Job, seen: Catalog) -> Bool {
   was = seen.jobs.get(id) else return false
   has_same_form(was, entry)
-    and was.reads.keys() == entry.reads.keys()
-    and was.writes.keys() == entry.writes.keys()
+    and was.has_file_order_of(entry)
     and @files.all((file, it) => not entry.uses(file) or seen.files.get(file)?.name == it.name)
 }
 

@@ -104,7 +104,7 @@ test "a save that only reorders a job's files is a step of its own" {
 
   tab.click("Undo")
   expect tab.is_visible("general_ledger.dat, bordereau.xml")
-  expect tab.is_visible("Renewal letters") == not deletes_first
+  expect tab.is_visible("Actions for Renewal letters") == not deletes_first
   tab.click("Redo")
   expect tab.is_visible("bordereau.xml, general_ledger.dat")
 }
