@@ -1,7 +1,8 @@
 // A test's clock starts on 1 March 2027, so the year that's shown ends on 29 February 2028.
 import test_tabs { BrowserTab, css, open_tab, wait }
 import time
-import ./steps { search }
+import ../rules/helpers { skip }
+import ./steps { open_with, search }
 
 with test_tabs
 
@@ -170,4 +171,53 @@ test "the next warning may be for a night that has just left the twelve months" 
 test "the next warning isn't last night's if its run was in the small hours" {
   tab = open_with_payments_at("01:30", "2028-01-05T06:30:00Z")
   expect tab.is_visible("Wednesday 5 January 2028") and next_warning(tab) == "/nights/2028-01-05"
+}
+
+test "two deliveries that one job loses on a night are told apart, wherever warnings appear" {
+  tab = open_tab("/jobs")
+  tab.click("Claims intake")
+  tab.type("Due", "Mon-Fri")
+  tab.type("On a day off", "next")
+  tab.click(
+    css(
+      ".introduced summary",
+      text: "Overwritten claims_daily.dat Claims valuation · 8 times, from Tue 30 Mar 2027",
+    )
+  )
+  previewed = tab.texts(css(".introduced li"))
+  tab.click("Save job")
+  tab.visit("/")
+  tab.click("Download CSV")
+  sheet = tab.downloads()[0].text()
+  rows = tab.texts(css("tbody tr"))
+  tab.visit("/nights/2027-03-30")
+  cards = tab.texts(css(".warning-card p")).chunks(2).map(card => card.join(" "))
+
+  for reader in ["Claims valuation", "Fraud screening"] {
+    for (lost, by) in [("Fri 26 Mar", " (due Mon 29 Mar)"), ("Mon 29 Mar", "")] {
+      sentence = "Claims intake{by} replaces it at 20:20, before {reader} has read it."
+      write = "Claims intake (due {lost}), night of Tue 30 Mar 2027, 20:20"
+      expect cards.has("{sentence} Last written by: {write}")
+      expect rows.has("Tue 30 Mar 2027 Overwritten claims_daily.dat {sentence} {write}")
+      expect sheet.contains(
+        "2027-03-30,Overwritten,claims_daily.dat,{reader},\"{sentence}\",\"{write}\""
+      )
+      expect reader != "Claims valuation"
+        or previewed.has("Tue 30 Mar 2027: {sentence} Last written by: {write}")
+    }
+  }
+}
+
+test "the sample's warnings name just one shifted run, apart from a collision's own sentence" {
+  tab = open_tab("/")
+  expect tab.texts(css("tbody td")).filter(text => text.contains("(due"))
+    == ["Renewal letters (due Tue 28 Dec), night of Wed 29 Dec 2027, 22:30"]
+}
+
+test "two runs of one job that find a stale file are told apart" {
+  tab = open_with("/nights/2027-08-03", [("Policy extract", skip("2027-08-03"))])
+  expect tab.texts(css(".warning-card[data-kind=stale] p"))
+      .filter(text => text.starts_with("Renewal letters"))
+      .map(text => "{text.cut(',').0}")
+    == ["Renewal letters (due Mon 2 Aug) starts at 20:00", "Renewal letters starts at 20:00"]
 }
