@@ -11,9 +11,11 @@ import ./job { AgeUnit, FileId, Input, Job, JobId, Need }
 import ./lapse { Lapsed }
 import ./night { PlannedDate, Span, Weekday }
 import ./reach { Focus }
+import ./report
 import ./runs { Run }
 import ./schedule { Pattern, Schedule, Shift }
 import ./warning { Warning }
+import ./words
 
 const nights_compared = 61
 
@@ -555,6 +557,30 @@ test "it agrees about exceptions that crowd one night, and about runs of one job
 
   expect modeled(world).count(it => it.kind == "collision" and it.about.size == 4) == 2
   expect lines(night_by_night(world)) == lines(modeled(world))
+}
+
+// Sentences
+
+fn Play.name(self) -> Text {
+  if @is_extra { return "Job {@job} (extra run)" }
+  if @is_moved { return "Job {@job} (moved run, due {words.day(@due)})" }
+  if @due == @night { "Job {@job}" } else { "Job {@job} (due {words.day(@due)})" }
+}
+
+test "no two warnings read alike, and each says which runs it means" (generated: World) {
+  set_time_limit(120s)
+  world = generated.busy()
+  warnings = Forecast(world.catalog(), world.span()).warnings
+  listed = report.lines(world.catalog(), warnings)
+  expect Set.of(listed.map(it => (it.date, it.file, it.detail, it.last_write))).size == listed.size
+
+  for at, it in warnings.map(finding_of) {
+    verb = if it.kind == "overwritten" { "replaces" } else { "starts" }
+    expect it.kind == "collision" or listed[at].detail.starts_with("{it.about[0].name()} {verb}")
+    if it.last_write is some(write) {
+      expect listed[at].last_write.starts_with("{write.name()}, night of")
+    }
+  }
 }
 
 // Previews
