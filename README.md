@@ -99,6 +99,8 @@ March" mean all such days.
   run that ends first, and names the last write before that run starts.
 - Every warning names the date, the file and the last run that wrote it, or says that none has. So a
   job has to have a file, and a file or a calendar that's in use can't be deleted.
+- Where a warning names a run that its calendar shifted, as the reader, the replacer or the last
+  write, it gives the due date: "Claims intake (due Fri 26 Mar)". So no two warnings read alike.
 - No two jobs have the same name, whatever its case, and nor do two files or two calendars. An
   import that repeats one is refused. If the browser already holds such a catalog, the later names
   get a number, as in "Intake (2)".
@@ -280,7 +282,8 @@ The **tests** work in these ways:
 - A separate model plays out every run of generated catalogs. Each field of each warning is compared
   with it, and so are the previews of generated changes, and the runs and warnings after generated
   delays. Its jobs may have run since 1999, be limited to some months or write nothing, and its
-  calendars may close for 45 days. They have exceptions of every kind, lapsed or not.
+  calendars may close for 45 days. They have exceptions of every kind, lapsed or not. No two of a
+  catalog's warnings may read alike.
 - Previews of stopping a file's writer are compared with twenty years of forecasts, and those of
   leaving a delivery unread with seven. Those of stopping or editing a writer whose file's other
   writers retire are compared with forecasts to the end of 2099.

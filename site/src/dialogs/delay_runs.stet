@@ -37,7 +37,7 @@ pub view DelayDialog(date: PlannedDate, on.close) {
         if @first is none { <option value={@first_id}>"Choose a run"</option> }
         for run in @choices key listing.run_id(run) {
           <option value={listing.run_id(run)}>
-            "{words.clock(run.start)} {explain.told_apart(store.catalog, run)}"
+            "{words.clock(run.start)} {explain.named(store.catalog, run)}"
           </option>
         }
       </select>

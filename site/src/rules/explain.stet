@@ -24,15 +24,11 @@ pub fn trouble(catalog: Catalog, it: Warning) -> Text {
   }
 }
 
-// A run's job, and what an exception has made of it.
-fn named(catalog: Catalog, run: Run) -> Text {
+// A name that no other run of its night has: its job, and what its calendar or an exception has
+// made of it.
+pub fn named(catalog: Catalog, run: Run) -> Text {
   name = catalog.job(run.job).name
-  if run.origin == :scheduled { name } else { "{name} ({origin(run)})" }
-}
-
-// A name that no other run of its night has.
-pub fn told_apart(catalog: Catalog, run: Run) -> Text {
-  if run.is_shifted() { "{catalog.job(run.job).name} ({origin(run)})" } else { named(catalog, run) }
+  if run.origin == :scheduled and not run.is_shifted() { name } else { "{name} ({origin(run)})" }
 }
 
 pub fn origin(run: Run) -> Text {
@@ -95,7 +91,7 @@ pub table lapse(cause: Lapse) -> Str {
 }
 
 pub fn stuck(catalog: Catalog, it: Stuck) -> Text {
-  name = told_apart(catalog, it.run)
+  name = named(catalog, it.run)
   leaves =
     "{name} would start at noon or later, on the night of {words.day_and_year(it.run.night + 1)}"
   match it.obstacle {

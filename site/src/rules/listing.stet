@@ -234,7 +234,7 @@ pub fn delayed(catalog: Catalog, held: [Run], minutes: DelayMinutes?) -> List<De
     date = start.map(night.at) else run.night
     DelayLine {
       id: run_id(run),
-      run: explain.told_apart(catalog, run),
+      run: explain.named(catalog, run),
       old_time: words.clock(run.start),
       new_time: start.map(words.clock) else "–",
       new_night: if date == run.night { "" } else { "night of {words.day(date)}" },
