@@ -124,8 +124,8 @@ March" mean all such days.
 - A retirement's preview also checks on to the night when a delivery that the job leaves unread is
   replaced. So does that of a job that would have replaced what a retired one has left unread.
 - A preview looks no further, and always says which nights it checked. So it may miss what a new job,
-  a new working week or a yearly holiday causes more than a year on. So it may for a change to a job
-  that's a file's only writer, or that shares the file with a writer that never retires.
+  a new working week or a yearly holiday causes more than a year on. It may also miss what a change to
+  a writer causes only in some later year, if the file has no other writer, or one that never retires.
 - A problem isn't new if only its details change, such as the file's age or a run's time. A
   collision is new only if one of its runs didn't collide over that file before, and is cleared only
   if none of them still does. A stale file that goes missing is a new problem and doesn't clear the
@@ -208,6 +208,8 @@ which begins as the night's earliest, a whole number of minutes from 1 to 720, a
   still never read.
 - A yearly holiday is previewed for only about a year. Removing one can preview as harmless, if its
   next date is outside the nights that are checked.
+- With hundreds of jobs on one file, some of whose writers retire, a preview of a change to one of
+  those writers can take about two seconds.
 - A delayed run is a moved run, so it still takes place if its night is later made a holiday.
 - A write is given by its run's night and the time that it ends. So for a run that ends after noon,
   "night of Wed 10 Mar 2027, 12:20" means 12:20 on the Thursday.
@@ -264,7 +266,7 @@ make no difference is only tested.
 | A single change does what it says, and nothing else. | That a save makes each of its changes in turn, unless it's a delay. |
 | A save, such as a delay, is made whole or not at all. | That a save isn't refused without cause, and which cause is given. |
 | A dialog never alters or removes a job, a retirement, an exception, a file, a calendar or a holiday that another tab has added or edited since it opened. That covers each field on a job's form. | That a dialog remembers the catalog that it opened on, and that a job's form notices a new name or order of the job's files. |
-| The check on a job's form passes only if none of its files' names has been deleted, changed or given to another file. | That the form remembers each file that it has seen, and makes that check before it saves. |
+| A job's form passes its check on files only if each name that it lists still means any file that the form has seen under that name. It fails only if a file that it has seen has been deleted or renamed. | That the form remembers each file that it has seen, and makes that check before it saves. That a change to a file that it doesn't list leaves it free to save. |
 
 The proof about dialogs leaves out importing, starting afresh, loading the sample and undo, which
 replace the whole catalog.
@@ -292,10 +294,10 @@ The **tests** work in these ways:
 - Reading a schedule is tried on generated lists and ranges, and on every short mix of a few numbers,
   marks and small words. Saving a job untouched is tried on generated jobs.
 - Page tests read back what the page draws and saves, and try undo and Escape. Two have 325 jobs, and
-  some have two tabs. Each list is searched for all that each of its rows shows. A night is opened
-  with 300 writers of one file, and its page's size is bounded for generated numbers of them.
-  A job's form is tried against generated changes that another tab makes to the files, and undo
-  against generated runs of saves.
+  some have two tabs. Each list is searched for all that each of its rows shows.
+- A night is opened with 300 writers of one file, and its page's size is bounded for generated numbers
+  of them. A job's form is tried against generated changes that another tab makes to the files, and
+  undo against generated runs of saves.
 
 ## Stet's parts
 

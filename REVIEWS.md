@@ -1,5 +1,8 @@
 # Reviews
 
+The four bugs below have since been fixed, and so has the preview of retiring one of two writers. The
+owner has accepted the other cases, and README.md gives their limits.
+
 ## 9 January 2027, of dae3abd
 
 **Tried, with nothing wrong.** A year's warnings for 30 generated catalogs with exceptions, before and
