@@ -6,6 +6,7 @@ import ./exception { Exception, Extra, Move, Skip }
 import ./job { AgeLimit, AgeUnit, CalendarId, FileId, Input, Job, Need }
 import ./night { Night }
 import ./phrase
+import ./regions
 import ./schedule { Shift }
 
 pub const london = CalendarId(1)
@@ -75,5 +76,15 @@ pub fn catalog_of(jobs: [Job]) -> Catalog {
 
   for name in ["claims.dat", "ledger.dat"] { made.apply(:save_file(none, DataFile { name })) }
   for entry in jobs { made.apply(:save_job(none, entry)) }
+  made
+}
+
+// The same, with the holidays of England and Bavaria.
+pub fn with_holidays(jobs: [Job]) -> Catalog {
+  var made = catalog_of(jobs)
+  for (id, region) in [(london, regions.england()), (munich, regions.bavaria())] {
+    for holiday in region.holidays { made.apply(:add_holiday(id, holiday)) }
+  }
+
   made
 }

@@ -3,11 +3,10 @@ import ./calendar { Calendar, Week }
 import ./exception { Exception }
 import ./helpers {
   catalog_of, claims, clock_time, day, day_off, extra, job_at, ledger, london, move, munich, on,
-  reading, skip, writing,
+  reading, skip, with_holidays, writing,
 }
 import ./job { Input, Job, Need }
 import ./night { PlannedDate, Span }
-import ./regions
 import ./schedule { Schedule, Shift }
 import ./words
 
@@ -238,12 +237,7 @@ fn SharedFile.catalog(self) -> Catalog {
     jobs.push(Job { ..writer, retired_from: ahead(rival.retires) })
   }
 
-  var made = catalog_of(jobs)
-  for (id, region) in [(london, regions.england()), (munich, regions.bavaria())] {
-    for holiday in region.holidays { made.apply(:add_holiday(id, holiday)) }
-  }
-
-  made
+  with_holidays(jobs)
 }
 
 type Alteration = stop(Stop) | retime(Timing)

@@ -1,0 +1,169 @@
+// Previews of a change to a writer whose file's other writers all retire. It's 2090, so that the
+// rest of the century is quick to forecast. There are few choices, so that jobs often cover for
+// each other, and a reader is harmed on the odd night before it's harmed for good.
+import time
+import ./catalog { Change }
+import ./helpers {
+  catalog_of, claims, day, job_at, ledger, london, munich, on, reading, with_holidays, writing,
+}
+import ./impact { Impact }
+import ./job { Job, Need }
+import ./night { PlannedDate }
+import ./forecast { Forecast }
+import ./reach { Focus }
+import ./warning { Warning }
+
+const intake_id = JobId(5)
+
+table Due      | words: Str {
+  working_days | "every working day"
+  nightly      | "every night"
+  not_august   | "every working day in Sep-Jul"
+  twice_a_week | "every Tuesday and Friday"
+  monthly      | "third working day"
+  yearly       | "15th of August"
+}
+
+type Routine { due: Due, is_in_munich: Bool, is_late: Bool }
+
+fn Routine.job(self, name: Str) -> Job {
+  Job {
+    ..job_at(name, @due.words, if @is_late { "01:00" } else { "20:00" }),
+    calendar: if @is_in_munich { munich } else { london },
+  }
+}
+
+table Limit  | nights: Int {
+  same_night | 0
+  weekend    | 3
+  month      | 35
+}
+
+type Appetite { need: Need, limit: Limit }
+
+fn Appetite.give(self, entry: Job) -> Job {
+  reading(claims, entry, need: @need, max_age: @limit.nights)
+}
+
+type Year = Int where 2091 <= it <= 2097
+type Month { year: Year, month: time.Month }
+
+fn Month.start(self) -> PlannedDate { time.Date { year: @year, month: @month, day: 1 } }
+
+// The job that's changed may read the file too.
+type Intake { routine: Routine, begins: Month?, appetite: Appetite?, writes_another_file: Bool }
+
+fn Intake.job(self) -> Job {
+  entry = Job {
+    ..writing(if @writes_another_file { ledger } else { claims }, @routine.job("Intake")),
+    first_night: @begins?.start(),
+  }
+
+  @appetite?.give(entry) else entry
+}
+
+type Rivals = List<(Routine, Month)> where 1 <= it.size <= 3
+
+type Office { intake: Intake, retires: Month?, rivals: Rivals, readers: [(Routine, Appetite); 3] }
+
+fn Office.catalog(self) -> Catalog {
+  var jobs: List<Job> = [Job { ..@intake.job(), retired_from: @retires?.start() }]
+  for (routine, appetite) in @readers {
+    jobs.push(appetite.give(routine.job("Reader {jobs.size}")))
+  }
+
+  for (routine, retires) in @rivals {
+    writer = writing(claims, routine.job("Rival {jobs.size}"))
+    jobs.push(Job { ..writer, retired_from: retires.start() })
+  }
+
+  with_holidays(jobs)
+}
+
+type Alteration = delete | retire(Month) | retime(Routine) | rewrite(Intake)
+
+fn Alteration.change(self, intake: Intake) -> Change {
+  match self {
+    :delete => :delete_job(intake_id)
+    :retire(month) => :retire_job(intake_id, month.start())
+    :retime(routine) => :save_job(intake_id, Intake { ..intake, routine }.job())
+    :rewrite(other) => :save_job(intake_id, other.job())
+  }
+}
+
+fn in_2090(catalog: Catalog, change: Change) -> Impact {
+  year = Span.year_from(day("2090-01-01").year_month())
+  impact.preview(catalog, [change], catalog, Focus { coming: year, shown: year })
+}
+
+fn bad_inputs(warnings: [Warning]) -> List<Warning> {
+  warnings.filter(it => it.kind() is :missing | :stale)
+}
+
+fn run_of(it: Warning) -> (JobId, Night, Slot) { (it.job, it.night, it.runs()[0].slot()) }
+
+test "whatever else a preview lists, it has each reader's first harm once the other writers retire" (
+  office: Office,
+  alteration: Alteration,
+) {
+  set_time_limit(120s)
+  catalog = office.catalog()
+  effect = in_2090(catalog, alteration.change(office.intake))
+  listed = bad_inputs(effect.introduced)
+
+  rest = Span { first: on("2090-01-01"), last: on("2099-12-31") }
+  was = Map.of(bad_inputs(Forecast(catalog, rest).warnings), it => (run_of(it), it.kind()))
+  caused =
+    bad_inputs(Forecast(effect.after, rest).warnings).filter(it => was.get(run_of(it)) != it.kind())
+  expect listed == caused.filter(it => effect.checked.any(span => span.has(it.night)))
+
+  if not [catalog, effect.after].any(it => it.jobs.get(intake_id)?.writes.has(claims) else false) {
+    return
+  }
+
+  for id, _ in catalog.jobs {
+    own = caused.filter(
+      it => it.job == id and office.rivals.all(((_, end)) => it.night >= night.of(end.start()))
+    )
+
+    // The first may be a run whose file was stale and is now missing, or the reverse. That mustn't
+    // hide the first run that had a good file until now.
+    if own.first() is some(it) { expect listed.has(it) }
+    if own.first_where(it => not was.has(run_of(it))) is some(it) { expect listed.has(it) }
+  }
+}
+
+fn nightly(name: Str, starts: Str) -> Job { job_at(name, "every night", starts, shift: :stay) }
+
+fn rival() -> Job {
+  Job { ..writing(claims, nightly("Rival", "21:00")), retired_from: day("2094-06-01") }
+}
+
+fn new_problems(effect: Impact) -> List<Text> {
+  effect.introduced.map(it => "{it.kind().label} {night.date(it.night)}")
+}
+
+test "a file that's always stale is previewed as going missing, once nothing writes it" {
+  catalog = catalog_of([
+    writing(claims, nightly("Intake", "21:00")),
+    reading(claims, nightly("Posting", "20:00"), need: :each_delivery),
+    rival(),
+  ])
+
+  problems = new_problems(in_2090(catalog, :delete_job(intake_id)))
+  expect problems == ["Missing 2094-06-02"]
+}
+
+test "a writer that gains runs is previewed when they first find its own file stale" {
+  intake = reading(claims, writing(claims, nightly("Intake", "22:00")))
+  (was, change) = each(
+    (Job { ..intake, first_night: day("2097-01-01") }, Change.save_job(intake_id, intake)),
+    (
+      Job { ..intake, retired_from: day("2091-01-01") },
+      Change.retire_job(intake_id, day("2097-01-01")),
+    ),
+    (writing(ledger, nightly("Intake", "22:00")), Change.save_job(intake_id, intake)),
+  )
+
+  expect new_problems(in_2090(catalog_of([was, rival()]), change)).has("Stale 2094-06-01")
+}
