@@ -117,10 +117,14 @@ March" mean all such days.
   it, and for a date that's moved, around the old one too.
 - If a job is retired, deleted or edited, its preview checks on until each reader of its files has run
   with one that would be too old. It does the same from each later retirement of their other writers.
-- **If such a change would newly leave a reader with a stale or missing file once the file's other
-  writers have retired, the preview says so, however far off that is.** It searches for each reader's
-  first such run until the end of 2099, and for a year after each of those later retirements. It then
-  checks up to a year of nights that ends with that run.
+- **Once a file's other writers have all retired, the first run of each reader that such a change
+  newly leaves with a stale or missing file is in the preview, whatever else is.** It searches for that
+  run until the end of 2099. If that run's file only goes from stale to missing, or the reverse, it also
+  has the first run that loses a good file. It searches the months before this one only for a
+  retirement that's dated in them, and only from that date.
+- It also searches for a year after each of those later retirements, and has each reader's earliest
+  run in those years that loses a good file. For each run that a search finds, it checks up to a year
+  of nights that ends with that run.
 - A retirement's preview also checks on to the night when a delivery that the job leaves unread is
   replaced. So does that of a job that would have replaced what a retired one has left unread.
 - A preview looks no further, and always says which nights it checked. So it may miss what a new job,
@@ -288,7 +292,8 @@ The **tests** work in these ways:
   catalog's warnings may read alike.
 - Previews of stopping a file's writer are compared with twenty years of forecasts, and those of
   leaving a delivery unread with seven. Those of stopping or editing a writer whose file's other
-  writers retire are compared with forecasts to the end of 2099.
+  writers retire are compared with forecasts to the end of 2099, also among jobs that cover for each
+  other, so that a reader is harmed both before the last retirement and after it.
 - Generated holidays are compared with a model that walks through the days, and Easter with another
   formula.
 - Reading a schedule is tried on generated lists and ranges, and on every short mix of a few numbers,

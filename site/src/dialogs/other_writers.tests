@@ -82,7 +82,7 @@ test "one bad night doesn't hide what an edit does once the other writers have r
   ]
 
   expect tab.is_visible(
-    "Checked 1 Mar 2027 to 29 Feb 2028, 1 Jul 2028 to 15 Aug 2028 and 1 Jan 2029 to 3 Aug 2029"
+    "Checked 1 Mar 2027 to 29 Feb 2028, 1 Jul 2028 to 15 Aug 2028, 1 Jan 2029 to 2 Jan 2029 and 2 Jul 2029 to 3 Aug 2029"
   )
 }
 

@@ -3,35 +3,55 @@
 import ./catalog { Catalog }
 import ./exception { Slot }
 import ./history { History }
-import ./job { CalendarId, FileId, JobId }
+import ./job { CalendarId, FileId, Input, JobId }
 import ./night { Night, Span }
 import ./reach { Nights }
 import ./reader { Reader }
 import ./runs { Run }
 import ./timetable
+import ./warning { Kind }
 import ./workdays { Workdays }
 
-// For each reader that has such a run in the spans, up to a year of nights that ends with it.
-pub fn firsts(file: FileId, before: Catalog, after: Catalog, spans: [Nights]) -> List<Nights> {
-  if spans.is_empty() { return [] }
+// For each reader that has such a run in the spans, up to a year of nights that ends with it. If
+// the file's other writers have all retired by the night `alone`, the same goes for its first from
+// then on, whatever harm came before.
+pub fn firsts(
+  file: FileId,
+  before: Catalog,
+  after: Catalog,
+  spans: [Nights],
+  alone: Night?,
+) -> List<Nights> {
+  earliest = spans.first() else return []
+  var goals: List<Goal> = [Goal { from: earliest.first }]
+  if alone is some(from) {
+    goals += [Goal { from }, Goal { from, counts_new_kind: true }]
+  }
 
   (was, will_be) = (Expander(before), Expander(after))
-  var unharmed = after.jobs.keys().filter(id => after.job(id).reads.has(file))
+  readers = after.jobs.keys().filter(id => after.job(id).reads.has(file))
+  var unmet = Map.of(readers, id => (id, goals))
   var found = List<Nights>()
   for span in spans {
     for first in span.first..=span.last by 366 {
-      if unharmed.is_empty() { return found }
       year = Span { first, last: min(first + 365, span.last) }
+      sought = readers.filter(id => unmet[id].any(goal => goal.from <= year.last))
+      if sought.is_empty() { continue }
       (old_history, new_history) = (was.history(file, year), will_be.history(file, year))
       has_same_writes = old_history == new_history
 
-      for id in copy unharmed {
+      for id in sought {
         if has_same_writes and before.jobs.get(id) == after.job(id) { continue }
-        known = Set.of(was.lacks(id, old_history, year))
-        lack =
-          will_be.lacks(id, new_history, year).first_where(it => not known.has(it)) else continue
-        found.push(Span { first, last: lack.night })
-        unharmed.retain(other => other != id)
+        (old_lacks, lacks) =
+          (was.lacks(id, old_history, year), will_be.lacks(id, new_history, year))
+        if lacks == old_lacks { continue }
+        known = Map.of(old_lacks, it => ((it.night, it.slot), it.kind))
+        for goal in copy unmet[id] {
+          lack = lacks.first_where(it => goal.is_met_by(it, known.get((it.night, it.slot))))
+            else continue
+          found.push(Span { first: max(first, goal.from), last: lack.night })
+          unmet[id].retain(other => other != goal)
+        }
       }
     }
   }
@@ -40,7 +60,17 @@ pub fn firsts(file: FileId, before: Catalog, after: Catalog, spans: [Nights]) ->
 }
 
 // A run whose input is stale or missing.
-data Lack { night: Night, slot: Slot }
+data Lack { night: Night, slot: Slot, kind: Kind }
+
+// A reader's first run `from` a night on that newly lacks the file. A file that was stale and is
+// now missing, or the reverse, is a new problem too. But it mustn't hide the first run that loses a
+// good file, so it has a goal of its own, which `counts_new_kind`.
+data Goal { from: Night, counts_new_kind: Bool = false }
+
+// `was` is how that run lacked the file before the change, if it did.
+fn Goal.is_met_by(self, lack: Lack, was: Kind?) -> Bool {
+  lack.night >= @from and if @counts_new_kind { was != lack.kind } else { was is none }
+}
 
 type Expander { source: read Catalog, days: Map<CalendarId, Workdays> }
 
@@ -60,7 +90,14 @@ fn Expander.history(self, file: FileId, span: Span) -> History {
 fn Expander.lacks(self, id: JobId, history: History, span: Span) -> List<Lack> {
   entry = @source.job(id)
   input = entry.reads.get(history.file) else return []
-  Reader(id, entry, input, @days[entry.calendar], @runs(id, span))
+  days = @days[entry.calendar]
+
+  // It's slow to count the working days since a write of decades ago. If they're already too many,
+  // so are the nights.
+  has_expired = history.writes.last() is some(write)
+    and reach.expiry(input, days, write.night + 1) < min(span.first, night.plannable.last)
+  limit = if has_expired { Input { ..input, unit: :nights } } else { input }
+  Reader(id, entry, limit, days, @runs(id, span))
     .bad_inputs(history, span)
-    .map(it => Lack { night: it.night, slot: it.runs()[0].slot() })
+    .map(it => Lack { night: it.night, slot: it.runs()[0].slot(), kind: it.kind() })
 }

@@ -4,10 +4,11 @@
 import time
 import ./catalog { Change }
 import ./helpers {
-  catalog_of, claims, day, job_at, ledger, london, munich, on, reading, with_holidays, writing,
+  catalog_of, claims, day, excepting, extra, job_at, ledger, london, munich, on, reading,
+  with_holidays, writing,
 }
 import ./impact { Impact }
-import ./job { Job, Need }
+import ./job { AgeLimit, AgeUnit, Job, Need }
 import ./night { PlannedDate }
 import ./forecast { Forecast }
 import ./reach { Focus }
@@ -33,16 +34,17 @@ fn Routine.job(self, name: Str) -> Job {
   }
 }
 
-table Limit  | nights: Int {
-  same_night | 0
-  weekend    | 3
-  month      | 35
+table Limit   | max_age: AgeLimit | unit: AgeUnit {
+  same_night  | 0                 | :nights
+  weekend     | 3                 | :nights
+  working_day | 1                 | :working_days
+  month       | 35                | :nights
 }
 
 type Appetite { need: Need, limit: Limit }
 
 fn Appetite.give(self, entry: Job) -> Job {
-  reading(claims, entry, need: @need, max_age: @limit.nights)
+  reading(claims, entry, need: @need, max_age: @limit.max_age, unit: @limit.unit)
 }
 
 type Year = Int where 2091 <= it <= 2097
@@ -133,6 +135,21 @@ test "whatever else a preview lists, it has each reader's first harm once the ot
   }
 }
 
+test "the search finds the stale and missing files that a forecast does" (
+  office: Office,
+  from: Month,
+) {
+  catalog = office.catalog()
+  year = Span.year_from(from.start().year_month())
+  warnings = bad_inputs(Forecast(catalog, year).warnings)
+  search = Expander(catalog)
+  for id, _ in catalog.jobs {
+    lacks = search.lacks(id, search.history(claims, year), year)
+    expect Set.of(lacks.map(it => ((id, it.night, it.slot), it.kind)))
+      == Set.of(warnings.filter(it => it.job == id).map(it => (run_of(it), it.kind())))
+  }
+}
+
 fn nightly(name: Str, starts: Str) -> Job { job_at(name, "every night", starts, shift: :stay) }
 
 fn rival() -> Job {
@@ -154,6 +171,20 @@ test "a file that's always stale is previewed as going missing, once nothing wri
   expect problems == ["Missing 2094-06-02"]
 }
 
+test "a stale file that goes missing doesn't hide the first run that loses a good one" {
+  intake = writing(claims, job_at("Intake", "15th of August", "21:00", shift: :stay))
+  yearly = writing(claims, job_at("Yearly", "15th of January", "21:00", shift: :stay))
+  catalog = catalog_of([
+    excepting([extra("2094-07-01")], intake),
+    reading(claims, job_at("Posting", "15th", "22:00", shift: :stay), need: :each_delivery),
+    Job { ..rival(), retired_from: day("2092-06-01") },
+    Job { ..yearly, retired_from: day("2094-06-01") },
+  ])
+
+  expect new_problems(in_2090(catalog, :delete_job(intake_id)))
+    == ["Missing 2092-08-15", "Missing 2094-07-15", "Missing 2094-08-15"]
+}
+
 test "a writer that gains runs is previewed when they first find its own file stale" {
   intake = reading(claims, writing(claims, nightly("Intake", "22:00")))
   (was, change) = each(
@@ -166,4 +197,26 @@ test "a writer that gains runs is previewed when they first find its own file st
   )
 
   expect new_problems(in_2090(catalog_of([was, rival()]), change)).has("Stale 2094-06-01")
+}
+
+// Counting each run's age in working days, back to 2028, would take minutes.
+test "the rest of the century is quick to search, though nothing will write the file either way" {
+  var jobs = [("Intake", "2028-10-01"), ("Rival", "2028-07-01"), ("Successor", "2029-01-01")].map(
+    ((name, end)) => Job {
+      ..writing(claims, job_at(name, "every working day", "20:00")),
+      retired_from: day(end),
+    }
+  )
+
+  jobs[2].calendar = munich
+  for number in 1..=10 {
+    reader = job_at("Reader {number}", "every working day", "01:00")
+    jobs.push(reading(claims, reader, unit: :working_days))
+  }
+
+  catalog = with_holidays(jobs)
+  year = Span.year_from(day("2027-01-01").year_month())
+  effect =
+    impact.preview(catalog, [:delete_job(intake_id)], catalog, Focus { coming: year, shown: year })
+  expect new_problems(effect) == List.filled(10, "Stale 2028-08-15")
 }

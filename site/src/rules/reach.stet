@@ -115,23 +115,47 @@ fn until_missed(change: Change, before: Catalog, after: Catalog, soonest: Night)
   }
 
   days = before.workdays()
+  wrote = before.job(id).writes
   var spans = List<Nights>()
-  for file in before.job(id).writes {
-    others = before.jobs.keys().filter(other => other != id and before.job(other).writes.has(file))
-    ends = others.filter_map(other => before.job(other).retired_from.map(night.of))
-    later = Set.of(ends.filter(end => end > stop)).keys()
+  for file in wrote {
+    ends = other_retirements(file, id, before)
+    later = Set.of(ends.filter_map(end => end).filter(end => end > stop)).keys()
     for from in [stop] + later { spans += for_readers(file, before, days, from) }
 
     // Those runs may have lacked the file anyway, and an edit may do harm only in some years.
     var searched: List<Nights> = later.map(from => Span { first: from, last: from + 366 })
-    if ends.size == others.size and ends.max() is some(end) {
-      searched.push(Span { first: max(stop, end), last: max(stop, night.plannable.last) })
+    alone = last_of(ends).map(end => max(stop, end))
+    if alone is some(first) {
+      searched.push(Span { first, last: max(stop, night.plannable.last) })
     }
 
-    spans += harm.firsts(file, before, after, joined(searched))
+    spans += harm.firsts(file, before, after, joined(searched), alone)
+  }
+
+  // The job may also gain runs before `stop`, or a file to write. Those runs may read that file, or
+  // leave it stale for a reader that had none.
+  for file in Set.of(wrote.keys() + (after.jobs.get(id)?.writes.keys() else [])) {
+    end = last_of(other_retirements(file, id, before)) else continue
+    (first, last) =
+      (max(soonest, end), if wrote.has(file) { stop - 1 } else { night.plannable.last })
+    if first <= last {
+      spans += harm.firsts(file, before, after, [Span { first, last }], first)
+    }
   }
 
   spans
+}
+
+// The night from which each of the file's other writers is retired, if it ever is.
+fn other_retirements(file: FileId, id: JobId, source: Catalog) -> List<Night?> {
+  source.jobs.keys()
+    .filter(other => other != id and source.job(other).writes.has(file))
+    .map(other => source.job(other).retired_from.map(night.of))
+}
+
+// This is none if there's no other writer, or one never retires.
+fn last_of(retirements: [Night?]) -> Night? {
+  if retirements.has(none) { none } else { retirements.filter_map(end => end).max() }
 }
 
 // A span for each of the file's readers, up to its first run with a file too old.
@@ -203,7 +227,7 @@ fn not_before_first_night(entry: Job, date: Night) -> Night {
 }
 
 // The night from which any file that was written before `stop` is too old.
-fn expiry(input: Input, days: Workdays, stop: Night) -> Night {
+pub fn expiry(input: Input, days: Workdays, stop: Night) -> Night {
   claim result >= stop
 
   var age = 0
