@@ -1,9 +1,10 @@
-import json
 import test_tabs { css, open_blank_tab, open_tab, wait }
 import ./rules/catalog { Catalog }
 import ./rules/job_form { JobForm }
 import ./rules/sample
-import ./screens/steps { choose, totals, verdict }
+import ./screens/steps {
+  choose, preview_retirement, retire, start_afresh, store_catalog, totals, verdict,
+}
 
 with test_tabs
 
@@ -23,7 +24,7 @@ test "every screen fits a phone" {
 test "on a phone, a preview's verdict is beside the button that accepts it" {
   tab = open_tab("/jobs")
   tab.resize(360, 740)
-  choose(tab, "Claims intake", "Retire…")
+  preview_retirement(tab, "Claims intake")
   expect tab.texts(css("footer .gist")) == ["507 new problems"]
 }
 
@@ -31,8 +32,7 @@ test "a toast doesn't cover the buttons of the next dialog" {
   for width in [360, 1024] {
     tab = open_tab("/jobs", browser: "{width}")
     tab.resize(width, 740)
-    choose(tab, "FX rates load", "Retire…")
-    tab.click("Retire job")
+    retire(tab, "FX rates load")
     tab.click("Calendars")
     tab.press_in("Add a holiday", "enter")
     for button in ["Cancel", "Add holiday"] {
@@ -80,9 +80,7 @@ test "a night's warnings follow what another tab deletes" {
   expect watching.is_visible("6 runs, 1 warning")
 
   watching.click("Make it a holiday…")
-  editing.click("Catalog")
-  editing.click("Start afresh…")
-  editing.click("Replace")
+  start_afresh(editing)
   expect watching.is_visible("Nothing runs on this night.") and watching.browser_messages() == []
 }
 
@@ -114,7 +112,7 @@ test "a catalog of 325 jobs is checked and previewed" {
   set_time_limit(180s)
   tab = open_blank_tab()
   tab.visit("/")
-  tab.store(:local, "catalog", json.encode(many_insurers(25)))
+  store_catalog(tab, many_insurers(25))
   tab.reload()
   expect totals(tab) == "50 200 75 150"
 
@@ -136,7 +134,7 @@ test "a night of 175 runs is delayed in one go" {
   set_time_limit(180s)
   tab = open_blank_tab()
   tab.visit("/nights/2027-03-09")
-  tab.store(:local, "catalog", json.encode(many_insurers(25)))
+  store_catalog(tab, many_insurers(25))
   tab.reload()
   tab.click("Delay runs…")
   tab.type("Minutes", "720")

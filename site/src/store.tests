@@ -1,6 +1,6 @@
-import json
 import test_tabs { BrowserTab, css, open_tab, wait }
 import ./rules/helpers { catalog_of, claims, job_at, ledger, reading, writing }
+import ./screens/steps { move_first_file_last, retire, store_catalog }
 
 with test_tabs
 
@@ -9,32 +9,18 @@ type Save = untouched | retyped | minutes | rotate_reads | rotate_writes | retir
 type Saves = List<Save> where it.size <= 4
 
 fn make(tab: BrowserTab, save: Save) {
-  if save == :retire {
-    tab.click("Actions for Intake")
-    tab.click(if tab.is_visible("Retire…") { "Retire…" } else { "Change retirement…" })
-    tab.click("Retire job")
-    return
-  }
+  if save == :retire { return retire(tab, "Intake") }
 
   tab.click("Intake")
   match save {
     :retyped => tab.type("Name", "Intake ")
     :minutes => tab.type("Minutes to run", "45")
-    :rotate_reads => rotate(tab, "Reads")
-    :rotate_writes => rotate(tab, "Writes")
+    :rotate_reads => move_first_file_last(tab, "Reads")
+    :rotate_writes => move_first_file_last(tab, "Writes")
     else => {}
   }
 
   tab.click("Save job")
-}
-
-// Takes the first file off a field, and enters it again.
-fn rotate(tab: BrowserTab, field: Str) {
-  chip = ".field:has(#{field.lower_ascii()}) .chip:first-child"
-  name = tab.texts(css("{chip} .file-name"))[0]
-  tab.click(css("{chip} .chip-remove"))
-  tab.type(field, name)
-  tab.press("enter")
 }
 
 fn kept(tab: BrowserTab) -> Text { tab.stored(:local, "catalog") else "" }
@@ -45,7 +31,7 @@ test "each save that alters what's kept is one step for Undo and Redo, and no ot
   set_time_limit(60s)
   intake = reading(ledger, reading(claims, job_at("Intake", "15th of June", "20:00")))
   tab = open_tab("/jobs")
-  tab.store(:local, "catalog", json.encode(catalog_of([writing(ledger, writing(claims, intake))])))
+  store_catalog(tab, catalog_of([writing(ledger, writing(claims, intake))]))
 
   var versions: List<Text> = [kept(tab)]
   for save in saves {

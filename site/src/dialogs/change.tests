@@ -1,9 +1,9 @@
 import test_tabs { BrowserTab, css, open_tab }
-import ../screens/steps { choose, totals, verdict }
+import ../screens/steps {
+  choose, enter_file, move_first_file_last, outdated, retire, totals, verdict,
+}
 
 with test_tabs
-
-const outdated = "Another tab has changed this. Cancel, and open it again to see how."
 
 // Two tabs that have both pressed the same button.
 fn both(address: Str, button: Str) -> (BrowserTab, BrowserTab) {
@@ -39,11 +39,7 @@ test "a job's form can't be saved over a first night that another tab has given 
 test "a job's form doesn't put back the order of inputs that another tab has changed" {
   (slow, quick) = both("/jobs", "Solvency report")
   slow.type("Name", "Board report")
-  quick.click(css(".field:has(#reads) .chip:first-child .chip-remove"))
-  quick.type("Reads", "general_ledger.dat")
-  quick.press("enter")
-  quick.type("Age limit for general_ledger.dat", "10")
-  quick.type("Age unit for general_ledger.dat", "working days")
+  move_first_file_last(quick, "Reads")
   quick.click("Save job")
   expect quick.is_visible("bordereau.xml, general_ledger.dat")
   expect verdict(slow) == outdated
@@ -65,8 +61,7 @@ test "a job's form doesn't bring back a file that another tab has deleted" {
   quick.type("Name", "audit.log")
   quick.click("Save file")
   slow.click("Claims intake")
-  slow.type("Writes", "audit.log")
-  slow.press("enter")
+  enter_file(slow, "Writes", "audit.log")
   quick.click("Delete audit.log")
   expect verdict(slow) == outdated and slow.is_disabled("Save job")
 
@@ -122,8 +117,7 @@ test "a job isn't deleted under a name that it no longer has" {
 test "an open form can still be saved after another tab's retirement, or its edit of another job" {
   (slow, quick) = (open_tab("/jobs"), open_tab("/jobs"))
   slow.click("Claims intake")
-  choose(quick, "Claims intake", "Retire…")
-  quick.click("Retire job")
+  retire(quick, "Claims intake")
   quick.click("Solvency report")
   quick.type("Name", "Board report")
   quick.click("Save job")

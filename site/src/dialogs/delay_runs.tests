@@ -1,11 +1,10 @@
-import json
 import test_tabs { BrowserTab, css, open_tab }
-import ../rules/catalog { Catalog }
 import ../rules/exception { Extra }
 import ../rules/exception_form
 import ../rules/helpers { day, extra, move, skip }
 import ../screens/steps {
-  open_with, outcome, sample_totals, save_exception, search, totals, verdict,
+  open_with, outcome, outdated, sample_totals, save_exception, search, stored_catalog, totals,
+  verdict,
 }
 
 with test_tabs
@@ -32,7 +31,7 @@ fn starts(tab: BrowserTab) -> List<Text> {
 
 // Each exception that's saved, with its due date or an extra run's night.
 fn recorded(tab: BrowserTab) -> List<Text> {
-  saved = json.decode<Catalog>(tab.stored(:local, "catalog") else "")
+  saved = stored_catalog(tab)
   saved.jobs.values().flat_map(entry => entry.exceptions.by_slot.values().map(it => {
     at = it.own_start().map(time => " at {words.clock_time(time)}") else ""
     "{exception_form.remedy_of(it).name} {entry.name} {words.day(it.slot().date)}{at}: {it.reason()}"
@@ -202,7 +201,7 @@ test "a delay isn't saved over another tab's, but follows its skips" {
 
   begin(quick, "20", from: "01:30 Claim payments")
   save(quick, "Theirs")
-  expect verdict(slow).starts_with("Another tab has changed this.")
+  expect verdict(slow) == outdated
   expect slow.is_disabled("Delay runs")
 }
 

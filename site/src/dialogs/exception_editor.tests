@@ -1,7 +1,8 @@
 import test_tabs { BrowserTab, css, open_tab }
 import ../rules/helpers { extra, move, skip }
 import ../screens/steps {
-  cells, choose, open_with, outcome, press_in_row, sample_totals, save_exception, totals, verdict,
+  cells, open_with, outcome, outdated, press_in_row, retire, sample_totals, save_exception, totals,
+  verdict,
 }
 
 with test_tabs
@@ -84,9 +85,7 @@ test "a night that's out of service is refused" {
   save_exception(tab)
 
   tab.click("Jobs")
-  choose(tab, "Broker commission", "Retire…")
-  tab.type("First night without it", "2027-06-28")
-  tab.click("Retire job")
+  retire(tab, "Broker commission", from: "2027-06-28")
 
   begin(tab, "Extra run", "Broker commission")
   tab.type("Night to run", "2027-06-28")
@@ -134,7 +133,7 @@ test "a dialog doesn't undo another tab's change to an exception, or its removal
   press_in_row(slow, each("Change", "Remove"))
   press_in_row(quick, "Change")
   save_exception(quick, reason: "Audit")
-  expect verdict(slow).starts_with("Another tab has changed this.")
+  expect verdict(slow) == outdated
 
   press_in_row(quick, "Remove")
   quick.click("Remove exception")
@@ -146,7 +145,7 @@ test "two tabs can add exceptions to one job at once, but not for one run" {
   begin(slow, "Skip", "Claims intake")
   begin(quick, "Move", "Claims intake")
   save_exception(quick)
-  expect verdict(slow).starts_with("Another tab has changed this.")
+  expect verdict(slow) == outdated
 
   slow.type("Due date", "2027-03-02")
   save_exception(slow)

@@ -1,6 +1,4 @@
-import json
 import test_tabs { BrowserTab, css, open_tab, role }
-import ../rules/catalog { Catalog }
 import ../rules/forecast { Forecast }
 import ../rules/helpers { clock_time, day, on }
 import ../rules/job { Job }
@@ -8,7 +6,10 @@ import ../rules/night { Span }
 import ../rules/sample
 import ../rules/schedule { Schedule }
 import ../rules/words
-import ../screens/steps { choose, sample_totals, totals, verdict }
+import ../screens/steps {
+  choose, edit_job, enter_file, retire, sample_totals, store_catalog, stored_catalog, totals,
+  verdict,
+}
 
 with test_tabs
 
@@ -32,8 +33,7 @@ test "the form says what's still needed, until a new job can be saved" {
 
   tab.type("Name", "Audit")
   expect verdict(tab) == "A job has to read or write at least one file."
-  tab.type("Reads", "audit.log")
-  tab.press("enter")
+  enter_file(tab, "Reads", "audit.log")
   expect verdict(tab) == "11 new problems"
   expect tab.texts(css(".introduced summary"))
     == ["Missing audit.log Audit · 11 times, from Fri 30 Apr 2027"]
@@ -49,8 +49,7 @@ test "the form says what's still needed, until a new job can be saved" {
 }
 
 test "loosening an age limit clears the warnings that it allows" {
-  tab = open_tab("/jobs")
-  tab.click("Claims valuation")
+  tab = edit_job("Claims valuation")
   tab.type("Age limit for fx_rates.csv", "1")
   expect tab.is_visible("It clears 3 problems")
   tab.type("Age unit for fx_rates.csv", "working_days")
@@ -60,8 +59,7 @@ test "loosening an age limit clears the warnings that it allows" {
 }
 
 test "moving a job to another calendar, and before its input is written" {
-  tab = open_tab("/jobs")
-  tab.click("Reinsurance return")
+  tab = edit_job("Reinsurance return")
   expect tab.is_visible("That's after midnight, so Monday's run starts at 03:00 on Tuesday.")
   tab.type("Calendar", "England")
   tab.type("Due", "third working day")
@@ -73,11 +71,9 @@ test "moving a job to another calendar, and before its input is written" {
 }
 
 test "a form that's abandoned leaves nothing behind" {
-  tab = open_tab("/jobs")
-  tab.click("Claims intake")
+  tab = edit_job("Claims intake")
   tab.type("Name", "Renamed")
-  tab.type("Writes", "extra.dat")
-  tab.press("enter")
+  enter_file(tab, "Writes", "extra.dat")
   tab.click("Cancel")
   expect tab.is_disabled("Undo")
   tab.click("Claims intake")
@@ -94,8 +90,7 @@ test "a duplicate is a second job, and a double click saves it once" {
 }
 
 test "a known file is picked from the list, and can be taken off again" {
-  tab = open_tab("/jobs")
-  tab.click("Solvency report")
+  tab = edit_job("Solvency report")
   tab.type("Reads", "fx")
   tab.click(role(:option, "fx_rates.csv"))
   expect tab.texts(css(".chip .file-name"))
@@ -109,8 +104,7 @@ test "a known file is picked from the list, and can be taken off again" {
 }
 
 test "a job has no runs before its first night, which its form remembers" {
-  tab = open_tab("/jobs")
-  tab.click("Renewal letters")
+  tab = edit_job("Renewal letters")
   tab.type("First night, if any", "2027-07-01")
   expect tab.is_visible("Next: Mon 5 Jul 2027 · Tue 6 Jul 2027 · Mon 12 Jul 2027 · Tue 13 Jul 2027")
   expect tab.is_visible("Checked 1 Mar 2027 to 1 Jul 2028")
@@ -121,17 +115,11 @@ test "a job has no runs before its first night, which its form remembers" {
   expect totals(tab) == "2 8 3 4"
 }
 
-fn edit_claims_intake() -> BrowserTab {
-  tab = open_tab("/jobs")
-  tab.click("Claims intake")
-  tab
-}
-
 fn upcoming(tab: BrowserTab) -> Text { tab.texts(css("#upcoming")).join("") }
 
 test "a job that's due from Monday to Friday runs on five nights a week" {
   set_time_limit(120s)
-  tab = edit_claims_intake()
+  tab = edit_job("Claims intake")
   tab.type("Due", each("Mon-Fri", "Mon–Fri", "every Mon - Fri", "Monday to Friday"))
   tab.type("On a day off", "next")
   expect upcoming(tab) == "Next: Mon 1 Mar 2027 · Tue 2 Mar 2027 · Wed 3 Mar 2027 · Thu 4 Mar 2027"
@@ -142,7 +130,7 @@ test "a job that's due from Monday to Friday runs on five nights a week" {
 }
 
 test "Monday to Friday, skipping days off, is every working day" {
-  tab = edit_claims_intake()
+  tab = edit_job("Claims intake")
   tab.type("Due", "Mon-Fri")
   tab.type("On a day off", "skip")
   expect verdict(tab) == "No new problems"
@@ -151,7 +139,7 @@ test "Monday to Friday, skipping days off, is every working day" {
 }
 
 test "a range may run past Sunday or December, or stand in a list" {
-  tab = edit_claims_intake()
+  tab = edit_job("Claims intake")
   tab.type("Due", "Sun-Thu")
   tab.type("On a day off", "stay")
   expect upcoming(tab) == "Next: Mon 1 Mar 2027 · Tue 2 Mar 2027 · Wed 3 Mar 2027 · Thu 4 Mar 2027"
@@ -174,7 +162,7 @@ fn is_refused(tab: BrowserTab, due: Str) -> Bool {
 }
 
 test "a broken range can't be saved" {
-  tab = edit_claims_intake()
+  tab = edit_job("Claims intake")
   for due in ["Mon-", "Mon-Mon", "Mon-Wed-Fri"] { expect is_refused(tab, due) }
 }
 
@@ -185,7 +173,7 @@ test "a job can't be saved as due on two dates of a month, or on a count below z
     "1st, last working day",
     "-1st working day",
   ]
-  tab = edit_claims_intake()
+  tab = edit_job("Claims intake")
   for due in unclear { expect is_refused(tab, due) }
 }
 
@@ -197,12 +185,12 @@ test "a job can't be saved as due on a Friday of the month, without saying which
     "weekday of the month",
     "night of the month",
   ]
-  tab = edit_claims_intake()
+  tab = edit_job("Claims intake")
   for due in unclear { expect is_refused(tab, due) }
 }
 
 test "working days are counted back from the end of the month" {
-  tab = edit_claims_intake()
+  tab = edit_job("Claims intake")
   for nth in ["Second-last", "second-to-last", "second to last"] {
     tab.type("Due", "{nth} working day")
     expect upcoming(tab)
@@ -226,7 +214,7 @@ test "with nothing to suggest, the next dates or the hint can be read while typi
 }
 
 test "saving a job untouched doesn't undo what another tab has done to it" {
-  (idle, busy) = (edit_claims_intake(), edit_claims_intake())
+  (idle, busy) = (edit_job("Claims intake"), edit_job("Claims intake"))
   busy.type("Due", "Mon-Fri")
   busy.click("Save job")
   idle.click("Save job")
@@ -253,16 +241,15 @@ test "an untouched form saves nothing, whichever part of its job has changed mea
     var changed = copy insurer
     changed.apply(:save_job(id, version))
     tab.click("Claims intake")
-    tab.store(:local, "catalog", json.encode(changed))
+    store_catalog(tab, changed)
     tab.click("Save job")
-    expect json.decode<Catalog>(tab.stored(:local, "catalog") else "").job(id) == version
+    expect stored_catalog(tab).job(id) == version
   }
 }
 
 test "a retired job's form doesn't list runs that it won't have" {
   tab = open_tab("/jobs")
-  choose(tab, "Claims intake", "Retire…")
-  tab.click("Retire job")
+  retire(tab, "Claims intake")
   tab.click("Claims intake")
   expect upcoming(tab) == "It has no more runs before it's retired, from Mon 1 Mar 2027."
 }
@@ -273,7 +260,7 @@ test "the next dates of any job are the nights that the forecast gives it" {
   for from in ["2027-03-03", "2027-05-01"] {
     var insurer = sample.insurer()
     for id in insurer.jobs.keys() { insurer.apply(:retire_job(id, day(from))) }
-    tab.store(:local, "catalog", json.encode(insurer))
+    store_catalog(tab, insurer)
 
     outlook = Forecast(insurer, Span { first: on("2027-03-01"), last: on(from) + 31 })
     for id, entry in insurer.jobs {

@@ -1,6 +1,6 @@
 // What Escape does to a job's form.
 import test_tabs { BrowserTab, css, open_tab, wait }
-import ../screens/steps { choose, verdict }
+import ../screens/steps { choose, edit_job, preview_retirement, verdict }
 
 with test_tabs
 
@@ -64,8 +64,7 @@ test "whichever field was changed, Enter or any number of Escapes leaves the for
 }
 
 test "a half-typed file can still be entered after the question" {
-  tab = open_tab("/jobs")
-  tab.click("Claims intake")
+  tab = edit_job("Claims intake")
   tab.type("Reads", "feed.dat")
   for key in ["escape", "escape", "escape", "enter"] { tab.press(key) }
   expect verdict(tab) == "254 new problems"
@@ -84,8 +83,7 @@ test "discarding a mistyped number or a half-typed file leaves the page as it wa
 }
 
 test "a half-typed date counts as a change" {
-  tab = open_tab("/jobs")
-  tab.click("Claims intake")
+  tab = edit_job("Claims intake")
   tab.press_in("First night, if any", "7")
   for _ in 0..2 {
     tab.press("escape")
@@ -95,8 +93,7 @@ test "a half-typed date counts as a change" {
 }
 
 test "a form that's as it opened, or any other dialog, closes at once" {
-  tab = open_tab("/jobs")
-  tab.click("Claims intake")
+  tab = edit_job("Claims intake")
   tab.press("escape")
   expect is_closed(tab)
 
@@ -113,8 +110,7 @@ test "a form that's as it opened, or any other dialog, closes at once" {
   tab.press("escape")
   expect is_closed(tab)
 
-  choose(tab, "Claims intake", "Retire…")
-  tab.type("First night without it", "2027-06-20")
+  preview_retirement(tab, "Claims intake", from: "2027-06-20")
   tab.press("escape")
   expect is_closed(tab)
 }

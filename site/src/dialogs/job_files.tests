@@ -1,24 +1,13 @@
 import test_tabs { BrowserTab, css, open_tab }
-import ../screens/steps { verdict }
+import ../screens/steps { edit_job, enter_file, verdict }
 
 with test_tabs
-
-fn edit_claims_intake() -> BrowserTab {
-  tab = open_tab("/jobs")
-  tab.click("Claims intake")
-  tab
-}
-
-fn enter(tab: BrowserTab, field: Str, name: Str) {
-  tab.type(field, name)
-  tab.press("enter")
-}
 
 fn inputs(tab: BrowserTab) -> List<Text> { tab.texts(css(".limit .file-name")) }
 
 test "Enter takes the name that was typed, and the arrows pick a longer one" {
-  tab = edit_claims_intake()
-  enter(tab, "Reads", "rates.csv")
+  tab = edit_job("Claims intake")
+  enter_file(tab, "Reads", "rates.csv")
   expect inputs(tab) == ["rates.csv"]
 
   tab.type("Reads", "rates")
@@ -28,10 +17,10 @@ test "Enter takes the name that was typed, and the arrows pick a longer one" {
 }
 
 test "a new file can't be chosen twice, with two limits of which one would be dropped" {
-  tab = edit_claims_intake()
-  enter(tab, "Reads", "Feed.dat")
+  tab = edit_job("Claims intake")
+  enter_file(tab, "Reads", "Feed.dat")
   tab.type("Age limit for Feed.dat", "5")
-  enter(tab, "Reads", "feed.dat")
+  enter_file(tab, "Reads", "feed.dat")
   expect inputs(tab) == ["Feed.dat"] and tab.value("Age limit for Feed.dat") == "5"
 }
 
@@ -44,7 +33,7 @@ test "whichever two names are entered, the job reads just those files, once each
   for first in typed {
     for second in typed {
       tab.click("Add a job")
-      for name in [first, second] { enter(tab, "Reads", name) }
+      for name in [first, second] { enter_file(tab, "Reads", name) }
       expect inputs(tab).map(file => file.lower_ascii())
         == Set.of([first, second].map(name => name.lower_ascii())).keys()
       tab.click("Cancel")
@@ -67,7 +56,7 @@ test "a name that's still being typed isn't saved without a preview" {
 }
 
 test "a click on the disabled button adds that file and shows its preview, but doesn't save" {
-  tab = edit_claims_intake()
+  tab = edit_job("Claims intake")
   tab.type("Reads", "feed.dat")
 
   // A test can't aim at a control that's disabled.

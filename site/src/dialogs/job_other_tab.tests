@@ -1,9 +1,8 @@
 // A job's form never undoes what another tab does to the files while it's open.
-import json
 import test_tabs { BrowserTab, css, open_tab }
-import ../rules/catalog { Catalog, Change, DataFile, Refusal }
+import ../rules/catalog { Catalog, Change, DataFile }
 import ../rules/helpers { catalog_of, claims, job_at, ledger, writing }
-import ../screens/steps { choose, verdict }
+import ../screens/steps { choose, enter_file, outdated, store_catalog, stored_catalog, verdict }
 
 with test_tabs
 
@@ -26,7 +25,7 @@ fn with_intake() -> Catalog {
 
 fn open_form(form: Form) -> BrowserTab {
   tab = open_tab("/jobs")
-  tab.store(:local, "catalog", json.encode(with_intake()))
+  store_catalog(tab, with_intake())
   match form {
     :blank => tab.click("Add a job")
     :existing => tab.click("Intake")
@@ -55,28 +54,28 @@ fn check_form(form: Form, steps: [Step]) {
   var theirs = with_intake(), taken_away = Set<Text>()
   for step in steps + [Step.enter(:claims, false)] {
     if step is :enter(it, is_read) {
-      tab.type(if is_read { "Reads" } else { "Writes" }, it.file)
-      tab.press("enter")
-      tab.type(if is_read { "Reads" } else { "Writes" }, "")
+      field = if is_read { "Reads" } else { "Writes" }
+      enter_file(tab, field, it.file)
+      tab.type(field, "")
       tab.focus("Name")
     }
 
     had = file_names(theirs)
     theirs.apply(step.change(theirs) else continue) catch _ { continue }
-    tab.store(:local, "catalog", json.encode(theirs))
+    store_catalog(tab, theirs)
     for name in had {
       if not file_names(theirs).has(name) { taken_away.add(name) }
     }
   }
 
   listed = tab.texts(css(".chip .file-name"))
-  if verdict(tab) == Refusal.outdated.message {
+  if verdict(tab) == outdated {
     expect tab.is_disabled("Save job") and listed.any(name => taken_away.has(name))
     return
   }
 
   tab.click("Save job")
-  saved = json.decode<Catalog>(tab.stored(:local, "catalog") else "")
+  saved = stored_catalog(tab)
   expect saved.jobs.any((_, entry) => entry.name == "Mine")
   expect theirs.files.all((id, it) => saved.files.get(id) == it)
   expect saved.files.all((id, it) => theirs.files.has(id) or not taken_away.has(it.name))
@@ -101,6 +100,6 @@ test "a form is stopped if a file's name has passed to another, even while it's 
   var theirs = with_intake()
   theirs.apply(:save_file(claims, DataFile { name: "claims.old" }))
   theirs.apply(:save_file(ledger, DataFile { name: "claims.dat" }))
-  tab.store(:local, "catalog", json.encode(theirs))
-  expect verdict(tab) == Refusal.outdated.message and tab.is_disabled("Save job")
+  store_catalog(tab, theirs)
+  expect verdict(tab) == outdated and tab.is_disabled("Save job")
 }

@@ -1,6 +1,6 @@
 // Previews of a change to one of the three jobs that write fraud_flags.csv.
 import test_tabs { BrowserTab, css, open_tab }
-import ../screens/steps { choose, verdict }
+import ../screens/steps { choose, preview_retirement, retire, verdict }
 
 with test_tabs
 
@@ -16,15 +16,9 @@ fn with_three_writers(original_retires: Str, munich_retires: Str?) -> BrowserTab
     tab.click("Save job")
   }
 
-  retire(tab, "Fraud screening", original_retires)
-  if munich_retires is some(from) { retire(tab, "Fraud screening Munich", from) }
+  retire(tab, "Fraud screening", from: original_retires)
+  if munich_retires is some(from) { retire(tab, "Fraud screening Munich", from: from) }
   tab
-}
-
-fn retire(tab: BrowserTab, name: Str, from: Str) {
-  choose(tab, name, "Retire…")
-  tab.type("First night without it", from)
-  tab.click("Retire job")
 }
 
 // The nights that are listed as newly stale, with what's said of each.
@@ -54,8 +48,7 @@ test "one bad night doesn't hide that deleting or retiring a writer stops its fi
   expect tab.is_visible("Checked 1 Mar 2027 to 29 Feb 2028, {later}")
 
   tab.click("Cancel")
-  choose(tab, "Fraud screening v2", "Retire…")
-  tab.type("First night without it", "2027-04-01")
+  preview_retirement(tab, "Fraud screening v2", from: "2027-04-01")
   expect verdict(tab) == "2 new problems" and stale(tab) == nights
   expect tab.is_visible("Checked 1 Mar 2027 to 1 Apr 2028, {later}")
 }

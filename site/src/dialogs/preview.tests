@@ -1,5 +1,5 @@
 import test_tabs { BrowserTab, css, open_tab }
-import ../screens/steps { choose }
+import ../screens/steps { choose, preview_retirement, retire }
 
 with test_tabs
 
@@ -11,17 +11,10 @@ fn revise(tab: BrowserTab, name: Str, field: Str, text: Str) {
   tab.click("Save job")
 }
 
-fn retire(tab: BrowserTab, name: Str, from: Str) {
-  choose(tab, name, "Retire…")
-  tab.type("First night without it", from)
-  tab.click("Retire job")
-}
-
 test "a retirement shows the yearly job that misses its file more than a year later" {
   tab = open_tab("/jobs")
   revise(tab, "Solvency report", "Due", "tenth working day of January")
-  choose(tab, "Reinsurance return", "Retire…")
-  tab.type("First night without it", "2028-01-10")
+  preview_retirement(tab, "Reinsurance return", from: "2028-01-10")
   expect listed(tab) == ["Solvency report · Mon 15 Jan 2029"]
   expect tab.is_visible("Checked 1 Mar 2027 to 15 Jan 2029")
 }
@@ -46,15 +39,14 @@ test "putting off a first night shows the nights that the job no longer serves" 
 
 test "putting off a retirement shows the nights that the job now serves" {
   tab = open_tab("/jobs")
-  for name in ["Solvency report", "Reinsurance return"] { retire(tab, name, "2030-01-01") }
-  choose(tab, "Solvency report", "Change retirement…")
-  tab.type("First night without it", "2030-07-01")
+  for name in ["Solvency report", "Reinsurance return"] { retire(tab, name, from: "2030-01-01") }
+  preview_retirement(tab, "Solvency report", from: "2030-07-01")
   expect listed(tab) == ["Solvency report · 2 times, from Tue 15 Jan 2030"]
 }
 
 test "the coming year is previewed even while another is shown" {
   tab = open_tab("/jobs")
-  retire(tab, "Solvency report", "2028-01-01")
+  retire(tab, "Solvency report", from: "2028-01-01")
   tab.click("Year")
   tab.click("A year later")
   tab.click("Jobs")

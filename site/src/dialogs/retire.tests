@@ -1,12 +1,7 @@
 import test_tabs { BrowserTab, css, open_tab }
-import ../screens/steps { choose, totals, verdict }
+import ../screens/steps { choose, edit_job, preview_retirement, retire, totals, verdict }
 
 with test_tabs
-
-fn propose(tab: BrowserTab, name: Str, from: Str) {
-  choose(tab, name, "Retire…")
-  tab.type("First night without it", from)
-}
 
 // The headings of the preview's new warnings of lost deliveries.
 fn losses(tab: BrowserTab) -> List<Text> {
@@ -17,7 +12,7 @@ const june_premiums = "Overwritten premiums_collected.dat Broker commission · T
 
 test "retiring a job warns of the delivery that it leaves unread" {
   tab = open_tab("/jobs")
-  propose(tab, "Broker commission", "2027-06-20")
+  preview_retirement(tab, "Broker commission", from: "2027-06-20")
   expect verdict(tab) == "13 new problems" and losses(tab) == [june_premiums]
 
   tab.click("Retire job")
@@ -38,7 +33,7 @@ test "a delivery is left unread only by a retirement between its writing and its
   for (from, problems, is_lost) in [
     (15, 12, false), (16, 13, true), (25, 13, true), (26, 11, false),
   ] {
-    propose(tab, "Broker commission", "2027-06-{from}")
+    preview_retirement(tab, "Broker commission", from: "2027-06-{from}")
     expect verdict(tab) == "{problems} new problems"
     expect losses(tab).join("") == if is_lost { june_premiums } else { "" }
     tab.click("Cancel")
@@ -47,7 +42,7 @@ test "a delivery is left unread only by a retirement between its writing and its
 
 test "each of a retired job's inputs can be left unread" {
   tab = open_tab("/jobs")
-  propose(tab, "Ledger close", "2027-06-04")
+  preview_retirement(tab, "Ledger close", from: "2027-06-04")
   expect verdict(tab) == "15 new problems" and losses(tab) == []
 
   tab.type("First night without it", "2027-06-02")
@@ -67,7 +62,7 @@ test "each of a retired job's inputs can be left unread" {
 
 test "a lost delivery isn't cleared by retiring the job that was owed it" {
   tab = open_tab("/jobs")
-  propose(tab, "Fraud screening", "2027-08-03")
+  preview_retirement(tab, "Fraud screening", from: "2027-08-03")
   expect verdict(tab) == "103 new problems" and tab.is_visible("It clears 4 problems")
 
   tab.click("Retire job")
@@ -80,7 +75,7 @@ test "an unread delivery that's never replaced gets no warning" {
   tab = open_tab("/jobs")
   for (name, warnings) in [("Broker commission", 1), ("Premium collection", 0)] {
     tab.click("Jobs")
-    propose(tab, name, "2027-06-20")
+    preview_retirement(tab, name, from: "2027-06-20")
     expect tab.is_visible("Checked 1 Mar 2027 to 20 Jun 2028")
     tab.click("Retire job")
     tab.click("Year")
@@ -89,12 +84,11 @@ test "an unread delivery that's never replaced gets no warning" {
 }
 
 test "a preview goes on to the night that an unread delivery is replaced, and only then" {
-  tab = open_tab("/jobs")
-  tab.click("Premium collection")
+  tab = edit_job("Premium collection")
   tab.type("Due", "third Tuesday of June")
   tab.click("Save job")
 
-  propose(tab, "Broker commission", "2027-06-16")
+  preview_retirement(tab, "Broker commission", from: "2027-06-16")
   expect losses(tab) == ["Overwritten premiums_collected.dat Broker commission · Tue 20 Jun 2028"]
   expect tab.is_visible("Checked 1 Mar 2027 to 20 Jun 2028")
 
@@ -108,10 +102,7 @@ fn with_two_writers(original_retires: Str?) -> BrowserTab {
   choose(tab, "FX rates load", "Duplicate…")
   tab.type("Name", "FX rates v2")
   tab.click("Save job")
-  if original_retires is some(from) {
-    propose(tab, "FX rates load", from)
-    tab.click("Retire job")
-  }
+  if original_retires is some(from) { retire(tab, "FX rates load", from: from) }
 
   tab
 }
@@ -126,7 +117,7 @@ test "stopping one of a file's two writers is previewed from the other's retirem
     "Stale fx_rates.csv Month-end reserves · {month_end} {year}",
   ]
 
-  propose(tab, "FX rates v2", "2027-04-01")
+  preview_retirement(tab, "FX rates v2", from: "2027-04-01")
   expect tab.texts(css("aside summary")) == stale and tab.count(css(".resolved")) == 0
   expect tab.is_visible("Checked 1 Mar 2027 to 1 Apr 2028 and 1 Jul {year} to 31 Jul {year}")
 
@@ -137,6 +128,6 @@ test "stopping one of a file's two writers is previewed from the other's retirem
 
 test "retiring one of a file's two writers is harmless if the other goes on" {
   tab = with_two_writers(none)
-  propose(tab, "FX rates v2", "2027-04-01")
+  preview_retirement(tab, "FX rates v2", from: "2027-04-01")
   expect verdict(tab) == "No new problems" and tab.is_visible("Checked 1 Mar 2027 to 1 Apr 2028")
 }

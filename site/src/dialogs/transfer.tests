@@ -1,18 +1,9 @@
 import test_tabs { BrowserTab, css, open_tab }
-import ../screens/steps { choose, sample_totals, totals, verdict }
+import ../screens/steps {
+  choose, enter_file, import_text, sample_totals, start_afresh, totals, verdict,
+}
 
 with test_tabs
-
-fn start_afresh(tab: BrowserTab) {
-  tab.click("Catalog")
-  tab.click("Start afresh…")
-  tab.click("Replace")
-}
-
-fn import_text(tab: BrowserTab, text: Str) {
-  tab.add_file("catalog.json", "application/json", text.bytes)
-  tab.type(css("input[type=file]"), "catalog.json")
-}
 
 test "an export can be imported in another browser" {
   tab = open_tab("/jobs")
@@ -98,8 +89,7 @@ test "a first job can be added to a fresh catalog in one go" {
   tab.click("Add a job")
   tab.type("Name", "Backup")
   tab.type("Due", "last working day")
-  tab.type("Writes", "backup.tar")
-  tab.press("enter")
+  enter_file(tab, "Writes", "backup.tar")
   tab.click("Save job")
   tab.click("Year")
   expect tab.texts(css("hgroup > *")) == ["Every run gets its input", "Checked 12 runs of 1 job."]

@@ -1,7 +1,9 @@
 // Makes exceptions from the warnings on a night's page.
 import test_tabs { BrowserTab, css, open_tab, wait }
 import ../rules/helpers { extra, move }
-import ./steps { cells, open_with, outcome, press_in_row, sample_totals, save_exception, totals }
+import ./steps {
+  cells, import_text, open_with, outcome, press_in_row, sample_totals, save_exception, totals,
+}
 
 with test_tabs
 
@@ -23,8 +25,7 @@ test "a missing file offers to skip its reader, which outlasts a reload, an expo
   tab.click("Export")
   other = open_tab("/exceptions", browser: "other")
   other.click("Catalog")
-  other.add_file("catalog.json", "application/json", tab.downloads()[0].text().bytes)
-  other.type(css("input[type=file]"), "catalog.json")
+  import_text(other, tab.downloads()[0].text())
   other.click("Replace")
   expect cells(other) == listed and totals(other) == "1 8 3 6"
 

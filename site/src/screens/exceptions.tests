@@ -1,6 +1,8 @@
 import test_tabs { css }
 import ../rules/helpers { extra, move, skip }
-import ./steps { cells, choose, open_with, outcome, press_in_row, save_exception, totals }
+import ./steps {
+  cells, choose, open_with, outcome, press_in_row, preview_retirement, save_exception, totals,
+}
 
 with test_tabs
 
@@ -45,8 +47,7 @@ test "a holiday lapses a skip, which takes effect again when the holiday is remo
 
 test "a retirement lapses a move, and then there's no run on either night" {
   tab = open_with("/jobs", [("Broker commission", move("2027-06-25", "2027-06-29"))])
-  choose(tab, "Broker commission", "Retire…")
-  tab.type("First night without it", "2027-06-28")
+  preview_retirement(tab, "Broker commission", from: "2027-06-28")
   expect outcome(tab).starts_with("13 new problems; 1 exception lapses")
   expect tab.texts(css(".introduced summary"))
     .has("Overwritten premiums_collected.dat Broker commission · Thu 15 Jul 2027")
@@ -68,7 +69,7 @@ test "a retirement lapses a move, and then there's no run on either night" {
 test "on a phone, a lapse is named beside the button, even with no new problem" {
   tab = open_with("/jobs", [("Solvency report", extra("2035-01-09"))])
   tab.resize(360, 740)
-  choose(tab, "Solvency report", "Retire…")
+  preview_retirement(tab, "Solvency report")
   expect tab.texts(css("footer .gist")) == ["No new problems · 1 exception lapses"]
 }
 

@@ -1,5 +1,7 @@
 import test_tabs { css, open_tab }
-import ./steps { choose, sample_totals, totals, verdict }
+import ./steps {
+  choose, move_first_file_last, preview_retirement, retire, sample_totals, totals, verdict,
+}
 
 with test_tabs
 
@@ -19,8 +21,7 @@ test "a job's row has its schedule, its files and its warnings" {
 
 test "retiring a job previews its problems, and changes nothing until it's accepted" {
   tab = open_tab("/jobs")
-  choose(tab, "Ledger close", "Retire…")
-  tab.type("First night without it", "2027-12-01")
+  preview_retirement(tab, "Ledger close", from: "2027-12-01")
 
   // From December to the next November, Reinsurance return runs 12 times and Solvency report 4.
   // Ledger close also leaves November's commission and reserves unread.
@@ -36,9 +37,7 @@ test "retiring a job previews its problems, and changes nothing until it's accep
   expect totals(tab) == sample_totals
 
   tab.click("Jobs")
-  choose(tab, "Ledger close", "Retire…")
-  tab.type("First night without it", "2027-12-01")
-  tab.click("Retire job")
+  retire(tab, "Ledger close", from: "2027-12-01")
   expect tab.is_visible("Retired from Wed 1 Dec 2027")
   tab.reload()
   expect totals(tab) == "2 12 5 6"
@@ -52,7 +51,7 @@ test "retiring a job previews its problems, and changes nothing until it's accep
 
 test "a job can't be retired without a date that the page can plan for" {
   tab = open_tab("/jobs")
-  choose(tab, "Ledger close", "Retire…")
+  preview_retirement(tab, "Ledger close")
   for date in ["", "0027-12-01", "2100-01-01"] {
     tab.type("First night without it", date)
     expect verdict(tab) == "Choose a date from 2000 to 2099." and tab.is_disabled("Retire job")
@@ -76,7 +75,7 @@ test "two tabs share the catalog, and neither undoes the other's work" {
   (first, second) = (open_tab("/jobs"), open_tab("/jobs"))
   choose(first, "Solvency report", "Delete…")
   first.click("Delete job")
-  choose(first, "Renewal letters", "Retire…")
+  preview_retirement(first, "Renewal letters")
   choose(second, "Renewal letters", "Delete…")
   second.click("Delete job")
 
@@ -94,11 +93,7 @@ test "a save that only reorders a job's files is a step of its own" {
   }
 
   tab.click("Solvency report")
-  tab.click(css(".field:has(#reads) .chip:first-child .chip-remove"))
-  tab.type("Reads", "general_ledger.dat")
-  tab.press("enter")
-  tab.type("Age limit for general_ledger.dat", "10")
-  tab.type("Age unit for general_ledger.dat", "working days")
+  move_first_file_last(tab, "Reads")
   tab.click("Save job")
   expect tab.is_visible("bordereau.xml, general_ledger.dat") and not tab.is_disabled("Undo")
 

@@ -1,10 +1,9 @@
-import json
 import test_tabs { BrowserTab, css, open_tab, role }
 import ../rules/catalog { Catalog }
 import ../rules/helpers { catalog_of, claims, job_at, move, reading, writing }
 import ../rules/job { Job }
 import ../rules/words
-import ./steps { cells, open_with, save_exception, verdict }
+import ./steps { cells, open_with, save_exception, store_catalog, verdict }
 
 with test_tabs
 
@@ -131,7 +130,7 @@ fn crowded(writers: Int, readers: Int) -> Catalog {
 
 fn open_night(catalog: Catalog) -> BrowserTab {
   tab = open_tab("/nights/2027-03-09")
-  tab.store(:local, "catalog", json.encode(catalog))
+  store_catalog(tab, catalog)
   tab
 }
 
@@ -171,7 +170,7 @@ test "on a crowded night, a warning's chart waits until it's asked for" {
   tab = open_night(crowded(17, 1))
   expect tab.count(css(".run-chart")) == 16 and not tab.is_visible("Show chart")
 
-  tab.store(:local, "catalog", json.encode(crowded(19, 1)))
+  store_catalog(tab, crowded(19, 1))
   expect tab.count(css(".run-chart")) == 0
   tab.click(css(".warning-card:last-of-type button", text: "Show chart"))
   expect tab.count(css(".run-chart")) == 1 and tab.count(css(".chart-row[role=group]")) == 20

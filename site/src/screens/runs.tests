@@ -1,6 +1,6 @@
 import test_tabs { BrowserTab, css, open_tab, role }
 import ../rules/helpers { extra, move, skip }
-import ./steps { choose, open_with }
+import ./steps { open_with, retire }
 
 with test_tabs
 
@@ -78,9 +78,7 @@ test "exceptions have marks and words of their own, unlike the calendar's shifts
   }
 
   tab.click("Jobs")
-  choose(tab, "Claim payments", "Retire…")
-  tab.type("First night without it", "2027-03-06")
-  tab.click("Retire job")
+  retire(tab, "Claim payments", from: "2027-03-06")
   tab.click("Runs")
   expect days_with(tab, "Claim payments", " .run") == []
   expect tab.is_visible(role(:img, "Fri 5 Mar: no run, as its move has lapsed"))

@@ -1,13 +1,12 @@
 // A search never hides a row that shows the words searched for. A row has to have all of a search's
 // words, so if its whole text finds it, then so does any part of that.
-import json
 import test_tabs { css, open_blank_tab }
 import ../rules/catalog { Catalog, DataFile }
 import ../rules/helpers {
   catalog_of, claims, day, excepting, extra, job_at, ledger, move, reading, skip, writing,
 }
 import ../rules/job { Job }
-import ./steps { search }
+import ./steps { search, store_catalog }
 
 with test_tabs
 
@@ -52,7 +51,7 @@ test "in every list, and in any language, each row is found by all that it shows
   tab.visit(address)
 
   // The sample already has every kind of warning.
-  if address != "/" { tab.store(:local, "catalog", json.encode(varied())) }
+  if address != "/" { store_catalog(tab, varied()) }
 
   rows = tab.texts(css("tbody tr"))
   expect not rows.is_empty() and search(tab, "nowhere").is_empty()

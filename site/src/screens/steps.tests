@@ -1,6 +1,7 @@
 // Steps that the page tests share.
 import json
 import test_tabs { BrowserTab, css, open_tab, wait }
+import ../rules/catalog { Catalog }
 import ../rules/exception { Exception }
 import ../rules/sample
 
@@ -19,6 +20,72 @@ pub fn choose(tab: BrowserTab, name: Str, action: Str) {
 
 pub fn verdict(tab: BrowserTab) -> Text { tab.texts(css(".verdict b, .blocked")).join("") }
 
+// What a dialog says once another tab has changed its subject.
+pub const outdated = "Another tab has changed this. Cancel, and open it again to see how."
+
+// A new tab, with this job's form open.
+pub fn edit_job(name: Str) -> BrowserTab {
+  tab = open_tab("/jobs")
+  tab.click(name)
+  tab
+}
+
+// The field is Reads or Writes, on a job's form.
+pub fn enter_file(tab: BrowserTab, field: Str, name: Str) {
+  tab.type(field, name)
+  tab.press("enter")
+}
+
+// Takes the first file off a field, and enters it again. An input keeps its age limit.
+pub fn move_first_file_last(tab: BrowserTab, field: Str) {
+  chip = ".field:has(#{field.lower_ascii()}) .chip:first-child"
+  name = tab.texts(css("{chip} .file-name"))[0]
+  labels: List<Text> = if field == "Reads" {
+    ["Age limit for {name}", "Age unit for {name}"]
+  } else {
+    []
+  }
+
+  limit = labels.map(label => (label, tab.value(label)))
+
+  tab.click(css("{chip} .chip-remove"))
+  enter_file(tab, field, name)
+  for (label, text) in limit { tab.type(label, text) }
+}
+
+// Leaves the dialog open, with its preview. With no date, that's from tonight.
+pub fn preview_retirement(tab: BrowserTab, name: Str, from: Str? = none) {
+  is_retired = tab.has_text(css("tr:has([aria-label='Actions for {name}'])"), "Retired from")
+  choose(tab, name, if is_retired { "Change retirement…" } else { "Retire…" })
+  if from is some(date) { tab.type("First night without it", date) }
+}
+
+pub fn retire(tab: BrowserTab, name: Str, from: Str? = none) {
+  preview_retirement(tab, name, from: from)
+  tab.click("Retire job")
+}
+
+// An open page hears this as another tab's save.
+pub fn store_catalog(tab: BrowserTab, catalog: Catalog) {
+  tab.store(:local, "catalog", json.encode(catalog))
+}
+
+pub fn stored_catalog(tab: BrowserTab) -> Catalog {
+  json.decode<Catalog>(tab.stored(:local, "catalog") else "")
+}
+
+// The Catalog dialog has to be open. A sound catalog then waits for Replace.
+pub fn import_text(tab: BrowserTab, text: Str) {
+  tab.add_file("catalog.json", "application/json", text.bytes)
+  tab.type(css("input[type=file]"), "catalog.json")
+}
+
+pub fn start_afresh(tab: BrowserTab) {
+  tab.click("Catalog")
+  tab.click("Start afresh…")
+  tab.click("Replace")
+}
+
 // A tab on the sample, where the named jobs have these exceptions.
 pub fn open_with(address: Str, exceptions: [(Str, Exception)]) -> BrowserTab {
   var catalog = sample.insurer()
@@ -29,7 +96,7 @@ pub fn open_with(address: Str, exceptions: [(Str, Exception)]) -> BrowserTab {
   }
 
   tab = open_tab(address)
-  tab.store(:local, "catalog", json.encode(catalog))
+  store_catalog(tab, catalog)
   tab
 }
 

@@ -2,7 +2,7 @@
 import test_tabs { BrowserTab, css, open_tab, wait }
 import time
 import ../rules/helpers { skip }
-import ./steps { open_with, search }
+import ./steps { edit_job, open_with, search }
 
 with test_tabs
 
@@ -137,8 +137,7 @@ test "every screen that's left open shows what it would if it were opened afresh
 
 // Claim payments has a stale input on the nights of 30 November and 4 January.
 fn open_with_payments_at(starts: Str, now: Str) -> BrowserTab {
-  editor = open_tab("/jobs")
-  editor.click("Claim payments")
+  editor = edit_job("Claim payments")
   editor.type("Starts at", starts)
   editor.click("Save job")
   editor.close()
@@ -174,8 +173,7 @@ test "the next warning isn't last night's if its run was in the small hours" {
 }
 
 test "two deliveries that one job loses on a night are told apart, wherever warnings appear" {
-  tab = open_tab("/jobs")
-  tab.click("Claims intake")
+  tab = edit_job("Claims intake")
   tab.type("Due", "Mon-Fri")
   tab.type("On a day off", "next")
   tab.click(
