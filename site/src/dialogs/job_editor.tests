@@ -1,14 +1,11 @@
 import test_tabs { BrowserTab, css, open_tab, role }
 import ../rules/forecast { Forecast }
-import ../rules/helpers { clock_time, day, on }
-import ../rules/job { Job }
+import ../rules/helpers { day, on }
 import ../rules/night { Span }
 import ../rules/sample
-import ../rules/schedule { Schedule }
 import ../rules/words
 import ../screens/steps {
-  choose, edit_job, enter_file, retire, sample_totals, store_catalog, stored_catalog, totals,
-  verdict,
+  choose, edit_job, enter_file, retire, sample_totals, store_catalog, totals, verdict,
 }
 
 with test_tabs
@@ -210,40 +207,6 @@ test "with nothing to suggest, the next dates or the hint can be read while typi
     expect tab.is_focused("Due") and upcoming(tab).starts_with(start)
     expect not tab.has_text(css("body"), "No matches")
     expect not tab.is_visible(css(".floating-panel"))
-  }
-}
-
-test "saving a job untouched doesn't undo what another tab has done to it" {
-  (idle, busy) = (edit_job("Claims intake"), edit_job("Claims intake"))
-  busy.type("Due", "Mon-Fri")
-  busy.click("Save job")
-  idle.click("Save job")
-  expect totals(idle) == "2 8 19 12"
-}
-
-test "an untouched form saves nothing, whichever part of its job has changed meanwhile" {
-  set_time_limit(120s)
-  insurer = sample.insurer()
-  id = insurer.jobs.keys()[2]
-  intake = insurer.job(id)
-  versions = [
-    Job { ..intake, schedule: Schedule { pattern: :day_of_month(15) } },
-    Job { ..intake, calendar: insurer.calendars.keys()[2] },
-    Job { ..intake, shift: :skip },
-    Job { ..intake, starts: clock_time("23:00") },
-    Job { ..intake, minutes: 200 },
-    Job { ..intake, first_night: day("2027-07-01") },
-    Job { ..intake, writes: Set.of(insurer.files.keys()[..1]) },
-  ]
-
-  tab = open_tab("/jobs")
-  for version in versions {
-    var changed = copy insurer
-    changed.apply(:save_job(id, version))
-    tab.click("Claims intake")
-    store_catalog(tab, changed)
-    tab.click("Save job")
-    expect stored_catalog(tab).job(id) == version
   }
 }
 

@@ -1,10 +1,145 @@
-// A job's form never undoes what another tab does to the files while it's open.
+// A job's form never undoes what another tab does while it's open.
 import test_tabs { BrowserTab, css, open_tab }
 import ../rules/catalog { Catalog, Change, DataFile }
-import ../rules/helpers { catalog_of, claims, job_at, ledger, writing }
-import ../screens/steps { choose, enter_file, outdated, store_catalog, stored_catalog, verdict }
+import ../rules/helpers { catalog_of, claims, clock_time, day, job_at, ledger, writing }
+import ../rules/job { Job }
+import ../rules/sample
+import ../rules/schedule { Schedule }
+import ../screens/steps {
+  choose, edit_job, enter_file, move_first_file_last, open_in_two_tabs, outdated, retire,
+  store_catalog, stored_catalog, totals, verdict,
+}
 
 with test_tabs
+
+// Changes to the job
+
+test "a job's form can't be saved over another tab's edit, until it's opened again" {
+  (slow, quick) = open_in_two_tabs("/jobs", "Claims intake")
+  slow.type("Minutes to run", "55")
+  quick.type("Due", "Mon-Fri")
+  quick.click("Save job")
+  expect verdict(slow) == outdated and slow.is_disabled("Save job")
+  expect slow.value("Minutes to run") == "55"
+
+  slow.click("Cancel")
+  slow.click("Claims intake")
+  slow.type("Minutes to run", "55")
+  slow.click("Save job")
+  expect slow.is_visible("19:30–20:25") and totals(slow) == "2 8 19 12"
+}
+
+test "a job's form can't be saved over a first night that another tab has given it" {
+  (slow, quick) = open_in_two_tabs("/jobs", "Claims intake")
+  slow.type("Name", "Claims inbox")
+  quick.type("First night, if any", "2027-01-01")
+  quick.click("Save job")
+  expect verdict(slow) == outdated and slow.is_disabled("Save job")
+}
+
+test "a job's form doesn't put back the order of inputs that another tab has changed" {
+  (slow, quick) = open_in_two_tabs("/jobs", "Solvency report")
+  slow.type("Name", "Board report")
+  move_first_file_last(quick, "Reads")
+  quick.click("Save job")
+  expect quick.is_visible("bordereau.xml, general_ledger.dat")
+  expect verdict(slow) == outdated
+}
+
+test "an open form can still be saved after another tab's retirement, or its edit of another job" {
+  (slow, quick) = (open_tab("/jobs"), open_tab("/jobs"))
+  slow.click("Claims intake")
+  retire(quick, "Claims intake")
+  quick.click("Solvency report")
+  quick.type("Name", "Board report")
+  quick.click("Save job")
+
+  slow.type("Minutes to run", "55")
+  slow.click("Save job")
+  for text in ["19:30–20:25", "Retired from Mon 1 Mar 2027", "Board report"] {
+    expect quick.is_visible(text)
+  }
+}
+
+test "saving a job untouched doesn't undo what another tab has done to it" {
+  (idle, busy) = (edit_job("Claims intake"), edit_job("Claims intake"))
+  busy.type("Due", "Mon-Fri")
+  busy.click("Save job")
+  idle.click("Save job")
+  expect totals(idle) == "2 8 19 12"
+}
+
+test "an untouched form saves nothing, whichever part of its job has changed meanwhile" {
+  set_time_limit(120s)
+  insurer = sample.insurer()
+  id = insurer.jobs.keys()[2]
+  intake = insurer.job(id)
+  versions = [
+    Job { ..intake, schedule: Schedule { pattern: :day_of_month(15) } },
+    Job { ..intake, calendar: insurer.calendars.keys()[2] },
+    Job { ..intake, shift: :skip },
+    Job { ..intake, starts: clock_time("23:00") },
+    Job { ..intake, minutes: 200 },
+    Job { ..intake, first_night: day("2027-07-01") },
+    Job { ..intake, writes: Set.of(insurer.files.keys()[..1]) },
+  ]
+
+  tab = open_tab("/jobs")
+  for version in versions {
+    var changed = copy insurer
+    changed.apply(:save_job(id, version))
+    tab.click("Claims intake")
+    store_catalog(tab, changed)
+    tab.click("Save job")
+    expect stored_catalog(tab).job(id) == version
+  }
+}
+
+// Changes to the files
+
+test "a job's form doesn't bring back the old name of a file, as a second file" {
+  (slow, quick) = (open_tab("/jobs"), open_tab("/files"))
+  slow.click("Claims intake")
+  quick.click("claims_daily.dat")
+  quick.type("Name", "claims.dat")
+  quick.click("Save file")
+  slow.type("Minutes to run", "55")
+  expect verdict(slow) == outdated
+}
+
+test "a job's form doesn't bring back a file that another tab has deleted" {
+  (slow, quick) = (open_tab("/jobs"), open_tab("/files"))
+  quick.click("Add a file")
+  quick.type("Name", "audit.log")
+  quick.click("Save file")
+  slow.click("Claims intake")
+  enter_file(slow, "Writes", "audit.log")
+  quick.click("Delete audit.log")
+  expect verdict(slow) == outdated and slow.is_disabled("Save job")
+
+  slow.click(css(".field:has(#writes) .chip:has(small) .chip-remove"))
+  slow.type("Minutes to run", "55")
+  slow.click("Save job")
+  expect slow.is_visible("19:30–20:25") and quick.count(css("tbody tr")) == 12
+}
+
+test "a duplicate doesn't bring back the old name of a file that another tab has renamed" {
+  (slow, quick) = (open_tab("/jobs"), open_tab("/files"))
+  choose(slow, "FX rates load", "Duplicate…")
+  slow.type("Name", "FX rates v2")
+  quick.click("fx_rates.csv")
+  quick.type("Name", "fx_close.csv")
+  quick.click("Save file")
+  expect verdict(slow) == outdated and slow.is_disabled("Save job")
+
+  slow.click("Cancel")
+  choose(slow, "FX rates load", "Duplicate…")
+  slow.type("Name", "FX rates v2")
+  slow.click("Save job")
+  expect quick.texts(css("tbody tr:nth-child(7) td"))[..2]
+    == ["fx_close.csv Closing exchange rates, from group treasury", "FX rates load and FX rates v2"]
+  expect quick.count(css("tbody tr")) == 12
+}
 
 type Form = blank | existing | duplicate
 

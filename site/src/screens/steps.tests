@@ -23,6 +23,14 @@ pub fn verdict(tab: BrowserTab) -> Text { tab.texts(css(".verdict b, .blocked"))
 // What a dialog says once another tab has changed its subject.
 pub const outdated = "Another tab has changed this. Cancel, and open it again to see how."
 
+// Two tabs that have both pressed the same button.
+pub fn open_in_two_tabs(address: Str, button: Str) -> (BrowserTab, BrowserTab) {
+  (slow, quick) = (open_tab(address), open_tab(address))
+  slow.click(button)
+  quick.click(button)
+  (slow, quick)
+}
+
 // A new tab, with this job's form open.
 pub fn edit_job(name: Str) -> BrowserTab {
   tab = open_tab("/jobs")
