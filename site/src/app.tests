@@ -3,7 +3,7 @@ import ./rules/catalog { Catalog }
 import ./rules/job_form { JobForm }
 import ./rules/sample
 import ./screens/steps {
-  choose, preview_retirement, retire, start_afresh, store_catalog, totals, verdict,
+  choose, preview_retirement, retire, sample_totals, start_afresh, store_catalog, totals, verdict,
 }
 
 with test_tabs
@@ -63,6 +63,13 @@ test "tonight changes at 06:00 on the morning that the clocks go forward too" {
   expect tab.attribute(css("a.today"), "href") == "/nights/2027-03-27"
   wait(31m)
   expect tab.attribute(css("a.today"), "href") == "/nights/2027-03-28"
+}
+
+test "an address with no screen says so, and leads to the year" {
+  tab = open_tab(each("/nowhere", "/nights/2027-02-30"))
+  expect tab.texts(css("h1")) == ["There's nothing at this address."]
+  tab.click("Go to the year")
+  expect tab.address() == "/" and totals(tab) == sample_totals
 }
 
 test "the page says so when a change can't be saved" {

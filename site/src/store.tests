@@ -1,4 +1,4 @@
-import test_tabs { BrowserTab, css, open_tab, wait }
+import test_tabs { BrowserTab, css, open_tab, role, wait }
 import ./rules/helpers { catalog_of, claims, job_at, ledger, reading, writing }
 import ./screens/steps { move_first_file_last, retire, store_catalog }
 
@@ -53,4 +53,22 @@ test "each save that alters what's kept is one step for Undo and Redo, and no ot
     tab.click("Redo")
     expect kept(tab) == version
   }
+}
+
+test "only the last 100 changes can be undone" {
+  set_time_limit(5m)
+  tab = open_tab("/calendars")
+  for number in 1..=101 {
+    tab.click("Edit calendar")
+    tab.type("Name", "Region {number}")
+    tab.click("Save calendar")
+
+    // Otherwise the toasts pile up over the next form.
+    wait(10s)
+  }
+
+  for _ in 0..99 { tab.click("Undo") }
+  expect tab.texts(role(:tab))[0] == "Region 2"
+  tab.click("Undo")
+  expect tab.texts(role(:tab))[0] == "Region 1" and tab.is_disabled("Undo")
 }

@@ -139,6 +139,23 @@ test "the preview finds what a delay causes on the next night" {
     == ["Stale general_ledger.dat Reinsurance return · Fri 4 Jun 2027"]
 }
 
+test "a holiday lapses the delayed runs that are no longer due, and the rest still take place" {
+  tab = open_tab("/nights/2027-03-15")
+  begin(tab, "10")
+  save(tab, "Late")
+  tab.click("Make it a holiday…")
+  expect tab.is_checked("England") and outcome(tab) == "1 new problem; 2 exceptions lapse"
+  expect tab.texts(css(".introduced summary"))
+    == ["Missing claims_daily.dat Fraud screening · Mon 15 Mar 2027"]
+
+  tab.click("Add holiday")
+  expect tab.texts(css(".lane.run .job b")) == [
+    "FX rates load", "Policy extract", "Renewal letters", "Premium collection", "Fraud screening",
+  ]
+  expect starts(tab) == ["18:10", "18:40", "20:10", "22:10", "23:25"]
+  expect totals(tab) == "3 8 3 6"
+}
+
 test "a delay needs a whole number of minutes from 1 to 720, and a reason" {
   tab = open_tab("/nights/2027-03-06")
   begin(tab, "")

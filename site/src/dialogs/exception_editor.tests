@@ -53,6 +53,29 @@ test "a run that's moved to a later time misses its reader, and doesn't collide"
   ]
 }
 
+test "a moved run that ends after noon is still given by its own night" {
+  tab = open_tab("/")
+  begin(tab, "Move", "Claims intake")
+  for field in ["Due date", "Night to run"] { tab.type(field, "2027-03-10") }
+  tab.type("Start time, if any", "11:30")
+  expect outcome(tab) == "4 new problems"
+  expect tab.texts(css(".introduced summary")) == [
+    "Missing claims_daily.dat Claims valuation · Wed 10 Mar 2027",
+    "Missing claims_daily.dat Fraud screening · Wed 10 Mar 2027",
+    "Overwritten claims_daily.dat Claims valuation · Thu 11 Mar 2027",
+    "Overwritten claims_daily.dat Fraud screening · Thu 11 Mar 2027",
+  ]
+
+  save_exception(tab)
+  expect totals(tab) == "4 8 5 6"
+  tab.click(css(".tile[data-kind=overwritten]"))
+  write = "Claims intake (moved run, due Wed 10 Mar), night of Wed 10 Mar 2027, 12:20"
+  for row in [1, 2] {
+    expect cells(tab, row: row).starts_with("Thu 11 Mar 2027 | Overwritten | claims_daily.dat |")
+    expect cells(tab, row: row).ends_with("| {write}")
+  }
+}
+
 test "a skip is previewed at once, needs a reason to be saved, and can be undone" {
   tab = open_tab("/")
   begin(tab, "Skip", "Ledger close")

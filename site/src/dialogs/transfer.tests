@@ -1,6 +1,6 @@
-import test_tabs { BrowserTab, css, open_tab }
+import test_tabs { BrowserTab, css, open_tab, role }
 import ../screens/steps {
-  choose, enter_file, import_text, sample_totals, start_afresh, totals, verdict,
+  choose, enter_file, import_text, sample_totals, start_afresh, stored_catalog, totals, verdict,
 }
 
 with test_tabs
@@ -54,6 +54,25 @@ test "declining to replace the catalog keeps it" {
   tab.click("Cancel")
   tab.click("Close")
   expect totals(tab) == sample_totals
+}
+
+test "loading the sample asks first, and is one step for Undo and Redo" {
+  tab = open_tab("/")
+  start_afresh(tab)
+  tab.click("Catalog")
+  tab.click("Load the sample…")
+  expect tab.is_visible("That replaces the 0 jobs, 0 files and 1 calendar that you have now.")
+  expect stored_catalog(tab).jobs.is_empty()
+
+  tab.click("Replace")
+  expect tab.is_visible("The catalog now has 13 jobs, 12 files and 3 calendars.")
+  expect totals(tab) == sample_totals
+
+  tab.click("Calendars")
+  tab.click("Undo")
+  expect tab.texts(role(:tab)) == ["Weekdays"] and stored_catalog(tab).jobs.is_empty()
+  tab.press("control+shift+z")
+  expect tab.texts(role(:tab)) == ["England", "Scotland", "Bavaria"]
 }
 
 test "every screen has something to say about an empty catalog" {

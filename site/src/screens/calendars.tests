@@ -1,5 +1,5 @@
 import test_tabs { css, open_tab, role }
-import ./steps { sample_totals, totals, verdict }
+import ./steps { cells, sample_totals, totals, verdict }
 
 with test_tabs
 
@@ -59,6 +59,22 @@ test "a calendar can be added from a template, and deleted while it's unused" {
   tab.click("Delete calendar…")
   tab.click("Delete calendar")
   expect tab.texts(role(:tab)) == ["England", "Scotland", "Bavaria"]
+  expect totals(tab) == sample_totals
+}
+
+test "a calendar can't take another's name, and keeps its holidays and jobs under a new one" {
+  tab = open_tab("/calendars")
+  tab.click("Edit calendar")
+  tab.type("Name", "scotland")
+  expect verdict(tab) == "That name is already taken." and tab.is_disabled("Save calendar")
+  tab.type("Name", "London")
+  expect verdict(tab) == "No new problems"
+
+  tab.click("Save calendar")
+  expect tab.texts(role(:tab)) == ["London", "Scotland", "Bavaria"]
+  expect tab.count(css("tbody tr")) == 8
+  tab.click("Jobs")
+  expect cells(tab, row: 3).starts_with("Claims intake | Every working day | London |")
   expect totals(tab) == sample_totals
 }
 

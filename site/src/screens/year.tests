@@ -2,7 +2,7 @@
 import test_tabs { BrowserTab, css, open_tab, wait }
 import time
 import ../rules/helpers { skip }
-import ./steps { edit_job, open_with, search }
+import ./steps { edit_job, open_with, search, totals }
 
 with test_tabs
 
@@ -36,6 +36,20 @@ test "another year has its own holidays" {
   expect marked(tab, "April 2028") == ["17"]
   tab.click("Back to now")
   expect tab.is_visible("Mar 2027 – Feb 2028")
+}
+
+test "the twelve months go back as far as 2000, and on as far as 2099" {
+  set_time_limit(180s)
+  tab = open_tab("/")
+  tab.click("A year earlier")
+  expect tab.is_visible("Mar 2026 – Feb 2027") and totals(tab) == "2 5 3 6"
+
+  for _ in 0..30 { tab.click("A year earlier") }
+  expect tab.is_visible("Mar 2000 – Feb 2001") and totals(tab) == "2 8 3 6"
+
+  tab.click("Back to now")
+  for _ in 0..75 { tab.click("A year later") }
+  expect tab.is_visible("Mar 2098 – Feb 2099") and totals(tab) == "2 9 3 4"
 }
 
 test "each listed warning names its date, its file and the last run that wrote it" {
