@@ -34,7 +34,7 @@ fn recorded(tab: BrowserTab) -> List<Text> {
   saved = stored_catalog(tab)
   saved.jobs.values().flat_map(entry => entry.exceptions.by_slot.values().map(it => {
     at = it.own_start().map(time => " at {words.clock_time(time)}") else ""
-    "{exception_form.remedy_of(it).name} {entry.name} {words.day(it.slot().date)}{at}: {it.reason()}"
+    "{exception_form.kind_of(it).name} {entry.name} {words.day(it.slot().date)}{at}: {it.reason()}"
   }))
 }
 

@@ -1,7 +1,7 @@
 // Adds an exception, changes one or removes one.
 import ../rules/catalog { Change }
 import ../rules/exception { Exception, Slot }
-import ../rules/exception_form { ExceptionForm, Remedy }
+import ../rules/exception_form { ExceptionForm, ExceptionKind }
 import ../rules/explain
 import ../rules/job { JobId }
 import ../rules/night { PlannedDate }
@@ -14,14 +14,14 @@ import ./change { ChangeDialog, Proposal }
 // The dialog that's open. It keeps its own copy of the exception, which another tab may remove.
 pub type ExceptionTask =
   | add(ExceptionForm)
-  | cure(Warning)
+  | for_warning(Warning)
   | change(JobId, Exception)
   | remove(JobId, Exception)
 
 pub view ExceptionDialog(chosen: ExceptionTask, on.close) {
   match chosen {
     :add(initial) => <ExceptionEditor initial={initial} changed={none} on.close={on.close()}/>
-    :cure(warning) => {
+    :for_warning(warning) => {
       (initial, removable) = exception_form.first_choice(warning)
       <ExceptionEditor
         initial={initial}
@@ -79,11 +79,11 @@ view ExceptionEditor(
           on.choose={@removed = removable}
         />
       }
-      for remedy in Remedy.all {
+      for kind in ExceptionKind.all {
         <Choice
-          label={remedy.label}
-          is_chosen={@removed is none and @draft.remedy == remedy}
-          on.choose={(@removed, @draft.remedy) = (none, remedy)}
+          label={kind.label}
+          is_chosen={@removed is none and @draft.kind == kind}
+          on.choose={(@removed, @draft.kind) = (none, kind)}
         />
       }
     </fieldset>
@@ -109,7 +109,7 @@ view ExceptionEditor(
 
 view Choice(label: Str, is_chosen: Bool, on.choose) {
   <label>
-    <input type="radio" name="remedy" checked={is_chosen} on.change={on.choose()}/>{label}
+    <input type="radio" name="kind" checked={is_chosen} on.change={on.choose()}/>{label}
   </label>
 }
 
@@ -126,10 +126,10 @@ view ExceptionFields(edit draft: ExceptionForm) {
   </label>
   <div class="field">
     <div class="fields-row">
-      if @draft.remedy != :extra {
+      if @draft.kind != :extra {
         <label>"Due date" <input type="date" value={edit @draft.due}/></label>
       }
-      if @draft.remedy != :skip {
+      if @draft.kind != :skip {
         <label>"Night to run" <input type="date" value={edit @draft.night}/></label>
         <label>"Start time, if any" <input type="time" value={edit @draft.starts}/></label>
       }
@@ -149,7 +149,7 @@ view Notice(verb: Str, id: JobId, slot: Slot) {
 }
 
 fn start_note(draft: ExceptionForm) -> Text? {
-  if draft.remedy == :skip { return none }
+  if draft.kind == :skip { return none }
   date = night.of(try PlannedDate.of(try draft.night))
   starts = draft.starts else (try store.catalog.jobs.get(JobId(try draft.job))).starts
   at = "{if draft.starts is none { "the job's usual " } else { "" }}{words.clock_time(starts)}"

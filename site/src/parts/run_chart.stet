@@ -68,7 +68,7 @@ view ChartCell(cell: Cell, is_focus: Bool, ringed: Run?) {
       ></i>
     }
     match cell.diversion {
-      some(:moved(to)) => if to > cell.night { "→" } else { "←" }
+      some(:shifted(to)) => if to > cell.night { "→" } else { "←" }
       some(:skipped) => "×"
       some(:moved_by_exception(to)) => if to > cell.night { "⇒" } else { "⇐" }
       some(:skipped_by_exception | :move_lapsed) => "⊘"

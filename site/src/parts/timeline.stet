@@ -2,7 +2,7 @@
 import ../dialogs/exception_editor { ExceptionTask }
 import ../rules/axis { Axis }
 import ../rules/chart { Diversion }
-import ../rules/exception_form { ExceptionForm, Remedy }
+import ../rules/exception_form { ExceptionForm, ExceptionKind }
 import ../rules/explain
 import ../rules/night { Night }
 import ../rules/runs { Run }
@@ -98,13 +98,13 @@ view RunButtons(run: Run, name: Str, on.open: ExceptionTask) {
         "Remove…"
       </button>
     } else {
-      for remedy in [Remedy.skip, Remedy.move] {
+      for kind in [ExceptionKind.skip, ExceptionKind.move] {
         <button
           class="ghost small"
-          aria-label="{remedy.label} {subject}"
-          on.click={on.open(:add(form_for(remedy, run)))}
+          aria-label="{kind.label} {subject}"
+          on.click={on.open(:add(form_for(kind, run)))}
         >
-          "{remedy.label}…"
+          "{kind.label}…"
         </button>
       }
     }
@@ -112,9 +112,9 @@ view RunButtons(run: Run, name: Str, on.open: ExceptionTask) {
 }
 
 // A run that's moved again keeps any time that it was given.
-fn form_for(remedy: Remedy, run: Run) -> ExceptionForm {
+fn form_for(kind: ExceptionKind, run: Run) -> ExceptionForm {
   starts = store.catalog.exception(run.job, run.slot())?.own_start()
-  ExceptionForm { ..ExceptionForm.for_run(remedy, run), starts }
+  ExceptionForm { ..ExceptionForm.for_run(kind, run), starts }
 }
 
 view EmptyLane(run: Run, way: Diversion, axis: Axis) {

@@ -11,9 +11,10 @@ import ./warning { Kind, Warning }
 import ./words
 import ./workdays { Workdays }
 
-// What became of a run that was due on a day off, or that has an exception.
+// What became of a run that was due on a day off, or that has an exception. A calendar shifts a
+// run, and only an exception moves one, though the page says "moved" of both.
 pub type Diversion =
-  | moved(to: Night)
+  | shifted(to: Night)
   | skipped
   | moved_by_exception(to: Night)
   | skipped_by_exception
@@ -21,7 +22,7 @@ pub type Diversion =
 
 pub fn Diversion.describe(self) -> Text {
   match self {
-    :moved(to) => "moved to {words.day(to)}"
+    :shifted(to) => "moved to {words.day(to)}"
     :skipped => "skipped"
     :moved_by_exception(to) => "moved by exception to {words.day(to)}"
     :skipped_by_exception => "skipped by exception"
@@ -51,7 +52,7 @@ pub fn row(catalog: Catalog, outlook: Forecast, id: JobId, marked: [Warning]) ->
       _ if not due_dates.has(date) => none
       _ if entry.exceptions.get(Slot { date }) is some(it) and is_charted(it, entry, days) =>
         diversion_by(it, entry, date)
-      some(to) if to != date and entry.is_in_service(to) => :moved(to)
+      some(to) if to != date and entry.is_in_service(to) => :shifted(to)
       none if entry.is_in_service(date) => :skipped
       else => none
     }

@@ -8,33 +8,28 @@ import ./night { Night, PlannedDate }
 import ./runs { Run }
 import ./warning { Warning }
 
-pub table Remedy | label: Str {
-  skip           | "Skip"
-  move           | "Move"
-  extra          | "Extra run"
+pub table ExceptionKind | label: Str {
+  skip                  | "Skip"
+  move                  | "Move"
+  extra                 | "Extra run"
 }
 
-// It keeps both dates whatever the remedy, so that either is there if that's changed.
+// It keeps both dates whatever the kind, so that either is there if that's changed.
 pub data ExceptionForm {
   job: Int?,
-  remedy: Remedy,
+  kind: ExceptionKind,
   due: time.Date?,
   night: time.Date?,
   starts: time.TimeOfDay? = none,
   reason: Text = "",
 }
 
-pub fn ExceptionForm.new(remedy: Remedy, id: JobId?, date: Night) -> ExceptionForm {
-  ExceptionForm {
-    job: id.map(it => Int(it)),
-    remedy,
-    due: night.date(date),
-    night: night.date(date),
-  }
+pub fn ExceptionForm.new(kind: ExceptionKind, id: JobId?, date: Night) -> ExceptionForm {
+  ExceptionForm { job: id.map(it => Int(it)), kind, due: night.date(date), night: night.date(date) }
 }
 
-pub fn ExceptionForm.for_run(remedy: Remedy, run: Run) -> ExceptionForm {
-  ExceptionForm { ..ExceptionForm(remedy, run.job, run.night), due: night.date(run.due) }
+pub fn ExceptionForm.for_run(kind: ExceptionKind, run: Run) -> ExceptionForm {
+  ExceptionForm { ..ExceptionForm(kind, run.job, run.night), due: night.date(run.due) }
 }
 
 // What a warning offers first. An extra run can't be skipped, so it's given too, to be removed.
@@ -63,7 +58,7 @@ fn dropping(run: Run) -> (ExceptionForm, Run?) {
 pub fn ExceptionForm.of(id: JobId, it: Exception) -> ExceptionForm {
   ExceptionForm {
     job: Int(id),
-    remedy: remedy_of(it),
+    kind: kind_of(it),
     due: night.date(it.slot().date),
     night: night.date(it.chosen_night() else it.slot().date),
     starts: it.own_start(),
@@ -71,7 +66,7 @@ pub fn ExceptionForm.of(id: JobId, it: Exception) -> ExceptionForm {
   }
 }
 
-pub fn remedy_of(it: Exception) -> Remedy {
+pub fn kind_of(it: Exception) -> ExceptionKind {
   match it {
     :skip(_) => :skip
     :move(_) => :move
@@ -81,7 +76,7 @@ pub fn remedy_of(it: Exception) -> Remedy {
 
 // The run that it's about, once that has been said.
 pub fn ExceptionForm.subject(self) -> (JobId, Slot)? {
-  is_extra = @remedy == :extra
+  is_extra = @kind == :extra
   date = try if is_extra { @night } else { @due }
   (JobId(try @job), Slot { date: night.of(date), is_extra })
 }
@@ -89,12 +84,12 @@ pub fn ExceptionForm.subject(self) -> (JobId, Slot)? {
 pub fn ExceptionForm.given_reason(self) -> Reason? { Reason.of(unicode.trim(@reason)) }
 
 pub fn ExceptionForm.exception(self, reason: Reason) -> Exception {
-  if @remedy == :extra {
+  if @kind == :extra {
     return :extra(Extra { night: planned(@night, "night"), starts: @starts, reason })
   }
 
   due = planned(@due, "due date")
-  if @remedy == :skip { return :skip(Skip { due, reason }) }
+  if @kind == :skip { return :skip(Skip { due, reason }) }
 
   chosen = planned(@night, "night")
   if not exception.is_within_reach(due, chosen) {

@@ -5,7 +5,7 @@ import time
 import ./catalog { Change }
 import ./helpers {
   catalog_of, claims, day, excepting, extra, job_at, ledger, london, munich, on, reading,
-  with_holidays, writing,
+  regional_catalog_of, writing,
 }
 import ./impact { Impact }
 import ./job { AgeLimit, AgeUnit, Job, Need }
@@ -79,7 +79,7 @@ fn Office.catalog(self) -> Catalog {
     jobs.push(Job { ..writer, retired_from: retires.start() })
   }
 
-  with_holidays(jobs)
+  regional_catalog_of(jobs)
 }
 
 type Alteration = delete | retire(Month) | retime(Routine) | rewrite(Intake)
@@ -214,7 +214,7 @@ test "the rest of the century is quick to search, though nothing will write the 
     jobs.push(reading(claims, reader, unit: :working_days))
   }
 
-  catalog = with_holidays(jobs)
+  catalog = regional_catalog_of(jobs)
   year = Span.year_from(day("2027-01-01").year_month())
   effect =
     impact.preview(catalog, [:delete_job(intake_id)], catalog, Focus { coming: year, shown: year })

@@ -80,7 +80,7 @@ pub fn catalog_of(jobs: [Job]) -> Catalog {
 }
 
 // The same, with the holidays of England and Bavaria.
-pub fn with_holidays(jobs: [Job]) -> Catalog {
+pub fn regional_catalog_of(jobs: [Job]) -> Catalog {
   var made = catalog_of(jobs)
   for (id, region) in [(london, regions.england()), (munich, regions.bavaria())] {
     for holiday in region.holidays { made.apply(:add_holiday(id, holiday)) }

@@ -3,7 +3,7 @@ import ./calendar { Calendar, Week }
 import ./exception { Exception }
 import ./helpers {
   catalog_of, claims, clock_time, day, day_off, extra, job_at, ledger, london, move, munich, on,
-  reading, skip, with_holidays, writing,
+  reading, regional_catalog_of, skip, writing,
 }
 import ./job { Input, Job, Need }
 import ./night { PlannedDate, Span }
@@ -237,7 +237,7 @@ fn SharedFile.catalog(self) -> Catalog {
     jobs.push(Job { ..writer, retired_from: ahead(rival.retires) })
   }
 
-  with_holidays(jobs)
+  regional_catalog_of(jobs)
 }
 
 type Alteration = stop(Stop) | retime(Timing)

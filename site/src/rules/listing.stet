@@ -210,7 +210,7 @@ fn exception_line(it: Exception, id: JobId, entry: Job, days: Workdays) -> Excep
     date_text: words.day_and_year(it.slot().date),
     is_extra: it.slot().is_extra,
     job: entry.name,
-    kind: exception_form.remedy_of(it).label,
+    kind: exception_form.kind_of(it).label,
     night: it.chosen_night().map(night.date),
     night_text: it.chosen_night().map(words.day_and_year) else "–",
     starts: if it is :skip(_) { "–" } else { words.clock_time(starts) },

@@ -31,9 +31,15 @@ type Output = claims | ledger | both | nothing
 
 // An exception. Many are for dates when their job isn't due or in service, and so have lapsed.
 type MovedBy = Int where -31 <= it <= 31
-type Remedy = skip | retime(time.Hour) | move(MovedBy, hour: time.Hour?) | extra(hour: time.Hour?)
-type Cure { day: NearbyDay, remedy: Remedy }
-type Cures = List<Cure> where it.size <= 16
+
+type DrawnKind =
+  | skip
+  | retime(time.Hour)
+  | move(MovedBy, hour: time.Hour?)
+  | extra(hour: time.Hour?)
+
+type DrawnException { day: NearbyDay, kind: DrawnKind }
+type DrawnExceptions = List<DrawnException> where it.size <= 16
 
 // Jobs start and end on the half hour, so that many of them tie.
 type Sketch {
@@ -49,7 +55,7 @@ type Sketch {
   is_ledger_first: Bool = false,
   begins: When? = none,
   retired: When? = none,
-  cures: Cures = [],
+  exceptions: DrawnExceptions = [],
 }
 
 type DayOff { is_in_munich: Bool, day: NearbyDay }
@@ -126,7 +132,7 @@ type Actor {
   holidays: Set<Int>,
   from: Int,
   until: Int,
-  altered: Map<Int, Remedy>,
+  altered: Map<Int, DrawnKind>,
   added: Map<Int, time.Hour>,
 }
 
@@ -152,13 +158,13 @@ type Finding {
 }
 
 fn Actor.new(world: World, index: Int, sketch: Sketch) -> Actor {
-  var altered = Map<Int, Remedy>(), added = Map<Int, time.Hour>()
-  for cure in sketch.cures {
-    date = world.date(:nearby(cure.day))
-    if cure.remedy is :extra(hour) {
+  var altered = Map<Int, DrawnKind>(), added = Map<Int, time.Hour>()
+  for drawn in sketch.exceptions {
+    date = world.date(:nearby(drawn.day))
+    if drawn.kind is :extra(hour) {
       added[date] = hour else sketch.hour
     } else {
-      altered[date] = cure.remedy
+      altered[date] = drawn.kind
     }
   }
 
@@ -235,9 +241,9 @@ fn Actor.plays(self) -> List<Play> {
   plays.filter(play => @is_serving(play.night))
 }
 
-fn Actor.has_lapsed(self, date: Int, remedy: Remedy) -> Bool {
+fn Actor.has_lapsed(self, date: Int, kind: DrawnKind) -> Bool {
   is_due = @due_in(date_of(date).year_month()).has(date)
-  match remedy {
+  match kind {
     :skip => not (is_due and @night_for(date) is some(usual) and @is_serving(usual))
     :retime(_) => not is_due or not @is_serving(date)
     :move(days, _) => not is_due or not @is_serving(enterable(date + days))
@@ -341,10 +347,10 @@ fn played_out(world: World, actors: [Actor], plays: [List<Play>]) -> List<Findin
 // The jobs' ids count up from here.
 const first_job_id = 5
 
-fn World.exception(self, cure: Cure) -> Exception {
-  number = @date(:nearby(cure.day))
+fn World.exception(self, drawn: DrawnException) -> Exception {
+  number = @date(:nearby(drawn.day))
   (due, reason) = (date_of(number), "Agreed")
-  match cure.remedy {
+  match drawn.kind {
     :skip => :skip(Skip { due, reason })
     :retime(hour) => :move(Move { due, night: due, starts: on_the(hour), reason })
     :move(days, hour) => :move(Move {
@@ -369,7 +375,7 @@ fn World.job(self, index: Int, sketch: Sketch) -> Job {
   }
 
   var exceptions = Exceptions()
-  for cure in sketch.cures { exceptions.save(@exception(cure)) }
+  for drawn in sketch.exceptions { exceptions.save(@exception(drawn)) }
 
   Job {
     name: "Job {index}",
@@ -541,18 +547,18 @@ test "it agrees about exceptions that crowd one night, and about runs of one job
   set_time_limit(120s)
   wish = Wish { need: :each_delivery, max_age: 1, unit: :nights }
   idle = Sketch { pattern: :every_working_day, output: :nothing }
-  cures: Cures = [
-    Cure { day: 7, remedy: :retime(11) },
-    Cure { day: 8, remedy: :extra(each(some(12), none)) },
-    Cure { day: 9, remedy: :move(-1, each(some(13), none)) },
-    Cure { day: 10, remedy: :skip },
-    Cure { day: 39, remedy: :move(-31, none) },
+  exceptions: DrawnExceptions = [
+    DrawnException { day: 7, kind: :retime(11) },
+    DrawnException { day: 8, kind: :extra(each(some(12), none)) },
+    DrawnException { day: 9, kind: :move(-1, each(some(13), none)) },
+    DrawnException { day: 10, kind: :skip },
+    DrawnException { day: 39, kind: :move(-31, none) },
   ]
 
-  writer = Sketch { ..idle, hour: 20, length: each(1, 24), output: :claims, cures }
+  writer = Sketch { ..idle, hour: 20, length: each(1, 24), output: :claims, exceptions }
   world = World {
     first_compared: day("2027-03-01"),
-    sketches: [writer, Sketch { ..idle, reads_claims: wish, cures }, idle, idle],
+    sketches: [writer, Sketch { ..idle, reads_claims: wish, exceptions }, idle, idle],
   }.with_short_past()
 
   expect modeled(world).count(it => it.kind == "collision" and it.about.size == 4) == 2
@@ -592,8 +598,8 @@ type Step =
   | retire(JobIndex, from: When)
   | retime(JobIndex, hour: time.Hour, length: HalfHours)
   | rewrite(JobIndex, Sketch)
-  | cure(JobIndex, Cure)
-  | remove_cures(JobIndex)
+  | add_exception(JobIndex, DrawnException)
+  | remove_exceptions(JobIndex)
 
 // The world after a step, and the change that an operator would make to take it.
 fn World.after(self, step: Step) -> (World, List<Change>) {
@@ -613,20 +619,20 @@ fn World.after(self, step: Step) -> (World, List<Change>) {
     :retime(index, hour, length) =>
       @after(:rewrite(index, Sketch { ..@sketches[index], hour, length }))
     :rewrite(index, sketch) => {
-      next.sketches[index] = Sketch { ..sketch, cures: @sketches[index].cures }
+      next.sketches[index] = Sketch { ..sketch, exceptions: @sketches[index].exceptions }
       next = next.busy()
       (next, [:save_job(JobId(first_job_id + index), @job(index, next.sketches[index]))])
     }
-    :cure(index, cure) => {
+    :add_exception(index, drawn) => {
       sketch = @sketches[index]
-      is_idle = Actor(self, index, sketch).has_lapsed(@date(:nearby(cure.day)), cure.remedy)
-      if is_idle or sketch.cures.size == 16 { return (next, []) }
-      next.sketches[index].cures = sketch.cures + [cure]
-      (next, [:save_exception(JobId(first_job_id + index), @exception(cure))])
+      is_idle = Actor(self, index, sketch).has_lapsed(@date(:nearby(drawn.day)), drawn.kind)
+      if is_idle or sketch.exceptions.size == 16 { return (next, []) }
+      next.sketches[index].exceptions = sketch.exceptions + [drawn]
+      (next, [:save_exception(JobId(first_job_id + index), @exception(drawn))])
     }
-    :remove_cures(index) => {
-      next.sketches[index].cures = []
-      slots = Set.of(@sketches[index].cures.map(cure => @exception(cure).slot())).keys()
+    :remove_exceptions(index) => {
+      next.sketches[index].exceptions = []
+      slots = Set.of(@sketches[index].exceptions.map(drawn => @exception(drawn).slot())).keys()
       (next, slots.map(slot => Change.remove_exception(JobId(first_job_id + index), slot)))
     }
   }
@@ -663,8 +669,8 @@ fn World.lapsed(self) -> List<(Int, Int, Bool)> {
   var found = List<(Int, Int, Bool)>()
   for index, sketch in @jobs() {
     actor = Actor(self, index, sketch)
-    for date, remedy in actor.altered {
-      if actor.has_lapsed(date, remedy) { found.push((index, date, false)) }
+    for date, kind in actor.altered {
+      if actor.has_lapsed(date, kind) { found.push((index, date, false)) }
     }
 
     for date, hour in actor.added {
@@ -701,7 +707,7 @@ test "a preview has the problems that the model finds only after a change, or on
   expect lines(world.compared(effect.resolved)) == lines(was.filter(it => it.is_cleared(will_be)))
 
   // A lapsed exception that's replaced or removed isn't revived.
-  (lapsed, lapsing) = if step is :cure(_, _) | :remove_cures(_) {
+  (lapsed, lapsing) = if step is :add_exception(_, _) | :remove_exceptions(_) {
     ([], [])
   } else {
     (world.lapsed(), next.lapsed())
@@ -781,15 +787,15 @@ test "it agrees about delays that reach noon, and about which of them are refuse
   set_time_limit(120s)
   wish = Wish { need: :each_delivery, max_age: 0, unit: :nights }
   idle = Sketch { pattern: :every_working_day, output: :nothing }
-  cures: Cures = [
-    Cure { day: 0, remedy: :move(31, none) },
-    Cure { day: 2, remedy: :move(30, none) },
-    Cure { day: 7, remedy: :extra(none) },
-    Cure { day: 8, remedy: :extra(some(10)) },
-    Cure { day: 9, remedy: :skip },
+  exceptions: DrawnExceptions = [
+    DrawnException { day: 0, kind: :move(31, none) },
+    DrawnException { day: 2, kind: :move(30, none) },
+    DrawnException { day: 7, kind: :extra(none) },
+    DrawnException { day: 8, kind: :extra(some(10)) },
+    DrawnException { day: 9, kind: :skip },
   ]
 
-  writer = Sketch { ..idle, hour: 11, output: :claims, cures, retired: :nearby(40) }
+  writer = Sketch { ..idle, hour: 11, output: :claims, exceptions, retired: :nearby(40) }
   world = World {
     first_compared: day("2027-03-01"),
     sketches: [writer, Sketch { ..idle, reads_claims: wish }, idle, idle],

@@ -3,12 +3,12 @@ import ./calendar { HolidayRule, Week, monday_to_friday }
 import ./helpers { day, on }
 import ./night { PlannedDate }
 
-fn with_holidays(holidays: List<Holiday>) -> Workdays {
+fn workdays_with(holidays: List<Holiday>) -> Workdays {
   Workdays(Calendar { name: "Test", week: monday_to_friday, holidays })
 }
 
 fn christmas() -> Workdays {
-  with_holidays([
+  workdays_with([
     Holiday { name: "Christmas", rule: :yearly(12, 25), has_substitute: true },
     Holiday { name: "Boxing Day", rule: :yearly(12, 26), has_substitute: true },
   ])
@@ -24,7 +24,7 @@ test "Easter falls on its published dates" () {
 }
 
 test "each kind of holiday closes its own date" {
-  workdays = with_holidays([
+  workdays = workdays_with([
     Holiday { name: "Good Friday", rule: :from_easter(-2) },
     Holiday { name: "Spring", rule: :weekday_of_month(:last, :monday, 5) },
     Holiday { name: "Thanksgiving", rule: :weekday_of_month(:fourth, :thursday, 11) },
@@ -53,7 +53,7 @@ test "a substitute steps over the next day's own holiday" {
 }
 
 test "a substitute for New Year's Eve steps over New Year's Day" {
-  workdays = with_holidays([
+  workdays = workdays_with([
     Holiday { name: "Eve", rule: :yearly(12, 31), has_substitute: true },
     Holiday { name: "New Year", rule: :yearly(1, 1) },
   ])

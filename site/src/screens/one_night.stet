@@ -23,53 +23,53 @@ view NightScreen(date: PlannedDate) at "/nights/{date}" in Layout {
   var open: ExceptionTask? = none
   var delayed: PlannedDate? = none
 
-  live tonight = night.of(date)
-  live nearby = Forecast(store.catalog, Span { first: @tonight - 10, last: @tonight + 3 })
-  live warnings = @nearby.warnings.filter(it => it.night == @tonight)
+  live shown = night.of(date)
+  live nearby = Forecast(store.catalog, Span { first: @shown - 10, last: @shown + 3 })
+  live warnings = @nearby.warnings.filter(it => it.night == @shown)
   live is_crowded = chart.are_too_many(store.catalog, @warnings)
-  live runs = @nearby.all_runs().filter(run => run.night == @tonight)
-  live taken = chart.taken_from(@tonight, store.catalog, @nearby)
-  live exceptions = listing.exceptions(store.catalog, @nearby, touching: @tonight)
+  live runs = @nearby.all_runs().filter(run => run.night == @shown)
+  live taken = chart.taken_from(@shown, store.catalog, @nearby)
+  live exceptions = listing.exceptions(store.catalog, @nearby, touching: @shown)
   live totals = [
     "{@runs.size.with_noun("run", "runs")}, {@warnings.size.with_noun("warning", "warnings")}",
   ]
 
-  <title>"{words.day_and_year(@tonight)} · Nightwatch"</title>
+  <title>"{words.day_and_year(@shown)} · Nightwatch"</title>
   <header>
     <hgroup>
-      <h1>"The night of {words.long_day(@tonight)}"</h1>
-      <p>{(@totals + summary.holidays_on(store.catalog, @nearby, @tonight)).join(" · ")}</p>
+      <h1>"The night of {words.long_day(@shown)}"</h1>
+      <p>{(@totals + summary.holidays_on(store.catalog, @nearby, @shown)).join(" · ")}</p>
     </hgroup>
     <Buttons
-      date={@tonight}
+      date={@shown}
       has_runs={not @runs.is_empty()}
-      on.add_run={@open = :add(ExceptionForm(:extra, none, @tonight))}
+      on.add_run={@open = :add(ExceptionForm(:extra, none, @shown))}
       on.delay={@delayed = date}
     />
   </header>
   if @runs.is_empty() { <p class="empty">"Nothing runs on this night."</p> }
   if not @runs.is_empty() or not @taken.is_empty() {
     <Timeline
-      date={@tonight}
+      date={@shown}
       runs={@runs}
       taken={@taken}
       warnings={@warnings}
       on.open={@open = value}
     />
   }
-  for i, it in @warnings key (@tonight, i) {
+  for i, it in @warnings key (@shown, i) {
     <WarningCard
       warning={it}
       nearby={@nearby}
       is_crowded={@is_crowded}
-      on.cure={@open = :cure(it)}
+      on.make_exception={@open = :for_warning(it)}
     />
   }
   if not @warnings.is_empty() { <ChartLegend shows_ring={true}/> }
   if not @exceptions.is_empty() {
     <section>
       <h2>"Exceptions that touch this night"</h2>
-      <ExceptionTable key={@tonight} lines={@exceptions} on.open={@open = value}/>
+      <ExceptionTable key={@shown} lines={@exceptions} on.open={@open = value}/>
     </section>
   }
   if @open is some(chosen) {
@@ -116,7 +116,7 @@ view Buttons(date: Night, has_runs: Bool, on.add_run, on.delay) {
 }
 
 // On a night that `is_crowded`, the chart waits until it's asked for.
-view WarningCard(warning: Warning, nearby: Forecast, is_crowded: Bool, on.cure) {
+view WarningCard(warning: Warning, nearby: Forecast, is_crowded: Bool, on.make_exception) {
   var is_asked_for = false
 
   <article class="card warning-card" class.crowded={is_crowded} data-kind={warning.kind().name}>
@@ -128,7 +128,7 @@ view WarningCard(warning: Warning, nearby: Forecast, is_crowded: Bool, on.cure) 
       <p>{explain.trouble(store.catalog, warning)}</p>
       <p class="muted">"Last written by: {explain.last_write(store.catalog, warning)}"</p>
       <div class="row">
-        <button on.click={on.cure()}>"Make an exception…"</button>
+        <button on.click={on.make_exception()}>"Make an exception…"</button>
         if is_crowded {
           <button class="ghost" on.click={@is_asked_for = not @is_asked_for}>
             if @is_asked_for { "Hide chart" } else { "Show chart" }

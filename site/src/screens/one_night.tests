@@ -134,7 +134,7 @@ fn open_night(catalog: Catalog) -> BrowserTab {
   tab
 }
 
-test "a night on which 300 jobs write one file opens, and its last warning can be cured" {
+test "a night on which 300 jobs write one file opens, and an exception can be made from its last warning" {
   set_time_limit(60s)
   tab = open_night(crowded(300, 1))
   expect tab.texts(css("hgroup p")) == ["301 runs, 299 warnings"]

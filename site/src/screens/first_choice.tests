@@ -7,7 +7,9 @@ import ./steps {
 
 with test_tabs
 
-fn cure(tab: BrowserTab, kind: Str) { tab.click(css(".warning-card[data-kind={kind}] button")) }
+fn make_exception_for(tab: BrowserTab, kind: Str) {
+  tab.click(css(".warning-card[data-kind={kind}] button"))
+}
 
 test "a missing file offers to skip its reader, which outlasts a reload, an export and an import" {
   tab = open_tab("/nights/2027-03-29")
@@ -51,7 +53,7 @@ test "a stale file offers an extra run of its writer, which has to end in time" 
 
 test "a lost delivery offers an extra run of its reader, on the night that it was written" {
   tab = open_tab("/nights/2027-08-03")
-  cure(tab, "overwritten")
+  make_exception_for(tab, "overwritten")
   expect tab.is_checked("Extra run") and tab.value("Night to run") == "2027-08-02"
   expect outcome(tab) == "No new problems; It clears 1 problem"
 
@@ -71,7 +73,7 @@ test "a collision offers to skip the shifted run that ends first" {
     ("Renewal letters", move("2027-08-09", "2027-08-03", at: "19:45")),
   ])
   for due in ["2027-08-09", "2027-08-02"] {
-    cure(tab, "collision")
+    make_exception_for(tab, "collision")
     expect tab.is_checked("Skip") and tab.value("Due date") == due
     save_exception(tab)
   }
@@ -79,7 +81,7 @@ test "a collision offers to skip the shifted run that ends first" {
 
 test "where the first choice would skip an extra run, it's to remove it, and can be changed" {
   tab = open_with("/nights/2027-03-10", [("Fraud screening", extra("2027-03-10"))])
-  cure(tab, each("missing", "collision"))
+  make_exception_for(tab, each("missing", "collision"))
   expect tab.is_checked("Remove the extra run")
   expect tab.texts(css(".notice")) == [
     "For Fraud screening, this removes the extra run on the night of Wed 10 Mar 2027 (“Agreed”).",
