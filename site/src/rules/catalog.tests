@@ -1,9 +1,7 @@
 import ./helpers {
-  catalog_of, claims, clock_time, day, day_off, excepting, extra, job_at, ledger, london, move,
-  munich, reading, skip, writing,
+  catalog_of, claims, clock_time, day, day_off, excepting, extra, intake_id, job_at, ledger, london,
+  move, munich, reading, skip, writing,
 }
-
-const intake_id = JobId(5)
 
 fn intake() -> Job {
   writing(claims, job_at("Intake", "every working day", "20:00"))

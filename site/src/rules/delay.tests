@@ -1,11 +1,10 @@
 import ./helpers {
-  catalog_of, claims, clock_time, day, excepting, extra, job_at, london, move, on, skip, writing,
+  catalog_of, claims, clock_time, day, excepting, extra, job_at, job_id, london, move, on, skip,
+  writing,
 }
-import ./job { Job, JobId }
+import ./job { Job }
 import ./calendar { Holiday }
 import ./explain
-
-const first_job = JobId(5)
 
 fn nightly(name: Str, starts: Str) -> Job {
   writing(claims, job_at(name, "every night", starts, shift: :stay))
@@ -83,7 +82,7 @@ test "a delay is refused if one of its runs can't be on the next night" {
   expect late(date, "20:00", 59).made(source) succeeds
   expect late(date, "20:00", 60).changes(source) fails Stuck { .. }
   _ = late(date, "20:00", 60).changes(source) catch given {
-    expect given.run.job == first_job and given.obstacle == obstacle
+    expect given.run.job == job_id(0) and given.obstacle == obstacle
   }
 }
 

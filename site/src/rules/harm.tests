@@ -4,7 +4,7 @@
 import time
 import ./catalog { Change }
 import ./helpers {
-  catalog_of, claims, day, excepting, extra, job_at, ledger, london, munich, on, reading,
+  catalog_of, claims, day, excepting, extra, intake_id, job_at, ledger, london, munich, on, reading,
   regional_catalog_of, writing,
 }
 import ./impact { Impact }
@@ -13,8 +13,6 @@ import ./night { PlannedDate }
 import ./forecast { Forecast }
 import ./reach { Focus }
 import ./warning { Warning }
-
-const intake_id = JobId(5)
 
 table Due      | words: Str {
   working_days | "every working day"

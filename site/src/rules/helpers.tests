@@ -3,7 +3,7 @@ import time
 import ./calendar { Calendar, Holiday, monday_to_friday }
 import ./catalog { Catalog, DataFile }
 import ./exception { Exception, Extra, Move, Skip }
-import ./job { AgeLimit, AgeUnit, CalendarId, FileId, Input, Job, Need }
+import ./job { AgeLimit, AgeUnit, CalendarId, FileId, Input, Job, JobId, Need }
 import ./night { Night }
 import ./phrase
 import ./regions
@@ -13,6 +13,15 @@ pub const london = CalendarId(1)
 pub const munich = CalendarId(2)
 pub const claims = FileId(3)
 pub const ledger = FileId(4)
+
+// The id that `catalog_of` gives the job at this place in its list.
+pub fn job_id(index: Int) -> JobId { JobId(5 + index) }
+
+pub fn job_index(id: JobId) -> Int { Int(id) - Int(job_id(0)) }
+
+// Most tests list Intake first, and Posting second.
+pub const intake_id = job_id(0)
+pub const posting_id = job_id(1)
 
 pub fn day(text: Str) -> time.Date { time.Date.parse(text) else panic("that isn't a date") }
 
@@ -67,7 +76,7 @@ pub fn excepting(exceptions: [Exception], take entry: Job) -> Job {
   entry
 }
 
-// The two calendars have no holidays yet. The jobs' ids count up from 5.
+// The two calendars have no holidays yet.
 pub fn catalog_of(jobs: [Job]) -> Catalog {
   var made = Catalog()
   for name in ["London", "Munich"] {

@@ -2,16 +2,13 @@ import time
 import ./calendar { Calendar, Week }
 import ./exception { Exception }
 import ./helpers {
-  catalog_of, claims, clock_time, day, day_off, extra, job_at, ledger, london, move, munich, on,
-  reading, regional_catalog_of, skip, writing,
+  catalog_of, claims, clock_time, day, day_off, extra, intake_id, job_at, ledger, london, move,
+  munich, on, posting_id, reading, regional_catalog_of, skip, writing,
 }
 import ./job { Input, Job, Need }
 import ./night { PlannedDate, Span }
 import ./schedule { Schedule, Shift }
 import ./words
-
-const intake_id = JobId(5)
-const posting_id = JobId(6)
 
 fn two_regions() -> Catalog {
   catalog_of([
