@@ -1,13 +1,16 @@
-// Short ways for tests to write dates, times and small catalogs.
+// Short ways for tests to write dates, times and small catalogs, and to preview a change.
 import time
 import ./calendar { Calendar, Holiday, monday_to_friday }
-import ./catalog { Catalog, DataFile }
-import ./exception { Exception, Extra, Move, Skip }
+import ./catalog { Catalog, Change, DataFile }
+import ./exception { Exception, Extra, Move, Skip, Slot }
+import ./impact { Impact }
 import ./job { AgeLimit, AgeUnit, CalendarId, FileId, Input, Job, JobId, Need }
-import ./night { Night }
+import ./night { Night, Span }
 import ./phrase
+import ./reach { Focus }
 import ./regions
 import ./schedule { Shift }
+import ./warning { Warning }
 
 pub const london = CalendarId(1)
 pub const munich = CalendarId(2)
@@ -97,3 +100,26 @@ pub fn regional_catalog_of(jobs: [Job]) -> Catalog {
 
   made
 }
+
+// Posting reads what Intake writes that night, but has another calendar.
+pub fn two_regions() -> Catalog {
+  catalog_of([
+    writing(claims, job_at("Intake", "every working day", "22:00")),
+    reading(claims, Job { ..job_at("Posting", "every working day", "01:00"), calendar: munich }),
+  ])
+}
+
+// The preview of a change that's made in January of this year.
+pub fn preview_in(year: Int, catalog: Catalog, change: Change) -> Impact {
+  months = Span.year_from(day("{year}-01-01").year_month())
+  impact.preview(catalog, [change], catalog, Focus { coming: months, shown: months })
+}
+
+pub fn nights(warnings: [Warning]) -> List<Text> { warnings.map(it => "{night.date(it.night)}") }
+
+pub fn bad_inputs(warnings: [Warning]) -> List<Warning> {
+  warnings.filter(it => it.kind() is :missing | :stale)
+}
+
+// The job, the night and the slot of a run whose input is bad.
+pub fn run_of(it: Warning) -> (JobId, Night, Slot) { (it.job, it.night, it.runs()[0].slot()) }
