@@ -14,6 +14,9 @@ import ../store
 
 const dates_shown = 4
 
+// How far ahead the form looks for those dates. It has no bearing on the preview.
+const nights_ahead = 366
+
 // A job that's `saved` already will keep its retirement and its exceptions.
 pub view TimingFields(edit draft: JobForm, saved: Job?) {
   live can_shift = phrase.read(@draft.due)?.pattern.can_fall_on_day_off() else false
@@ -80,12 +83,10 @@ fn upcoming(draft: JobForm, saved: Job?) -> Text {
   entry = Job { ..timing, retired_from, exceptions: saved?.exceptions else Exceptions() }
   if not store.catalog.calendars.has(entry.calendar) { return "" }
   first = max(night.of(store.today), entry.first_night.map(night.of) else 0)
-  coming = runs.expand(JobId(0), entry, store.forecast.workdays(entry.calendar), Span {
-    first,
-    last: first + 366,
-  })
+  ahead = Span { first, last: first + nights_ahead }
+  coming = runs.expand(JobId(0), entry, store.forecast.workdays(entry.calendar), ahead)
 
-  if coming.is_empty() and retired_from is some(end) and night.of(end) <= first + 366 {
+  if coming.is_empty() and retired_from is some(end) and night.of(end) <= ahead.last {
     return "It has no more runs before it's retired, from {words.day_and_year(night.of(end))}."
   }
 

@@ -4,8 +4,8 @@ import ./exception { Slot }
 import ./forecast { Forecast }
 import ./job { FileId, JobId }
 import ./lapse { Lapsed }
-import ./night { Night }
-import ./reach { Focus, Nights }
+import ./night { Night, Nights }
+import ./reach { Focus }
 import ./runs { Run }
 import ./warning { Kind, Warning }
 

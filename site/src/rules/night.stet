@@ -145,3 +145,39 @@ pub fn Span.year_from(month: time.YearMonth) -> Span {
   last_month = month.plus_months(11) else panic("the page stays far below the year 9999")
   Span { first: of(month.first_day()), last: of(last_month.last_day()) }
 }
+
+// A span that has at least one night.
+pub type Nights = Span where it.first <= it.last
+
+pub spec fn covers(spans: [Nights], date: Night) -> Bool {
+  any span in spans { span.has(date) }
+}
+
+pub spec fn are_apart(spans: [Nights]) -> Bool {
+  every later in 0..spans.size {
+    every earlier in 0..later { spans[earlier].last < spans[later].first }
+  }
+}
+
+// The same nights, as spans that are in order and don't overlap.
+pub fn joined(spans: [Nights]) -> List<Nights> {
+  claim are_apart(result)
+  claim every date: Night { covers(result, date) == covers(spans, date) }
+
+  in_order = spans.sorted_by(span => span.first)
+  var merged = List<Nights>()
+  for at, span in in_order {
+    invariant every date: Night { covers(merged, date) == covers(in_order[..at], date) }
+    invariant if merged.last() is some(latest) {
+      every later in at..in_order.size { latest.first <= in_order[later].first }
+    }
+
+    if merged.last() is some(latest) and span.first <= latest.last + 1 {
+      merged[merged.size - 1] = Span { first: latest.first, last: max(latest.last, span.last) }
+    } else {
+      merged.push(span)
+    }
+  }
+
+  merged
+}

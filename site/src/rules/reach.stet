@@ -2,13 +2,15 @@
 import ./catalog { Catalog, Change }
 import ./exception { Exception }
 import ./forecast { Forecast }
-import ./harm
-import ./job { CalendarId, FileId, Input, Job, JobId }
-import ./night { Night, PlannedDate, Span }
+import ./harm { Goal }
+import ./job { CalendarId, FileId, Job, JobId }
+import ./night { Night, Nights, PlannedDate, Span, are_apart, covers, joined }
+import ./reader { expiry }
 import ./runs { Run }
 import ./workdays { Workdays }
 
-pub type Nights = Span where it.first <= it.last
+// How far a preview looks past a date in the change, or past another writer's retirement.
+const nights_in_year_after = 366
 
 // `coming` is the twelve months that begin with this one, and `shown` may be another twelve. A
 // holiday that recurs doesn't hold the date that was `chosen` for it.
@@ -32,21 +34,11 @@ pub fn of(changes: [Change], before: Catalog, after: Catalog, focus: Focus) -> L
   if focus.chosen is some(date) { wanted.push(around(date)) }
   for change in changes {
     wanted += dates_of(change, before).map(around)
-    wanted += until_missed(change, before, after, focus.coming.first)
+    wanted += for_readers(change, before, after, focus.coming.first)
     wanted += until_replaced(change, after)
   }
 
   joined(wanted)
-}
-
-pub spec fn covers(spans: [Nights], date: Night) -> Bool {
-  any span in spans { span.has(date) }
-}
-
-pub spec fn are_apart(spans: [Nights]) -> Bool {
-  every later in 0..spans.size {
-    every earlier in 0..later { spans[earlier].last < spans[later].first }
-  }
 }
 
 // The dates from which a change takes effect. One that moves a date has both the old and the new.
@@ -86,7 +78,8 @@ fn first_night_off(entry: Job, retired_from: PlannedDate) -> PlannedDate {
 
 spec fn month_of(date: Night) -> Int { night.month_number(night.date(date).year_month()) }
 
-// Whether a night is between the start of the month before a date and a year after it.
+// Whether a night is between the start of the month before a date and a year after it. It
+// has its own 366, so that the claims would notice a change to `nights_in_year_after`.
 pub spec fn is_around(other: Night, date: PlannedDate) -> Bool {
   night.has_date(other)
     and month_of(other) >= month_of(night.of(date)) - 1
@@ -100,82 +93,125 @@ fn around(date: PlannedDate) -> Nights {
   month_start = Span.of_month(date.year_month()).first
   Span {
     first: Span.of_month(night.date(month_start - 1).year_month()).first,
-    last: night.of(date) + 366,
+    last: night.of(date) + nights_in_year_after,
   }
 }
 
 // A job's files may not be missed for more than a year after it stops writing them, if a reader
 // runs seldom, takes old files or hasn't begun, or if another job writes them until it retires.
-fn until_missed(change: Change, before: Catalog, after: Catalog, soonest: Night) -> List<Nights> {
-  (id, stop) = match change {
-    :retire_job(id, from) if before.jobs.has(id) => (id, night.of(from))
-    :save_job(some(id), _) | :delete_job(id) if before.jobs.get(id) is some(writer) =>
-      (id, not_before_first_night(writer, soonest))
-    else => return []
-  }
+// So README.md makes three promises to the readers, under "How far a preview looks".
+fn for_readers(change: Change, before: Catalog, after: Catalog, soonest: Night) -> List<Nights> {
+  (id, changed_from) = changed_writer(change, before, soonest) else return []
+  for_lost_writes(id, changed_from, before, after)
+    + for_gained_writes(id, changed_from, soonest, before, after)
+}
 
+// Keeps all three promises from the night of the change on, for the files that the job wrote.
+fn for_lost_writes(
+  id: JobId,
+  changed_from: Night,
+  before: Catalog,
+  after: Catalog,
+) -> List<Nights> {
   days = before.workdays()
-  wrote = before.job(id).writes
+  onward = Span { first: changed_from, last: max(changed_from, night.plannable.last) }
   var spans = List<Nights>()
-  for file in wrote {
-    ends = other_retirements(file, id, before)
-    later = Set.of(ends.filter_map(end => end).filter(end => end > stop)).keys()
-    for from in [stop] + later { spans += for_readers(file, before, days, from) }
+  for file in before.job(id).writes {
+    others = OtherWriters(file, id, before)
+    retirements = others.retirements_after(changed_from)
+    for from in [changed_from] + retirements { spans += until_too_old(file, before, days, from) }
 
     // Those runs may have lacked the file anyway, and an edit may do harm only in some years.
-    var searched: List<Nights> = later.map(from => Span { first: from, last: from + 366 })
-    alone = last_of(ends).map(end => max(stop, end))
-    if alone is some(first) {
-      searched.push(Span { first, last: max(stop, night.plannable.last) })
-    }
-
-    spans += harm.firsts(file, before, after, joined(searched), alone)
-  }
-
-  // The job may also gain runs before `stop`, or a file to write. Those runs may read that file, or
-  // leave it stale for a reader that had none.
-  for file in Set.of(wrote.keys() + (after.jobs.get(id)?.writes.keys() else [])) {
-    end = last_of(other_retirements(file, id, before)) else continue
-    (first, last) =
-      (max(soonest, end), if wrote.has(file) { stop - 1 } else { night.plannable.last })
-    if first <= last {
-      spans += harm.firsts(file, before, after, [Span { first, last }], first)
-    }
+    goals = in_year_after_each(retirements) + once_all_have_retired(others, onward)
+    spans += harm.firsts(file, before, after, goals)
   }
 
   spans
 }
 
-// The night from which each of the file's other writers is retired, if it ever is.
-fn other_retirements(file: FileId, id: JobId, source: Catalog) -> List<Night?> {
-  source.jobs.keys()
-    .filter(other => other != id and source.job(other).writes.has(file))
-    .map(other => source.job(other).retired_from.map(night.of))
+// Keeps the third promise on the nights before the change, when the job gains runs if its first
+// night is brought forward or its retirement is put off. For a file that's new to it, that's every
+// night. Those runs may read the file, or leave it stale for a reader that had none.
+fn for_gained_writes(
+  id: JobId,
+  changed_from: Night,
+  soonest: Night,
+  before: Catalog,
+  after: Catalog,
+) -> List<Nights> {
+  wrote = before.job(id).writes
+  files = Set.of(wrote.keys() + (after.jobs.get(id)?.writes.keys() else []))
+  files.keys().flat_map(file => {
+    last = if wrote.has(file) { changed_from - 1 } else { night.plannable.last }
+    goals = once_all_have_retired(OtherWriters(file, id, before), Span { first: soonest, last })
+    harm.firsts(file, before, after, goals)
+  })
+}
+
+// The job that's retired, deleted or edited, and the night from which its files may be missed.
+fn changed_writer(change: Change, before: Catalog, soonest: Night) -> (JobId, Night)? {
+  match change {
+    :retire_job(id, from) if before.jobs.has(id) => (id, night.of(from))
+    :save_job(some(id), _) | :delete_job(id) if before.jobs.get(id) is some(writer) =>
+      (id, not_before_first_night(writer, soonest))
+    else => none
+  }
+}
+
+// The jobs that write a file, apart from the one that's changed, by when each retires if it does.
+type OtherWriters { retirements: List<Night?> }
+
+fn OtherWriters.new(file: FileId, changed: JobId, source: Catalog) -> OtherWriters {
+  ids = source.jobs.keys().filter(id => id != changed and source.job(id).writes.has(file))
+  OtherWriters { retirements: ids.map(id => source.job(id).retired_from.map(night.of)) }
+}
+
+fn OtherWriters.retirements_after(self, date: Night) -> List<Night> {
+  Set.of(@retirements.filter_map(from => from).filter(from => from > date)).keys()
 }
 
 // This is none if there's no other writer, or one never retires.
-fn last_of(retirements: [Night?]) -> Night? {
-  if retirements.has(none) { none } else { retirements.filter_map(end => end).max() }
+fn OtherWriters.last_retirement(self) -> Night? {
+  if @retirements.has(none) { none } else { @retirements.filter_map(from => from).max() }
 }
 
-// A span for each of the file's readers, up to its first run with a file too old.
-fn for_readers(
+// The first promise: for each of the file's readers, the nights until it has run with a file that
+// would be too old, if nothing wrote it `from` this night on.
+fn until_too_old(
   file: FileId,
   before: Catalog,
   days: Map<CalendarId, Workdays>,
-  stop: Night,
+  from: Night,
 ) -> List<Nights> {
   var spans = List<Nights>()
-  for id, reader in before.jobs {
-    input = reader.reads.get(file) else continue
-    too_old = not_before_first_night(reader, expiry(input, days[reader.calendar], stop))
+  for id, entry in before.jobs {
+    input = entry.reads.get(file) else continue
+    too_old = not_before_first_night(entry, expiry(input, days[entry.calendar], from))
     spans.push(Span {
-      first: not_before_first_night(reader, stop),
-      last: next_run(id, reader, days[reader.calendar], too_old)?.night else too_old,
+      first: not_before_first_night(entry, from),
+      last: next_run(id, entry, days[entry.calendar], too_old)?.night else too_old,
     })
   }
 
   spans
+}
+
+// The second promise: each reader's earliest run that loses a good file, in the years after these
+// retirements.
+fn in_year_after_each(retirements: [Night]) -> List<Goal> {
+  if retirements.is_empty() { return [] }
+  years: List<Nights> =
+    retirements.map(from => Span { first: from, last: from + nights_in_year_after })
+  [Goal { nights: joined(years), counts: :loss_of_good_file }]
+}
+
+// The third promise: each reader's first run that's newly without the file, once the other writers
+// have all retired. That run's file may only have gone from stale to missing, or the reverse, which
+// mustn't hide the first run that loses a good one.
+fn once_all_have_retired(others: OtherWriters, within: Span) -> List<Goal> {
+  last_retirement = others.last_retirement() else return []
+  span = Nights.of(Span { ..within, first: max(within.first, last_retirement) }) else return []
+  [Goal { nights: [span], counts: :any_harm }, Goal { nights: [span], counts: :loss_of_good_file }]
 }
 
 // A delivery that a retired job has left unread may not be replaced for more than a year. Retiring
@@ -226,50 +262,18 @@ fn not_before_first_night(entry: Job, date: Night) -> Night {
   if entry.first_night is some(first) { max(date, night.of(first)) } else { date }
 }
 
-// The night from which any file that was written before `stop` is too old.
-pub fn expiry(input: Input, days: Workdays, stop: Night) -> Night {
-  claim result >= stop
-
-  var age = 0
-  for date in stop..=night.plannable.last {
-    if input.unit == :nights or days.is_working(date) { age += 1 }
-    if age > input.max_age { return date }
-  }
-
-  max(stop, night.plannable.last)
-}
+// How many nights `next_run` expands at a time. Its last step isn't cut short, so it may find a run
+// in 2100.
+const nights_per_step = 366
 
 fn next_run(id: JobId, entry: Job, days: Workdays, from: Night) -> Run? {
   claim if result is some(run) { run.night >= from }
 
   until = entry.retired_from.map(night.of) else night.plannable.last + 1
-  for first in from..until by 366 {
-    if runs.expand(id, entry, days, Span { first, last: first + 365 }).first() is some(run) {
-      return run
-    }
+  for first in from..until by nights_per_step {
+    step = Span { first, last: first + nights_per_step - 1 }
+    if runs.expand(id, entry, days, step).first() is some(run) { return run }
   }
 
   none
-}
-
-fn joined(spans: [Nights]) -> List<Nights> {
-  claim are_apart(result)
-  claim every date: Night { covers(result, date) == covers(spans, date) }
-
-  in_order = spans.sorted_by(span => span.first)
-  var merged = List<Nights>()
-  for at, span in in_order {
-    invariant every date: Night { covers(merged, date) == covers(in_order[..at], date) }
-    invariant if merged.last() is some(latest) {
-      every later in at..in_order.size { latest.first <= in_order[later].first }
-    }
-
-    if merged.last() is some(latest) and span.first <= latest.last + 1 {
-      merged[merged.size - 1] = Span { first: latest.first, last: max(latest.last, span.last) }
-    } else {
-      merged.push(span)
-    }
-  }
-
-  merged
 }

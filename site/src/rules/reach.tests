@@ -6,7 +6,7 @@ import ./helpers {
   two_regions, writing,
 }
 import ./impact { Impact }
-import ./job { Need }
+import ./job { Input, Need }
 import ./schedule { Schedule, Shift }
 import ./shared_file {
   Alteration, DaysAhead, Intake, Month, Office, Routine, SharedFile, Soon, Stop, Timing, ahead,

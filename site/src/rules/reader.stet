@@ -44,6 +44,19 @@ fn Reader.age(self, written: Night, used: Night) -> Int {
   }
 }
 
+// The first night on which any file that was written before `from` is too old.
+pub fn expiry(input: Input, days: Workdays, from: Night) -> Night {
+  claim result >= from
+
+  var age = 0
+  for date in from..=night.plannable.last {
+    if input.unit == :nights or days.is_working(date) { age += 1 }
+    if age > input.max_age { return date }
+  }
+
+  max(from, night.plannable.last)
+}
+
 // What's wrong with the input of the run at this position, if anything.
 pub fn Reader.check_run(self, history: History, position: Int) -> Warning? {
   require 0 <= position < @runs.size
