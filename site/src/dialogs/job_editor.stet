@@ -1,8 +1,8 @@
 // Adds a job or edits one.
 import widgets/dialog
-import ../rules/catalog { Refusal }
 import ../rules/job { Job, JobId }
-import ../rules/job_form { JobForm, KnownFiles }
+import ../rules/job_form { JobForm }
+import ../rules/open_form { OpenForm }
 import ../store
 import ./change { ChangeDialog, Proposal }
 import ./job_files { FileFields }
@@ -13,22 +13,21 @@ pub view JobEditor(id: JobId?, initial: JobForm, on.close) {
   var draft = copy initial
   var typed_file = ""
   var is_asking = false
-  var known_files: KnownFiles = Set()
+  var opened = OpenForm(id, initial)
 
   live saved: Job? = if id is some(known) { store.catalog.jobs.get(known) } else { none }
 
   // Leaving its field would add this file, too late for the preview if that's by a click on Save.
   live proposal = if @typed_file.is_blank() {
-    propose(id, initial, @draft, @known_files)
+    propose(@opened, @draft)
   } else {
     :incomplete("Press Enter to add {@typed_file.trim()}.")
   }
 
-  // Another tab may add a file and then delete it, all while the form is open.
   task remember_files {
     restart on store.catalog.files
 
-    for file, it in store.catalog.files { @known_files.add((file, it.name)) }
+    @opened.remember_files(store.catalog)
   }
 
   // The draft has no trace of a half-typed file or date. The browser marks such a date as invalid.
@@ -86,15 +85,7 @@ view DiscardQuestion(on.keep, on.discard) {
   </dialog.AlertDialog>
 }
 
-fn propose(id: JobId?, initial: JobForm, draft: JobForm, files: KnownFiles) -> Proposal {
-  if draft.lists_changed_file(files, store.catalog) { return :incomplete(Refusal.outdated.message) }
-
-  // Another tab may have changed the job since the form was opened.
-  if draft == initial and id is some(known) and store.catalog.jobs.has(known) { return :ready([]) }
-
-  changes = draft.changes(id, store.catalog) catch unfinished {
-    return :incomplete(unfinished.hint)
-  }
-
+fn propose(opened: OpenForm, draft: JobForm) -> Proposal {
+  changes = opened.changes(draft, store.catalog) catch stopped { return :incomplete(stopped.hint) }
   :ready(changes)
 }

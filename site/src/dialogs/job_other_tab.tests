@@ -1,4 +1,5 @@
 // A job's form never undoes what another tab does while it's open.
+import json
 import test_tabs { BrowserTab, css, open_tab }
 import ../rules/catalog { Catalog, Change, DataFile }
 import ../rules/helpers { catalog_of, claims, clock_time, day, job_at, ledger, writing }
@@ -139,6 +140,27 @@ test "a duplicate doesn't bring back the old name of a file that another tab has
   expect quick.texts(css("tbody tr:nth-child(7) td"))[..2]
     == ["fx_close.csv Closing exchange rates, from group treasury", "FX rates load and FX rates v2"]
   expect quick.count(css("tbody tr")) == 12
+}
+
+test "a job's form is stopped by a new name for a file that has been taken off it" {
+  (slow, quick) = (edit_job("Claims valuation"), open_tab("/files"))
+  slow.click(css(".field:has(#reads) .chip:nth-child(2) .chip-remove"))
+  expect not slow.is_disabled("Save job")
+  quick.click("fx_rates.csv")
+  quick.type("Name", "fx_close.csv")
+  quick.click("Save file")
+  expect verdict(slow) == outdated and slow.is_disabled("Save job")
+}
+
+test "a job's save is refused for a file's new name that its tab hasn't heard of yet" {
+  tab = edit_job("FX rates load")
+  tab.type("Minutes to run", "25")
+  theirs = json.encode(sample.insurer()).replace("fx_rates.csv", "fx_close.csv")
+  tab.store(:local, "catalog", theirs, is_heard: false)
+  expect verdict(tab) == "No new problems"
+
+  tab.click("Save job")
+  expect tab.has_text(css(".toast"), outdated) and tab.stored(:local, "catalog") == theirs
 }
 
 type Form = blank | existing | duplicate

@@ -135,7 +135,7 @@ pub fn Catalog.file_named(self, name: Str) -> FileId? {
 
 // Unlike `==`, this notices a new order of a job's files.
 pub fn Catalog.is_same_as(self, other: Catalog) -> Bool {
-  self == other and @jobs.all((id, entry) => entry.has_file_order_of(other.job(id)))
+  self == other and @jobs.all((id, entry) => entry.is_same_as(other.job(id)))
 }
 
 // The catalog as the changes would leave it. Fails as they would. Their author had `seen` the

@@ -193,11 +193,12 @@ test "a form is outdated by another tab's change to any one of its job's fields"
   }
 }
 
-test "a form or a deletion is outdated by a new order of its job's outputs" {
+test "a form or a deletion is outdated by a new order of its job's outputs, but a retirement isn't" {
   (before, after) =
     (writing(ledger, intake()), Job { ..intake(), writes: Set.of([ledger, claims]) })
   seen = catalog_of([before])
   catalog = seen.after([:save_job(intake_id, after)], seen)
   expect catalog.after([:save_job(intake_id, before)], seen) fails :outdated
   expect catalog.after([:delete_job(intake_id)], seen) fails :outdated
+  expect catalog.after([:retire_job(intake_id, day("2027-06-01"))], seen) succeeds
 }

@@ -56,7 +56,8 @@ pub fn Job.is_in_service(self, date: Night) -> Bool {
 
 pub fn Job.uses(self, file: FileId) -> Bool { @writes.has(file) or @reads.has(file) }
 
-// The order of a job's files is shown and saved, but `==` ignores it.
-pub fn Job.has_file_order_of(self, other: Job) -> Bool {
-  @reads.keys() == other.reads.keys() and @writes.keys() == other.writes.keys()
+// Compare jobs with this wherever a difference would be shown or saved. The order of a job's files
+// is both, but `==` ignores it.
+pub fn Job.is_same_as(self, other: Job) -> Bool {
+  self == other and @reads.keys() == other.reads.keys() and @writes.keys() == other.writes.keys()
 }

@@ -4,7 +4,6 @@ import unicode
 import ./calendar { Name }
 import ./catalog { Catalog, Change, DataFile }
 import ./job { AgeLimit, AgeUnit, CalendarId, FileId, Input, Job, JobId, Need, RunMinutes }
-import ./names
 import ./night { PlannedDate }
 import ./phrase
 import ./schedule { Shift }
@@ -61,31 +60,6 @@ pub fn JobForm.of(entry: Job, source: Catalog) -> JobForm {
 pub fn JobForm.choose_inputs(edit self, files: [Text]) {
   @reads =
     files.map(file => @reads.first_where(input => input.file == file) else InputForm { file })
-}
-
-// Each file that the catalog has had since a form opened, under each name that it's had.
-pub type KnownFiles = Set<(FileId, Name)>
-
-// The form has only names, so it would bring back a file that another tab has deleted or renamed,
-// or take another file for it.
-pub fn JobForm.lists_changed_file(self, known: KnownFiles, source: Catalog) -> Bool {
-  // If it passes, each of its names still finds any file that it has found since the form opened.
-  claim result or every (id, name) in known {
-    (every it in @reads {
-      not names.is_same(it.file, name) or source.file_named(it.file) == id
-    }) and every it in @writes { not names.is_same(it, name) or source.file_named(it) == id }
-  }
-
-  // A form isn't stopped unless a file has been deleted or renamed.
-  claim if result {
-    any (id, name) in known { source.files.get(id)?.name != name }
-  }
-
-  known.any(
-    ((id, name)) => source.files.get(id)?.name != name
-      and (@reads.any(it => names.is_same(it.file, name))
-        or @writes.any(it => names.is_same(it, name)))
-  )
 }
 
 // The job's timing alone, which is enough to say when it runs. It has no name or files yet.

@@ -14,7 +14,7 @@ fn Catalog.is_outdated(self, change: Change, seen: Catalog) -> Bool {
         and has_same_form(was, entry)
         and was.retired_from == entry.retired_from)
     :delete_job(id) => @jobs.get(id) is some(entry)
-      and not (seen.jobs.get(id) is some(was) and was == entry and was.has_file_order_of(entry))
+      and not (seen.jobs.get(id) is some(was) and was.is_same_as(entry))
     :save_exception(id, it) => @has_unseen_exception(id, it.slot(), seen)
     :remove_exception(id, slot) => @has_unseen_exception(id, slot, seen)
     :save_file(some(id), _) | :delete_file(id) =>
@@ -28,19 +28,24 @@ fn Catalog.is_outdated(self, change: Change, seen: Catalog) -> Bool {
   }
 }
 
-// A job's form knows its files by name, so it would make a new file of one that has been renamed.
-// It also saves their order.
+// Whether the job's form would open just as it did, down to the names and the order of its files.
+// open_form.stet has the form's own check on its files, and says why it takes both.
 fn Catalog.has_form_as_seen(self, id: JobId, entry: Job, seen: Catalog) -> Bool {
   was = seen.jobs.get(id) else return false
-  has_same_form(was, entry)
-    and was.has_file_order_of(entry)
+  combined(was, entry).is_same_as(entry)
     and @files.all((file, it) => not entry.uses(file) or seen.files.get(file)?.name == it.name)
 }
 
+// This ignores the order of the job's files, so a new one doesn't stop a retirement.
 fn has_same_form(one: Job, other: Job) -> Bool {
   claim result == agree_on_form(one, other)
 
-  Job { ..one, retired_from: other.retired_from, exceptions: other.exceptions } == other
+  combined(one, other) == other
+}
+
+// A job with the form's fields from one version, and the rest from another.
+fn combined(form: Job, rest: Job) -> Job {
+  Job { ..form, retired_from: rest.retired_from, exceptions: rest.exceptions }
 }
 
 fn Catalog.has_unseen_exception(self, id: JobId, slot: Slot, seen: Catalog) -> Bool {
