@@ -4,7 +4,7 @@ import extra/data_table
 import ../rules/delay { Delay, DelayMinutes }
 import ../rules/exception { Reason }
 import ../rules/explain
-import ../rules/listing { DelayLine }
+import ../rules/tables/delay_lines { DelayLine }
 import ../rules/night { PlannedDate }
 import ../rules/runs { Run }
 import ../rules/words
@@ -12,13 +12,13 @@ import ../store
 import ./change { ChangeDialog, Proposal }
 
 pub view DelayDialog(date: PlannedDate, on.close) {
-  var first_id = delay.runs_on(store.catalog, date).first().map(listing.run_id) else ""
+  var first_id = delay.runs_on(store.catalog, date).first()?.id() else ""
   var typed_minutes: Int? = none
   var reason = ""
 
   // Another tab may change these, and take the first one away.
   live choices = delay.runs_on(store.catalog, date)
-  live first = @choices.first_where(run => listing.run_id(run) == @first_id)
+  live first = @choices.first_where(run => run.id() == @first_id)
 
   live minutes = DelayMinutes.of(@typed_minutes else 0)
   live held = @first.map(run => delay.runs_from(store.catalog, date, run.start)) else []
@@ -35,8 +35,8 @@ pub view DelayDialog(date: PlannedDate, on.close) {
       "First run to delay"
       <select value={edit @first_id}>
         if @first is none { <option value={@first_id}>"Choose a run"</option> }
-        for run in @choices key listing.run_id(run) {
-          <option value={listing.run_id(run)}>
+        for run in @choices key run.id() {
+          <option value={run.id()}>
             "{words.clock(run.start)} {explain.named(store.catalog, run)}"
           </option>
         }
@@ -47,7 +47,7 @@ pub view DelayDialog(date: PlannedDate, on.close) {
       <input autofocus autocomplete="off" inputmode="numeric" value={edit @typed_minutes}/>
     </label>
     <label>"Reason" <input autocomplete="off" aria-required="true" value={edit @reason}/></label>
-    <DelayTable lines={listing.delayed(store.catalog, @held, @minutes)}/>
+    <DelayTable lines={delay_lines.of(store.catalog, @held, @minutes)}/>
   </ChangeDialog>
 }
 

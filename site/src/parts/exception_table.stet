@@ -5,7 +5,7 @@ import ../dialogs/exception_editor { ExceptionTask }
 import ../rules/exception { Slot }
 import ../rules/explain
 import ../rules/job { JobId }
-import ../rules/listing { ExceptionLine }
+import ../rules/tables/exception_lines { ExceptionLine }
 import ../rules/night
 import ../store
 

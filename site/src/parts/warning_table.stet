@@ -1,7 +1,7 @@
 import browser
 import icons { Icon }
 import extra/data_table { DataTable, Query }
-import ../rules/report
+import ../rules/tables/warning_lines
 import ../rules/warning { Warning }
 import ../store
 import ./kinds { KindBadge }
@@ -15,7 +15,7 @@ pub view WarningTable(warnings: List<Warning>, query: Query, on.query: Query) {
     data_table.column("detail", "What happens", sortable: false, cell_class: "wrap whole-row"),
     data_table.column("last_write", "Last written by", sortable: false, cell_class: "wrap"),
   ]
-  live lines = report.lines(store.catalog, warnings)
+  live lines = warning_lines.of(store.catalog, warnings)
   live table = data_table.table(
     @lines,
     line => "{line.id}",
@@ -26,7 +26,7 @@ pub view WarningTable(warnings: List<Warning>, query: Query, on.query: Query) {
   )
 
   fn download() {
-    Files.download(File([report.as_csv(@table.matching_rows())], "nightwatch-warnings.csv"))
+    Files.download(File([warning_lines.as_csv(@table.matching_rows())], "nightwatch-warnings.csv"))
   }
 
   <DataTable

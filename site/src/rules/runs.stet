@@ -21,6 +21,9 @@ pub data Run {
 
 pub fn Run.slot(self) -> Slot { Slot { date: @due, is_extra: @origin == :extra } }
 
+// Its job and its slot, as text for a row's key or a choice. It stays the same if its time changes.
+pub fn Run.id(self) -> Text { "{Int(@job)} {@due} {@origin == :extra}" }
+
 // Whether it counts as shifted, for collisions.
 pub fn Run.is_shifted(self) -> Bool { @due != @night or @origin == :extra }
 

@@ -9,7 +9,7 @@ import ../parts/layout { Layout }
 import ../parts/year_picker { YearPicker }
 import ../rules/calendar { Calendar, Holiday }
 import ../rules/job { CalendarId }
-import ../rules/listing
+import ../rules/tables/holiday_lines
 import ../rules/night
 import ../rules/words
 import ../store
@@ -104,7 +104,7 @@ view Holidays(id: CalendarId, on.open: Task) {
     data_table.actions_column("Actions"),
   ]
   live lines = store.catalog.calendars.get(id)
-    .map(source => listing.holidays(source, store.forecast.workdays(id), store.year))
+    .map(source => holiday_lines.of(source, store.forecast.workdays(id), store.year))
   live table = data_table.table(
     @lines,
     line => "{line.position}",

@@ -4,14 +4,14 @@ import ../dialogs/exception_editor { ExceptionDialog, ExceptionTask }
 import ../parts/exception_table { ExceptionTable }
 import ../parts/layout { Layout }
 import ../rules/exception_form { ExceptionForm }
-import ../rules/listing
+import ../rules/tables/exception_lines
 import ../rules/night
 import ../store
 
 view ExceptionsScreen() at "/exceptions" in Layout {
   var open: ExceptionTask? = none
 
-  live lines = listing.exceptions(store.catalog, store.forecast)
+  live lines = exception_lines.of(store.catalog, store.forecast)
 
   <title>"Exceptions · Nightwatch"</title>
   <header>

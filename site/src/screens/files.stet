@@ -7,7 +7,7 @@ import ../parts/layout { Layout }
 import ../parts/warning_table { WarningCount }
 import ../rules/catalog { DataFile }
 import ../rules/job { FileId }
-import ../rules/listing { FileLine }
+import ../rules/tables/file_lines { FileLine }
 import ../rules/words
 import ../store
 
@@ -24,7 +24,7 @@ view FilesScreen() at "/files" in Layout {
     data_table.column("warnings", "Warnings", also_shows: ["warnings_text"]),
     data_table.actions_column("Actions"),
   ]
-  live lines = listing.files(store.catalog, store.forecast.warnings)
+  live lines = file_lines.of(store.catalog, store.forecast.warnings)
   live table = data_table.table(@lines, line => "{line.id}", @columns, default_sort: "name")
 
   <title>"Files · Nightwatch"</title>

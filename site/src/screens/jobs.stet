@@ -9,7 +9,7 @@ import ../parts/layout { Layout }
 import ../parts/warning_table { WarningCount }
 import ../rules/job { Job, JobId }
 import ../rules/job_form { JobForm }
-import ../rules/listing { JobLine }
+import ../rules/tables/job_lines { JobLine }
 import ../rules/words
 import ../store
 
@@ -29,7 +29,7 @@ view JobsScreen() at "/jobs" in Layout {
     data_table.column("warnings", "Warnings", also_shows: ["warnings_text"]),
     data_table.actions_column("Actions"),
   ]
-  live lines = listing.jobs(store.catalog, store.forecast.warnings)
+  live lines = job_lines.of(store.catalog, store.forecast.warnings)
   live table = data_table.table(@lines, line => "{line.id}", @columns, default_sort: "minute")
 
   <title>"Jobs · Nightwatch"</title>

@@ -12,7 +12,7 @@ import ../rules/chart
 import ../rules/exception_form { ExceptionForm }
 import ../rules/explain
 import ../rules/forecast { Forecast }
-import ../rules/listing
+import ../rules/tables/exception_lines
 import ../rules/night { Night, PlannedDate, Span }
 import ../rules/summary
 import ../rules/warning { Warning }
@@ -29,7 +29,7 @@ view NightScreen(date: PlannedDate) at "/nights/{date}" in Layout {
   live is_crowded = chart.are_too_many(store.catalog, @warnings)
   live runs = @nearby.all_runs().filter(run => run.night == @shown)
   live taken = chart.taken_from(@shown, store.catalog, @nearby)
-  live exceptions = listing.exceptions(store.catalog, @nearby, touching: @shown)
+  live exceptions = exception_lines.of(store.catalog, @nearby, touching: @shown)
   live totals = [
     "{@runs.size.with_noun("run", "runs")}, {@warnings.size.with_noun("warning", "warnings")}",
   ]

@@ -1,6 +1,6 @@
 // Checks the sentences of generated warnings.
 import ../forecast { Forecast }
-import ../report
+import ../tables/warning_lines
 import ../words
 import ./model { Play }
 import ./translation { as_catalog, finding_of }
@@ -16,7 +16,7 @@ test "no two warnings read alike, and each says which runs it means" (generated:
   set_time_limit(120s)
   world = generated.busy()
   warnings = Forecast(as_catalog(world), world.span()).warnings
-  listed = report.lines(as_catalog(world), warnings)
+  listed = warning_lines.of(as_catalog(world), warnings)
   expect Set.of(listed.map(it => (it.date, it.file, it.detail, it.last_write))).size == listed.size
 
   for at, it in warnings.map(finding_of) {

@@ -1,15 +1,16 @@
-// The list of warnings as people read it, on the page or in a spreadsheet.
+// The rows of the table of warnings, on the page or in a spreadsheet. A search reads only a row's
+// fields, so each text that a cell draws has to be in one, which its column names.
 import csv
 import fields
 import time
-import ./catalog { Catalog }
-import ./explain
-import ./night
-import ./warning { Kind, Warning }
-import ./words
+import ../catalog { Catalog }
+import ../explain
+import ../night
+import ../warning { Kind, Warning }
+import ../words
 
 // The list is sorted by `date`, and shows `date_text`.
-pub data Line {
+pub data WarningLine {
   key id: Int,
   date: time.Date,
   date_text: Text,
@@ -20,14 +21,14 @@ pub data Line {
   last_write: Text,
 }
 
-pub Line is fields.Fields
+pub WarningLine is fields.Fields
 
-pub fn lines(catalog: Catalog, warnings: [Warning]) -> List<Line> {
-  List.filled_by(warnings.size, id => line(catalog, id, warnings[id]))
+pub fn of(catalog: Catalog, warnings: [Warning]) -> List<WarningLine> {
+  List.filled_by(warnings.size, id => warning_line(catalog, id, warnings[id]))
 }
 
-fn line(catalog: Catalog, id: Int, it: Warning) -> Line {
-  Line {
+fn warning_line(catalog: Catalog, id: Int, it: Warning) -> WarningLine {
+  WarningLine {
     id,
     date: night.date(it.night),
     date_text: words.day_and_year(it.night),
@@ -39,7 +40,7 @@ fn line(catalog: Catalog, id: Int, it: Warning) -> Line {
   }
 }
 
-pub fn as_csv(listed: [Line]) -> Text {
+pub fn as_csv(listed: [WarningLine]) -> Text {
   var sheet = csv.Writer.for_people(',')
   sheet.write_row(["Night", "Warning", "File", "Job", "What happens", "Last written by"])
   for it in listed {
