@@ -1,7 +1,9 @@
 // The dialog through which a change is made: its fields, beside a preview of what it would cause.
+import unicode
 import widgets/dialog
 import widgets/toasts
 import ../rules/catalog { Catalog, Change }
+import ../rules/exception { Reason }
 import ../rules/impact { Impact }
 import ../rules/night { PlannedDate }
 import ../rules/reach { Focus }
@@ -13,6 +15,16 @@ pub type Proposal =
   | incomplete(hint: Text)
   | tentative(changes: List<Change>, hint: Text)
   | ready(changes: List<Change>)
+
+// For changes that need a reason. It has no bearing on the preview, so until one is `typed`,
+// they're previewed with a stand-in, which can't be saved.
+pub fn with_reason(typed: Str, propose: fn(Reason) -> Proposal) -> Proposal {
+  if Reason.of(unicode.trim(typed)) is some(reason) { return propose(reason) }
+  match propose("None yet") {
+    :ready(changes) => :tentative(changes, "Give a reason.")
+    other => other
+  }
+}
 
 type Outcome = blocked(reason: Text) | foreseen(Impact)
 

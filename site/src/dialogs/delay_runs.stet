@@ -1,5 +1,4 @@
 // Delays a night's runs, from one of them on.
-import unicode
 import extra/data_table
 import ../rules/delay { Delay, DelayMinutes }
 import ../rules/exception { Reason }
@@ -9,7 +8,7 @@ import ../rules/night { PlannedDate }
 import ../rules/runs { Run }
 import ../rules/words
 import ../store
-import ./change { ChangeDialog, Proposal }
+import ./change { ChangeDialog, Proposal, with_reason }
 
 pub view DelayDialog(date: PlannedDate, on.close) {
   var first_id = delay.runs_on(store.catalog, date).first()?.id() else ""
@@ -25,7 +24,7 @@ pub view DelayDialog(date: PlannedDate, on.close) {
 
   <ChangeDialog
     title="Delay runs on {words.day_and_year(night.of(date))}"
-    proposal={propose(date, @first, @minutes, @reason)}
+    proposal={with_reason(@reason, given => propose(date, @first, @minutes, given))}
     accept="Delay runs"
     done="Delayed {@held.size.with_noun("run", "runs")}."
     is_tall={true}
@@ -77,17 +76,15 @@ view DelayTable(lines: List<DelayLine>) {
   </data_table.Table>
 }
 
-fn propose(date: PlannedDate, first: Run?, chosen: DelayMinutes?, typed: Str) -> Proposal {
+fn propose(date: PlannedDate, first: Run?, chosen: DelayMinutes?, reason: Reason) -> Proposal {
   from = first?.start
     else return :incomplete("Another tab has taken that run off this night. Choose another.")
   minutes = chosen else return :incomplete("Give a whole number of minutes, from 1 to 720.")
 
-  // The reason has no bearing on the preview, so that needn't wait for it.
-  reason = Reason.of(unicode.trim(typed))
-  held = Delay { night: date, from, minutes, reason: reason else "None yet" }
+  held = Delay { night: date, from, minutes, reason }
   changes = held.changes(store.catalog) catch stuck {
     return :incomplete(explain.stuck(store.catalog, stuck))
   }
 
-  if reason is none { :tentative(changes, "Give a reason.") } else { :ready(changes) }
+  :ready(changes)
 }

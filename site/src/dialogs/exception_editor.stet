@@ -1,6 +1,6 @@
 // Adds an exception, changes one or removes one.
 import ../rules/catalog { Change }
-import ../rules/exception { Exception, Slot }
+import ../rules/exception { Exception, Reason, Slot }
 import ../rules/exception_form { ExceptionForm, ExceptionKind }
 import ../rules/explain
 import ../rules/job { JobId }
@@ -9,7 +9,7 @@ import ../rules/runs { Run }
 import ../rules/warning { Warning }
 import ../rules/words
 import ../store
-import ./change { ChangeDialog, Proposal }
+import ./change { ChangeDialog, Proposal, with_reason }
 
 // The dialog that's open. It keeps its own copy of the exception, which another tab may remove.
 pub type ExceptionTask =
@@ -60,7 +60,7 @@ view ExceptionEditor(
 
   live proposal: Proposal = match @removed {
     some(run) => :ready([:remove_exception(run.job, run.slot())])
-    none => propose(@draft, changed)
+    none => with_reason(@draft.reason, reason => propose(@draft, changed, reason))
   }
 
   <ChangeDialog
@@ -160,17 +160,12 @@ fn start_note(draft: ExceptionForm) -> Text? {
   }
 }
 
-fn propose(draft: ExceptionForm, changed: (JobId, Slot)?) -> Proposal {
+fn propose(draft: ExceptionForm, changed: (JobId, Slot)?, reason: Reason) -> Proposal {
   id = draft.job else return :incomplete("Choose a job.")
-
-  // The reason has no bearing on the preview, so that needn't wait for it.
-  reason = draft.given_reason()
-  it = draft.exception(reason else "None yet") catch unfinished {
-    return :incomplete(unfinished.hint)
-  }
+  it = draft.exception(reason) catch unfinished { return :incomplete(unfinished.hint) }
 
   var changes = List<Change>()
   if changed is some((old_id, slot)) { changes.push(:remove_exception(old_id, slot)) }
   changes.push(:save_exception(JobId(id), it))
-  if reason is none { :tentative(changes, "Give a reason.") } else { :ready(changes) }
+  :ready(changes)
 }

@@ -1,7 +1,7 @@
 // One night's runs, as bars on a clock that goes through midnight.
 import ../dialogs/exception_editor { ExceptionTask }
 import ../rules/axis { Axis }
-import ../rules/chart { Diversion }
+import ../rules/diversion { Diversion }
 import ../rules/exception_form { ExceptionForm, ExceptionKind }
 import ../rules/explain
 import ../rules/night { Night }

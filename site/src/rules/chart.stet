@@ -1,5 +1,6 @@
 // What a job does on each night of a span, for the run chart.
 import ./catalog { Catalog }
+import ./diversion { Diversion, by_exception }
 import ./exception { Exception, Slot }
 import ./forecast { Forecast }
 import ./job { FileId, Job, JobId }
@@ -10,25 +11,6 @@ import ./summary
 import ./warning { Kind, Warning }
 import ./words
 import ./workdays { Workdays }
-
-// What became of a run that was due on a day off, or that has an exception. A calendar shifts a
-// run, and only an exception moves one, though the page says "moved" of both.
-pub type Diversion =
-  | shifted(to: Night)
-  | skipped
-  | moved_by_exception(to: Night)
-  | skipped_by_exception
-  | move_lapsed
-
-pub fn Diversion.describe(self) -> Text {
-  match self {
-    :shifted(to) => "moved to {words.day(to)}"
-    :skipped => "skipped"
-    :moved_by_exception(to) => "moved by exception to {words.day(to)}"
-    :skipped_by_exception => "skipped by exception"
-    :move_lapsed => "no run, as its move has lapsed"
-  }
-}
 
 pub data Cell {
   key night: Night,
@@ -51,7 +33,7 @@ pub fn row(catalog: Catalog, outlook: Forecast, id: JobId, marked: [Warning]) ->
     diversion: Diversion? = match entry.shift.apply(days, date) {
       _ if not due_dates.has(date) => none
       _ if entry.exceptions.get(Slot { date }) is some(it) and is_charted(it, entry, days) =>
-        diversion_by(it, entry, date)
+        by_exception(it, entry, date)
       some(to) if to != date and entry.is_in_service(to) => :shifted(to)
       none if entry.is_in_service(date) => :skipped
       else => none
@@ -92,26 +74,6 @@ fn describe_run(run: Run) -> Text {
     :scheduled if run.is_shifted() => "{runs_at} for {words.day(run.due)}"
     :scheduled => runs_at
   }
-}
-
-// The runs that exceptions have skipped or moved away from this night.
-pub fn taken_from(date: Night, catalog: Catalog, outlook: Forecast) -> List<(Run, Diversion)> {
-  var taken = List<(Run, Diversion)>()
-  for id, entry in catalog.jobs {
-    for _, it in entry.exceptions.by_slot {
-      run = runs.displaced(it, id, entry, outlook.workdays(entry.calendar)) else continue
-      if run.night == date and diversion_by(it, entry, date) is some(way) { taken.push((run, way)) }
-    }
-  }
-
-  taken.sorted_by(((run, _)) => run.start)
-}
-
-// This is none for a run that the exception leaves on this date.
-fn diversion_by(it: Exception, entry: Job, date: Night) -> Diversion? {
-  to = it.chosen_night() else return :skipped_by_exception
-  if not entry.is_in_service(to) { return :move_lapsed }
-  if to == date { none } else { :moved_by_exception(to) }
 }
 
 // The jobs in the order that they start during a night.

@@ -1,6 +1,5 @@
 // An exception as its form holds it, which may be half filled in.
 import time
-import unicode
 import ./exception { Exception, Extra, Move, Reason, Skip, Slot }
 import ./job { JobId }
 import ./job_form { Incomplete }
@@ -80,8 +79,6 @@ pub fn ExceptionForm.subject(self) -> (JobId, Slot)? {
   date = try if is_extra { @night } else { @due }
   (JobId(try @job), Slot { date: night.of(date), is_extra })
 }
-
-pub fn ExceptionForm.given_reason(self) -> Reason? { Reason.of(unicode.trim(@reason)) }
 
 pub fn ExceptionForm.exception(self, reason: Reason) -> Exception {
   if @kind == :extra {

@@ -9,6 +9,7 @@ import ../parts/layout { Layout }
 import ../parts/run_chart { ChartLegend, RunChart }
 import ../parts/timeline { Timeline }
 import ../rules/chart
+import ../rules/diversion
 import ../rules/exception_form { ExceptionForm }
 import ../rules/explain
 import ../rules/forecast { Forecast }
@@ -28,7 +29,7 @@ view NightScreen(date: PlannedDate) at "/nights/{date}" in Layout {
   live warnings = @nearby.warnings.filter(it => it.night == @shown)
   live is_crowded = chart.are_too_many(store.catalog, @warnings)
   live runs = @nearby.all_runs().filter(run => run.night == @shown)
-  live taken = chart.taken_from(@shown, store.catalog, @nearby)
+  live taken = diversion.taken_from(@shown, store.catalog, @nearby)
   live exceptions = exception_lines.of(store.catalog, @nearby, touching: @shown)
   live totals = [
     "{@runs.size.with_noun("run", "runs")}, {@warnings.size.with_noun("warning", "warnings")}",
