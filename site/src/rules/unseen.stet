@@ -31,6 +31,8 @@ fn Catalog.is_outdated(self, change: Change, seen: Catalog) -> Bool {
 // Whether the job's form would open just as it did, down to the names and the order of its files.
 // open_form.stet has the form's own check on its files, and says why it takes both.
 fn Catalog.has_form_as_seen(self, id: JobId, entry: Job, seen: Catalog) -> Bool {
+  claim if result { seen.jobs.get(id) is some(it) and agree_on_form(it, entry) }
+
   was = seen.jobs.get(id) else return false
   combined(was, entry).is_same_as(entry)
     and @files.all((file, it) => not entry.uses(file) or seen.files.get(file)?.name == it.name)
