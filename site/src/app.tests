@@ -3,10 +3,37 @@ import ./rules/catalog { Catalog }
 import ./rules/job_form { JobForm }
 import ./rules/sample
 import ./screens/steps {
-  choose, preview_retirement, retire, sample_totals, start_afresh, store_catalog, totals, verdict,
+  choose, preview_retirement, retire, sample_totals, start_afresh, store_catalog, stored_catalog,
+  totals, verdict,
 }
 
 with test_tabs
+
+test "README.md's example runs as shown, whatever today's date is" {
+  set_time_limit(120s)
+  open_tab("/").close()
+  wait(24h * each(0, 120, 3000))
+
+  tab = open_tab("/nights/2027-03-29")
+  expect tab.texts(css(".warning-card h2, .warning-card p")) == [
+    "Missing claims_daily.dat",
+    "Fraud screening starts at 23:15, and has already had the last delivery.",
+    "Last written by: Claims intake, night of Thu 25 Mar 2027, 20:20",
+  ]
+
+  tab.visit("/nights/2027-06-16")
+  expect tab.count(css(".warning-card")) == 0
+  tab.click("Make it a holiday…")
+  expect tab.is_checked("England") and verdict(tab) == "1 new problem"
+  expect tab.texts(css(".introduced summary"))
+    == ["Missing claims_daily.dat Fraud screening · Wed 16 Jun 2027"]
+
+  tab.click("Scotland")
+  expect verdict(tab) == "No new problems" and tab.stored(:local, "catalog") is none
+  tab.click("Add holiday")
+  tab.click("Undo")
+  expect stored_catalog(tab) == sample.insurer()
+}
 
 test "every screen fits a phone" {
   tab = open_tab("/")

@@ -1,4 +1,4 @@
-import test_tabs { BrowserTab, css, open_tab, role, wait }
+import test_tabs { BrowserTab, open_tab, role, wait }
 import ./rules/helpers { catalog_of, claims, job_at, ledger, reading, writing }
 import ./screens/steps { move_first_file_last, retire, store_catalog }
 

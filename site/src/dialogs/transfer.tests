@@ -1,4 +1,4 @@
-import test_tabs { BrowserTab, css, open_tab, role }
+import test_tabs { css, open_tab, role }
 import ../screens/steps {
   choose, enter_file, import_text, sample_totals, start_afresh, stored_catalog, totals, verdict,
 }
